@@ -1,0 +1,58 @@
+// What a cell of a table can hold.
+
+pub type Kind = number | text
+
+// A number is kept as its shortest decimal digits, so it's exact at any size, and two numbers are
+// equal just when their digits are.
+pub type Value = null | number(Text) | text(Text)
+
+// Reads a decimal number, such as 12, -0.50 or .5.
+pub fn read_number(written: Str) -> Value? {
+  is_negative = written.starts_with("-")
+  unsigned = if is_negative or written.starts_with("+") { written[1..] } else { written }
+  (whole, after_point) = unsigned.cut('.')
+  fraction = after_point else ""
+  if whole.is_empty() and fraction.is_empty() { return none }
+  if not is_all_digits(whole) or not is_all_digits(fraction) { return none }
+
+  first = whole.bytes.find_where(digit => digit != '0')
+  last = fraction.bytes.find_last_where(digit => digit != '0')
+  var digits = ""
+  if is_negative and (first is not none or last is not none) { digits.add("-") }
+  digits.add(if first is some(at) { whole[at..] } else { "0" })
+  if last is some(at) { digits.add(".{fraction[..at + 1]}") }
+  :number(digits)
+}
+
+fn is_all_digits(text: Str) -> Bool { text.bytes.all(byte => byte.is_digit()) }
+
+// A null has no kind, and fits any column.
+pub fn Value.kind(self) -> Kind? {
+  match self {
+    :null => none
+    :number(_) => :number
+    :text(_) => :text
+  }
+}
+
+pub fn Value.sql(self) -> Text {
+  match self {
+    :null => "NULL"
+    :number(digits) => digits
+    :text(text) => "'{text.replace("'", "''")}'"
+  }
+}
+
+test "a number has one spelling" {
+  expect read_number(each("7", "007", "+7", "7.", "7.00")) == :number("7")
+  expect read_number(each("-.50", "-0.5")) == :number("-0.5")
+  expect read_number(each("0", "-0", "-0.00")) == :number("0")
+  expect read_number("100.010") == :number("100.01")
+  expect read_number(each("", ".", "-", "1.2.3", "1e3", " 1", "--1", "é")) is none
+}
+
+test "whole numbers read as they print" (number: Int) {
+  expect read_number("{number}") == :number("{number}")
+}
+
+expect Value.text("it's").sql() == "'it''s'"
