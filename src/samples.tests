@@ -1,0 +1,82 @@
+// Small queries and databases for tests, and a slow model of what a query gives. There are two
+// tables, each with two columns of numbers.
+import random
+import ./query { Query }
+import ./select { Cell, Equality, Row, Select, Term }
+import ./value { Value }
+
+pub fn cell(source: Size, column: Size) -> Term { :cell(Cell { source, column }) }
+pub fn number(n: Int) -> Term { :constant(:number("{n}")) }
+
+pub fn query_of(tables: [Size], outputs: [Term], conditions: [(Term, Term)]) -> Query {
+  Query(Select {
+    tables: copy tables,
+    outputs: copy outputs,
+    conditions: conditions.map(((left, right)) => Equality { left, right }),
+  })
+}
+
+// Gives the start of each path of this many edges, where a row of table 0 is an edge.
+pub fn path(edges: Size) -> Query {
+  joins = List.filled_by(edges - 1, edge => (cell(edge, 1), cell(edge + 1, 0)))
+  query_of(List.filled(edges, Size(0)), [cell(0, 0)], joins)
+}
+
+fn random_term(edit rng: random.Rng, sources: Size) -> Term {
+  match rng.below(40) {
+    0 => :constant(:null)
+    1..=4 => number(rng.below(2))
+    else => cell(rng.below(sources), rng.below(2))
+  }
+}
+
+pub fn random_query(edit rng: random.Rng, outputs: Size) -> Query {
+  sources = 1 + rng.below(4)
+  query_of(
+    List.filled_by(sources, _ => Size(if rng.below(4) == 0 { 1 } else { 0 })),
+    List.filled_by(outputs, _ => random_term(edit rng, sources)),
+    List.filled_by(
+      rng.below(5),
+      _ => (random_term(edit rng, sources), random_term(edit rng, sources)),
+    ),
+  )
+}
+
+pub fn random_database(edit rng: random.Rng) -> List<Row> {
+  values: List<Value> = [:null, :number("0"), :number("1"), :number("2")]
+  List.filled_by(rng.below(7), _ => Row {
+    table: rng.below(2),
+    values: List.filled_by(2, _ => values[rng.below(values.size)]),
+  })
+}
+
+// Every list of `size` numbers that are each less than `limit`.
+pub fn all_lists(size: Size, limit: Size) -> List<List<Size>> {
+  if size == 0 { return [[]] }
+  all_lists(size - 1, limit).flat_map(start => List.filled_by(limit, last => start + [Size(last)]))
+}
+
+fn model_value(term: Term, rows: [Row]) -> Value {
+  match term {
+    :constant(constant) => constant
+    :cell(at) => rows[at.source].values[at.column]
+  }
+}
+
+// Tries every combination of rows, as SQL's definition does.
+pub fn model_answer(select: Select, database: [Row]) -> Set<List<Value>> {
+  var answer = Set<List<Value>>()
+  for picks in all_lists(select.tables.size, database.size) {
+    rows = picks.map(pick => database[pick])
+    is_match = rows.map(row => row.table) == select.tables and select.conditions.all(condition => {
+      left = model_value(condition.left, rows)
+      left != :null and left == model_value(condition.right, rows)
+    })
+
+    if is_match {
+      answer.add(select.outputs.map(output => model_value(output, rows)))
+    }
+  }
+
+  answer
+}
