@@ -22,6 +22,21 @@ pub fn path(edges: Size) -> Query {
   query_of(List.filled(edges, Size(0)), [cell(0, 0)], joins)
 }
 
+// Asks whether some nodes all have edges to each other. Fitting a larger clique into a smaller one
+// takes the search exponential time to rule out.
+pub fn clique(nodes: Size) -> Query {
+  var conditions = List<(Term, Term)>(), first_use = Map<Size, Term>(), edges = 0
+  for ends in all_lists(2, nodes).filter(pair => pair[0] != pair[1]) {
+    for column, node in ends {
+      conditions.push((cell(edges, column), first_use.get_or_insert(node, cell(edges, column))))
+    }
+
+    edges += 1
+  }
+
+  query_of(List.filled(edges, Size(0)), [], conditions)
+}
+
 fn random_term(edit rng: random.Rng, sources: Size) -> Term {
   match rng.below(40) {
     0 => :constant(:null)
