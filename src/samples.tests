@@ -2,8 +2,14 @@
 // tables, each with two columns of numbers.
 import random
 import ./query { Query }
+import ./schema { Column, Table }
 import ./select { Cell, Equality, Row, Select, Term }
 import ./value { Value }
+
+pub fn sample_tables() -> List<Table> {
+  columns = [Column { name: "a", kind: :number }, Column { name: "b", kind: :number }]
+  [Table { name: "r", columns }, Table { name: "s", columns }]
+}
 
 pub fn cell(source: Size, column: Size) -> Term { :cell(Cell { source, column }) }
 pub fn number(n: Int) -> Term { :constant(:number("{n}")) }
