@@ -1,0 +1,87 @@
+// Splits SQL into statements, and those into tokens.
+import scan
+import unicode
+import ./value { Value, read_number }
+
+// Why a statement can't be accepted.
+pub data Problem { line: Int, message: Text }
+
+pub type Lexeme =
+  | word(Text)           // a keyword or a plain name
+  | bracketed(Text)      // a name, as in [Order Details]
+  | double_quoted(Text)  // a text to desktop databases, and a name to others
+  | literal(Value)
+  | symbol(Text)
+
+pub data Token { lexeme: Lexeme, line: Int }
+
+// `text` is the statement as it was written, without its semicolon.
+pub data Statement { tokens: List<Token>, text: Text } where tokens.size > 0
+
+pub fn is_word_char(char: Char) -> Bool {
+  char == '_' or char.is_digit() or unicode.is_letter(char)
+}
+
+// Fails only if a quote or a comment isn't closed, since then it's unclear where statements end.
+pub fn split_statements(file: Str) -> List<Statement> {
+  sql = file.trim_prefix("\u{feff}")
+  lines = scan.LineIndex.new(sql)
+  var input = scan.new(sql, scan.Comments { line: "--", open: "/*", close: "*/" })
+  var statements = List<Statement>()
+  while input.skip_to_token() is not none {
+    start = input.offset()
+    var tokens = List<Token>(), end = start
+    while input.skip_to_token() is not none and not input.eat(";") {
+      line = lines.line_at(input.offset())
+      tokens.push(Token { lexeme: read_lexeme(edit input, line), line })
+      end = input.offset()
+    }
+
+    if not tokens.is_empty() { statements.push(Statement { tokens, text: sql[start..end] }) }
+  }
+
+  statements
+}
+
+fn read_lexeme(edit input: scan.Scanner, line: Int) -> Lexeme {
+  if input.rest.starts_with("/*") { fail Problem { line, message: "a comment isn't closed" } }
+  if input.eat("'") { return :literal(:text(read_quoted(edit input, '\'', line))) }
+  if input.eat("\"") { return :double_quoted(read_quoted(edit input, '"', line)) }
+  if input.eat("[") { return :bracketed(read_quoted(edit input, ']', line)) }
+
+  if input.rest.trim_prefix(".").get(0) is some(byte) and byte.is_digit() {
+    // Taking the letters too keeps 1e3 from being read as 1 with the name e3.
+    written = input.eat_chars_while(char => char == '.' or is_word_char(char))
+    return if read_number(written) is some(number) { :literal(number) } else { :symbol(written) }
+  }
+
+  word = input.eat_chars_while(is_word_char)
+  if not word.is_empty() { return :word(word) }
+
+  char = input.next() else panic("a token was asked for at the end of the text")
+  :symbol("{char}")
+}
+
+// Reads up to the closing mark. Two of those stand for one.
+fn read_quoted(edit input: scan.Scanner, close: Ascii, line: Int) -> Text {
+  mark = "{Char(close)}"
+  var text = ""
+  loop {
+    text.add(input.eat_until(close))
+    if not input.eat(mark) {
+      fail Problem { line, message: "a closing {mark} is missing" }
+    }
+
+    if not input.eat(mark) { return text }
+    text.add(mark)
+  }
+}
+
+pub fn Lexeme.describe(self) -> Text {
+  match self {
+    :word(text) | :symbol(text) => text
+    :bracketed(name) => "[{name}]"
+    :double_quoted(text) => "\"{text}\""
+    :literal(value) => value.sql()
+  }
+}
