@@ -1,0 +1,78 @@
+// A query with the names that people know its parts by, and its SQL.
+import ./parser { name_sql }
+import ./query { Query }
+import ./schema { Column, Table }
+import ./select { Cell, Equality, Select, Term }
+
+// `aliases` names each source, and `labels` each output.
+pub data NamedQuery { query: Query, aliases: List<Text>, labels: List<Text> }
+
+// Returns the query for all of a table. Its NOT NULL columns become conditions, which is the only
+// way in which the schema affects a comparison.
+pub fn whole_table(table: Size, tables: [Table]) -> NamedQuery {
+  columns = tables[table].columns
+  outputs = List.filled_by(columns.size, column => Term.cell(Cell { source: 0, column }))
+  var conditions = List<Equality>()
+  for at, column in columns {
+    if column.is_required {
+      conditions.push(Equality { left: outputs[at], right: outputs[at] })
+    }
+  }
+
+  NamedQuery {
+    query: Query(Select { tables: [table], outputs, conditions }),
+    aliases: [tables[table].name],
+    labels: columns.map(column => column.name),
+  }
+}
+
+pub fn column_of(cell: Cell, select: Select, tables: [Table]) -> read Column {
+  tables[select.tables[cell.source]].columns[cell.column]
+}
+
+pub fn NamedQuery.sql(self, tables: [Table]) -> Text {
+  select = @query.select
+  items = List.filled_by(select.outputs.size, at => @item_sql(at, tables))
+  sources = List.filled_by(select.tables.size, source => @source_sql(source, tables))
+  conditions = select.conditions.filter_map(condition => @condition_sql(condition, tables))
+
+  var sql = "SELECT DISTINCT {items.join(", ")}"
+  if not sources.is_empty() { sql.add(" FROM {sources.join(", ")}") }
+  if not conditions.is_empty() { sql.add(" WHERE {conditions.join(" AND ")}") }
+  sql
+}
+
+pub fn NamedQuery.source_sql(self, source: Size, tables: [Table]) -> Text {
+  (name, alias) = (tables[@query.select.tables[source]].name, @aliases[source])
+  if name == alias { name_sql(name) } else { "{name_sql(name)} AS {name_sql(alias)}" }
+}
+
+fn NamedQuery.item_sql(self, at: Size, tables: [Table]) -> Text {
+  (output, label) = (@query.select.outputs[at], @labels[at])
+  is_own_name = output is :cell(cell) and column_of(cell, @query.select, tables).name == label
+  if is_own_name {
+    @term_sql(output, tables)
+  } else {
+    "{@term_sql(output, tables)} AS {name_sql(label)}"
+  }
+}
+
+// Returns none for a condition that the schema already states.
+fn NamedQuery.condition_sql(self, condition: Equality, tables: [Table]) -> Text? {
+  left = @term_sql(condition.left, tables)
+  if condition.left != condition.right { return "{left} = {@term_sql(condition.right, tables)}" }
+  if condition.left is :cell(cell) and column_of(cell, @query.select, tables).is_required {
+    return none
+  }
+
+  "{left} IS NOT NULL"
+}
+
+fn NamedQuery.term_sql(self, term: Term, tables: [Table]) -> Text {
+  match term {
+    :constant(constant) => constant.sql()
+    :cell(cell) => {
+      "{name_sql(@aliases[cell.source])}.{name_sql(column_of(cell, @query.select, tables).name)}"
+    }
+  }
+}
