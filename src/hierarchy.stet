@@ -1,0 +1,113 @@
+// Groups of equivalent queries, ordered by containment.
+//
+// Each group lists every group that's known to contain it, and not just the nearest, so removing
+// one needs no new search. If a group is in neither of another's lists, there's no mapping.
+import ./containment { Finding, find_mapping }
+import ./mapping { Equivalence, Mapping, contains, identity, is_mapping }
+import ./query { Query }
+
+pub type GroupId = distinct Int
+
+// `broader` has the mapping of each broader group's core onto this one's. `undecided` has the
+// groups for which that search ran out of steps.
+pub data Group {
+  core: Query,
+  broader: Map<GroupId, Mapping> = Map(),
+  undecided: Set<GroupId> = Set(),
+}
+
+pub type Hierarchy { pub readonly groups: Map<GroupId, Group> = Map(), next_id: Int = 0 }
+
+// `evidence` leads from a query to its group's core.
+pub data Placement { group: GroupId, evidence: Equivalence }
+
+pub fn Hierarchy.new() -> Hierarchy { Hierarchy {} }
+
+// Finds the group that's equivalent to this core, or else adds one.
+pub fn Hierarchy.file(edit self, core: Query, steps: Size) -> Placement {
+  var group = Group { core }, below = List<(GroupId, Finding)>()
+  for id, other in @groups {
+    up = find_mapping(other.core.select, core, steps)
+    down = find_mapping(core.select, other.core, steps)
+    if up is :found(back) and down is :found(forward) {
+      return Placement { group: id, evidence: Equivalence { forward, back } }
+    }
+
+    group.record(id, up)
+    if down is not :no_mapping { below.push((id, down)) }
+  }
+
+  new_id = GroupId(@next_id)
+  @next_id += 1
+  @groups[new_id] = group
+  for (id, finding) in below { @groups[id].record(new_id, finding) }
+  Placement {
+    group: new_id,
+    evidence: Equivalence { forward: identity(core), back: identity(core) },
+  }
+}
+
+// Records what a search found about whether `other` contains this group.
+fn Group.record(edit self, other: GroupId, finding: Finding) {
+  claim @undecided.has(other) == (finding is :undecided)
+  claim if finding is :found(mapping) {
+    @broader.get(other) == mapping
+  } else {
+    identical(@broader, old @broader)
+  }
+
+  if finding is :undecided { @undecided.add(other) } else { _ = @undecided.swap_remove(other) }
+  if finding is :found(mapping) { @broader[other] = mapping }
+}
+
+pub fn Hierarchy.remove(edit self, removed: GroupId) {
+  @groups.retain((id, _) => id != removed)
+  for _, edit group in @groups {
+    _ = group.broader.swap_remove(removed)
+    _ = group.undecided.swap_remove(removed)
+  }
+}
+
+// Returns what's known about a mapping of one group's core onto another's.
+pub fn Hierarchy.finding(self, broad: GroupId, narrow: GroupId) -> Finding {
+  group = @groups[narrow]
+  if broad == narrow { return :found(identity(group.core)) }
+  if group.broader.get(broad) is some(mapping) { return :found(mapping) }
+  if group.undecided.has(broad) { :undecided } else { :no_mapping }
+}
+
+// Returns the broader groups that have no other between them and this one.
+pub fn Hierarchy.nearest_broader(self, id: GroupId) -> List<GroupId> {
+  // A group has more above it than any of those has, so this order comes to the lower one first.
+  lowest_first = @groups[id].broader.keys().sorted_by(other => -@groups[other].broader.size)
+  var nearest = List<GroupId>(), farther = Set<GroupId>()
+  for other in lowest_first {
+    if farther.has(other) { continue }
+    nearest.push(other)
+    for above, _ in @groups[other].broader { farther.add(above) }
+  }
+
+  nearest
+}
+
+pub spec fn Hierarchy.is_true(self) -> Bool {
+  every _, group in @groups {
+    every id, _ in group.broader {
+      @groups.get(id) is some(other) and contains(other.core.select, group.core.select)
+    }
+  }
+}
+
+// Checks every mapping.
+pub fn Hierarchy.check(self) -> Bool {
+  claim if result { @is_true() }
+
+  for _, group in @groups {
+    for id, mapping in group.broader {
+      other = @groups.get(id) else return false
+      if not is_mapping(mapping, other.core.select, group.core) { return false }
+    }
+  }
+
+  true
+}
