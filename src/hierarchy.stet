@@ -3,7 +3,7 @@
 // Each group lists every group that's known to contain it, and not just the nearest, so removing
 // one needs no new search. If a group is in neither of another's lists, there's no mapping.
 import ./containment { Finding, find_mapping }
-import ./mapping { Equivalence, Mapping, contains, identity, is_mapping }
+import ./mapping { Equivalence, Mapping, compose, contains, identity, is_mapping }
 import ./query { Query }
 
 pub type GroupId = distinct Int
@@ -60,6 +60,57 @@ fn Group.record(edit self, other: GroupId, finding: Finding) {
   if finding is :found(mapping) { @broader[other] = mapping }
 }
 
+// Runs each undecided search again.
+pub fn Hierarchy.retry(edit self, steps: Size) {
+  for (broad, narrow) in @undecided_pairs() {
+    finding = find_mapping(@groups[broad].core.select, @groups[narrow].core, steps)
+    @groups[narrow].record(broad, finding)
+  }
+}
+
+// Each pair is a group that may be broader, and the one that it may contain.
+pub fn Hierarchy.undecided_pairs(self) -> List<(GroupId, GroupId)> {
+  var pairs = List<(GroupId, GroupId)>()
+  for narrow, group in @groups {
+    for broad in group.undecided { pairs.push((broad, narrow)) }
+  }
+
+  pairs
+}
+
+// Decides the undecided pairs that follow from others, and merges groups that turn out to contain
+// each other. After this the links are transitive and have no cycles. Returns the place of each
+// group that was merged away.
+pub fn Hierarchy.settle(edit self) -> Map<GroupId, Placement> {
+  while @link_through_others() {}
+
+  var merged = Map<GroupId, Placement>()
+  for id, group in @groups {
+    twins = group.broader.keys().filter(other => @groups[other].broader.has(id))
+    oldest = twins.min_by(twin => Int(twin)) else continue
+    if Int(oldest) > Int(id) { continue }
+    evidence = Equivalence { forward: @groups[oldest].broader[id], back: group.broader[oldest] }
+    merged[id] = Placement { group: oldest, evidence }
+  }
+
+  for id, _ in merged { @remove(id) }
+  merged
+}
+
+// Returns whether it added a link.
+fn Hierarchy.link_through_others(edit self) -> Bool {
+  var has_added = false
+  for (broad, narrow) in @undecided_pairs() {
+    links = @groups[narrow].broader
+    middle = links.keys().first_where(id => @groups[id].broader.has(broad)) else continue
+    mapping = compose(@groups[middle].broader[broad], links[middle])
+    @groups[narrow].record(broad, :found(mapping))
+    has_added = true
+  }
+
+  has_added
+}
+
 pub fn Hierarchy.remove(edit self, removed: GroupId) {
   @groups.retain((id, _) => id != removed)
   for _, edit group in @groups {
@@ -76,7 +127,8 @@ pub fn Hierarchy.finding(self, broad: GroupId, narrow: GroupId) -> Finding {
   if group.undecided.has(broad) { :undecided } else { :no_mapping }
 }
 
-// Returns the broader groups that have no other between them and this one.
+// Returns the broader groups that have no other between them and this one. The hierarchy
+// has to be settled.
 pub fn Hierarchy.nearest_broader(self, id: GroupId) -> List<GroupId> {
   // A group has more above it than any of those has, so this order comes to the lower one first.
   lowest_first = @groups[id].broader.keys().sorted_by(other => -@groups[other].broader.size)

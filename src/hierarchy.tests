@@ -46,3 +46,40 @@ test "the hierarchy agrees with comparing each pair directly" (seed: Int) {
     expect hierarchy.nearest_broader(id).sorted() == nearest.sorted()
   }
 }
+
+test "an undecided pair is linked through a group between them" {
+  var hierarchy = Hierarchy()
+  ids = [1, 2, 3].map(edges => hierarchy.file(path(edges), default_steps).group)
+  _ = hierarchy.groups[ids[2]].broader.swap_remove(ids[0])
+  hierarchy.groups[ids[2]].undecided.add(ids[0])
+
+  expect hierarchy.settle().is_empty()
+  expect hierarchy.finding(ids[0], ids[2]) == :found([0]) and hierarchy.undecided_pairs().is_empty()
+}
+
+test "a retry merges groups that were filed apart for lack of steps" {
+  var hierarchy = Hierarchy()
+  ids = [2, 2, 2].map(edges => hierarchy.file(path(edges), 0).group)
+  expect hierarchy.groups.size == 3 and hierarchy.undecided_pairs().size == 6
+
+  hierarchy.retry(default_steps)
+  merged = hierarchy.settle()
+  expect hierarchy.groups.keys() == [ids[0]] and hierarchy.undecided_pairs().is_empty()
+  expect merged[ids[1]].group == ids[0] and merged[ids[2]].group == ids[0]
+}
+
+test "with any number of steps, a settled hierarchy is an order" (seed: Int) {
+  var rng = random.new(seed), hierarchy = Hierarchy()
+  for _ in 0..15 { _ = hierarchy.file(random_query(edit rng, 0), rng.below(30)) }
+  before = copy hierarchy
+  for id, place in hierarchy.settle() {
+    expect place.evidence.holds(before.groups[id].core, hierarchy.groups[place.group].core)
+  }
+
+  expect hierarchy.check()
+  for id, group in hierarchy.groups {
+    for above, _ in group.broader {
+      expect above != id and hierarchy.groups[above].broader.all((far, _) => group.broader.has(far))
+    }
+  }
+}
