@@ -70,7 +70,12 @@ test "a retry merges groups that were filed apart for lack of steps" {
 
 test "with any number of steps, a settled hierarchy is an order" (seed: Int) {
   var rng = random.new(seed), hierarchy = Hierarchy()
-  for _ in 0..15 { _ = hierarchy.file(random_query(edit rng, 0), rng.below(30)) }
+  queries = List.filled_by(5, _ => random_query(edit rng, 0))
+  for _ in 0..15 {
+    _ = hierarchy.file(queries[rng.below(queries.size)], rng.below(30))
+  }
+
+  if rng.below(2) == 0 { hierarchy.retry(rng.below(60)) }
   before = copy hierarchy
   for id, place in hierarchy.settle() {
     expect place.evidence.holds(before.groups[id].core, hierarchy.groups[place.group].core)

@@ -76,3 +76,7 @@ fn NamedQuery.term_sql(self, term: Term, tables: [Table]) -> Text {
     }
   }
 }
+
+pub fn NamedQuery.is_same_as(self, other: NamedQuery) -> Bool {
+  @query.select == other.query.select and @aliases == other.aliases and @labels == other.labels
+}

@@ -1,0 +1,157 @@
+// The tables, the saved queries and their hierarchy. This is all that's stored.
+import ./hierarchy { GroupId, Hierarchy, Placement }
+import ./mapping { contains, give_same_rows }
+import ./named { NamedQuery, whole_table }
+import ./parser { name_sql }
+import ./reduction { Reduction, reduce }
+import ./resolve { Unresolved, resolve }
+import ./schema { Table, name_key }
+import ./syntax { Definition, SelectSyntax }
+
+// A saved query. `statement` is its text, and `place` leads from `written` to its group's core.
+pub data Entry {
+  name: Text,
+  statement: Text,
+  written: NamedQuery,
+  reduction: Reduction,
+  place: Placement,
+}
+
+// `entries` is keyed by `name_key`. A table never moves, since queries refer to its position.
+pub type Catalog {
+  pub readonly tables: List<Table> = [],
+  pub readonly entries: Map<Text, Entry> = Map(),
+  pub readonly hierarchy: Hierarchy,
+}
+
+pub data Refused { message: Text }
+pub type Addition = new_table | new_query | already_there
+
+pub fn Catalog.new() -> Catalog { Catalog { hierarchy: Hierarchy() } }
+
+pub fn Catalog.entry(self, name: Str) -> read Entry {
+  @entries.get(name_key(name))
+    else fail Refused { message: "there's no query named {name_sql(name)}" }
+}
+
+fn Catalog.find_table(self, name: Str) -> Size? {
+  key = name_key(name)
+  @tables.find_where(table => name_key(table.name) == key)
+}
+
+// Adding the same definition again changes nothing, so an import can be repeated. Call `settle`
+// after the last one.
+pub fn Catalog.add(edit self, definition: Definition, statement: Str, steps: Size) -> Addition {
+  claim if fails { identical(self, old self) }
+
+  match definition {
+    :table(table) => @add_table(table)
+    :query(name, select) => @add_query(name, select, statement, steps)
+  }
+}
+
+fn Catalog.add_table(edit self, table: Table) -> Addition {
+  if @entries.has(name_key(table.name)) { fail Refused { message: "a query has that name" } }
+  if @find_table(table.name) is some(at) {
+    if @tables[at].columns == table.columns { return :already_there }
+    fail Refused { message: "a table of that name has other columns" }
+  }
+
+  @tables.push(table)
+  :new_table
+}
+
+fn Catalog.add_query(
+  edit self,
+  name: Str,
+  select: SelectSyntax,
+  statement: Str,
+  steps: Size,
+) -> Addition {
+  if @find_table(name) is not none { fail Refused { message: "a table has that name" } }
+  written = resolve(select, @tables, source => @look_up(source)) catch Unresolved(reason) {
+    fail Refused { message: reason.message }
+  }
+
+  if @entries.get(name_key(name)) is some(existing) {
+    if existing.written.is_same_as(written) { return :already_there }
+    fail Refused { message: "a different query has that name, so remove it first" }
+  }
+
+  reduction = reduce(written.query, steps)
+  place = @hierarchy.file(reduction.core, steps)
+  @entries[name_key(name)] = Entry {
+    name,
+    statement,
+    place: Placement { ..place, evidence: reduction.evidence.then(place.evidence) },
+    written,
+    reduction,
+  }
+
+  :new_query
+}
+
+fn Catalog.look_up(self, name: Str) -> NamedQuery? { whole_table(try @find_table(name), @tables) }
+
+pub fn Catalog.settle(edit self) {
+  merged = @hierarchy.settle()
+  for _, edit entry in @entries {
+    moved = merged.get(entry.place.group) else continue
+    entry.place = Placement { ..moved, evidence: entry.place.evidence.then(moved.evidence) }
+  }
+}
+
+pub fn Entry.reduced(self) -> NamedQuery {
+  aliases = @reduction.evidence.back.map(source => @written.aliases[source])
+  NamedQuery { query: @reduction.core, aliases, labels: @written.labels }
+}
+
+// Returns the names of each group's queries, in the order in which they were added.
+pub fn Catalog.members(self) -> Map<GroupId, List<Text>> {
+  var members = Map<GroupId, List<Text>>()
+  for _, entry in @entries {
+    members.get_or_insert(entry.place.group, []).push(entry.name)
+  }
+
+  members
+}
+
+// Each query gives the same rows as its reduced form and as its group's core, and each link in
+// the hierarchy is a true containment.
+pub spec fn Catalog.is_true(self) -> Bool {
+  @hierarchy.is_true() and every _, entry in @entries {
+    give_same_rows(entry.written.query.select, entry.reduction.core.select)
+      and @hierarchy.groups.get(entry.place.group) is some(group)
+      and give_same_rows(entry.written.query.select, group.core.select)
+  }
+}
+
+// Checks every mapping.
+pub fn Catalog.check(self) -> Bool {
+  claim if result { @is_true() }
+
+  for _, entry in @entries {
+    group = @hierarchy.groups.get(entry.place.group) else return false
+    if not entry.reduction.evidence.holds(entry.written.query, entry.reduction.core) {
+      return false
+    }
+
+    if not entry.place.evidence.holds(entry.written.query, group.core) { return false }
+  }
+
+  @hierarchy.check()
+}
+
+// What a user relies on in deleting a duplicate, or in using a broader query for a narrower one.
+pub proof fn filing_loses_no_rows(catalog: Catalog, first_key: Text, second_key: Text) {
+  require catalog.is_true()
+  claim if catalog.entries.get(first_key) is some(first)
+      and catalog.entries.get(second_key) is some(second) {
+    (if first.place.group == second.place.group {
+      give_same_rows(first.written.query.select, second.written.query.select)
+    })
+      and if catalog.hierarchy.groups[second.place.group].broader.has(first.place.group) {
+        contains(first.written.query.select, second.written.query.select)
+      }
+  }
+}
