@@ -1,4 +1,5 @@
 // The tables, the saved queries and their hierarchy. This is all that's stored.
+import bytes { Bytes }
 import ./hierarchy { GroupId, Hierarchy, Placement }
 import ./mapping { contains, give_same_rows }
 import ./named { NamedQuery, whole_table }
@@ -23,6 +24,8 @@ pub type Catalog {
   pub readonly entries: Map<Text, Entry> = Map(),
   pub readonly hierarchy: Hierarchy,
 }
+
+pub Catalog is Bytes { is_saved = true }
 
 pub data Refused { message: Text }
 pub type Addition = new_table | new_query | already_there

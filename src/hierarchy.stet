@@ -2,6 +2,7 @@
 //
 // Each group lists every group that's known to contain it, and not just the nearest, so removing
 // one needs no new search. If a group is in neither of another's lists, there's no mapping.
+import bytes { Bytes }
 import ./containment { Finding, find_mapping }
 import ./mapping { Equivalence, Mapping, compose, contains, identity, is_mapping }
 import ./query { Query }
@@ -17,6 +18,8 @@ pub data Group {
 }
 
 pub type Hierarchy { pub readonly groups: Map<GroupId, Group> = Map(), next_id: Int = 0 }
+
+pub Hierarchy is Bytes
 
 // `evidence` leads from a query to its group's core.
 pub data Placement { group: GroupId, evidence: Equivalence }

@@ -16,6 +16,12 @@ pub type Query { pub readonly select: Select, classes: Classes? }
     }
   }
 
+// Only the query itself is saved. The rest is worked out again.
+pub Query is StandIn {
+  fn stand_in(self) -> Select { @select }
+  fn from_stand_in(take select: Select) -> Query? { Query(select) }
+}
+
 spec fn are_true(classes: Classes, database: [Row], picks: [Size]) -> Bool {
   every cell, term in classes { are_equal(:cell(cell), term, database, picks) }
 }

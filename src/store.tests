@@ -1,0 +1,47 @@
+import system { FakeDisk }
+import ./search { default_steps }
+import ./tokens { split_statements }
+import ./syntax
+
+fn add_office(edit catalog: Catalog) {
+  sql = """
+    CREATE TABLE t (a INT, b TEXT);
+    CREATE VIEW every_a AS SELECT a FROM t;
+    CREATE VIEW some_a AS SELECT x.a FROM t x, t y WHERE x.b = y.b AND y.b = 'k';
+    """
+
+  for statement in split_statements(sql) {
+    _ = catalog.add(syntax.parse(statement), statement.text, default_steps)
+  }
+}
+
+with Fs, Disk, FileInfo, FileControl = FakeDisk.new()
+
+test "a catalog reads back" {
+  expect load("office") fails StoreError.missing
+  expect update("office", false, add_office) fails StoreError.missing
+  update("office", true, add_office)
+
+  var expected = Catalog()
+  add_office(edit expected)
+  expect encode(load("office")) == encode(expected) and load("office").entries.size == 2
+}
+
+test "any changed bit or lost ending is noticed" {
+  var catalog = Catalog()
+  add_office(edit catalog)
+  var contents = encode(catalog)
+  for at in 0..contents.size {
+    expect decode(contents[..at]) fails StoreError.damaged
+    contents[at] ^= 1 << (at % 8)
+    expect decode(contents) fails StoreError.damaged
+    contents[at] ^= 1 << (at % 8)
+  }
+}
+
+test "a damaged catalog isn't written over" {
+  io.make_folders("office")
+  io.save("office/catalog", header)
+  expect update("office", true, add_office) fails StoreError.damaged
+  expect io.read("office/catalog") == header.bytes
+}
