@@ -18,6 +18,13 @@ pub data SelectSyntax { items: List<Item>, sources: List<Source>, comparisons: L
 
 pub type Definition = table(Table) | query(name: Text, SelectSyntax)
 
+pub fn Definition.name(self) -> Str {
+  match self {
+    :table(table) => table.name
+    :query(name, _) => name
+  }
+}
+
 // `name` is none if the statement went wrong before it gave one.
 pub data Unreadable { name: Text?, problem: Problem }
 

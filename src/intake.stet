@@ -1,0 +1,68 @@
+// Adds the statements of some SQL files to a catalog. One that can't be accepted is reported, and
+// doesn't hold up the rest, since an office's queries are bound to include other kinds.
+import ./catalog { Catalog, Refused }
+import ./parser { name_sql }
+import ./syntax { Definition, Unreadable }
+import ./tokens { Problem, split_statements }
+
+pub data Script { file: Text, sql: Text }
+
+// Each of `refusals` is a message that starts with a file and a line.
+pub data Summary {
+  tables: Size = 0,
+  queries: Size = 0,
+  already_there: Size = 0,
+  refusals: List<Text> = [],
+}
+
+// A file that can't be split into statements. Nothing is added then.
+pub data BrokenScript { message: Text }
+
+data Pending { location: Text, statement: Text, definition: Definition }
+
+pub fn add_scripts(edit catalog: Catalog, scripts: [Script], steps: Size) -> Summary {
+  var summary = Summary {}, pending = List<Pending>()
+  for script in scripts { pending.append(read_script(script, edit summary.refusals)) }
+
+  // Tables go first, so that the order of the files doesn't matter.
+  pending.sort_by(item => Int(item.definition is :query(_, _)))
+  for item in pending {
+    addition = catalog.add(item.definition, item.statement, steps) catch Refused(reason) {
+      summary.refusals.push(refusal(item.location, item.definition.name(), reason.message))
+      continue
+    }
+
+    match addition {
+      :new_table => summary.tables += 1
+      :new_query => summary.queries += 1
+      :already_there => summary.already_there += 1
+    }
+  }
+
+  catalog.settle()
+  summary
+}
+
+fn read_script(script: Script, edit refusals: List<Text>) -> List<Pending> {
+  statements = split_statements(script.sql) catch Problem(problem) {
+    fail BrokenScript { message: "{script.file}:{problem.line}: {problem.message}" }
+  }
+
+  var pending = List<Pending>()
+  for statement in statements {
+    definition = syntax.parse(statement) catch Unreadable { name, problem } {
+      refusals.push(refusal("{script.file}:{problem.line}", name, problem.message))
+      continue
+    }
+
+    location = "{script.file}:{statement.tokens[0].line}"
+    pending.push(Pending { location, statement: statement.text, definition })
+  }
+
+  pending
+}
+
+fn refusal(location: Str, name: Str?, message: Str) -> Text {
+  subject = if name is some(known) { name_sql(known) } else { "a statement" }
+  "{location}: {subject} was refused: {message}"
+}
