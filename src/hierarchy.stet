@@ -145,6 +145,16 @@ pub fn Hierarchy.nearest_broader(self, id: GroupId) -> List<GroupId> {
   nearest
 }
 
+// Returns the groups that have each group among their nearest broader ones.
+pub fn Hierarchy.nearest_narrower(self) -> Map<GroupId, List<GroupId>> {
+  var below = Map.of(@groups.keys(), id => (id, List<GroupId>()))
+  for id, _ in @groups {
+    for above in @nearest_broader(id) { below[above].push(id) }
+  }
+
+  below
+}
+
 pub spec fn Hierarchy.is_true(self) -> Bool {
   every _, group in @groups {
     every id, _ in group.broader {

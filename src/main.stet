@@ -2,7 +2,7 @@
 import cli
 import io
 import system
-import ./catalog { Catalog }
+import ./catalog { Catalog, Refused }
 import ./intake { BrokenScript, Script }
 import ./report
 import ./search { default_steps }
@@ -18,6 +18,8 @@ data Options {
 type Command =
   | add(files: Files)  // file the CREATE TABLE and CREATE VIEW statements in SQL files
   | duplicates         // list the queries that give the same rows, a group on each line
+  | hierarchy          // list each group below the broader ones that contain it
+  | show(query: Text)  // print a query, its reduced form and its neighbors
 
 type Files = List<cli.File> where it.size > 0
 
@@ -43,6 +45,11 @@ fn run(folder: Path, options: Options) -> u8 {
   match options.command {
     :add(files) => return add(folder, files, options.steps)
     :duplicates => print(report.duplicates(store.load(folder)))
+    :hierarchy => print(report.outline(store.load(folder)))
+    :show(name) => {
+      catalog = store.load(folder)
+      print(report.details(catalog, catalog.entry(name)))
+    }
   }
 
   0
@@ -59,6 +66,7 @@ fn main() -> u8 {
   folder: Path = if options.catalog is some(named) { named.path() } else { "catalog" }
   run(folder, options) catch failure {
     match failure {
+      Refused(reason) => complain(exit_refused, reason.message)
       BrokenScript(broken) => complain(exit_trouble, broken.message)
       StoreError(reason) => complain(exit_trouble, "{folder.display()}: {reason.message}")
       io.Error(reason) => complain(exit_trouble, "{reason.unquoted()}")

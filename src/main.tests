@@ -71,6 +71,8 @@ test "a refused statement is named, and the rest are filed" with scenarios {
   })
 }
 
+fn refusal(message: Str) -> CommandResult { CommandResult { ..trouble(message), exit_code: 1 } }
+
 fn trouble(message: Str) -> CommandResult {
   CommandResult { exit_code: 2, stderr: "agree: {message}\n" }
 }
@@ -89,7 +91,49 @@ test "trouble with a file adds nothing" with scenarios {
   })
 }
 
-const reads: List<Text> = ["duplicates"]
+test "the hierarchy shows each group below its nearest broader ones" with scenarios {
+  with_office(() => {
+    _ = output_of("add more.sql")
+    expect output_of("hierarchy") == """
+      everyone = roster
+        in_oslo = [Oslo copy]
+          managed_in_oslo
+        managed
+          managed_in_oslo (see above)
+      """
+  })
+}
+
+test "show gives a query's reduced form and its neighbors" with scenarios {
+  with_office(() => {
+    _ = output_of("add more.sql")
+    expect output_of("show 'oslo COPY'") == """
+      CREATE VIEW [Oslo copy] AS SELECT b.name FROM staff a JOIN staff b ON a.city = b.city WHERE a.city = "Oslo";
+
+      Reduced: SELECT DISTINCT b.name FROM staff AS b WHERE b.city = 'Oslo';
+      Redundant: staff AS a
+      Same as: in_oslo
+      Just broader: everyone
+      Just narrower: managed_in_oslo
+      """
+    expect run_command("show x") == refusal("there's no query named x")
+  })
+}
+
+test "a query that can't give a row is below every other of its width" with scenarios {
+  with_office(() => {
+    write_file("none.sql", "CREATE VIEW nobody AS SELECT name FROM staff WHERE id = 1 AND id = 2")
+    _ = output_of("add none.sql")
+    expect output_of("show nobody").ends_with("""
+      Reduced: SELECT DISTINCT NULL AS name WHERE 1 = 0;
+      Redundant: staff
+      Its conditions can never all hold.
+      Just broader: in_oslo, managed
+      """)
+  })
+}
+
+const reads: List<Text> = ["hierarchy"]
 
 table Concurrent | arguments: Str {
   add_more       | "add more.sql"

@@ -1,5 +1,6 @@
 // The text that each command prints.
-import ./catalog { Catalog }
+import ./catalog { Catalog, Entry }
+import ./hierarchy { GroupId }
 import ./intake { Summary }
 import ./parser { name_sql }
 
@@ -28,4 +29,60 @@ pub fn duplicates(catalog: Catalog) -> Text {
   }
 
   text
+}
+
+// Indents each group below its nearest broader ones. A group that's below several is only given in
+// full the first time, which keeps the outline to a line for each link.
+pub fn outline(catalog: Catalog) -> Text {
+  (members, below) = (catalog.members(), catalog.hierarchy.nearest_narrower())
+  var pending = List<(GroupId, Size)>()
+  for id, group in catalog.hierarchy.groups {
+    if group.broader.is_empty() { pending.push((id, 0)) }
+  }
+
+  pending.reverse()
+  var text = "", shown = Set<GroupId>()
+  while pending.pop() is some((id, depth)) {
+    text.add("  ".repeat(depth))
+    if not shown.add(id) {
+      text.add("{name_sql(members[id][0])} (see above)\n")
+      continue
+    }
+
+    text.add("{members[id].map(name => name_sql(name)).join(" = ")}\n")
+    for narrower in reverse below[id] { pending.push((narrower, depth + 1)) }
+  }
+
+  text
+}
+
+pub fn details(catalog: Catalog, entry: Entry) -> Text {
+  (id, members) = (entry.place.group, catalog.members())
+  var removed = List<Text>()
+  for source in 0..entry.written.aliases.size {
+    if not entry.reduction.evidence.back.has(source) {
+      removed.push(entry.written.source_sql(source, catalog.tables))
+    }
+  }
+
+  var text = "{entry.statement};\n\nReduced: {entry.reduced().sql(catalog.tables)};\n"
+  if not removed.is_empty() { text.add("Redundant: {removed.join(", ")}\n") }
+  if entry.reduction.core.is_impossible() { text.add("Its conditions can never all hold.\n") }
+  add_names(edit text, "Same as", members[id].filter(name => name != entry.name))
+  add_names(edit text, "Just broader", first_names(catalog.hierarchy.nearest_broader(id), members))
+  add_names(
+    edit text,
+    "Just narrower",
+    first_names(catalog.hierarchy.nearest_narrower()[id], members),
+  )
+  text
+}
+
+// A group goes by the name of its first query.
+fn first_names(groups: [GroupId], members: Map<GroupId, List<Text>>) -> List<Text> {
+  groups.map(id => members[id][0])
+}
+
+fn add_names(edit text: Text, heading: Str, names: [Text]) {
+  if not names.is_empty() { text.add("{heading}: {names_text(names)}\n") }
 }
