@@ -96,6 +96,25 @@ fn Catalog.add_query(
 
 fn Catalog.look_up(self, name: Str) -> NamedQuery? { whole_table(try @find_table(name), @tables) }
 
+// Runs each undecided search again.
+pub fn Catalog.retry(edit self, steps: Size) {
+  for _, edit entry in @entries {
+    if not entry.reduction.is_undecided { continue }
+    further = reduce(entry.reduction.core, steps)
+    entry.reduction = Reduction {
+      ..further,
+      evidence: entry.reduction.evidence.then(further.evidence),
+    }
+  }
+
+  @hierarchy.retry(steps)
+  @settle()
+}
+
+pub fn Catalog.undecided_count(self) -> Int {
+  @hierarchy.undecided_pairs().size + @entries.count((_, entry) => entry.reduction.is_undecided)
+}
+
 pub fn Catalog.settle(edit self) {
   merged = @hierarchy.settle()
   for _, edit entry in @entries {

@@ -20,6 +20,8 @@ type Command =
   | duplicates         // list the queries that give the same rows, a group on each line
   | hierarchy          // list each group below the broader ones that contain it
   | show(query: Text)  // print a query, its reduced form and its neighbors
+  | undecided          // list the searches that ran out of steps
+  | retry              // run those searches again, usually with more --steps
 
 type Files = List<cli.File> where it.size > 0
 
@@ -41,11 +43,23 @@ fn add(folder: Path, files: [cli.File], steps: Size) -> u8 {
   if summary.refusals.is_empty() { 0 } else { exit_refused }
 }
 
+// Changes a catalog that already exists, and prints its new totals.
+fn change<E>(folder: Path, apply: fn(edit Catalog) fails E) {
+  totals = store.update(folder, false, (edit catalog) => {
+    apply(edit catalog)
+    report.totals(catalog)
+  })
+
+  print(totals)
+}
+
 fn run(folder: Path, options: Options) -> u8 {
   match options.command {
     :add(files) => return add(folder, files, options.steps)
     :duplicates => print(report.duplicates(store.load(folder)))
     :hierarchy => print(report.outline(store.load(folder)))
+    :undecided => print(report.undecided(store.load(folder)))
+    :retry => change(folder, (edit catalog) => catalog.retry(options.steps))
     :show(name) => {
       catalog = store.load(folder)
       print(report.details(catalog, catalog.entry(name)))

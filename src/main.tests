@@ -133,11 +133,49 @@ test "a query that can't give a row is below every other of its width" with scen
   })
 }
 
-const reads: List<Text> = ["hierarchy"]
+// Files a copy of `managed` with no steps to spare, so that nothing about its joins is decided.
+fn add_in_a_hurry() -> Text {
+  write_file(
+    "twice.sql",
+    "CREATE VIEW twice AS SELECT s.name FROM staff s, staff b, staff c WHERE s.boss = b.id AND b.id = c.id",
+  )
+
+  output_of("add twice.sql --steps 0")
+}
+
+test "searches that run out of steps stay undecided until a retry decides them" with scenarios {
+  with_office(() => {
+    expect add_in_a_hurry().ends_with("5 queries in 4 groups, with 3 searches undecided.")
+    expect output_of("duplicates") == "in_oslo, [Oslo copy]"
+    expect output_of("undecided") == """
+      twice may have a redundant join
+      twice may contain managed
+      managed may contain twice
+      """
+    expect output_of("show managed")
+      .ends_with("Undecided, may contain it: twice\nUndecided, may be contained in it: twice")
+    expect output_of("retry --steps 0").ends_with("with 3 searches undecided.")
+
+    expect output_of("retry") == "The catalog has 5 queries in 3 groups."
+    expect output_of("undecided") == ""
+    expect output_of("duplicates") == "in_oslo, [Oslo copy]\nmanaged, twice"
+    expect output_of("show twice").contains("Redundant: staff AS c")
+  })
+}
+
+test "whatever fails, a retry is made whole or not at all" with scenarios {
+  with_office(() => {
+    _ = add_in_a_hurry()
+    check_all_or_nothing("retry", reads: reads)
+  })
+}
+
+const reads: List<Text> = ["hierarchy", "undecided"]
 
 table Concurrent | arguments: Str {
   add_more       | "add more.sql"
   add_other      | "add other.sql"
+  retry          | "retry"
   read           | "duplicates"
 }
 

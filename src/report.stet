@@ -19,7 +19,26 @@ pub fn additions(summary: Summary) -> Text {
 
 pub fn totals(catalog: Catalog) -> Text {
   queries = catalog.entries.size.with_noun("query", "queries")
-  "The catalog has {queries} in {catalog.hierarchy.groups.size.with_noun("group", "groups")}.\n"
+  groups = catalog.hierarchy.groups.size.with_noun("group", "groups")
+  count = catalog.undecided_count()
+  open = if count == 0 { "" } else { ", with {count.with_noun("search", "searches")} undecided" }
+  "The catalog has {queries} in {groups}{open}.\n"
+}
+
+pub fn undecided(catalog: Catalog) -> Text {
+  members = catalog.members()
+  var text = ""
+  for _, entry in catalog.entries {
+    if entry.reduction.is_undecided {
+      text.add("{name_sql(entry.name)} may have a redundant join\n")
+    }
+  }
+
+  for (broad, narrow) in catalog.hierarchy.undecided_pairs() {
+    text.add("{name_sql(members[broad][0])} may contain {name_sql(members[narrow][0])}\n")
+  }
+
+  text
 }
 
 pub fn duplicates(catalog: Catalog) -> Text {
@@ -68,6 +87,10 @@ pub fn details(catalog: Catalog, entry: Entry) -> Text {
   var text = "{entry.statement};\n\nReduced: {entry.reduced().sql(catalog.tables)};\n"
   if not removed.is_empty() { text.add("Redundant: {removed.join(", ")}\n") }
   if entry.reduction.core.is_impossible() { text.add("Its conditions can never all hold.\n") }
+  if entry.reduction.is_undecided {
+    text.add("It's undecided whether more joins are redundant.\n")
+  }
+
   add_names(edit text, "Same as", members[id].filter(name => name != entry.name))
   add_names(edit text, "Just broader", first_names(catalog.hierarchy.nearest_broader(id), members))
   add_names(
@@ -75,6 +98,11 @@ pub fn details(catalog: Catalog, entry: Entry) -> Text {
     "Just narrower",
     first_names(catalog.hierarchy.nearest_narrower()[id], members),
   )
+  pairs = catalog.hierarchy.undecided_pairs()
+  maybe_above = pairs.filter_map(((broad, narrow)) => if narrow == id { broad } else { none })
+  maybe_below = pairs.filter_map(((broad, narrow)) => if broad == id { narrow } else { none })
+  add_names(edit text, "Undecided, may contain it", first_names(maybe_above, members))
+  add_names(edit text, "Undecided, may be contained in it", first_names(maybe_below, members))
   text
 }
 
