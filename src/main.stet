@@ -3,6 +3,8 @@ import cli
 import io
 import system
 import ./catalog { Catalog, Refused }
+import ./comparison
+import ./comparison_report
 import ./intake { BrokenScript, Script }
 import ./report
 import ./search { default_steps }
@@ -17,11 +19,12 @@ data Options {
 
 type Command =
   | add(files: Files)  // file the CREATE TABLE and CREATE VIEW statements in SQL files
-  | duplicates         // list the queries that give the same rows, a group on each line
-  | hierarchy          // list each group below the broader ones that contain it
+  | duplicates  // list the queries that give the same rows, a group on each line
+  | hierarchy  // list each group below the broader ones that contain it
   | show(query: Text)  // print a query, its reduced form and its neighbors
-  | undecided          // list the searches that ran out of steps
-  | retry              // run those searches again, usually with more --steps
+  | compare(first: Text, second: Text)  // print a mapping or a counterexample for each direction
+  | undecided  // list the searches that ran out of steps
+  | retry  // run those searches again, usually with more --steps
 
 type Files = List<cli.File> where it.size > 0
 
@@ -43,6 +46,13 @@ fn add(folder: Path, files: [cli.File], steps: Size) -> u8 {
   if summary.refusals.is_empty() { 0 } else { exit_refused }
 }
 
+fn compare(catalog: Catalog, first_name: Str, second_name: Str, steps: Size) {
+  (first, second) = (catalog.entry(first_name), catalog.entry(second_name))
+  forward = comparison.compare(catalog, first, second, steps)
+  back = comparison.compare(catalog, second, first, steps)
+  print(comparison_report.text(first, second, forward, back, catalog.tables))
+}
+
 // Changes a catalog that already exists, and prints its new totals.
 fn change<E>(folder: Path, apply: fn(edit Catalog) fails E) {
   totals = store.update(folder, false, (edit catalog) => {
@@ -60,6 +70,7 @@ fn run(folder: Path, options: Options) -> u8 {
     :hierarchy => print(report.outline(store.load(folder)))
     :undecided => print(report.undecided(store.load(folder)))
     :retry => change(folder, (edit catalog) => catalog.retry(options.steps))
+    :compare(first, second) => compare(store.load(folder), first, second, options.steps)
     :show(name) => {
       catalog = store.load(folder)
       print(report.details(catalog, catalog.entry(name)))

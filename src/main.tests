@@ -133,6 +133,74 @@ test "a query that can't give a row is below every other of its width" with scen
   })
 }
 
+test "equivalent queries get a mapping in each direction" with scenarios {
+  with_office(() => {
+    expect output_of("compare in_oslo 'Oslo copy'") == """
+      in_oslo and [Oslo copy] are equivalent.
+
+      in_oslo contains [Oslo copy], by this mapping:
+        staff -> b
+
+      [Oslo copy] contains in_oslo, by this mapping:
+        staff AS a -> staff
+        staff AS b -> staff
+      """
+  })
+}
+
+test "a failed containment gets a counterexample" with scenarios {
+  with_office(() => {
+    expect output_of("compare in_oslo managed") == """
+      Neither of in_oslo and managed contains the other.
+
+      in_oslo lacks the row ('t2'), which managed gives on this database:
+        staff
+          id  name  city  boss
+          1   't2'  't3'  4
+          4   't5'  't6'  7
+
+      managed lacks the row ('t2'), which in_oslo gives on this database:
+        staff
+          id  name  city    boss
+          1   't2'  'Oslo'  3
+      """
+    expect output_of("compare everyone managed").starts_with("everyone is broader than managed.")
+    expect output_of("compare managed everyone").starts_with("managed is narrower than everyone.")
+    expect output_of("compare everyone managed --steps 0")
+      .starts_with("How everyone and managed compare is undecided.")
+  })
+}
+
+test "queries of different widths are unrelated, even if one has no rows" with scenarios {
+  with_office(() => {
+    write_file("wide.sql", "CREATE VIEW wide AS SELECT name, city FROM staff WHERE 1 = 2")
+    _ = output_of("add wide.sql")
+    answer = output_of("compare everyone wide")
+    expect answer.starts_with("Neither of") and answer.contains("a different number of columns")
+  })
+}
+
+test "a containment that no one mapping shows is undecided" with scenarios {
+  // If x.v isn't null, one mapping works. If it is, another works, depending on whether y.v is.
+  sql = """
+    CREATE TABLE r (v INT, node INT);
+    CREATE TABLE e (tail INT, head INT);
+    CREATE VIEW broad AS SELECT p.v FROM r p, e, r q
+      WHERE p.node = e.tail AND e.head = q.node AND q.v IS NOT NULL;
+    CREATE VIEW narrow AS SELECT x.v FROM r x, r y, r z, e xx, e xy, e yz
+      WHERE xx.tail = x.node AND xx.head = x.node AND xy.tail = x.node AND xy.head = y.node
+      AND yz.tail = y.node AND yz.head = z.node AND z.v IS NOT NULL;
+    """
+
+  with_tool(() => {
+    write_file("cases.sql", sql)
+    _ = output_of("add cases.sql")
+    answer = output_of("compare broad narrow")
+    expect answer.starts_with("How broad and narrow compare is undecided.")
+    expect answer.contains("the mapping depends on which cells are null")
+  })
+}
+
 // Files a copy of `managed` with no steps to spare, so that nothing about its joins is decided.
 fn add_in_a_hurry() -> Text {
   write_file(
@@ -154,6 +222,8 @@ test "searches that run out of steps stay undecided until a retry decides them" 
       """
     expect output_of("show managed")
       .ends_with("Undecided, may contain it: twice\nUndecided, may be contained in it: twice")
+    expect output_of("compare managed twice --steps 0").count("ran out of steps") == 2
+    expect output_of("compare managed twice").starts_with("managed and twice are equivalent.")
     expect output_of("retry --steps 0").ends_with("with 3 searches undecided.")
 
     expect output_of("retry") == "The catalog has 5 queries in 3 groups."
