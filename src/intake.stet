@@ -2,8 +2,9 @@
 // doesn't hold up the rest, since an office's queries are bound to include other kinds.
 import ./catalog { Catalog, Refused }
 import ./parser { name_sql }
+import ./problem { BrokenFile, Problem }
 import ./syntax { Definition, Unreadable }
-import ./tokens { Problem, split_statements }
+import ./tokens { split_statements }
 
 pub data Script { file: Text, sql: Text }
 
@@ -15,11 +16,9 @@ pub data Summary {
   refusals: List<Text> = [],
 }
 
-// A file that can't be split into statements. Nothing is added then.
-pub data BrokenScript { message: Text }
-
 data Pending { location: Text, statement: Text, definition: Definition }
 
+// Fails, having added nothing, if a file can't be split into statements.
 pub fn add_scripts(edit catalog: Catalog, scripts: [Script], steps: Size) -> Summary {
   var summary = Summary {}, pending = List<Pending>()
   for script in scripts { pending.append(read_script(script, edit summary.refusals)) }
@@ -45,7 +44,7 @@ pub fn add_scripts(edit catalog: Catalog, scripts: [Script], steps: Size) -> Sum
 
 fn read_script(script: Script, edit refusals: List<Text>) -> List<Pending> {
   statements = split_statements(script.sql) catch Problem(problem) {
-    fail BrokenScript { message: "{script.file}:{problem.line}: {problem.message}" }
+    fail BrokenFile { file: script.file, problem }
   }
 
   var pending = List<Pending>()

@@ -5,10 +5,13 @@ import system
 import ./catalog { Catalog, Refused }
 import ./comparison
 import ./comparison_report
-import ./intake { BrokenScript, Script }
+import ./evaluation { Rows, evaluate }
+import ./intake { Script }
+import ./problem { BrokenFile, Problem }
 import ./report
 import ./search { default_steps }
 import ./store { StoreError }
+import ./table_csv
 
 // Finds which saved queries contain or equal each other.
 data Options {
@@ -23,6 +26,7 @@ type Command =
   | hierarchy  // list each group below the broader ones that contain it
   | show(query: Text)  // print a query, its reduced form and its neighbors
   | compare(first: Text, second: Text)  // print a mapping or a counterexample for each direction
+  | run(query: Text, data: cli.File)  // run a reduced form on a folder of CSV files
   | undecided  // list the searches that ran out of steps
   | retry  // run those searches again, usually with more --steps
 
@@ -53,6 +57,20 @@ fn compare(catalog: Catalog, first_name: Str, second_name: Str, steps: Size) {
   print(comparison_report.text(first, second, forward, back, catalog.tables))
 }
 
+// Reads only the tables that the reduced form uses.
+fn run(catalog: Catalog, name: Str, data_folder: Path) {
+  entry = catalog.entry(name)
+  var data = Map<Size, Rows>()
+  for at in Set.of(entry.reduction.core.select.tables) {
+    path: Path = "{data_folder}/{catalog.tables[at].name}.csv"
+    data[at] = table_csv.read_rows(io.read_text(path), catalog.tables[at]) catch Problem(problem) {
+      fail BrokenFile { file: path.display(), problem }
+    }
+  }
+
+  print(table_csv.write_rows(entry.written.labels, evaluate(entry.reduction.core, data)))
+}
+
 // Changes a catalog that already exists, and prints its new totals.
 fn change<E>(folder: Path, apply: fn(edit Catalog) fails E) {
   totals = store.update(folder, false, (edit catalog) => {
@@ -63,7 +81,7 @@ fn change<E>(folder: Path, apply: fn(edit Catalog) fails E) {
   print(totals)
 }
 
-fn run(folder: Path, options: Options) -> u8 {
+fn dispatch(folder: Path, options: Options) -> u8 {
   match options.command {
     :add(files) => return add(folder, files, options.steps)
     :duplicates => print(report.duplicates(store.load(folder)))
@@ -71,6 +89,7 @@ fn run(folder: Path, options: Options) -> u8 {
     :undecided => print(report.undecided(store.load(folder)))
     :retry => change(folder, (edit catalog) => catalog.retry(options.steps))
     :compare(first, second) => compare(store.load(folder), first, second, options.steps)
+    :run(name, data) => run(store.load(folder), name, data.path())
     :show(name) => {
       catalog = store.load(folder)
       print(report.details(catalog, catalog.entry(name)))
@@ -89,10 +108,11 @@ fn complain(exit_code: u8, message: Str) -> u8 {
 fn main() -> u8 {
   options = cli.read<Options>("agree") catch e { return cli.report(e) }
   folder: Path = if options.catalog is some(named) { named.path() } else { "catalog" }
-  run(folder, options) catch failure {
+  dispatch(folder, options) catch failure {
     match failure {
       Refused(reason) => complain(exit_refused, reason.message)
-      BrokenScript(broken) => complain(exit_trouble, broken.message)
+      BrokenFile { file, problem } =>
+        complain(exit_trouble, "{file}:{problem.line}: {problem.message}")
       StoreError(reason) => complain(exit_trouble, "{folder.display()}: {reason.message}")
       io.Error(reason) => complain(exit_trouble, "{reason.unquoted()}")
     }

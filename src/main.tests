@@ -201,6 +201,21 @@ test "a containment that no one mapping shows is undecided" with scenarios {
   })
 }
 
+test "a reduced form runs on CSV files" with scenarios {
+  with_office(() => {
+    expect run_command("run managed data") == trouble("data/staff.csv: no such file or folder")
+    write_file(
+      "data/staff.csv",
+      "id,name,city,boss\n1,Cy,Oslo,\n2,Bo,Oslo,1\n3,Bo,Rome,1\n4,\"A, Jr\",,2\n",
+    )
+    expect output_of("run managed data") == "name\n\"A, Jr\"\nBo"
+    expect output_of("run 'Oslo copy' data") == "name\nBo\nCy"
+
+    write_file("data/staff.csv", "id,name,city,boss\n,Cy,Oslo,\n")
+    expect run_command("run managed data") == trouble("data/staff.csv:2: id can't be null")
+  })
+}
+
 // Files a copy of `managed` with no steps to spare, so that nothing about its joins is decided.
 fn add_in_a_hurry() -> Text {
   write_file(
@@ -275,7 +290,7 @@ test "damaged input doesn't hang or crash the program" (position: u16, new_byte:
   script = Script { file: "in", sql: input.utf8_lossy() }
   expect tasks.isolated(limits: tasks.Limits { cpu: :total(1s), memory: 1 << 28 }, () => {
     var catalog = Catalog()
-    _ = intake.add_scripts(edit catalog, [script], default_steps) catch BrokenScript(_) {
+    _ = intake.add_scripts(edit catalog, [script], default_steps) catch BrokenFile(_) {
       return true
     }
 

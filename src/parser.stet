@@ -1,5 +1,6 @@
 // A position in a statement's tokens, with the steps that each kind of statement is read by.
-import ./tokens { Lexeme, Problem, Token, is_word_char }
+import ./problem { Problem }
+import ./tokens { Lexeme, Token, is_word_char }
 
 // These can only be names in brackets. Many are listed though they're unsupported, so that in
 // `a LEFT JOIN b`, for example, LEFT can't pass for another name for a.

@@ -1,9 +1,10 @@
 // Reads a statement: CREATE TABLE, or CREATE VIEW with a SELECT of joins and equalities. Every
 // token has to be accounted for, so that a query with more in it is never taken for a simpler one.
 import ./parser { Parser }
+import ./problem { Problem }
 import ./schema { Table }
 import ./table_syntax { parse_columns }
-import ./tokens { Problem, Statement }
+import ./tokens { Statement }
 import ./value { Value, read_number }
 
 pub type Operand = column(source: Text?, name: Text) | literal(Value) | double_quoted(Text)

@@ -1,4 +1,5 @@
-import ./tokens { Problem, split_statements }
+import ./problem { Problem }
+import ./tokens { split_statements }
 
 fn columns_of(sql: Str) -> List<Column> {
   statements = split_statements(sql)

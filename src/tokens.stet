@@ -1,10 +1,8 @@
 // Splits SQL into statements, and those into tokens.
 import scan
 import unicode
+import ./problem { Problem }
 import ./value { Value, read_number }
-
-// Why a statement can't be accepted.
-pub data Problem { line: Int, message: Text }
 
 pub type Lexeme =
   | word(Text)           // a keyword or a plain name
