@@ -5,10 +5,12 @@ import system
 import ./catalog { Catalog, Refused }
 import ./comparison
 import ./comparison_report
+import ./counterexample { Counterexample }
 import ./evaluation { Rows, evaluate }
 import ./intake { Script }
 import ./problem { BrokenFile, Problem }
 import ./report
+import ./schema { Table }
 import ./search { default_steps }
 import ./store { StoreError }
 import ./table_csv
@@ -22,13 +24,21 @@ data Options {
 
 type Command =
   | add(files: Files)  // file the CREATE TABLE and CREATE VIEW statements in SQL files
-  | duplicates  // list the queries that give the same rows, a group on each line
-  | hierarchy  // list each group below the broader ones that contain it
+  | duplicates         // list the queries that give the same rows, a group on each line
+  | hierarchy          // list each group below the broader ones that contain it
   | show(query: Text)  // print a query, its reduced form and its neighbors
-  | compare(first: Text, second: Text)  // print a mapping or a counterexample for each direction
+  // print a mapping or a counterexample for each direction
+  | compare(first: Text, second: Text, Compare)
   | run(query: Text, data: cli.File)  // run a reduced form on a folder of CSV files
-  | undecided  // list the searches that ran out of steps
-  | retry  // run those searches again, usually with more --steps
+  | undecided                         // list the searches that ran out of steps
+  | retry                             // run those searches again, usually with more --steps
+
+data Compare {
+  // also write each counterexample as CSV files, in only-first or only-second here
+  save: cli.File?,
+}
+
+Compare is cli.Cli { save as "--save FOLDER" }
 
 type Files = List<cli.File> where it.size > 0
 
@@ -50,11 +60,31 @@ fn add(folder: Path, files: [cli.File], steps: Size) -> u8 {
   if summary.refusals.is_empty() { 0 } else { exit_refused }
 }
 
-fn compare(catalog: Catalog, first_name: Str, second_name: Str, steps: Size) {
+fn compare(catalog: Catalog, first_name: Str, second_name: Str, steps: Size, save: Path?) {
   (first, second) = (catalog.entry(first_name), catalog.entry(second_name))
   forward = comparison.compare(catalog, first, second, steps)
   back = comparison.compare(catalog, second, first, steps)
   print(comparison_report.text(first, second, forward, back, catalog.tables))
+
+  folder = save else return
+  used = Set.of(first.written.query.select.tables + second.written.query.select.tables)
+  if back is :not_contained(example) {
+    save_database("{folder}/only-first", example, used, catalog.tables)
+  }
+
+  if forward is :not_contained(example) {
+    save_database("{folder}/only-second", example, used, catalog.tables)
+  }
+}
+
+// No file is replaced, in case it holds real data.
+fn save_database(folder: Path, example: Counterexample, used: Set<Size>, tables: [Table]) {
+  io.make_folders(folder)
+  for at in used {
+    header = tables[at].columns.map(column => column.name)
+    rows: Rows = example.database.filter(row => row.table == at).map(row => row.values)
+    io.save_new("{folder}/{tables[at].name}.csv", table_csv.write_rows(header, rows))
+  }
 }
 
 // Reads only the tables that the reduced form uses.
@@ -88,7 +118,9 @@ fn dispatch(folder: Path, options: Options) -> u8 {
     :hierarchy => print(report.outline(store.load(folder)))
     :undecided => print(report.undecided(store.load(folder)))
     :retry => change(folder, (edit catalog) => catalog.retry(options.steps))
-    :compare(first, second) => compare(store.load(folder), first, second, options.steps)
+    :compare(first, second, more) => {
+      compare(store.load(folder), first, second, options.steps, more.save?.path())
+    }
     :run(name, data) => run(store.load(folder), name, data.path())
     :show(name) => {
       catalog = store.load(folder)

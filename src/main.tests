@@ -216,6 +216,19 @@ test "a reduced form runs on CSV files" with scenarios {
   })
 }
 
+test "a saved counterexample tells the queries apart when they're run" with scenarios {
+  with_office(() => {
+    _ = output_of("compare in_oslo managed --save why")
+    expect output_of("run in_oslo why/only-first") == "name\nt2"
+    expect output_of("run managed why/only-first") == "name"
+    expect output_of("run in_oslo why/only-second") == "name"
+    expect output_of("run managed why/only-second") == "name\nt2"
+
+    again = run_command("compare everyone managed --save why")
+    expect again.exit_code == 2 and again.stderr.contains("why/only-first/staff.csv")
+  })
+}
+
 // Files a copy of `managed` with no steps to spare, so that nothing about its joins is decided.
 fn add_in_a_hurry() -> Text {
   write_file(
