@@ -96,6 +96,18 @@ fn Catalog.add_query(
 
 fn Catalog.look_up(self, name: Str) -> NamedQuery? { whole_table(try @find_table(name), @tables) }
 
+// Removes all of these queries, or if one is unknown, none.
+pub fn Catalog.remove(edit self, names: [Text]) {
+  for name in names { _ = @entry(name) }
+  keys = Set.of(names.map(name => name_key(name)))
+  @entries.retain((key, _) => not keys.has(key))
+
+  members = @members()
+  for id in @hierarchy.groups.keys() {
+    if not members.has(id) { @hierarchy.remove(id) }
+  }
+}
+
 // Runs each undecided search again.
 pub fn Catalog.retry(edit self, steps: Size) {
   for _, edit entry in @entries {

@@ -30,6 +30,7 @@ type Command =
   // print a mapping or a counterexample for each direction
   | compare(first: Text, second: Text, Compare)
   | run(query: Text, data: cli.File)  // run a reduced form on a folder of CSV files
+  | remove(queries: Names)            // take queries out of the catalog
   | undecided                         // list the searches that ran out of steps
   | retry                             // run those searches again, usually with more --steps
 
@@ -40,6 +41,7 @@ data Compare {
 
 Compare is cli.Cli { save as "--save FOLDER" }
 
+type Names = List<Text> where it.size > 0
 type Files = List<cli.File> where it.size > 0
 
 Options is cli.Cli {
@@ -122,6 +124,7 @@ fn dispatch(folder: Path, options: Options) -> u8 {
       compare(store.load(folder), first, second, options.steps, more.save?.path())
     }
     :run(name, data) => run(store.load(folder), name, data.path())
+    :remove(names) => change(folder, (edit catalog) => catalog.remove(names))
     :show(name) => {
       catalog = store.load(folder)
       print(report.details(catalog, catalog.entry(name)))

@@ -229,6 +229,21 @@ test "a saved counterexample tells the queries apart when they're run" with scen
   })
 }
 
+test "removing queries closes up the hierarchy" with scenarios {
+  with_office(() => {
+    _ = output_of("add more.sql")
+    expect run_command("remove managed x") == refusal("there's no query named x")
+    expect output_of("remove everyone managed") == "The catalog has 4 queries in 3 groups."
+    expect output_of("hierarchy") == "roster\n  in_oslo = [Oslo copy]\n    managed_in_oslo"
+    _ = output_of("remove in_oslo 'Oslo copy'")
+    expect output_of("hierarchy") == "roster\n  managed_in_oslo"
+  })
+}
+
+test "whatever fails, a removal is made whole or not at all" with scenarios {
+  with_office(() => check_all_or_nothing("remove everyone in_oslo", reads: reads))
+}
+
 // Files a copy of `managed` with no steps to spare, so that nothing about its joins is decided.
 fn add_in_a_hurry() -> Text {
   write_file(
@@ -274,6 +289,7 @@ table Concurrent | arguments: Str {
   add_more       | "add more.sql"
   add_other      | "add other.sql"
   retry          | "retry"
+  remove         | "remove everyone in_oslo"
   read           | "duplicates"
 }
 
