@@ -23,7 +23,8 @@ pub fn evaluate(query: Query, data: Map<Size, Rows>) -> Rows {
   var joined = Relation { classes: [], rows: Set.of([List<Value>()]) }
   while next_to_join(waiting, joined) is some(at) {
     next = waiting.remove(at)
-    needed = Set.of(outputs + waiting.flat_map(relation => relation.classes))
+    var needed = Set.of(outputs)
+    for relation in waiting { needed.extend(relation.classes) }
     joined = join(joined, next, needed)
   }
 
@@ -95,7 +96,7 @@ fn join(left: Relation, right: Relation, needed: Set<Term>) -> Relation {
   for key, starts in left_groups {
     ends = right_groups.get(key) else continue
     for start in starts {
-      for end in ends { joined.rows.add(start + end) }
+      for end in ends { joined.rows.add((copy start) + end) }
     }
   }
 
