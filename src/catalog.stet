@@ -16,6 +16,7 @@ pub data Entry {
   written: NamedQuery,
   reduction: Reduction,
   place: Placement,
+  built_on: List<Text>,  // the keys of the saved queries in its FROM
 }
 
 // `entries` is keyed by `name_key`. A table never moves, since queries refer to its position.
@@ -77,10 +78,14 @@ fn Catalog.add_query(
   }
 
   if @entries.get(name_key(name)) is some(existing) {
-    if existing.written.is_same_as(written) { return :already_there }
+    if existing.statement == statement or existing.written.is_same_as(written) {
+      return :already_there
+    }
+
     fail Refused { message: "a different query has that name, so remove it first" }
   }
 
+  built_on = select.sources.map(source => name_key(source.name)).filter(key => @entries.has(key))
   reduction = reduce(written.query, steps)
   place = @hierarchy.file(reduction.core, steps)
   @entries[name_key(name)] = Entry {
@@ -89,17 +94,38 @@ fn Catalog.add_query(
     place: Placement { ..place, evidence: reduction.evidence.then(place.evidence) },
     written,
     reduction,
+    built_on,
   }
 
   :new_query
 }
 
-fn Catalog.look_up(self, name: Str) -> NamedQuery? { whole_table(try @find_table(name), @tables) }
+// A saved query stands for its reduced form, so that redundant joins don't pile up in layers.
+fn Catalog.look_up(self, name: Str) -> NamedQuery? {
+  if @entries.get(name_key(name)) is some(entry) { return entry.reduced() }
+  whole_table(try @find_table(name), @tables)
+}
 
-// Removes all of these queries, or if one is unknown, none.
+// Returns whether everything that the definition selects from is here.
+pub fn Catalog.has_sources_for(self, definition: Definition) -> Bool {
+  :query(_, select) = definition else return true
+  select.sources.all(
+    source => @entries.has(name_key(source.name)) or @find_table(source.name) is not none
+  )
+}
+
+// Removes all of these queries, or none if one is unknown or is still built on.
 pub fn Catalog.remove(edit self, names: [Text]) {
   for name in names { _ = @entry(name) }
   keys = Set.of(names.map(name => name_key(name)))
+  for key, entry in @entries {
+    if not keys.has(key) and entry.built_on.first_where(base => keys.has(base)) is some(needed) {
+      fail Refused {
+        message: "{name_sql(entry.name)} is built on {name_sql(@entries[needed].name)}",
+      }
+    }
+  }
+
   @entries.retain((key, _) => not keys.has(key))
 
   members = @members()

@@ -23,23 +23,39 @@ pub fn add_scripts(edit catalog: Catalog, scripts: [Script], steps: Size) -> Sum
   var summary = Summary {}, pending = List<Pending>()
   for script in scripts { pending.append(read_script(script, edit summary.refusals)) }
 
-  // Tables go first, so that the order of the files doesn't matter.
-  pending.sort_by(item => Int(item.definition is :query(_, _)))
-  for item in pending {
-    addition = catalog.add(item.definition, item.statement, steps) catch Refused(reason) {
-      summary.refusals.push(refusal(item.location, item.definition.name(), reason.message))
-      continue
+  // A query waits for what it selects from, so statements can come in any order.
+  loop {
+    count = pending.size
+    var waiting = List<Pending>()
+    for item in take pending {
+      if catalog.has_sources_for(item.definition) {
+        add_one(edit catalog, item, steps, edit summary)
+      } else {
+        waiting.push(item)
+      }
     }
 
-    match addition {
-      :new_table => summary.tables += 1
-      :new_query => summary.queries += 1
-      :already_there => summary.already_there += 1
-    }
+    pending = waiting
+    if pending.size == count { break }
   }
 
+  // These select from something that's missing, which their refusals will name.
+  for item in pending { add_one(edit catalog, item, steps, edit summary) }
   catalog.settle()
   summary
+}
+
+fn add_one(edit catalog: Catalog, item: Pending, steps: Size, edit summary: Summary) {
+  addition = catalog.add(item.definition, item.statement, steps) catch Refused(reason) {
+    summary.refusals.push(refusal(item.location, item.definition.name(), reason.message))
+    return
+  }
+
+  match addition {
+    :new_table => summary.tables += 1
+    :new_query => summary.queries += 1
+    :already_there => summary.already_there += 1
+  }
 }
 
 fn read_script(script: Script, edit refusals: List<Text>) -> List<Pending> {

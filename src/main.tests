@@ -41,7 +41,7 @@ test "queries are filed, in any order of files, and stay filed" with scenarios {
       == "Added 1 table and 6 queries.\nThe catalog has 6 queries in 4 groups."
     expect output_of("add more.sql")
       == "Added 0 tables and 0 queries. Already there: 2.\nThe catalog has 6 queries in 4 groups."
-    expect output_of("duplicates") == "roster, everyone\nin_oslo, [Oslo copy]"
+    expect output_of("duplicates") == "everyone, roster\nin_oslo, [Oslo copy]"
   })
 }
 
@@ -242,6 +242,26 @@ test "removing queries closes up the hierarchy" with scenarios {
 
 test "whatever fails, a removal is made whole or not at all" with scenarios {
   with_office(() => check_all_or_nothing("remove everyone in_oslo", reads: reads))
+}
+
+test "a query can be built on others, which then can't be removed alone" with scenarios {
+  sql = """
+    CREATE VIEW upper AS SELECT who FROM lower WHERE place = 'Oslo';
+    CREATE VIEW lower AS SELECT s.name AS who, s.city AS place FROM staff s, everyone;
+    CREATE VIEW both AS SELECT m.name FROM managed m, staff m_s WHERE m_s.city = 'Rome';
+    CREATE VIEW circle AS SELECT * FROM circle;
+    """
+
+  with_office(() => {
+    write_file("layers.sql", sql)
+    expect run_command("add layers.sql").stderr
+      == "layers.sql:4: circle was refused: there's no table or query named circle\n"
+    expect output_of("duplicates") == "in_oslo, [Oslo copy], upper"
+    expect output_of("show both").contains("FROM staff AS m_s, staff AS m_b, staff AS m_s_ WHERE")
+
+    expect run_command("remove lower") == refusal("upper is built on lower")
+    expect output_of("remove lower upper") == "The catalog has 5 queries in 4 groups."
+  })
 }
 
 // Files a copy of `managed` with no steps to spare, so that nothing about its joins is decided.
