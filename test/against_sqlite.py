@@ -1,0 +1,114 @@
+#!/usr/bin/env python3
+"""Files random queries with the built program, and has SQLite judge what it says about them."""
+import os
+import random
+import re
+import shutil
+import sqlite3
+import subprocess
+
+rng = random.Random(1)
+TABLES = {"r": ["a INT NOT NULL", "b INT", "c TEXT"], "s": ["a INT", "b INT", "c TEXT"]}
+VALUES = {"a": [0, 1, 2], "b": [0, 1, 2], "c": ["x", "y"]}
+
+
+def agree(*arguments):
+    command = [os.environ["PROGRAM"], *arguments]
+    return subprocess.run(command, check=True, stdout=subprocess.PIPE, text=True).stdout
+
+
+def random_select(views):
+    """Every query has the columns a, b and c, as the tables do, so it can stand in for one."""
+    sources = [
+        rng.choice(views) if views and rng.random() < 0.15 else rng.choice("rrs")
+        for _ in range(rng.randint(1, 3))
+    ]
+
+    def cell(column):
+        return f"t{rng.randrange(len(sources))}.{column}"
+
+    def condition():
+        column, kind = rng.choice("abc"), rng.random()
+        if kind < 0.1:
+            return f"{cell(column)} IS NOT NULL"
+        if kind < 0.3:
+            return f"{cell(column)} = {rng.choice(VALUES[column])!r}"
+        return f"{cell(column)} = {cell('c' if column == 'c' else rng.choice('ab'))}"
+
+    outputs = f"t0.a AS a, {rng.choice(['t0.b', cell('b'), '1', 'NULL'])} AS b, t0.c AS c"
+    conditions = " AND ".join(condition() for _ in range(rng.randint(0, 3)))
+    tables = ", ".join(f"{source} t{at}" for at, source in enumerate(sources))
+    return f"SELECT DISTINCT {outputs} FROM {tables}" + (f" WHERE {conditions}" if conditions else "")
+
+
+def write_random_data(folder):
+    os.makedirs(folder)
+    for table, columns in TABLES.items():
+        lines = ["a,b,c"]
+        for _ in range(rng.randint(0, 6)):
+            choices = [VALUES[column[0]] + ([] if "NOT NULL" in column else [""]) for column in columns]
+            lines.append(",".join(str(rng.choice(values)) for values in choices))
+        with open(f"{folder}/{table}.csv", "w") as file:
+            file.write("\n".join(lines) + "\n")
+
+
+def parse_csv(text):
+    return [
+        tuple(None if cell == "" else int(cell) if cell.isdigit() else cell for cell in line.split(","))
+        for line in text.splitlines()[1:]
+    ]
+
+
+def load(folder):
+    for table in TABLES:
+        database.execute(f"DELETE FROM {table}")
+        if os.path.exists(f"{folder}/{table}.csv"):
+            with open(f"{folder}/{table}.csv") as file:
+                database.executemany(f"INSERT INTO {table} VALUES (?, ?, ?)", parse_csv(file.read()))
+
+
+def rows(view):
+    return set(database.execute(f"SELECT * FROM {view}"))
+
+
+names = [f"q{number}" for number in range(250)]
+script = [f"CREATE TABLE {table} ({', '.join(columns)});" for table, columns in TABLES.items()]
+script += [f"CREATE VIEW {name} AS {random_select(names[:min(at, 40)])};" for at, name in enumerate(names)]
+with open("all.sql", "w") as file:
+    file.write("\n".join(script))
+database = sqlite3.connect(":memory:")
+database.executescript("\n".join(script))
+assert "undecided" not in agree("add", "all.sql")
+
+reduced = {name: re.search("^Reduced: (.*)$", agree("show", name), re.M)[1] for name in names}
+groups = [line.split(", ") for line in agree("duplicates").splitlines()]
+links, path = [], []
+for line in agree("hierarchy").splitlines():
+    path[(len(line) - len(line.lstrip())) // 2 :] = [line.split()[0]]
+    if len(path) > 1:
+        links.append(tuple(path[-2:]))
+assert len(groups) > 10 and len(links) > 100
+
+for turn in range(40):
+    write_random_data(f"data{turn}")
+    load(f"data{turn}")
+    answers = {name: rows(name) for name in names}
+    for name in names:
+        assert set(database.execute(reduced[name])) == answers[name], name
+    for group in groups:
+        assert all(answers[name] == answers[group[0]] for name in group), group
+    for broad, narrow in links:
+        assert answers[broad] >= answers[narrow], (broad, narrow)
+    for name in rng.sample(names, 6):
+        assert set(parse_csv(agree("run", name, f"data{turn}"))) == answers[name], name
+
+# Each direction of each comparison has a mapping, or a counterexample that SQLite confirms.
+for first, second in rng.sample(links, 100) + [rng.sample(names, 2) for _ in range(200)]:
+    shutil.rmtree("why", ignore_errors=True)
+    answer = agree("compare", first, second, "--save", "why")
+    for folder, giver, other in [("only-first", first, second), ("only-second", second, first)]:
+        if f"\n{other} contains {giver}," in answer:
+            continue
+        row = re.search(rf"^{other} lacks the row (\(.*\)), which", answer, re.M)[1]
+        load(f"why/{folder}")
+        assert database.execute(f"VALUES {row}").fetchone() in rows(giver) - rows(other), answer
