@@ -29,6 +29,11 @@ fn search_for_mapping(
 ) -> Mapping? {
   if broad.outputs.size != narrow.select.outputs.size { return none }
   if narrow.is_impossible() { return [] }
+  if not broad.tables.all(table => narrow.select.tables.has(table)) { return none }
+
+  // Before the search proper, each source and term is tried against each target.
+  parts = broad.tables.size + broad.outputs.size + 2 * broad.conditions.size
+  budget.spend(parts * narrow.select.tables.size)
 
   var options = Options()
   for table in broad.tables {

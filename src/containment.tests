@@ -34,3 +34,7 @@ test "cliques are hard, and end as undecided" {
   expect find_mapping(clique(4).select, clique(3), default_steps) == :no_mapping
   expect find_mapping(clique(3).select, clique(4), default_steps) is :found(_)
 }
+
+test "setting up a search takes steps too, so a huge query can't outlast them" {
+  expect find_mapping(path(1500).select, path(1500), default_steps, avoided: 0) == :undecided
+}

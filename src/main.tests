@@ -276,18 +276,22 @@ fn add_in_a_hurry() -> Text {
 
 test "searches that run out of steps stay undecided until a retry decides them" with scenarios {
   with_office(() => {
-    expect add_in_a_hurry().ends_with("5 queries in 4 groups, with 3 searches undecided.")
+    expect add_in_a_hurry().ends_with("5 queries in 4 groups, with 7 searches undecided.")
     expect output_of("duplicates") == "in_oslo, [Oslo copy]"
     expect output_of("undecided") == """
       twice may have a redundant join
+      twice may contain everyone
+      twice may contain in_oslo
       twice may contain managed
+      everyone may contain twice
+      in_oslo may contain twice
       managed may contain twice
       """
     expect output_of("show managed")
       .ends_with("Undecided, may contain it: twice\nUndecided, may be contained in it: twice")
     expect output_of("compare managed twice --steps 0").count("ran out of steps") == 2
     expect output_of("compare managed twice").starts_with("managed and twice are equivalent.")
-    expect output_of("retry --steps 0").ends_with("with 3 searches undecided.")
+    expect output_of("retry --steps 0").ends_with("with 7 searches undecided.")
 
     expect output_of("retry") == "The catalog has 5 queries in 3 groups."
     expect output_of("undecided") == ""
