@@ -46,3 +46,9 @@ test "a core that isn't undecided has no source to spare" (seed: Int, steps: u8)
     }
   }
 }
+
+test "hundreds of copies of one join are removed" {
+  joins = List.filled_by(299, at => (cell(0, 0), cell(at + 1, 0)))
+  reduction = reduce(query_of(List.filled(300, Size(0)), [cell(0, 0)], joins), default_steps)
+  expect reduction.core.select.tables.size == 1 and not reduction.is_undecided
+}

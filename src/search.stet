@@ -19,6 +19,8 @@ pub fn Budget.spend(edit self, steps: Size) {
 // A source, and the key that it has with each target.
 pub data Side { source: Size, keys: List<Term> }
 
+fn Side.key(self, picks: [Size]) -> read Term { @keys[picks[@source]] }
+
 // The two sides need equal keys.
 pub data Join { left: Side, right: Side }
 
@@ -68,9 +70,14 @@ fn guess(
       if solves(picks, old options, joins) { solves(picks, options, joins) }
     }
 
-    source = most_constrained(options) else return options.map(targets => targets[0])
-    budget.spend(Size(options.sum(targets => targets.size)))
+    // The first options often work as they are, as when many joins are copies of one another.
+    first_picks = options.map(targets => targets[0])
+    if joins.all(join => join.left.key(first_picks) == join.right.key(first_picks)) {
+      return first_picks
+    }
 
+    source = most_constrained(options) else panic("joins with one option on each side agree")
+    budget.spend(Size(options.sum(targets => targets.size)))
     target = options[source][0]
     var trial = copy options
     trial[source] = [target]
