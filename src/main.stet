@@ -62,6 +62,15 @@ fn add(folder: Path, files: [cli.File], steps: Size) -> u8 {
   if summary.refusals.is_empty() { 0 } else { exit_refused }
 }
 
+// These lists hold only what's proved, so the reader is told if they may be incomplete.
+fn print_findings(folder: Path, describe: fn(Catalog) -> Text) {
+  catalog = store.load(folder)
+  print(describe(catalog))
+  if not catalog.hierarchy.undecided_pairs().is_empty() {
+    io.print_error("agree: some pairs are undecided, so this may be incomplete")
+  }
+}
+
 fn compare(catalog: Catalog, first_name: Str, second_name: Str, steps: Size, save: Path?) {
   (first, second) = (catalog.entry(first_name), catalog.entry(second_name))
   forward = comparison.compare(catalog, first, second, steps)
@@ -116,8 +125,8 @@ fn change<E>(folder: Path, apply: fn(edit Catalog) fails E) {
 fn dispatch(folder: Path, options: Options) -> u8 {
   match options.command {
     :add(files) => return add(folder, files, options.steps)
-    :duplicates => print(report.duplicates(store.load(folder)))
-    :hierarchy => print(report.outline(store.load(folder)))
+    :duplicates => print_findings(folder, report.duplicates)
+    :hierarchy => print_findings(folder, report.outline)
     :undecided => print(report.undecided(store.load(folder)))
     :retry => change(folder, (edit catalog) => catalog.retry(options.steps))
     :compare(first, second, more) => {

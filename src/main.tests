@@ -277,7 +277,11 @@ fn add_in_a_hurry() -> Text {
 test "searches that run out of steps stay undecided until a retry decides them" with scenarios {
   with_office(() => {
     expect add_in_a_hurry().ends_with("5 queries in 4 groups, with 7 searches undecided.")
-    expect output_of("duplicates") == "in_oslo, [Oslo copy]"
+    expect run_command("duplicates") == CommandResult {
+      stdout: "in_oslo, [Oslo copy]\n",
+      stderr: "agree: some pairs are undecided, so this may be incomplete\n",
+    }
+
     expect output_of("undecided") == """
       twice may have a redundant join
       twice may contain everyone
