@@ -7,6 +7,8 @@ SPEC.md is a short brief. These are the choices that the owner may want to make 
 - **Is text compared with regard to case?** Yes, as in standard SQL. Some desktop databases ignore case, and there `'Paris'` and `'paris'` are the same condition.
 - **Does the order of columns matter?** Yes, and their names don't. Two queries that give the same columns in another order aren't duplicates.
 - **Do keys count?** No. Queries are compared on every database that fits the columns, so a join that only a key makes redundant is kept.
+- **What about dates and yes/no columns?** A column holds any number or any text, and its type only says which. Dates are text and yes/no is a number, so a counterexample may put `'t2'` in a date column. `TRUE` and `#1/2/2020#` aren't read.
+- **What if one query contains another, but no one mapping shows it?** Nulls make that possible, in rare queries. The hierarchy has no link between them, and `compare` calls it undecided and says why.
 
 ## Rules that always hold
 1. Two queries are called duplicates only with a mapping in each direction that anyone can check, and then they give the same rows on every database, even one with nulls.
@@ -16,3 +18,19 @@ SPEC.md is a short brief. These are the choices that the owner may want to make 
 5. A query's reduced form gives the same rows as the query.
 6. What I was told is filed stays filed. A crash, a full disk or another run never leaves half a change, and a damaged catalog is refused and not written over.
 7. A query that uses more than joins and equalities is refused by name, and never filed as something simpler.
+
+## Other rules
+- Names are the same whatever their case, and tables and queries share them. On the command line a name has no brackets.
+- Statements can come in any order, across all the files of one `add`.
+- Adding the same definition again changes nothing. A different one under the same name is refused, so remove the query first. A table can't be changed or removed.
+- A file that isn't UTF-8, or has an unclosed quote or comment, stops the whole `add`.
+- A query that compares a number with text is refused. So is double-quoted text that's also the name of one of its columns, and parentheses nested more than 1,000 deep.
+- The names after `ORDER BY` aren't looked up.
+- A query whose conditions contradict each other is filed below all others with as many columns. Its reduced form has no tables, so its mapping is empty.
+- A query that selects from another takes in that one's reduced form, and mappings list those tables. The other can't be removed without it.
+- A group goes by the name of its oldest query.
+- `compare` never changes the catalog. It reports a search of its own that runs out of steps as undecided, and only `retry` records a new answer for an undecided pair.
+- `duplicates` and `hierarchy` warn on standard error while any pair is undecided.
+- A counterexample has at most one row for each table in the reduced query's FROM, and has nulls only if it wouldn't work with none. `--save` never replaces a file.
+- In CSV, the header names the columns, in any order, and others are ignored. An empty cell is a null and `""` is an empty text. Numbers are plain decimals, compared exactly, so 1.50 equals 1.5. A null in a NOT NULL column stops the run.
+- `run` prints each row once, with the lines sorted as text.

@@ -1,0 +1,4 @@
+ID,Name,City
+1,Ada,Oslo
+2,Bo,Rome
+3,Cy,Oslo
