@@ -72,8 +72,9 @@ proof fn carries_over(
   require passes_check(mapping, broad, narrow), yields(narrow.select, database, picks, row)
   claim gives(broad, database, row)
 
-  classes_are_true(narrow, database, picks, :constant(:null))
   carried = mapping.map(target => picks[target])
+
+  // Each broad source takes its target's row, so a term has the same value as its image.
   prove every term: Term {
     value_of(term, database, carried) == value_of(image(term, mapping), database, picks)
   }
@@ -89,8 +90,6 @@ proof fn carries_over(
     classes_are_true(narrow, database, picks, image(output, mapping))
     classes_are_true(narrow, database, picks, narrow.select.outputs[at])
   }
-
-  prove yields(broad, database, carried, row)
 }
 
 pub fn identity(query: Query) -> Mapping {

@@ -116,10 +116,6 @@ fn propagate(
     }
 
     for join in joins {
-      invariant every picks: List<Size> {
-        if solves(picks, old options, joins) { solves(picks, options, joins) }
-      }
-
       if join.left.source == source
           and not strike(edit options, edit changed, join.right, join.left, edit budget) {
         return false

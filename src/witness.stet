@@ -20,6 +20,8 @@ pub fn find_witness(
   options =
     List.filled_by(select.tables.size, source => options_for(select, source, database, wanted))
   joins = select.conditions.filter_map(condition => join_for(condition, database))
+
+  // No witness is lost in handing the question to the search.
   prove every picks: List<Size> {
     if yields(select, database, picks, wanted) { solves(picks, options, joins) }
   }
