@@ -264,6 +264,102 @@ test "a query can be built on others, which then can't be removed alone" with sc
   })
 }
 
+const sales = """
+  CREATE TABLE Orders (ID INT NOT NULL, City TEXT, Freight INT);
+  CREATE VIEW Query1 AS SELECT ID FROM Orders;
+  CREATE VIEW AllOrders AS SELECT ID FROM Query1;
+  """
+
+const shipping = """
+  CREATE TABLE Orders (ID INT NOT NULL, City TEXT, Freight INT);
+  CREATE VIEW Query1 AS SELECT ID FROM Orders WHERE Freight > 100;
+  CREATE VIEW Heavy AS SELECT ID FROM Query1;
+  """
+
+// Runs an `add` that has to refuse something. It returns the refusals, and then the summary.
+fn refusing(files: Str) -> Text {
+  outcome = run_command("add {files}")
+  expect outcome.exit_code == 1
+  outcome.stderr + outcome.stdout.trim_suffix("\n")
+}
+
+test "a query that's built on a refused statement is refused too" with scenarios {
+  with_tool(() => {
+    write_file("sales.sql", sales)
+    write_file("shipping.sql", shipping)
+    expect refusing("sales.sql shipping.sql") == """
+      shipping.sql:2: Query1 was refused: expected = or IS NOT NULL, but found >
+      shipping.sql:3: Heavy was refused: it selects from Query1, which was refused
+      Added 1 table and 2 queries. Already there: 1. Refused: 2.
+      The catalog has 2 queries in 1 group.
+      """
+    expect output_of("duplicates") == "Query1, AllOrders"
+
+    // A query's name is taken, and the layers above it come first.
+    write_file(
+      "oslo.sql",
+      """
+        CREATE VIEW Summary AS SELECT ID FROM Local;
+        CREATE VIEW Local AS SELECT ID FROM Query1;
+        CREATE VIEW QUERY1 AS SELECT ID FROM Orders WHERE City = 'Oslo';
+        CREATE VIEW Direct AS SELECT ID FROM Orders WHERE City = 'Oslo';
+        """,
+    )
+    expect refusing("oslo.sql") == """
+      oslo.sql:3: QUERY1 was refused: a different query has that name, so remove it first
+      oslo.sql:1: Summary was refused: it selects from Local, which was refused
+      oslo.sql:2: Local was refused: it selects from Query1, which was refused
+      Added 0 tables and 1 query. Refused: 3.
+      The catalog has 3 queries in 2 groups.
+      """
+
+    // A table's name is taken.
+    write_file(
+      "archive.sql",
+      """
+        CREATE TABLE Orders (ID INT, City TEXT, Freight INT);
+        CREATE VIEW Numbered AS SELECT ID FROM Orders WHERE ID IS NOT NULL;
+        CREATE VIEW Archived AS SELECT ID FROM Orders;
+        """,
+    )
+    expect refusing("archive.sql") == """
+      archive.sql:1: Orders was refused: a table of that name has other columns
+      archive.sql:2: Numbered was refused: it selects from Orders, which was refused
+      archive.sql:3: Archived was refused: it selects from Orders, which was refused
+      Added 0 tables and 0 queries. Refused: 3.
+      The catalog has 3 queries in 2 groups.
+      """
+
+    // This file has no Query1 of its own, so both of the others count, but only in this add.
+    write_file("report.sql", "CREATE VIEW Report AS SELECT ID FROM Query1;")
+    expect refusing("report.sql sales.sql shipping.sql") == """
+      shipping.sql:2: Query1 was refused: expected = or IS NOT NULL, but found >
+      report.sql:1: Report was refused: it selects from Query1, which was refused
+      shipping.sql:3: Heavy was refused: it selects from Query1, which was refused
+      Added 0 tables and 0 queries. Already there: 4. Refused: 3.
+      The catalog has 3 queries in 2 groups.
+      """
+    expect output_of("add report.sql")
+      == "Added 0 tables and 1 query.\nThe catalog has 4 queries in 2 groups."
+
+    // AllOrders is filed in these very words, and stays as it is.
+    write_file(
+      "edited.sql",
+      """
+        CREATE VIEW Query1 AS SELECT ID FROM Orders WHERE Freight = 0;
+        CREATE VIEW AllOrders AS SELECT ID FROM Query1;
+        """,
+    )
+    expect refusing("edited.sql") == """
+      edited.sql:1: Query1 was refused: a different query has that name, so remove it first
+      edited.sql:2: AllOrders was refused: it selects from Query1, which was refused
+      Added 0 tables and 0 queries. Refused: 2.
+      The catalog has 4 queries in 2 groups.
+      """
+    expect output_of("hierarchy") == "Query1 = AllOrders = Report\n  Direct"
+  })
+}
+
 // Files a copy of `managed` with no steps to spare, so that nothing about its joins is decided.
 fn add_in_a_hurry() -> Text {
   write_file(
