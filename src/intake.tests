@@ -1,0 +1,132 @@
+// These tests draw files whose statements compete for a few names. Each statement puts a label of
+// its own before all of its sources' columns, so a filed query's labels say just what it was built
+// on.
+import random
+import ./schema { name_key }
+import ./search { default_steps }
+
+const names: List<Text> = ["a", "b", "c", "d", "e"]
+const file_count = 3
+
+table Flaw       | sql: Str {
+  sound          | ""
+  unreadable     | " GROUP BY 1"
+  unknown_column | " WHERE unknown = 1"
+}
+
+// A statement with no sources is a table.
+data Drawn { file: Int, line: Int, name: Text, version: Int, sources: List<Text>, flaw: Flaw }
+
+fn Drawn.location(self) -> Text { "{@file}:{@line}" }
+fn Drawn.label(self) -> Text { "{name_key(@name)}_{@version}_{@sources.size}" }
+
+fn Drawn.sql(self) -> Text {
+  if @sources.is_empty() { return "CREATE TABLE {@name} ({@label()} INT){@flaw.sql};" }
+  sources = List.filled_by(@sources.size, at => "{@sources[at]} AS s{at}")
+  "CREATE VIEW {@name} AS SELECT 1 AS {@label()}, * FROM {sources.join(", ")}{@flaw.sql};"
+}
+
+fn spelled(edit rng: random.Rng, name: Size) -> Text {
+  if rng.below(4) == 0 { names[name].upper_ascii() } else { names[name] }
+}
+
+// Most queries select from earlier names, since otherwise nearly all would be in circles.
+fn draw_statement(edit rng: random.Rng, file: Int, line: Int) -> Drawn {
+  name = rng.below(names.size)
+  limit = if rng.below(8) == 0 { names.size } else { name }
+  source_count = if limit == 0 or rng.below(8) == 0 { 0 } else { 1 + rng.below(4) / 3 }
+  Drawn {
+    file,
+    line,
+    name: spelled(edit rng, name),
+    version: rng.below(6) / 5,
+    sources: List.filled_by(source_count, _ => spelled(edit rng, rng.below(limit))),
+    flaw: if rng.below(8) == 0 { Flaw.all[1 + rng.below(2)] } else { :sound },
+  }
+}
+
+fn draw_files(edit rng: random.Rng) -> List<Drawn> {
+  var drawn = List<Drawn>()
+  for file in 0..file_count {
+    for line in 1..=rng.below(5) { drawn.push(draw_statement(edit rng, file, line)) }
+  }
+
+  drawn
+}
+
+// One `add`, with the catalog on each side of it.
+data Run { drawn: List<Drawn>, before: Catalog, after: Catalog, summary: Summary }
+
+// Each `add` is made on the catalog that the one before it left.
+fn draw_runs(seed: Int) -> List<Run> {
+  var rng = random.new(seed), runs = List<Run>()
+  for _ in 0..10 {
+    var catalog = Catalog()
+    for _ in 0..3 {
+      (drawn, before) = (draw_files(edit rng), copy catalog)
+      scripts = List.filled_by(file_count, file => Script {
+        file: "{file}",
+        sql: drawn.filter(item => item.file == file).map(item => item.sql()).join("\n"),
+      })
+
+      summary = add_scripts(edit catalog, scripts, default_steps)
+      runs.push(Run { drawn, before, after: catalog, summary })
+    }
+  }
+
+  runs
+}
+
+// Returns why the statement was refused, if it was.
+fn Run.reason(self, item: Drawn) -> Text? {
+  start = "{item.location()}: {item.name} was refused: "
+  line = try @summary.refusals.first_where(refusal => refusal.starts_with(start))
+  line[start.size..]
+}
+
+// Returns the statements that a name in this one's FROM stands for.
+fn Run.definers(self, item: Drawn, source: Str) -> List<Drawn> {
+  anywhere = @drawn.filter(other => name_key(other.name) == name_key(source))
+  nearby = anywhere.filter(other => other.file == item.file)
+  if nearby.is_empty() { anywhere } else { nearby }
+}
+
+fn filed_labels(catalog: Catalog, name: Str) -> List<Text>? {
+  if catalog.entries.get(name_key(name)) is some(entry) { return entry.written.labels }
+  table = try catalog.tables.first_where(table => name_key(table.name) == name_key(name))
+  table.columns.map(column => column.name)
+}
+
+// Returns the labels that the files give a statement, without regard to what was refused. It's none
+// if they give it no meaning, or several. Only a circle has more layers than there are names.
+fn Run.given_labels(self, item: Drawn, layer: Int = 1) -> List<Text>? {
+  if item.flaw != :sound or layer > names.size { return none }
+  var labels: List<Text> = [item.label()]
+  for source in item.sources {
+    meanings = @definers(item, source).map(definer => @given_labels(definer, layer + 1))
+    meaning = meanings.first() else filed_labels(@before, source)
+    if meanings.any(other => other != meaning) { return none }
+    labels.extend(try meaning)
+  }
+
+  labels
+}
+
+test "whatever is accepted is filed as selecting from just what its files gave it" (seed: Int) {
+  for run in draw_runs(seed) {
+    for item in run.drawn.filter(item => run.reason(item) is none) {
+      filed = filed_labels(run.after, item.name)
+      expect filed is not none and filed == run.given_labels(item)
+    }
+  }
+}
+
+test "a refusal leaves nothing behind, and changes nothing that's filed" (seed: Int) {
+  for run in draw_runs(seed) {
+    expect run.after.tables[..run.before.tables.size] == run.before.tables
+    expect run.after.tables.size == run.before.tables.size + run.summary.tables
+    expect run.after.entries.size == run.before.entries.size + run.summary.queries
+    expect run.before.entries.all((key, entry) => run.after.entries.get(key) == entry)
+    expect run.after.members().size == run.after.hierarchy.groups.size
+  }
+}
