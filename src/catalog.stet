@@ -106,12 +106,14 @@ fn Catalog.look_up(self, name: Str) -> NamedQuery? {
   whole_table(try @find_table(name), @tables)
 }
 
+pub fn Catalog.has_name(self, name: Str) -> Bool {
+  @entries.has(name_key(name)) or @find_table(name) is not none
+}
+
 // Returns whether everything that the definition selects from is here.
 pub fn Catalog.has_sources_for(self, definition: Definition) -> Bool {
   :query(_, select) = definition else return true
-  select.sources.all(
-    source => @entries.has(name_key(source.name)) or @find_table(source.name) is not none
-  )
+  select.sources.all(source => @has_name(source.name))
 }
 
 // Removes all of these queries, or none if one is unknown or is still built on.

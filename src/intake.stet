@@ -1,6 +1,7 @@
 // Adds the statements of some SQL files to a catalog. One that can't be accepted is reported, and
 // doesn't hold up the rest, since an office's queries are bound to include other kinds.
 import ./catalog { Catalog, Refused }
+import ./dependencies { Defined, Dependencies, Outline }
 import ./parser { name_sql }
 import ./problem { BrokenFile, Problem }
 import ./syntax { Definition, Unreadable }
@@ -16,49 +17,133 @@ pub data Summary {
   refusals: List<Text> = [],
 }
 
-data Pending { location: Text, statement: Text, definition: Definition }
+data Pending { file: Size, location: Text, statement: Text, definition: Definition }
+
+// A statement goes by its position in `pending`, here and in `dependencies`.
+type Intake { pending: List<Pending>, dependencies: Dependencies, steps: Size, summary: Summary }
 
 // Fails, having added nothing, if a file can't be split into statements.
 pub fn add_scripts(edit catalog: Catalog, scripts: [Script], steps: Size) -> Summary {
-  var summary = Summary {}, pending = List<Pending>()
-  for script in scripts { pending.append(read_script(script, edit summary.refusals)) }
-
-  // A query waits for what it selects from, so statements can come in any order.
-  loop {
-    count = pending.size
-    var waiting = List<Pending>()
-    for item in take pending {
-      if catalog.has_sources_for(item.definition) {
-        add_one(edit catalog, item, steps, edit summary)
-      } else {
-        waiting.push(item)
-      }
-    }
-
-    pending = waiting
-    if pending.size == count { break }
+  var summary = Summary {}, pending = List<Pending>(), unreadable = List<Defined>()
+  for file, script in scripts {
+    pending.append(read_script(script, file, edit summary.refusals, edit unreadable))
   }
 
-  // These select from something that's missing, which their refusals will name.
-  for item in pending { add_one(edit catalog, item, steps, edit summary) }
+  positions = List.filled_by(pending.size, at => Size(at))
+  dependencies = Dependencies(pending.map(item => item.outline()), unreadable)
+  var intake = Intake { pending, dependencies, steps, summary }
+  intake.accept_repeats(edit catalog, positions)
+  left = take_turns(positions, at => intake.take_turn(edit catalog, at))
+  intake.refuse_all(edit catalog, left)
   catalog.settle()
-  summary
+  intake.summary
 }
 
-fn add_one(edit catalog: Catalog, item: Pending, steps: Size, edit summary: Summary) {
-  addition = catalog.add(item.definition, item.statement, steps) catch Refused(reason) {
-    summary.refusals.push(refusal(item.location, item.definition.name(), reason.message))
+fn Pending.outline(self) -> Outline {
+  Outline {
+    defined: Defined { file: @file, name: @definition.name() },
+    sources: match @definition {
+      :table(_) => []
+      :query(_, select) => select.sources.map(source => source.name)
+    },
+  }
+}
+
+// Goes round the statements until a round deals with none, and returns those that are left.
+fn take_turns(take waiting: List<Size>, deal_with: fn(Size) -> Bool) -> List<Size> {
+  loop {
+    count = waiting.size
+    waiting.retain(at => not deal_with(at))
+    if waiting.size == count { return waiting }
+  }
+}
+
+// A query waits for what it selects from, so statements can come in any order. It's not enough
+// that the catalog has those names, since the files may mean something else by them.
+fn Intake.take_turn(edit self, edit catalog: Catalog, at: Size) -> Bool {
+  if @dependencies.is_accepted(at) { return true }
+  is_ready =
+    @dependencies.unaccepted_source(at) is none and catalog.has_sources_for(@pending[at].definition)
+  if is_ready { @add_one(edit catalog, at) }
+  is_ready
+}
+
+fn Intake.add_one(edit self, edit catalog: Catalog, at: Size) {
+  item = @pending[at]
+  addition = catalog.add(item.definition, item.statement, @steps) catch Refused(reason) {
+    @refuse(at, reason.message)
     return
   }
 
   match addition {
-    :new_table => summary.tables += 1
-    :new_query => summary.queries += 1
-    :already_there => summary.already_there += 1
+    :new_table => @summary.tables += 1
+    :new_query => @summary.queries += 1
+    :already_there => @summary.already_there += 1
+  }
+
+  @accept_repeats(edit catalog, @dependencies.accept(at) + @dependencies.namesakes(at))
+}
+
+// A statement that's already there is accepted ahead of its turn. A query that waited for it would
+// lose its own turn, which decides who gets a name and which query of a group is the oldest.
+fn Intake.accept_repeats(edit self, edit catalog: Catalog, take candidates: List<Size>) {
+  while candidates.pop() is some(at) {
+    if @dependencies.is_accepted(at) or @dependencies.unaccepted_source(at) is not none { continue }
+
+    // Under a name that's taken, adding changes nothing. A refusal is left for the statement's
+    // turn.
+    item = @pending[at]
+    if not catalog.has_name(item.definition.name()) { continue }
+    _ = catalog.add(item.definition, item.statement, @steps) catch Refused(_) { continue }
+    @summary.already_there += 1
+    candidates.append(@dependencies.accept(at))
   }
 }
 
-fn read_script(script: Script, edit refusals: List<Text>) -> List<Pending> {
+// Nothing more can be accepted, so each of these selects from something refused or missing.
+fn Intake.refuse_all(edit self, edit catalog: Catalog, left: [Size]) {
+  circular = @reasons_in_circles(catalog)
+  for at in left {
+    if circular.get(at) is some(reason) {
+      @refuse(at, reason)
+    } else if @dependencies.unaccepted_source(at) is some(source) {
+      @refuse(at, "it selects from {name_sql(source)}, which was refused")
+    } else {
+      @add_one(edit catalog, at)  // The catalog refuses it, and names what's missing.
+    }
+  }
+}
+
+// The queries in a circle would only blame each other, so they're tried on a copy of the catalog.
+// This returns its reasons for those that it refuses.
+fn Intake.reasons_in_circles(self, catalog: Catalog) -> Map<Size, Text> {
+  circles = @dependencies.in_circles()
+  if circles.is_empty() { return Map() }
+
+  var trial = copy catalog, reasons = Map<Size, Text>()
+  _ = take_turns(circles, at => {
+    _ = trial.add(@pending[at].definition, @pending[at].statement, @steps) catch Refused(reason) {
+      reasons[at] = reason.message
+      return false
+    }
+
+    _ = reasons.swap_remove(at)
+    true
+  })
+
+  reasons
+}
+
+fn Intake.refuse(edit self, at: Size, message: Str) {
+  @summary.refusals.push(refusal(@pending[at].location, @pending[at].definition.name(), message))
+}
+
+fn read_script(
+  script: Script,
+  file: Size,
+  edit refusals: List<Text>,
+  edit unreadable: List<Defined>,
+) -> List<Pending> {
   statements = split_statements(script.sql) catch Problem(problem) {
     fail BrokenFile { file: script.file, problem }
   }
@@ -67,11 +152,12 @@ fn read_script(script: Script, edit refusals: List<Text>) -> List<Pending> {
   for statement in statements {
     definition = syntax.parse(statement) catch Unreadable { name, problem } {
       refusals.push(refusal("{script.file}:{problem.line}", name, problem.message))
+      if name is some(known) { unreadable.push(Defined { file, name: known }) }
       continue
     }
 
     location = "{script.file}:{statement.tokens[0].line}"
-    pending.push(Pending { location, statement: statement.text, definition })
+    pending.push(Pending { file, location, statement: statement.text, definition })
   }
 
   pending

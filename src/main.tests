@@ -360,6 +360,66 @@ test "a query that's built on a refused statement is refused too" with scenarios
   })
 }
 
+test "the first refused source is named, before anything else that's wrong" with scenarios {
+  sql = """
+    CREATE VIEW v AS SELECT nmae FROM absent, staff, [oslo copy], managed;
+    CREATE VIEW managed AS SELECT name FROM staff GROUP BY name;
+    CREATE VIEW [Oslo copy] AS SELECT name FROM nowhere;
+    CREATE OR REPLACE VIEW everyone AS SELECT city FROM staff;
+    CREATE VIEW roster AS SELECT name FROM everyone;
+    """
+
+  with_office(() => {
+    write_file("odd.sql", sql)
+    expect refusing("odd.sql") == """
+      odd.sql:2: managed was refused: found GROUP, but only inner joins and equalities are supported
+      odd.sql:4: a statement was refused: expected TABLE or VIEW, but found OR
+      odd.sql:1: v was refused: it selects from [oslo copy], which was refused
+      odd.sql:3: [Oslo copy] was refused: there's no table or query named nowhere
+      Added 0 tables and 1 query. Refused: 4.
+      The catalog has 5 queries in 3 groups.
+      """
+  })
+}
+
+test "a circle is refused for the catalog's reasons, even if it has one of the names"
+    with scenarios {
+  sql = """
+    CREATE VIEW above AS SELECT * FROM hen;
+    CREATE VIEW hen AS SELECT * FROM egg;
+    CREATE VIEW egg AS SELECT * FROM hen;
+    CREATE VIEW everyone AS SELECT name FROM roster;
+    CREATE VIEW roster AS SELECT name FROM everyone;
+    CREATE VIEW in_oslo AS SELECT name FROM in_oslo AS staff;
+    CREATE VIEW staff AS SELECT * FROM staff;
+    """
+
+  with_office(() => {
+    write_file("round.sql", sql)
+    expect refusing("round.sql") == """
+      round.sql:1: above was refused: it selects from hen, which was refused
+      round.sql:2: hen was refused: there's no table or query named egg
+      round.sql:3: egg was refused: there's no table or query named hen
+      round.sql:4: everyone was refused: a different query has that name, so remove it first
+      round.sql:5: roster was refused: it selects from everyone, which was refused
+      round.sql:6: in_oslo was refused: it selects from in_oslo, which was refused
+      round.sql:7: staff was refused: a table has that name
+      Added 0 tables and 0 queries. Refused: 7.
+      The catalog has 4 queries in 3 groups.
+      """
+  })
+}
+
+test "a query keeps its turn when a later file repeats its source" with scenarios {
+  with_tool(() => {
+    write_file("early.sql", "CREATE VIEW in_oslo AS SELECT name FROM everyone;")
+    write_file("base.sql", office.lines()[..2].join("\n"))
+    expect refusing("base.sql early.sql office.sql")
+      .starts_with("office.sql:3: in_oslo was refused: a different query has that name")
+    expect output_of("duplicates") == "everyone, in_oslo"
+  })
+}
+
 // Files a copy of `managed` with no steps to spare, so that nothing about its joins is decided.
 fn add_in_a_hurry() -> Text {
   write_file(
