@@ -1,6 +1,7 @@
 // These tests draw files whose statements compete for a few names. Each statement puts a label of
 // its own before all of its sources' columns, so a filed query's labels say just what it was built
 // on.
+import graph
 import random
 import ./schema { name_key }
 import ./search { default_steps }
@@ -128,5 +129,68 @@ test "a refusal leaves nothing behind, and changes nothing that's filed" (seed: 
     expect run.after.entries.size == run.before.entries.size + run.summary.queries
     expect run.before.entries.all((key, entry) => run.after.entries.get(key) == entry)
     expect run.after.members().size == run.after.hierarchy.groups.size
+  }
+}
+
+// A table can't be read with either flaw.
+fn Drawn.is_readable(self) -> Bool {
+  @flaw == :sound or (@flaw == :unknown_column and not @sources.is_empty())
+}
+
+fn Run.first_refused_source(self, item: Drawn) -> Text? {
+  item.sources.first_where(source => {
+    @definers(item, source).any(definer => @reason(definer) is not none)
+  })
+}
+
+fn Run.is_in_circle(self, item: Drawn) -> Bool {
+  below = graph.reachable(@all_definers(item), other => @all_definers(other))
+  below.has(item)
+}
+
+fn Run.all_definers(self, item: Drawn) -> List<Drawn> {
+  if not item.is_readable() { return [] }
+  item.sources.flat_map(source => @definers(item, source))
+}
+
+fn Run.is_refused_for_source(self, item: Drawn) -> Bool {
+  @reason(item) is some(reason) and reason.starts_with("it selects from")
+}
+
+test "a refusal names the first refused source, if there is one" (seed: Int) {
+  for run in draw_runs(seed) {
+    summary = run.summary
+    expect summary.tables + summary.queries + summary.already_there + summary.refusals.size
+      == run.drawn.size
+
+    for item in run.drawn.filter(item => item.is_readable()) {
+      if run.first_refused_source(item) is not some(source) {
+        expect not run.is_refused_for_source(item)
+      } else if run.is_in_circle(item) and not run.is_refused_for_source(item) {
+        expect run.reason(item) is not none
+      } else {
+        expect run.reason(item) == "it selects from {source}, which was refused"
+      }
+    }
+  }
+}
+
+test "the rest are each filed as soon as the catalog has their sources" (seed: Int) {
+  for run in draw_runs(seed) {
+    var model = copy run.before, accepted = List<Drawn>()
+    rest = run.drawn.filter(item => item.is_readable() and run.first_refused_source(item) is none)
+    for _round in rest {
+      for item in rest.filter(item => not accepted.has(item)) {
+        statement = split_statements(item.sql())[0]
+        _ = model.add(syntax.parse(statement), statement.text, default_steps) catch Refused(_) {
+          continue
+        }
+
+        accepted.push(item)
+      }
+    }
+
+    expect run.drawn.all(item => accepted.has(item) == (run.reason(item) is none))
+    expect run.after.tables == model.tables and run.after.entries.keys() == model.entries.keys()
   }
 }

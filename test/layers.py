@@ -1,0 +1,42 @@
+#!/usr/bin/env python3
+"""Refuses the bottom of a tall stack of queries, and shares one table among many files.
+
+The argument, for timing by hand, is the number of layers.
+"""
+import os
+import subprocess
+import sys
+import time
+
+LAYERS = int(sys.argv[1]) if sys.argv[1:] else 50_000
+FILES = 2_000
+TABLE = "CREATE TABLE q0 (id INT);"
+
+
+def write(name, statements):
+    with open(name, "w") as file:
+        file.write("\n".join(statements))
+    return name
+
+
+def add(exit_code, *files):
+    start = time.monotonic()
+    done = subprocess.run([os.environ["PROGRAM"], "add", *files], capture_output=True, text=True)
+    print(f"{files[0]}: {time.monotonic() - start:.2f} s")
+    assert done.returncode == exit_code, done.stderr[:1000]
+    return done.stdout.splitlines()[0], done.stderr.splitlines()
+
+
+layers = [f"CREATE VIEW q{at + 1} AS SELECT id FROM q{at};" for at in range(LAYERS)]
+assert add(0, write("up.sql", [TABLE] + layers))[0] == f"Added 1 table and {LAYERS:,} queries."
+
+summary, _ = add(0, write("down.sql", layers[::-1] + [TABLE]))
+assert summary == f"Added 0 tables and 0 queries. Already there: {LAYERS + 1:,}."
+
+summary, refusals = add(1, write("other.sql", layers[::-1] + ["CREATE TABLE q0 (id TEXT);"]))
+assert summary == f"Added 0 tables and 0 queries. Refused: {LAYERS + 1:,}."
+assert sum(line.endswith(", which was refused") for line in refusals) == LAYERS
+
+users = write("users.sql", [f"CREATE VIEW u{at} AS SELECT id FROM q0;" for at in range(LAYERS)])
+summary, _ = add(0, users, *[write(f"{at}.sql", [TABLE]) for at in range(FILES)])
+assert summary == f"Added 0 tables and {LAYERS:,} queries. Already there: {FILES:,}."
