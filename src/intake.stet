@@ -1,5 +1,5 @@
 // Adds the statements of some SQL files to a catalog. One that can't be accepted is reported, and
-// doesn't hold up the rest, since an office's queries are bound to include other kinds.
+// holds up only what's built on it, since an office's queries are bound to include other kinds.
 import ./catalog { Catalog, Refused }
 import ./dependencies { Defined, Dependencies, Outline }
 import ./parser { name_sql }
@@ -90,8 +90,7 @@ fn Intake.accept_repeats(edit self, edit catalog: Catalog, take candidates: List
   while candidates.pop() is some(at) {
     if @dependencies.is_accepted(at) or @dependencies.unaccepted_source(at) is not none { continue }
 
-    // Under a name that's taken, adding changes nothing. A refusal is left for the statement's
-    // turn.
+    // Under a name that's taken, adding changes nothing. A refusal is left for its own turn.
     item = @pending[at]
     if not catalog.has_name(item.definition.name()) { continue }
     _ = catalog.add(item.definition, item.statement, @steps) catch Refused(_) { continue }
