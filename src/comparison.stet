@@ -3,6 +3,8 @@ import ./catalog { Catalog, Entry }
 import ./containment { Finding, find_mapping }
 import ./counterexample { Counterexample, find_counterexample, separates }
 import ./mapping { Mapping, compose, contains, is_mapping }
+import ./query { Query }
+import ./select { Select }
 
 pub type Verdict =
   | contained(Mapping)
@@ -11,15 +13,73 @@ pub type Verdict =
   | out_of_steps
   | depends_on_nulls  // No counterexample was found, but no one mapping covers every case.
 
-// The evidence is about the queries as they were written, and is checked against those.
-pub fn compare(catalog: Catalog, broad: Entry, narrow: Entry, steps: Size) -> Verdict {
-  claim if result is :contained(mapping) {
-    is_mapping(mapping, broad.written.query.select, narrow.written.query)
-      and contains(broad.written.query.select, narrow.written.query.select)
-  }
+pub type Relation = equivalent | broader | narrower | unrelated | undecided
 
-  claim if result is :not_contained(example) {
-    separates(example, narrow.written.query.select, broad.written.query.select)
+// `forward` says whether the first query contains the second, and `back` the reverse.
+pub data Comparison { relation: Relation, forward: Verdict, back: Verdict }
+
+// The evidence is about the queries as they were written, and not their cores.
+pub spec fn Verdict.is_true(self, broad: Query, narrow: Query) -> Bool {
+  match self {
+    :contained(mapping) => {
+      is_mapping(mapping, broad.select, narrow) and contains(broad.select, narrow.select)
+    }
+    :not_contained(example) => separates(example, narrow.select, broad.select)
+    :other_width => {
+      narrow.is_impossible() and broad.select.outputs.size != narrow.select.outputs.size
+    }
+    :out_of_steps | :depends_on_nulls => true
+  }
+}
+
+// What each relation tells the reader about the first query's rows and the second's.
+pub spec fn Relation.is_true(self, first: Select, second: Select) -> Bool {
+  match self {
+    :equivalent => contains(first, second) and contains(second, first)
+    :broader => contains(first, second) and not contains(second, first)
+    :narrower => contains(second, first) and not contains(first, second)
+    :unrelated => first.outputs.size != second.outputs.size
+      or (not contains(first, second) and not contains(second, first))
+    :undecided => true
+  }
+}
+
+pub spec fn Comparison.is_true(self, first: Query, second: Query) -> Bool {
+  @relation.is_true(first.select, second.select)
+    and @forward.is_true(first, second)
+    and @back.is_true(second, first)
+}
+
+pub fn compare(catalog: Catalog, first: Entry, second: Entry, steps: Size) -> Comparison {
+  claim result.is_true(first.written.query, second.written.query)
+  claim result.relation == relation(result.forward, result.back)
+
+  forward = verdict(catalog, first, second, steps)
+  back = verdict(catalog, second, first, steps)
+  Comparison { relation: relation(forward, back), forward, back }
+}
+
+fn relation(forward: Verdict, back: Verdict) -> Relation {
+  claim (result == :equivalent) == (forward is :contained(_) and back is :contained(_))
+  claim (result == :broader) == (forward is :contained(_) and back is :not_contained(_))
+  claim (result == :narrower) == (forward is :not_contained(_) and back is :contained(_))
+  claim if forward is :out_of_steps or back is :out_of_steps { result == :undecided }
+
+  match (forward, back) {
+    (:contained(_), :contained(_)) => :equivalent
+    (:contained(_), :not_contained(_)) => :broader
+    (:not_contained(_), :contained(_)) => :narrower
+    (:not_contained(_) | :other_width, :not_contained(_) | :other_width) => :unrelated
+    else => :undecided
+  }
+}
+
+fn verdict(catalog: Catalog, broad: Entry, narrow: Entry, steps: Size) -> Verdict {
+  claim result.is_true(broad.written.query, narrow.written.query)
+
+  if narrow.written.query.is_impossible() {
+    is_as_wide = is_mapping([], broad.written.query.select, narrow.written.query)
+    return if is_as_wide { :contained([]) } else { :other_width }
   }
 
   finding = mapping_between(catalog, broad, narrow, steps)
@@ -30,8 +90,6 @@ pub fn compare(catalog: Catalog, broad: Entry, narrow: Entry, steps: Size) -> Ve
 
     return :contained(mapping)
   }
-
-  if narrow.written.query.is_impossible() { return :other_width }
 
   // The cores make the example smaller and the search quicker.
   if not is_reduced_rightly(broad) or not is_reduced_rightly(narrow) {

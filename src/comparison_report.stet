@@ -1,38 +1,30 @@
 // The text of a comparison, with its mappings and counterexamples.
 import unicode
 import ./catalog { Entry }
-import ./comparison { Verdict }
+import ./comparison { Comparison, Relation, Verdict }
 import ./counterexample { Counterexample }
 import ./mapping { Mapping }
 import ./parser { name_sql }
 import ./schema { Table }
 
-// `forward` says whether the first query contains the second, and `back` the reverse.
-pub fn text(first: Entry, second: Entry, forward: Verdict, back: Verdict, tables: [Table]) -> Text {
-  (a, b) = (name_sql(first.name), name_sql(second.name))
-  headline = match relation(forward, back) {
-    :equivalent => "{a} and {b} are equivalent."
-    :broader => "{a} is broader than {b}."
-    :narrower => "{a} is narrower than {b}."
-    :unrelated => "Neither of {a} and {b} contains the other."
-    :undecided => "How {a} and {b} compare is undecided."
-  }
+pub fn text(first: Entry, second: Entry, comparison: Comparison, tables: [Table]) -> Text {
+  proved require comparison.is_true(first.written.query, second.written.query)
+  claim result.starts_with(
+    headline(name_sql(first.name), comparison.relation, name_sql(second.name))
+  )
 
-  "{headline}\n\n{verdict_text(first, second, forward, tables)}\n{verdict_text(second, first, back, tables)}"
+  forward = verdict_text(first, second, comparison.forward, tables)
+  back = verdict_text(second, first, comparison.back, tables)
+  "{headline(name_sql(first.name), comparison.relation, name_sql(second.name))}\n\n{forward}\n{back}"
 }
 
-type Relation = equivalent | broader | narrower | unrelated | undecided
-
-fn relation(forward: Verdict, back: Verdict) -> Relation {
-  claim (result == :equivalent) == (forward is :contained(_) and back is :contained(_))
-  claim if forward is :out_of_steps or back is :out_of_steps { result == :undecided }
-
-  match (forward, back) {
-    (:contained(_), :contained(_)) => :equivalent
-    (:contained(_), :not_contained(_)) => :broader
-    (:not_contained(_), :contained(_)) => :narrower
-    (:not_contained(_) | :other_width, :not_contained(_) | :other_width) => :unrelated
-    else => :undecided
+fn headline(first: Str, relation: Relation, second: Str) -> Text {
+  match relation {
+    :equivalent => "{first} and {second} are equivalent."
+    :broader => "{first} is broader than {second}."
+    :narrower => "{first} is narrower than {second}."
+    :unrelated => "Neither of {first} and {second} contains the other."
+    :undecided => "How {first} and {second} compare is undecided."
   }
 }
 

@@ -73,17 +73,16 @@ fn print_findings(folder: Path, describe: fn(Catalog) -> Text) {
 
 fn compare(catalog: Catalog, first_name: Str, second_name: Str, steps: Size, save: Path?) {
   (first, second) = (catalog.entry(first_name), catalog.entry(second_name))
-  forward = comparison.compare(catalog, first, second, steps)
-  back = comparison.compare(catalog, second, first, steps)
-  print(comparison_report.text(first, second, forward, back, catalog.tables))
+  compared = comparison.compare(catalog, first, second, steps)
+  print(comparison_report.text(first, second, compared, catalog.tables))
 
   folder = save else return
   used = Set.of(first.written.query.select.tables + second.written.query.select.tables)
-  if back is :not_contained(example) {
+  if compared.back is :not_contained(example) {
     save_database("{folder}/only-first", example, used, catalog.tables)
   }
 
-  if forward is :not_contained(example) {
+  if compared.forward is :not_contained(example) {
     save_database("{folder}/only-second", example, used, catalog.tables)
   }
 }
