@@ -1,9 +1,9 @@
 // Answers whether one saved query contains another, with the evidence either way.
 import ./catalog { Catalog, Entry }
 import ./containment { Finding, find_mapping }
-import ./counterexample { Counterexample, find_counterexample, separates }
+import ./counterexample { Counterexample, find_counterexample, is_small, separates }
 import ./mapping { Mapping, compose, contains, is_mapping }
-import ./query { Query }
+import ./schema { Table, fits }
 import ./select { Select }
 
 pub type Verdict =
@@ -18,16 +18,19 @@ pub type Relation = equivalent | broader | narrower | unrelated | undecided
 // `forward` says whether the first query contains the second, and `back` the reverse.
 pub data Comparison { relation: Relation, forward: Verdict, back: Verdict }
 
-// The evidence is about the queries as they were written, and not their cores.
-pub spec fn Verdict.is_true(self, broad: Query, narrow: Query) -> Bool {
+// The evidence is about the queries as they were written. Only an example's size is the core's.
+pub spec fn Verdict.is_true(self, broad: Entry, narrow: Entry, tables: [Table]) -> Bool {
+  (above, below) = (broad.written.query, narrow.written.query)
   match self {
     :contained(mapping) => {
-      is_mapping(mapping, broad.select, narrow) and contains(broad.select, narrow.select)
+      is_mapping(mapping, above.select, below) and contains(above.select, below.select)
     }
-    :not_contained(example) => separates(example, narrow.select, broad.select)
-    :other_width => {
-      narrow.is_impossible() and broad.select.outputs.size != narrow.select.outputs.size
+    :not_contained(example) => {
+      separates(example, below.select, above.select)
+        and fits(example.database, tables)
+        and is_small(example, narrow.reduction.core.select)
     }
+    :other_width => below.is_impossible() and above.select.outputs.size != below.select.outputs.size
     :out_of_steps | :depends_on_nulls => true
   }
 }
@@ -44,14 +47,14 @@ pub spec fn Relation.is_true(self, first: Select, second: Select) -> Bool {
   }
 }
 
-pub spec fn Comparison.is_true(self, first: Query, second: Query) -> Bool {
-  @relation.is_true(first.select, second.select)
-    and @forward.is_true(first, second)
-    and @back.is_true(second, first)
+pub spec fn Comparison.is_true(self, first: Entry, second: Entry, tables: [Table]) -> Bool {
+  @relation.is_true(first.written.query.select, second.written.query.select)
+    and @forward.is_true(first, second, tables)
+    and @back.is_true(second, first, tables)
 }
 
 pub fn compare(catalog: Catalog, first: Entry, second: Entry, steps: Size) -> Comparison {
-  claim result.is_true(first.written.query, second.written.query)
+  claim result.is_true(first, second, catalog.tables)
   claim result.relation == relation(result.forward, result.back)
 
   forward = verdict(catalog, first, second, steps)
@@ -75,7 +78,7 @@ fn relation(forward: Verdict, back: Verdict) -> Relation {
 }
 
 fn verdict(catalog: Catalog, broad: Entry, narrow: Entry, steps: Size) -> Verdict {
-  claim result.is_true(broad.written.query, narrow.written.query)
+  claim result.is_true(broad, narrow, catalog.tables)
 
   if narrow.written.query.is_impossible() {
     is_as_wide = is_mapping([], broad.written.query.select, narrow.written.query)

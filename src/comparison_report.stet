@@ -8,7 +8,7 @@ import ./parser { name_sql }
 import ./schema { Table }
 
 pub fn text(first: Entry, second: Entry, comparison: Comparison, tables: [Table]) -> Text {
-  proved require comparison.is_true(first.written.query, second.written.query)
+  proved require comparison.is_true(first, second, tables)
   claim result.starts_with(
     headline(name_sql(first.name), comparison.relation, name_sql(second.name))
   )

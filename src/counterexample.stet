@@ -4,7 +4,7 @@
 // source, with two cells equal only where the conditions make them so. If the other query gives
 // the row there too, it may be relying on a cell that could have been null, so nulls are tried.
 import ./query { Query }
-import ./schema { Table }
+import ./schema { Table, check_fit, fits }
 import ./search { Budget, OutOfSteps }
 import ./select { Cell, Row, Select, Term, evaluate_term, gives }
 import ./value { Kind, Value }
@@ -19,13 +19,25 @@ pub spec fn separates(example: Counterexample, giver: Select, other: Select) -> 
   gives(giver, example.database, example.row) and not gives(other, example.database, example.row)
 }
 
+// It has one row for each of the query's sources, in that source's table, and no others.
+pub spec fn is_small(example: Counterexample, giver: Select) -> Bool {
+  example.database.size == giver.tables.size
+    and every source, row in example.database { row.table == giver.tables[source] }
+}
+
 pub fn find_counterexample(
   giver: Query,
   other: Select,
   tables: [Table],
   steps: Size,
 ) -> Refutation {
-  claim if result is :found(example) { separates(example, giver.select, other) }
+  claim if result is :found(example) {
+    separates(example, giver.select, other)
+      and is_small(example, giver.select)
+      and fits(example.database, tables)
+  }
+
+  claim if find_witness failed { result is :undecided }
 
   if giver.is_impossible() { return :none_exists }
   var budget = Budget(steps)
@@ -34,7 +46,9 @@ pub fn find_counterexample(
     return :undecided
   }
 
-  if answer is some(example) { :found(example) } else { :none_exists }
+  example = answer else return :none_exists
+  if not check_fit(example.database, tables) { panic("a counterexample doesn't fit its tables") }
+  :found(example)
 }
 
 // Tries this database, and then those with more nulls. The cells in `settled` stay as they are.
@@ -45,7 +59,11 @@ fn try_nulls(
   take settled: List<Cell>,
   edit budget: Budget,
 ) -> Counterexample? {
-  claim if succeeds and result is some(example) { separates(example, giver.select, other) }
+  claim if succeeds and result is some(example) {
+    separates(example, giver.select, other) and is_small(example, giver.select)
+  }
+
+  claim if find_witness failed { fails }
 
   own_rows = List.filled_by(database.size, source => Size(source))
   row = giver.select.outputs.map(output => evaluate_term(output, database, own_rows))

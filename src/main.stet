@@ -10,7 +10,7 @@ import ./evaluation { Rows, evaluate }
 import ./intake { Script }
 import ./problem { BrokenFile, Problem }
 import ./report
-import ./schema { Table }
+import ./schema { Table, fits }
 import ./search { default_steps }
 import ./store { StoreError }
 import ./table_csv
@@ -89,6 +89,8 @@ fn compare(catalog: Catalog, first_name: Str, second_name: Str, steps: Size, sav
 
 // No file is replaced, in case it holds real data.
 fn save_database(folder: Path, example: Counterexample, used: Set<Size>, tables: [Table]) {
+  proved require fits(example.database, tables)
+
   io.make_folders(folder)
   for at in used {
     header = tables[at].columns.map(column => column.name)

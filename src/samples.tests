@@ -101,3 +101,32 @@ pub fn model_answer(select: Select, database: [Row]) -> Set<List<Value>> {
 
   answer
 }
+
+// Two tables with both kinds of column, and one that can't be null.
+pub const typed_tables = """
+  CREATE TABLE r (a INT NOT NULL, b INT, c TEXT);
+  CREATE TABLE s (a INT, b INT, c TEXT NOT NULL);
+  """
+
+// Returns a SELECT from some of these names. It has the columns a, b and c, as `typed_tables` do,
+// so it can be a source in its turn. Its constants are the first that a counterexample makes up.
+pub fn random_sql(edit rng: random.Rng, names: [Text]) -> Text {
+  sources = List.filled_by(1 + rng.below(3), at => "{names[rng.below(names.size)]} t{at}")
+  conditions = List.filled_by(rng.below(4), _ => {
+    is_text = rng.below(3) == 0
+    left = random_operand(edit rng, sources.size, is_text)
+    "{left} = {random_operand(edit rng, sources.size, is_text)}"
+  })
+
+  b = if rng.below(3) == 0 { random_operand(edit rng, sources.size, false) } else { "t0.b" }
+  filter = if conditions.is_empty() { "" } else { " WHERE {conditions.join(" AND ")}" }
+  "SELECT t0.a, {b} AS b, t0.c FROM {sources.join(", ")}{filter}"
+}
+
+fn random_operand(edit rng: random.Rng, sources: Size, is_text: Bool) -> Text {
+  match rng.below(40) {
+    0 => "NULL"
+    1..=5 => if is_text { "'t{1 + rng.below(3)}'" } else { "{1 + rng.below(3)}" }
+    else => "t{rng.below(sources)}.{if is_text { "c" } else { ["a", "b"][rng.below(2)] }}"
+  }
+}

@@ -1,10 +1,45 @@
 // The tables that queries are written against.
 import unicode
-import ./value { Kind }
+import ./select { Row }
+import ./value { Kind, Value }
 
 // `is_required` means NOT NULL.
 pub data Column { name: Text, kind: Kind, is_required: Bool = false }
 pub data Table { name: Text, columns: List<Column> }
+
+// The tables could really hold these rows: each has a value for every column, which is of that
+// column's kind, or is null where that's allowed.
+pub spec fn fits(database: [Row], tables: [Table]) -> Bool {
+  every row in database {
+    row.table < tables.size
+      and row.values.size == tables[row.table].columns.size
+      and every at, column in tables[row.table].columns {
+        match row.values[at] {
+          :null => not column.is_required
+          :number(_) => column.kind == :number
+          :text(_) => column.kind == :text
+        }
+      }
+  }
+}
+
+pub fn check_fit(database: [Row], tables: [Table]) -> Bool {
+  claim result == fits(database, tables)
+
+  for row in database {
+    table = tables.get(row.table) else return false
+    if row.values.size != table.columns.size { return false }
+    for at, column in table.columns {
+      if not column.allows(row.values[at]) { return false }
+    }
+  }
+
+  true
+}
+
+fn Column.allows(self, value: Value) -> Bool {
+  if value.kind() is some(kind) { kind == @kind } else { not @is_required }
+}
 
 // As in SQL, two names are the same if they differ only in case.
 pub fn name_key(name: Str) -> Text { unicode.fold_simple(name) }
