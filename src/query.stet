@@ -4,10 +4,11 @@ import ./select { Cell, Equality, Row, Select, Term, all_hold, are_equal, value_
 
 // Each cell that a condition mentions, with the one term that stands for all that it has to equal.
 // That's a constant, if any of them is.
-type Classes = Map<Cell, Term>
+pub type Classes = Map<Cell, Term>
 
 // `classes` is none if the conditions contradict each other.
-pub type Query { pub readonly select: Select, classes: Classes? }
+pub type Query { pub readonly select: Select, pub readonly classes: Classes? }
+  claim if @classes is some(classes) { are_exact(classes, @select) }
   claim every database: List<Row> {
     every picks: List<Size> {
       if all_hold(@select.conditions, database, picks) {
@@ -22,18 +23,48 @@ pub Query is StandIn {
   fn from_stand_in(take select: Select) -> Query? { Query(select) }
 }
 
-spec fn are_true(classes: Classes, database: [Row], picks: [Size]) -> Bool {
+pub spec fn are_true(classes: Classes, database: [Row], picks: [Size]) -> Bool {
   every cell, term in classes { are_equal(:cell(cell), term, database, picks) }
+}
+
+// A cell that stands for others also stands for itself, and a null stands for nothing.
+pub spec fn are_well_formed(classes: Classes) -> Bool {
+  every _, term in classes { is_representative(term, classes) }
+}
+
+pub spec fn is_representative(term: Term, classes: Classes) -> Bool {
+  match term {
+    :cell(cell) => classes.get(cell) == term
+    :constant(constant) => constant != :null
+  }
+}
+
+// The classes leave nothing out, so they can be tested in place of the conditions.
+pub spec fn are_exact(classes: Classes, select: Select) -> Bool {
+  are_well_formed(classes)
+    and (if select.is_closed() {
+      every cell, _ in classes { cell.source < select.tables.size }
+    })
+    and every database: List<Row> {
+      every picks: List<Size> {
+        all_hold(select.conditions, database, picks) == are_true(classes, database, picks)
+      }
+    }
 }
 
 pub fn Query.new(take select: Select) -> Query {
   claim result.select == old select
 
   var classes = Classes()
-  for condition in select.conditions {
+  for at, condition in select.conditions {
+    invariant are_well_formed(classes)
+    invariant if select.is_closed() {
+      every cell, _ in classes { cell.source < select.tables.size }
+    }
+
     invariant every database: List<Row> {
       every picks: List<Size> {
-        if all_hold(select.conditions, database, picks) { are_true(classes, database, picks) }
+        all_hold(select.conditions[..at], database, picks) == are_true(classes, database, picks)
       }
     }
 
@@ -45,12 +76,17 @@ pub fn Query.new(take select: Select) -> Query {
 
 // Returns false if the condition can't hold.
 fn unite(edit classes: Classes, condition: Equality) -> Bool {
+  proved require are_well_formed(classes)
+  claim if result { are_well_formed(classes) }
+  claim every cell, _ in classes {
+    (old classes).has(cell) or condition.left == :cell(cell) or condition.right == :cell(cell)
+  }
+
   claim every database: List<Row> {
     every picks: List<Size> {
-      if are_true(old classes, database, picks)
-          and are_equal(condition.left, condition.right, database, picks) {
-        result and are_true(classes, database, picks)
-      }
+      (are_true(old classes, database, picks)
+          and are_equal(condition.left, condition.right, database, picks))
+        == (result and are_true(classes, database, picks))
     }
   }
 

@@ -14,6 +14,17 @@ pub data Equality { left: Term, right: Term }
 // `tables` has each source's table, by its position in the schema.
 pub data Select { tables: List<Size>, outputs: List<Term>, conditions: List<Equality> }
 
+pub fn Term.is_within(self, sources: Size) -> Bool {
+  if self is :cell(cell) { cell.source < sources } else { true }
+}
+
+// Every cell belongs to one of the query's own sources.
+pub fn Select.is_closed(self) -> Bool {
+  (@outputs.all(output => output.is_within(@tables.size))) and @conditions.all(condition => {
+    condition.left.is_within(@tables.size) and condition.right.is_within(@tables.size)
+  })
+}
+
 // A database is a list of these.
 pub data Row { table: Size, values: List<Value> }
 
