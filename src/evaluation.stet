@@ -3,13 +3,11 @@
 // It takes in one source at a time. Between sources it keeps only the distinct combinations of the
 // values that are still needed, so a long chain of joins doesn't multiply its rows.
 import ./query { Query }
+import ./relation { Relation, join, picked }
 import ./select { Cell, Term }
 import ./value { Value }
 
 pub type Rows = List<List<Value>>
-
-// Distinct rows, with a value for each of `classes`. A class is a term's representative.
-data Relation { classes: List<Term>, rows: Set<List<Value>> }
 
 // `data` has the rows of each table that the query uses. The answer has no repeats.
 pub fn evaluate(query: Query, data: Map<Size, Rows>) -> Rows {
@@ -37,6 +35,8 @@ pub fn evaluate(query: Query, data: Map<Size, Rows>) -> Rows {
 
 // Returns the rows of one source that meet the conditions on it alone.
 fn scan(query: Query, source: Size, rows: Rows) -> Relation {
+  claim result.is_well_formed()
+
   // For each class, the first of this source's columns that's in it.
   var first_columns = Map<Term, Size>(), tests = List<(Size, Test)>()
   for (cell, class) in query.constrained_cells() {
@@ -85,41 +85,3 @@ fn next_to_join(waiting: [Relation], joined: Relation) -> Size? {
     (is_cross_join and relation.rows.size > 1, relation.rows.size)
   })
 }
-
-fn join(left: Relation, right: Relation, needed: Set<Term>) -> Relation {
-  shared = left.classes.filter(class => right.classes.has(class))
-  from_left = left.classes.filter(class => needed.has(class))
-  from_right = right.classes.filter(class => needed.has(class) and not shared.has(class))
-  (left_groups, right_groups) = (left.grouped(shared, from_left), right.grouped(shared, from_right))
-
-  var joined = Relation { classes: from_left + from_right, rows: Set() }
-  for key, starts in left_groups {
-    ends = right_groups.get(key) else continue
-    for start in starts {
-      for end in ends { joined.rows.add((copy start) + end) }
-    }
-  }
-
-  joined
-}
-
-// Returns the distinct values of the `kept` classes for each value of the `key` classes.
-fn Relation.grouped(self, key: [Term], kept: [Term]) -> Map<List<Value>, Set<List<Value>>> {
-  (key_positions, kept_positions) = (@positions(key), @positions(kept))
-  var groups = Map<List<Value>, Set<List<Value>>>()
-  for row in @rows {
-    groups
-      .get_or_insert_by(picked(row, key_positions), () => Set())
-      .add(picked(row, kept_positions))
-  }
-
-  groups
-}
-
-fn Relation.positions(self, classes: [Term]) -> List<Size> {
-  classes.map(
-    class => @classes.find(class) else panic("a relation is asked only for its own classes")
-  )
-}
-
-fn picked(row: [Value], positions: [Size]) -> List<Value> { positions.map(at => row[at]) }
