@@ -5,10 +5,7 @@ test "the joins give the model's rows, once each" (seed: Int) {
   var rng = random.new(seed)
   for _ in 0..5 {
     (query, database) = (random_query(edit rng, rng.below(4)), random_database(edit rng))
-    var data = Map<Size, Rows>.of_pairs([(0, []), (1, [])])
-    for row in database { data[row.table].push(row.values) }
-
-    answer = evaluate(query, data)
+    answer = evaluate(query, database)
     expect Set.of(answer) == model_answer(query.select, database)
       and Set.of(answer).size == answer.size
   }
@@ -16,6 +13,10 @@ test "the joins give the model's rows, once each" (seed: Int) {
 
 test "a long chain doesn't list every way along it" {
   // There are 10^21 paths of 20 edges here.
-  edges: Rows = List.filled_by(100, at => [:number("{at / 10}"), :number("{at % 10}")])
-  expect evaluate(path(20), Map.of_pairs([(Size(0), edges)])).size == 10
+  edges = List.filled_by(100, at => Row {
+    table: 0,
+    values: [:number("{at / 10}"), :number("{at % 10}")],
+  })
+
+  expect evaluate(path(20), edges).size == 10
 }

@@ -12,6 +12,7 @@ import ./problem { BrokenFile, Problem }
 import ./report
 import ./schema { Table, fits }
 import ./search { default_steps }
+import ./select { Row }
 import ./store { StoreError }
 import ./table_csv
 
@@ -102,15 +103,17 @@ fn save_database(folder: Path, example: Counterexample, used: Set<Size>, tables:
 // Reads only the tables that the reduced form uses.
 fn run(catalog: Catalog, name: Str, data_folder: Path) {
   entry = catalog.entry(name)
-  var data = Map<Size, Rows>()
-  for at in Set.of(entry.reduction.core.select.tables) {
-    path: Path = "{data_folder}/{catalog.tables[at].name}.csv"
-    data[at] = table_csv.read_rows(io.read_text(path), catalog.tables[at]) catch Problem(problem) {
+  var database = List<Row>()
+  for table in Set.of(entry.reduction.core.select.tables) {
+    path: Path = "{data_folder}/{catalog.tables[table].name}.csv"
+    rows = table_csv.read_rows(io.read_text(path), catalog.tables[table]) catch Problem(problem) {
       fail BrokenFile { file: path.display(), problem }
     }
+
+    for values in take rows { database.push(Row { table, values }) }
   }
 
-  print(table_csv.write_rows(entry.written.labels, evaluate(entry.reduction.core, data)))
+  print(table_csv.write_rows(entry.written.labels, evaluate(entry.reduction.core, database)))
 }
 
 // Changes a catalog that already exists, and prints its new totals.

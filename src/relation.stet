@@ -149,7 +149,7 @@ fn Relation.positions(self, classes: [Term]) -> List<Size> {
   )
 }
 
-pub fn picked(row: [Value], positions: [Size]) -> List<Value> {
+fn picked(row: [Value], positions: [Size]) -> List<Value> {
   claim result.size == positions.size
   claim every at, position in positions { position < row.size and result[at] == row[position] }
 
