@@ -6,7 +6,7 @@ import ./catalog { Catalog, Refused }
 import ./comparison
 import ./comparison_report
 import ./counterexample { Counterexample }
-import ./evaluation { Rows, evaluate }
+import ./evaluation { Rows, evaluate, has_no_repeats, is_answer }
 import ./intake { Script }
 import ./problem { BrokenFile, Problem }
 import ./report
@@ -100,20 +100,39 @@ fn save_database(folder: Path, example: Counterexample, used: Set<Size>, tables:
   }
 }
 
-// Reads only the tables that the reduced form uses.
+// It's the reduced form that runs, but the rows are those of the query as it was written.
 fn run(catalog: Catalog, name: Str, data_folder: Path) {
+  proved require catalog.is_true()
+  claim if succeeds {
+    any read_database returned database {
+      any evaluate returned rows {
+        entry = catalog.entry(name)
+        is_answer(rows, entry.written.query.select, database)
+          and has_no_repeats(rows)
+          and io.printed() == table_csv.write_rows(entry.written.labels, rows)
+      }
+    }
+  }
+
   entry = catalog.entry(name)
+  database = read_database(data_folder, Set.of(entry.reduction.core.select.tables), catalog.tables)
+  print(table_csv.write_rows(entry.written.labels, evaluate(entry.reduction.core, database)))
+}
+
+fn read_database(folder: Path, used: Set<Size>, tables: [Table]) -> List<Row> {
+  claim if succeeds { fits(result, tables) }
+
   var database = List<Row>()
-  for table in Set.of(entry.reduction.core.select.tables) {
-    path: Path = "{data_folder}/{catalog.tables[table].name}.csv"
-    rows = table_csv.read_rows(io.read_text(path), catalog.tables[table]) catch Problem(problem) {
+  for table in used {
+    path: Path = "{folder}/{tables[table].name}.csv"
+    rows = table_csv.read_rows(io.read_text(path), tables[table]) catch Problem(problem) {
       fail BrokenFile { file: path.display(), problem }
     }
 
     for values in take rows { database.push(Row { table, values }) }
   }
 
-  print(table_csv.write_rows(entry.written.labels, evaluate(entry.reduction.core, database)))
+  database
 }
 
 // Changes a catalog that already exists, and prints its new totals.
@@ -147,7 +166,11 @@ fn dispatch(folder: Path, options: Options) -> u8 {
   0
 }
 
-fn print(text: Str) { io.with_stdout(add_output => add_output(text)) }
+fn print(text: Str) {
+  claim if succeeds { io.printed() == text }
+
+  io.with_stdout(add_output => add_output(text))
+}
 
 fn complain(exit_code: u8, message: Str) -> u8 {
   io.report(exit_code, "agree: {system.unquoted_line(message)}")

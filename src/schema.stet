@@ -7,19 +7,20 @@ import ./value { Kind, Value }
 pub data Column { name: Text, kind: Kind, is_required: Bool = false }
 pub data Table { name: Text, columns: List<Column> }
 
-// The tables could really hold these rows: each has a value for every column, which is of that
-// column's kind, or is null where that's allowed.
+// There's a value for each column, which is of that column's kind, or is null where that's allowed.
+pub spec fn Table.could_hold(self, values: [Value]) -> Bool {
+  values.size == @columns.size and every at, column in @columns {
+    match values[at] {
+      :null => not column.is_required
+      :number(_) => column.kind == :number
+      :text(_) => column.kind == :text
+    }
+  }
+}
+
 pub spec fn fits(database: [Row], tables: [Table]) -> Bool {
   every row in database {
-    row.table < tables.size
-      and row.values.size == tables[row.table].columns.size
-      and every at, column in tables[row.table].columns {
-        match row.values[at] {
-          :null => not column.is_required
-          :number(_) => column.kind == :number
-          :text(_) => column.kind == :text
-        }
-      }
+    row.table < tables.size and tables[row.table].could_hold(row.values)
   }
 }
 

@@ -8,6 +8,10 @@ import ./value { Value, read_number }
 
 // The first line names the columns, in any order. Columns that the table lacks are ignored.
 pub fn read_rows(text: Str, table: Table) -> Rows {
+  claim if succeeds {
+    every row in result { table.could_hold(row) }
+  }
+
   // Blank lines are kept, since that's how a null is written when there's only one column.
   var reader = csv.reader_with_blank_lines(text.trim_prefix("\u{feff}"), ','), nulls = List<Bool>()
   if not next_row(edit reader, edit nulls) {
