@@ -25,8 +25,33 @@ pub fn image(term: Term, mapping: [Size]) -> Term {
   :cell(Cell { source, column: cell.column })
 }
 
-// A query that can't give a row is contained in any other of its width, by the empty mapping.
+// What it takes to be a mapping. A query that can't give a row is contained in any other of its
+// width, by the empty one.
+pub spec fn maps(mapping: List<Size>, broad: Select, narrow: Query) -> Bool {
+  broad.outputs.size == narrow.select.outputs.size
+    and if narrow.is_impossible() {
+      mapping.is_empty()
+    } else {
+      mapping.size == broad.tables.size
+        and (every source, target in mapping {
+          narrow.select.tables.get(target) == broad.tables[source]
+        })
+        and (every at, output in broad.outputs {
+          narrow.representative(image(output, mapping))
+            == narrow.representative(narrow.select.outputs[at])
+        })
+        and every condition in broad.conditions {
+          narrow.implies(image(condition.left, mapping), image(condition.right, mapping))
+        }
+    }
+}
+
+pub spec fn has_no_mapping(broad: Select, narrow: Query) -> Bool {
+  every mapping: List<Size> { not maps(mapping, broad, narrow) }
+}
+
 pub fn is_mapping(mapping: [Size], broad: Select, narrow: Query) -> Bool {
+  claim result == maps(mapping, broad, narrow)
   claim if result { contains(broad, narrow.select) }
 
   if not passes_check(mapping, broad, narrow) { return false }
