@@ -25,13 +25,21 @@ pub type Catalog {
   pub readonly entries: Map<Text, Entry> = Map(),
   pub readonly hierarchy: Hierarchy,
 }
+  // No change loses an undecided pair.
+  claim every method {
+    if (old @hierarchy).is_complete() { @hierarchy.is_complete() }
+  }
 
 pub Catalog is Bytes { is_saved = true }
 
 pub data Refused { message: Text }
 pub type Addition = new_table | new_query | already_there
 
-pub fn Catalog.new() -> Catalog { Catalog { hierarchy: Hierarchy() } }
+pub fn Catalog.new() -> Catalog {
+  claim result.is_true() and result.hierarchy.is_complete()
+
+  Catalog { hierarchy: Hierarchy() }
+}
 
 pub fn Catalog.entry(self, name: Str) -> read Entry {
   @entries.get(name_key(name))

@@ -4,7 +4,7 @@
 // one needs no new search. If a group is in neither of another's lists, there's no mapping.
 import bytes { Bytes }
 import ./containment { Finding, find_mapping }
-import ./mapping { Equivalence, Mapping, compose, contains, identity, is_mapping }
+import ./mapping { Equivalence, Mapping, compose, contains, has_no_mapping, identity, is_mapping }
 import ./query { Query }
 
 pub type GroupId = distinct Int
@@ -18,18 +18,50 @@ pub data Group {
 }
 
 pub type Hierarchy { pub readonly groups: Map<GroupId, Group> = Map(), next_id: Int = 0 }
+  claim every method {
+    if (old self).is_complete() { @is_complete() }
+  }
 
 pub Hierarchy is Bytes
 
 // `evidence` leads from a query to its group's core.
 pub data Placement { group: GroupId, evidence: Equivalence }
 
-pub fn Hierarchy.new() -> Hierarchy { Hierarchy {} }
+// Every pair of groups is linked, or is on record as undecided, or really has no mapping. So a pair
+// can't leave the record until it has been decided.
+pub spec fn Hierarchy.is_complete(self) -> Bool {
+  every narrow, below in @groups {
+    every broad, above in @groups { broad == narrow or below.accounts_for(broad, above.core) }
+  }
+}
+
+pub spec fn Group.accounts_for(self, other: GroupId, other_core: Query) -> Bool {
+  @broader.has(other) or @undecided.has(other) or has_no_mapping(other_core.select, @core)
+}
+
+pub fn Hierarchy.new() -> Hierarchy {
+  claim result.is_complete() and result.groups.is_empty()
+
+  Hierarchy {}
+}
 
 // Finds the group that's equivalent to this core, or else adds one.
 pub fn Hierarchy.file(edit self, core: Query, steps: Size) -> Placement {
   var group = Group { core }, below = List<(GroupId, Finding)>()
   for id, other in @groups {
+    invariant identical(group.core, core)
+    invariant every done, above in @groups {
+      _rest.has(done) or group.accounts_for(done, above.core)
+    }
+
+    invariant every done, lower in @groups {
+      _rest.has(done)
+        or has_no_mapping(core.select, lower.core)
+        or any entry in below { entry.0 == done }
+    }
+
+    invariant every entry in below { entry.1 is not :no_mapping }
+
     up = find_mapping(other.core.select, core, steps)
     down = find_mapping(core.select, other.core, steps)
     if up is :found(back) and down is :found(forward) {
@@ -43,10 +75,30 @@ pub fn Hierarchy.file(edit self, core: Query, steps: Size) -> Placement {
   new_id = GroupId(@next_id)
   @next_id += 1
   @groups[new_id] = group
-  for (id, finding) in below { @groups[id].record(new_id, finding) }
+  spec filed = @groups
+  for at, (id, finding) in below {
+    invariant has_grown(filed, @groups)
+    invariant every entry in below[..at] {
+      @groups.get(entry.0) is some(lower) and lower.lists(new_id)
+    }
+
+    @groups[id].record(new_id, finding)
+  }
+
   Placement {
     group: new_id,
     evidence: Equivalence { forward: identity(core), back: identity(core) },
+  }
+}
+
+spec fn Group.lists(self, other: GroupId) -> Bool { @broader.has(other) or @undecided.has(other) }
+
+// The groups are the same, and each still lists those that it did.
+spec fn has_grown(before: Map<GroupId, Group>, after: Map<GroupId, Group>) -> Bool {
+  (every id, _ in after { before.has(id) }) and every id, was in before {
+    after.get(id) is some(now) and identical(now.core, was.core) and every other: GroupId {
+      if was.lists(other) { now.lists(other) }
+    }
   }
 }
 
@@ -58,6 +110,9 @@ fn Group.record(edit self, other: GroupId, finding: Finding) {
   } else {
     identical(@broader, old @broader)
   }
+
+  claim identical(@core, old @core)
+  claim every rest: GroupId { rest == other or @lists(rest) == (old self).lists(rest) }
 
   if finding is :undecided { @undecided.add(other) } else { _ = @undecided.swap_remove(other) }
   if finding is :found(mapping) { @broader[other] = mapping }
@@ -73,6 +128,14 @@ pub fn Hierarchy.retry(edit self, steps: Size) {
 
 // Each pair is a group that may be broader, and the one that it may contain.
 pub fn Hierarchy.undecided_pairs(self) -> List<(GroupId, GroupId)> {
+  claim every narrow, group in @groups {
+    every broad in group.undecided { result.has((broad, narrow)) }
+  }
+
+  claim every pair in result {
+    @groups.get(pair.1) is some(group) and group.undecided.has(pair.0)
+  }
+
   var pairs = List<(GroupId, GroupId)>()
   for narrow, group in @groups {
     for broad in group.undecided { pairs.push((broad, narrow)) }
@@ -124,6 +187,10 @@ pub fn Hierarchy.remove(edit self, removed: GroupId) {
 
 // Returns what's known about a mapping of one group's core onto another's.
 pub fn Hierarchy.finding(self, broad: GroupId, narrow: GroupId) -> Finding {
+  claim if @is_complete() and result is :no_mapping and @groups.get(broad) is some(above) {
+    @groups.get(narrow) is some(below) and has_no_mapping(above.core.select, below.core)
+  }
+
   group = @groups[narrow]
   if broad == narrow { return :found(identity(group.core)) }
   if group.broader.get(broad) is some(mapping) { return :found(mapping) }
