@@ -178,6 +178,16 @@ pub fn Entry.reduced(self) -> NamedQuery {
 
 // Returns the names of each group's queries, in the order in which they were added.
 pub fn Catalog.members(self) -> Map<GroupId, List<Text>> {
+  claim every _, entry in @entries {
+    result.get(entry.place.group) is some(names) and names.has(entry.name)
+  }
+
+  claim every id, names in result {
+    every name in names {
+      any _, entry in @entries { entry.name == name and entry.place.group == id }
+    }
+  }
+
   var members = Map<GroupId, List<Text>>()
   for _, entry in @entries {
     members.get_or_insert(entry.place.group, []).push(entry.name)
@@ -186,21 +196,28 @@ pub fn Catalog.members(self) -> Map<GroupId, List<Text>> {
   members
 }
 
+pub spec fn Catalog.has_distinct_names(self) -> Bool {
+  every key, entry in @entries {
+    every other_key, other in @entries { key == other_key or entry.name != other.name }
+  }
+}
+
 // Each query gives the same rows as its reduced form and as its group's core, and each link in
 // the hierarchy is a true containment.
 pub spec fn Catalog.is_true(self) -> Bool {
-  @hierarchy.is_true() and every _, entry in @entries {
+  @hierarchy.is_true() and @has_distinct_names() and every _, entry in @entries {
     give_same_rows(entry.written.query.select, entry.reduction.core.select)
       and @hierarchy.groups.get(entry.place.group) is some(group)
       and give_same_rows(entry.written.query.select, group.core.select)
   }
 }
 
-// Checks every mapping.
+// Checks every mapping, and that each query is filed under its own name.
 pub fn Catalog.check(self) -> Bool {
   claim if result { @is_true() }
 
-  for _, entry in @entries {
+  for key, entry in @entries {
+    if key != name_key(entry.name) { return false }
     group = @hierarchy.groups.get(entry.place.group) else return false
     if not entry.reduction.evidence.holds(entry.written.query, entry.reduction.core) {
       return false

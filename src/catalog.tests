@@ -44,3 +44,10 @@ test "the check rejects a query that's in the wrong group" {
   catalog.entries["by_boss"].place.group = catalog.entries["names"].place.group
   expect not catalog.check()
 }
+
+test "the check rejects a query that's filed under another's name" {
+  var catalog = Catalog()
+  _ = catalog.add_sql(office)
+  catalog.entries["by_boss"].name = "by_id"
+  expect not catalog.check()
+}

@@ -65,6 +65,16 @@ fn add(folder: Path, files: [cli.File], steps: Size) -> u8 {
 
 // These lists hold only what's proved, so the reader is told if they may be incomplete.
 fn print_findings(folder: Path, describe: fn(Catalog) -> Text) {
+  claim if succeeds {
+    any store.load returned catalog {
+      catalog.is_true()
+        and io.printed() == describe(catalog)
+        and every _, group in catalog.hierarchy.groups {
+          if not group.undecided.is_empty() { io.print_error called }
+        }
+    }
+  }
+
   catalog = store.load(folder)
   print(describe(catalog))
   if not catalog.hierarchy.undecided_pairs().is_empty() {

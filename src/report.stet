@@ -1,5 +1,6 @@
 // The text that each command prints.
 import ./catalog { Catalog, Entry }
+import ./findings { are_duplicates }
 import ./hierarchy { GroupId }
 import ./intake { Summary }
 import ./parser { name_sql }
@@ -42,12 +43,15 @@ pub fn undecided(catalog: Catalog) -> Text {
 }
 
 pub fn duplicates(catalog: Catalog) -> Text {
-  var text = ""
-  for _, names in catalog.members() {
-    if names.size > 1 { text.add("{names_text(names)}\n") }
+  claim any findings.duplicates returned lines {
+    result == duplicates_text(lines) and if catalog.is_true() { are_duplicates(lines, catalog) }
   }
 
-  text
+  duplicates_text(findings.duplicates(catalog))
+}
+
+fn duplicates_text(lines: [List<Text>]) -> Text {
+  lines.map(names => "{names_text(names)}\n").join("")
 }
 
 // Indents each group below its nearest broader ones. A group that's below several is only given in
