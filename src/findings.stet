@@ -1,5 +1,6 @@
 // The lists that `duplicates` and `hierarchy` print, and what each tells its reader about rows.
 import ./catalog { Catalog }
+import ./hierarchy { GroupId, Hierarchy }
 import ./mapping { contains }
 
 // Both names are in the catalog, and the first query gives every row that the second does.
@@ -33,4 +34,116 @@ pub fn duplicates(catalog: Catalog) -> List<List<Text>> {
   claim if catalog.is_true() { are_duplicates(result, catalog) }
 
   catalog.members().values().filter(names => names.size > 1)
+}
+
+// A line of the hierarchy, with its group's names. `is_repeat` says that an earlier line has it
+// too.
+pub data Line { group: GroupId, names: List<Text>, depth: Size, is_repeat: Bool }
+
+// After the first `end` lines, another at this depth would be indented below the one at `above`.
+pub spec fn encloses(lines: [Line], above: Int, end: Int, depth: Int) -> Bool {
+  0 <= above < end <= lines.size
+    and lines[above].depth < depth
+    and every between in above + 1..end { lines[above].depth < lines[between].depth }
+}
+
+// The queries on a line give the same rows, and every query on a line that they're indented below,
+// however far, gives those rows too. Every query is listed.
+pub spec fn is_outline(lines: [Line], catalog: Catalog) -> Bool {
+  (every at, line in lines {
+    all_cover(catalog, line.names, line.names) and every above in 0..at {
+      if encloses(lines, above, at, line.depth) {
+        all_cover(catalog, lines[above].names, line.names)
+      }
+    }
+  })
+    and every _, entry in catalog.entries {
+      any line in lines { not line.is_repeat and line.names.has(entry.name) }
+    }
+}
+
+pub fn outline(catalog: Catalog) -> List<Line> {
+  claim if catalog.is_true() { is_outline(result, catalog) }
+
+  members = catalog.members()
+  lines = walk(catalog.hierarchy, members)
+  prove every first in lines {
+    every second in lines {
+      if catalog.is_true() and is_above(catalog.hierarchy, first.group, second.group) {
+        all_cover(catalog, first.names, second.names)
+      }
+    }
+  }
+
+  prove every line in lines {
+    if catalog.is_true() { all_cover(catalog, line.names, line.names) }
+  }
+
+  lines
+}
+
+spec fn is_above(hierarchy: Hierarchy, broad: GroupId, narrow: GroupId) -> Bool {
+  hierarchy.groups.get(broad) is some(above)
+    and hierarchy.groups.get(narrow) is some(below)
+    and contains(above.core.select, below.core.select)
+}
+
+spec fn may_follow(
+  lines: [Line],
+  end: Int,
+  group: GroupId,
+  depth: Int,
+  hierarchy: Hierarchy,
+) -> Bool {
+  every above in 0..end {
+    if encloses(lines, above, end, depth) { is_above(hierarchy, lines[above].group, group) }
+  }
+}
+
+spec fn is_nested(lines: [Line], hierarchy: Hierarchy) -> Bool {
+  every at, line in lines { may_follow(lines, at, line.group, line.depth, hierarchy) }
+}
+
+// Puts each group below its nearest broader ones. What's below a group is only given the first
+// time, which keeps the outline to a line for each link.
+fn walk(hierarchy: Hierarchy, members: Map<GroupId, List<Text>>) -> List<Line> {
+  claim every line in result { members.get(line.group) == line.names }
+  claim if hierarchy.is_true() { is_nested(result, hierarchy) }
+  claim every id, _ in hierarchy.groups {
+    any line in result { line.group == id and not line.is_repeat }
+  }
+
+  below = hierarchy.nearest_narrower()
+  var pending = List<(GroupId, Size)>()
+  for id, group in hierarchy.groups {
+    invariant every item in pending { item.1 == 0 }
+
+    if group.broader.is_empty() { pending.push((id, 0)) }
+  }
+
+  pending.reverse()
+  var lines = List<Line>(), shown = Set<GroupId>()
+  while pending.pop() is some((id, depth)) {
+    invariant every at, item in pending {
+      every earlier in 0..at { pending[earlier].1 <= item.1 }
+    }
+
+    invariant every line in lines { members.get(line.group) == line.names }
+    invariant every group in shown {
+      any line in lines { line.group == group and not line.is_repeat }
+    }
+
+    invariant if hierarchy.is_true() { is_nested(lines, hierarchy) }
+    invariant if hierarchy.is_true() {
+      every item in pending { may_follow(lines, lines.size, item.0, item.1, hierarchy) }
+    }
+
+    is_repeat = not shown.add(id)
+    lines.push(Line { group: id, names: members[id], depth, is_repeat })
+    if is_repeat { continue }
+    for narrower in reverse below[id] { pending.push((narrower, depth + 1)) }
+  }
+
+  if hierarchy.groups.any((id, _) => not shown.has(id)) { panic("the hierarchy has a circle") }
+  lines
 }

@@ -197,9 +197,15 @@ pub fn Hierarchy.finding(self, broad: GroupId, narrow: GroupId) -> Finding {
   if group.undecided.has(broad) { :undecided } else { :no_mapping }
 }
 
+pub spec fn Hierarchy.is_linked(self, broad: GroupId, narrow: GroupId) -> Bool {
+  @groups.get(narrow) is some(group) and group.broader.has(broad)
+}
+
 // Returns the broader groups that have no other between them and this one. The hierarchy
 // has to be settled.
 pub fn Hierarchy.nearest_broader(self, id: GroupId) -> List<GroupId> {
+  claim every above in result { @is_linked(above, id) }
+
   // A group has more above it than any of those has, so this order comes to the lower one first.
   lowest_first = @groups[id].broader.keys().sorted_by(other => -@groups[other].broader.size)
   var nearest = List<GroupId>(), farther = Set<GroupId>()
@@ -214,6 +220,10 @@ pub fn Hierarchy.nearest_broader(self, id: GroupId) -> List<GroupId> {
 
 // Returns the groups that have each group among their nearest broader ones.
 pub fn Hierarchy.nearest_narrower(self) -> Map<GroupId, List<GroupId>> {
+  claim every above, ids in result {
+    every id in ids { @is_linked(above, id) }
+  }
+
   var below = Map.of(@groups.keys(), id => (id, List<GroupId>()))
   for id, _ in @groups {
     for above in @nearest_broader(id) { below[above].push(id) }

@@ -1,6 +1,6 @@
 // The text that each command prints.
 import ./catalog { Catalog, Entry }
-import ./findings { are_duplicates }
+import ./findings { Line, are_duplicates, is_outline }
 import ./hierarchy { GroupId }
 import ./intake { Summary }
 import ./parser { name_sql }
@@ -54,26 +54,23 @@ fn duplicates_text(lines: [List<Text>]) -> Text {
   lines.map(names => "{names_text(names)}\n").join("")
 }
 
-// Indents each group below its nearest broader ones. A group that's below several is only given in
-// full the first time, which keeps the outline to a line for each link.
 pub fn outline(catalog: Catalog) -> Text {
-  (members, below) = (catalog.members(), catalog.hierarchy.nearest_narrower())
-  var pending = List<(GroupId, Size)>()
-  for id, group in catalog.hierarchy.groups {
-    if group.broader.is_empty() { pending.push((id, 0)) }
+  claim any findings.outline returned lines {
+    result == outline_text(lines) and if catalog.is_true() { is_outline(lines, catalog) }
   }
 
-  pending.reverse()
-  var text = "", shown = Set<GroupId>()
-  while pending.pop() is some((id, depth)) {
-    text.add("  ".repeat(depth))
-    if not shown.add(id) {
-      text.add("{name_sql(members[id][0])} (see above)\n")
-      continue
-    }
+  outline_text(findings.outline(catalog))
+}
 
-    text.add("{members[id].map(name => name_sql(name)).join(" = ")}\n")
-    for narrower in reverse below[id] { pending.push((narrower, depth + 1)) }
+fn outline_text(lines: [Line]) -> Text {
+  var text = ""
+  for line in lines {
+    text.add("  ".repeat(line.depth))
+    if line.is_repeat {
+      text.add("{name_sql(line.names[0])} (see above)\n")
+    } else {
+      text.add("{line.names.map(name => name_sql(name)).join(" = ")}\n")
+    }
   }
 
   text
