@@ -1,0 +1,79 @@
+// These tests read the printed lists back, as a user would, and set them beside a direct search
+// between each two queries as they were written.
+import random
+import ./containment { find_mapping }
+import ./intake { Script, add_scripts }
+import ./samples { random_sql, typed_tables }
+import ./search { default_steps }
+
+// What the hierarchy says of each name: its group's names, and the groups that it's indented below.
+data Reading { groups: Map<Text, List<Text>> = Map(), parents: Map<Text, List<Text>> = Map() }
+
+fn read_outline(text: Str) -> Reading {
+  var reading = Reading {}, path = List<Text>()
+  for line in text.lines() {
+    names = line.trim().trim_suffix(" (see above)").split_text(" = ").map(name => Text(name))
+    for name in names {
+      expect reading.groups.has(name) == line.ends_with("(see above)")
+      _ = reading.groups.get_or_insert(name, copy names)
+    }
+
+    path.truncate((line.size - line.trim().size) / 2)
+    reading.parents.get_or_insert(names[0], []).extend(path.last_items(1))
+    path.push(names[0])
+  }
+
+  reading
+}
+
+fn Reading.leader(self, name: Str) -> Text { @groups[name][0] }
+
+fn Reading.says_contains(self, broad: Str, narrow: Str) -> Bool {
+  @leader(broad) == @leader(narrow)
+    or @parents[@leader(narrow)].any(parent => @says_contains(broad, parent))
+}
+
+fn expect_true_lists(catalog: Catalog) {
+  (reading, open) = (read_outline(outline(catalog)), undecided(catalog))
+  expect reading.groups.size == catalog.entries.size
+  expect open.lines().size == catalog.undecided_count()
+
+  crowds = reading.groups.values().filter(names => names.size > 1)
+  expect Set.of(duplicates(catalog).lines().map(line => Text(line)))
+    == Set.of(crowds.map(names => names.join(", ")))
+
+  for a, broad in catalog.entries {
+    for b, narrow in catalog.entries {
+      finding = find_mapping(broad.written.query.select, narrow.written.query, default_steps)
+      if reading.says_contains(a, b) {
+        expect finding is :found(_)
+      } else if not open.lines().has("{reading.leader(a)} may contain {reading.leader(b)}") {
+        expect finding == :no_mapping
+      }
+    }
+  }
+}
+
+test "through any changes, a containment is listed or else is listed as undecided" (seed: Int) {
+  var rng = random.new(seed), catalog = Catalog()
+  selects = List.filled_by(6, _ => random_sql(edit rng, ["r", "r", "r", "s"]))
+  for turn in 0..14 {
+    steps = Size([0, 10, 20, 40, default_steps][rng.below(5)])
+    names = catalog.entries.keys()
+    match rng.below(6) {
+      0 => catalog.retry(steps)
+      1 if not names.is_empty() => catalog.remove([names[rng.below(names.size)]])
+      else => {
+        sql = "{typed_tables} CREATE VIEW q{turn} AS {selects[rng.below(selects.size)]}"
+        expect add_scripts(edit catalog, [Script { file: "drawn", sql }], steps).queries == 1
+      }
+    }
+
+    expect catalog.check()
+    expect_true_lists(catalog)
+  }
+
+  catalog.retry(default_steps)
+  expect undecided(catalog) == ""
+  expect_true_lists(catalog)
+}
