@@ -3,6 +3,7 @@ import ./parser { name_sql }
 import ./query { Query }
 import ./schema { Column, Table }
 import ./select { Cell, Equality, Select, Term }
+import ./value { Kind }
 
 // `aliases` names each source, and `labels` each output.
 pub data NamedQuery { query: Query, aliases: List<Text>, labels: List<Text> }
@@ -26,7 +27,15 @@ pub fn whole_table(table: Size, tables: [Table]) -> NamedQuery {
   }
 }
 
-pub fn column_of(cell: Cell, select: Select, tables: [Table]) -> read Column {
+// Returns none for an output that's always null.
+pub fn NamedQuery.kind_of(self, output: Size, tables: [Table]) -> Kind? {
+  match @query.select.outputs[output] {
+    :constant(constant) => constant.kind()
+    :cell(cell) => column_of(cell, @query.select, tables).kind
+  }
+}
+
+fn column_of(cell: Cell, select: Select, tables: [Table]) -> read Column {
   tables[select.tables[cell.source]].columns[cell.column]
 }
 

@@ -1,10 +1,11 @@
 // Looks up the names in a SELECT. Each name after FROM stands for a query, even if it's just a
-// table's, and that query's sources and conditions are copied in.
-import ./named { NamedQuery, column_of }
+// table's, so every SELECT is a layer on other queries.
+import ./layering { Layer, flatten }
+import ./named { NamedQuery }
 import ./parser { name_sql }
 import ./query { Query }
 import ./schema { Table, name_key }
-import ./select { Cell, Equality, Select, Term }
+import ./select { Cell, Equality, Term }
 import ./syntax { Comparison, Item, Operand, SelectSyntax }
 import ./value { Kind }
 
@@ -13,9 +14,10 @@ pub data Unresolved { message: Text }
 // A column that the SELECT can name, as `source.name`.
 data Visible { source: Text, name: Text, term: Term }
 
-// The query so far. `by_name` finds positions in `visible` by a column's `name_key`.
+// The layer so far. `by_name` finds positions in `visible` by a column's `name_key`.
 type Scope {
-  select: Select = Select { tables: [], outputs: [], conditions: [] },
+  layer: Layer = Layer { outputs: [], conditions: [] },
+  sources: List<NamedQuery> = [],
   aliases: List<Text> = [],
   labels: List<Text> = [],
   visible: List<Visible> = [],
@@ -43,38 +45,27 @@ pub fn resolve(
   for item in syntax.items { scope.add_item(item) }
   for comparison in syntax.comparisons { scope.add_condition(comparison, tables) }
   NamedQuery {
-    query: Query(scope.select),
+    query: Query(flatten(scope.layer, scope.sources.map(source => source.query.select))),
     aliases: made_distinct(scope.aliases),
     labels: scope.labels,
   }
 }
 
-fn Scope.add_source(edit self, alias: Str, inner: NamedQuery) {
-  first = @select.tables.size
-  @select.tables.extend(inner.query.select.tables)
+fn Scope.add_source(edit self, alias: Str, take inner: NamedQuery) {
   for name in inner.aliases {
     @aliases.push(if inner.aliases.size == 1 { alias } else { "{alias}_{name}" })
   }
 
-  for condition in inner.query.select.conditions {
-    @select.conditions.push(Equality {
-      left: shifted(condition.left, first),
-      right: shifted(condition.right, first),
-    })
-  }
-
-  for at, name in inner.labels {
+  for column, name in inner.labels {
     @by_name.get_or_insert(name_key(name), []).push(@visible.size)
     @visible.push(Visible {
       source: name_key(alias),
       name,
-      term: shifted(inner.query.select.outputs[at], first),
+      term: :cell(Cell { source: @sources.size, column }),
     })
   }
-}
 
-fn shifted(term: Term, by: Size) -> Term {
-  if term is :cell(cell) { :cell(Cell { ..cell, source: cell.source + by }) } else { term }
+  @sources.push(inner)
 }
 
 // The aliases that are made up for an inner query's sources may clash with others.
@@ -96,12 +87,12 @@ fn Scope.add_item(edit self, item: Item) {
         fail Unresolved { message: "nothing in FROM matches {written(source, "*")}" }
       }
 
-      @select.outputs.append(columns.map(column => column.term))
+      @layer.outputs.append(columns.map(column => column.term))
       @labels.append(columns.map(column => column.name))
     }
     :single(operand, label) => {
-      @select.outputs.push(@term_for(operand))
-      own_name = if operand is :column(_, name) { name } else { "column{@select.outputs.size}" }
+      @layer.outputs.push(@term_for(operand))
+      own_name = if operand is :column(_, name) { name } else { "column{@layer.outputs.size}" }
       @labels.push(label else own_name)
     }
   }
@@ -116,13 +107,13 @@ fn Scope.add_condition(edit self, comparison: Comparison, tables: [Table]) {
     fail Unresolved { message: "a number is compared with text" }
   }
 
-  @select.conditions.push(Equality { left, right })
+  @layer.conditions.push(Equality { left, right })
 }
 
 fn Scope.kind_of(self, term: Term, tables: [Table]) -> Kind? {
   match term {
     :constant(constant) => constant.kind()
-    :cell(cell) => column_of(cell, @select, tables).kind
+    :cell(cell) => @sources[cell.source].kind_of(cell.column, tables)
   }
 }
 
