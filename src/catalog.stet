@@ -5,7 +5,7 @@ import ./mapping { contains, give_same_rows }
 import ./named { NamedQuery, whole_table }
 import ./parser { name_sql }
 import ./reduction { Reduction, reduce }
-import ./resolve { Unresolved, resolve }
+import ./resolve { Unresolved, find_sources, resolve }
 import ./schema { Table, name_key }
 import ./syntax { Definition, SelectSyntax }
 
@@ -81,7 +81,11 @@ fn Catalog.add_query(
   steps: Size,
 ) -> Addition {
   if @find_table(name) is not none { fail Refused { message: "a table has that name" } }
-  written = resolve(select, @tables, source => @look_up(source)) catch Unresolved(reason) {
+  written = resolve(
+    select,
+    find_sources(select.sources, source => @look_up(source)),
+    @tables,
+  ) catch Unresolved(reason) {
     fail Refused { message: reason.message }
   }
 

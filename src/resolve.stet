@@ -2,36 +2,21 @@
 // table's, so every SELECT is a layer on other queries.
 import ./layering { Layer, flatten }
 import ./named { NamedQuery }
+import ./naming { From, comes_before, stands_for }
 import ./parser { name_sql }
 import ./query { Query }
 import ./schema { Table, name_key }
 import ./select { Cell, Equality, Term }
-import ./syntax { Comparison, Item, Operand, SelectSyntax }
+import ./syntax { Comparison, Item, Operand, SelectSyntax, Source }
 import ./value { Kind }
 
 pub data Unresolved { message: Text }
 
-// A column that the SELECT can name, as `source.name`.
-data Visible { source: Text, name: Text, term: Term }
-
-// The layer so far. `by_name` finds positions in `visible` by a column's `name_key`.
-type Scope {
-  layer: Layer = Layer { outputs: [], conditions: [] },
-  sources: List<NamedQuery> = [],
-  aliases: List<Text> = [],
-  labels: List<Text> = [],
-  visible: List<Visible> = [],
-  by_name: Map<Text, List<Size>> = Map(),
-}
-
-pub fn resolve(
-  syntax: SelectSyntax,
-  tables: [Table],
-  look_up: fn(Str) -> NamedQuery?,
-) -> NamedQuery {
-  var scope = Scope {}, seen = Set<Text>()
-  for source in syntax.sources {
-    inner = look_up(source.name)
+// Returns the query that each name in a FROM stands for.
+pub fn find_sources(sources: [Source], look_up: fn(Str) -> NamedQuery?) -> List<NamedQuery> {
+  var queries = List<NamedQuery>(), seen = Set<Text>()
+  for source in sources {
+    query = look_up(source.name)
       else fail Unresolved { message: "there's no table or query named {name_sql(source.name)}" }
     if not seen.add(name_key(source.alias)) {
       fail Unresolved {
@@ -39,85 +24,177 @@ pub fn resolve(
       }
     }
 
-    scope.add_source(source.alias, inner)
+    queries.push(query)
   }
 
-  for item in syntax.items { scope.add_item(item) }
-  for comparison in syntax.comparisons { scope.add_condition(comparison, tables) }
-  NamedQuery {
-    query: Query(flatten(scope.layer, scope.sources.map(source => source.query.select))),
-    aliases: made_distinct(scope.aliases),
-    labels: scope.labels,
+  queries
+}
+
+// `queries` has one for each source.
+pub fn resolve(syntax: SelectSyntax, queries: List<NamedQuery>, tables: [Table]) -> NamedQuery {
+  require queries.size == syntax.sources.size
+  claim if succeeds { stands_for(result.query.select, syntax, queries) }
+
+  spec from = From { sources: syntax.sources, queries }
+  scope = Scope(syntax.sources, queries)
+  var parts = List<List<Term>>(), labels = List<Text>()
+  for at, item in syntax.items {
+    invariant from.selects_all(syntax.items[..at], parts)
+
+    terms = scope.terms_for(item, proof_only(from))
+    add_labels(edit labels, item, terms, queries)
+    parts.push(terms)
+  }
+
+  var conditions = List<Equality>()
+  for at, comparison in syntax.comparisons {
+    invariant conditions.size == at
+    invariant every earlier, condition in conditions {
+      from.means(syntax.comparisons[earlier].left, condition.left)
+        and from.means(syntax.comparisons[earlier].right, condition.right)
+    }
+
+    left = scope.term_for(comparison.left, proof_only(from))
+    right = scope.term_for(comparison.right, proof_only(from))
+    if kind_of(left, queries, tables) is some(first)
+        and kind_of(right, queries, tables) is some(second)
+        and first != second {
+      // Each database converts between the two in its own way.
+      fail Unresolved { message: "a number is compared with text" }
+    }
+
+    conditions.push(Equality { left, right })
+  }
+
+  layer = Layer { outputs: parts.flat_map(part => part), conditions }
+  prove from.reads_as(syntax, layer)
+  flat = flatten(layer, queries.map(query => query.query.select))
+  NamedQuery { query: Query(flat), aliases: aliases_for(syntax.sources, queries), labels }
+}
+
+fn kind_of(term: Term, queries: [NamedQuery], tables: [Table]) -> Kind? {
+  match term {
+    :constant(constant) => constant.kind()
+    :cell(cell) => queries[cell.source].kind_of(cell.column, tables)
   }
 }
 
-fn Scope.add_source(edit self, alias: Str, take inner: NamedQuery) {
-  for name in inner.aliases {
-    @aliases.push(if inner.aliases.size == 1 { alias } else { "{alias}_{name}" })
+fn add_labels(edit labels: List<Text>, item: Item, terms: [Term], queries: [NamedQuery]) {
+  match item {
+    :every_column(_) => for term in terms {
+      :cell(cell) = term else panic("a star selects only columns")
+      labels.push(queries[cell.source].labels[cell.column])
+    }
+    :single(operand, label) => {
+      own_name = if operand is :column(_, name) { name } else { "column{labels.size + 1}" }
+      labels.push(label else own_name)
+    }
   }
-
-  for column, name in inner.labels {
-    @by_name.get_or_insert(name_key(name), []).push(@visible.size)
-    @visible.push(Visible {
-      source: name_key(alias),
-      name,
-      term: :cell(Cell { source: @sources.size, column }),
-    })
-  }
-
-  @sources.push(inner)
 }
 
 // The aliases that are made up for an inner query's sources may clash with others.
-fn made_distinct(aliases: [Text]) -> List<Text> {
-  var taken = Set<Text>()
-  aliases.map(alias => {
-    var distinct = copy alias
-    while not taken.add(name_key(distinct)) { distinct.add("_") }
-    distinct
-  })
-}
-
-fn Scope.add_item(edit self, item: Item) {
-  match item {
-    :every_column(source) => {
-      key = source.map(name => name_key(name))
-      columns = @visible.filter(column => key is none or key == column.source)
-      if columns.is_empty() {
-        fail Unresolved { message: "nothing in FROM matches {written(source, "*")}" }
+fn aliases_for(sources: [Source], queries: [NamedQuery]) -> List<Text> {
+  var aliases = List<Text>(), taken = Set<Text>()
+  for at, source in sources {
+    for name in queries[at].aliases {
+      var alias = if queries[at].aliases.size == 1 {
+        copy source.alias
+      } else {
+        "{source.alias}_{name}"
       }
 
-      @layer.outputs.append(columns.map(column => column.term))
-      @labels.append(columns.map(column => column.name))
-    }
-    :single(operand, label) => {
-      @layer.outputs.push(@term_for(operand))
-      own_name = if operand is :column(_, name) { name } else { "column{@layer.outputs.size}" }
-      @labels.push(label else own_name)
+      while not taken.add(name_key(alias)) { alias.add("_") }
+      aliases.push(alias)
     }
   }
+
+  aliases
 }
 
-fn Scope.add_condition(edit self, comparison: Comparison, tables: [Table]) {
-  (left, right) = (@term_for(comparison.left), @term_for(comparison.right))
-  if @kind_of(left, tables) is some(first)
-      and @kind_of(right, tables) is some(second)
-      and first != second {
-    // Each database converts between the two in its own way.
-    fail Unresolved { message: "a number is compared with text" }
-  }
+// The columns that a SELECT can name. `aliases` has each source's `name_key`, `cells` has every
+// column in order, and `by_name` finds them by their `name_key`.
+type Scope { aliases: List<Text>, cells: List<Cell>, by_name: Map<Text, List<Cell>> }
 
-  @layer.conditions.push(Equality { left, right })
-}
-
-fn Scope.kind_of(self, term: Term, tables: [Table]) -> Kind? {
-  match term {
-    :constant(constant) => constant.kind()
-    :cell(cell) => @sources[cell.source].kind_of(cell.column, tables)
+spec fn is_ascending(cells: [Cell]) -> Bool {
+  every at, cell in cells {
+    every earlier in 0..at { comes_before(:cell(cells[earlier]), :cell(cell)) }
   }
 }
 
-fn Scope.term_for(self, operand: Operand) -> Term {
+spec fn Scope.lists(self, from: From, source: Int, column: Int) -> Bool {
+  is_ascending(@cells)
+    and (every cell: Cell {
+      @cells.has(cell)
+        == (from.has_column(cell, none)
+          and (cell.source < source or (cell.source == source and cell.column < column)))
+    })
+    and (every key, cells in @by_name {
+      every cell in cells {
+        @cells.has(cell)
+          and from.has_column(cell, none)
+          and key == name_key(from.queries[cell.source].labels[cell.column])
+      }
+    })
+    and every cell in @cells {
+      from.has_column(cell, none)
+        and @by_name.get(name_key(from.queries[cell.source].labels[cell.column])) is some(cells)
+        and cells.has(cell)
+    }
+}
+
+spec fn Scope.shows(self, from: From) -> Bool {
+  @aliases.size == from.sources.size
+    and (every at, source in from.sources { @aliases[at] == name_key(source.alias) })
+    and @lists(from, from.sources.size, 0)
+}
+
+fn Scope.new(sources: List<Source>, queries: List<NamedQuery>) -> Scope {
+  require queries.size == sources.size
+  claim result.shows(From { sources, queries })
+
+  spec from = From { sources, queries }
+  var scope = Scope {
+    aliases: sources.map(source => name_key(source.alias)),
+    cells: [],
+    by_name: Map(),
+  }
+
+  for source, query in queries {
+    invariant scope.lists(from, source, 0)
+
+    for column, label in query.labels {
+      invariant scope.lists(from, source, column)
+
+      cell = Cell { source, column }
+      scope.cells.push(cell)
+      scope.by_name.get_or_insert(name_key(label), []).push(cell)
+    }
+  }
+
+  scope
+}
+
+fn Scope.terms_for(self, item: Item, from: ProofOnly<From>) -> List<Term> {
+  proved require @shows(from)
+  claim if succeeds { from.selects(item, result) }
+
+  match item {
+    :single(operand, _) => [@term_for(operand, from)]
+    :every_column(alias) => {
+      cells = @in_source(@cells, alias)
+      if cells.is_empty() {
+        fail Unresolved { message: "nothing in FROM matches {written(alias, "*")}" }
+      }
+
+      cells.map(cell => Term.cell(cell))
+    }
+  }
+}
+
+fn Scope.term_for(self, operand: Operand, from: ProofOnly<From>) -> Term {
+  proved require @shows(from)
+  claim if succeeds { from.means(operand, result) }
+
   match operand {
     :literal(constant) => :constant(constant)
     :double_quoted(text) => {
@@ -129,20 +206,25 @@ fn Scope.term_for(self, operand: Operand) -> Term {
 
       :constant(:text(text))
     }
-    :column(source, name) => match @columns_named(source, name) {
-      [column] => @visible[column].term
-      [] => fail Unresolved { message: "there's no column {written(source, name_sql(name))}" }
+    :column(alias, name) => match @columns_named(alias, name) {
+      [cell] => :cell(cell)
+      [] => fail Unresolved { message: "there's no column {written(alias, name_sql(name))}" }
       else => fail Unresolved {
-        message: "more than one column is named {written(source, name_sql(name))}",
+        message: "more than one column is named {written(alias, name_sql(name))}",
       }
     }
   }
 }
 
-fn Scope.columns_named(self, source: Text?, name: Str) -> List<Size> {
-  key = source.map(alias => name_key(alias))
-  columns = @by_name.get(name_key(name)) else return []
-  columns.filter(at => key is none or key == @visible[at].source)
+fn Scope.columns_named(self, alias: Text?, name: Str) -> List<Cell> {
+  key = name_key(name)
+  @in_source(@by_name.get(key) else return [], alias)
+}
+
+fn Scope.in_source(self, cells: [Cell], alias: Text?) -> List<Cell> {
+  name = alias else return copy cells
+  key = name_key(name)
+  cells.filter(cell => @aliases[cell.source] == key)
 }
 
 fn written(source: Text?, column: Str) -> Text {

@@ -14,9 +14,11 @@ fn resolved(select: Str) -> NamedQuery {
   :query(_, parsed) =
     syntax.parse(split_statements("CREATE VIEW v AS {select}")[0]) else panic("it's a view")
   tables = office()
-  resolve(parsed, tables, name => {
+  queries = find_sources(parsed.sources, name => {
     whole_table(try tables.find_where(table => name_key(table.name) == name_key(name)), tables)
   })
+
+  resolve(parsed, queries, tables)
 }
 
 test "names are found in any case, with or without their source" {
