@@ -3,10 +3,12 @@ import bytes { Bytes }
 import ./hierarchy { GroupId, Hierarchy, Placement }
 import ./mapping { contains, give_same_rows }
 import ./named { NamedQuery, whole_table }
+import ./naming { stands_for }
 import ./parser { name_sql }
 import ./reduction { Reduction, reduce }
 import ./resolve { Unresolved, find_sources, resolve }
 import ./schema { Table, name_key }
+import ./select { Select }
 import ./syntax { Definition, SelectSyntax }
 
 // A saved query. `statement` is its text, and `place` leads from `written` to its group's core.
@@ -28,6 +30,11 @@ pub type Catalog {
   // No change loses an undecided pair.
   claim every method {
     if (old @hierarchy).is_complete() { @hierarchy.is_complete() }
+  }
+
+  // The statements of one `add` are built on each other before the catalog is next checked.
+  claim every method {
+    if (old self).has_true_reductions() { @has_true_reductions() }
   }
 
 pub Catalog is Bytes { is_saved = true }
@@ -55,6 +62,11 @@ fn Catalog.find_table(self, name: Str) -> Size? {
 // after the last one.
 pub fn Catalog.add(edit self, definition: Definition, statement: Str, steps: Size) -> Addition {
   claim if fails { identical(self, old self) }
+  claim if succeeds and result == :new_query and (old self).has_true_reductions() {
+    definition is :query(name, select)
+      and @entries.get(name_key(name)) is some(entry)
+      and (old self).means(select, entry.written.query.select)
+  }
 
   match definition {
     :table(table) => @add_table(table)
@@ -81,11 +93,7 @@ fn Catalog.add_query(
   steps: Size,
 ) -> Addition {
   if @find_table(name) is not none { fail Refused { message: "a table has that name" } }
-  written = resolve(
-    select,
-    find_sources(select.sources, source => @look_up(source)),
-    @tables,
-  ) catch Unresolved(reason) {
+  written = @read_select(select) catch Unresolved(reason) {
     fail Refused { message: reason.message }
   }
 
@@ -112,8 +120,38 @@ fn Catalog.add_query(
   :new_query
 }
 
+// The query has the columns and the rows of the saved query or the table that has this name.
+pub spec fn Catalog.is_named(self, query: NamedQuery, name: Str) -> Bool {
+  if @entries.get(name_key(name)) is some(entry) {
+    query.labels == entry.written.labels
+      and give_same_rows(query.query.select, entry.written.query.select)
+  } else {
+    any at, table in @tables {
+      name_key(table.name) == name_key(name) and query.is_table(at, @tables)
+    }
+  }
+}
+
+// `flat` gives the rows that the SELECT makes of the tables and saved queries that it names.
+pub spec fn Catalog.means(self, syntax: SelectSyntax, flat: Select) -> Bool {
+  any queries: List<NamedQuery> {
+    queries.size == syntax.sources.size
+      and (every at, source in syntax.sources { @is_named(queries[at], source.name) })
+      and stands_for(flat, syntax, queries)
+  }
+}
+
+fn Catalog.read_select(self, syntax: SelectSyntax) -> NamedQuery {
+  claim if succeeds and @has_true_reductions() { @means(syntax, result.query.select) }
+
+  queries = find_sources(syntax.sources, name => @look_up(name))
+  resolve(syntax, queries, @tables)
+}
+
 // A saved query stands for its reduced form, so that redundant joins don't pile up in layers.
 fn Catalog.look_up(self, name: Str) -> NamedQuery? {
+  claim if result is some(query) and @has_true_reductions() { @is_named(query, name) }
+
   if @entries.get(name_key(name)) is some(entry) { return entry.reduced() }
   whole_table(try @find_table(name), @tables)
 }
@@ -200,6 +238,12 @@ pub fn Catalog.members(self) -> Map<GroupId, List<Text>> {
   members
 }
 
+pub spec fn Catalog.has_true_reductions(self) -> Bool {
+  every _, entry in @entries {
+    give_same_rows(entry.written.query.select, entry.reduction.core.select)
+  }
+}
+
 pub spec fn Catalog.has_distinct_names(self) -> Bool {
   every key, entry in @entries {
     every other_key, other in @entries { key == other_key or entry.name != other.name }
@@ -209,11 +253,13 @@ pub spec fn Catalog.has_distinct_names(self) -> Bool {
 // Each query gives the same rows as its reduced form and as its group's core, and each link in
 // the hierarchy is a true containment.
 pub spec fn Catalog.is_true(self) -> Bool {
-  @hierarchy.is_true() and @has_distinct_names() and every _, entry in @entries {
-    give_same_rows(entry.written.query.select, entry.reduction.core.select)
-      and @hierarchy.groups.get(entry.place.group) is some(group)
-      and give_same_rows(entry.written.query.select, group.core.select)
-  }
+  @hierarchy.is_true()
+    and @has_distinct_names()
+    and @has_true_reductions()
+    and every _, entry in @entries {
+      @hierarchy.groups.get(entry.place.group) is some(group)
+        and give_same_rows(entry.written.query.select, group.core.select)
+    }
 }
 
 // Checks every mapping, and that each query is filed under its own name.

@@ -1,30 +1,77 @@
 // A query with the names that people know its parts by, and its SQL.
 import ./parser { name_sql }
 import ./query { Query }
-import ./schema { Column, Table }
-import ./select { Cell, Equality, Select, Term }
-import ./value { Kind }
+import ./schema { Column, Table, fits }
+import ./select { Cell, Equality, Row, Select, Term, gives, yields }
+import ./value { Kind, Value }
 
 // `aliases` names each source, and `labels` each output.
 pub data NamedQuery { query: Query, aliases: List<Text>, labels: List<Text> }
 
+// It has the table's column names, and gives just its rows on any database that fits the tables.
+pub spec fn NamedQuery.is_table(self, table: Int, tables: [Table]) -> Bool {
+  0 <= table < tables.size
+    and @labels.size == tables[table].columns.size
+    and (every at, column in tables[table].columns { @labels[at] == column.name })
+    and every database: List<Row> {
+      every values: List<Value> {
+        if fits(database, tables) {
+          gives(@query.select, database, values)
+            == any row in database { row.table == table and row.values == values }
+        }
+      }
+    }
+}
+
 // Returns the query for all of a table. Its NOT NULL columns become conditions, which is the only
 // way in which the schema affects a comparison.
 pub fn whole_table(table: Size, tables: [Table]) -> NamedQuery {
+  require table < tables.size
+  claim result.is_table(table, tables)
+
   columns = tables[table].columns
   outputs = List.filled_by(columns.size, column => Term.cell(Cell { source: 0, column }))
   var conditions = List<Equality>()
   for at, column in columns {
+    invariant every condition in conditions { is_not_null_test(condition, columns) }
+
     if column.is_required {
       conditions.push(Equality { left: outputs[at], right: outputs[at] })
     }
   }
 
+  select = Select { tables: [table], outputs, conditions }
+  prove every database: List<Row> {
+    every pick, row in database {
+      if fits(database, tables) and row.table == table and pick <= 1 << 56 {
+        yields(select, database, [pick], row.values)
+      }
+    }
+  }
+
+  prove every database: List<Row> {
+    every values: List<Value> {
+      every picks: List<Size> {
+        if fits(database, tables) and yields(select, database, picks, values) {
+          database[picks[0]].values == values
+        }
+      }
+    }
+  }
+
   NamedQuery {
-    query: Query(Select { tables: [table], outputs, conditions }),
+    query: Query(select),
     aliases: [tables[table].name],
     labels: columns.map(column => column.name),
   }
+}
+
+spec fn is_not_null_test(condition: Equality, columns: [Column]) -> Bool {
+  condition.right == condition.left
+    and condition.left is :cell(cell)
+    and cell.source == 0
+    and cell.column < columns.size
+    and columns[cell.column].is_required
 }
 
 // Returns none for an output that's always null.

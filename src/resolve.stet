@@ -14,6 +14,12 @@ pub data Unresolved { message: Text }
 
 // Returns the query that each name in a FROM stands for.
 pub fn find_sources(sources: [Source], look_up: fn(Str) -> NamedQuery?) -> List<NamedQuery> {
+  claim if succeeds {
+    result.size == sources.size and every at, source in sources {
+      look_up(source.name) is some(query) and identical(query, result[at])
+    }
+  }
+
   var queries = List<NamedQuery>(), seen = Set<Text>()
   for source in sources {
     query = look_up(source.name)
