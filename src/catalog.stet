@@ -32,6 +32,9 @@ pub type Catalog {
     if (old @hierarchy).is_complete() { @hierarchy.is_complete() }
   }
 
+  // Only `remove` takes anything out, and nothing changes a table or a query as it was written.
+  claim every method except [remove] { @keeps_all_of(old self) }
+
   // The statements of one `add` are built on each other before the catalog is next checked.
   claim every method {
     if (old self).has_true_reductions() { @has_true_reductions() }
@@ -61,11 +64,14 @@ fn Catalog.find_table(self, name: Str) -> Size? {
 // Adding the same definition again changes nothing, so an import can be repeated. Call `settle`
 // after the last one.
 pub fn Catalog.add(edit self, definition: Definition, statement: Str, steps: Size) -> Addition {
-  claim if fails { identical(self, old self) }
+  claim if fails or result == :already_there { identical(self, old self) }
   claim if succeeds and result == :new_query and (old self).has_true_reductions() {
     definition is :query(name, select)
       and @entries.get(name_key(name)) is some(entry)
       and (old self).means(select, entry.written.query.select)
+      and every source in select.sources {
+        if (old @entries).has(name_key(source.name)) { entry.built_on.has(name_key(source.name)) }
+      }
   }
 
   match definition {
@@ -168,6 +174,24 @@ pub fn Catalog.has_sources_for(self, definition: Definition) -> Bool {
 
 // Removes all of these queries, or none if one is unknown or is still built on.
 pub fn Catalog.remove(edit self, names: [Text]) {
+  claim if fails { identical(self, old self) }
+  claim @tables == old @tables
+  claim if succeeds {
+    every name in names { not @entries.has(name_key(name)) }
+  }
+
+  claim every key, was in old @entries {
+    (any name in names { name_key(name) == key })
+      or (@entries.get(key) is some(now) and identical(now, was))
+  }
+
+  // No query loses one that it's built on.
+  claim every _, entry in @entries {
+    every base in entry.built_on {
+      if (old @entries).has(base) { @entries.has(base) }
+    }
+  }
+
   for name in names { _ = @entry(name) }
   keys = Set.of(names.map(name => name_key(name)))
   for key, entry in @entries {
@@ -236,6 +260,16 @@ pub fn Catalog.members(self) -> Map<GroupId, List<Text>> {
   }
 
   members
+}
+
+pub spec fn Catalog.keeps_all_of(self, earlier: Catalog) -> Bool {
+  earlier.tables.is_prefix_of(@tables) and every key, was in earlier.entries {
+    @entries.get(key) is some(now)
+      and now.name == was.name
+      and now.statement == was.statement
+      and identical(now.written, was.written)
+      and now.built_on == was.built_on
+  }
 }
 
 pub spec fn Catalog.has_true_reductions(self) -> Bool {
