@@ -2,8 +2,10 @@
 // holds up only what's built on it, since an office's queries are bound to include other kinds.
 import ./catalog { Catalog, Refused }
 import ./dependencies { Defined, Dependencies, Outline }
+import ./outcomes { Outcome, check_outcomes, rest_on_accepted }
 import ./parser { name_sql }
 import ./problem { BrokenFile, Problem }
+import ./schema { name_key }
 import ./syntax { Definition, Unreadable }
 import ./tokens { split_statements }
 
@@ -24,6 +26,10 @@ type Intake { pending: List<Pending>, dependencies: Dependencies, steps: Size, s
 
 // Fails, having added nothing, if a file can't be split into statements.
 pub fn add_scripts(edit catalog: Catalog, scripts: [Script], steps: Size) -> Summary {
+  claim if succeeds {
+    any Intake.outcomes returned outcomes { rest_on_accepted(outcomes) }
+  }
+
   var summary = Summary {}, pending = List<Pending>(), unreadable = List<Defined>()
   for file, script in scripts {
     pending.append(read_script(script, file, edit summary.refusals, edit unreadable))
@@ -35,8 +41,32 @@ pub fn add_scripts(edit catalog: Catalog, scripts: [Script], steps: Size) -> Sum
   intake.accept_repeats(edit catalog, positions)
   left = take_turns(positions, at => intake.take_turn(edit catalog, at))
   intake.refuse_all(edit catalog, left)
+  if not check_outcomes(intake.outcomes(unreadable)) {
+    panic("a query was accepted though its source was refused")
+  }
+
   catalog.settle()
   intake.summary
+}
+
+fn Intake.outcomes(self, unreadable: [Defined]) -> List<Outcome> {
+  var outcomes = unreadable.map(defined => Outcome {
+    file: defined.file,
+    name: name_key(defined.name),
+    sources: [],
+    is_accepted: false,
+  })
+
+  for at, item in @pending {
+    outcomes.push(Outcome {
+      file: item.file,
+      name: name_key(item.definition.name()),
+      sources: item.outline().sources.map(source => name_key(source)),
+      is_accepted: @dependencies.is_accepted(at),
+    })
+  }
+
+  outcomes
 }
 
 fn Pending.outline(self) -> Outline {
