@@ -45,3 +45,11 @@ test "a damaged catalog isn't written over" {
   expect update("office", true, add_office) fails StoreError.damaged
   expect io.read("office/catalog") == header.bytes
 }
+
+// An earlier version of the program wrote this, from example/office.sql.
+const earlier_catalog: [u8] = embed "golden/office.catalog"
+
+test "a catalog that an earlier version saved still passes the check" {
+  catalog = decode(earlier_catalog)
+  expect catalog.entries.size == 5 and encode(catalog) == earlier_catalog
+}
