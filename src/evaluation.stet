@@ -106,7 +106,6 @@ fn project(joined: Relation, outputs: [Term]) -> Rows {
 
   positions = outputs.map(output => joined.classes.find(output))
   answer = joined.rows.map(row => output_row(row, outputs, positions))
-  prove every at, row in joined.rows.keys() { is_projection(joined, row, outputs, answer[at]) }
   proof projections_are_distinct(joined, outputs, answer)
   prove every row: List<Value> { answer.has(row) == can_make([joined], outputs, row) } by {
     projections_are_the_answer(joined, outputs, answer, row)
@@ -143,7 +142,6 @@ fn scan(select: Select, classes: Classes, source: Size, database: [Row]) -> Rela
   var relation = Relation { classes: reading.first_columns.keys(), rows: Set() }
   columns = reading.first_columns.values()
   for at, row in database {
-    invariant relation.classes == reading.first_columns.keys()
     invariant every values in relation.rows {
       any other in database { reading.reads(other, select.tables[source], values) }
     }

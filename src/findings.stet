@@ -36,8 +36,7 @@ pub fn duplicates(catalog: Catalog) -> List<List<Text>> {
   catalog.members().values().filter(names => names.size > 1)
 }
 
-// A line of the hierarchy, with its group's names. `is_repeat` says that an earlier line has it
-// too.
+// A line of the hierarchy. `is_repeat` says that an earlier line has the same group.
 pub data Line { group: GroupId, names: List<Text>, depth: Size, is_repeat: Bool }
 
 // After the first `end` lines, another at this depth would be indented below the one at `above`.
@@ -73,10 +72,6 @@ pub fn outline(catalog: Catalog) -> List<Line> {
         all_cover(catalog, first.names, second.names)
       }
     }
-  }
-
-  prove every line in lines {
-    if catalog.is_true() { all_cover(catalog, line.names, line.names) }
   }
 
   lines
@@ -124,6 +119,7 @@ fn walk(hierarchy: Hierarchy, members: Map<GroupId, List<Text>>) -> List<Line> {
   pending.reverse()
   var lines = List<Line>(), shown = Set<GroupId>()
   while pending.pop() is some((id, depth)) {
+    // The deepest group comes off first, so it doesn't enclose any of those that are left.
     invariant every at, item in pending {
       every earlier in 0..at { pending[earlier].1 <= item.1 }
     }

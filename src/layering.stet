@@ -51,8 +51,8 @@ pub fn flatten(layer: Layer, sources: [Select]) -> Select {
   claim is_layering(result, layer, sources)
 
   var product = Product { tables: [], conditions: [], columns: [] }
-  proof empty_product(product, sources[..0])
   for at, source in sources {
+    // The product gives just the combinations of the earlier sources' rows.
     invariant product.is_closed() and product.is_of(sources[..at])
 
     spec before = product

@@ -33,8 +33,6 @@ pub fn whole_table(table: Size, tables: [Table]) -> NamedQuery {
   outputs = List.filled_by(columns.size, column => Term.cell(Cell { source: 0, column }))
   var conditions = List<Equality>()
   for at, column in columns {
-    invariant every condition in conditions { is_not_null_test(condition, columns) }
-
     if column.is_required {
       conditions.push(Equality { left: outputs[at], right: outputs[at] })
     }
@@ -64,14 +62,6 @@ pub fn whole_table(table: Size, tables: [Table]) -> NamedQuery {
     aliases: [tables[table].name],
     labels: columns.map(column => column.name),
   }
-}
-
-spec fn is_not_null_test(condition: Equality, columns: [Column]) -> Bool {
-  condition.right == condition.left
-    and condition.left is :cell(cell)
-    and cell.source == 0
-    and cell.column < columns.size
-    and columns[cell.column].is_required
 }
 
 // Returns none for an output that's always null.

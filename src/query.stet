@@ -57,11 +57,6 @@ pub fn Query.new(take select: Select) -> Query {
 
   var classes = Classes()
   for at, condition in select.conditions {
-    invariant are_well_formed(classes)
-    invariant if select.is_closed() {
-      every cell, _ in classes { cell.source < select.tables.size }
-    }
-
     invariant every database: List<Row> {
       every picks: List<Size> {
         all_hold(select.conditions[..at], database, picks) == are_true(classes, database, picks)

@@ -190,15 +190,6 @@ proof fn projections_are_distinct(joined: Relation, outputs: [Term], answer: [Li
   require is_sound(joined), are_projections(joined, outputs, answer)
   require every class in joined.classes { outputs.has(class) }
   claim has_no_repeats(answer)
-
-  rows = joined.rows.keys()
-  prove every at, row in answer {
-    every earlier in 0..at {
-      if answer[earlier] == row { rows[earlier] == rows[at] }
-    }
-  } by {
-    prove every position, class in joined.classes { rows[earlier][position] == rows[at][position] }
-  }
 }
 
 proof fn projections_are_the_answer(
@@ -215,15 +206,6 @@ proof fn projections_are_the_answer(
   } by {
     binding = Binding.rebound(joined.classes, values, Binding.picked([], []))
     prove binding.matches(joined.classes, values)
-    prove all_allow([joined], binding) and makes(binding, outputs, row)
-  }
-
-  prove every binding: Binding {
-    every at, values in joined.rows.keys() {
-      if binding.matches(joined.classes, values) and makes(binding, outputs, row) {
-        answer[at] == row
-      }
-    }
   }
 }
 

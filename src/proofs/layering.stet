@@ -72,37 +72,6 @@ spec fn Product.is_of(self, sources: [Select]) -> Bool {
   }
 }
 
-proof fn empty_product(product: Product, sources: [Select]) {
-  require product.tables.is_empty(), product.conditions.is_empty(), product.columns.is_empty()
-  require sources.size == 0
-  claim product.is_of(sources)
-
-  prove every database: List<Row> {
-    every rows: List<List<Value>> {
-      if rows.size == 0 { product.yields(database, [], rows) }
-    }
-  }
-}
-
-// A term keeps its value when picks are put after its own, and a shifted one when they're put
-// before.
-proof fn values_are_kept(database: List<Row>, start: [Size], end: [Size], picks: [Size]) {
-  require picks == start + end
-  claim every term: Term {
-    if term.is_within(start.size) {
-      value_of(term, database, picks) == value_of(term, database, start)
-    }
-  }
-
-  claim every term: Term {
-    every moved: Term {
-      if is_shifted(term, start.size, moved) {
-        value_of(moved, database, picks) == value_of(term, database, end)
-      }
-    }
-  }
-}
-
 proof fn picks_split(
   before: Product,
   after: Product,
@@ -118,26 +87,6 @@ proof fn picks_split(
   claim after.yields(database, picks, rows)
     == (before.yields(database, start, rows[..rows.size - 1])
       and yields(source, database, end, rows[rows.size - 1]))
-
-  values_are_kept(database, start, end, picks)
-  count = before.conditions.size
-  prove every at, condition in source.conditions {
-    value_of(after.conditions[count + at].left, database, picks)
-        == value_of(condition.left, database, end)
-      and value_of(after.conditions[count + at].right, database, picks)
-        == value_of(condition.right, database, end)
-  }
-
-  prove all_hold(after.conditions, database, picks)
-    == (all_hold(before.conditions, database, start) and all_hold(source.conditions, database, end))
-  prove every at, terms in before.columns {
-    are_values(rows[at], after.columns[at], database, picks)
-      == are_values(rows[at], terms, database, start)
-  }
-
-  prove are_values(rows[rows.size - 1], after.columns[rows.size - 1], database, picks)
-    == are_values(rows[rows.size - 1], source.outputs, database, end)
-  prove every at, pick in end { picks[start.size + at] == pick }
 }
 
 proof fn product_grows(
@@ -163,9 +112,6 @@ proof fn product_grows(
     if rows.size == sources.size {
       most = rows[..rows.size - 1]
       last = rows[rows.size - 1]
-      prove before.gives(database, most) == each_gives(earlier, database, most)
-      prove each_gives(sources, database, rows)
-        == (each_gives(earlier, database, most) and gives(source, database, last))
       prove every picks: List<Size> {
         if after.yields(database, picks, rows) {
           before.gives(database, most) and gives(source, database, last)
@@ -222,21 +168,6 @@ proof fn rows_apply(
   require every at, terms in product.columns { are_values(rows[at], terms, database, picks) }
   claim yields(flat, database, picks, row)
     == (product.yields(database, picks, rows) and layer.makes(rows, row))
-
-  prove every term: Term {
-    every replacement: Term {
-      if product.replaces(term, replacement) {
-        value_of(replacement, database, picks) == value_among(term, rows)
-      }
-    }
-  }
-
-  count = product.conditions.size
-  prove every at, condition in layer.conditions {
-    value_of(flat.conditions[count + at].left, database, picks) == value_among(condition.left, rows)
-      and value_of(flat.conditions[count + at].right, database, picks)
-        == value_among(condition.right, rows)
-  }
 }
 
 proof fn layer_applies(flat: Select, product: Product, layer: Layer, sources: [Select]) {

@@ -114,7 +114,6 @@ proof fn pairing_adds_nothing(
       }
     }
   } by {
-    prove binding.matches(plan.from_left, start) and binding.matches(plan.from_right, end)
     rows_complete(binding, left, right, needed, plan, values, start, end)
   }
 }
@@ -147,8 +146,8 @@ proof fn rows_complete(
     }
   } by {
     whole = Binding.rebound(left.classes, first, Binding.rebound(right.classes, second, binding))
-    prove whole.matches(left.classes, first)
+
+    // Where the left row overrides the right one, the two have the same key.
     prove whole.matches(right.classes, second)
-    prove every class in needed { whole.value(class) == binding.value(class) }
   }
 }
