@@ -15,9 +15,9 @@ SPEC.md is a short brief. These are the choices that the owner may want to make 
 ## Rules that always hold
 1. Two queries are called duplicates only with a mapping in each direction that anyone can check, and then they give the same rows on every database, even one with nulls.
 2. A query is filed as narrower than another only if the other gives every row that it gives.
-3. A counterexample really gives a row in one query that the other lacks.
-4. A search that runs out of steps is recorded as undecided, and never as a yes or a no.
-5. A query's reduced form gives the same rows as the query.
+3. A counterexample really gives a row in one query that the other lacks, on a database that its tables could hold.
+4. A search that runs out of steps is recorded as undecided, and never as a yes or a no. A pair stays on record until it's decided or removed.
+5. A query's reduced form gives the same rows as the query, and `run` prints just those.
 6. What I was told is filed stays filed. A crash, a full disk or another run never leaves half a change, and a damaged catalog is refused and not written over.
 7. A query that uses more than joins and equalities is refused by name, and never filed as something simpler.
 8. A query is never filed as if it selected from something other than what my files gave it.
