@@ -65,6 +65,10 @@ fn Catalog.find_table(self, name: Str) -> Size? {
 // after the last one.
 pub fn Catalog.add(edit self, definition: Definition, statement: Str, steps: Size) -> Addition {
   claim if fails or result == :already_there { identical(self, old self) }
+  claim if succeeds and result == :new_table {
+    definition is :table(table) and @tables == (old @tables) + [table]
+  }
+
   claim if succeeds and result == :new_query and (old self).has_true_reductions() {
     definition is :query(name, select)
       and @entries.get(name_key(name)) is some(entry)
