@@ -71,6 +71,19 @@ test "a refused statement is named, and the rest are filed" with scenarios {
   })
 }
 
+test "a comment ends with its line, in a file whose lines end in CR" with scenarios {
+  with_office(() => {
+    write_file(
+      "mac.sql",
+      "CREATE VIEW romans AS SELECT name FROM staff -- just Rome\rWHERE city = 'Rome';\r"
+        + "CREATE VIEW cities AS SELECT city FROM staff;\r",
+    )
+
+    expect output_of("add mac.sql").starts_with("Added 0 tables and 2 queries.")
+    expect output_of("duplicates") == "in_oslo, [Oslo copy]"
+  })
+}
+
 fn refusal(message: Str) -> CommandResult { CommandResult { ..trouble(message), exit_code: 1 } }
 
 fn trouble(message: Str) -> CommandResult {
