@@ -21,6 +21,31 @@ test "a semicolon in a text, a name or a comment doesn't end a statement" {
   expect statements[1].tokens[0].line == 3
 }
 
+table Gap      | sql: Str               | line_breaks: Int {
+  space        | " \t"                  | 0
+  line_break   | " \n"                  | 1
+  line_comment | " -- ; ' [ /* word\n"  | 1
+  bare_comment | "--\n"                 | 1
+  block        | "/* ; -- ' \n word */" | 1
+}
+
+table LineEnd | text: Str {
+  unix        | "\n"
+  windows     | "\r\n"
+  old_mac     | "\r"
+}
+
+test "no layout loses a token, adds one or miscounts its line" (gaps: List<(Gap, LineEnd)>) {
+  var sql = "", expected = List<Token>(), line = 1
+  for at, (gap, line_end) in gaps {
+    sql.add("{gap.sql.replace("\n", line_end.text)}w{at}")
+    line += gap.line_breaks
+    expected.push(Token { lexeme: :word("w{at}"), line })
+  }
+
+  expect split_statements(sql).flat_map(statement => statement.tokens) == expected
+}
+
 test "what's left open is reported where it starts" {
   expect split_statements("a;\n{each("'", "\"", "[", "/*")} b;\nc;") fails Problem { line: 2, .. }
 }
