@@ -23,13 +23,14 @@ pub fn is_word_char(char: Char) -> Bool {
 // Fails only if a quote or a comment isn't closed, since then it's unclear where statements end.
 pub fn split_statements(file: Str) -> List<Statement> {
   sql = file.trim_prefix("\u{feff}")
-  lines = scan.LineIndex.new(sql)
-  var input = scan.new(sql, scan.Comments { line: "--", open: "/*", close: "*/" })
+  lf_only = with_lf_line_ends(sql)
+  lines = scan.LineIndex.new(lf_only)
+  var input = scan.new(sql, scan.Comments { open: "/*", close: "*/" })
   var statements = List<Statement>()
-  while input.skip_to_token() is not none {
+  while find_token(edit input) {
     start = input.offset()
     var tokens = List<Token>(), end = start
-    while input.skip_to_token() is not none and not input.eat(";") {
+    while find_token(edit input) and not input.eat(";") {
       line = lines.line_at(input.offset())
       tokens.push(Token { lexeme: read_lexeme(edit input, line), line })
       end = input.offset()
@@ -39,6 +40,18 @@ pub fn split_statements(file: Str) -> List<Statement> {
   }
 
   statements
+}
+
+// A line ends in LF, CR LF or CR, but a LineIndex knows only LF. This keeps every offset as it is.
+fn with_lf_line_ends(sql: Str) -> Text { sql.replace("\r\n", " \n").replace("\r", "\n") }
+
+const line_ends = ascii_set("\r\n")
+
+// Skips blanks and comments, and returns whether anything follows. The scanner's own line comments
+// would run on past a CR.
+fn find_token(edit input: scan.Scanner) -> Bool {
+  while input.eat_token("--") { _ = input.eat_until_one_of(line_ends) }
+  input.skip_to_token() is not none
 }
 
 fn read_lexeme(edit input: scan.Scanner, line: Int) -> Lexeme {
