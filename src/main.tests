@@ -373,6 +373,32 @@ test "a query that's built on a refused statement is refused too" with scenarios
   })
 }
 
+test "a refused statement holds back what's built on it, however it begins" with scenarios {
+  start = each(
+    "CREATE OR REPLACE VIEW Query1",
+    "CREATE VIEW IF NOT EXISTS Query1",
+    "CREATE VIEW dbo.Query1",
+    `CREATE VIEW "Query1"`,
+    "CREATE VIEW `Query1`",
+    "ALTER VIEW Query1",
+    "GO CREATE VIEW Query1",
+    "CREATE VIEW Unfinished AS SELECT City FROM Orders CREATE VIEW Query1",
+  )
+
+  with_tool(() => {
+    write_file("sales.sql", sales)
+    write_file(
+      "heavy.sql",
+      "{start} AS SELECT ID FROM Orders WHERE Freight = 100;\nCREATE VIEW Heavy AS SELECT ID FROM Query1;",
+    )
+
+    messages = refusing("sales.sql heavy.sql")
+    expect output_of("duplicates") == "Query1, AllOrders"
+    expect messages.contains("heavy.sql:1: Query1 was refused: ")
+    expect messages.contains("heavy.sql:2: Heavy was refused: it selects from Query1,")
+  })
+}
+
 test "the first refused source is named, before anything else that's wrong" with scenarios {
   sql = """
     CREATE VIEW v AS SELECT nmae FROM absent, staff, [oslo copy], managed;
