@@ -15,16 +15,43 @@ table Flaw       | sql: Str {
   unknown_column | " WHERE unknown = 1"
 }
 
+// How other programs begin a definition, with KIND for TABLE or VIEW. Only the first is supported.
+table Opening           | sql: Str {
+  plain                 | "CREATE KIND NAME"
+  replacing             | "create or replace KIND NAME"
+  altering              | "CREATE OR ALTER KIND NAME"
+  with_options          | "CREATE ALGORITHM=MERGE DEFINER=`a`@`b` KIND `NAME`"
+  conditional           | "CREATE KIND IF NOT EXISTS NAME"
+  qualified             | "CREATE KIND [office].dbo.[NAME]"
+  quoted                | `CREATE KIND "public"."NAME"`
+  after_go              | "GO CREATE KIND NAME"
+  after_byte_order_mark | " \u{feff}CREATE KIND NAME"
+  after_no_semicolon    | "CREATE INDEX i ON t (x) CREATE KIND NAME"
+}
+
 // A statement with no sources is a table.
-data Drawn { file: Int, line: Int, name: Text, version: Int, sources: List<Text>, flaw: Flaw }
+data Drawn {
+  file: Int,
+  line: Int,
+  opening: Opening,
+  name: Text,
+  version: Int,
+  sources: List<Text>,
+  flaw: Flaw,
+}
 
 fn Drawn.location(self) -> Text { "{@file}:{@line}" }
 fn Drawn.label(self) -> Text { "{name_key(@name)}_{@version}_{@sources.size}" }
 
 fn Drawn.sql(self) -> Text {
-  if @sources.is_empty() { return "CREATE TABLE {@name} ({@label()} INT){@flaw.sql};" }
+  start = @opening.sql.replace("NAME", @name)
+  if @sources.is_empty() {
+    return "{start.replace("KIND", "TABLE")} ({@label()} INT){@flaw.sql};"
+  }
+
   sources = List.filled_by(@sources.size, at => "{@sources[at]} AS s{at}")
-  "CREATE VIEW {@name} AS SELECT 1 AS {@label()}, * FROM {sources.join(", ")}{@flaw.sql};"
+  select = "SELECT 1 AS {@label()}, * FROM {sources.join(", ")}"
+  "{start.replace("KIND", "VIEW")} AS {select}{@flaw.sql};"
 }
 
 fn spelled(edit rng: random.Rng, name: Size) -> Text {
@@ -39,6 +66,7 @@ fn draw_statement(edit rng: random.Rng, file: Int, line: Int) -> Drawn {
   Drawn {
     file,
     line,
+    opening: if rng.below(10) == 0 { Opening.all[rng.below(Opening.all.size)] } else { :plain },
     name: spelled(edit rng, name),
     version: rng.below(6) / 5,
     sources: List.filled_by(source_count, _ => spelled(edit rng, rng.below(limit))),
@@ -134,7 +162,7 @@ test "a refusal leaves nothing behind, and changes nothing that's filed" (seed: 
 
 // A table can't be read with either flaw.
 fn Drawn.is_readable(self) -> Bool {
-  @flaw == :sound or (@flaw == :unknown_column and not @sources.is_empty())
+  @opening == :plain and (@flaw == :sound or (@flaw == :unknown_column and not @sources.is_empty()))
 }
 
 fn Run.first_refused_source(self, item: Drawn) -> Text? {
