@@ -10,7 +10,7 @@ SPEC.md is a short brief. These are the choices that the owner may want to make 
 - **What about dates and yes/no columns?** A column holds any number or any text, and its type only says which. Dates are text and yes/no is a number, so a counterexample may put `'t2'` in a date column. `TRUE` and `#1/2/2020#` aren't read.
 - **What if one query contains another, but no one mapping shows it?** Nulls make that possible, in rare queries. The hierarchy has no link between them, and `compare` calls it undecided and says why.
 - **What if a circle of queries agrees with the catalog?** It's refused, like any circle. With `Q` filed as `SELECT o.ID FROM Orders o`, a file that gives `Q` as `SELECT o.ID FROM Q o` doesn't count as already there, because that file gives it nothing to select from.
-- **Should `CREATE TABLE IF NOT EXISTS t` or `CREATE VIEW dbo.t` hold back the queries on `t`?** They don't. Each is refused under the first word that could be a name, `IF` or `dbo`, so neither defines `t`.
+- **Should `ALTER TABLE`, `DROP` or `RENAME` hold back the queries on that name?** They're refused, and hold nothing back, since exports are full of harmless ones that only add keys. So after `ALTER TABLE Orders ADD Note TEXT`, `SELECT * FROM Orders` is filed without Note, and is called a duplicate of a query that lists the old columns.
 
 ## Rules that always hold
 1. Two queries are called duplicates only with a mapping in each direction that anyone can check, and then they give the same rows on every database, even one with nulls.
@@ -27,6 +27,7 @@ SPEC.md is a short brief. These are the choices that the owner may want to make 
 - Names are the same whatever their case, and tables and queries share them. On the command line a name has no brackets.
 - Statements can come in any order, across all the files of one `add`.
 - An `add` goes round its statements in order, filing each whose sources are ready. That decides which of two statements gets a name, and which query is older. A source that's already there holds nothing up, unless the files restate it through a query that's not filed yet.
+- A refused definition of `dbo.Orders` or `archive.Orders` counts as one of Orders.
 - A refused source is reported before any other fault of a query that could be read. A query in a circle gets the catalog's own reason, such as a missing source or a taken name, and names a refused source only if there's no such reason.
 - Adding the same definition again changes nothing. A different one under the same name is refused, so remove the query first. A table can't be changed or removed.
 - A line of SQL ends in LF, CR LF or CR, and so does a `--` comment.

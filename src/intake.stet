@@ -179,9 +179,15 @@ fn read_script(
 
   var pending = List<Pending>()
   for statement in statements {
-    definition = syntax.parse(statement) catch Unreadable { name, problem } {
+    definition = syntax.parse(statement) catch Unreadable { name, problem, run_in } {
       refusals.push(refusal("{script.file}:{problem.line}", name, problem.message))
       if name is some(known) { unreadable.push(Defined { file, name: known }) }
+      for heading in run_in {
+        location = "{script.file}:{heading.line}"
+        refusals.push(refusal(location, heading.name, "a semicolon is missing before it"))
+        unreadable.push(Defined { file, name: heading.name })
+      }
+
       continue
     }
 

@@ -399,6 +399,22 @@ test "a refused statement holds back what's built on it, however it begins" with
   })
 }
 
+test "each definition that a missing semicolon runs together is refused by name" with scenarios {
+  with_office(() => {
+    write_file(
+      "odd.sql",
+      "CREATE VIEW a AS SELECT 1\nCREATE VIEW b AS SELECT 2\nCREATE TABLE c (x INT)",
+    )
+    expect refusing("odd.sql") == """
+      odd.sql:2: a was refused: found CREATE, but only inner joins and equalities are supported
+      odd.sql:2: b was refused: a semicolon is missing before it
+      odd.sql:3: c was refused: a semicolon is missing before it
+      Added 0 tables and 0 queries. Refused: 3.
+      The catalog has 4 queries in 3 groups.
+      """
+  })
+}
+
 test "the first refused source is named, before anything else that's wrong" with scenarios {
   sql = """
     CREATE VIEW v AS SELECT nmae FROM absent, staff, [oslo copy], managed;
@@ -412,11 +428,12 @@ test "the first refused source is named, before anything else that's wrong" with
     write_file("odd.sql", sql)
     expect refusing("odd.sql") == """
       odd.sql:2: managed was refused: found GROUP, but only inner joins and equalities are supported
-      odd.sql:4: a statement was refused: expected TABLE or VIEW, but found OR
+      odd.sql:4: everyone was refused: expected TABLE or VIEW, but found OR
       odd.sql:1: v was refused: it selects from [oslo copy], which was refused
       odd.sql:3: [Oslo copy] was refused: there's no table or query named nowhere
-      Added 0 tables and 1 query. Refused: 4.
-      The catalog has 5 queries in 3 groups.
+      odd.sql:5: roster was refused: it selects from everyone, which was refused
+      Added 0 tables and 0 queries. Refused: 5.
+      The catalog has 4 queries in 3 groups.
       """
   })
 }

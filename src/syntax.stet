@@ -1,5 +1,6 @@
 // Reads a statement: CREATE TABLE, or CREATE VIEW with a SELECT of joins and equalities. Every
 // token has to be accounted for, so that a query with more in it is never taken for a simpler one.
+import ./headings { Heading, find_headings }
 import ./parser { Parser }
 import ./problem { Problem }
 import ./schema { Table }
@@ -26,30 +27,32 @@ pub fn Definition.name(self) -> Str {
   }
 }
 
-// `name` is none if the statement went wrong before it gave one.
-pub data Unreadable { name: Text?, problem: Problem }
+// `name` is none if the statement defines nothing. `run_in` has the definitions that follow it with
+// no semicolon between.
+pub data Unreadable { name: Text?, problem: Problem, run_in: List<Heading> }
 
 // Parentheses are limited only so that they can't exhaust the stack.
 const max_nesting = 1000
 
 pub fn parse(statement: Statement) -> Definition {
-  var parser = Parser(statement.tokens), name: Text? = none
-  parse_definition(edit parser, edit name) catch failure {
+  var parser = Parser(statement.tokens)
+  parse_definition(edit parser) catch failure {
     problem = match failure {
       Problem(found) => found
       TooDeep(_) => parser.problem("parentheses are nested more than {max_nesting} deep")
     }
 
-    fail Unreadable { name, problem }
+    var headings = find_headings(statement)
+    name = if headings.is_empty() { none } else { some(headings.remove(0).name) }
+    fail Unreadable { name, problem, run_in: headings }
   }
 }
 
-fn parse_definition(edit parser: Parser, edit name_seen: Text?) -> Definition {
+fn parse_definition(edit parser: Parser) -> Definition {
   parser.demand("CREATE")
   is_table = parser.eat("TABLE")
   if not is_table and not parser.eat("VIEW") { fail parser.unexpected("TABLE or VIEW") }
   name = parser.name("a name")
-  name_seen = name
 
   definition: Definition = if is_table {
     :table(Table { name, columns: parse_columns(edit parser) })

@@ -8,6 +8,7 @@ pub type Lexeme =
   | word(Text)           // a keyword or a plain name
   | bracketed(Text)      // a name, as in [Order Details]
   | double_quoted(Text)  // a text to desktop databases, and a name to others
+  | backquoted(Text)     // a name to some databases, which isn't supported
   | literal(Value)
   | symbol(Text)
 
@@ -58,6 +59,7 @@ fn read_lexeme(edit input: scan.Scanner, line: Int) -> Lexeme {
   if input.rest.starts_with("/*") { fail Problem { line, message: "a comment isn't closed" } }
   if input.eat("'") { return :literal(:text(read_quoted(edit input, '\'', line))) }
   if input.eat("\"") { return :double_quoted(read_quoted(edit input, '"', line)) }
+  if input.eat("`") { return :backquoted(read_quoted(edit input, '`', line)) }
   if input.eat("[") { return :bracketed(read_quoted(edit input, ']', line)) }
 
   if input.rest.trim_prefix(".").get(0) is some(byte) and byte.is_digit() {
@@ -93,6 +95,7 @@ pub fn Lexeme.describe(self) -> Text {
     :word(text) | :symbol(text) => text
     :bracketed(name) => "[{name}]"
     :double_quoted(text) => "\"{text}\""
+    :backquoted(name) => "`{name}`"
     :literal(value) => value.sql()
   }
 }

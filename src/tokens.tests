@@ -47,7 +47,10 @@ test "no layout loses a token, adds one or miscounts its line" (gaps: List<(Gap,
 }
 
 test "what's left open is reported where it starts" {
-  expect split_statements("a;\n{each("'", "\"", "[", "/*")} b;\nc;") fails Problem { line: 2, .. }
+  expect split_statements("a;\n{each("'", "\"", "`", "[", "/*")} b;\nc;") fails Problem {
+    line: 2,
+    ..,
+  }
 }
 
 test "any text reads back from its SQL" (text: Text) {
