@@ -516,6 +516,30 @@ test "searches that run out of steps stay undecided until a retry decides them" 
   })
 }
 
+test "a definition is already there, whatever the case of its names" with scenarios {
+  sql = """
+    CREATE TABLE Staff (ID INT NOT NULL, Name TEXT, City TEXT, Boss INT);
+    CREATE VIEW Everyone AS SELECT Name FROM Staff;
+    CREATE VIEW Romans AS SELECT Name FROM Staff WHERE City = 'Rome';
+    """
+
+  with_office(() => {
+    write_file("other.sql", sql)
+    expect output_of("add other.sql").starts_with("Added 0 tables and 1 query. Already there: 2.")
+  })
+}
+
+test "a definition is already there, even if a retry has reduced its source since" with scenarios {
+  with_office(() => {
+    _ = add_in_a_hurry()
+    write_file("upper.sql", "CREATE VIEW upper AS SELECT name FROM twice")
+    _ = output_of("add upper.sql")
+    _ = output_of("retry")
+    write_file("upper.sql", "CREATE VIEW upper AS\nSELECT name FROM twice")
+    expect output_of("add upper.sql").starts_with("Added 0 tables and 0 queries. Already there: 1.")
+  })
+}
+
 test "whatever fails, a retry is made whole or not at all" with scenarios {
   with_office(() => {
     _ = add_in_a_hurry()
