@@ -1,3 +1,5 @@
+import random
+import ./samples { random_sql, typed_tables }
 import ./search { default_steps }
 import ./tokens { split_statements }
 
@@ -30,12 +32,50 @@ test "a name keeps its first meaning" {
 
   clash = each(
     "CREATE TABLE Staff (id INT)",
+    "CREATE TABLE staff (id INT, name TEXT, boss INT)",
+    "CREATE TABLE staff (id INT NOT NULL, name TEXT, boss TEXT)",
+    "CREATE TABLE staff (id INT NOT NULL, name TEXT, chief INT)",
     "CREATE TABLE names (id INT)",
     "CREATE VIEW staff AS SELECT 1",
     "CREATE VIEW NAMES AS SELECT boss FROM staff",
+    "CREATE VIEW names AS SELECT name AS who FROM staff",
+    "CREATE VIEW names AS SELECT name FROM staff WHERE boss = 1",
   )
 
   expect catalog.add_sql(clash) fails Refused { .. }
+}
+
+test "a text in another case makes a different query" {
+  var catalog = Catalog()
+  _ = catalog.add_sql("{office} CREATE VIEW bo AS SELECT id FROM staff WHERE name = 'Bo'")
+  expect catalog.add_sql("CREATE VIEW bo AS SELECT id FROM staff WHERE name = 'BO'") fails Refused {
+    ..,
+  }
+}
+
+// Changes the layout, and the case of any word. A text is left as it is.
+fn respelled(edit rng: random.Rng, sql: Str) -> Text {
+  var again = ""
+  for word in sql.words() {
+    again.add(if word.contains("'") or rng.below(2) == 0 { word } else { word.upper_ascii() })
+    again.add(if rng.below(4) == 0 { " -- a note\n" } else { " " })
+  }
+
+  again
+}
+
+test "what's filed is already there in any spelling, whatever has happened since" (seed: Int) {
+  var rng = random.new(seed), catalog = Catalog()
+  var sql = copy typed_tables, names: List<Text> = ["r", "s"]
+  _ = catalog.add_sql(sql)
+  for at in 0..4 {
+    view = "CREATE VIEW q{at} AS {random_sql(edit rng, names.first_items(4))};"
+    _ = catalog.add_sql(view, [0, 20, default_steps][rng.below(3)])
+    sql.add(view)
+    names.push("q{at}")
+    if rng.below(2) == 0 { catalog.retry(default_steps) }
+    expect catalog.add_sql(respelled(edit rng, sql)).all(addition => addition == :already_there)
+  }
 }
 
 test "the check rejects a query that's in the wrong group" {
