@@ -29,7 +29,7 @@ SPEC.md is a short brief. These are the choices that the owner may want to make 
 - An `add` goes round its statements in order, filing each whose sources are ready. That decides which of two statements gets a name, and which query is older. A source that's already there holds nothing up, unless the files restate it through a query that's not filed yet.
 - A refused definition of `dbo.Orders` or `archive.Orders` counts as one of Orders.
 - A refused source is reported before any other fault of a query that could be read. A query in a circle gets the catalog's own reason, such as a missing source or a taken name, and names a refused source only if there's no such reason.
-- Adding the same definition again changes nothing. A different one under the same name is refused, so remove the query first. A table can't be changed or removed.
+- Adding the same definition again changes nothing, whatever its layout and the case of its names. A different one under the same name is refused, so remove the query first. A table can't be changed or removed.
 - A line of SQL ends in LF, CR LF or CR, and so does a `--` comment.
 - A file that isn't UTF-8, or has an unclosed quote or comment, stops the whole `add`.
 - A query that compares a number with text is refused. So is double-quoted text that's also the name of one of its columns, and parentheses nested more than 1,000 deep.

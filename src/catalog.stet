@@ -10,6 +10,7 @@ import ./resolve { Unresolved, find_sources, resolve }
 import ./schema { Table, name_key }
 import ./select { Select }
 import ./syntax { Definition, SelectSyntax }
+import ./tokens { split_statements }
 
 // A saved query. `statement` is its text, and `place` leads from `written` to its group's core.
 pub data Entry {
@@ -87,7 +88,7 @@ pub fn Catalog.add(edit self, definition: Definition, statement: Str, steps: Siz
 fn Catalog.add_table(edit self, table: Table) -> Addition {
   if @entries.has(name_key(table.name)) { fail Refused { message: "a query has that name" } }
   if @find_table(table.name) is some(at) {
-    if @tables[at].columns == table.columns { return :already_there }
+    if @tables[at].has_same_columns(table) { return :already_there }
     fail Refused { message: "a table of that name has other columns" }
   }
 
@@ -108,7 +109,7 @@ fn Catalog.add_query(
   }
 
   if @entries.get(name_key(name)) is some(existing) {
-    if existing.statement == statement or existing.written.is_same_as(written) {
+    if existing.written.is_same_as(written) or @would_file_as(existing.statement, written) {
       return :already_there
     }
 
@@ -128,6 +129,18 @@ fn Catalog.add_query(
   }
 
   :new_query
+}
+
+// A query takes in its sources' reduced forms, so after a retry the same statement may read as
+// something other than what was filed.
+fn Catalog.would_file_as(self, statement: Str, written: NamedQuery) -> Bool {
+  {
+    split_statements(statement) is [only]
+      and syntax.parse(only) is :query(_, select)
+      and @read_select(select).is_same_as(written)
+  } catch _ {
+    false  // An earlier version may have read it differently.
+  }
 }
 
 // The query has the columns and the rows of the saved query or the table that has this name.

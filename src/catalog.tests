@@ -1,7 +1,6 @@
 import random
 import ./samples { random_sql, typed_tables }
 import ./search { default_steps }
-import ./tokens { split_statements }
 
 fn Catalog.add_sql(edit self, sql: Str, steps: Size = default_steps) -> List<Addition> {
   additions =

@@ -1,7 +1,7 @@
 // A query with the names that people know its parts by, and its SQL.
 import ./parser { name_sql }
 import ./query { Query }
-import ./schema { Column, Table, fits }
+import ./schema { Column, Table, are_same_names, fits }
 import ./select { Cell, Equality, Row, Select, Term, gives, yields }
 import ./value { Kind, Value }
 
@@ -124,5 +124,7 @@ fn NamedQuery.term_sql(self, term: Term, tables: [Table]) -> Text {
 }
 
 pub fn NamedQuery.is_same_as(self, other: NamedQuery) -> Bool {
-  @query.select == other.query.select and @aliases == other.aliases and @labels == other.labels
+  @query.select == other.query.select
+    and are_same_names(@aliases, other.aliases)
+    and are_same_names(@labels, other.labels)
 }

@@ -42,7 +42,17 @@ fn Column.allows(self, value: Value) -> Bool {
   if value.kind() is some(kind) { kind == @kind } else { not @is_required }
 }
 
+pub fn Table.has_same_columns(self, other: Table) -> Bool {
+  @columns.map(column => column.keyed()) == other.columns.map(column => column.keyed())
+}
+
+fn Column.keyed(self) -> Column { Column { ..self, name: name_key(@name) } }
+
 // As in SQL, two names are the same if they differ only in case.
 pub fn name_key(name: Str) -> Text { unicode.fold_simple(name) }
+
+pub fn are_same_names(first: [Text], second: [Text]) -> Bool {
+  first.map(name => name_key(name)) == second.map(name => name_key(name))
+}
 
 expect name_key("Größe") == name_key("GRÖßE")
