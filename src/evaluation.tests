@@ -1,5 +1,6 @@
 import random
-import ./samples { model_answer, path, random_database, random_query }
+import tasks
+import ./samples { cell, model_answer, path, query_of, random_database, random_query }
 
 test "the joins give the model's rows, once each" (seed: Int) {
   var rng = random.new(seed)
@@ -19,4 +20,25 @@ test "a long chain doesn't list every way along it" {
   })
 
   expect evaluate(path(20), edges).size == 10
+}
+
+fn rows_of(table: Size, count: Size, values: fn(Int) -> List<Int>) -> List<Row> {
+  List.filled_by(count, id => Row { table, values: values(id).map(n => Value.number("{n}")) })
+}
+
+// That's room for some tens of thousands of rows, and not for a million.
+fn count_in_little_memory(query: Query, database: List<Row>) -> Int {
+  tasks.isolated(limits: tasks.Limits { memory: 1 << 26 }, () => evaluate(query, database).size)
+}
+
+test "orders within one country don't pair every supplier with every customer" {
+  (suppliers, customers) = (rows_of(0, 1000, id => [id, 0]), rows_of(1, 2000, id => [id, id % 2]))
+  orders = rows_of(2, 3000, id => [id, id % 1000, id % 2000])
+  domestic = query_of(
+    [0, 1, 2],
+    [cell(2, 0)],
+    [(cell(2, 1), cell(0, 0)), (cell(2, 2), cell(1, 0)), (cell(0, 1), cell(1, 1))],
+  )
+
+  expect count_in_little_memory(domestic, suppliers + customers + orders) == 1500
 }
