@@ -26,9 +26,9 @@ fn rows_of(table: Size, count: Size, values: fn(Int) -> List<Int>) -> List<Row> 
   List.filled_by(count, id => Row { table, values: values(id).map(n => Value.number("{n}")) })
 }
 
-// That's room for some tens of thousands of rows, and not for a million.
+// That's room for some thousands of rows, and not for the pairs of two tables.
 fn count_in_little_memory(query: Query, database: List<Row>) -> Int {
-  tasks.isolated(limits: tasks.Limits { memory: 1 << 26 }, () => evaluate(query, database).size)
+  tasks.isolated(limits: tasks.Limits { memory: 1 << 24 }, () => evaluate(query, database).size)
 }
 
 test "orders within one country don't pair every supplier with every customer" {
@@ -41,4 +41,24 @@ test "orders within one country don't pair every supplier with every customer" {
   )
 
   expect count_in_little_memory(domestic, suppliers + customers + orders) == 1500
+}
+
+// Each table has an id, a country, and a column for each other table's id. Each but the first is
+// looked up by an earlier one, so the answer has one row for each of the first table's.
+test "lookups by id take little memory, whatever else the tables have to agree on" (seed: Int) {
+  var rng = random.new(seed)
+  sizes = List.filled_by(3 + rng.below(3), _ => Size(400 + rng.below(400)))
+  tables = List.filled_by(sizes.size, table => Size(table))
+  database = tables.flat_map(table => rows_of(table, sizes[table], id => {
+    List<Int>() + [id, 0] + sizes.map(size => id % size)
+  }))
+
+  var conditions = List<(Term, Term)>()
+  for table in 1..sizes.size {
+    conditions.push((cell(rng.below(table), 2 + table), cell(table, 0)))
+    if rng.below(2) == 0 { conditions.push((cell(rng.below(table), 1), cell(table, 1))) }
+  }
+
+  query = query_of(tables, tables.map(table => cell(table, 0)), conditions)
+  expect count_in_little_memory(query, database) == sizes[0]
 }
