@@ -1,7 +1,8 @@
 // Runs a query on tables of real size, by hash joins.
 //
-// It takes in one source at a time. Between sources it keeps only the distinct combinations of the
-// values that are still needed, so a long chain of joins doesn't multiply its rows.
+// It joins two relations at a time, and keeps only the distinct combinations of the values that
+// are still needed, so a long chain of joins doesn't multiply its rows.
+import ./join_order { next_pair }
 import ./query { Classes, Query, are_exact, are_true, are_well_formed }
 import ./relation { Binding, Relation, can_complete, join, value_in }
 import ./select { Cell, Row, Select, Term, gives, value_of, yields }
@@ -50,32 +51,44 @@ fn join_all(take waiting: List<Relation>, outputs: [Term]) -> Relation {
     can_make([result], outputs, row) == can_make(old waiting, outputs, row)
   }
 
-  var joined = Relation { classes: [], rows: Set.of([List<Value>()]) }
-  while next_to_join(waiting, joined) is some(at) {
-    invariant is_sound(joined) and every relation in waiting { is_sound(relation) }
-    invariant if waiting.is_empty() {
-      every class in joined.classes { outputs.has(class) }
-    }
-
+  loop {
+    invariant every relation in waiting { is_sound(relation) }
     invariant every row: List<Value> {
-      can_extend(joined, waiting, outputs, row) == can_make(old waiting, outputs, row)
+      can_make(waiting, outputs, row) == can_make(old waiting, outputs, row)
     }
 
-    spec (joined_before, waiting_before) = (joined, waiting)
-    next = waiting.remove(at)
+    spec before = waiting
+    (left, right) = take_pair(edit waiting, outputs)
     needed = needed_classes(waiting, outputs)
-    joined = join(joined, next, needed)
+    joined = join(left, right, needed)
     prove every row: List<Value> {
-      can_extend(joined, waiting, outputs, row)
-        == can_extend(joined_before, waiting_before, outputs, row)
+      can_extend(joined, waiting, outputs, row) == can_make(before, outputs, row)
     } by {
-      joining_keeps_the_answer(
-        joined_before, waiting_before, at, needed, joined, waiting, outputs, row,
-      )
+      joining_keeps_the_answer(before, left, right, needed, joined, waiting, outputs, row)
     }
-  }
 
-  joined
+    if waiting.is_empty() { return joined }
+    waiting.push(joined)
+  }
+}
+
+// Takes out the two to join next. If there are fewer, a relation that allows anything fills in.
+fn take_pair(edit waiting: List<Relation>, outputs: [Term]) -> (Relation, Relation) {
+  proved require every relation in waiting { is_sound(relation) }
+  claim is_sound(result.0) and is_sound(result.1)
+  claim every relation in waiting { is_sound(relation) }
+  claim is_split(old waiting, result.0, result.1, waiting)
+
+  if waiting.size < 2 { return (waiting.pop() else anything(), anything()) }
+  pair = next_pair(waiting, outputs)
+  right = waiting.remove(pair.second)
+  (waiting.remove(pair.first), right)
+}
+
+fn anything() -> Relation {
+  claim is_sound(result) and every binding: Binding { result.allows(binding) }
+
+  Relation { classes: [], rows: Set.of([List<Value>()]) }
 }
 
 fn needed_classes(waiting: [Relation], outputs: [Term]) -> Set<Term> {
@@ -87,16 +100,6 @@ fn needed_classes(waiting: [Relation], outputs: [Term]) -> Set<Term> {
   var needed = Set.of(outputs)
   for relation in waiting { needed.extend(relation.classes) }
   needed
-}
-
-// Prefers a relation that shares a class with what's been joined, and then a small one.
-fn next_to_join(waiting: [Relation], joined: Relation) -> Size? {
-  claim (result is none) == waiting.is_empty()
-
-  waiting.find_min_by(relation => {
-    is_cross_join = not relation.classes.any(class => joined.classes.has(class))
-    (is_cross_join and relation.rows.size > 1, relation.rows.size)
-  })
 }
 
 fn project(joined: Relation, outputs: [Term]) -> Rows {

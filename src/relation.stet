@@ -89,6 +89,18 @@ pub fn join(left: Relation, right: Relation, needed: Set<Term>) -> Relation {
   joined
 }
 
+// Returns how many rows `join` would put together, counting repeats, without making them.
+pub fn join_size(left: Relation, right: Relation, needed: Set<Term>) -> Int {
+  plan = Plan(left, right, needed)
+  right_groups = right.grouped(plan.shared, plan.from_right)
+  var count = 0
+  for key, starts in left.grouped(plan.shared, plan.from_left) {
+    if right_groups.get(key) is some(ends) { count += starts.size * ends.size }
+  }
+
+  count
+}
+
 // The classes that a join matches on, and those that it keeps from each side.
 data Plan { shared: List<Term>, from_left: List<Term>, from_right: List<Term> }
 

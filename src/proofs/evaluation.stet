@@ -127,46 +127,53 @@ spec fn serving_rows(
   serving_rows(select, classes, database, binding, count - 1) + [pick]
 }
 
+// The pair and the rest together allow just what all of them did.
+spec fn is_split(before: [Relation], left: Relation, right: Relation, rest: [Relation]) -> Bool {
+  every binding: Binding {
+    all_allow(before, binding)
+      == (left.allows(binding) and right.allows(binding) and all_allow(rest, binding))
+  }
+}
+
 proof fn joining_keeps_the_answer(
-  before: Relation,
-  waiting_before: [Relation],
-  at: Size,
+  before: [Relation],
+  left: Relation,
+  right: Relation,
   needed: Set<Term>,
   joined: Relation,
   waiting: [Relation],
   outputs: [Term],
   row: [Value],
 ) {
-  require at < waiting_before.size, waiting == waiting_before.without(at)
+  require is_split(before, left, right, waiting)
   require every output in outputs { needed.has(output) }
   require every relation in waiting {
     every class in relation.classes { needed.has(class) }
   }
 
   require every binding: Binding {
-    if before.allows(binding) and waiting_before[at].allows(binding) { joined.allows(binding) }
+    if left.allows(binding) and right.allows(binding) { joined.allows(binding) }
   }
 
   require every binding: Binding {
-    if joined.allows(binding) { can_complete(binding, before, waiting_before[at], needed) }
+    if joined.allows(binding) { can_complete(binding, left, right, needed) }
   }
 
-  claim can_extend(joined, waiting, outputs, row)
-    == can_extend(before, waiting_before, outputs, row)
+  claim can_extend(joined, waiting, outputs, row) == can_make(before, outputs, row)
 
   prove every binding: Binding {
     every whole: Binding {
       if all_allow(waiting, binding)
           and makes(binding, outputs, row)
-          and before.allows(whole)
-          and waiting_before[at].allows(whole)
+          and left.allows(whole)
+          and right.allows(whole)
           and every class in needed { whole.value(class) == binding.value(class) } {
-        can_extend(before, waiting_before, outputs, row)
+        can_make(before, outputs, row)
       }
     }
   } by {
     prove all_allow(waiting, whole)
-    prove all_allow(waiting_before, whole)
+    prove all_allow(before, whole)
     prove makes(whole, outputs, row)
   }
 }
