@@ -9,12 +9,20 @@ import tempfile
 
 QUERIES, NARROW, WIDE = 3_000, 3, 100
 
+# Each has the columns' type, and a query on them. The width may be in its outputs or its conditions.
+SHAPES = [
+    ("INT", "SELECT * FROM t WHERE {column} = {number}"),
+    ("INT NOT NULL", "SELECT c0 FROM t WHERE {number} = {column}"),
+    ("TEXT", "SELECT t.* FROM t JOIN u ON t.c0 = u.c0 WHERE u.{column} = 'v{number}'"),
+]
 
-def seconds_to_file(width):
-    columns = ", ".join(f"c{at} INT" for at in range(width))
-    sql = f"CREATE TABLE t ({columns});\n"
+
+def seconds_to_file(column_type, select, width):
+    columns = ", ".join(f"c{at} {column_type}" for at in range(width))
+    sql = f"CREATE TABLE t ({columns}); CREATE TABLE u ({columns});\n"
     for number in range(QUERIES):
-        sql += f"CREATE VIEW q{number} AS SELECT * FROM t WHERE c{number % width} = {number};\n"
+        query = select.format(column=f"c{number % width}", number=number)
+        sql += f"CREATE VIEW q{number} AS {query};\n"
     with open("in.sql", "w") as file:
         file.write(sql)
 
@@ -25,6 +33,9 @@ def seconds_to_file(width):
     return os.times().children_user - start
 
 
-narrow, wide = seconds_to_file(NARROW), seconds_to_file(WIDE)
-print(f"{narrow:.2f} s, and {wide:.2f} s when wide")
-assert wide < 6 * narrow
+ratios = []
+for shape in SHAPES:
+    narrow, wide = seconds_to_file(*shape, NARROW), seconds_to_file(*shape, WIDE)
+    print(f"{shape[1]}: {narrow:.2f} s, and {wide:.2f} s when wide")
+    ratios.append(wide / narrow)
+assert max(ratios) < 6, ratios
