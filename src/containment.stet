@@ -70,6 +70,17 @@ fn search_for_mapping(
     options.push(targets)
   }
 
+  // Most queries on one table differ in a constant, which shows sooner than in a wide table's many
+  // outputs and NOT NULL columns. A reduced form has its constants on the right.
+  for condition in broad.conditions {
+    invariant every mapping: List<Size> {
+      if is_wanted(mapping, broad, narrow, avoided) { is_among(mapping, options) }
+    }
+
+    if condition.right is not :constant(_) { continue }
+    if not restrict_side(edit options, condition.left, condition.right, narrow) { return none }
+  }
+
   for at, output in broad.outputs {
     invariant every mapping: List<Size> {
       if is_wanted(mapping, broad, narrow, avoided) { is_among(mapping, options) }

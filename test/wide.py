@@ -9,11 +9,12 @@ import tempfile
 
 QUERIES, NARROW, WIDE = 3_000, 3, 100
 
-# Each has the columns' type, and a query on them. The width may be in its outputs or its conditions.
+# Each has the columns' type, a query on them, and how many times as long the wide table may take.
+# A NOT NULL column is a condition of each query, and so many of those outgrow a processor's cache.
 SHAPES = [
-    ("INT", "SELECT * FROM t WHERE {column} = {number}"),
-    ("INT NOT NULL", "SELECT c0 FROM t WHERE {number} = {column}"),
-    ("TEXT", "SELECT t.* FROM t JOIN u ON t.c0 = u.c0 WHERE u.{column} = 'v{number}'"),
+    ("INT", "SELECT * FROM t WHERE {column} = {number}", 5),
+    ("INT NOT NULL", "SELECT c0 FROM t WHERE {number} = {column}", 20),
+    ("TEXT", "SELECT t.* FROM t JOIN u ON t.c0 = u.c0 WHERE u.{column} = 'v{number}'", 5),
 ]
 
 
@@ -33,9 +34,7 @@ def seconds_to_file(column_type, select, width):
     return os.times().children_user - start
 
 
-ratios = []
-for shape in SHAPES:
-    narrow, wide = seconds_to_file(*shape, NARROW), seconds_to_file(*shape, WIDE)
-    print(f"{shape[1]}: {narrow:.2f} s, and {wide:.2f} s when wide")
-    ratios.append(wide / narrow)
-assert max(ratios) < 6, ratios
+for column_type, select, limit in SHAPES:
+    narrow, wide = (seconds_to_file(column_type, select, width) for width in (NARROW, WIDE))
+    print(f"{select}: {narrow:.2f} s, and {wide:.2f} s when wide")
+    assert wide < limit * narrow
