@@ -242,6 +242,23 @@ test "a saved counterexample tells the queries apart when they're run" with scen
   })
 }
 
+test "a table with a slash in its name has a CSV file too" with scenarios {
+  sql = """
+    CREATE TABLE [Sales/Returns] (id INT, city TEXT);
+    CREATE VIEW all_ids AS SELECT id FROM [Sales/Returns];
+    CREATE VIEW oslo_ids AS SELECT id FROM [Sales/Returns] WHERE city = 'Oslo';
+    """
+
+  with_tool(() => {
+    write_file("slash.sql", sql)
+    _ = output_of("add slash.sql")
+    write_file("data/Sales%2FReturns.csv", "id,city\n7,Oslo\n8,Rome\n")
+    expect output_of("run oslo_ids data") == "id\n7"
+    _ = output_of("compare all_ids oslo_ids --save why")
+    expect output_of("run all_ids why/only-first") == "id\n1"
+  })
+}
+
 test "removing queries closes up the hierarchy" with scenarios {
   with_office(() => {
     _ = output_of("add more.sql")
