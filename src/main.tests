@@ -1,5 +1,6 @@
 // These tests run the real main on a simulated machine.
 import tasks
+import ./parser
 import server/scenarios {
   CommandResult, check_all_or_nothing, check_concurrent, run_command, start_command, write_file,
 }
@@ -255,6 +256,27 @@ test "a table with a slash in its name has a CSV file too" with scenarios {
     write_file("data/Sales%2FReturns.csv", "id,city\n7,Oslo\n8,Rome\n")
     expect output_of("run oslo_ids data") == "id\n7"
     _ = output_of("compare all_ids oslo_ids --save why")
+    expect output_of("run all_ids why/only-first") == "id\n1"
+  })
+}
+
+const awkward: List<Text> = ["/", ".", "..", "\\", "%", " ", "]", "é", "a"]
+type Pieces = List<u8> where 1 <= it.size <= 4
+
+test "whatever a table is called, what's saved for it can be run" (pieces: Pieces) with scenarios {
+  table = parser.name_sql(pieces.map(piece => awkward[Int(piece) % awkward.size]).join(""))
+  with_tool(() => {
+    write_file(
+      "odd.sql",
+      """
+        CREATE TABLE {table} (id INT);
+        CREATE VIEW all_ids AS SELECT id FROM {table};
+        CREATE VIEW sevens AS SELECT id FROM {table} WHERE id = 7;
+        """,
+    )
+
+    _ = output_of("add odd.sql")
+    _ = output_of("compare all_ids sevens --save why")
     expect output_of("run all_ids why/only-first") == "id\n1"
   })
 }
