@@ -98,6 +98,12 @@ fn compare(catalog: Catalog, first_name: Str, second_name: Str, steps: Size, sav
   }
 }
 
+// A table's name may have a slash, which a file's can't.
+fn csv_path(folder: Path, table: Table) -> Path {
+  file_name = "{table.name.replace("/", "%2F")}.csv"
+  "{folder}/{file_name}"
+}
+
 // No file is replaced, in case it holds real data.
 fn save_database(folder: Path, example: Counterexample, used: Set<Size>, tables: [Table]) {
   proved require fits(example.database, tables)
@@ -106,7 +112,7 @@ fn save_database(folder: Path, example: Counterexample, used: Set<Size>, tables:
   for at in used {
     header = tables[at].columns.map(column => column.name)
     rows: Rows = example.database.filter(row => row.table == at).map(row => row.values)
-    io.save_new("{folder}/{tables[at].name}.csv", table_csv.write_rows(header, rows))
+    io.save_new(csv_path(folder, tables[at]), table_csv.write_rows(header, rows))
   }
 }
 
@@ -134,7 +140,7 @@ fn read_database(folder: Path, used: Set<Size>, tables: [Table]) -> List<Row> {
 
   var database = List<Row>()
   for table in used {
-    path: Path = "{folder}/{tables[table].name}.csv"
+    path = csv_path(folder, tables[table])
     rows = table_csv.read_rows(io.read_text(path), tables[table]) catch Problem(problem) {
       fail BrokenFile { file: path.display(), problem }
     }
