@@ -4,13 +4,17 @@
 SPEC.md is a short brief. These are the choices that the owner may want to make differently.
 
 - **How do queries arrive?** As SQL text, in the style that desktop databases write it. The program doesn't open their own files.
-- **Is text compared with regard to case?** Yes, as in standard SQL. Some desktop databases ignore case, and there `'Paris'` and `'paris'` are the same condition.
+- **Is text compared with regard to case?** Yes, as in standard SQL. Some desktop databases ignore case, and there `'Paris'` and `'paris'` are the same condition. A query that asks for both is then wrongly called a duplicate of any that can't give a row.
 - **Does the order of columns matter?** Yes, and their names don't. Two queries that give the same columns in another order aren't duplicates.
 - **Do keys count?** No. Queries are compared on every database that fits the columns, so a join that only a key makes redundant is kept.
-- **What about dates and yes/no columns?** A column holds any number or any text, and its type only says which. Dates are text and yes/no is a number, so a counterexample may put `'t2'` in a date column. `TRUE` and `#1/2/2020#` aren't read.
-- **What if one query contains another, but no one mapping shows it?** Nulls make that possible, in rare queries. The hierarchy has no link between them, and `compare` calls it undecided and says why.
+- **What about dates and yes/no columns?** A column holds any number or any text, and its type only says which. Dates are text and yes/no is a number, so a counterexample may put `'t2'` in a date column, or 3 in a yes/no one. `TRUE` and `#1/2/2020#` aren't read.
+- **What if one query contains another, but no one mapping shows it?** Nulls make that possible, in rare queries. The hierarchy has no link between them and gives no warning, and `undecided` doesn't list them. Only `compare` calls it undecided and says why.
 - **What if a circle of queries agrees with the catalog?** It's refused, like any circle. With `Q` filed as `SELECT o.ID FROM Orders o`, a file that gives `Q` as `SELECT o.ID FROM Q o` doesn't count as already there, because that file gives it nothing to select from.
 - **Should `ALTER TABLE`, `DROP` or `RENAME` hold back the queries on that name?** They're refused, and hold nothing back, since exports are full of harmless ones that only add keys. So after `ALTER TABLE Orders ADD Note TEXT`, `SELECT * FROM Orders` is filed without Note, and is called a duplicate of a query that lists the old columns.
+- **Should a later `add` remember a refusal?** It doesn't, as the README says. So a database that's exported as one file for each query has to be added in one go, or a query may be filed on another database's Query1.
+- **Do `/* comments */` nest?** No, as in SQLite and MySQL. They do in SQL Server and Postgres, so a statement that was commented out there, after an inner comment, is filed. The leftover `*/` is refused.
+- **Is a blank last line in a CSV file of one column a row?** Yes, a null, since that's how one is written. In a wider file, blank lines are skipped.
+- **Should `--save` refuse a folder that an earlier comparison used?** It refuses only to replace a file, so only-first and only-second may be from different comparisons.
 
 ## Rules that always hold
 1. Two queries are called duplicates only with a mapping in each direction that anyone can check, and then they give the same rows on every database, even one with nulls.
