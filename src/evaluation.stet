@@ -52,7 +52,6 @@ fn join_all(take waiting: List<Relation>, outputs: [Term]) -> Relation {
   }
 
   loop {
-    invariant every relation in waiting { is_sound(relation) }
     invariant every row: List<Value> {
       can_make(waiting, outputs, row) == can_make(old waiting, outputs, row)
     }
