@@ -3,17 +3,8 @@
 ## Open questions
 SPEC.md is a short brief. These are the choices that the owner may want to make differently.
 
-- **How do queries arrive?** As SQL text, in the style that desktop databases write it. The program doesn't open their own files.
-- **Is text compared with regard to case?** Yes, as in standard SQL. Some desktop databases ignore case, and there `'Paris'` and `'paris'` are the same condition. A query that asks for both is then wrongly called a duplicate of any that can't give a row.
-- **Does the order of columns matter?** Yes, and their names don't. Two queries that give the same columns in another order aren't duplicates.
-- **Do keys count?** No. Queries are compared on every database that fits the columns, so a join that only a key makes redundant is kept.
-- **What about dates and yes/no columns?** A column holds any number or any text, and its type only says which. Dates are text and yes/no is a number, so a counterexample may put `'t2'` in a date column, or 3 in a yes/no one. `TRUE` and `#1/2/2020#` aren't read.
-- **What if one query contains another, but no one mapping shows it?** Nulls make that possible, in rare queries. The hierarchy has no link between them and gives no warning, and `undecided` doesn't list them. Only `compare` calls it undecided and says why.
-- **What if a circle of queries agrees with the catalog?** It's refused, like any circle. With `Q` filed as `SELECT o.ID FROM Orders o`, a file that gives `Q` as `SELECT o.ID FROM Q o` doesn't count as already there, because that file gives it nothing to select from.
 - **Should `ALTER TABLE`, `DROP` or `RENAME` hold back the queries on that name?** They're refused, and hold nothing back, since exports are full of harmless ones that only add keys. So after `ALTER TABLE Orders ADD Note TEXT`, `SELECT * FROM Orders` is filed without Note, and is called a duplicate of a query that lists the old columns.
-- **Should a later `add` remember a refusal?** It doesn't, as the README says. So a database that's exported as one file for each query has to be added in one go, or a query may be filed on another database's Query1.
 - **Do `/* comments */` nest?** No, as in SQLite and MySQL. They do in SQL Server and Postgres, so a statement that was commented out there, after an inner comment, is filed. The leftover `*/` is refused.
-- **Is a blank last line in a CSV file of one column a row?** Yes, a null, since that's how one is written. In a wider file, blank lines are skipped.
 - **Should `--save` refuse a folder that an earlier comparison used?** It refuses only to replace a file, so only-first and only-second may be from different comparisons.
 
 ## Rules that always hold
@@ -28,9 +19,17 @@ SPEC.md is a short brief. These are the choices that the owner may want to make 
 9. A refusal never changes what's already filed.
 
 ## Other rules
+- Queries arrive as SQL text, in the style that desktop databases write it. The program doesn't open their own files.
+- The order of a query's columns matters, and their names don't. Two queries that give the same columns in another order aren't duplicates.
+- Keys don't count. Queries are compared on every database that fits the columns, so a join that only a key makes redundant is kept.
+- Text is compared with regard to case, as in standard SQL.
+- A column holds any number or any text, and its type only says which. Dates are text and yes/no is a number. `TRUE` and `#1/2/2020#` aren't read.
+- A containment that no one mapping shows has no link in the hierarchy and no warning, and `undecided` doesn't list it. Only `compare` calls it undecided and says why.
 - Names are the same whatever their case, and tables and queries share them. On the command line a name has no brackets.
 - Statements can come in any order, across all the files of one `add`.
 - An `add` goes round its statements in order, filing each whose sources are ready. That decides which of two statements gets a name, and which query is older. A source that's already there holds nothing up, unless the files restate it through a query that's not filed yet.
+- A later `add` doesn't remember a refusal, so a database that's exported as one file for each query has to be added in one go.
+- A circle of queries is refused even if it agrees with the catalog. With `Q` filed as `SELECT o.ID FROM Orders o`, a file that gives `Q` as `SELECT o.ID FROM Q o` doesn't count as already there, because that file gives it nothing to select from.
 - A refused definition of `dbo.Orders` or `archive.Orders` counts as one of Orders.
 - A refused source is reported before any other fault of a query that could be read. A query in a circle gets the catalog's own reason, such as a missing source or a taken name, and names a refused source only if there's no such reason.
 - Adding the same definition again changes nothing, whatever its layout and the case of its names. A different one under the same name is refused, so remove the query first. A table can't be changed or removed.
@@ -45,4 +44,5 @@ SPEC.md is a short brief. These are the choices that the owner may want to make 
 - `duplicates` and `hierarchy` warn on standard error while any pair is undecided.
 - A counterexample has at most one row for each table in the reduced query's FROM, and has nulls only if it wouldn't work with none. `--save` never replaces a file.
 - In CSV, the header names the columns, in any order, and others are ignored. An empty cell is a null and `""` is an empty text. Numbers are plain decimals, compared exactly, so 1.50 equals 1.5. A null in a NOT NULL column stops the run.
+- In a CSV file of one column, a blank line is a row with a null, even if it's the last. In a wider file, blank lines are skipped.
 - `run` prints each row once, with the lines sorted as text.
