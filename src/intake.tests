@@ -54,6 +54,42 @@ fn Drawn.sql(self) -> Text {
   "{start.replace("KIND", "VIEW")} AS {select}{@flaw.sql};"
 }
 
+table Target         | sql: Str {
+  plain              | "ALTER TABLE NAME"
+  conditional        | "alter table if exists NAME"
+  only               | "ALTER TABLE IF EXISTS ONLY public.NAME"
+  qualified          | "ALTER TABLE [office]..[NAME]"
+  quoted             | `ALTER TABLE "public"."NAME"`
+  with_options       | "ALTER IGNORE TABLE `NAME`"
+  after_go           | "GO ALTER TABLE NAME"
+  after_no_semicolon | "ALTER TABLE other OWNER TO bo ALTER TABLE NAME"
+}
+
+// How many of the altered name and NEW each one changes.
+table Action    | sql: Str                                       | changes: Size {
+  constraint    | "ADD CONSTRAINT k CHECK (x IN (1, 2))"         | 0
+  primary_key   | "add primary key (x, y)"                       | 0
+  foreign_key   | "ADD FOREIGN KEY (x) REFERENCES NEW (x)"       | 0
+  unique_key    | "ADD UNIQUE (x)"                               | 0
+  owner         | "OWNER TO NEW"                                 | 0
+  column        | "ADD x DECIMAL(8, 2)"                          | 1
+  odd_column    | "ADD [Unique] INT"                             | 1
+  key_and_more  | "ADD UNIQUE (x), ALTER COLUMN y DROP NOT NULL" | 1
+  rename_column | "RENAME COLUMN x TO NEW"                       | 1
+  rename        | "RENAME TO NEW"                                | 2
+  rename_later  | "ADD UNIQUE (x), rename to dbo.[NEW]"          | 2
+}
+
+data Alter { file: Int, line: Int, target: Target, name: Text, action: Action, new_name: Text }
+
+fn Alter.sql(self) -> Text {
+  "{@target.sql.replace("NAME", @name)} {@action.sql.replace("NEW", @new_name)};"
+}
+
+fn Alter.changes(self, name: Str) -> Bool {
+  [name_key(@name), name_key(@new_name)][..@action.changes].has(name_key(name))
+}
+
 fn spelled(edit rng: random.Rng, name: Size) -> Text {
   if rng.below(4) == 0 { names[name].upper_ascii() } else { names[name] }
 }
@@ -74,33 +110,58 @@ fn draw_statement(edit rng: random.Rng, file: Int, line: Int) -> Drawn {
   }
 }
 
-fn draw_files(edit rng: random.Rng) -> List<Drawn> {
-  var drawn = List<Drawn>()
-  for file in 0..file_count {
-    for line in 1..=rng.below(5) { drawn.push(draw_statement(edit rng, file, line)) }
+fn draw_alter(edit rng: random.Rng, file: Int, line: Int) -> Alter {
+  Alter {
+    file,
+    line,
+    target: Target.all[rng.below(Target.all.size)],
+    name: spelled(edit rng, rng.below(names.size)),
+    action: Action.all[rng.below(Action.all.size)],
+    new_name: spelled(edit rng, rng.below(names.size)),
   }
-
-  drawn
 }
 
-// One `add`, with the catalog on each side of it.
-data Run { drawn: List<Drawn>, before: Catalog, after: Catalog, summary: Summary }
+// One `add`, with the catalog on each side of it. The lists are in order of file and then line.
+data Run {
+  drawn: List<Drawn>,
+  alters: List<Alter>,
+  before: Catalog,
+  after: Catalog,
+  summary: Summary,
+}
+
+// Half of the runs have no ALTER, since a few of those leave little to file.
+fn draw_run(edit rng: random.Rng, edit catalog: Catalog) -> Run {
+  var drawn = List<Drawn>(), alters = List<Alter>(), scripts = List<Script>()
+  may_alter = rng.below(2) == 0
+  for file in 0..file_count {
+    var lines = List<Text>()
+    for line in 1..=rng.below(if may_alter { 7 } else { 5 }) {
+      if may_alter and rng.below(3) == 0 {
+        alter = draw_alter(edit rng, file, line)
+        lines.push(alter.sql())
+        alters.push(alter)
+      } else {
+        item = draw_statement(edit rng, file, line)
+        lines.push(item.sql())
+        drawn.push(item)
+      }
+    }
+
+    scripts.push(Script { file: "{file}", sql: lines.join("\n") })
+  }
+
+  before = copy catalog
+  summary = add_scripts(edit catalog, scripts, default_steps)
+  Run { drawn, alters, before, after: catalog, summary }
+}
 
 // Each `add` is made on the catalog that the one before it left.
 fn draw_runs(seed: Int) -> List<Run> {
   var rng = random.new(seed), runs = List<Run>()
-  for _ in 0..10 {
+  for _ in 0..20 {
     var catalog = Catalog()
-    for _ in 0..3 {
-      (drawn, before) = (draw_files(edit rng), copy catalog)
-      scripts = List.filled_by(file_count, file => Script {
-        file: "{file}",
-        sql: drawn.filter(item => item.file == file).map(item => item.sql()).join("\n"),
-      })
-
-      summary = add_scripts(edit catalog, scripts, default_steps)
-      runs.push(Run { drawn, before, after: catalog, summary })
-    }
+    for _ in 0..3 { runs.push(draw_run(edit rng, edit catalog)) }
   }
 
   runs
@@ -113,11 +174,22 @@ fn Run.reason(self, item: Drawn) -> Text? {
   line[start.size..]
 }
 
-// Returns the statements that a name in this one's FROM stands for.
-fn Run.definers(self, item: Drawn, source: Str) -> List<Drawn> {
-  anywhere = @drawn.filter(other => name_key(other.name) == name_key(source))
-  nearby = anywhere.filter(other => other.file == item.file)
+// Returns the statements that a name stands for in this file.
+fn Run.definers(self, file: Int, name: Str) -> List<Drawn> {
+  anywhere = @drawn.filter(other => name_key(other.name) == name_key(name))
+  nearby = anywhere.filter(other => other.file == file)
   if nearby.is_empty() { anywhere } else { nearby }
+}
+
+fn Run.first_change(self, item: Drawn) -> Alter? {
+  @alters.first_where(alter => {
+    alter.changes(item.name) and @definers(alter.file, item.name).has(item)
+  })
+}
+
+// The name means what the catalog holds, and the files change that.
+fn Run.changes_filed(self, name: Str) -> Bool {
+  @alters.any(alter => alter.changes(name) and @definers(alter.file, name).is_empty())
 }
 
 fn filed_labels(catalog: Catalog, name: Str) -> List<Text>? {
@@ -132,7 +204,7 @@ fn Run.given_labels(self, item: Drawn, layer: Int = 1) -> List<Text>? {
   if item.flaw != :sound or layer > names.size { return none }
   var labels: List<Text> = [item.label()]
   for source in item.sources {
-    meanings = @definers(item, source).map(definer => @given_labels(definer, layer + 1))
+    meanings = @definers(item.file, source).map(definer => @given_labels(definer, layer + 1))
     meaning = meanings.first() else filed_labels(@before, source)
     if meanings.any(other => other != meaning) { return none }
     labels.extend(try meaning)
@@ -146,6 +218,29 @@ test "whatever is accepted is filed as selecting from just what its files gave i
     for item in run.drawn.filter(item => run.reason(item) is none) {
       filed = filed_labels(run.after, item.name)
       expect filed is not none and filed == run.given_labels(item)
+    }
+  }
+}
+
+test "nothing that the files change is accepted, or has anything built on it" (seed: Int) {
+  for run in draw_runs(seed) {
+    for item in run.drawn.filter(item => run.reason(item) is none) {
+      for used in graph.reachable([item], other => run.all_definers(other)) {
+        expect run.first_change(used) is none
+        expect not used.sources.any(source => run.changes_filed(source))
+      }
+    }
+  }
+}
+
+test "a statement that can be read is refused for its first change, if it has one" (seed: Int) {
+  for run in draw_runs(seed) {
+    for item in run.drawn {
+      if item.is_readable() and run.first_change(item) is some(alter) {
+        expect run.reason(item) == "it is changed at {alter.file}:{alter.line}"
+      } else {
+        expect run.reason(item) is not some(reason) or not reason.starts_with("it is changed")
+      }
     }
   }
 }
@@ -165,9 +260,15 @@ fn Drawn.is_readable(self) -> Bool {
   @opening == :plain and (@flaw == :sound or (@flaw == :unknown_column and not @sources.is_empty()))
 }
 
+// It's left to its sources and the catalog whether this is accepted.
+fn Run.is_candidate(self, item: Drawn) -> Bool {
+  item.is_readable() and @first_change(item) is none
+}
+
 fn Run.first_refused_source(self, item: Drawn) -> Text? {
   item.sources.first_where(source => {
-    @definers(item, source).any(definer => @reason(definer) is not none)
+    @changes_filed(source)
+      or @definers(item.file, source).any(definer => @reason(definer) is not none)
   })
 }
 
@@ -177,8 +278,8 @@ fn Run.is_in_circle(self, item: Drawn) -> Bool {
 }
 
 fn Run.all_definers(self, item: Drawn) -> List<Drawn> {
-  if not item.is_readable() { return [] }
-  item.sources.flat_map(source => @definers(item, source))
+  if not @is_candidate(item) { return [] }
+  item.sources.flat_map(source => @definers(item.file, source))
 }
 
 fn Run.is_refused_for_source(self, item: Drawn) -> Bool {
@@ -189,9 +290,9 @@ test "a refusal names the first refused source, if there is one" (seed: Int) {
   for run in draw_runs(seed) {
     summary = run.summary
     expect summary.tables + summary.queries + summary.already_there + summary.refusals.size
-      == run.drawn.size
+      == run.drawn.size + run.alters.size
 
-    for item in run.drawn.filter(item => item.is_readable()) {
+    for item in run.drawn.filter(item => run.is_candidate(item)) {
       if run.first_refused_source(item) is not some(source) {
         expect not run.is_refused_for_source(item)
       } else if run.is_in_circle(item) and not run.is_refused_for_source(item) {
@@ -206,7 +307,8 @@ test "a refusal names the first refused source, if there is one" (seed: Int) {
 test "the rest are each filed as soon as the catalog has their sources" (seed: Int) {
   for run in draw_runs(seed) {
     var model = copy run.before, accepted = List<Drawn>()
-    rest = run.drawn.filter(item => item.is_readable() and run.first_refused_source(item) is none)
+    rest =
+      run.drawn.filter(item => run.is_candidate(item) and run.first_refused_source(item) is none)
     for _round in rest {
       for item in rest.filter(item => not accepted.has(item)) {
         statement = split_statements(item.sql())[0]
