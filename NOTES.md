@@ -3,7 +3,8 @@
 ## Open questions
 SPEC.md is a short brief. These are the choices that the owner may want to make differently.
 
-- **Should `ALTER TABLE`, `DROP` or `RENAME` hold back the queries on that name?** They're refused, and hold nothing back, since exports are full of harmless ones that only add keys. So after `ALTER TABLE Orders ADD Note TEXT`, `SELECT * FROM Orders` is filed without Note, and is called a duplicate of a query that lists the old columns.
+- **Should an `ALTER TABLE` hold back a new query that reaches its table only through a filed one?** It doesn't, since what's filed stays and that query isn't changed. So if Short is filed on Orders, an `add` that alters Orders and selects from Short, without defining Short, is filed on the old columns.
+- **Should other ways to rename a table change its names?** MySQL's `RENAME TABLE a TO b` and SQL Server's `sp_rename` change nothing, and `ALTER TABLE a RENAME AS b` changes only a. The queries on b may then be filed on an earlier b.
 - **Do `/* comments */` nest?** No, as in SQLite and MySQL. They do in SQL Server and Postgres, so a statement that was commented out there, after an inner comment, is filed. The leftover `*/` is refused.
 - **Should `--save` refuse a folder that an earlier comparison used?** It refuses only to replace a file, so only-first and only-second may be from different comparisons.
 
@@ -17,6 +18,7 @@ SPEC.md is a short brief. These are the choices that the owner may want to make 
 7. A query that uses more than joins and equalities is refused by name, and never filed as something simpler.
 8. A query is never filed as if it selected from something other than what my files gave it.
 9. A refusal never changes what's already filed.
+10. No query is filed on a definition that the same `add` changes.
 
 ## Other rules
 - Queries arrive as SQL text, in the style that desktop databases write it. The program doesn't open their own files.
@@ -31,7 +33,8 @@ SPEC.md is a short brief. These are the choices that the owner may want to make 
 - A later `add` doesn't remember a refusal, so a database that's exported as one file for each query has to be added in one go.
 - A circle of queries is refused even if it agrees with the catalog. With `Q` filed as `SELECT o.ID FROM Orders o`, a file that gives `Q` as `SELECT o.ID FROM Q o` doesn't count as already there, because that file gives it nothing to select from.
 - A refused definition of `dbo.Orders` or `archive.Orders` counts as one of Orders.
-- A refused source is reported before any other fault of a query that could be read. A query in a circle gets the catalog's own reason, such as a missing source or a taken name, and names a refused source only if there's no such reason.
+- An `ALTER TABLE` is found wherever it is in a statement, as after `GO` or a missing semicolon, and may be MySQL's `ALTER IGNORE TABLE` or `ALTER ONLINE TABLE`. The comma that keeps one from being harmless may be anywhere between the two semicolons.
+- Of the faults of a statement that could be read, a change is reported first, and then a refused source. A query in a circle gets the catalog's own reason, such as a missing source or a taken name, and names a refused source only if there's no such reason.
 - Adding the same definition again changes nothing, whatever its layout and the case of its names. A different one under the same name is refused, so remove the query first. A table can't be changed or removed.
 - A line of SQL ends in LF, CR LF or CR, and so does a `--` comment.
 - A file that isn't UTF-8, or has an unclosed quote or comment, stops the whole `add`.

@@ -1,17 +1,25 @@
-// Which statements of one `add` depend on which. A name in FROM stands for the statements that
-// define it in the query's own file or, if that file has none, in all of the files.
+// Which statements of one `add` depend on which. A name in FROM or ALTER TABLE stands for the
+// statements that define it in the same file or, if that file has none, in all of the files.
 import graph { Graph }
 import ./schema { name_key }
 
 // A name that a statement defines, in the file at this position.
 pub data Defined { file: Size, name: Text }
 
+// A name that an ALTER TABLE changes. It goes by its position among these.
+pub data Change { file: Size, name: Text, location: Text }
+
 // A statement that was read, with the names in its FROM. It goes by its position among these.
 pub data Outline { defined: Defined, sources: List<Text> }
 
 // The statements that define a name, in one file or in all, and the queries that mean those by it.
 // `unaccepted` also counts the ones that couldn't be read, so with any of those it never reaches 0.
-data Meaning { definers: List<Size> = [], users: List<Size> = [], unaccepted: Size = 0 }
+data Meaning {
+  definers: List<Size> = [],
+  users: List<Size> = [],
+  unaccepted: Size = 0,
+  first_change: Size? = none,
+}
 
 // `meaning`, `in_file` and `in_all` are positions in `meanings`.
 data Source { name: Text, meaning: Size }
@@ -23,7 +31,11 @@ pub type Dependencies {
   positions: Map<(Size?, Text), Size> = Map(),  // by file, which is none for all, and `name_key`
 }
 
-pub fn Dependencies.new(outlines: [Outline], unreadable: [Defined]) -> Dependencies {
+pub fn Dependencies.new(
+  outlines: [Outline],
+  unreadable: [Defined],
+  changes: [Change],
+) -> Dependencies {
   var all = Dependencies {}
   for defined in unreadable { _ = all.define(defined) }
   for at, outline in outlines {
@@ -32,7 +44,15 @@ pub fn Dependencies.new(outlines: [Outline], unreadable: [Defined]) -> Dependenc
     all.nodes.push(node)
   }
 
+  for at, change in changes {
+    // What only the catalog defines is held back as if a file had a refused statement for it.
+    meaning =
+      all.meaning_of(change.name, change.file) else all.count_definer(none, name_key(change.name))
+    if all.meanings[meaning].first_change is none { all.meanings[meaning].first_change = at }
+  }
+
   for at, outline in outlines {
+    if all.first_change(at) is not none { continue }  // It's refused, whatever its sources.
     for name in outline.sources {
       // A name that no file defines is left to the catalog.
       meaning = all.meaning_of(name, outline.defined.file) else continue
@@ -63,6 +83,13 @@ fn Dependencies.meaning_of(self, name: Str, file: Size) -> Size? {
 
 pub fn Dependencies.is_accepted(self, at: Size) -> Bool { @nodes[at].is_accepted }
 
+// Returns the first change whose name stands for this statement.
+pub fn Dependencies.first_change(self, at: Size) -> Size? {
+  [@nodes[at].in_file, @nodes[at].in_all]
+    .filter_map(meaning => @meanings[meaning].first_change)
+    .min()
+}
+
 // Returns the first name in a statement's FROM that stands for one that hasn't been accepted.
 pub fn Dependencies.unaccepted_source(self, at: Size) -> Str? {
   source = try @nodes[at].sources.first_where(source => @meanings[source.meaning].unaccepted > 0)
@@ -71,7 +98,7 @@ pub fn Dependencies.unaccepted_source(self, at: Size) -> Str? {
 
 // Returns the queries that now have one source less to wait for.
 pub fn Dependencies.accept(edit self, at: Size) -> List<Size> {
-  require not @is_accepted(at)
+  require not @is_accepted(at) and @first_change(at) is none
 
   @nodes[at].is_accepted = true
   var users = List<Size>()

@@ -1,6 +1,6 @@
-// Finds the names that a refused statement was meant to define, so that nothing is built on another
-// table or query of the same name. This is far more lenient than the parser, since a name too many
-// only refuses a query, and one too few may file it wrongly.
+// Finds the names that a refused statement was meant to define or change, so that nothing is built
+// on another table or query of the same name. This is far more lenient than the parser, since a
+// name too many only refuses a query, and one too few may file it wrongly.
 import ./parser { Parser }
 import ./tokens { Statement, split_statements }
 
@@ -35,17 +35,79 @@ pub fn find_headings(statement: Statement) -> List<Heading> {
 // Skips options such as OR REPLACE. Returns false if what's created can't be selected from. To a
 // desktop database, a procedure is a saved query.
 fn skip_to_name(edit parser: Parser) -> Bool {
-  while parser.peek() is not none and not eat_any(edit parser, ["(", "AS", "FOR", "ON"]) {
+  while parser.peek() is not none
+      and not eat_any(edit parser, ["(", "AS", "FOR", "ON", "ALTER TABLE"]) {
     if eat_any(edit parser, ["TABLE", "VIEW", "PROCEDURE", "PROC"]) { return true }
-    parser.skip()
+    if not eat_phrase(edit parser, "OR ALTER") { parser.skip() }
   }
 
   false
 }
 
+// Returns each name that an ALTER TABLE changes, with the line of its ALTER.
+pub fn find_changes(statement: Statement) -> List<Heading> {
+  may_do_more = has_outer_comma(statement)
+  var parser = Parser(statement.tokens), changes = List<Heading>(), changing_at: Int? = none
+  while parser.peek() is not none {
+    line = parser.line()
+    if eat_any(edit parser, ["ALTER TABLE", "ALTER IGNORE TABLE", "ALTER ONLINE TABLE"]) {
+      altered = eat_altered_name(edit parser)
+      changing_at = if may_do_more or not eat_any(edit parser, harmless) { line } else { none }
+      if changing_at is not none and altered is some(name) { changes.push(Heading { name, line }) }
+    } else if changing_at is some(alter_line) and eat_phrase(edit parser, "RENAME TO") {
+      name = eat_full_name(edit parser) else continue
+      changes.push(Heading { name, line: alter_line })
+    } else if not eat_phrase(edit parser, "CREATE OR ALTER") {  // That's a definition.
+      parser.skip()
+    }
+  }
+
+  changes
+}
+
+// These leave a table's columns as they are.
+const harmless: [Str] = [
+  "ADD CONSTRAINT", "ADD PRIMARY KEY", "ADD FOREIGN KEY", "ADD UNIQUE", "OWNER TO",
+]
+
+fn has_outer_comma(statement: Statement) -> Bool {
+  var depth = 0
+  for token in statement.tokens {
+    :symbol(symbol) = token.lexeme else continue
+    if symbol == "(" { depth += 1 }
+    if symbol == ")" { depth -= 1 }
+    if symbol == "," and depth <= 0 { return true }
+  }
+
+  false
+}
+
+const actions: [Str] = ["ADD", "ALTER", "DROP", "RENAME"]
+
+fn eat_altered_name(edit parser: Parser) -> Text? {
+  _ = eat_phrase(edit parser, "IF EXISTS")
+
+  // ONLY is the table's own name if just one action follows it.
+  var ahead = copy parser
+  is_name = ahead.eat("ONLY") and eat_any(edit ahead, actions) and not eat_any(edit ahead, actions)
+  if not is_name { parser.eat("ONLY") }
+  eat_full_name(edit parser)
+}
+
+// Consumes all of these words, or none.
+fn eat_phrase(edit parser: Parser, phrase: Str) -> Bool {
+  var ahead = copy parser
+  for word in phrase.words() {
+    if not ahead.eat(word) { return false }
+  }
+
+  parser = ahead
+  true
+}
+
 fn eat_any(edit parser: Parser, choices: [Str]) -> Bool {
   for choice in choices {
-    if parser.eat(choice) { return true }
+    if eat_phrase(edit parser, choice) { return true }
   }
 
   false
@@ -53,9 +115,7 @@ fn eat_any(edit parser: Parser, choices: [Str]) -> Bool {
 
 // Returns the last part of a name such as dbo.Orders.
 fn eat_full_name(edit parser: Parser) -> Text? {
-  var ahead = copy parser
-  if ahead.eat("IF") and ahead.eat("NOT") and ahead.eat("EXISTS") { parser = ahead }
-
+  _ = eat_phrase(edit parser, "IF NOT EXISTS")
   var name = eat_part(edit parser)
   while parser.eat(".") { name = eat_part(edit parser) else name }
   name
@@ -95,6 +155,7 @@ test "a statement that only mentions a name doesn't define it" {
     "CREATE INDEX i ON Orders (id)",
     "CREATE PUBLICATION p FOR TABLE Orders",
     "ALTER TABLE Orders ADD PRIMARY KEY (id)",
+    "CREATE SEQUENCE s GO ALTER TABLE Orders ADD Note TEXT",
     "ALTER VIEW v OWNER TO bo",
     "DROP VIEW v",
     "GRANT CREATE VIEW TO bo",
@@ -104,4 +165,41 @@ test "a statement that only mentions a name doesn't define it" {
   )
 
   expect names_in(sql).is_empty()
+}
+
+fn changes_in(sql: Str) -> List<(Text, Int)> {
+  find_changes(split_statements(sql)[0]).map(heading => (heading.name, heading.line))
+}
+
+test "each ALTER TABLE that a missing semicolon runs together is read" {
+  sql = """
+    CREATE VIEW v AS SELECT 1
+    ALTER TABLE a ADD UNIQUE (x, y)
+    ALTER TABLE b
+      RENAME TO c
+    GO
+    ALTER TABLE #work RENAME TO d
+    """
+
+  expect changes_in(sql) == [("b", 3), ("c", 3), ("d", 6)]
+}
+
+test "a table may have the name of a word of ALTER TABLE" {
+  name = each("If", "Only", "Add")
+  expect changes_in("ALTER TABLE {each("", "ONLY ")}{name} ADD x INT") == [(name, 1)]
+}
+
+test "other statements change nothing" {
+  sql = each(
+    "DROP TABLE Orders",
+    "RENAME TABLE Orders TO Old",
+    "ALTER INDEX i RENAME TO Orders",
+    "ALTER PUBLICATION p ADD TABLE Orders",
+    "CREATE OR ALTER TABLE Orders (id INT)",
+    "GRANT ALTER TABLE TO bo, cy",
+    "INSERT INTO notes VALUES ('ALTER TABLE Orders ADD x INT')",
+    "ALTER TABLE",
+  )
+
+  expect changes_in(sql).is_empty()
 }

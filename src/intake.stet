@@ -1,7 +1,8 @@
 // Adds the statements of some SQL files to a catalog. One that can't be accepted is reported, and
 // holds up only what's built on it, since an office's queries are bound to include other kinds.
 import ./catalog { Catalog, Refused }
-import ./dependencies { Defined, Dependencies, Outline }
+import ./dependencies { Change, Defined, Dependencies, Outline }
+import ./headings { find_changes }
 import ./outcomes { Outcome, check_outcomes, rest_on_accepted }
 import ./parser { name_sql }
 import ./problem { BrokenFile, Problem }
@@ -31,13 +32,14 @@ pub fn add_scripts(edit catalog: Catalog, scripts: [Script], steps: Size) -> Sum
   }
 
   var summary = Summary {}, pending = List<Pending>(), unreadable = List<Defined>()
+  var changes = List<Change>()
   for file, script in scripts {
-    pending.append(read_script(script, file, edit summary.refusals, edit unreadable))
+    pending.append(read_script(script, file, edit summary.refusals, edit unreadable, edit changes))
   }
 
-  positions = List.filled_by(pending.size, at => Size(at))
-  dependencies = Dependencies(pending.map(item => item.outline()), unreadable)
+  dependencies = Dependencies(pending.map(item => item.outline()), unreadable, changes)
   var intake = Intake { pending, dependencies, steps, summary }
+  positions = intake.refuse_changed(changes)
   intake.accept_repeats(edit catalog, positions)
   left = take_turns(positions, at => intake.take_turn(edit catalog, at))
   intake.refuse_all(edit catalog, left)
@@ -77,6 +79,20 @@ fn Pending.outline(self) -> Outline {
       :query(_, select) => select.sources.map(source => source.name)
     },
   }
+}
+
+// Returns the statements that are left.
+fn Intake.refuse_changed(edit self, changes: [Change]) -> List<Size> {
+  var left = List<Size>()
+  for at in 0..@pending.size {
+    if @dependencies.first_change(at) is some(first) {
+      @refuse(at, "it is changed at {changes[first].location}")
+    } else {
+      left.push(at)
+    }
+  }
+
+  left
 }
 
 // Goes round the statements until a round deals with none, and returns those that are left.
@@ -119,6 +135,7 @@ fn Intake.add_one(edit self, edit catalog: Catalog, at: Size) {
 fn Intake.accept_repeats(edit self, edit catalog: Catalog, take candidates: List<Size>) {
   while candidates.pop() is some(at) {
     if @dependencies.is_accepted(at) or @dependencies.unaccepted_source(at) is not none { continue }
+    if @dependencies.first_change(at) is not none { continue }
 
     // Under a name that's taken, adding changes nothing. A refusal is left for its own turn.
     item = @pending[at]
@@ -172,6 +189,7 @@ fn read_script(
   file: Size,
   edit refusals: List<Text>,
   edit unreadable: List<Defined>,
+  edit changes: List<Change>,
 ) -> List<Pending> {
   statements = split_statements(script.sql) catch Problem(problem) {
     fail BrokenFile { file: script.file, problem }
@@ -186,6 +204,10 @@ fn read_script(
         location = "{script.file}:{heading.line}"
         refusals.push(refusal(location, heading.name, "a semicolon is missing before it"))
         unreadable.push(Defined { file, name: heading.name })
+      }
+
+      for heading in find_changes(statement) {
+        changes.push(Change { file, name: heading.name, location: "{script.file}:{heading.line}" })
       }
 
       continue
