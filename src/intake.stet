@@ -3,7 +3,9 @@
 import ./catalog { Catalog, Refused }
 import ./dependencies { Change, Defined, Dependencies, Outline }
 import ./headings { find_changes }
-import ./outcomes { Outcome, check_outcomes, rest_on_accepted }
+import ./outcomes {
+  Changed, Outcome, avoid_changes, check_changes, check_outcomes, rest_on_accepted,
+}
 import ./parser { name_sql }
 import ./problem { BrokenFile, Problem }
 import ./schema { name_key }
@@ -28,7 +30,11 @@ type Intake { pending: List<Pending>, dependencies: Dependencies, steps: Size, s
 // Fails, having added nothing, if a file can't be split into statements.
 pub fn add_scripts(edit catalog: Catalog, scripts: [Script], steps: Size) -> Summary {
   claim if succeeds {
-    any Intake.outcomes returned outcomes { rest_on_accepted(outcomes) }
+    any Intake.outcomes returned outcomes {
+      any changed_names returned changed {
+        rest_on_accepted(outcomes) and avoid_changes(outcomes, changed)
+      }
+    }
   }
 
   var summary = Summary {}, pending = List<Pending>(), unreadable = List<Defined>()
@@ -43,8 +49,11 @@ pub fn add_scripts(edit catalog: Catalog, scripts: [Script], steps: Size) -> Sum
   intake.accept_repeats(edit catalog, positions)
   left = take_turns(positions, at => intake.take_turn(edit catalog, at))
   intake.refuse_all(edit catalog, left)
-  if not check_outcomes(intake.outcomes(unreadable)) {
-    panic("a query was accepted though its source was refused")
+
+  ended = intake.outcomes(unreadable)
+  if not check_outcomes(ended) { panic("a query was accepted though its source was refused") }
+  if not check_changes(ended, changed_names(changes)) {
+    panic("a statement was accepted though an ALTER TABLE changes it or its source")
   }
 
   catalog.settle()
@@ -69,6 +78,10 @@ fn Intake.outcomes(self, unreadable: [Defined]) -> List<Outcome> {
   }
 
   outcomes
+}
+
+fn changed_names(changes: [Change]) -> List<Changed> {
+  changes.map(change => Changed { file: change.file, name: name_key(change.name) })
 }
 
 fn Pending.outline(self) -> Outline {

@@ -1,5 +1,6 @@
-// The check that ends each `add`: nothing was accepted that selects from a refused statement. It
-// shares no bookkeeping with dependencies, which decides what to accept.
+// The checks that end each `add`: nothing was accepted that selects from a refused statement, or
+// that an ALTER TABLE changes. They share no bookkeeping with dependencies, which decides what to
+// accept.
 
 // What became of a statement, in the file at this position. Names are given by their `name_key`.
 pub data Outcome { file: Size, name: Text, sources: List<Text>, is_accepted: Bool }
@@ -63,6 +64,54 @@ pub fn check_outcomes(outcomes: [Outcome]) -> Bool {
       }
     })
   )
+}
+
+// A name that an ALTER TABLE changes, by its `name_key`, in the file at this position.
+pub data Changed { file: Size, name: Text }
+
+// A changed name stands for nothing that was accepted. If it stands for nothing at all, it means
+// what the catalog holds, and nothing that was accepted selects from it.
+pub spec fn avoid_changes(outcomes: [Outcome], changes: [Changed]) -> Bool {
+  every change in changes {
+    every outcome in outcomes {
+      if outcome.is_accepted {
+        not stands_for(change.name, change.file, outcome, outcomes)
+          and if outcome.sources.has(change.name) {
+            any definer in outcomes { definer.name == change.name }
+          }
+      }
+    }
+  }
+}
+
+pub fn check_changes(outcomes: [Outcome], changes: [Changed]) -> Bool {
+  claim result == avoid_changes(outcomes, changes)
+
+  if changes.is_empty() { return true }
+
+  defined_in = Set.of(outcomes.map(outcome => (outcome.file, outcome.name)))
+  defined = Set.of(outcomes.map(outcome => outcome.name))
+  changed_in = Set.of(changes.map(change => (change.file, change.name)))
+  from_afar = changes.filter(change => not defined_in.has((change.file, change.name)))
+  changed_everywhere = Set.of(from_afar.map(change => change.name))
+  outcomes.all(
+    outcome => not outcome.is_accepted
+      or (not changed_in.has((outcome.file, outcome.name))
+        and not changed_everywhere.has(outcome.name)
+        and outcome.sources.all(
+          source => defined.has(source) or not changed_everywhere.has(source)
+        ))
+  )
+}
+
+test "a change stands for its own file's statement, for all of the others, or for the catalog's" {
+  accepted = Outcome { file: 0, name: "orders", sources: [], is_accepted: true }
+  refused = Outcome { ..accepted, file: 1, is_accepted: false }
+  heavy = Outcome { file: 0, name: "heavy", sources: ["orders"], is_accepted: true }
+  change = Changed { file: 1, name: "orders" }
+  expect check_changes([accepted, refused, heavy], [change])
+  expect not check_changes([accepted, refused], [Changed { ..change, file: each(0, 2) }])
+  expect not check_changes([heavy], [change])
 }
 
 test "a name stands for its own file's statement, or else for all of the others" {
