@@ -105,6 +105,32 @@ test "trouble with a file adds nothing" with scenarios {
   })
 }
 
+test "a comment that holds another stops the add, and a star before one doesn't" with scenarios {
+  old_sql = """
+    CREATE TABLE Orders (ID INT NOT NULL, City TEXT);
+    /* Retired /* see the memo */ in 2019;
+    CREATE VIEW Local AS SELECT ID FROM Orders;
+    */
+    CREATE VIEW Local AS SELECT ID FROM Orders WHERE City = 'Oslo';
+    CREATE VIEW Everyone AS SELECT ID FROM Orders;
+    """
+
+  stars = """
+    CREATE TABLE Orders (ID INT NOT NULL, City TEXT);
+    /* from old/*.sql */
+    CREATE VIEW Everyone AS SELECT */* all */ FROM Orders; -- */
+    CREATE VIEW Odd AS SELECT * FROM Orders WHERE City = '*/';
+    """
+
+  with_tool(() => {
+    write_file("old.sql", old_sql)
+    expect run_command("add old.sql") == trouble("old.sql:4: a */ closes no comment")
+    write_file("stars.sql", stars)
+    expect output_of("add stars.sql")
+      == "Added 1 table and 2 queries.\nThe catalog has 2 queries in 2 groups."
+  })
+}
+
 test "the hierarchy shows each group below its nearest broader ones" with scenarios {
   with_office(() => {
     _ = output_of("add more.sql")
