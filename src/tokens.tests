@@ -46,6 +46,32 @@ test "no layout loses a token, adds one or miscounts its line" (gaps: List<(Gap,
   expect split_statements(sql).flat_map(statement => statement.tokens) == expected
 }
 
+// Pieces of SQL that are fine by themselves.
+table Piece    | sql: Str         | has_comment: Bool {
+  statement    | "retired;"       | false
+  line_break   | "\n"             | false
+  star         | " * "            | false
+  quoted       | " 'a' [b] "      | false
+  line_comment | " -- note\n"     | false
+  comment      | "/* note */"     | true
+  banner       | "/**\n note **/" | true
+}
+
+test "what's commented out is never read, whatever it holds" (pieces: List<Piece>) {
+  inside = pieces.map(piece => piece.sql).join("")
+  sql = "/* {inside}{each(" */", "\n**/", " *//* next */")} live"
+  if pieces.any(piece => piece.has_comment) {
+    expect split_statements(sql) fails Problem { message: "a */ closes no comment", .. }
+  } else {
+    expect lexemes(sql) == [:word("live")]
+  }
+}
+
+test "a */ is harmless in quotes, brackets or a line comment, or if it starts a comment" {
+  sql = each("'*/'", `"*/"`, "`*/`", "[*/]", "a -- */", "*/* a */", "*/**/", "/* a/*b */ *")
+  expect lexemes(sql).size == 1
+}
+
 test "what's left open is reported where it starts" {
   expect split_statements("a;\n{each("'", "\"", "`", "[", "/*")} b;\nc;") fails Problem {
     line: 2,
