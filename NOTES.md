@@ -5,7 +5,6 @@ SPEC.md is a short brief. These are the choices that the owner may want to make 
 
 - **Should an `ALTER TABLE` hold back a new query that reaches its table only through a filed one?** It doesn't, since what's filed stays and that query isn't changed. So if Short is filed on Orders, an `add` that alters Orders and selects from Short, without defining Short, is filed on the old columns.
 - **Should other ways to rename a table change its names?** MySQL's `RENAME TABLE a TO b` and SQL Server's `sp_rename` change nothing, and `ALTER TABLE a RENAME AS b` changes only a. The queries on b may then be filed on an earlier b.
-- **Do `/* comments */` nest?** No, as in SQLite and MySQL. They do in SQL Server and Postgres, so a statement that was commented out there, after an inner comment, is filed. The leftover `*/` is refused.
 - **Should `--save` refuse a folder that an earlier comparison used?** It refuses only to replace a file, so only-first and only-second may be from different comparisons.
 
 ## Rules that always hold

@@ -21,7 +21,8 @@ pub fn is_word_char(char: Char) -> Bool {
   char == '_' or char.is_digit() or unicode.is_letter(char)
 }
 
-// Fails only if a quote or a comment isn't closed, since then it's unclear where statements end.
+// Fails only if a quote or a comment isn't closed, or a */ closes nothing, since then it's unclear
+// where statements end.
 pub fn split_statements(file: Str) -> List<Statement> {
   sql = file.trim_prefix("\u{feff}")
   lf_only = with_lf_line_ends(sql)
@@ -57,6 +58,12 @@ fn find_token(edit input: scan.Scanner) -> Bool {
 
 fn read_lexeme(edit input: scan.Scanner, line: Int) -> Lexeme {
   if input.rest.starts_with("/*") { fail Problem { line, message: "a comment isn't closed" } }
+
+  // Other databases nest comments, so what came before this may have been commented out.
+  if input.rest.starts_with("*/") and not input.rest.starts_with("*/*") {
+    fail Problem { line, message: "a */ closes no comment" }
+  }
+
   if input.eat("'") { return :literal(:text(read_quoted(edit input, '\'', line))) }
   if input.eat("\"") { return :double_quoted(read_quoted(edit input, '"', line)) }
   if input.eat("`") { return :backquoted(read_quoted(edit input, '`', line)) }
