@@ -2,7 +2,8 @@
 import tasks
 import ./parser
 import server/scenarios {
-  CommandResult, check_all_or_nothing, check_concurrent, run_command, start_command, write_file,
+  CommandResult, check_all_or_nothing, check_concurrent, read_file, run_command, start_command,
+  write_file,
 }
 
 const office = """
@@ -105,6 +106,13 @@ test "trouble with a file adds nothing" with scenarios {
   })
 }
 
+const stars = """
+  CREATE TABLE Orders (ID INT NOT NULL, City TEXT);
+  /* from old/*.sql */
+  CREATE VIEW Everyone AS SELECT */* all */ FROM Orders; -- */
+  CREATE VIEW Odd AS SELECT * FROM Orders WHERE City = '*/';
+  """
+
 test "a comment that holds another stops the add, and a star before one doesn't" with scenarios {
   old_sql = """
     CREATE TABLE Orders (ID INT NOT NULL, City TEXT);
@@ -113,13 +121,6 @@ test "a comment that holds another stops the add, and a star before one doesn't"
     */
     CREATE VIEW Local AS SELECT ID FROM Orders WHERE City = 'Oslo';
     CREATE VIEW Everyone AS SELECT ID FROM Orders;
-    """
-
-  stars = """
-    CREATE TABLE Orders (ID INT NOT NULL, City TEXT);
-    /* from old/*.sql */
-    CREATE VIEW Everyone AS SELECT */* all */ FROM Orders; -- */
-    CREATE VIEW Odd AS SELECT * FROM Orders WHERE City = '*/';
     """
 
   with_tool(() => {
@@ -266,6 +267,31 @@ test "a saved counterexample tells the queries apart when they're run" with scen
 
     again = run_command("compare everyone managed --save why")
     expect again.exit_code == 2 and again.stderr.contains("why/only-first/staff.csv")
+  })
+}
+
+test "a folder that has an earlier comparison isn't saved in" with scenarios {
+  with_tool(() => {
+    write_file("stars.sql", stars)
+    _ = output_of("add stars.sql")
+    write_file("why/only-second/Parts.csv", "ID,Bin\n1,2\n")
+    expect run_command("compare Everyone Odd --save why") == CommandResult {
+      ..trouble("why/only-second: it already exists"),
+      stdout: """
+        Everyone is broader than Odd.
+
+        Everyone contains Odd, by this mapping:
+          Orders -> Orders
+
+        Odd lacks the row (1, 't2'), which Everyone gives on this database:
+          Orders
+            ID  City
+            1   't2'
+
+        """,
+    }
+
+    expect read_file("why/only-first/Orders.csv") is none
   })
 }
 
