@@ -295,6 +295,42 @@ test "a folder that has an earlier comparison isn't saved in" with scenarios {
   })
 }
 
+table Pair   | arguments: Str {
+  equivalent | "in_oslo 'Oslo copy'"
+  broader    | "everyone in_oslo"
+  narrower   | "managed everyone"
+  unrelated  | "in_oslo managed"
+}
+
+fn Pair.saving_in(self, folder: Str) -> Text { "compare {@arguments} --save {folder}" }
+
+fn saved_in(folder: Str) -> List<Text?> {
+  ["only-first", "only-second"].map(side => read_file("{folder}/{side}/staff.csv"))
+}
+
+test "a folder holds just the first comparison that was saved in it" with scenarios {
+  (first, second) = (each(Pair.all), each(Pair.all))
+  with_office(() => {
+    write_file("why/notes.txt", "This doesn't matter.")
+    _ = output_of(first.saving_in("why"))
+    earlier = saved_in("why")
+    stdout = "{output_of(second.saving_in("alone"))}\n"
+    outcome = run_command(second.saving_in("why"))
+    if first == :equivalent {
+      expect outcome == CommandResult { stdout } and saved_in("why") == saved_in("alone")
+    } else {
+      side = if first == :narrower { "only-second" } else { "only-first" }
+      expect saved_in("why") == earlier
+      expect outcome == CommandResult { ..trouble("why/{side}: it already exists"), stdout }
+    }
+  })
+}
+
+test "two comparisons at once save as if one ran after the other" with scenarios {
+  (first, second) = (each(Pair.all), each(Pair.all))
+  with_office(() => check_concurrent(first.saving_in("why"), second.saving_in("why")))
+}
+
 test "a table with a slash in its name has a CSV file too" with scenarios {
   sql = """
     CREATE TABLE [Sales/Returns] (id INT, city TEXT);
