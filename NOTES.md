@@ -5,7 +5,6 @@ SPEC.md is a short brief. These are the choices that the owner may want to make 
 
 - **Should an `ALTER TABLE` hold back a new query that reaches its table only through a filed one?** It doesn't, since what's filed stays and that query isn't changed. So if Short is filed on Orders, an `add` that alters Orders and selects from Short, without defining Short, is filed on the old columns.
 - **Should other ways to rename a table change its names?** MySQL's `RENAME TABLE a TO b` and SQL Server's `sp_rename` change nothing, and `ALTER TABLE a RENAME AS b` changes only a. The queries on b may then be filed on an earlier b.
-- **Should `--save` refuse a folder that an earlier comparison used?** It refuses only to replace a file, so only-first and only-second may be from different comparisons.
 
 ## Rules that always hold
 1. Two queries are called duplicates only with a mapping in each direction that anyone can check, and then they give the same rows on every database, even one with nulls.
@@ -18,6 +17,7 @@ SPEC.md is a short brief. These are the choices that the owner may want to make 
 8. A query is never filed as if it selected from something other than what my files gave it.
 9. A refusal never changes what's already filed.
 10. No query is filed on a definition that the same `add` changes.
+11. One `--save` folder holds one comparison.
 
 ## Other rules
 - Queries arrive as SQL text, in the style that desktop databases write it. The program doesn't open their own files.
@@ -44,7 +44,8 @@ SPEC.md is a short brief. These are the choices that the owner may want to make 
 - A group goes by the name of its oldest query.
 - `compare` never changes the catalog. It reports a search of its own that runs out of steps as undecided, and only `retry` records a new answer for an undecided pair.
 - `duplicates` and `hierarchy` warn on standard error while any pair is undecided.
-- A counterexample has at most one row for each table in the reduced query's FROM, and has nulls only if it wouldn't work with none. `--save` never replaces a file.
+- A counterexample has at most one row for each table in the reduced query's FROM, and has nulls only if it wouldn't work with none.
+- `--save` never replaces a file, and makes no folder if there's nothing to save. Anything named only-first or only-second counts as an earlier comparison, even an empty folder or what an interrupted save left.
 - In CSV, the header names the columns, in any order, and others are ignored. An empty cell is a null and `""` is an empty text. Numbers are plain decimals, compared exactly, so 1.50 equals 1.5. A null in a NOT NULL column stops the run.
 - In a CSV file of one column, a blank line is a row with a null, even if it's the last. In a wider file, blank lines are skipped.
 - `run` prints each row once, with the lines sorted as text.

@@ -88,6 +88,14 @@ fn compare(catalog: Catalog, first_name: Str, second_name: Str, steps: Size, sav
   print(comparison_report.text(first, second, compared, catalog.tables))
 
   folder = save else return
+  if compared.back is not :not_contained(_) and compared.forward is not :not_contained(_) {
+    return demand_unused(folder)
+  }
+
+  // The lock keeps another run from saving between this one's look and its writes.
+  io.make_folders(folder)
+  _lock = io.lock("{folder}/")
+  demand_unused(folder)
   used = Set.of(first.written.query.select.tables + second.written.query.select.tables)
   if compared.back is :not_contained(example) {
     save_database("{folder}/only-first", example, used, catalog.tables)
@@ -95,6 +103,14 @@ fn compare(catalog: Catalog, first_name: Str, second_name: Str, steps: Size, sav
 
   if compared.forward is :not_contained(example) {
     save_database("{folder}/only-second", example, used, catalog.tables)
+  }
+}
+
+// One folder holds one comparison.
+fn demand_unused(folder: Path) {
+  for side in ["only-first", "only-second"] {
+    path: Path = "{folder}/{side}"
+    if io.exists(path) { fail io.error(path, :exists) }
   }
 }
 

@@ -266,7 +266,7 @@ test "a saved counterexample tells the queries apart when they're run" with scen
     expect output_of("run managed why/only-second") == "name\nt2"
 
     again = run_command("compare everyone managed --save why")
-    expect again.exit_code == 2 and again.stderr.contains("why/only-first/staff.csv")
+    expect again.exit_code == 2 and again.stderr == "agree: why/only-first: it already exists\n"
   })
 }
 
