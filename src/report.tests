@@ -1,6 +1,7 @@
 // These tests read the printed lists back, as a user would, and set them beside a direct search
 // between each two queries as they were written.
 import random
+import tasks
 import ./containment { find_mapping }
 import ./intake { Script, add_scripts }
 import ./samples { random_sql, typed_tables }
@@ -76,4 +77,27 @@ test "through any changes, a containment is listed or else is listed as undecide
   catalog.retry(default_steps)
   expect undecided(catalog) == ""
   expect_true_lists(catalog)
+}
+
+fn filed(selects: [Text]) -> Catalog {
+  views = List.filled_by(selects.size, at => "CREATE VIEW q{at} AS {selects[at]};")
+  sql = "CREATE TABLE t (id INT, a INT, b INT); {views.join("")}"
+  var catalog = Catalog()
+  expect add_scripts(edit catalog, [Script { file: "drawn", sql }], default_steps).queries
+    == selects.size
+  catalog
+}
+
+// There's room for a few copies of each name and of each printed line, and no more.
+fn expect_little_memory(catalog: Catalog) {
+  text = outline(catalog)
+  limits = tasks.Limits { memory: (1 << 18) + 400 * (catalog.entries.size + text.lines().size) }
+  expect tasks.isolated(limits: limits, () => outline(catalog) == text)
+}
+
+test "a large group below many others takes little memory to list" {
+  filters = List.filled_by(400, number => "SELECT id FROM t WHERE a = {number}")
+  expect_little_memory(
+    filed(filters + List.filled(400, Text("SELECT id FROM t WHERE a = 1 AND a = 2")))
+  )
 }
