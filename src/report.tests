@@ -79,9 +79,12 @@ test "through any changes, a containment is listed or else is listed as undecide
   expect_true_lists(catalog)
 }
 
+const column_count = 60
+
 fn filed(selects: [Text]) -> Catalog {
   views = List.filled_by(selects.size, at => "CREATE VIEW q{at} AS {selects[at]};")
-  sql = "CREATE TABLE t (id INT, a INT, b INT); {views.join("")}"
+  columns = List.filled_by(column_count, at => "c{at} INT")
+  sql = "CREATE TABLE t (id INT, a INT, {columns.join(", ")}); {views.join("")}"
   var catalog = Catalog()
   expect add_scripts(edit catalog, [Script { file: "drawn", sql }], default_steps).queries
     == selects.size
@@ -100,4 +103,20 @@ test "a large group below many others takes little memory to list" {
   expect_little_memory(
     filed(filters + List.filled(400, Text("SELECT id FROM t WHERE a = 1 AND a = 2")))
   )
+}
+
+// Each query filters on some of the columns, so it's below those that filter on fewer of them.
+test "the hierarchy's memory grows only with its names and lines, in any shape" (seed: Int) {
+  var rng = random.new(seed)
+  filters = List.filled_by(column_count, at => " AND c{at} = 1")
+  var selects = filters.map(filter => "SELECT id FROM t WHERE 1 = 1{filter}")
+  for _ in 0..6 {
+    share = 1 + rng.below(4)
+    chosen = filters.filter(_ => rng.below(4) < share)
+    copies = [1, 1, 20, 200][rng.below(4)]
+    selects.grow_by(copies, "SELECT id FROM t WHERE 1 = {1 + rng.below(5) / 4}{chosen.join("")}")
+  }
+
+  rng.shuffle(edit selects)
+  expect_little_memory(filed(selects))
 }
