@@ -36,7 +36,8 @@ pub fn duplicates(catalog: Catalog) -> List<List<Text>> {
   catalog.members().values().filter(names => names.size > 1)
 }
 
-// A line of the hierarchy. `is_repeat` says that an earlier line has the same group.
+// A line of the hierarchy. `is_repeat` says that an earlier line has the same group, and then only
+// its first name is given, since a large group may be below thousands of others.
 pub data Line { group: GroupId, names: List<Text>, depth: Size, is_repeat: Bool }
 
 // After the first `end` lines, another at this depth would be indented below the one at `above`.
@@ -99,10 +100,19 @@ spec fn is_nested(lines: [Line], hierarchy: Hierarchy) -> Bool {
   every at, line in lines { may_follow(lines, at, line.group, line.depth, hierarchy) }
 }
 
+spec fn has_its_names(line: Line, members: Map<GroupId, List<Text>>) -> Bool {
+  members.get(line.group) is some(names)
+    and if line.is_repeat {
+      names.size > 0 and line.names == [names[0]]
+    } else {
+      line.names == names
+    }
+}
+
 // Puts each group below its nearest broader ones. What's below a group is only given the first
 // time, which keeps the outline to a line for each link.
 fn walk(hierarchy: Hierarchy, members: Map<GroupId, List<Text>>) -> List<Line> {
-  claim every line in result { members.get(line.group) == line.names }
+  claim every line in result { has_its_names(line, members) }
   claim if hierarchy.is_true() { is_nested(result, hierarchy) }
   claim every id, _ in hierarchy.groups {
     any line in result { line.group == id and not line.is_repeat }
@@ -124,7 +134,7 @@ fn walk(hierarchy: Hierarchy, members: Map<GroupId, List<Text>>) -> List<Line> {
       every earlier in 0..at { pending[earlier].1 <= item.1 }
     }
 
-    invariant every line in lines { members.get(line.group) == line.names }
+    invariant every line in lines { has_its_names(line, members) }
     invariant every group in shown {
       any line in lines { line.group == group and not line.is_repeat }
     }
@@ -135,7 +145,8 @@ fn walk(hierarchy: Hierarchy, members: Map<GroupId, List<Text>>) -> List<Line> {
     }
 
     is_repeat = not shown.add(id)
-    lines.push(Line { group: id, names: members[id], depth, is_repeat })
+    names = if is_repeat { members[id][..1] } else { members[id][..] }
+    lines.push(Line { group: id, names, depth, is_repeat })
     if is_repeat { continue }
     for narrower in reverse below[id] { pending.push((narrower, depth + 1)) }
   }
