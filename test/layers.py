@@ -1,5 +1,5 @@
 #!/usr/bin/env python3
-"""Refuses the bottom of a tall stack of queries, and shares one table among many files.
+"""Refuses the bottom of a tall stack of queries, and shares and alters a table in many files.
 
 The argument, for timing by hand, is the number of layers.
 """
@@ -40,3 +40,8 @@ assert sum(line.endswith(", which was refused") for line in refusals) == LAYERS
 users = write("users.sql", [f"CREATE VIEW u{at} AS SELECT id FROM q0;" for at in range(LAYERS)])
 summary, _ = add(0, users, *[write(f"{at}.sql", [TABLE]) for at in range(FILES)])
 assert summary == f"Added 0 tables and {LAYERS:,} queries. Already there: {FILES:,}."
+
+alters = write("alters.sql", [f"ALTER TABLE q0 ADD c{at} INT;" for at in range(LAYERS)])
+summary, refusals = add(1, alters, users, *[f"{at}.sql" for at in range(FILES)])
+assert summary == f"Added 0 tables and 0 queries. Refused: {2 * LAYERS + FILES:,}."
+assert sum(line.endswith("it is changed at alters.sql:1") for line in refusals) == FILES
