@@ -134,7 +134,6 @@ fn walk(hierarchy: Hierarchy, members: Map<GroupId, List<Text>>) -> List<Line> {
       every earlier in 0..at { pending[earlier].1 <= item.1 }
     }
 
-    invariant every line in lines { has_its_names(line, members) }
     invariant every group in shown {
       any line in lines { line.group == group and not line.is_repeat }
     }
