@@ -2,7 +2,7 @@
 // tables, each with two columns of numbers.
 import random
 import ./query { Query }
-import ./schema { Column, Table }
+import ./schema { Column, ForeignKey, Table, UniqueKey }
 import ./select { Cell, Equality, Row, Select, Term }
 import ./value { Value }
 
@@ -129,4 +129,77 @@ fn random_operand(edit rng: random.Rng, sources: Size, is_text: Bool) -> Text {
     1..=5 => if is_text { "'t{1 + rng.below(3)}'" } else { "{1 + rng.below(3)}" }
     else => "t{rng.below(sources)}.{if is_text { "c" } else { ["a", "b"][rng.below(2)] }}"
   }
+}
+
+const keyed_table_count = 3
+
+// Some of a keyed table's three columns, in any order.
+fn random_columns(edit rng: random.Rng, count: Size) -> List<Size> {
+  var columns: List<Size> = [0, 1, 2]
+  rng.shuffle(edit columns)
+  columns[..count]
+}
+
+// Three tables of three numbers, whose keys may overlap in any way. Without circles, a table refers
+// only to earlier ones.
+pub fn random_keyed_tables(edit rng: random.Rng, may_circle: Bool = true) -> List<Table> {
+  var tables = List.filled_by(keyed_table_count, at => Table {
+    name: "t{at}",
+    columns: ["a", "b", "c"].map(name => Column {
+      name,
+      kind: :number,
+      is_required: rng.below(2) == 0,
+    }),
+    unique_keys: List.filled_by(1 + rng.below(2), _ => UniqueKey {
+      columns: random_columns(edit rng, 1 + rng.below(3) / 2),
+    }),
+  })
+
+  for child in (if may_circle { 0 } else { 1 })..keyed_table_count {
+    for _ in 0..rng.below(3) {
+      parent = rng.below(if may_circle { keyed_table_count } else { child })
+      parent_columns =
+        tables[parent].unique_keys[rng.below(tables[parent].unique_keys.size)].columns
+      columns = random_columns(edit rng, parent_columns.size)
+      tables[child].foreign_keys.push(ForeignKey { columns, parent, parent_columns })
+    }
+  }
+
+  tables
+}
+
+// These fit their tables, but may break keys.
+pub fn random_rows(edit rng: random.Rng, tables: [Table], count: Size) -> List<Row> {
+  List.filled_by(count, _ => {
+    table = rng.below(tables.size)
+    values = tables[table].columns.map(column => {
+      if not column.is_required and rng.below(4) == 0 {
+        Value.null
+      } else {
+        :number("{rng.below(3)}")
+      }
+    })
+
+    Row { table, values }
+  })
+}
+
+// How many rows of a table have these values in these columns.
+fn model_count(database: [Row], table: Size, columns: [Size], values: [Value]) -> Int {
+  database.count(row => row.table == table and columns.map(at => row.values[at]) == values)
+}
+
+fn model_row_obeys(row: Row, database: [Row], tables: [Table]) -> Bool {
+  tables[row.table].unique_keys.all(key => {
+    values = key.columns.map(at => row.values[at])
+    values.has(:null) or model_count(database, row.table, key.columns, values) == 1
+  })
+    and tables[row.table].foreign_keys.all(key => {
+      values = key.columns.map(at => row.values[at])
+      values.has(:null) or model_count(database, key.parent, key.parent_columns, values) > 0
+    })
+}
+
+pub fn model_obeys(database: [Row], tables: [Table]) -> Bool {
+  database.all(row => model_row_obeys(row, database, tables))
 }

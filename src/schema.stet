@@ -5,7 +5,20 @@ import ./value { Kind, Value }
 
 // `is_required` means NOT NULL.
 pub data Column { name: Text, kind: Kind, is_required: Bool = false }
-pub data Table { name: Text, columns: List<Column> }
+
+// No two rows have the same values in these columns, unless one of those is null.
+pub data UniqueKey { columns: List<Size>, is_primary: Bool = false }
+
+// `parent` is a table's position, and `parent_columns` are all those of one of its unique keys.
+pub data ForeignKey { columns: List<Size>, parent: Size, parent_columns: List<Size> }
+  where columns.size == parent_columns.size
+
+pub data Table {
+  name: Text,
+  columns: List<Column>,
+  unique_keys: List<UniqueKey> = [],
+  foreign_keys: List<ForeignKey> = [],
+}
 
 // There's a value for each column, which is of that column's kind, or is null where that's allowed.
 pub spec fn Table.could_hold(self, values: [Value]) -> Bool {

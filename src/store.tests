@@ -48,8 +48,16 @@ test "a damaged catalog isn't written over" {
 
 // An earlier version of the program wrote this, from example/office.sql.
 const earlier_catalog: [u8] = embed "golden/office.catalog"
+const earlier_sql: Str = embed "../example/office.sql"
 
 test "a catalog that an earlier version saved still passes the check" {
   catalog = decode(earlier_catalog)
-  expect catalog.entries.size == 5 and encode(catalog) == earlier_catalog
+  expect catalog.entries.size == 5
+
+  var again = Catalog()
+  for statement in split_statements(earlier_sql) {
+    _ = again.add(syntax.parse(statement), statement.text, default_steps)
+  }
+
+  expect encode(catalog) == encode(again)
 }

@@ -1,0 +1,149 @@
+// What it means for a database to obey its tables' keys, and the check of that.
+import ./schema { ForeignKey, Table, UniqueKey, fits }
+import ./select { Row }
+import ./value { Value }
+
+// A row with a null in a key is exempt from it.
+pub spec fn is_bound(row: Row, columns: [Size]) -> Bool {
+  every column in columns { row.value(column) != :null }
+}
+
+pub spec fn have_same_key(row: Row, other: Row, key: UniqueKey) -> Bool {
+  row.table == other.table
+    and is_bound(row, key.columns)
+    and every column in key.columns { row.value(column) == other.value(column) }
+}
+
+pub spec fn refers_to(child: Row, parent: Row, key: ForeignKey) -> Bool {
+  parent.table == key.parent and every at, column in key.columns {
+    child.value(column) == parent.value(key.parent_columns[at])
+  }
+}
+
+// No two rows share the key.
+pub spec fn is_unique(key: UniqueKey, table: Int, database: [Row]) -> Bool {
+  every at, row in database {
+    every earlier in 0..at {
+      row.table != table or not have_same_key(row, database[earlier], key)
+    }
+  }
+}
+
+// The key of each row matches a row that its parent could hold.
+pub spec fn is_matched(key: ForeignKey, table: Int, database: [Row], tables: [Table]) -> Bool {
+  every child in database {
+    if child.table == table and is_bound(child, key.columns) {
+      any parent in database {
+        refers_to(child, parent, key)
+          and if key.parent < tables.size { tables[key.parent].could_hold(parent.values) }
+      }
+    }
+  }
+}
+
+// If the tables have no keys, this is true of every database.
+pub spec fn obeys(database: [Row], tables: [Table]) -> Bool {
+  every at, table in tables {
+    (every key in table.unique_keys { is_unique(key, at, database) })
+      and every key in table.foreign_keys { is_matched(key, at, database, tables) }
+  }
+}
+
+// A row that breaks a key. Rows go by their positions in the database.
+pub type Breach = repeated(row: Size, earlier: Size, UniqueKey) | unmatched(row: Size, ForeignKey)
+
+pub fn find_breach(database: [Row], tables: [Table]) -> Breach? {
+  proved require fits(database, tables)
+  claim (result is none) == obeys(database, tables)
+
+  for at, table in tables {
+    for key in table.unique_keys {
+      if find_repeat(key, at, database) is some((row, earlier)) {
+        return :repeated(row, earlier, key)
+      }
+    }
+
+    for key in table.foreign_keys {
+      if find_orphan(key, at, database) is some(row) { return :unmatched(row, key) }
+    }
+  }
+
+  none
+}
+
+// Returns a row and an earlier one with the same key.
+fn find_repeat(key: UniqueKey, table: Size, database: [Row]) -> (Size, Size)? {
+  claim if result is none { is_unique(key, table, database) }
+  claim if result is some((row, earlier)) {
+    earlier < row < database.size
+      and database[row].table == table
+      and have_same_key(database[row], database[earlier], key)
+  }
+
+  var seen = Map<List<Value>, Size>()
+  for at, row in database {
+    invariant is_unique(key, table, database[..at])
+    invariant every values, earlier in seen {
+      earlier < at
+        and database[earlier].table == table
+        and values_in(database[earlier], key.columns) == values
+    }
+
+    invariant every done in database[..at] {
+      if done.table == table and is_bound(done, key.columns) {
+        seen.has(values_in(done, key.columns))
+      }
+    }
+
+    if row.table != table or has_null(row, key.columns) { continue }
+    values = values_in(row, key.columns)
+    if seen.get(values) is some(earlier) { return (at, earlier) }
+    seen[values] = at
+  }
+
+  none
+}
+
+// Returns a row that matches no row of the parent.
+fn find_orphan(key: ForeignKey, table: Size, database: [Row]) -> Size? {
+  claim (result is none) == every child in database {
+    if child.table == table and is_bound(child, key.columns) {
+      any parent in database { refers_to(child, parent, key) }
+    }
+  }
+
+  var offered = Set<List<Value>>()
+  for at, row in database {
+    invariant every values in offered {
+      any parent in database {
+        parent.table == key.parent and values_in(parent, key.parent_columns) == values
+      }
+    }
+
+    invariant every parent in database[..at] {
+      if parent.table == key.parent { offered.has(values_in(parent, key.parent_columns)) }
+    }
+
+    if row.table == key.parent { offered.add(values_in(row, key.parent_columns)) }
+  }
+
+  for at, row in database {
+    if row.table != table or has_null(row, key.columns) { continue }
+    if not offered.has(values_in(row, key.columns)) { return at }
+  }
+
+  none
+}
+
+fn has_null(row: Row, columns: [Size]) -> Bool {
+  claim result == not is_bound(row, columns)
+
+  columns.any(column => row.value(column) == :null)
+}
+
+fn values_in(row: Row, columns: [Size]) -> List<Value> {
+  claim result.size == columns.size
+  claim every at, column in columns { result[at] == row.value(column) }
+
+  columns.map(column => row.value(column))
+}
