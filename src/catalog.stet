@@ -1,5 +1,6 @@
 // The tables, the saved queries and their hierarchy. This is all that's stored.
 import bytes { Bytes }
+import ./declaring { find_difference }
 import ./hierarchy { GroupId, Hierarchy, Placement }
 import ./mapping { contains, give_same_rows }
 import ./named { NamedQuery, whole_table }
@@ -88,8 +89,8 @@ pub fn Catalog.add(edit self, definition: Definition, statement: Str, steps: Siz
 fn Catalog.add_table(edit self, table: Table) -> Addition {
   if @entries.has(name_key(table.name)) { fail Refused { message: "a query has that name" } }
   if @find_table(table.name) is some(at) {
-    if @tables[at].has_same_columns(table) { return :already_there }
-    fail Refused { message: "a table of that name has other columns" }
+    difference = find_difference(@tables[at], table) else return :already_there
+    fail Refused { message: difference.message }
   }
 
   @tables.push(table)

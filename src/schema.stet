@@ -1,5 +1,6 @@
 // The tables that queries are written against.
 import unicode
+import ./parser { name_sql }
 import ./select { Row }
 import ./value { Kind, Value }
 
@@ -55,11 +56,10 @@ fn Column.allows(self, value: Value) -> Bool {
   if value.kind() is some(kind) { kind == @kind } else { not @is_required }
 }
 
-pub fn Table.has_same_columns(self, other: Table) -> Bool {
-  @columns.map(column => column.keyed()) == other.columns.map(column => column.keyed())
+// Writes a key's columns, as in (Invoice, Line).
+pub fn Table.columns_sql(self, columns: [Size]) -> Text {
+  "({columns.map(column => name_sql(@columns[column].name)).join(", ")})"
 }
-
-fn Column.keyed(self) -> Column { Column { ..self, name: name_key(@name) } }
 
 // As in SQL, two names are the same if they differ only in case.
 pub fn name_key(name: Str) -> Text { unicode.fold_simple(name) }
