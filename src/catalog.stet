@@ -58,17 +58,18 @@ pub fn Catalog.entry(self, name: Str) -> read Entry {
     else fail Refused { message: "there's no query named {name_sql(name)}" }
 }
 
-fn Catalog.find_table(self, name: Str) -> Size? {
+pub fn Catalog.find_table(self, name: Str) -> Size? {
   key = name_key(name)
   @tables.find_where(table => name_key(table.name) == key)
 }
 
 // Adding the same definition again changes nothing, so an import can be repeated. Call `settle`
-// after the last one.
+// after the last one. A table has to have been given its keys.
 pub fn Catalog.add(edit self, definition: Definition, statement: Str, steps: Size) -> Addition {
+  require not definition.declares_keys()
   claim if fails or result == :already_there { identical(self, old self) }
   claim if succeeds and result == :new_table {
-    definition is :table(table) and @tables == (old @tables) + [table]
+    definition is :table(table, _) and @tables == (old @tables) + [table]
   }
 
   claim if succeeds and result == :new_query and (old self).has_true_reductions() {
@@ -81,13 +82,17 @@ pub fn Catalog.add(edit self, definition: Definition, statement: Str, steps: Siz
   }
 
   match definition {
-    :table(table) => @add_table(table)
+    :table(table, _) => @add_table(table)
     :query(name, select) => @add_query(name, select, statement, steps)
   }
 }
 
+pub fn Catalog.demand_no_query(self, name: Str) {
+  if @entries.has(name_key(name)) { fail Refused { message: "a query has that name" } }
+}
+
 fn Catalog.add_table(edit self, table: Table) -> Addition {
-  if @entries.has(name_key(table.name)) { fail Refused { message: "a query has that name" } }
+  @demand_no_query(table.name)
   if @find_table(table.name) is some(at) {
     difference = find_difference(@tables[at], table) else return :already_there
     fail Refused { message: difference.message }

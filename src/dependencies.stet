@@ -1,5 +1,6 @@
-// Which statements of one `add` depend on which. A name in FROM or ALTER TABLE stands for the
-// statements that define it in the same file or, if that file has none, in all of the files.
+// Which statements of one `add` depend on which. A name in FROM, REFERENCES or ALTER TABLE stands
+// for the statements that define it in the same file or, if that file has none, in all of the
+// files.
 import graph { Graph }
 import ./schema { name_key }
 
@@ -13,11 +14,12 @@ pub data Change { file: Size, name: Text, location: Text }
 pub data Outline { defined: Defined, sources: List<Text> }
 
 // The statements that define a name, in one file or in all, and the queries that mean those by it.
-// `unaccepted` also counts the ones that couldn't be read, so with any of those it never reaches 0.
+// The counts include the ones that couldn't be read, so with any, `unaccepted` never reaches 0.
 data Meaning {
   definers: List<Size> = [],
   users: List<Size> = [],
   unaccepted: Size = 0,
+  definer_count: Size = 0,
   first_change: Size? = none,
 }
 
@@ -73,12 +75,20 @@ fn Dependencies.count_definer(edit self, file: Size?, key: Text) -> Size {
   meaning = @positions.get_or_insert((file, key), @meanings.size)
   if meaning == @meanings.size { @meanings.push(Meaning {}) }
   @meanings[meaning].unaccepted += 1
+  @meanings[meaning].definer_count += 1
   meaning
 }
 
 fn Dependencies.meaning_of(self, name: Str, file: Size) -> Size? {
   key = name_key(name)
   @positions.get((file, key)) else @positions.get((none, key))
+}
+
+// Returns the statements that a name in this file stands for, or none if one couldn't be read. With
+// an empty list, it's left to the catalog.
+pub fn Dependencies.readable_definers(self, name: Str, file: Size) -> List<Size>? {
+  meaning = @meanings[@meaning_of(name, file) else return []]
+  if meaning.definers.size == meaning.definer_count { meaning.definers } else { none }
 }
 
 pub fn Dependencies.is_accepted(self, at: Size) -> Bool { @nodes[at].is_accepted }

@@ -1,6 +1,6 @@
 // Adds the statements of some SQL files to a catalog. One that can't be accepted is reported, and
 // holds up only what's built on it, since an office's queries are bound to include other kinds.
-import ./catalog { Catalog, Refused }
+import ./catalog { Addition, Catalog, Refused }
 import ./dependencies { Change, Defined, Dependencies, Outline }
 import ./headings { find_changes }
 import ./outcomes {
@@ -10,6 +10,7 @@ import ./parser { name_sql }
 import ./problem { BrokenFile, Problem }
 import ./schema { name_key }
 import ./syntax { Definition, Unreadable }
+import ./table_intake { Declaration, TableIntake, parents_of }
 import ./tokens { split_statements }
 
 pub data Script { file: Text, sql: Text }
@@ -24,8 +25,14 @@ pub data Summary {
 
 data Pending { file: Size, location: Text, statement: Text, definition: Definition }
 
-// A statement goes by its position in `pending`, here and in `dependencies`.
-type Intake { pending: List<Pending>, dependencies: Dependencies, steps: Size, summary: Summary }
+// A statement goes by its position in `pending`, here, in `dependencies` and in `tables`.
+type Intake {
+  pending: List<Pending>,
+  dependencies: Dependencies,
+  tables: TableIntake,
+  steps: Size,
+  summary: Summary,
+}
 
 // Fails, having added nothing, if a file can't be split into statements.
 pub fn add_scripts(edit catalog: Catalog, scripts: [Script], steps: Size) -> Summary {
@@ -44,20 +51,36 @@ pub fn add_scripts(edit catalog: Catalog, scripts: [Script], steps: Size) -> Sum
   }
 
   dependencies = Dependencies(pending.map(item => item.outline()), unreadable, changes)
-  var intake = Intake { pending, dependencies, steps, summary }
+  tables = declare_tables(pending)
+  var intake = Intake { pending, dependencies, tables, steps, summary }
   positions = intake.refuse_changed(changes)
   intake.accept_repeats(edit catalog, positions)
   left = take_turns(positions, at => intake.take_turn(edit catalog, at))
   intake.refuse_all(edit catalog, left)
 
   ended = intake.outcomes(unreadable)
-  if not check_outcomes(ended) { panic("a query was accepted though its source was refused") }
+  if not check_outcomes(ended) {
+    panic("a statement was accepted though its source was refused")
+  }
+
   if not check_changes(ended, changed_names(changes)) {
     panic("a statement was accepted though an ALTER TABLE changes it or its source")
   }
 
   catalog.settle()
   intake.summary
+}
+
+// With no keys to give them, tables go straight to the catalog.
+fn declare_tables(pending: [Pending]) -> TableIntake {
+  var tables = TableIntake()
+  if not pending.any(item => item.definition.declares_keys()) { return tables }
+  for at, item in pending {
+    :table(table, keys) = item.definition else continue
+    tables.declare(at, Declaration { file: item.file, table, keys })
+  }
+
+  tables
 }
 
 fn Intake.outcomes(self, unreadable: [Defined]) -> List<Outcome> {
@@ -72,7 +95,10 @@ fn Intake.outcomes(self, unreadable: [Defined]) -> List<Outcome> {
     outcomes.push(Outcome {
       file: item.file,
       name: name_key(item.definition.name()),
-      sources: item.outline().sources.map(source => name_key(source)),
+      sources: match item.definition {
+        :table(_, keys) => parents_of(keys)
+        :query(_, select) => select.sources.map(source => name_key(source.name))
+      },
       is_accepted: @dependencies.is_accepted(at),
     })
   }
@@ -88,7 +114,7 @@ fn Pending.outline(self) -> Outline {
   Outline {
     defined: Defined { file: @file, name: @definition.name() },
     sources: match @definition {
-      :table(_) => []
+      :table(_, _) => []
       :query(_, select) => select.sources.map(source => source.name)
     },
   }
@@ -127,9 +153,13 @@ fn Intake.take_turn(edit self, edit catalog: Catalog, at: Size) -> Bool {
   is_ready
 }
 
+fn Intake.add(edit self, edit catalog: Catalog, at: Size) -> Addition {
+  if @tables.has(at) { return @tables.add(edit catalog, at, @dependencies) }
+  catalog.add(@pending[at].definition, @pending[at].statement, @steps)
+}
+
 fn Intake.add_one(edit self, edit catalog: Catalog, at: Size) {
-  item = @pending[at]
-  addition = catalog.add(item.definition, item.statement, @steps) catch Refused(reason) {
+  addition = @add(edit catalog, at) catch Refused(reason) {
     @refuse(at, reason.message)
     return
   }
@@ -150,10 +180,10 @@ fn Intake.accept_repeats(edit self, edit catalog: Catalog, take candidates: List
     if @dependencies.is_accepted(at) or @dependencies.unaccepted_source(at) is not none { continue }
     if @dependencies.first_change(at) is not none { continue }
 
-    // Under a name that's taken, adding changes nothing. A refusal is left for its own turn.
-    item = @pending[at]
-    if not catalog.has_name(item.definition.name()) { continue }
-    _ = catalog.add(item.definition, item.statement, @steps) catch Refused(_) { continue }
+    // A refusal is left for its own turn, and so is a parent that was filed with its child.
+    if not catalog.has_name(@pending[at].definition.name()) { continue }
+    addition = @add(edit catalog, at) catch Refused(_) { continue }
+    if addition != :already_there { continue }
     @summary.already_there += 1
     candidates.append(@dependencies.accept(at))
   }

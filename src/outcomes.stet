@@ -3,6 +3,7 @@
 // accept.
 
 // What became of a statement, in the file at this position. Names are given by their `name_key`.
+// A table's sources are its parents.
 pub data Outcome { file: Size, name: Text, sources: List<Text>, is_accepted: Bool }
 
 // A name in a file stands for the statements that define it there or, if there are none, anywhere.

@@ -1,5 +1,6 @@
 // Reads a statement: CREATE TABLE, or CREATE VIEW with a SELECT of joins and equalities. Every
 // token has to be accounted for, so that a query with more in it is never taken for a simpler one.
+import ./declaring { KeySyntax }
 import ./headings { Heading, find_headings }
 import ./parser { Parser }
 import ./problem { Problem }
@@ -18,14 +19,17 @@ pub data Source { name: Text, alias: Text }
 // The comparisons of every ON are here with those of WHERE, since inner joins treat them alike.
 pub data SelectSyntax { items: List<Item>, sources: List<Source>, comparisons: List<Comparison> }
 
-pub type Definition = table(Table) | query(name: Text, SelectSyntax)
+// A table's `keys` are those that it declares, which it hasn't been given yet.
+pub type Definition = table(Table, keys: List<KeySyntax>) | query(name: Text, SelectSyntax)
 
 pub fn Definition.name(self) -> Str {
   match self {
-    :table(table) => table.name
+    :table(table, _) => table.name
     :query(name, _) => name
   }
 }
+
+pub fn Definition.declares_keys(self) -> Bool { self is :table(_, keys) and not keys.is_empty() }
 
 // `name` is none if the statement defines nothing. `run_in` has the definitions that follow it with
 // no semicolon between.
@@ -55,7 +59,9 @@ fn parse_definition(edit parser: Parser) -> Definition {
   name = parser.name("a name")
 
   definition: Definition = if is_table {
-    :table(Table { name, columns: parse_columns(edit parser) })
+    var keys = List<KeySyntax>()
+    columns = parse_columns(edit parser, edit keys)
+    :table(Table { name, columns }, keys)
   } else {
     parser.demand("AS")
     :query(name, parse_select(edit parser))

@@ -1,4 +1,5 @@
-// Reads the columns of a CREATE TABLE.
+// Reads the columns and keys of a CREATE TABLE.
+import ./declaring { KeyKind, KeySyntax, Reference }
 import ./parser { Parser }
 import ./schema { Column, name_key }
 import ./value { Kind }
@@ -12,24 +13,29 @@ table kind_of(type_name: Str) -> Kind? {
   else                                       => none
 }
 
-pub fn parse_columns(edit parser: Parser) -> List<Column> {
-  var columns = List<Column>(), keys = Set<Text>()
+pub fn parse_columns(edit parser: Parser, edit keys: List<KeySyntax>) -> List<Column> {
+  var columns = List<Column>(), names = Set<Text>()
   parser.demand("(")
   loop {
-    column = parse_column(edit parser)
-    if not keys.add(name_key(column.name)) {
-      fail parser.problem("two columns are named {column.name}")
+    if eat_table_key(edit parser) is some(key) {
+      keys.push(key)
+    } else {
+      column = parse_column(edit parser, edit keys)
+      if not names.add(name_key(column.name)) {
+        fail parser.problem("two columns are named {column.name}")
+      }
+
+      columns.push(column)
     }
 
-    columns.push(column)
     if parser.eat(")") { return columns }
     if not parser.eat(",") {
-      fail parser.unexpected("a comma or ), as NOT NULL is the only constraint")
+      fail parser.unexpected("a comma or ), as NOT NULL and keys are the only constraints")
     }
   }
 }
 
-fn parse_column(edit parser: Parser) -> Column {
+fn parse_column(edit parser: Parser, edit keys: List<KeySyntax>) -> Column {
   name = parser.name("a column's name")
   named_kind = if parser.peek() is some(:word(word)) { kind_of(word.upper_ascii()) } else { none }
   kind = named_kind else fail parser.unexpected("a type, such as NUMBER or TEXT")
@@ -41,9 +47,86 @@ fn parse_column(edit parser: Parser) -> Column {
     parser.demand(")")
   }
 
+  while eat_column_key(edit parser) is some(key) {
+    keys.push(KeySyntax { columns: [name], kind: key })
+  }
+
   is_required = parser.eat("NOT")
   if is_required { parser.demand("NULL") } else { parser.eat("NULL") }
+  while eat_column_key(edit parser) is some(key) {
+    keys.push(KeySyntax { columns: [name], kind: key })
+  }
+
   Column { name, kind, is_required }
+}
+
+fn eat_column_key(edit parser: Parser) -> KeyKind? {
+  is_named = eat_constraint_name(edit parser)
+  if eat_unique_kind(edit parser) is some(kind) { return kind }
+  if parser.eat("REFERENCES") { return :foreign(parse_reference(edit parser)) }
+  if is_named { fail parser.unexpected("PRIMARY KEY, UNIQUE or REFERENCES") }
+  none
+}
+
+fn eat_table_key(edit parser: Parser) -> KeySyntax? {
+  is_named = eat_constraint_name(edit parser)
+  if eat_unique_kind(edit parser) is some(kind) {
+    parser.demand("(")
+    return KeySyntax { columns: parse_names(edit parser), kind }
+  }
+
+  if parser.eat("FOREIGN") {
+    parser.demand("KEY")
+    parser.demand("(")
+    columns = parse_names(edit parser)
+    parser.demand("REFERENCES")
+    return KeySyntax { columns, kind: :foreign(parse_reference(edit parser)) }
+  }
+
+  if is_named { fail parser.unexpected("PRIMARY KEY, UNIQUE or FOREIGN KEY") }
+  none
+}
+
+fn eat_constraint_name(edit parser: Parser) -> Bool {
+  if not parser.eat("CONSTRAINT") { return false }
+  _ = parser.name("the constraint's name")
+  true
+}
+
+fn eat_unique_kind(edit parser: Parser) -> KeyKind? {
+  if parser.eat("UNIQUE") { return :unique }
+  if not parser.eat("PRIMARY") { return none }
+  parser.demand("KEY")
+  :primary
+}
+
+fn parse_reference(edit parser: Parser) -> Reference {
+  parent = parser.name("a table's name")
+  columns = if parser.eat("(") { some(parse_names(edit parser)) } else { none }
+
+  // An action says how the key is kept, which doesn't matter here.
+  while parser.eat("ON") {
+    if not parser.eat("DELETE") { parser.demand("UPDATE") }
+    is_action = if parser.eat("SET") {
+      parser.eat("NULL") or parser.eat("DEFAULT")
+    } else if parser.eat("NO") {
+      parser.eat("ACTION")
+    } else {
+      parser.eat("CASCADE") or parser.eat("RESTRICT")
+    }
+
+    if not is_action { fail parser.unexpected("an action, such as CASCADE") }
+  }
+
+  Reference { parent, columns }
+}
+
+// Reads a key's columns, and the parenthesis that closes them.
+fn parse_names(edit parser: Parser) -> List<Text> {
+  var names: List<Text> = [parser.name("a column's name")]
+  while parser.eat(",") { names.push(parser.name("a column's name")) }
+  parser.demand(")")
+  names
 }
 
 fn skip_size(edit parser: Parser) {
