@@ -59,7 +59,11 @@ fn referenced_columns(reference: Reference, parent: Table) -> List<Size> {
   primary_key(parent) else fail BadKey { message: "{name} has no primary key" }
 }
 
-fn find_columns(table: Table, names: [Text]) -> List<Size> {
+pub fn has_columns(table: Table, names: [Text]) -> Bool {
+  names.all(name => find_column(table, name) is not none)
+}
+
+pub fn find_columns(table: Table, names: [Text]) -> List<Size> {
   var columns = List<Size>()
   for name in names {
     column = find_column(table, name)

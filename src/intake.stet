@@ -11,6 +11,7 @@ import ./problem { BrokenFile, Problem }
 import ./schema { name_key }
 import ./syntax { Definition, Unreadable }
 import ./table_intake { Declaration, TableIntake, parents_of }
+import ./table_syntax { AddedKey, read_added_key }
 import ./tokens { split_statements }
 
 pub data Script { file: Text, sql: Text }
@@ -24,6 +25,9 @@ pub data Summary {
 }
 
 data Pending { file: Size, location: Text, statement: Text, definition: Definition }
+
+// An ALTER TABLE that adds a key.
+data KeyAlter { file: Size, location: Text, added: AddedKey }
 
 // A statement goes by its position in `pending`, here, in `dependencies` and in `tables`.
 type Intake {
@@ -45,20 +49,23 @@ pub fn add_scripts(edit catalog: Catalog, scripts: [Script], steps: Size) -> Sum
   }
 
   var summary = Summary {}, pending = List<Pending>(), unreadable = List<Defined>()
-  var changes = List<Change>()
+  var changes = List<Change>(), alters = List<KeyAlter>()
   for file, script in scripts {
-    pending.append(read_script(script, file, edit summary.refusals, edit unreadable, edit changes))
+    pending.append(
+      read_script(script, file, edit summary.refusals, edit unreadable, edit changes, edit alters)
+    )
   }
 
   dependencies = Dependencies(pending.map(item => item.outline()), unreadable, changes)
-  tables = declare_tables(pending)
+  tables = declare_tables(pending, alters)
   var intake = Intake { pending, dependencies, tables, steps, summary }
   positions = intake.refuse_changed(changes)
   intake.accept_repeats(edit catalog, positions)
   left = take_turns(positions, at => intake.take_turn(edit catalog, at))
+  intake.report_alters(edit catalog, alters)
   intake.refuse_all(edit catalog, left)
 
-  ended = intake.outcomes(unreadable)
+  ended = intake.outcomes(unreadable, alters)
   if not check_outcomes(ended) {
     panic("a statement was accepted though its source was refused")
   }
@@ -72,18 +79,41 @@ pub fn add_scripts(edit catalog: Catalog, scripts: [Script], steps: Size) -> Sum
 }
 
 // With no keys to give them, tables go straight to the catalog.
-fn declare_tables(pending: [Pending]) -> TableIntake {
+fn declare_tables(pending: [Pending], alters: [KeyAlter]) -> TableIntake {
   var tables = TableIntake()
-  if not pending.any(item => item.definition.declares_keys()) { return tables }
+  if alters.is_empty() and not pending.any(item => item.definition.declares_keys()) {
+    return tables
+  }
+
   for at, item in pending {
     :table(table, keys) = item.definition else continue
-    tables.declare(at, Declaration { file: item.file, table, keys })
+    tables.declare(at, Declaration { file: item.file, name: table.name, table, keys })
+  }
+
+  for at, alter in alters {
+    declaration = Declaration {
+      file: alter.file,
+      name: alter.added.table,
+      table: none,
+      keys: [alter.added.key],
+    }
+
+    tables.declare(pending.size + at, declaration)
   }
 
   tables
 }
 
-fn Intake.outcomes(self, unreadable: [Defined]) -> List<Outcome> {
+// An ALTER that's accepted isn't counted.
+fn Intake.report_alters(edit self, edit catalog: Catalog, alters: [KeyAlter]) {
+  for at, alter in alters {
+    _ = @add(edit catalog, @pending.size + at) catch Refused(reason) {
+      @summary.refusals.push(refusal(alter.location, none, reason.message))
+    }
+  }
+}
+
+fn Intake.outcomes(self, unreadable: [Defined], alters: [KeyAlter]) -> List<Outcome> {
   var outcomes = unreadable.map(defined => Outcome {
     file: defined.file,
     name: name_key(defined.name),
@@ -100,6 +130,16 @@ fn Intake.outcomes(self, unreadable: [Defined]) -> List<Outcome> {
         :query(_, select) => select.sources.map(source => name_key(source.name))
       },
       is_accepted: @dependencies.is_accepted(at),
+    })
+  }
+
+  // An ALTER defines no name, and rests on its table as well as on its parent.
+  for at, alter in alters {
+    outcomes.push(Outcome {
+      file: alter.file,
+      name: "",
+      sources: [name_key(alter.added.table)] + parents_of([alter.added.key]),
+      is_accepted: not @tables.is_refused(@pending.size + at),
     })
   }
 
@@ -233,6 +273,7 @@ fn read_script(
   edit refusals: List<Text>,
   edit unreadable: List<Defined>,
   edit changes: List<Change>,
+  edit alters: List<KeyAlter>,
 ) -> List<Pending> {
   statements = split_statements(script.sql) catch Problem(problem) {
     fail BrokenFile { file: script.file, problem }
@@ -240,6 +281,11 @@ fn read_script(
 
   var pending = List<Pending>()
   for statement in statements {
+    if read_added_key(statement) is some(added) {
+      alters.push(KeyAlter { file, location: "{script.file}:{statement.tokens[0].line}", added })
+      continue
+    }
+
     definition = syntax.parse(statement) catch Unreadable { name, problem, run_in } {
       refusals.push(refusal("{script.file}:{problem.line}", name, problem.message))
       if name is some(known) { unreadable.push(Defined { file, name: known }) }

@@ -635,9 +635,8 @@ test "a table that the export alters is refused, so a corrected file can be adde
     )
     expect refusing("mended.sql") == """
       mended.sql:1: a statement was refused: expected CREATE, but found DROP
-      mended.sql:3: a statement was refused: expected CREATE, but found ALTER
       mended.sql:4: a statement was refused: expected CREATE, but found ALTER
-      Added 1 table and 2 queries. Refused: 3.
+      Added 1 table and 2 queries. Refused: 2.
       The catalog has 2 queries in 2 groups.
       """
 
@@ -705,10 +704,10 @@ test "a change can be in another file, and the first is named" with scenarios {
     write_file("stock.sql", stock)
     write_file("changes.sql", changes)
     expect refusing("stock.sql changes.sql") == """
-      changes.sql:1: a statement was refused: expected CREATE, but found ALTER
       changes.sql:2: a statement was refused: expected CREATE, but found ALTER
       changes.sql:3: a statement was refused: expected CREATE, but found ALTER
       stock.sql:1: Parts was refused: it is changed at changes.sql:2
+      changes.sql:1: a statement was refused: it refers to Parts, which was refused
       stock.sql:3: Stock was refused: it selects from Parts, which was refused
       Added 1 table and 1 query. Refused: 5.
       The catalog has 1 query in 1 group.

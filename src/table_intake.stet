@@ -3,16 +3,19 @@
 import graph
 import ./catalog { Addition, Catalog, Refused }
 import ./declaring {
-  BadKey, KeySyntax, Reference, add_foreign_key, add_unique_key, find_difference,
+  BadKey, Difference, KeySyntax, add_foreign_key, add_unique_key, find_columns, find_difference,
+  has_columns,
 }
 import ./dependencies { Dependencies }
 import ./parser { name_sql }
 import ./schema { Table, name_key }
 
-// A CREATE TABLE in the file at this position. `table` has only its columns.
-pub data Declaration { file: Size, table: Table, keys: List<KeySyntax> }
+// A CREATE TABLE, whose `table` has only its columns, or an ALTER TABLE, which has none. `file` is
+// a position among the files.
+pub data Declaration { file: Size, name: Text, table: Table?, keys: List<KeySyntax> }
 
-// A declaration goes by its statement's position, as in `Dependencies`.
+// A declaration goes by its statement's position, as in `Dependencies`. The ALTERs come after
+// all of those.
 pub type TableIntake {
   declarations: Map<Size, Declaration> = Map(),
   unsettled: Map<Text, List<Size>> = Map(),  // by the `name_key` of their table
@@ -20,17 +23,20 @@ pub type TableIntake {
   additions: Map<Size, Addition> = Map(),
 }
 
-// The table that each definition in a circle would make.
+// The table that each definition in a circle would make. An ALTER of a table that only the catalog
+// has is tried on a draft of its own.
 type Drafts = Map<Size, Table>
 
 pub fn TableIntake.new() -> TableIntake { TableIntake {} }
 
 pub fn TableIntake.declare(edit self, at: Size, take declaration: Declaration) {
-  @unsettled.get_or_insert(name_key(declaration.table.name), []).push(at)
+  @unsettled.get_or_insert(name_key(declaration.name), []).push(at)
   @declarations[at] = declaration
 }
 
 pub fn TableIntake.has(self, at: Size) -> Bool { @declarations.has(at) }
+
+pub fn TableIntake.is_refused(self, at: Size) -> Bool { @refusals.has(at) }
 
 // Returns what became of a statement. The first time that a name is asked for, its tables are
 // filed, with all that their foreign keys lead to.
@@ -40,7 +46,7 @@ pub fn TableIntake.add(
   at: Size,
   dependencies: Dependencies,
 ) -> Addition {
-  name = name_key(@declarations[at].table.name)
+  name = name_key(@declarations[at].name)
   if @unsettled.has(name) {
     names = graph.reachable([name], child => @unsettled_parents(child)).keys()
     edges = names.flat_map(child => @unsettled_parents(child).map(parent => (child, parent)))
@@ -53,10 +59,14 @@ pub fn TableIntake.add(
   @additions.get(at) else fail Refused { message: @refusals[at] }
 }
 
+// A key on columns that the table lacks is refused whatever its parent, so that keeps its turn.
 fn TableIntake.unsettled_parents(self, name: Str) -> List<Text> {
-  @unsettled[name]
-    .flat_map(at => parents_of(@declarations[at].keys))
-    .filter(parent => @unsettled.has(parent))
+  definitions = @unsettled[name].filter_map(at => @declarations[at].table)
+  keys = @unsettled[name].flat_map(at => @declarations[at].keys).filter(key => {
+    definitions.is_empty() or definitions.any(table => has_columns(table, key.columns))
+  })
+
+  parents_of(keys).filter(parent => @unsettled.has(parent))
 }
 
 // Returns the `name_key` of each table that these keys refer to.
@@ -75,11 +85,12 @@ fn TableIntake.settle(
   take statements: List<Size>,
   dependencies: Dependencies,
 ) {
-  statements.retain(at => dependencies.first_change(at) is none)
+  statements.retain(at => @declarations[at].table is none or dependencies.first_change(at) is none)
   loop {
-    var drafts = Map.of(statements, at => (at, @declarations[at].table))
+    var drafts = @first_drafts(statements, catalog, dependencies)
     faults = @find_faults(statements, edit drafts, catalog, dependencies)
     if faults.is_empty() {
+      for at in statements { @additions[at] = :already_there }
       for at, table in drafts { @additions[at] = catalog.add(:table(table, []), "", 0) }
       return
     }
@@ -87,6 +98,34 @@ fn TableIntake.settle(
     for at, reason in faults { @refusals[at] = reason }
     statements.retain(at => not faults.has(at))
   }
+}
+
+fn TableIntake.first_drafts(
+  self,
+  statements: [Size],
+  catalog: Catalog,
+  dependencies: Dependencies,
+) -> Drafts {
+  var drafts = Drafts()
+  for at in statements {
+    Declaration { file, name, table, .. } = @declarations[at]
+    if table is some(defined) {
+      drafts[at] = defined
+    } else if dependencies.readable_definers(name, file) is some([])
+        and catalog.find_table(name) is some(filed) {
+      drafts[at] = catalog.tables[filed]
+    }
+  }
+
+  drafts
+}
+
+// Returns the drafts that a statement gives its keys to.
+fn TableIntake.targets(self, at: Size, drafts: Drafts, dependencies: Dependencies) -> List<Size> {
+  if drafts.has(at) { return [at] }
+  definers = @definitions_of(@declarations[at].name, @declarations[at].file, dependencies)
+  if definers.is_empty() { fail no_table(@declarations[at].name) }
+  definers
 }
 
 // Gives the drafts their keys, in stages. Returns the statements that fail the first stage that any
@@ -110,10 +149,15 @@ fn TableIntake.find_faults(
   }
 
   var faults = faults_of(statements, at => {
-    catalog.demand_no_query(@declarations[at].table.name)
-    for key in @declarations[at].keys {
-      if key.kind is :foreign(_) { continue }
-      add_unique_key(edit drafts[at], key.columns, key.kind == :primary)
+    if drafts.has(at) { catalog.demand_no_query(@declarations[at].name) }
+    for target in @targets(at, drafts, dependencies) {
+      for key in @declarations[at].keys {
+        if key.kind is :foreign(_) {
+          _ = find_columns(drafts[target], key.columns)
+        } else {
+          add_unique_key(edit drafts[target], key.columns, key.kind == :primary)
+        }
+      }
     }
   })
 
@@ -122,26 +166,30 @@ fn TableIntake.find_faults(
     for key in @declarations[at].keys {
       :foreign(reference) = key.kind else continue
       definers = @definitions_of(reference.parent, @declarations[at].file, dependencies)
-      position =
-        positions.get(name_key(reference.parent)) else filed_table(reference.parent, catalog)
-      parent = copy (if definers.first() is some(first) and drafts.has(first) {
-        drafts[first]
-      } else {
-        catalog.tables[position]
-      })
-
-      add_foreign_key(edit drafts[at], key.columns, reference, parent, position)
+      position = positions.get(name_key(reference.parent))
+        else catalog.find_table(reference.parent)
+        else fail no_table(reference.parent)
+      draft = if definers.first() is some(first) { drafts.get(first) } else { none }
+      parent = copy (draft else catalog.tables[position])
+      for target in @targets(at, drafts, dependencies) {
+        add_foreign_key(edit drafts[target], key.columns, reference, parent, position)
+      }
     }
   })
 
-  if not faults.is_empty() { return faults }
-  faults_of(statements, at => {
-    position = positions[name_key(drafts[at].name)]
-    rival = catalog.tables.get(position) else drafts[new_tables[position - catalog.tables.size]]
-    if find_difference(rival, drafts[at]) is some(difference) {
-      fail Refused { message: difference.message }
-    }
-  })
+  // The keys come last, since a definition with other columns takes its ALTERs with it.
+  for difference in Difference.all {
+    if not faults.is_empty() { break }
+    faults = faults_of(drafts.keys(), at => {
+      position = positions[name_key(drafts[at].name)]
+      rival = catalog.tables.get(position) else drafts[new_tables[position - catalog.tables.size]]
+      if find_difference(rival, drafts[at]) != difference { return }
+      if @declarations[at].table is not none { fail Refused { message: difference.message } }
+      fail Refused { message: "it would change the keys of {name_sql(rival.name)}" }
+    })
+  }
+
+  faults
 }
 
 fn faults_of(statements: [Size], check: fn(Size) fails Refused | BadKey) -> Map<Size, Text> {
@@ -169,7 +217,7 @@ fn TableIntake.definitions_of(
   refused = Refused { message: "it refers to {name_sql(name)}, which was refused" }
   definers = dependencies.readable_definers(name, file) else fail refused
   for at in definers {
-    if @refusals.has(at) or dependencies.first_change(at) is not none { fail refused }
+    if @is_refused(at) or dependencies.first_change(at) is not none { fail refused }
     if not @has(at) {
       fail Refused { message: "{name_sql(name)} is a query, and not a table" }
     }
@@ -178,6 +226,6 @@ fn TableIntake.definitions_of(
   definers
 }
 
-fn filed_table(name: Str, catalog: Catalog) -> Size {
-  catalog.find_table(name) else fail Refused { message: "there's no table named {name_sql(name)}" }
+fn no_table(name: Str) -> Refused {
+  Refused { message: "there's no table named {name_sql(name)}" }
 }

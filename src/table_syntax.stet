@@ -1,7 +1,9 @@
-// Reads the columns and keys of a CREATE TABLE.
+// Reads the columns and keys of a CREATE TABLE, and the key that an ALTER TABLE adds.
 import ./declaring { KeyKind, KeySyntax, Reference }
 import ./parser { Parser }
+import ./problem { Problem }
 import ./schema { Column, name_key }
+import ./tokens { Statement }
 import ./value { Kind }
 
 // A type's name only chooses between numbers and text. Its size and range aren't kept.
@@ -58,6 +60,25 @@ fn parse_column(edit parser: Parser, edit keys: List<KeySyntax>) -> Column {
   }
 
   Column { name, kind, is_required }
+}
+
+pub data AddedKey { table: Text, key: KeySyntax }
+
+// Returns none unless the whole statement is an ALTER TABLE that adds one key.
+pub fn read_added_key(statement: Statement) -> AddedKey? {
+  var parser = Parser(statement.tokens)
+  if not parser.eat("ALTER") or not parser.eat("TABLE") { return none }
+
+  // ONLY may be the table's own name.
+  if read_addition(parser) is some(added) { return added }
+  if parser.eat("ONLY") { read_addition(parser) } else { none }
+}
+
+fn read_addition(take parser: Parser) -> AddedKey? {
+  table = try parser.eat_name()
+  if not parser.eat("ADD") { return none }
+  key = try (eat_table_key(edit parser) catch Problem(_) { return none })
+  if parser.peek() is none { AddedKey { table, key } } else { none }
 }
 
 fn eat_column_key(edit parser: Parser) -> KeyKind? {
