@@ -1,5 +1,6 @@
 // The tables, the saved queries and their hierarchy. This is all that's stored.
 import bytes { Bytes }
+import graph
 import ./declaring { find_difference }
 import ./hierarchy { GroupId, Hierarchy, Placement }
 import ./mapping { contains, give_same_rows }
@@ -263,6 +264,20 @@ pub fn Catalog.settle(edit self) {
 pub fn Entry.reduced(self) -> NamedQuery {
   aliases = @reduction.evidence.back.map(source => @written.aliases[source])
   NamedQuery { query: @reduction.core, aliases, labels: @written.labels }
+}
+
+// A reduced form gives its query's rows only if the keys hold, so they're checked in every table
+// that it may rely on. That includes those that the queries below it have reduced away.
+pub fn Catalog.tables_to_read(self, entry: Entry) -> Set<Size> {
+  keyed = graph
+    .reachable([name_key(entry.name)], key => @entries[key].built_on)
+    .keys()
+    .flat_map(key => @entries[key].written.query.select.tables)
+    .filter(table => @tables[table].has_keys())
+  graph.reachable(
+    entry.reduction.core.select.tables + keyed,
+    table => @tables[table].foreign_keys.map(key => key.parent),
+  )
 }
 
 // Returns the names of each group's queries, in the order in which they were added.

@@ -50,21 +50,27 @@ pub spec fn obeys(database: [Row], tables: [Table]) -> Bool {
 }
 
 // A row that breaks a key. Rows go by their positions in the database.
-pub type Breach = repeated(row: Size, earlier: Size, UniqueKey) | unmatched(row: Size, ForeignKey)
+pub data Breach { row: Size, fault: Fault }
+pub type Fault = repeats(UniqueKey, earlier: Size) | has_no_parent(ForeignKey)
 
 pub fn find_breach(database: [Row], tables: [Table]) -> Breach? {
   proved require fits(database, tables)
   claim (result is none) == obeys(database, tables)
 
+  if not tables.any(table => table.has_keys()) { return none }
+  present = Set.of(database.map(row => row.table))
   for at, table in tables {
+    if not present.has(at) { continue }
     for key in table.unique_keys {
       if find_repeat(key, at, database) is some((row, earlier)) {
-        return :repeated(row, earlier, key)
+        return Breach { row, fault: :repeats(key, earlier) }
       }
     }
 
     for key in table.foreign_keys {
-      if find_orphan(key, at, database) is some(row) { return :unmatched(row, key) }
+      if find_orphan(key, at, database) is some(row) {
+        return Breach { row, fault: :has_no_parent(key) }
+      }
     }
   }
 

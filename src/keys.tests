@@ -19,12 +19,12 @@ fn row_of(table: Size, cells: [Int?]) -> Row {
 
 test "a key can't repeat, even in two rows that are alike" {
   database = [row_of(0, [1, 2]), row_of(0, [1, 3]), row_of(0, [1, 2])]
-  expect find_breach(database, keyed_tables()) is some(:repeated(2, 0, _))
+  expect find_breach(database, keyed_tables()) is some(Breach { row: 2, fault: :repeats(_, 0) })
 }
 
 test "a foreign key matches its parent column by column" {
   database = [row_of(0, [1, 2]), row_of(1, [2, 1]), row_of(1, [1, 2])]
-  expect find_breach(database, keyed_tables()) is some(:unmatched(2, _))
+  expect find_breach(database, keyed_tables()) is some(Breach { row: 2, fault: :has_no_parent(_) })
 }
 
 test "a row with a null in the key is exempt" {

@@ -8,6 +8,8 @@ import ./comparison_report
 import ./counterexample { Counterexample }
 import ./evaluation { Rows, evaluate, has_no_repeats, is_answer }
 import ./intake { Script }
+import ./keys { Breach, find_breach, obeys }
+import ./parser { name_sql }
 import ./problem { BrokenFile, Problem }
 import ./report
 import ./schema { Table, fits }
@@ -97,6 +99,8 @@ fn compare(catalog: Catalog, first_name: Str, second_name: Str, steps: Size, sav
   _lock = io.lock("{folder}/")
   demand_unused(folder)
   used = Set.of(first.written.query.select.tables + second.written.query.select.tables)
+    .union(catalog.tables_to_read(first))
+    .union(catalog.tables_to_read(second))
   if compared.back is :not_contained(example) {
     save_database("{folder}/only-first", example, used, catalog.tables)
   }
@@ -139,7 +143,8 @@ fn run(catalog: Catalog, name: Str, data_folder: Path) {
     any read_database returned database {
       any evaluate returned rows {
         entry = catalog.entry(name)
-        is_answer(rows, entry.written.query.select, database)
+        obeys(database, catalog.tables)
+          and is_answer(rows, entry.written.query.select, database)
           and has_no_repeats(rows)
           and io.printed() == table_csv.write_rows(entry.written.labels, rows)
       }
@@ -147,24 +152,45 @@ fn run(catalog: Catalog, name: Str, data_folder: Path) {
   }
 
   entry = catalog.entry(name)
-  database = read_database(data_folder, Set.of(entry.reduction.core.select.tables), catalog.tables)
+  database = read_database(data_folder, catalog.tables_to_read(entry), catalog.tables)
   print(table_csv.write_rows(entry.written.labels, evaluate(entry.reduction.core, database)))
 }
 
 fn read_database(folder: Path, used: Set<Size>, tables: [Table]) -> List<Row> {
-  claim if succeeds { fits(result, tables) }
+  claim if succeeds { fits(result, tables) and obeys(result, tables) }
 
-  var database = List<Row>()
+  var database = List<Row>(), lines = List<Size>()
   for table in used {
     path = csv_path(folder, tables[table])
-    rows = table_csv.read_rows(io.read_text(path), tables[table]) catch Problem(problem) {
+    rows = table_csv.read_rows(
+      io.read_text(path),
+      tables[table],
+      edit lines,
+    ) catch Problem(problem) {
       fail BrokenFile { file: path.display(), problem }
     }
 
     for values in take rows { database.push(Row { table, values }) }
   }
 
-  database
+  breach = find_breach(database, tables) else return database
+  table = tables[database[breach.row].table]
+  fail BrokenFile {
+    file: csv_path(folder, table).display(),
+    problem: Problem {
+      line: lines[breach.row],
+      message: breach_text(breach, table, tables, lines),
+    },
+  }
+}
+
+fn breach_text(breach: Breach, table: Table, tables: [Table], lines: [Size]) -> Text {
+  match breach.fault {
+    :repeats(key, earlier) =>
+      "the key {table.columns_sql(key.columns)} repeats line {lines[earlier]}"
+    :has_no_parent(key) =>
+      "no row of {name_sql(tables[key.parent].name)} matches {table.columns_sql(key.columns)}"
+  }
 }
 
 // Changes a catalog that already exists, and prints its new totals.

@@ -715,6 +715,61 @@ test "a change can be in another file, and the first is named" with scenarios {
   })
 }
 
+const keyed_shop = """
+  CREATE TABLE Customers (ID COUNTER CONSTRAINT PrimaryKey PRIMARY KEY, Name TEXT, Email TEXT UNIQUE);
+  CREATE TABLE Orders (ID INT, Customer INT NOT NULL, Taker INT REFERENCES Staff, PRIMARY KEY (ID));
+  CREATE TABLE Staff (ID INT PRIMARY KEY NOT NULL, Name TEXT, Boss INT REFERENCES Staff (ID) ON DELETE SET NULL);
+  CREATE VIEW Plain AS SELECT o.ID FROM Orders o;
+  CREATE VIEW Joined AS SELECT o.ID FROM Orders o JOIN Customers c ON c.ID = o.Customer;
+  CREATE VIEW Taken AS SELECT o.ID FROM Orders o JOIN Staff s ON s.ID = o.Taker;
+  CREATE VIEW Contacts AS SELECT * FROM Customers;
+  CREATE VIEW ByID AS SELECT a.ID, a.Name, b.Email FROM Customers a, Customers b WHERE a.ID = b.ID;
+  CREATE VIEW ByEmail AS SELECT a.ID, b.Name, b.Email FROM Customers a, Customers b WHERE a.Email = b.Email;
+  ALTER TABLE ONLY Orders ADD CONSTRAINT fk FOREIGN KEY (Customer) REFERENCES Customers (ID) ON UPDATE CASCADE;
+  """
+
+fn with_keyed_shop(scene: fn()) {
+  with_tool(() => {
+    write_file("shop.sql", keyed_shop)
+    expect output_of("add shop.sql").starts_with("Added 3 tables and 6 queries.\n")
+    write_file("data/Customers.csv", "ID,Name,Email\n1,Ada,\n2,Bo,\n")
+    write_file("data/Staff.csv", "ID,Name,Boss\n7,Cy,8\n8,Di,\n")
+    write_file("data/Orders.csv", "ID,Customer,Taker\n10,1,7\n11,2,\n12,1.0,8\n")
+    scene()
+  })
+}
+
+test "a run stops at a row that breaks a key, in any table that keys lead to" with scenarios {
+  with_keyed_shop(() => {
+    expect output_of("run Taken data") == "ID\n10\n12"
+    write_file("data/Orders.csv", "ID,Customer,Taker\n10,1,7\n11,3,\n")
+    expect run_command("run Joined data")
+      == trouble("data/Orders.csv:3: no row of Customers matches (Customer)")
+
+    write_file("data/Orders.csv", "ID,Customer,Taker\n10,1,7\n")
+    write_file("data/Staff.csv", "ID,Name,Boss\n7,Cy,8\n8,Di,\n7.0,Ed,\n")
+    expect run_command("run Plain data") == trouble("data/Staff.csv:4: the key (ID) repeats line 2")
+    expect output_of("run Contacts data") == "ID,Name,Email\n1,Ada,\n2,Bo,"
+  })
+}
+
+test "a run checks the keys of a table that a query below it has reduced away" with scenarios {
+  sql = """
+    CREATE VIEW Clash AS SELECT a.ID FROM Customers a, Customers b WHERE a.ID = b.ID AND a.Name = 'Ada' AND b.Name = 'Bo';
+    CREATE VIEW Middle AS SELECT ID FROM Clash;
+    CREATE VIEW Upper AS SELECT s.Name FROM Middle, Staff s;
+    """
+
+  with_keyed_shop(() => {
+    write_file("more.sql", sql)
+    _ = output_of("add more.sql")
+    expect output_of("run Upper data") == "Name"
+    write_file("data/Customers.csv", "ID,Name,Email\n1,Ada,\n1,Bo,\n")
+    expect run_command("run Upper data")
+      == trouble("data/Customers.csv:3: the key (ID) repeats line 2")
+  })
+}
+
 // Files a copy of `managed` with no steps to spare, so that nothing about its joins is decided.
 fn add_in_a_hurry() -> Text {
   write_file(

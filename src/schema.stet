@@ -56,6 +56,8 @@ fn Column.allows(self, value: Value) -> Bool {
   if value.kind() is some(kind) { kind == @kind } else { not @is_required }
 }
 
+pub fn Table.has_keys(self) -> Bool { not @unique_keys.is_empty() or not @foreign_keys.is_empty() }
+
 // Writes a key's columns, as in (Invoice, Line).
 pub fn Table.columns_sql(self, columns: [Size]) -> Text {
   "({columns.map(column => name_sql(@columns[column].name)).join(", ")})"

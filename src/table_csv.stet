@@ -6,8 +6,9 @@ import ./problem { Problem }
 import ./schema { Column, Table, name_key }
 import ./value { Value, read_number }
 
-// The first line names the columns, in any order. Columns that the table lacks are ignored.
-pub fn read_rows(text: Str, table: Table) -> Rows {
+// The first line names the columns, in any order. Columns that the table lacks are ignored. This
+// adds to `lines` the one that each row starts on.
+pub fn read_rows(text: Str, table: Table, edit lines: List<Size>) -> Rows {
   claim if succeeds {
     every row in result { table.could_hold(row) }
   }
@@ -31,6 +32,7 @@ pub fn read_rows(text: Str, table: Table) -> Rows {
       }
     }
 
+    lines.push(reader.line)
     rows.push(List.filled_by(positions.size, at => {
       read_cell(reader.row[positions[at]], nulls[positions[at]], table.columns[at], reader.line)
     }))
