@@ -1,6 +1,6 @@
 // What it means for a database to obey its tables' keys, and the check of that.
 import ./schema { ForeignKey, Table, UniqueKey, fits }
-import ./select { Row }
+import ./select { Row, Select, gives }
 import ./value { Value }
 
 // A row with a null in a key is exempt from it.
@@ -46,6 +46,15 @@ pub spec fn obeys(database: [Row], tables: [Table]) -> Bool {
   every at, table in tables {
     (every key in table.unique_keys { is_unique(key, at, database) })
       and every key in table.foreign_keys { is_matched(key, at, database, tables) }
+  }
+}
+
+// On every database that obeys the keys, the broad query gives each row that the narrow one does.
+pub spec fn contains(broad: Select, narrow: Select, tables: [Table]) -> Bool {
+  every database: List<Row> {
+    every row: List<Value> {
+      if obeys(database, tables) and gives(narrow, database, row) { gives(broad, database, row) }
+    }
   }
 }
 

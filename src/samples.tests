@@ -1,8 +1,11 @@
 // Small queries and databases for tests, and a slow model of what a query gives. There are two
 // tables, each with two columns of numbers.
 import random
+import ./catalog { Catalog }
+import ./intake { Script, add_scripts }
 import ./query { Query }
 import ./schema { Column, ForeignKey, Table, UniqueKey }
+import ./search { default_steps }
 import ./select { Cell, Equality, Row, Select, Term }
 import ./value { Value }
 
@@ -43,11 +46,11 @@ pub fn clique(nodes: Size) -> Query {
   query_of(List.filled(edges, Size(0)), [], conditions)
 }
 
-fn random_term(edit rng: random.Rng, sources: Size) -> Term {
+fn random_term(edit rng: random.Rng, sources: Size, columns: Size = 2) -> Term {
   match rng.below(40) {
     0 => :constant(:null)
     1..=4 => number(rng.below(2))
-    else => cell(rng.below(sources), rng.below(2))
+    else => cell(rng.below(sources), rng.below(columns))
   }
 }
 
@@ -202,4 +205,74 @@ fn model_row_obeys(row: Row, database: [Row], tables: [Table]) -> Bool {
 
 pub fn model_obeys(database: [Row], tables: [Table]) -> Bool {
   database.all(row => model_row_obeys(row, database, tables))
+}
+
+// Takes out rows until the rest obey the keys.
+pub fn random_obeying_rows(edit rng: random.Rng, tables: [Table]) -> List<Row> {
+  var database = random_rows(edit rng, tables, 4 + rng.below(8))
+  while database.find_where(row => not model_row_obeys(row, database, tables)) is some(at) {
+    _ = database.remove(at)
+  }
+
+  database
+}
+
+// As in a filed query, each NOT NULL column is a condition. Many of the joins follow a key.
+pub fn random_keyed_query(edit rng: random.Rng, tables: [Table], outputs: Size) -> Query {
+  var sources: List<Size> = [rng.below(tables.size)], conditions = List<(Term, Term)>()
+  for added in 1..1 + rng.below(3) {
+    earlier = rng.below(added)
+    table = tables[sources[earlier]]
+    choice = rng.below(4)
+    if choice < 2 and not table.foreign_keys.is_empty() {
+      key = table.foreign_keys[rng.below(table.foreign_keys.size)]
+      sources.push(key.parent)
+      for at, column in key.columns {
+        conditions.push((cell(earlier, column), cell(added, key.parent_columns[at])))
+      }
+    } else if choice == 2 {
+      sources.push(sources[earlier])
+      for column in table.unique_keys[rng.below(table.unique_keys.size)].columns {
+        conditions.push((cell(earlier, column), cell(added, column)))
+      }
+    } else {
+      sources.push(rng.below(tables.size))
+    }
+  }
+
+  for _ in 0..rng.below(3) {
+    conditions.push(
+      (random_term(edit rng, sources.size, 3), random_term(edit rng, sources.size, 3))
+    )
+  }
+
+  for source, table in sources {
+    for at, column in tables[table].columns {
+      if column.is_required { conditions.push((cell(source, at), cell(source, at))) }
+    }
+  }
+
+  query_of(
+    sources,
+    List.filled_by(outputs, _ => random_term(edit rng, sources.size, 3)),
+    conditions,
+  )
+}
+
+// An order has a customer, and may have a taker, who's one of the staff. Each table's first column
+// is its primary key.
+pub const shop_tables = """
+  CREATE TABLE regions (id INT PRIMARY KEY, name TEXT);
+  CREATE TABLE customers (id INT PRIMARY KEY, region INT NOT NULL REFERENCES regions, email TEXT UNIQUE);
+  CREATE TABLE staff (id INT PRIMARY KEY, boss INT REFERENCES staff, name TEXT);
+  CREATE TABLE orders (id INT PRIMARY KEY, customer INT NOT NULL REFERENCES customers, taker INT REFERENCES staff);
+  """
+
+// Files the tables, and each SELECT as q0, q1 and so on.
+pub fn filed(tables: Str, selects: [Text], steps: Size = default_steps) -> Catalog {
+  views = List.filled_by(selects.size, at => "CREATE VIEW q{at} AS {selects[at]};")
+  var catalog = Catalog()
+  script = Script { file: "sample", sql: "{tables} {views.join("")}" }
+  expect add_scripts(edit catalog, [script], steps).refusals.is_empty()
+  catalog
 }
