@@ -3,6 +3,7 @@
 //
 // The rows that foreign keys promise may double with each table, and in a circle they never end. So
 // a chase is closed by assumptions, which let promised rows share their parents.
+import ./containment { search_for_mapping }
 import ./deduction { Deduction, Place }
 import ./evidence { Evidence }
 import ./query { Query }
@@ -11,14 +12,14 @@ import ./search { Budget }
 import ./select { Cell, Equality, Select, Term }
 import ./value { Value }
 
-part closing
+part closing, matching
 
 // A row's foreign key, by its position among the table's.
 data Reference { row: Size, key: Size }
 
 // Its values are in the slots from `first_slot` on. `origin` is none for the query's own sources.
-// `shares` counts the assumptions that make it a parent.
-data ChaseRow { table: Size, first_slot: Size, origin: Reference? = none, shares: Size = 0 }
+// `depth` counts the promises that led to it, and `shares` the assumptions that make it a parent.
+data ChaseRow { table: Size, first_slot: Size, origin: Reference?, depth: Size, shares: Size = 0 }
 
 // Slots with the same value form a class, which goes by the first of them. `parent` leads there,
 // and `assumed` leads on to a class that it's only assumed to equal. The flags are about the class.
@@ -65,7 +66,8 @@ pub fn Chase.new(query: Query, tables: [Table]) -> Chase {
 fn Chase.add_row(edit self, table: Size, origin: Reference?, tables: [Table]) {
   first_slot = @slots.size
   @in_table.get_or_insert(table, []).push(@rows.size)
-  @rows.push(ChaseRow { table, first_slot, origin })
+  depth = if origin is some(from) { @rows[from.row].depth + 1 } else { 0 }
+  @rows.push(ChaseRow { table, first_slot, origin, depth })
   for column in tables[table].columns {
     // A query has its own conditions for its NOT NULL columns.
     is_filled = column.is_required and origin is not none

@@ -113,7 +113,7 @@ fn is_reduced_rightly(entry: Entry) -> Bool {
 }
 
 // Uses what the hierarchy knows, and searches only if that's undecided.
-fn mapping_between(catalog: Catalog, broad: Entry, narrow: Entry, steps: Size) -> Finding {
+fn mapping_between(catalog: Catalog, broad: Entry, narrow: Entry, steps: Size) -> Finding<Mapping> {
   (above, below) = (broad.place.group, narrow.place.group)
   var finding = catalog.hierarchy.finding(above, below)
   if finding is :undecided {

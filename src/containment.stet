@@ -4,14 +4,19 @@ import ./query { Query }
 import ./search { Budget, Join, Options, OutOfSteps, Side, is_among, solves }
 import ./select { Cell, Equality, Select, Term }
 
-pub type Finding = found(Mapping) | no_mapping | undecided
+pub type Finding<T> = found(T) | no_mapping | undecided
 
 spec fn is_wanted(mapping: List<Size>, broad: Select, narrow: Query, avoided: Size?) -> Bool {
   maps(mapping, broad, narrow) and every target in mapping { target != avoided }
 }
 
 // `avoided` is a source of the narrow query that the mapping may not use.
-pub fn find_mapping(broad: Select, narrow: Query, steps: Size, avoided: Size? = none) -> Finding {
+pub fn find_mapping(
+  broad: Select,
+  narrow: Query,
+  steps: Size,
+  avoided: Size? = none,
+) -> Finding<Mapping> {
   claim if result is :found(mapping) { is_mapping(mapping, broad, narrow) }
   claim if result is :no_mapping and avoided is none { has_no_mapping(broad, narrow) }
   claim if result is :no_mapping {
@@ -30,7 +35,7 @@ pub fn find_mapping(broad: Select, narrow: Query, steps: Size, avoided: Size? = 
   :found(mapping)
 }
 
-fn search_for_mapping(
+pub fn search_for_mapping(
   broad: Select,
   narrow: Query,
   avoided: Size?,

@@ -47,7 +47,7 @@ pub fn Hierarchy.new() -> Hierarchy {
 
 // Finds the group that's equivalent to this core, or else adds one.
 pub fn Hierarchy.file(edit self, core: Query, steps: Size) -> Placement {
-  var group = Group { core }, below = List<(GroupId, Finding)>()
+  var group = Group { core }, below = List<(GroupId, Finding<Mapping>)>()
   for id, other in @groups {
     invariant identical(group.core, core)
     invariant every done, above in @groups {
@@ -103,7 +103,7 @@ spec fn has_grown(before: Map<GroupId, Group>, after: Map<GroupId, Group>) -> Bo
 }
 
 // Records what a search found about whether `other` contains this group.
-fn Group.record(edit self, other: GroupId, finding: Finding) {
+fn Group.record(edit self, other: GroupId, finding: Finding<Mapping>) {
   claim @undecided.has(other) == (finding is :undecided)
   claim if finding is :found(mapping) {
     @broader.get(other) == mapping
@@ -186,7 +186,7 @@ pub fn Hierarchy.remove(edit self, removed: GroupId) {
 }
 
 // Returns what's known about a mapping of one group's core onto another's.
-pub fn Hierarchy.finding(self, broad: GroupId, narrow: GroupId) -> Finding {
+pub fn Hierarchy.finding(self, broad: GroupId, narrow: GroupId) -> Finding<Mapping> {
   claim if @is_complete() and result is :no_mapping and @groups.get(broad) is some(above) {
     @groups.get(narrow) is some(below) and has_no_mapping(above.core.select, below.core)
   }

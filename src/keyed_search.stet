@@ -1,0 +1,69 @@
+// Searches for the evidence that one query contains another under the tables' keys.
+import ./chase { Chase }
+import ./containment { Finding, find_mapping }
+import ./evidence { Evidence }
+import ./mapping { has_no_mapping }
+import ./query { Query }
+import ./schema { Table }
+import ./search { Budget, OutOfSteps }
+import ./select { Select }
+
+// Most circles close at once, and a search that meets one that didn't tries again.
+const first_laps = 2
+
+// Returns the query's chase, closed if the steps allow, or none if the keys add nothing to it.
+pub fn prepare(query: Query, tables: [Table], steps: Size) -> Chase? {
+  if query.is_impossible() or not query.select.tables.any(table => tables[table].has_keys()) {
+    return none
+  }
+
+  var chase = Chase(query, tables), budget = Budget(steps)
+  chase.close(first_laps, tables, edit budget) catch OutOfSteps(_) {}
+  if chase.adds_nothing() { none } else { chase }
+}
+
+pub fn find_evidence(
+  broad: Select,
+  narrow: Query,
+  tables: [Table],
+  steps: Size,
+) -> Finding<Evidence> {
+  claim if result is :found(evidence) { evidence.holds(broad, narrow, tables) }
+  claim if result is :no_mapping { has_no_mapping(broad, narrow) }
+
+  find_prepared(broad, narrow, prepare(narrow, tables, steps), tables, steps)
+}
+
+// `chase` is what `prepare` returns for the narrow query. A mapping that needs no keys is
+// preferred.
+pub fn find_prepared(
+  broad: Select,
+  narrow: Query,
+  chase: read Chase?,
+  tables: [Table],
+  steps: Size,
+) -> Finding<Evidence> {
+  claim if result is :found(evidence) { evidence.holds(broad, narrow, tables) }
+  claim if result is :no_mapping { has_no_mapping(broad, narrow) }
+  claim if find_mapping returned :undecided { result is :undecided }
+  claim if Chase.find_match failed or Chase.find_match returned :left_open { result is :undecided }
+
+  evidence = match find_mapping(broad, narrow, steps) {
+    :found(mapping) => Evidence(mapping)
+    :undecided => return :undecided
+    :no_mapping => {
+      known = chase else return :no_mapping
+      if known.is_closed and not known.may_match(broad) { return :no_mapping }
+
+      var trial = copy known, budget = Budget(steps)
+      match trial.find_match(broad, tables, edit budget) catch OutOfSteps(_) { return :undecided } {
+        :mapped(targets) => trial.evidence(targets)
+        :unmapped => return :no_mapping
+        :left_open => return :undecided
+      }
+    }
+  }
+
+  if not evidence.holds(broad, narrow, tables) { panic("the search returned a wrong mapping") }
+  :found(evidence)
+}

@@ -1,0 +1,123 @@
+import random
+import ./deduction { Deduction, deduce }
+import ./samples { all_lists, filed, random_keyed_query, random_keyed_tables, shop_tables }
+import ./search { default_steps }
+
+fn finding_for(
+  tables: Str,
+  broad: Str,
+  narrow: Str,
+  steps: Size = default_steps,
+) -> Finding<Evidence> {
+  catalog = filed(tables, [broad, narrow])
+  find_evidence(
+    catalog.entry("q0").written.query.select,
+    catalog.entry("q1").written.query,
+    catalog.tables,
+    steps,
+  )
+}
+
+test "the evidence has just the promises that its mapping needs" {
+  narrow = "SELECT customer FROM orders WHERE taker = 7"
+  expect finding_for(shop_tables, "SELECT id FROM customers", narrow)
+    == :found(Evidence { mapping: [:promised(0)], deductions: [:promise(:source(0), 0)] })
+  expect finding_for(shop_tables, "SELECT id FROM staff", narrow) == :no_mapping
+  expect finding_for(shop_tables, "SELECT id FROM customers", narrow, 1) == :undecided
+}
+
+test "a row that's promised 29 tables away is found, though each table has two keys to the next" {
+  tables = List
+    .filled_by(30, at => {
+      reference = if at == 29 { "" } else { "REFERENCES t{at + 1}" }
+      "CREATE TABLE t{at} (id INT PRIMARY KEY, a INT NOT NULL {reference}, b INT NOT NULL {reference});"
+    })
+    .join("")
+
+  joins = List.filled_by(29, at => " JOIN t{at + 1} ON t{at + 1}.id = t{at}.{["a", "b"][at % 2]}")
+  narrow = "SELECT id FROM t0"
+  expect finding_for(tables, "SELECT t0.id FROM t0{joins.join("")}", narrow) is :found(_)
+  expect finding_for(tables, "SELECT t0.id FROM t0, t29", narrow) is :found(_)
+  expect finding_for(tables, "SELECT t0.id FROM t0, t20 WHERE t20.a = t20.b", narrow) == :no_mapping
+}
+
+const bosses = "CREATE TABLE t (id INT PRIMARY KEY, boss INT NOT NULL REFERENCES t);"
+
+test "most questions on a circle are decided" {
+  (everyone, third) =
+    ("SELECT id FROM t", "FROM t a, t b, t c WHERE a.boss = b.id AND b.boss = c.id")
+  expect finding_for(bosses, "SELECT a.id {third}", everyone) is :found(_)
+  expect finding_for(bosses, "SELECT c.id {third}", everyone) == :no_mapping
+  expect finding_for(bosses, "SELECT o.id FROM t o, t a WHERE a.boss = a.id", everyone)
+    == :no_mapping
+}
+
+test "a containment that holds only because tables are finite is left open" {
+  tables = bosses.replace("NOT NULL", "NOT NULL UNIQUE")
+  expect finding_for(tables, "SELECT boss FROM t", "SELECT id FROM t") == :undecided
+}
+
+// Returns the query after one more deduction, unless that doesn't follow.
+fn after(query: Query, deduction: Deduction, tables: [Table]) -> Query? {
+  if query.is_impossible() { none } else { deduce(query, [deduction], tables)?.query }
+}
+
+// Tries every promise and every merge, in rounds, with no sharing. Without circles, that's all of
+// them.
+fn model_chase(take query: Query, tables: [Table], rounds: Size) -> Query {
+  var promised = Set<(Size, Size)>()
+  for _ in 0..rounds {
+    for source in 0..query.select.tables.size {
+      for key in 0..2 {
+        if promised.has((source, key)) { continue }
+        query = after(query, :promise(:source(source), key), tables) else continue
+        promised.add((source, key))
+      }
+    }
+
+    loop {
+      before = copy query.select
+      for pair in all_lists(2, before.tables.size) {
+        for key in 0..2 {
+          if pair[0] >= pair[1] or before.tables[pair[0]] != before.tables[pair[1]] { continue }
+          query =
+            after(query, :merge(:source(pair[0]), :source(pair[1]), key), tables) else continue
+        }
+      }
+
+      if query.select == before { break }
+    }
+  }
+
+  query
+}
+
+test "evidence is found whenever making every deduction leads to a mapping" (
+  seed: Int,
+  may_circle: Bool,
+) {
+  var rng = random.new(seed)
+  tables = random_keyed_tables(edit rng, may_circle)
+  outputs = rng.below(2)
+  narrow = random_keyed_query(edit rng, tables, outputs)
+  chased = model_chase(narrow, tables, if may_circle { 2 } else { 6 })
+  for _ in 0..10 {
+    broad = random_keyed_query(edit rng, tables, outputs).select
+    is_mapped = find_mapping(broad, chased, default_steps) is :found(_)
+    match find_evidence(broad, narrow, tables, default_steps) {
+      :found(_) => expect is_mapped or may_circle
+      :no_mapping => expect not is_mapped
+      :undecided => expect may_circle and not is_mapped
+    }
+  }
+}
+
+test "fewer steps can only turn an answer into undecided" (seed: Int, steps: u8) {
+  var rng = random.new(seed)
+  tables = random_keyed_tables(edit rng, may_circle: false)
+  (broad, narrow) =
+    (random_keyed_query(edit rng, tables, 0).select, random_keyed_query(edit rng, tables, 0))
+  hurried = find_evidence(broad, narrow, tables, steps)
+  expect hurried is :undecided
+    or (hurried is :found(_)) == (find_evidence(broad, narrow, tables, default_steps) is :found(_))
+}
