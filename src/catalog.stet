@@ -3,7 +3,7 @@ import bytes { Bytes }
 import graph
 import ./declaring { find_difference }
 import ./hierarchy { GroupId, Hierarchy, Placement }
-import ./mapping { contains, give_same_rows }
+import ./keys { contains, give_same_rows }
 import ./named { NamedQuery, whole_table }
 import ./naming { stands_for }
 import ./parser { name_sql }
@@ -124,8 +124,8 @@ fn Catalog.add_query(
   }
 
   built_on = select.sources.map(source => name_key(source.name)).filter(key => @entries.has(key))
-  reduction = reduce(written.query, steps)
-  place = @hierarchy.file(reduction.core, steps)
+  reduction = reduce(written.query, @tables, steps)
+  place = @hierarchy.file(reduction.core, @tables, steps)
   @entries[name_key(name)] = Entry {
     name,
     statement,
@@ -154,7 +154,7 @@ fn Catalog.would_file_as(self, statement: Str, written: NamedQuery) -> Bool {
 pub spec fn Catalog.is_named(self, query: NamedQuery, name: Str) -> Bool {
   if @entries.get(name_key(name)) is some(entry) {
     query.labels == entry.written.labels
-      and give_same_rows(query.query.select, entry.written.query.select)
+      and give_same_rows(query.query.select, entry.written.query.select, @tables)
   } else {
     any at, table in @tables {
       name_key(table.name) == name_key(name) and query.is_table(at, @tables)
@@ -238,14 +238,14 @@ pub fn Catalog.remove(edit self, names: [Text]) {
 pub fn Catalog.retry(edit self, steps: Size) {
   for _, edit entry in @entries {
     if not entry.reduction.is_undecided { continue }
-    further = reduce(entry.reduction.core, steps)
+    further = reduce(entry.reduction.core, @tables, steps)
     entry.reduction = Reduction {
       ..further,
       evidence: entry.reduction.evidence.then(further.evidence),
     }
   }
 
-  @hierarchy.retry(steps)
+  @hierarchy.retry(@tables, steps)
   @settle()
 }
 
@@ -262,7 +262,7 @@ pub fn Catalog.settle(edit self) {
 }
 
 pub fn Entry.reduced(self) -> NamedQuery {
-  aliases = @reduction.evidence.back.map(source => @written.aliases[source])
+  aliases = @reduction.kept().map(source => @written.aliases[source])
   NamedQuery { query: @reduction.core, aliases, labels: @written.labels }
 }
 
@@ -312,7 +312,7 @@ pub spec fn Catalog.keeps_all_of(self, earlier: Catalog) -> Bool {
 
 pub spec fn Catalog.has_true_reductions(self) -> Bool {
   every _, entry in @entries {
-    give_same_rows(entry.written.query.select, entry.reduction.core.select)
+    give_same_rows(entry.written.query.select, entry.reduction.core.select, @tables)
   }
 }
 
@@ -325,12 +325,12 @@ pub spec fn Catalog.has_distinct_names(self) -> Bool {
 // Each query gives the same rows as its reduced form and as its group's core, and each link in
 // the hierarchy is a true containment.
 pub spec fn Catalog.is_true(self) -> Bool {
-  @hierarchy.is_true()
+  @hierarchy.is_true(@tables)
     and @has_distinct_names()
     and @has_true_reductions()
     and every _, entry in @entries {
       @hierarchy.groups.get(entry.place.group) is some(group)
-        and give_same_rows(entry.written.query.select, group.core.select)
+        and give_same_rows(entry.written.query.select, group.core.select, @tables)
     }
 }
 
@@ -341,14 +341,14 @@ pub fn Catalog.check(self) -> Bool {
   for key, entry in @entries {
     if key != name_key(entry.name) { return false }
     group = @hierarchy.groups.get(entry.place.group) else return false
-    if not entry.reduction.evidence.holds(entry.written.query, entry.reduction.core) {
+    if not entry.reduction.evidence.holds(entry.written.query, entry.reduction.core, @tables) {
       return false
     }
 
-    if not entry.place.evidence.holds(entry.written.query, group.core) { return false }
+    if not entry.place.evidence.holds(entry.written.query, group.core, @tables) { return false }
   }
 
-  @hierarchy.check()
+  @hierarchy.check(@tables)
 }
 
 // What a user relies on in deleting a duplicate, or in using a broader query for a narrower one.
@@ -357,10 +357,10 @@ pub proof fn filing_loses_no_rows(catalog: Catalog, first_key: Text, second_key:
   claim if catalog.entries.get(first_key) is some(first)
       and catalog.entries.get(second_key) is some(second) {
     (if first.place.group == second.place.group {
-      give_same_rows(first.written.query.select, second.written.query.select)
+      give_same_rows(first.written.query.select, second.written.query.select, catalog.tables)
     })
       and if catalog.hierarchy.groups[second.place.group].broader.has(first.place.group) {
-        contains(first.written.query.select, second.written.query.select)
+        contains(first.written.query.select, second.written.query.select, catalog.tables)
       }
   }
 }

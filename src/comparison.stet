@@ -1,13 +1,15 @@
 // Answers whether one saved query contains another, with the evidence either way.
 import ./catalog { Catalog, Entry }
-import ./containment { Finding, find_mapping }
+import ./containment { Finding }
 import ./counterexample { Counterexample, find_counterexample, is_small, separates }
-import ./mapping { Mapping, compose, contains, is_mapping }
+import ./evidence { Evidence }
+import ./keyed_search { find_prepared }
+import ./keys { contains }
 import ./schema { Table, fits }
 import ./select { Select }
 
 pub type Verdict =
-  | contained(Mapping)
+  | contained(Evidence)
   | not_contained(Counterexample)
   | other_width  // The narrow query never gives a row, but it has a different number of columns.
   | out_of_steps
@@ -22,8 +24,8 @@ pub data Comparison { relation: Relation, forward: Verdict, back: Verdict }
 pub spec fn Verdict.is_true(self, broad: Entry, narrow: Entry, tables: [Table]) -> Bool {
   (above, below) = (broad.written.query, narrow.written.query)
   match self {
-    :contained(mapping) => {
-      is_mapping(mapping, above.select, below) and contains(above.select, below.select)
+    :contained(evidence) => {
+      evidence.holds(above.select, below, tables) and contains(above.select, below.select, tables)
     }
     :not_contained(example) => {
       separates(example, below.select, above.select)
@@ -36,19 +38,19 @@ pub spec fn Verdict.is_true(self, broad: Entry, narrow: Entry, tables: [Table]) 
 }
 
 // What each relation tells the reader about the first query's rows and the second's.
-pub spec fn Relation.is_true(self, first: Select, second: Select) -> Bool {
+pub spec fn Relation.is_true(self, first: Select, second: Select, tables: [Table]) -> Bool {
   match self {
-    :equivalent => contains(first, second) and contains(second, first)
-    :broader => contains(first, second) and not contains(second, first)
-    :narrower => contains(second, first) and not contains(first, second)
+    :equivalent => contains(first, second, tables) and contains(second, first, tables)
+    :broader => contains(first, second, tables) and not contains(second, first, tables)
+    :narrower => contains(second, first, tables) and not contains(first, second, tables)
     :unrelated => first.outputs.size != second.outputs.size
-      or (not contains(first, second) and not contains(second, first))
+      or (not contains(first, second, tables) and not contains(second, first, tables))
     :undecided => true
   }
 }
 
 pub spec fn Comparison.is_true(self, first: Entry, second: Entry, tables: [Table]) -> Bool {
-  @relation.is_true(first.written.query.select, second.written.query.select)
+  @relation.is_true(first.written.query.select, second.written.query.select, tables)
     and @forward.is_true(first, second, tables)
     and @back.is_true(second, first, tables)
 }
@@ -81,21 +83,23 @@ fn verdict(catalog: Catalog, broad: Entry, narrow: Entry, steps: Size) -> Verdic
   claim result.is_true(broad, narrow, catalog.tables)
 
   if narrow.written.query.is_impossible() {
-    is_as_wide = is_mapping([], broad.written.query.select, narrow.written.query)
-    return if is_as_wide { :contained([]) } else { :other_width }
+    is_as_wide =
+      Evidence([]).holds(broad.written.query.select, narrow.written.query, catalog.tables)
+    return if is_as_wide { :contained(Evidence([])) } else { :other_width }
   }
 
   finding = mapping_between(catalog, broad, narrow, steps)
-  if finding is :found(mapping) {
-    if not is_mapping(mapping, broad.written.query.select, narrow.written.query) {
+  if finding is :found(evidence) {
+    if not evidence.holds(broad.written.query.select, narrow.written.query, catalog.tables) {
       panic("mappings didn't compose")
     }
 
-    return :contained(mapping)
+    return :contained(evidence)
   }
 
   // The cores make the example smaller and the search quicker.
-  if not is_reduced_rightly(broad) or not is_reduced_rightly(narrow) {
+  if not is_reduced_rightly(broad, catalog.tables)
+      or not is_reduced_rightly(narrow, catalog.tables) {
     panic("a core differs from its query")
   }
 
@@ -108,19 +112,25 @@ fn verdict(catalog: Catalog, broad: Entry, narrow: Entry, steps: Size) -> Verdic
   }
 }
 
-fn is_reduced_rightly(entry: Entry) -> Bool {
-  entry.reduction.evidence.holds(entry.written.query, entry.reduction.core)
+fn is_reduced_rightly(entry: Entry, tables: [Table]) -> Bool {
+  entry.reduction.evidence.holds(entry.written.query, entry.reduction.core, tables)
 }
 
 // Uses what the hierarchy knows, and searches only if that's undecided.
-fn mapping_between(catalog: Catalog, broad: Entry, narrow: Entry, steps: Size) -> Finding<Mapping> {
+fn mapping_between(
+  catalog: Catalog,
+  broad: Entry,
+  narrow: Entry,
+  steps: Size,
+) -> Finding<Evidence> {
   (above, below) = (broad.place.group, narrow.place.group)
   var finding = catalog.hierarchy.finding(above, below)
   if finding is :undecided {
     groups = catalog.hierarchy.groups
-    finding = find_mapping(groups[above].core.select, groups[below].core, steps)
+    finding =
+      find_prepared(groups[above].core.select, groups[below].core, none, catalog.tables, steps)
   }
 
   :found(between_cores) = finding else return finding
-  :found(compose(compose(broad.place.evidence.forward, between_cores), narrow.place.evidence.back))
+  :found(broad.place.evidence.forward.then(between_cores).then(narrow.place.evidence.back))
 }

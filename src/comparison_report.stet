@@ -34,8 +34,7 @@ fn verdict_text(broad: Entry, narrow: Entry, verdict: Verdict, tables: [Table]) 
     :contained(_) if narrow.written.query.is_impossible() => {
       "{a} contains {b}, whose conditions can never all hold.\n"
     }
-    :contained(mapping) =>
-      "{a} contains {b}, by this mapping:\n{mapping_text(mapping, broad, narrow, tables)}"
+    :contained(evidence) => "{a} contains {b}, by this mapping:\n{mapping_text(evidence.sources(), broad, narrow, tables)}"
     :not_contained(example) => {
       row = example.row.map(value => value.sql()).join(", ")
       "{a} lacks the row ({row}), which {b} gives on this database:\n{database_text(example, tables)}"

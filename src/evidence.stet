@@ -1,13 +1,20 @@
 // The evidence that one query contains another under the tables' keys: some deductions about the
 // narrow query, and then a mapping of the broad one onto what those leave.
+import bytes { Bytes }
 import ./deduction { Deduction, Place, deduce }
-import ./keys { contains }
-import ./mapping { is_mapping }
+import ./keys { contains, give_same_rows }
+import ./mapping { Mapping, is_mapping }
 import ./query { Query }
 import ./schema { Table }
 import ./select { Select }
 
 pub data Evidence { mapping: List<Place>, deductions: List<Deduction> = [] }
+
+// Before there were keys, just the mapping was saved.
+pub Evidence is Bytes {
+  version = 2
+  fn upgrade(take old: Mapping) -> Evidence { Evidence(old) }
+}
 
 // A mapping that needs no keys.
 pub fn Evidence.new(mapping: [Size]) -> Evidence {
@@ -48,7 +55,7 @@ pub fn Evidence.then(self, next: Evidence) -> Evidence {
 
   Evidence {
     mapping: @mapping.map(place => next.carry(place, promised)),
-    deductions: next.deductions + deductions,
+    deductions: (copy next.deductions) + deductions,
   }
 }
 
@@ -59,4 +66,19 @@ fn Evidence.carry(self, place: Place, promised: Size) -> Place {
     :source(source) => @mapping[source]
     :promised(count) => :promised(promised + count)
   }
+}
+
+// The evidence that two queries give the same rows: that the first contains the second, and that
+// the second contains the first.
+pub data Equivalence { forward: Evidence, back: Evidence }
+
+pub fn Equivalence.holds(self, first: Query, second: Query, tables: [Table]) -> Bool {
+  claim if result { give_same_rows(first.select, second.select, tables) }
+
+  @forward.holds(first.select, second, tables) and @back.holds(second.select, first, tables)
+}
+
+// Given that a equals b, and `next`, that b equals c, returns the evidence that a equals c.
+pub fn Equivalence.then(self, next: Equivalence) -> Equivalence {
+  Equivalence { forward: @forward.then(next.forward), back: next.back.then(@back) }
 }

@@ -1,13 +1,15 @@
 // The lists that `duplicates` and `hierarchy` print, and what each tells its reader about rows.
 import ./catalog { Catalog }
 import ./hierarchy { GroupId, Hierarchy }
-import ./mapping { contains }
+import ./keys { contains }
+import ./schema { Table }
 
 // Both names are in the catalog, and the first query gives every row that the second does.
 pub spec fn covers(catalog: Catalog, broad: Text, narrow: Text) -> Bool {
   any _, above in catalog.entries {
     above.name == broad and any _, below in catalog.entries {
-      below.name == narrow and contains(above.written.query.select, below.written.query.select)
+      below.name == narrow
+        and contains(above.written.query.select, below.written.query.select, catalog.tables)
     }
   }
 }
@@ -66,10 +68,11 @@ pub fn outline(catalog: Catalog) -> List<Line> {
   claim if catalog.is_true() { is_outline(result, catalog) }
 
   members = catalog.members()
-  lines = walk(catalog.hierarchy, members)
+  lines = walk(catalog.hierarchy, members, proof_only(catalog.tables))
   prove every first in lines {
     every second in lines {
-      if catalog.is_true() and is_above(catalog.hierarchy, first.group, second.group) {
+      if catalog.is_true()
+          and is_above(catalog.hierarchy, catalog.tables, first.group, second.group) {
         all_cover(catalog, first.names, second.names)
       }
     }
@@ -78,10 +81,10 @@ pub fn outline(catalog: Catalog) -> List<Line> {
   lines
 }
 
-spec fn is_above(hierarchy: Hierarchy, broad: GroupId, narrow: GroupId) -> Bool {
+spec fn is_above(hierarchy: Hierarchy, tables: [Table], broad: GroupId, narrow: GroupId) -> Bool {
   hierarchy.groups.get(broad) is some(above)
     and hierarchy.groups.get(narrow) is some(below)
-    and contains(above.core.select, below.core.select)
+    and contains(above.core.select, below.core.select, tables)
 }
 
 spec fn may_follow(
@@ -90,14 +93,17 @@ spec fn may_follow(
   group: GroupId,
   depth: Int,
   hierarchy: Hierarchy,
+  tables: [Table],
 ) -> Bool {
   every above in 0..end {
-    if encloses(lines, above, end, depth) { is_above(hierarchy, lines[above].group, group) }
+    if encloses(lines, above, end, depth) { is_above(hierarchy, tables, lines[above].group, group) }
   }
 }
 
-spec fn is_nested(lines: [Line], hierarchy: Hierarchy) -> Bool {
-  every at, line in lines { may_follow(lines, at, line.group, line.depth, hierarchy) }
+spec fn is_nested(lines: [Line], hierarchy: Hierarchy, tables: [Table]) -> Bool {
+  every at, line in lines {
+    may_follow(lines, at, line.group, line.depth, hierarchy, tables)
+  }
 }
 
 spec fn has_its_names(line: Line, members: Map<GroupId, List<Text>>) -> Bool {
@@ -111,9 +117,13 @@ spec fn has_its_names(line: Line, members: Map<GroupId, List<Text>>) -> Bool {
 
 // Puts each group below its nearest broader ones. What's below a group is only given the first
 // time, which keeps the outline to a line for each link.
-fn walk(hierarchy: Hierarchy, members: Map<GroupId, List<Text>>) -> List<Line> {
+fn walk(
+  hierarchy: Hierarchy,
+  members: Map<GroupId, List<Text>>,
+  tables: ProofOnly<List<Table>>,
+) -> List<Line> {
   claim every line in result { has_its_names(line, members) }
-  claim if hierarchy.is_true() { is_nested(result, hierarchy) }
+  claim if hierarchy.is_true(tables) { is_nested(result, hierarchy, tables) }
   claim every id, _ in hierarchy.groups {
     any line in result { line.group == id and not line.is_repeat }
   }
@@ -138,9 +148,11 @@ fn walk(hierarchy: Hierarchy, members: Map<GroupId, List<Text>>) -> List<Line> {
       any line in lines { line.group == group and not line.is_repeat }
     }
 
-    invariant if hierarchy.is_true() { is_nested(lines, hierarchy) }
-    invariant if hierarchy.is_true() {
-      every item in pending { may_follow(lines, lines.size, item.0, item.1, hierarchy) }
+    invariant if hierarchy.is_true(tables) { is_nested(lines, hierarchy, tables) }
+    invariant if hierarchy.is_true(tables) {
+      every item in pending {
+        may_follow(lines, lines.size, item.0, item.1, hierarchy, tables)
+      }
     }
 
     is_repeat = not shown.add(id)

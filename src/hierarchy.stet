@@ -3,9 +3,13 @@
 // Each group lists every group that's known to contain it, and not just the nearest, so removing
 // one needs no new search. If a group is in neither of another's lists, there's no mapping.
 import bytes { Bytes }
-import ./containment { Finding, find_mapping }
-import ./mapping { Equivalence, Mapping, compose, contains, has_no_mapping, identity, is_mapping }
+import ./containment { Finding }
+import ./evidence { Equivalence, Evidence }
+import ./keyed_search { find_prepared }
+import ./keys { contains }
+import ./mapping { has_no_mapping, identity }
 import ./query { Query }
+import ./schema { Table }
 
 pub type GroupId = distinct Int
 
@@ -13,7 +17,7 @@ pub type GroupId = distinct Int
 // groups for which that search ran out of steps.
 pub data Group {
   core: Query,
-  broader: Map<GroupId, Mapping> = Map(),
+  broader: Map<GroupId, Evidence> = Map(),
   undecided: Set<GroupId> = Set(),
 }
 
@@ -22,7 +26,7 @@ pub type Hierarchy { pub readonly groups: Map<GroupId, Group> = Map(), next_id: 
     if (old self).is_complete() { @is_complete() }
   }
 
-pub Hierarchy is Bytes
+pub Hierarchy is Bytes { is_saved = true }
 
 // `evidence` leads from a query to its group's core.
 pub data Placement { group: GroupId, evidence: Equivalence }
@@ -46,8 +50,8 @@ pub fn Hierarchy.new() -> Hierarchy {
 }
 
 // Finds the group that's equivalent to this core, or else adds one.
-pub fn Hierarchy.file(edit self, core: Query, steps: Size) -> Placement {
-  var group = Group { core }, below = List<(GroupId, Finding<Mapping>)>()
+pub fn Hierarchy.file(edit self, core: Query, tables: [Table], steps: Size) -> Placement {
+  var group = Group { core }, below = List<(GroupId, Finding<Evidence>)>()
   for id, other in @groups {
     invariant identical(group.core, core)
     invariant every done, above in @groups {
@@ -62,8 +66,8 @@ pub fn Hierarchy.file(edit self, core: Query, steps: Size) -> Placement {
 
     invariant every entry in below { entry.1 is not :no_mapping }
 
-    up = find_mapping(other.core.select, core, steps)
-    down = find_mapping(core.select, other.core, steps)
+    up = find_prepared(other.core.select, core, none, tables, steps)
+    down = find_prepared(core.select, other.core, none, tables, steps)
     if up is :found(back) and down is :found(forward) {
       return Placement { group: id, evidence: Equivalence { forward, back } }
     }
@@ -87,7 +91,7 @@ pub fn Hierarchy.file(edit self, core: Query, steps: Size) -> Placement {
 
   Placement {
     group: new_id,
-    evidence: Equivalence { forward: identity(core), back: identity(core) },
+    evidence: Equivalence { forward: Evidence(identity(core)), back: Evidence(identity(core)) },
   }
 }
 
@@ -103,7 +107,7 @@ spec fn has_grown(before: Map<GroupId, Group>, after: Map<GroupId, Group>) -> Bo
 }
 
 // Records what a search found about whether `other` contains this group.
-fn Group.record(edit self, other: GroupId, finding: Finding<Mapping>) {
+fn Group.record(edit self, other: GroupId, finding: Finding<Evidence>) {
   claim @undecided.has(other) == (finding is :undecided)
   claim if finding is :found(mapping) {
     @broader.get(other) == mapping
@@ -119,9 +123,9 @@ fn Group.record(edit self, other: GroupId, finding: Finding<Mapping>) {
 }
 
 // Runs each undecided search again.
-pub fn Hierarchy.retry(edit self, steps: Size) {
+pub fn Hierarchy.retry(edit self, tables: [Table], steps: Size) {
   for (broad, narrow) in @undecided_pairs() {
-    finding = find_mapping(@groups[broad].core.select, @groups[narrow].core, steps)
+    finding = find_prepared(@groups[broad].core.select, @groups[narrow].core, none, tables, steps)
     @groups[narrow].record(broad, finding)
   }
 }
@@ -169,7 +173,7 @@ fn Hierarchy.link_through_others(edit self) -> Bool {
   for (broad, narrow) in @undecided_pairs() {
     links = @groups[narrow].broader
     middle = links.keys().first_where(id => @groups[id].broader.has(broad)) else continue
-    mapping = compose(@groups[middle].broader[broad], links[middle])
+    mapping = @groups[middle].broader[broad].then(links[middle])
     @groups[narrow].record(broad, :found(mapping))
     has_added = true
   }
@@ -186,13 +190,13 @@ pub fn Hierarchy.remove(edit self, removed: GroupId) {
 }
 
 // Returns what's known about a mapping of one group's core onto another's.
-pub fn Hierarchy.finding(self, broad: GroupId, narrow: GroupId) -> Finding<Mapping> {
+pub fn Hierarchy.finding(self, broad: GroupId, narrow: GroupId) -> Finding<Evidence> {
   claim if @is_complete() and result is :no_mapping and @groups.get(broad) is some(above) {
     @groups.get(narrow) is some(below) and has_no_mapping(above.core.select, below.core)
   }
 
   group = @groups[narrow]
-  if broad == narrow { return :found(identity(group.core)) }
+  if broad == narrow { return :found(Evidence(identity(group.core))) }
   if group.broader.get(broad) is some(mapping) { return :found(mapping) }
   if group.undecided.has(broad) { :undecided } else { :no_mapping }
 }
@@ -232,22 +236,22 @@ pub fn Hierarchy.nearest_narrower(self) -> Map<GroupId, List<GroupId>> {
   below
 }
 
-pub spec fn Hierarchy.is_true(self) -> Bool {
+pub spec fn Hierarchy.is_true(self, tables: [Table]) -> Bool {
   every _, group in @groups {
     every id, _ in group.broader {
-      @groups.get(id) is some(other) and contains(other.core.select, group.core.select)
+      @groups.get(id) is some(other) and contains(other.core.select, group.core.select, tables)
     }
   }
 }
 
 // Checks every mapping.
-pub fn Hierarchy.check(self) -> Bool {
-  claim if result { @is_true() }
+pub fn Hierarchy.check(self, tables: [Table]) -> Bool {
+  claim if result { @is_true(tables) }
 
   for _, group in @groups {
     for id, mapping in group.broader {
       other = @groups.get(id) else return false
-      if not is_mapping(mapping, other.core.select, group.core) { return false }
+      if not mapping.holds(other.core.select, group.core, tables) { return false }
     }
   }
 

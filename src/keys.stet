@@ -58,6 +58,10 @@ pub spec fn contains(broad: Select, narrow: Select, tables: [Table]) -> Bool {
   }
 }
 
+pub spec fn give_same_rows(first: Select, second: Select, tables: [Table]) -> Bool {
+  contains(first, second, tables) and contains(second, first, tables)
+}
+
 // A row that breaks a key. Rows go by their positions in the database.
 pub data Breach { row: Size, fault: Fault }
 pub type Fault = repeats(UniqueKey, earlier: Size) | has_no_parent(ForeignKey)

@@ -10,7 +10,7 @@ import ./value { Value }
 pub type Mapping = List<Size>
 
 // On every database, the broad query gives each row that the narrow one does.
-pub spec fn contains(broad: Select, narrow: Select) -> Bool {
+pub spec fn always_contains(broad: Select, narrow: Select) -> Bool {
   every database: List<Row> {
     every row: List<Value> {
       if gives(narrow, database, row) { gives(broad, database, row) }
@@ -52,7 +52,7 @@ pub spec fn has_no_mapping(broad: Select, narrow: Query) -> Bool {
 
 pub fn is_mapping(mapping: [Size], broad: Select, narrow: Query) -> Bool {
   claim result == maps(mapping, broad, narrow)
-  claim if result { contains(broad, narrow.select) }
+  claim if result { always_contains(broad, narrow.select) }
 
   if not passes_check(mapping, broad, narrow) { return false }
   prove every database: List<Row> {
@@ -123,31 +123,4 @@ pub fn identity(query: Query) -> Mapping {
   } else {
     List.filled_by(query.select.tables.size, source => Size(source))
   }
-}
-
-// Given mappings from a to b and from b to c, returns one from a to c.
-pub fn compose(first: [Size], second: [Size]) -> Mapping {
-  // If c can't give a row, both the second mapping and the result are empty.
-  if second.is_empty() { [] } else { first.map(source => second[source]) }
-}
-
-// The evidence that two queries give the same rows: a mapping from the first to the second, and
-// one in the other direction.
-pub data Equivalence { forward: Mapping, back: Mapping }
-
-pub spec fn give_same_rows(first: Select, second: Select) -> Bool {
-  contains(first, second) and contains(second, first)
-}
-
-pub fn Equivalence.holds(self, first: Query, second: Query) -> Bool {
-  claim if result { give_same_rows(first.select, second.select) }
-
-  is_mapping(@forward, first.select, second) and is_mapping(@back, second.select, first)
-}
-
-pub fn Equivalence.reversed(self) -> Equivalence { Equivalence { forward: @back, back: @forward } }
-
-// Given that a equals b, and `next`, that b equals c, returns the evidence that a equals c.
-pub fn Equivalence.then(self, next: Equivalence) -> Equivalence {
-  Equivalence { forward: compose(@forward, next.forward), back: compose(next.back, @back) }
 }

@@ -1,4 +1,5 @@
 import random
+import ./evidence { Evidence }
 import ./samples {
   all_lists, cell, model_answer, number, path, query_of, random_database, random_query,
 }
@@ -47,7 +48,7 @@ test "mappings compose, and each query maps to itself" (seed: Int) {
       first = mappings_between(a, b).pop() else continue
       for c in queries {
         second = mappings_between(b, c).pop() else continue
-        expect is_mapping(compose(first, second), a.select, c)
+        expect Evidence(first).then(Evidence(second)).holds(a.select, c, [])
       }
     }
   }

@@ -1,19 +1,28 @@
 // Removes a query's redundant joins, which leaves its core.
 import ./containment { find_mapping }
-import ./mapping { Equivalence, give_same_rows, identity, image }
+import ./evidence { Equivalence, Evidence }
+import ./keys { give_same_rows }
+import ./mapping { identity, image }
 import ./query { Query }
+import ./schema { Table }
 import ./select { Cell, Equality, Select, Term }
 
-// `evidence` leads from the query to its core, so `evidence.back` lists the sources that were kept.
+// `evidence` leads from the query to its core.
 // `is_undecided` says that a search ran out of steps, so one of those may still be redundant.
 pub data Reduction { core: Query, evidence: Equivalence, is_undecided: Bool = false }
 
+// The query's sources that its core has, in the core's order.
+pub fn Reduction.kept(self) -> List<Size> { @evidence.back.sources() }
+
 // Each search gets `steps` of its own, so that a hard join doesn't keep an easy one in.
-pub fn reduce(query: Query, steps: Size) -> Reduction {
-  claim give_same_rows(query.select, result.core.select)
+pub fn reduce(query: Query, tables: [Table], steps: Size) -> Reduction {
+  claim give_same_rows(query.select, result.core.select, tables)
 
   reduction = if query.is_impossible() { without_rows(query) } else { fold_sources(query, steps) }
-  if not reduction.evidence.holds(query, reduction.core) { panic("a core differs from its query") }
+  if not reduction.evidence.holds(query, reduction.core, tables) {
+    panic("a core differs from its query")
+  }
+
   reduction
 }
 
@@ -24,7 +33,10 @@ fn without_rows(query: Query) -> Reduction {
     conditions: [Equality { left: :constant(:number("1")), right: :constant(:number("0")) }],
   }
 
-  Reduction { core: Query(select), evidence: Equivalence { forward: [], back: [] } }
+  Reduction {
+    core: Query(select),
+    evidence: Equivalence { forward: Evidence([]), back: Evidence([]) },
+  }
 }
 
 // A source is redundant if the query maps onto itself without it. One pass is enough, since a
@@ -32,7 +44,7 @@ fn without_rows(query: Query) -> Reduction {
 fn fold_sources(query: Query, steps: Size) -> Reduction {
   var reduction = keep_image(query, identity(query)), undecided = List<Size>()
   for original in reverse 0..query.select.tables.size {
-    source = reduction.evidence.back.find(original) else continue
+    source = reduction.kept().find(original) else continue
     match find_mapping(reduction.core.select, reduction.core, steps, avoided: source) {
       :found(mapping) => {
         smaller = keep_image(reduction.core, mapping)
@@ -46,7 +58,7 @@ fn fold_sources(query: Query, steps: Size) -> Reduction {
     }
   }
 
-  reduction.is_undecided = undecided.any(original => reduction.evidence.back.has(original))
+  reduction.is_undecided = undecided.any(original => reduction.kept().has(original))
   reduction
 }
 
@@ -70,7 +82,10 @@ fn keep_image(query: Query, mapping: [Size]) -> Reduction {
       .join([]),
   }
 
-  Reduction { core: Query(select), evidence: Equivalence { forward, back: kept } }
+  Reduction {
+    core: Query(select),
+    evidence: Equivalence { forward: Evidence(forward), back: Evidence(kept) },
+  }
 }
 
 // Returns the fewest conditions that make these cells a class.

@@ -78,9 +78,10 @@ fn outline_text(lines: [Line]) -> Text {
 
 pub fn details(catalog: Catalog, entry: Entry) -> Text {
   (id, members) = (entry.place.group, catalog.members())
+  kept = entry.reduction.kept()
   var removed = List<Text>()
   for source in 0..entry.written.aliases.size {
-    if not entry.reduction.evidence.back.has(source) {
+    if not kept.has(source) {
       removed.push(entry.written.source_sql(source, catalog.tables))
     }
   }
