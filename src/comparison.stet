@@ -3,8 +3,9 @@ import ./catalog { Catalog, Entry }
 import ./containment { Finding }
 import ./counterexample { Counterexample, find_counterexample, is_small, separates }
 import ./evidence { Evidence }
-import ./keyed_search { find_prepared }
+import ./keyed_search { find_evidence }
 import ./keys { contains }
+import ./query { Query }
 import ./schema { Table, fits }
 import ./select { Select }
 
@@ -89,7 +90,9 @@ fn verdict(catalog: Catalog, broad: Entry, narrow: Entry, steps: Size) -> Verdic
   }
 
   finding = mapping_between(catalog, broad, narrow, steps)
-  if finding is :found(evidence) {
+  if finding is :found(composed) {
+    evidence =
+      simplified(composed, broad.written.query.select, narrow.written.query, catalog.tables, steps)
     if not evidence.holds(broad.written.query.select, narrow.written.query, catalog.tables) {
       panic("mappings didn't compose")
     }
@@ -112,6 +115,25 @@ fn verdict(catalog: Catalog, broad: Entry, narrow: Entry, steps: Size) -> Verdic
   }
 }
 
+// Evidence that has passed through the cores may promise a row that the narrow query has itself, or
+// merge rows for no reason.
+fn simplified(
+  composed: Evidence,
+  broad: Select,
+  narrow: Query,
+  tables: [Table],
+  steps: Size,
+) -> Evidence {
+  if composed.deductions.is_empty() { return composed }
+  evidence = if find_evidence(broad, narrow, tables, steps) is :found(direct) {
+    direct
+  } else {
+    composed
+  }
+
+  evidence.trimmed(broad, narrow, tables)
+}
+
 fn is_reduced_rightly(entry: Entry, tables: [Table]) -> Bool {
   entry.reduction.evidence.holds(entry.written.query, entry.reduction.core, tables)
 }
@@ -127,8 +149,7 @@ fn mapping_between(
   var finding = catalog.hierarchy.finding(above, below)
   if finding is :undecided {
     groups = catalog.hierarchy.groups
-    finding =
-      find_prepared(groups[above].core.select, groups[below].core, none, catalog.tables, steps)
+    finding = find_evidence(groups[above].core.select, groups[below].core, catalog.tables, steps)
   }
 
   :found(between_cores) = finding else return finding

@@ -3,9 +3,11 @@ import unicode
 import ./catalog { Entry }
 import ./comparison { Comparison, Relation, Verdict }
 import ./counterexample { Counterexample }
-import ./mapping { Mapping }
+import ./deduction { Place }
+import ./evidence { Evidence }
+import ./named { NamedQuery }
 import ./parser { name_sql }
-import ./schema { Table }
+import ./schema { ForeignKey, Table }
 
 pub fn text(first: Entry, second: Entry, comparison: Comparison, tables: [Table]) -> Text {
   proved require comparison.is_true(first, second, tables)
@@ -31,10 +33,16 @@ fn headline(first: Str, relation: Relation, second: Str) -> Text {
 fn verdict_text(broad: Entry, narrow: Entry, verdict: Verdict, tables: [Table]) -> Text {
   (a, b) = (name_sql(broad.name), name_sql(narrow.name))
   match verdict {
-    :contained(_) if narrow.written.query.is_impossible() => {
-      "{a} contains {b}, whose conditions can never all hold.\n"
+    :contained(evidence) => {
+      rows = RowNames(evidence, narrow, tables)
+      start = if evidence.rules_out(narrow.written.query, tables) {
+        "{a} contains {b}, whose conditions can never all hold.\n"
+      } else {
+        "{a} contains {b}, by this mapping:\n{mapping_text(evidence, broad, rows)}"
+      }
+
+      start + merges_text(evidence, rows)
     }
-    :contained(evidence) => "{a} contains {b}, by this mapping:\n{mapping_text(evidence.sources(), broad, narrow, tables)}"
     :not_contained(example) => {
       row = example.row.map(value => value.sql()).join(", ")
       "{a} lacks the row ({row}), which {b} gives on this database:\n{database_text(example, tables)}"
@@ -47,16 +55,59 @@ fn verdict_text(broad: Entry, narrow: Entry, verdict: Verdict, tables: [Table]) 
   }
 }
 
-fn mapping_text(mapping: Mapping, broad: Entry, narrow: Entry, tables: [Table]) -> Text {
-  if mapping.is_empty() { return "  (no tables)\n" }
+fn mapping_text(evidence: Evidence, broad: Entry, rows: RowNames) -> Text {
+  if evidence.mapping.is_empty() { return "  (no tables)\n" }
   var text = ""
-  for source, target in mapping {
-    text.add(
-      "  {broad.written.source_sql(source, tables)} -> {name_sql(narrow.written.aliases[target])}\n"
-    )
+  for source, target in evidence.mapping {
+    text.add("  {broad.written.source_sql(source, rows.tables)} -> {rows.name(target)}\n")
   }
 
   text
+}
+
+fn merges_text(evidence: Evidence, rows: RowNames) -> Text {
+  var text = ""
+  for deduction in evidence.deductions {
+    :merge(first, second, key) = deduction else continue
+    table = rows.table(first)
+    columns = table.columns_sql(table.unique_keys[key].columns)
+    text.add("  {rows.name(first)} = {rows.name(second)}, by the key {columns}\n")
+  }
+
+  text
+}
+
+// The names of the narrow query's rows. `promises` has the child and the key of each promised one.
+data RowNames { narrow: read NamedQuery, tables: [Table], promises: List<(Place, ForeignKey)> = [] }
+
+fn RowNames.new(evidence: Evidence, narrow: Entry, tables: [Table]) -> RowNames {
+  var rows = RowNames { narrow: narrow.written, tables }
+  for deduction in evidence.deductions {
+    :promise(child, key) = deduction else continue
+    rows.promises.push((child, rows.table(child).foreign_keys[key]))
+  }
+
+  rows
+}
+
+fn RowNames.table(self, place: Place) -> read Table {
+  match place {
+    :source(source) => @tables[@narrow.query.select.tables[source]]
+    :promised(count) => @tables[@promises[count].1.parent]
+  }
+}
+
+// A promised row is named after the cells that refer to it, as in Customers(o.Customer).
+fn RowNames.name(self, place: Place) -> Text {
+  match place {
+    :source(source) => name_sql(@narrow.aliases[source])
+    :promised(count) => {
+      (child, key) = @promises[count]
+      owner = @name(child)
+      cells = key.columns.map(column => "{owner}.{name_sql(@table(child).columns[column].name)}")
+      "{name_sql(@table(place).name)}({cells.join(", ")})"
+    }
+  }
 }
 
 // Tables with no rows are left out.

@@ -35,6 +35,23 @@ pub fn Evidence.holds(self, broad: Select, narrow: Query, tables: [Table]) -> Bo
   leaders.size == @mapping.size and is_mapping(leaders, broad, deduced.query)
 }
 
+// Whether the deductions show that the narrow query can't give a row.
+pub fn Evidence.rules_out(self, narrow: Query, tables: [Table]) -> Bool {
+  deduce(narrow, @deductions, tables) is some(deduced) and deduced.query.is_impossible()
+}
+
+// Leaves out each merge that the evidence holds without.
+pub fn Evidence.trimmed(self, broad: Select, narrow: Query, tables: [Table]) -> Evidence {
+  var trimmed = copy self
+  for at, deduction in reverse @deductions {
+    if deduction is not :merge(_, _, _) { continue }
+    _ = trimmed.deductions.remove(at)
+    if not trimmed.holds(broad, narrow, tables) { trimmed.deductions.insert(at, deduction) }
+  }
+
+  trimmed
+}
+
 // The narrow query's own sources that the mapping leads to, in its order.
 pub fn Evidence.sources(self) -> List<Size> {
   @mapping.filter_map(place => if place is :source(source) { source } else { none })

@@ -3,9 +3,10 @@
 // Each group lists every group that's known to contain it, and not just the nearest, so removing
 // one needs no new search. If a group is in neither of another's lists, there's no mapping.
 import bytes { Bytes }
+import ./chase { Chase }
 import ./containment { Finding }
 import ./evidence { Equivalence, Evidence }
-import ./keyed_search { find_prepared }
+import ./keyed_search { find_evidence, find_prepared, prepare }
 import ./keys { contains }
 import ./mapping { has_no_mapping, identity }
 import ./query { Query }
@@ -21,12 +22,23 @@ pub data Group {
   undecided: Set<GroupId> = Set(),
 }
 
-pub type Hierarchy { pub readonly groups: Map<GroupId, Group> = Map(), next_id: Int = 0 }
+// `chases` saves preparing a core for each search. It has those of the groups with ids below
+// `prepared_count`, unless the keys add nothing to them.
+pub type Hierarchy {
+  pub readonly groups: Map<GroupId, Group> = Map(),
+  next_id: Int = 0,
+  chases: Map<GroupId, Chase> = Map(),
+  prepared_count: Int = 0,
+}
   claim every method {
     if (old self).is_complete() { @is_complete() }
   }
 
-pub Hierarchy is Bytes { is_saved = true }
+pub Hierarchy is Bytes {
+  is_saved = true
+  skip chases
+  skip prepared_count
+}
 
 // `evidence` leads from a query to its group's core.
 pub data Placement { group: GroupId, evidence: Equivalence }
@@ -51,6 +63,8 @@ pub fn Hierarchy.new() -> Hierarchy {
 
 // Finds the group that's equivalent to this core, or else adds one.
 pub fn Hierarchy.file(edit self, core: Query, tables: [Table], steps: Size) -> Placement {
+  @prepare_groups(tables, steps)
+  chase = prepare(core, tables, steps)
   var group = Group { core }, below = List<(GroupId, Finding<Evidence>)>()
   for id, other in @groups {
     invariant identical(group.core, core)
@@ -66,8 +80,8 @@ pub fn Hierarchy.file(edit self, core: Query, tables: [Table], steps: Size) -> P
 
     invariant every entry in below { entry.1 is not :no_mapping }
 
-    up = find_prepared(other.core.select, core, none, tables, steps)
-    down = find_prepared(core.select, other.core, none, tables, steps)
+    up = find_prepared(other.core.select, core, chase, tables, steps)
+    down = find_prepared(core.select, other.core, @chases.get(id), tables, steps)
     if up is :found(back) and down is :found(forward) {
       return Placement { group: id, evidence: Equivalence { forward, back } }
     }
@@ -93,6 +107,15 @@ pub fn Hierarchy.file(edit self, core: Query, tables: [Table], steps: Size) -> P
     group: new_id,
     evidence: Equivalence { forward: Evidence(identity(core)), back: Evidence(identity(core)) },
   }
+}
+
+fn Hierarchy.prepare_groups(edit self, tables: [Table], steps: Size) {
+  for id in @prepared_count..@next_id {
+    group = @groups.get(GroupId(id)) else continue
+    if prepare(group.core, tables, steps) is some(chase) { @chases[GroupId(id)] = chase }
+  }
+
+  @prepared_count = @next_id
 }
 
 spec fn Group.lists(self, other: GroupId) -> Bool { @broader.has(other) or @undecided.has(other) }
@@ -125,7 +148,7 @@ fn Group.record(edit self, other: GroupId, finding: Finding<Evidence>) {
 // Runs each undecided search again.
 pub fn Hierarchy.retry(edit self, tables: [Table], steps: Size) {
   for (broad, narrow) in @undecided_pairs() {
-    finding = find_prepared(@groups[broad].core.select, @groups[narrow].core, none, tables, steps)
+    finding = find_evidence(@groups[broad].core.select, @groups[narrow].core, tables, steps)
     @groups[narrow].record(broad, finding)
   }
 }

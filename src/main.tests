@@ -731,11 +731,85 @@ const keyed_shop = """
 fn with_keyed_shop(scene: fn()) {
   with_tool(() => {
     write_file("shop.sql", keyed_shop)
-    expect output_of("add shop.sql").starts_with("Added 3 tables and 6 queries.\n")
+    expect output_of("add shop.sql")
+      == "Added 3 tables and 6 queries.\nThe catalog has 6 queries in 4 groups."
     write_file("data/Customers.csv", "ID,Name,Email\n1,Ada,\n2,Bo,\n")
     write_file("data/Staff.csv", "ID,Name,Boss\n7,Cy,8\n8,Di,\n")
     write_file("data/Orders.csv", "ID,Customer,Taker\n10,1,7\n11,2,\n12,1.0,8\n")
     scene()
+  })
+}
+
+test "keys decide the groups and the links" with scenarios {
+  with_keyed_shop(() => {
+    expect output_of("hierarchy") == "Plain = Joined\n  Taken\nContacts = ByID\n  ByEmail"
+  })
+}
+
+test "a mapping may lead to a promised row, and lists the merges that it needs" with scenarios {
+  with_keyed_shop(() => {
+    expect output_of("compare Plain Joined") == """
+      Plain and Joined are equivalent.
+
+      Plain contains Joined, by this mapping:
+        Orders AS o -> o
+
+      Joined contains Plain, by this mapping:
+        Orders AS o -> o
+        Customers AS c -> Customers(o.Customer)
+      """
+    expect output_of("compare Contacts ByID") == """
+      Contacts and ByID are equivalent.
+
+      Contacts contains ByID, by this mapping:
+        Customers -> a
+        a = b, by the key (ID)
+
+      ByID contains Contacts, by this mapping:
+        Customers AS a -> Customers
+        Customers AS b -> Customers
+      """
+    expect not output_of("compare ByID ByID").contains("by the key")
+    expect not output_of("compare Joined Joined").contains("Customers(")
+  })
+}
+
+const keyed_stock = """
+  CREATE TABLE Lines (Invoice INT, Line INT, Part INT NOT NULL);
+  CREATE TABLE Parts (ID INT PRIMARY KEY, Code TEXT);
+  CREATE TABLE Refunds (ID INT, Invoice INT NOT NULL, Line INT NOT NULL, FOREIGN KEY (Line, Invoice) REFERENCES Lines (Line, Invoice));
+  CREATE TABLE Labels (Code TEXT REFERENCES Parts (Code));
+  CREATE VIEW Back AS SELECT ID FROM Refunds;
+  CREATE VIEW BackLines AS SELECT r.ID FROM Refunds r, Lines l WHERE l.Invoice = r.Invoice AND l.Line = r.Line;
+  CREATE VIEW BackParts AS SELECT r.ID FROM Refunds r, Lines l, Parts p WHERE l.Invoice = r.Invoice AND l.Line = r.Line AND p.ID = l.Part;
+  CREATE VIEW Labeled AS SELECT Code FROM Labels;
+  """
+
+const stock_keys = """
+  ALTER TABLE Lines ADD PRIMARY KEY (Invoice, Line);
+  ALTER TABLE Lines ADD FOREIGN KEY (Part) REFERENCES Parts NOT VALID;
+  """
+
+test "a key may have several columns, and one that's refused doesn't count" with scenarios {
+  with_tool(() => {
+    write_file("stock.sql", keyed_stock)
+    write_file("keys.sql", stock_keys)
+    expect refusing("stock.sql keys.sql") == """
+      keys.sql:2: a statement was refused: expected CREATE, but found ALTER
+      stock.sql:4: Labels was refused: Parts has no key (Code)
+      stock.sql:8: Labeled was refused: it selects from Labels, which was refused
+      Added 3 tables and 3 queries. Refused: 3.
+      The catalog has 3 queries in 2 groups.
+      """
+
+    write_file("keys.sql", stock_keys.replace("NOT VALID", ""))
+    _ = refusing("stock.sql keys.sql -c mended")
+    expect output_of("compare Back BackParts -c mended").ends_with("""
+      BackParts contains Back, by this mapping:
+        Refunds AS r -> Refunds
+        Lines AS l -> Lines(Refunds.Line, Refunds.Invoice)
+        Parts AS p -> Parts(Lines(Refunds.Line, Refunds.Invoice).Part)
+      """)
   })
 }
 
