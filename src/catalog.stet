@@ -238,11 +238,7 @@ pub fn Catalog.remove(edit self, names: [Text]) {
 pub fn Catalog.retry(edit self, steps: Size) {
   for _, edit entry in @entries {
     if not entry.reduction.is_undecided { continue }
-    further = reduce(entry.reduction.core, @tables, steps)
-    entry.reduction = Reduction {
-      ..further,
-      evidence: entry.reduction.evidence.then(further.evidence),
-    }
+    entry.reduction = entry.reduction.then(reduce(entry.reduction.core, @tables, steps))
   }
 
   @hierarchy.retry(@tables, steps)

@@ -746,6 +746,41 @@ test "keys decide the groups and the links" with scenarios {
   })
 }
 
+test "a lookup by a key that may be null leaves its test for null" with scenarios {
+  with_keyed_shop(() => {
+    expect output_of("show Taken") == """
+      CREATE VIEW Taken AS SELECT o.ID FROM Orders o JOIN Staff s ON s.ID = o.Taker;
+
+      Reduced: SELECT DISTINCT o.ID FROM Orders AS o WHERE o.Taker IS NOT NULL;
+      Redundant: Staff AS s
+      Just broader: Plain
+      """
+  })
+}
+
+const later_shop = """
+  CREATE TABLE Customers (ID INT NOT NULL, Name TEXT, Email TEXT, UNIQUE (Email), PRIMARY KEY (ID));
+  CREATE TABLE Staff (ID INT NOT NULL, Name TEXT, Boss INT);
+  CREATE VIEW Bosses AS SELECT Boss FROM Staff;
+  ALTER TABLE Orders ADD UNIQUE (Customer);
+  CREATE VIEW Clash AS SELECT a.ID FROM Customers a, Customers b WHERE a.ID = b.ID AND a.Name = 'Ada' AND b.Name = 'Bo';
+  CREATE VIEW Never AS SELECT ID FROM Customers WHERE ID = 1 AND ID = 2;
+  """
+
+test "a later add can't change a table's keys, and is judged under them" with scenarios {
+  with_keyed_shop(() => {
+    write_file("later.sql", later_shop)
+    expect refusing("later.sql") == """
+      later.sql:2: Staff was refused: a table of that name has other keys
+      later.sql:4: a statement was refused: it would change the keys of Orders
+      later.sql:3: Bosses was refused: it selects from Staff, which was refused
+      Added 0 tables and 2 queries. Already there: 1. Refused: 3.
+      The catalog has 8 queries in 5 groups.
+      """
+    expect output_of("show Clash").contains("Its conditions can never all hold.\nSame as: Never")
+  })
+}
+
 test "a mapping may lead to a promised row, and lists the merges that it needs" with scenarios {
   with_keyed_shop(() => {
     expect output_of("compare Plain Joined") == """
