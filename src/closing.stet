@@ -25,7 +25,17 @@ pub fn Chase.close(edit self, max_laps: Size, tables: [Table], edit budget: Budg
   }
 }
 
-pub fn Chase.drop_assumptions(edit self) {
+pub fn Chase.has_assumptions(self) -> Bool { not @assumptions.is_empty() }
+
+// Narrows the query, so that this cell of the chase isn't null. No evidence can be taken after
+// that.
+pub fn Chase.fill(edit self, cell: Cell, tables: [Table]) {
+  @drop_assumptions()
+  @slots[@root(@slot(cell.source, cell.column))].is_filled = true
+  @merge_twins(tables)
+}
+
+fn Chase.drop_assumptions(edit self) {
   @undo_assumptions(0)
   @is_closed = false
 }

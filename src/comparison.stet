@@ -1,11 +1,10 @@
 // Answers whether one saved query contains another, with the evidence either way.
 import ./catalog { Catalog, Entry }
 import ./containment { Finding }
-import ./counterexample { Counterexample, find_counterexample, is_small, separates }
+import ./counterexample { Counterexample, find_counterexample, is_small_enough, separates }
 import ./evidence { Evidence }
 import ./keyed_search { find_evidence }
-import ./keys { contains }
-import ./query { Query }
+import ./keys { contains, gives_nothing, obeys }
 import ./schema { Table, fits }
 import ./select { Select }
 
@@ -15,6 +14,7 @@ pub type Verdict =
   | other_width  // The narrow query never gives a row, but it has a different number of columns.
   | out_of_steps
   | depends_on_nulls  // No counterexample was found, but no one mapping covers every case.
+  | left_open         // A circle of foreign keys led to neither a mapping nor a counterexample.
 
 pub type Relation = equivalent | broader | narrower | unrelated | undecided
 
@@ -31,10 +31,12 @@ pub spec fn Verdict.is_true(self, broad: Entry, narrow: Entry, tables: [Table]) 
     :not_contained(example) => {
       separates(example, below.select, above.select)
         and fits(example.database, tables)
-        and is_small(example, narrow.reduction.core.select)
+        and obeys(example.database, tables)
+        and is_small_enough(example, narrow.reduction.core.select, tables)
     }
-    :other_width => below.is_impossible() and above.select.outputs.size != below.select.outputs.size
-    :out_of_steps | :depends_on_nulls => true
+    :other_width =>
+      gives_nothing(below.select, tables) and above.select.outputs.size != below.select.outputs.size
+    :out_of_steps | :depends_on_nulls | :left_open => true
   }
 }
 
@@ -83,16 +85,17 @@ fn relation(forward: Verdict, back: Verdict) -> Relation {
 fn verdict(catalog: Catalog, broad: Entry, narrow: Entry, steps: Size) -> Verdict {
   claim result.is_true(broad, narrow, catalog.tables)
 
-  if narrow.written.query.is_impossible() {
-    is_as_wide =
-      Evidence([]).holds(broad.written.query.select, narrow.written.query, catalog.tables)
-    return if is_as_wide { :contained(Evidence([])) } else { :other_width }
+  if not is_reduced_rightly(broad, catalog.tables)
+      or not is_reduced_rightly(narrow, catalog.tables) {
+    panic("a core differs from its query")
   }
+
+  is_as_wide = broad.written.query.select.outputs.size == narrow.written.query.select.outputs.size
+  if narrow.reduction.core.is_impossible() and not is_as_wide { return :other_width }
 
   finding = mapping_between(catalog, broad, narrow, steps)
   if finding is :found(composed) {
-    evidence =
-      simplified(composed, broad.written.query.select, narrow.written.query, catalog.tables, steps)
+    evidence = simplified(composed, broad, narrow, catalog.tables, steps)
     if not evidence.holds(broad.written.query.select, narrow.written.query, catalog.tables) {
       panic("mappings didn't compose")
     }
@@ -101,17 +104,13 @@ fn verdict(catalog: Catalog, broad: Entry, narrow: Entry, steps: Size) -> Verdic
   }
 
   // The cores make the example smaller and the search quicker.
-  if not is_reduced_rightly(broad, catalog.tables)
-      or not is_reduced_rightly(narrow, catalog.tables) {
-    panic("a core differs from its query")
-  }
-
   match find_counterexample(
     narrow.reduction.core, broad.reduction.core.select, catalog.tables, steps,
   ) {
     :found(example) => :not_contained(example)
-    :none_exists if finding is :no_mapping => :depends_on_nulls
+    :none_exists if finding is :no_mapping and is_as_wide => :depends_on_nulls
     :none_exists | :undecided => :out_of_steps
+    :left_open => :left_open
   }
 }
 
@@ -119,19 +118,19 @@ fn verdict(catalog: Catalog, broad: Entry, narrow: Entry, steps: Size) -> Verdic
 // merge rows for no reason.
 fn simplified(
   composed: Evidence,
-  broad: Select,
-  narrow: Query,
+  broad: Entry,
+  narrow: Entry,
   tables: [Table],
   steps: Size,
 ) -> Evidence {
   if composed.deductions.is_empty() { return composed }
-  evidence = if find_evidence(broad, narrow, tables, steps) is :found(direct) {
-    direct
-  } else {
-    composed
+  (above, below) = (broad.written.query.select, narrow.written.query)
+  if not narrow.reduction.core.is_impossible()
+      and find_evidence(above, below, tables, steps) is :found(direct) {
+    return direct.trimmed(above, below, tables)
   }
 
-  evidence.trimmed(broad, narrow, tables)
+  composed.trimmed(above, below, tables)
 }
 
 fn is_reduced_rightly(entry: Entry, tables: [Table]) -> Bool {
@@ -145,6 +144,8 @@ fn mapping_between(
   narrow: Entry,
   steps: Size,
 ) -> Finding<Evidence> {
+  if narrow.reduction.core.is_impossible() { return :found(narrow.reduction.evidence.back) }
+
   (above, below) = (broad.place.group, narrow.place.group)
   var finding = catalog.hierarchy.finding(above, below)
   if finding is :undecided {

@@ -49,6 +49,8 @@ fn verdict_text(broad: Entry, narrow: Entry, verdict: Verdict, tables: [Table]) 
     }
     :other_width => "{b} never gives a row, but it has a different number of columns from {a}.\n"
     :out_of_steps => "Whether {a} contains {b} is undecided: the search ran out of steps.\n"
+    :left_open =>
+      "Whether {a} contains {b} is undecided: a circle of foreign keys leaves it open.\n"
     :depends_on_nulls => {
       "Whether {a} contains {b} is undecided: there's no counterexample, but the mapping depends on which cells are null.\n"
     }

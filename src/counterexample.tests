@@ -1,7 +1,9 @@
 import random
 import ./containment { find_mapping }
+import ./keyed_search { find_evidence }
 import ./samples {
   cell, clique, model_answer, number, path, query_of, random_database, random_query, sample_tables,
+  filed, model_obeys, random_keyed_query, random_keyed_tables, random_obeying_rows, shop_tables,
 }
 import ./search { default_steps }
 
@@ -48,7 +50,61 @@ test "the model agrees with each counterexample, and finds none where there's no
         database = random_database(edit rng)
         expect model_answer(other.select, database).has_all(model_answer(giver.select, database))
       }
-      :undecided => expect false
+      :undecided | :left_open => expect false
+    }
+  }
+}
+
+// Returns the rows of a counterexample, as their tables' names and their values.
+fn rows_for(giver: Str, other: Str) -> List<Text> {
+  catalog = filed(shop_tables, [giver, other])
+  :found(example) = find_counterexample(
+    catalog.entry("q0").written.query,
+    catalog.entry("q1").written.query.select,
+    catalog.tables,
+    default_steps,
+  ) else return []
+  example.database.map(
+    row => "{catalog.tables[row.table].name} {row.values.map(value => value.sql()).join(" ")}"
+  )
+}
+
+test "a counterexample has the parents that it needs, and a null where it needs none" {
+  expect rows_for("SELECT id FROM orders", "SELECT o.id FROM orders o, staff")
+    == ["orders 1 2 NULL", "customers 2 3 't4'", "regions 3 't5'"]
+}
+
+test "a foreign key is filled where a null would match the other query's" {
+  expect rows_for("SELECT boss FROM staff", "SELECT NULL FROM staff")
+    == ["staff 1 2 't3'", "staff 2 NULL 't4'"]
+  expect rows_for("SELECT NULL FROM staff", "SELECT boss FROM staff")
+    == ["staff 1 2 't3'", "staff 2 2 't4'"]
+}
+
+test "under keys, the model agrees with each counterexample, and finds none where there's none" (
+  seed: Int,
+  may_circle: Bool,
+) {
+  var rng = random.new(seed)
+  tables = random_keyed_tables(edit rng, may_circle)
+  for _ in 0..5 {
+    outputs = rng.below(3)
+    (giver, other) = (
+      random_keyed_query(edit rng, tables, outputs),
+      random_keyed_query(edit rng, tables, outputs).select,
+    )
+    finding = find_evidence(other, giver, tables, default_steps)
+    match find_counterexample(giver, other, tables, default_steps) {
+      :found(example) => {
+        expect model_obeys(example.database, tables) and finding is not :found(_)
+        expect model_answer(giver.select, example.database).has(example.row)
+        expect not model_answer(other, example.database).has(example.row)
+      }
+      :none_exists => for _ in 0..3 {
+        database = random_obeying_rows(edit rng, tables)
+        expect model_answer(other, database).has_all(model_answer(giver.select, database))
+      }
+      :undecided | :left_open => expect may_circle
     }
   }
 }

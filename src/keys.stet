@@ -62,6 +62,14 @@ pub spec fn give_same_rows(first: Select, second: Select, tables: [Table]) -> Bo
   contains(first, second, tables) and contains(second, first, tables)
 }
 
+pub spec fn gives_nothing(select: Select, tables: [Table]) -> Bool {
+  every database: List<Row> {
+    every row: List<Value> {
+      not obeys(database, tables) or not gives(select, database, row)
+    }
+  }
+}
+
 // A row that breaks a key. Rows go by their positions in the database.
 pub data Breach { row: Size, fault: Fault }
 pub type Fault = repeats(UniqueKey, earlier: Size) | has_no_parent(ForeignKey)
@@ -152,6 +160,16 @@ fn find_orphan(key: ForeignKey, table: Size, database: [Row]) -> Size? {
   }
 
   none
+}
+
+pub fn check_reference(child: Row, parent: Row, key: ForeignKey) -> Bool {
+  claim if result {
+    is_bound(child, key.columns) and refers_to(child, parent, key)
+  }
+
+  parent.table == key.parent
+    and not has_null(child, key.columns)
+    and values_in(child, key.columns) == values_in(parent, key.parent_columns)
 }
 
 fn has_null(row: Row, columns: [Size]) -> Bool {

@@ -848,6 +848,62 @@ test "a key may have several columns, and one that's refused doesn't count" with
   })
 }
 
+test "a query that the keys leave no rows is contained by the merge that shows it" with scenarios {
+  with_keyed_shop(() => {
+    write_file("later.sql", later_shop)
+    _ = refusing("later.sql")
+    expect output_of("compare Never Clash") == """
+      Never and Clash are equivalent.
+
+      Never contains Clash, whose conditions can never all hold.
+        a = b, by the key (ID)
+
+      Clash contains Never, whose conditions can never all hold.
+      """
+    expect output_of("compare Contacts Clash").contains("Clash never gives a row, but")
+  })
+}
+
+test "a saved counterexample obeys the keys, and has each table that a run reads" with scenarios {
+  with_keyed_shop(() => {
+    expect output_of("compare Plain Taken --save why").ends_with("""
+      Taken lacks the row (1), which Plain gives on this database:
+        Orders
+          ID  Customer  Taker
+          1   2         NULL
+        Customers
+          ID  Name  Email
+          2   't3'  't4'
+      """)
+    expect output_of("run Plain why/only-first") == "ID\n1"
+    expect output_of("run Taken why/only-first") == "ID"
+  })
+}
+
+test "a question that a circle leaves open is undecided, and stays so" with scenarios {
+  // Everyone is someone's mentor, but only because the table is finite.
+  sql = """
+    CREATE TABLE Staff (ID INT PRIMARY KEY, Mentor INT NOT NULL UNIQUE REFERENCES Staff);
+    CREATE VIEW Everyone AS SELECT ID FROM Staff;
+    CREATE VIEW Mentors AS SELECT Mentor FROM Staff;
+    """
+
+  with_tool(() => {
+    write_file("circle.sql", sql)
+    expect output_of("add circle.sql").ends_with("2 groups, with 1 search undecided.")
+    expect output_of("retry").ends_with("with 1 search undecided.")
+    expect output_of("undecided") == "Mentors may contain Everyone"
+    expect output_of("compare Everyone Mentors") == """
+      How Everyone and Mentors compare is undecided.
+
+      Everyone contains Mentors, by this mapping:
+        Staff -> Staff(Staff.Mentor)
+
+      Whether Mentors contains Everyone is undecided: a circle of foreign keys leaves it open.
+      """
+  })
+}
+
 test "a run stops at a row that breaks a key, in any table that keys lead to" with scenarios {
   with_keyed_shop(() => {
     expect output_of("run Taken data") == "ID\n10\n12"

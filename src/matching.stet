@@ -8,8 +8,7 @@ pub type Match = mapped(List<Size>) | unmapped | left_open
 
 // After `unmapped`, the chase is closed or impossible.
 pub fn Chase.find_match(edit self, broad: Select, tables: [Table], edit budget: Budget) -> Match {
-  // A query's joins can follow a circle round only once for each of its sources.
-  max_laps = broad.tables.size + 2
+  max_laps = laps_for(broad)
   loop {
     if not @is_closed { @close(max_laps, tables, edit budget) }
     if @is_impossible {
@@ -28,6 +27,20 @@ pub fn Chase.find_match(edit self, broad: Select, tables: [Table], edit budget: 
       :left_open
     }
   }
+}
+
+// A query's joins can follow a circle round only once for each of its sources.
+fn laps_for(broad: Select) -> Size { broad.tables.size + 2 }
+
+// Replaces the assumption that's nearest to the query's own rows. Returns false if that would
+// follow a circle further than matters to the broad query.
+pub fn Chase.unfold(edit self, broad: Select, tables: [Table]) -> Bool {
+  reference = @nearest(@assumptions) else panic("only an assumption can be unfolded")
+  @replace_by_promise(reference, laps_for(broad), tables)
+}
+
+fn Chase.nearest(self, assumptions: [Assumption]) -> Reference? {
+  assumptions.min_by(assumption => @rows[assumption.reference.row].depth)?.reference
 }
 
 fn Chase.find_targets(self, broad: Select, tables: [Table], edit budget: Budget) -> List<Size>? {
@@ -73,10 +86,7 @@ fn Chase.first_assumed(self, broad: Select, targets: [Size]) -> Reference? {
     if @root(left) != @root(right) { doubted.extend([@root(left), @root(right)]) }
   }
 
-  @assumptions
-    .filter(assumption => doubted.has(assumption.class))
-    .map(assumption => assumption.reference)
-    .min_by(reference => @rows[reference.row].depth)
+  @nearest(@assumptions.filter(assumption => doubted.has(assumption.class)))
 }
 
 // Returns the slot for a term of the broad query, or none for a constant that the chase lacks.
