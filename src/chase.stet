@@ -43,6 +43,7 @@ pub type Chase {
   outputs: List<Size> = [],             // the slot of each
   events: List<Event> = [],
   assumptions: List<Assumption> = [],
+  output_tables: u64 = 0,  // Once it's closed, the `table_bit` of each table with the first output.
   pub readonly is_impossible: Bool,
   pub readonly is_closed: Bool = false,  // With the assumptions, the rows obey every key.
 }

@@ -90,6 +90,7 @@ fn Chase.give_parents(edit self, max_laps: Size, tables: [Table], edit budget: B
   }
 
   @is_closed = is_complete
+  @output_tables = @find_output_tables(tables)
   true
 }
 
@@ -104,8 +105,9 @@ fn Chase.laps(self, reference: Reference) -> Size {
   laps
 }
 
-// Tries the least shared parents first, so that few joins hold by chance. The query's own rows are
-// likeliest to make one hold, so they only serve to close a circle.
+// Few joins should hold by chance, so the least shared parents are tried first, and the query's own
+// rows only serve to close a circle. One that's at least half as deep as the child comes before the
+// others, so that as a circle is followed further, it gets both longer and further from the query.
 fn Chase.assume_parent(
   edit self,
   reference: Reference,
@@ -116,7 +118,11 @@ fn Chase.assume_parent(
   key = tables[@rows[reference.row].table].foreign_keys[reference.key]
   parents = @rows_of(key.parent)
     .filter(parent => @are_filled(parent, key.parent_columns))
-    .sorted_by(parent => (parent < @source_count, @rows[parent].shares))
+    .sorted_by(parent => {
+      is_shallow = 2 * @rows[parent].depth < @rows[reference.row].depth
+      (parent < @source_count, is_shallow, @rows[parent].shares)
+    })
+
   for parent in parents {
     if parent < @source_count and @laps(reference) == 0 { break }
     kept = @assumptions.size

@@ -6,7 +6,7 @@
 //
 // Under keys it starts from a closed chase of the first query, onto which the other has no mapping.
 import ./chase { Chase }
-import ./keys { check_reference, find_breach, is_bound, obeys, refers_to }
+import ./keys { check_reference, find_breach, is_bound, meets_keys, obeys, refers_to }
 import ./query { Query }
 import ./schema { Table, check_fit, fits }
 import ./search { Budget, OutOfSteps }
@@ -65,7 +65,7 @@ pub fn find_counterexample(
 
   if giver.is_impossible() { return :none_exists }
   var budget = Budget(steps)
-  refutation = (if giver.select.tables.any(table => tables[table].has_keys()) {
+  refutation = (if meets_keys(giver.select, tables) {
     refute_under_keys(giver, other, tables, edit budget)
   } else if try_nulls(giver, other, general_database(giver, other, tables), [], edit budget)
       is some(example) {

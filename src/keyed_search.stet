@@ -2,6 +2,7 @@
 import ./chase { Chase }
 import ./containment { Finding, find_mapping }
 import ./evidence { Evidence }
+import ./keys { meets_keys }
 import ./mapping { has_no_mapping }
 import ./query { Query }
 import ./schema { Table }
@@ -13,10 +14,7 @@ const first_laps = 2
 
 // Returns the query's chase, closed if the steps allow, or none if the keys add nothing to it.
 pub fn prepare(query: Query, tables: [Table], steps: Size) -> Chase? {
-  if query.is_impossible() or not query.select.tables.any(table => tables[table].has_keys()) {
-    return none
-  }
-
+  if query.is_impossible() or not meets_keys(query.select, tables) { return none }
   var chase = Chase(query, tables), budget = Budget(steps)
   chase.close(first_laps, tables, edit budget) catch OutOfSteps(_) {}
   if chase.adds_nothing() { none } else { chase }
@@ -36,7 +34,7 @@ pub fn find_evidence(
 
 // `chase` is what `prepare` returns for the narrow query. A mapping that needs no keys is
 // preferred.
-pub fn find_prepared(
+pub inline fn find_prepared(
   broad: Select,
   narrow: Query,
   chase: read Chase?,
@@ -46,24 +44,43 @@ pub fn find_prepared(
   claim if result is :found(evidence) { evidence.holds(broad, narrow, tables) }
   claim if result is :no_mapping { has_no_mapping(broad, narrow) }
   claim if find_mapping returned :undecided { result is :undecided }
-  claim if Chase.find_match failed or Chase.find_match returned :left_open { result is :undecided }
 
-  evidence = match find_mapping(broad, narrow, steps) {
-    :found(mapping) => Evidence(mapping)
-    :undecided => return :undecided
+  match find_mapping(broad, narrow, steps) {
+    :found(mapping) => checked(Evidence(mapping), broad, narrow, tables)
+    :undecided => :undecided
     :no_mapping => {
       known = chase else return :no_mapping
       if known.is_closed and not known.may_match(broad) { return :no_mapping }
-
-      var trial = copy known, budget = Budget(steps)
-      match trial.find_match(broad, tables, edit budget) catch OutOfSteps(_) { return :undecided } {
-        :mapped(targets) => trial.evidence(targets)
-        :unmapped => return :no_mapping
-        :left_open => return :undecided
-      }
+      find_in_chase(broad, narrow, copy known, tables, steps)
     }
   }
+}
 
+fn find_in_chase(
+  broad: Select,
+  narrow: Query,
+  take chase: Chase,
+  tables: [Table],
+  steps: Size,
+) -> Finding<Evidence> {
+  claim if result is :found(evidence) { evidence.holds(broad, narrow, tables) }
+  claim if Chase.find_match failed or Chase.find_match returned :left_open { result is :undecided }
+
+  var budget = Budget(steps)
+  found = chase.find_match(broad, tables, edit budget) catch OutOfSteps(_) { return :undecided }
+  match found {
+    :mapped(targets) => checked(chase.evidence(targets), broad, narrow, tables)
+    :unmapped => :no_mapping
+    :left_open => :undecided
+  }
+}
+
+fn checked(
+  take evidence: Evidence,
+  broad: Select,
+  narrow: Query,
+  tables: [Table],
+) -> Finding<Evidence> {
   if not evidence.holds(broad, narrow, tables) { panic("the search returned a wrong mapping") }
   :found(evidence)
 }

@@ -50,6 +50,7 @@ test "most questions on a circle are decided" {
   expect finding_for(bosses, "SELECT c.id {third}", everyone) == :no_mapping
   expect finding_for(bosses, "SELECT o.id FROM t o, t a WHERE a.boss = a.id", everyone)
     == :no_mapping
+  expect finding_for(bosses, "SELECT c.id {third}", "SELECT boss FROM t") == :no_mapping
 }
 
 test "a containment that holds only because tables are finite is left open" {

@@ -70,6 +70,10 @@ pub spec fn gives_nothing(select: Select, tables: [Table]) -> Bool {
   }
 }
 
+pub fn meets_keys(select: Select, tables: [Table]) -> Bool {
+  select.tables.any(table => tables[table].has_keys())
+}
+
 // A row that breaks a key. Rows go by their positions in the database.
 pub data Breach { row: Size, fault: Fault }
 pub type Fault = repeats(UniqueKey, earlier: Size) | has_no_parent(ForeignKey)

@@ -29,8 +29,9 @@ pub fn Chase.find_match(edit self, broad: Select, tables: [Table], edit budget: 
   }
 }
 
-// A query's joins can follow a circle round only once for each of its sources.
-fn laps_for(broad: Select) -> Size { broad.tables.size + 2 }
+// A query's joins follow a circle round at most once for each of its sources. This is enough for
+// both the way to a closed circle and the way round it to be longer than that.
+fn laps_for(broad: Select) -> Size { 2 * broad.tables.size + 2 }
 
 // Replaces the assumption that's nearest to the query's own rows. Returns false if that would
 // follow a circle further than matters to the broad query.
@@ -53,6 +54,12 @@ fn Chase.find_targets(self, broad: Select, tables: [Table], edit budget: Budget)
 // A quick test that rules out most queries: each table, constant and output needs a row for it.
 pub fn Chase.may_match(self, broad: Select) -> Bool {
   if broad.outputs.size != @outputs.size { return false }
+  if @is_closed
+      and broad.outputs.first() is some(:cell(cell))
+      and @output_tables & table_bit(broad.tables[cell.source]) == 0 {
+    return false
+  }
+
   if not broad.tables.all(table => @in_table.has(table)) { return false }
   for condition in broad.conditions {
     (:cell(cell), :constant(constant)) = (condition.left, condition.right) else continue
@@ -66,6 +73,21 @@ pub fn Chase.may_match(self, broad: Select) -> Bool {
   }
 
   true
+}
+
+// Each new query meets every group's chase, and these bits spare it a look inside most of them.
+fn table_bit(table: Size) -> u64 { u64(1) << (table % 64) }
+
+fn Chase.find_output_tables(self, tables: [Table]) -> u64 {
+  output = @outputs.first() else return 0
+  var bits: u64 = 0
+  for table, _ in @in_table {
+    for column in 0..tables[table].columns.size {
+      if @is_held(output, table, column) { bits |= table_bit(table) }
+    }
+  }
+
+  bits
 }
 
 fn Chase.is_held(self, slot: Size, table: Size, column: Size) -> Bool {

@@ -3,7 +3,7 @@ import ./containment { find_mapping }
 import ./deduction { deduce }
 import ./evidence { Equivalence, Evidence }
 import ./keyed_search { find_evidence, prepare }
-import ./keys { give_same_rows }
+import ./keys { give_same_rows, meets_keys }
 import ./mapping { identity, image }
 import ./query { Query }
 import ./schema { Table }
@@ -26,15 +26,12 @@ pub fn Reduction.then(self, take next: Reduction) -> Reduction {
 pub fn reduce(query: Query, tables: [Table], steps: Size) -> Reduction {
   claim give_same_rows(query.select, result.core.select, tables)
 
-  var reduction = merge_sources(query, tables, steps)
-  if not reduction.core.is_impossible() {
-    may_merge_more = reduction.is_undecided
-    reduction = reduction.then(fold_sources(reduction.core, steps))
-    if reduction.core.select.tables.any(table => not tables[table].foreign_keys.is_empty()) {
-      reduction = reduction.then(drop_lookups(reduction.core, tables, steps))
-    }
-
-    reduction.is_undecided = reduction.is_undecided or may_merge_more
+  reduction = if query.is_impossible() {
+    without_rows(query, Evidence([]))
+  } else if meets_keys(query.select, tables) {
+    reduce_by_keys(query, tables, steps)
+  } else {
+    fold_sources(query, steps)
   }
 
   if not reduction.evidence.holds(query, reduction.core, tables) {
@@ -44,9 +41,20 @@ pub fn reduce(query: Query, tables: [Table], steps: Size) -> Reduction {
   reduction
 }
 
+fn reduce_by_keys(query: Query, tables: [Table], steps: Size) -> Reduction {
+  merged = merge_sources(query, tables, steps)
+  if merged.core.is_impossible() { return merged }
+
+  var reduction = merged.then(fold_sources(merged.core, steps))
+  if reduction.core.select.tables.any(table => not tables[table].foreign_keys.is_empty()) {
+    reduction = reduction.then(drop_lookups(reduction.core, tables, steps))
+  }
+
+  Reduction { ..reduction, is_undecided: reduction.is_undecided or merged.is_undecided }
+}
+
 // Keeps one of each set of sources that the keys make one row, with all that they say of it.
 fn merge_sources(query: Query, tables: [Table], steps: Size) -> Reduction {
-  if query.is_impossible() { return without_rows(query, Evidence([])) }
   chase = prepare(query, tables, steps) else return unchanged(query)
   if chase.is_impossible { return without_rows(query, chase.evidence([])) }
 
