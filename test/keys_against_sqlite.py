@@ -1,0 +1,210 @@
+#!/usr/bin/env python3
+"""Files random queries on tables with keys. SQLite judges the answers and enforces the keys, and
+each printed mapping is checked as a reader would check it. The argument is a seed."""
+import os
+import random
+import re
+import shutil
+import sqlite3
+import subprocess
+import sys
+
+rng = random.Random(int(sys.argv[1]) if sys.argv[1:] else 1)
+
+# Each table has the columns a, b and c. These are its NOT NULL columns, its unique keys and its
+# foreign keys. The last two tables form a circle.
+TABLES = {
+    "r": ("a", ["a", "b", "ac"], [("c", "r", "a")]),
+    "s": ("ab", ["ab"], [("a", "r", "a"), ("c", "r", "b")]),
+    "t": ("a", [], [("ba", "s", "ab"), ("bc", "r", "ac"), ("c", "u", "a")]),
+    "u": ("ab", ["a"], [("b", "v", "a")]),
+    "v": ("abc", ["a"], [("b", "u", "a"), ("c", "v", "a")]),
+}
+
+
+def agree(*arguments, check=True):
+    command = [os.environ["PROGRAM"], *arguments]
+    return subprocess.run(command, check=check, capture_output=True, text=True)
+
+
+def table_sql(table):
+    required, unique, foreign = TABLES[table]
+    parts = [f"{column} INT{' NOT NULL' * (column in required)}" for column in "abc"]
+    parts += [f"UNIQUE ({', '.join(key)})" for key in unique]
+    parts += [f"FOREIGN KEY ({', '.join(key)}) REFERENCES {to} ({', '.join(of)})" for key, to, of in foreign]
+    return f"CREATE TABLE {table} ({', '.join(parts)});"
+
+
+def random_query():
+    """Returns its sources' tables by alias, its outputs and its equalities."""
+    sources, equalities = {"x0": rng.choice(list(TABLES))}, []
+    for at in range(1, rng.randint(1, 3)):
+        old, new = rng.choice(list(sources)), f"x{at}"
+        _, unique, foreign = TABLES[sources[old]]
+        joins = foreign + [(key, sources[old], key) for key in unique] + [("", rng.choice(list(TABLES)), "")]
+        columns, sources[new], others = rng.choice(joins)
+        equalities += [(f"{old}.{column}", f"{new}.{other}") for column, other in zip(columns, others)]
+
+    def cell():
+        return f"{rng.choice(list(sources))}.{rng.choice('abc')}"
+
+    equalities += [(cell(), rng.choice([cell(), cell(), "0", "1"])) for _ in range(rng.randint(0, 2))]
+    return sources, [rng.choice(["x0.a"] * 5 + [cell()] * 4 + ["NULL"])], equalities
+
+
+def select_sql(sources, outputs, equalities):
+    tables = ", ".join(f"{table} {alias}" for alias, table in sources.items())
+    conditions = " AND ".join(["1 = 1"] + [" = ".join(sides) for sides in equalities])
+    return f"SELECT DISTINCT {outputs[0]} AS o FROM {tables} WHERE {conditions}"
+
+
+def check_mapping(broad, narrow, lines):
+    """Follows the printed lines on the narrow query. A cell is filled if it's known not to be null."""
+    tables, leaders, filled = dict(narrow[0]), {}, {"0", "1"}
+
+    def find(term):
+        return find(leaders[term]) if term in leaders else term
+
+    def unite(left, right):
+        kept, dropped = sorted([find(left), find(right)], key=lambda term: not term.isdigit())
+        if kept != dropped:
+            leaders[dropped] = kept
+
+    def is_filled(term):
+        return any(find(other) == find(term) for other in filled)
+
+    def table_of(row):
+        """Checks a promised row, such as s(x0.b, x0.a), the first time that it's named."""
+        if row not in tables:
+            parent, inside = row[0], row[2:-1]
+            child = next(inside[:end] for end in range(len(inside)) if inside[end] == "." and is_whole(inside[:end]))
+            columns = inside.replace(f"{child}.", "").replace(", ", "")
+            [others] = [of for key, to, of in TABLES[table_of(child)][2] if (key, to) == (columns, parent)]
+            for column, other in zip(columns, others):
+                assert is_filled(f"{child}.{column}"), row
+                unite(f"{child}.{column}", f"{row}.{other}")
+            tables[row] = parent
+            filled.update(f"{row}.{column}" for column in TABLES[parent][0])
+        return tables[row]
+
+    filled.update(f"{alias}.{column}" for alias, table in tables.items() for column in TABLES[table][0])
+    for sides in narrow[2]:
+        unite(*sides)
+        filled.update(sides)
+    for first, second, key in re.findall(r"^  (.*) = (.*), by the key \((.*)\)$", lines, re.M):
+        assert table_of(first) == table_of(second) and key.replace(", ", "") in TABLES[tables[first]][1]
+        for column in key.split(", "):
+            assert is_filled(f"{first}.{column}") and find(f"{first}.{column}") == find(f"{second}.{column}")
+        for column in "abc":
+            unite(f"{first}.{column}", f"{second}.{column}")
+    if find("0") == find("1"):
+        return
+
+    mapping = dict(re.findall(r"^  \w AS (\w+) -> (.*)$", lines, re.M))
+    assert {alias: table_of(row) for alias, row in mapping.items()} == broad[0]
+
+    def image(term):
+        return f"{mapping[term[:-2]]}{term[-2:]}" if "." in term else term
+
+    assert find(image(broad[1][0])) == find(narrow[1][0])
+    required = [(f"{alias}.{column}",) * 2 for alias, table in broad[0].items() for column in TABLES[table][0]]
+    for left, right in broad[2] + required:
+        assert is_filled(image(left)) and find(image(left)) == find(image(right))
+
+
+def is_whole(name):
+    return name.count("(") == name.count(")")
+
+
+def clear():
+    for table in TABLES:
+        database.execute(f"DELETE FROM {table}")
+
+
+def orphans():
+    return database.execute("PRAGMA foreign_key_check").fetchall()
+
+
+def fill_at_random(folder):
+    """The keys are obeyed, as rows that break them are left out or deleted."""
+    clear()
+    for table in list(TABLES) * rng.randint(1, 8):
+        database.execute(f"INSERT OR IGNORE INTO {table} VALUES (?, ?, ?)", rng.choices([0, 1, 2, None], k=3))
+    while orphans():
+        table, row, _, _ = orphans()[0]
+        database.execute(f"DELETE FROM {table} WHERE rowid = ?", [row])
+    os.makedirs(folder)
+    for table in TABLES:
+        with open(f"{folder}/{table}.csv", "w") as file:
+            lines = [",".join("" if cell is None else str(cell) for cell in row) for row in rows(table)]
+            file.write("\n".join(["a,b,c"] + lines) + "\n")
+
+
+def parse_csv(text):
+    return [tuple(int(cell) if cell else None for cell in line.split(",")) for line in text.splitlines()[1:]]
+
+
+def rows(view):
+    return set(database.execute(f"SELECT * FROM {view}"))
+
+
+queries = {f"q{number}": random_query() for number in range(300)}
+script = [table_sql(table) for table in TABLES]
+script += [f"CREATE VIEW {name} AS {select_sql(*query)};" for name, query in queries.items()]
+with open("all.sql", "w") as file:
+    file.write("\n".join(script))
+database = sqlite3.connect(":memory:")
+database.executescript("\n".join(script))
+assert "undecided" not in agree("add", "all.sql").stdout
+
+names = list(queries)
+reduced = {name: re.search("^Reduced: (.*)$", agree("show", name).stdout, re.M)[1] for name in names}
+groups = [line.split(", ") for line in agree("duplicates").stdout.splitlines()]
+links, path = [], []
+for line in agree("hierarchy").stdout.splitlines():
+    path[(len(line) - len(line.lstrip())) // 2 :] = [line.split()[0]]
+    if len(path) > 1:
+        links.append(tuple(path[-2:]))
+assert len(groups) > 10 and len(links) > 100
+
+for turn in range(40):
+    fill_at_random(f"data{turn}")
+    answers = {name: rows(name) for name in names}
+    for name in names:
+        assert set(database.execute(reduced[name])) == answers[name], name
+    for group in groups:
+        assert all(answers[name] == answers[group[0]] for name in group), group
+    for broad, narrow in links:
+        assert answers[broad] >= answers[narrow], (broad, narrow)
+
+    # With one more row, which may break a key, a run gives the written query's rows or stops.
+    for name in rng.sample(names, 4):
+        assert set(parse_csv(agree("run", name, f"data{turn}").stdout)) == answers[name], name
+    table, row = rng.choice(list(TABLES)), rng.choices([0, 1, 2], k=3)
+    with open(f"data{turn}/{table}.csv", "a") as file:
+        file.write(",".join(map(str, row)) + "\n")
+    loose = sqlite3.connect(":memory:")
+    loose.executescript(re.sub(r", UNIQUE \(.*?\)", "", "\n".join(database.iterdump())))
+    loose.execute(f"INSERT INTO {table} VALUES (?, ?, ?)", row)
+    for name in rng.sample(names, 6):
+        done = agree("run", name, f"data{turn}", check=False)
+        if done.returncode == 0:
+            assert set(parse_csv(done.stdout)) == set(loose.execute(f"SELECT * FROM {name}")), name
+        else:
+            assert (done.returncode, done.stdout) == (2, "") and f"data{turn}/{table}.csv:" in done.stderr
+
+pairs = [rng.sample(group, 2) for group in groups] + rng.sample(links, 100) + [rng.sample(names, 2) for _ in range(100)]
+for first, second in pairs:
+    shutil.rmtree("why", ignore_errors=True)
+    _, *parts = agree("compare", first, second, "--save", "why").stdout.split("\n\n")
+    for part, (folder, other, giver) in zip(parts, [("only-second", first, second), ("only-first", second, first)]):
+        if part.startswith(f"{other} contains {giver},"):
+            check_mapping(queries[other], queries[giver], part)
+            continue
+        clear()
+        for file_name in os.listdir(f"why/{folder}"):
+            with open(f"why/{folder}/{file_name}") as file:
+                database.executemany(f"INSERT INTO {file_name[0]} VALUES (?, ?, ?)", parse_csv(file.read()))
+        row = database.execute("VALUES " + re.match(rf"{other} lacks the row (\(.*\)), which", part)[1]).fetchone()
+        assert not orphans() and row in rows(giver) - rows(other), part
+        assert row in parse_csv(agree("run", giver, f"why/{folder}").stdout), part
