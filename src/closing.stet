@@ -99,15 +99,13 @@ fn Chase.laps(self, reference: Reference) -> Size {
   var laps = Size(0), row = reference.row
   while @rows[row].origin is some(origin) {
     row = origin.row
-    if origin.key == reference.key and @rows[row].table == @rows[reference.row].table { laps += 1 }
+    if @have_same_key(origin, reference) { laps += 1 }
   }
 
   laps
 }
 
-// Few joins should hold by chance, so the least shared parents are tried first, and the query's own
-// rows only serve to close a circle. One that's at least half as deep as the child comes before the
-// others, so that as a circle is followed further, it gets both longer and further from the query.
+// The query's own rows only serve to close a circle.
 fn Chase.assume_parent(
   edit self,
   reference: Reference,
@@ -118,11 +116,7 @@ fn Chase.assume_parent(
   key = tables[@rows[reference.row].table].foreign_keys[reference.key]
   parents = @rows_of(key.parent)
     .filter(parent => @are_filled(parent, key.parent_columns))
-    .sorted_by(parent => {
-      is_shallow = 2 * @rows[parent].depth < @rows[reference.row].depth
-      (parent < @source_count, is_shallow, @rows[parent].shares)
-    })
-
+    .sorted_by(parent => @rank(parent, reference))
   for parent in parents {
     if parent < @source_count and @laps(reference) == 0 { break }
     kept = @assumptions.size
@@ -131,6 +125,21 @@ fn Chase.assume_parent(
   }
 
   false
+}
+
+// Few joins should hold by chance. So the best parent was promised by the same foreign key, and is
+// little shared. It's also midway from the query's own rows to the child, so that as a circle is
+// followed further, it gets both longer and further from those.
+fn Chase.rank(self, parent: Size, reference: Reference) -> (Bool, Bool, Bool, Size) {
+  ChaseRow { origin, depth, shares, .. } = @rows[parent]
+  child_depth = @rows[reference.row].depth
+  is_alike = origin is some(other) and @have_same_key(other, reference) and parent != reference.row
+  is_midway = child_depth <= 2 * depth and 4 * depth <= 3 * child_depth
+  (origin is none, not is_alike, not is_midway, shares)
+}
+
+fn Chase.have_same_key(self, first: Reference, second: Reference) -> Bool {
+  first.key == second.key and @rows[first.row].table == @rows[second.row].table
 }
 
 // Returns false if that would change one of the query's own values, or break a unique key.

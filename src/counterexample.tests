@@ -94,7 +94,9 @@ test "under keys, the model agrees with each counterexample, and finds none wher
       random_keyed_query(edit rng, tables, outputs).select,
     )
     finding = find_evidence(other, giver, tables, default_steps)
-    match find_counterexample(giver, other, tables, default_steps) {
+    refutation = find_counterexample(giver, other, tables, default_steps)
+    expect may_circle or refutation is :found(_) | :none_exists
+    match refutation {
       :found(example) => {
         expect model_obeys(example.database, tables) and finding is not :found(_)
         expect model_answer(giver.select, example.database).has(example.row)
@@ -104,7 +106,7 @@ test "under keys, the model agrees with each counterexample, and finds none wher
         database = random_obeying_rows(edit rng, tables)
         expect model_answer(other, database).has_all(model_answer(giver.select, database))
       }
-      :undecided | :left_open => expect may_circle
+      :undecided | :left_open => {}
     }
   }
 }

@@ -51,6 +51,13 @@ test "most questions on a circle are decided" {
   expect finding_for(bosses, "SELECT o.id FROM t o, t a WHERE a.boss = a.id", everyone)
     == :no_mapping
   expect finding_for(bosses, "SELECT c.id {third}", "SELECT boss FROM t") == :no_mapping
+
+  two_bosses = bosses.replace(");", ", mentor INT NOT NULL REFERENCES t);")
+  expect finding_for(
+    two_bosses,
+    "SELECT 1 FROM t WHERE boss = {each("id", "mentor")}",
+    "SELECT 1 FROM t",
+  ) == :no_mapping
 }
 
 test "a containment that holds only because tables are finite is left open" {
@@ -105,11 +112,24 @@ test "evidence is found whenever making every deduction leads to a mapping" (
   for _ in 0..10 {
     broad = random_keyed_query(edit rng, tables, outputs).select
     is_mapped = find_mapping(broad, chased, default_steps) is :found(_)
-    match find_evidence(broad, narrow, tables, default_steps) {
-      :found(_) => expect is_mapped or may_circle
-      :no_mapping => expect not is_mapped
-      :undecided => expect may_circle and not is_mapped
-    }
+    finding = find_evidence(broad, narrow, tables, default_steps)
+    expect if is_mapped { finding is :found(_) } else { may_circle or finding == :no_mapping }
+  }
+}
+
+test "circles of plain references to primary keys leave nothing open" (seed: Int) {
+  var rng = random.new(seed)
+  sql = List.filled_by(2, at => {
+    references = ["b", "c"].map(column => "{column} INT NOT NULL REFERENCES t{rng.below(2)}")
+    "CREATE TABLE t{at} (a INT PRIMARY KEY, {references.join(", ")});"
+  })
+
+  tables = filed(sql.join(""), []).tables
+  for _ in 0..10 {
+    outputs = rng.below(2)
+    (broad, narrow) =
+      (random_keyed_query(edit rng, tables, outputs), random_keyed_query(edit rng, tables, outputs))
+    expect find_evidence(broad.select, narrow, tables, default_steps) != :undecided
   }
 }
 
