@@ -1,5 +1,6 @@
 import random
-import ./samples { random_sql, typed_tables }
+import ./intake { Script, add_scripts }
+import ./samples { filed, keyed_tables, random_sql, typed_tables }
 import ./search { default_steps }
 
 fn Catalog.add_sql(edit self, sql: Str, steps: Size = default_steps) -> List<Addition> {
@@ -75,6 +76,31 @@ test "what's filed is already there in any spelling, whatever has happened since
     if rng.below(2) == 0 { catalog.retry(default_steps) }
     expect catalog.add_sql(respelled(edit rng, sql)).all(addition => addition == :already_there)
   }
+}
+
+test "under keys too, what's filed is already there whatever has happened since" (seed: Int) {
+  var rng = random.new(seed), catalog = filed(keyed_tables, [])
+  var sql = copy keyed_tables, names: List<Text> = ["r", "s"]
+  for at in 0..4 {
+    view = "CREATE VIEW q{at} AS {random_sql(edit rng, names.first_items(4))};"
+    _ = catalog.add_sql(view, [0, 20, default_steps][rng.below(3)])
+    sql.add(view)
+    names.push("q{at}")
+    if rng.below(2) == 0 { catalog.retry(default_steps) }
+    summary = add_scripts(
+      edit catalog,
+      [Script { file: "again", sql: respelled(edit rng, sql) }],
+      default_steps,
+    )
+    expect summary.already_there == names.size and catalog.check()
+  }
+}
+
+test "the check rejects evidence that rests on a key which the table lacks" {
+  var catalog = filed(keyed_tables, ["SELECT x.a FROM r x, r y WHERE x.b = y.a"])
+  expect catalog.check()
+  catalog.tables[0].foreign_keys.clear()
+  expect not catalog.check()
 }
 
 test "the check rejects a query that's in the wrong group" {

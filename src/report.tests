@@ -2,9 +2,9 @@
 // between each two queries as they were written.
 import random
 import tasks
-import ./containment { find_mapping }
 import ./intake { Script, add_scripts }
-import ./samples { random_sql, typed_tables }
+import ./keyed_search { find_evidence }
+import ./samples { keyed_tables, random_sql, typed_tables }
 import ./search { default_steps }
 
 // What the hierarchy says of each name: its group's names, and the groups that it's indented below.
@@ -45,7 +45,9 @@ fn expect_true_lists(catalog: Catalog) {
 
   for a, broad in catalog.entries {
     for b, narrow in catalog.entries {
-      finding = find_mapping(broad.written.query.select, narrow.written.query, default_steps)
+      finding = find_evidence(
+        broad.written.query.select, narrow.written.query, catalog.tables, default_steps,
+      )
       if reading.says_contains(a, b) {
         expect finding is :found(_)
       } else if not open.lines().has("{reading.leader(a)} may contain {reading.leader(b)}") {
@@ -57,6 +59,7 @@ fn expect_true_lists(catalog: Catalog) {
 
 test "through any changes, a containment is listed or else is listed as undecided" (seed: Int) {
   var rng = random.new(seed), catalog = Catalog()
+  tables = each(typed_tables, keyed_tables)
   selects = List.filled_by(6, _ => random_sql(edit rng, ["r", "r", "r", "s"]))
   for turn in 0..14 {
     steps = Size([0, 10, 20, 40, default_steps][rng.below(5)])
@@ -65,7 +68,7 @@ test "through any changes, a containment is listed or else is listed as undecide
       0 => catalog.retry(steps)
       1 if not names.is_empty() => catalog.remove([names[rng.below(names.size)]])
       else => {
-        sql = "{typed_tables} CREATE VIEW q{turn} AS {selects[rng.below(selects.size)]}"
+        sql = "{tables} CREATE VIEW q{turn} AS {selects[rng.below(selects.size)]}"
         expect add_scripts(edit catalog, [Script { file: "drawn", sql }], steps).queries == 1
       }
     }

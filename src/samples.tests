@@ -111,6 +111,12 @@ pub const typed_tables = """
   CREATE TABLE s (a INT, b INT, c TEXT NOT NULL);
   """
 
+// The same with keys, one of which is part of another.
+pub const keyed_tables = """
+  CREATE TABLE r (a INT PRIMARY KEY, b INT REFERENCES r, c TEXT, UNIQUE (a, c));
+  CREATE TABLE s (a INT, b INT UNIQUE, c TEXT NOT NULL, FOREIGN KEY (a, c) REFERENCES r (a, c));
+  """
+
 // Returns a SELECT from some of these names. It has the columns a, b and c, as `typed_tables` do,
 // so it can be a source in its turn. Its constants are the first that a counterexample makes up.
 pub fn random_sql(edit rng: random.Rng, names: [Text]) -> Text {
