@@ -43,14 +43,16 @@ pub inline fn find_prepared(
 ) -> Finding<Evidence> {
   claim if result is :found(evidence) { evidence.holds(broad, narrow, tables) }
   claim if result is :no_mapping { has_no_mapping(broad, narrow) }
-  claim if find_mapping returned :undecided { result is :undecided }
+  claim if find_mapping returned :undecided or find_in_chase returned :undecided {
+    result is :undecided
+  }
 
   match find_mapping(broad, narrow, steps) {
     :found(mapping) => checked(Evidence(mapping), broad, narrow, tables)
     :undecided => :undecided
     :no_mapping => {
       known = chase else return :no_mapping
-      if known.is_closed and not known.may_match(broad) { return :no_mapping }
+      if not known.may_match(broad) { return :no_mapping }
       find_in_chase(broad, narrow, copy known, tables, steps)
     }
   }

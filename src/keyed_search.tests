@@ -65,6 +65,13 @@ test "a containment that holds only because tables are finite is left open" {
   expect finding_for(tables, "SELECT boss FROM t", "SELECT id FROM t") == :undecided
 }
 
+test "a circle that can't be closed leaves a question open, unless the widths differ" {
+  tables = "CREATE TABLE t (id INT UNIQUE, next INT NOT NULL UNIQUE REFERENCES t (id));"
+  expect finding_for(tables, "SELECT next FROM t WHERE next = id", "SELECT next FROM t")
+    == :undecided
+  expect finding_for(tables, "SELECT next, id FROM t", "SELECT next FROM t") == :no_mapping
+}
+
 // Returns the query after one more deduction, unless that doesn't follow.
 fn after(query: Query, deduction: Deduction, tables: [Table]) -> Query? {
   if query.is_impossible() { none } else { deduce(query, [deduction], tables)?.query }

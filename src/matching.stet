@@ -6,8 +6,9 @@ part of chase
 // `mapped` has a row for each of the broad query's sources.
 pub type Match = mapped(List<Size>) | unmapped | left_open
 
-// After `unmapped`, the chase is closed or impossible.
 pub fn Chase.find_match(edit self, broad: Select, tables: [Table], edit budget: Budget) -> Match {
+  claim if succeeds and result is :unmapped { @is_closed or @is_impossible }
+
   max_laps = laps_for(broad)
   loop {
     if not @is_closed { @close(max_laps, tables, edit budget) }
@@ -51,11 +52,12 @@ fn Chase.find_targets(self, broad: Select, tables: [Table], edit budget: Budget)
   mapping.map(source => rows[source])
 }
 
-// A quick test that rules out most queries: each table, constant and output needs a row for it.
+// A quick test that rules out most queries: in a closed chase, each table, constant and output
+// needs a row for it.
 pub fn Chase.may_match(self, broad: Select) -> Bool {
   if broad.outputs.size != @outputs.size { return false }
-  if @is_closed
-      and broad.outputs.first() is some(:cell(cell))
+  if not @is_closed { return true }
+  if broad.outputs.first() is some(:cell(cell))
       and @output_tables & table_bit(broad.tables[cell.source]) == 0 {
     return false
   }

@@ -23,8 +23,8 @@ pub spec fn NamedQuery.is_table(self, table: Int, tables: [Table]) -> Bool {
     }
 }
 
-// Returns the query for all of a table. Its NOT NULL columns become conditions, which is the only
-// way in which the schema affects a comparison.
+// Returns the query for all of a table. Its NOT NULL columns become conditions, so apart from the
+// keys, a comparison needs nothing else of the schema.
 pub fn whole_table(table: Size, tables: [Table]) -> NamedQuery {
   require table < tables.size
   claim result.is_table(table, tables)
