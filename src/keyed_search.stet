@@ -28,6 +28,7 @@ pub fn find_evidence(
 ) -> Finding<Evidence> {
   claim if result is :found(evidence) { evidence.holds(broad, narrow, tables) }
   claim if result is :no_mapping { has_no_mapping(broad, narrow) }
+  claim if find_prepared returned :undecided { result is :undecided }
 
   find_prepared(broad, narrow, prepare(narrow, tables, steps), tables, steps)
 }
