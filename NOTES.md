@@ -52,7 +52,7 @@ SPEC.md is a short brief. These are the choices that the owner may want to make 
 - `compare` never changes the catalog. It reports a search of its own that runs out of steps as undecided, and only `retry` records a new answer for an undecided pair.
 - `duplicates` and `hierarchy` warn on standard error while any pair is undecided.
 - A counterexample has at most one row for each table in the reduced query's FROM, and the rows that foreign keys need. Outside foreign keys' columns, it has nulls only if it wouldn't work without them.
-- A circle of foreign keys leaves a question open only if neither a mapping nor a finite database is found that settles it. `undecided` lists such a pair, and more steps may not decide it.
+- A circle of foreign keys leaves a question open only if neither a mapping nor a finite database is found that settles it. `undecided` lists such a pair, and more steps may not decide it. If no finite database is found for a query at all, that's every pair of its width in which it's the narrower and no mapping is found.
 - `--save` never replaces a file, and makes no folder if there's nothing to save. Anything named only-first or only-second counts as an earlier comparison, even an empty folder or what an interrupted save left.
 - In CSV, the header names the columns, in any order, and others are ignored. An empty cell is a null and `""` is an empty text. Numbers are plain decimals, compared exactly, so 1.50 equals 1.5. A null in a NOT NULL column stops the run.
 - In a CSV file of one column, a blank line is a row with a null, even if it's the last. In a wider file, blank lines are skipped.

@@ -15,7 +15,7 @@ import ./schema { Table }
 pub type GroupId = distinct Int
 
 // `broader` has the mapping of each broader group's core onto this one's. `undecided` has the
-// groups for which that search ran out of steps.
+// groups for which that search was undecided.
 pub data Group {
   core: Query,
   broader: Map<GroupId, Evidence> = Map(),
@@ -43,8 +43,8 @@ pub Hierarchy is Bytes {
 // `evidence` leads from a query to its group's core.
 pub data Placement { group: GroupId, evidence: Equivalence }
 
-// Every pair of groups is linked, or is on record as undecided, or really has no mapping. So a pair
-// can't leave the record until it has been decided.
+// Every pair of groups is linked, or is on record as undecided, or really has no mapping that works
+// without keys. So a pair can't leave the record until it has been decided.
 pub spec fn Hierarchy.is_complete(self) -> Bool {
   every narrow, below in @groups {
     every broad, above in @groups { broad == narrow or below.accounts_for(broad, above.core) }

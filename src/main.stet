@@ -26,7 +26,7 @@ data Options {
 }
 
 type Command =
-  | add(files: Files)  // file the CREATE TABLE and CREATE VIEW statements in SQL files
+  | add(files: Files)  // file the tables, keys and queries in SQL files
   | duplicates         // list the queries that give the same rows, a group on each line
   | hierarchy          // list each group below the broader ones that contain it
   | show(query: Text)  // print a query, its reduced form and its neighbors
@@ -34,7 +34,7 @@ type Command =
   | compare(first: Text, second: Text, Compare)
   | run(query: Text, data: cli.File)  // run a reduced form on a folder of CSV files
   | remove(queries: Names)            // take queries out of the catalog
-  | undecided                         // list the searches that ran out of steps
+  | undecided                         // list the searches that were left undecided
   | retry                             // run those searches again, usually with more --steps
 
 data Compare {
