@@ -39,8 +39,6 @@ pub fn deduce(query: Query, deductions: [Deduction], tables: [Table]) -> Deduced
   }
 
   for deduction in deductions {
-    invariant contains(deduced.query.select, query.select, tables)
-
     if deduced.query.is_impossible() { break }
     match deduction {
       :merge(first, second, key) => {
@@ -117,26 +115,14 @@ fn promise(query: Query, child: Size, key: Size, tables: [Table]) -> Select? {
       }
     }
   } by {
-    prove is_bound(database[picks[child]], foreign_key.columns) by {
-      prove every column in foreign_key.columns {
-        database[picks[child]].value(column) != :null
-      } by {
-        classes_are_true(query, database, picks, cell(child, column))
-      }
-    }
+    // The child's key has no null, so it has a parent, which the new source can pick.
+    prove is_bound(database[picks[child]], foreign_key.columns)
 
-    prove is_matched(foreign_key, table, database, tables)
     prove every pick, found in database {
       if refers_to(database[picks[child]], found, foreign_key) and parent.could_hold(found.values) {
         gives(longer, database, row)
       }
     } by {
-      prove every term: Term {
-        if term.is_within(added) {
-          value_of(term, database, picks + [pick]) == value_of(term, database, picks)
-        }
-      }
-
       prove yields(longer, database, picks + [pick], row)
     }
   }

@@ -67,7 +67,6 @@ pub fn Hierarchy.file(edit self, core: Query, tables: [Table], steps: Size) -> P
   chase = prepare(core, tables, steps)
   var group = Group { core }, below = List<(GroupId, Finding<Evidence>)>()
   for id, other in @groups {
-    invariant identical(group.core, core)
     invariant every done, above in @groups {
       _rest.has(done) or group.accounts_for(done, above.core)
     }

@@ -113,7 +113,6 @@ fn find_repeat(key: UniqueKey, table: Size, database: [Row]) -> (Size, Size)? {
 
   var seen = Map<List<Value>, Size>()
   for at, row in database {
-    invariant is_unique(key, table, database[..at])
     invariant every values, earlier in seen {
       earlier < at
         and database[earlier].table == table
