@@ -72,6 +72,16 @@ test "a circle that can't be closed leaves a question open, unless the widths di
   expect finding_for(tables, "SELECT next, id FROM t", "SELECT next FROM t") == :no_mapping
 }
 
+test "a key of a circle is followed even if none of the query's own rows needs that" {
+  tables = """
+    CREATE TABLE t (a INT PRIMARY KEY, b INT NOT NULL REFERENCES t, c INT NOT NULL REFERENCES t);
+    CREATE TABLE u (a INT PRIMARY KEY, b INT NOT NULL REFERENCES t, c INT NOT NULL REFERENCES u);
+    """
+
+  narrow = "SELECT 1 FROM t, u WHERE u.b = t.a AND t.c = t.a"
+  expect finding_for(tables, "SELECT 1 FROM t WHERE b = c", narrow) == :no_mapping
+}
+
 // Returns the query after one more deduction, unless that doesn't follow.
 fn after(query: Query, deduction: Deduction, tables: [Table]) -> Query? {
   if query.is_impossible() { none } else { deduce(query, [deduction], tables)?.query }

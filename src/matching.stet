@@ -41,8 +41,11 @@ pub fn Chase.unfold(edit self, broad: Select, tables: [Table]) -> Bool {
   @replace_by_promise(reference, laps_for(broad), tables)
 }
 
+// Of two in one row, the less followed key is chosen, so that each gets parents of its own.
 fn Chase.nearest(self, assumptions: [Assumption]) -> Reference? {
-  assumptions.min_by(assumption => @rows[assumption.reference.row].depth)?.reference
+  assumptions
+    .map(assumption => assumption.reference)
+    .min_by(reference => (@rows[reference.row].depth, @laps(reference)))
 }
 
 fn Chase.find_targets(self, broad: Select, tables: [Table], edit budget: Budget) -> List<Size>? {
