@@ -7,7 +7,7 @@ import ./containment { search_for_mapping }
 import ./deduction { Deduction, Place }
 import ./evidence { Evidence }
 import ./query { Query }
-import ./schema { Table }
+import ./schema { ForeignKey, Table }
 import ./search { Budget }
 import ./select { Cell, Equality, Select, Term }
 import ./value { Value }

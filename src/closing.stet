@@ -69,12 +69,7 @@ fn Chase.give_parents(edit self, max_laps: Size, tables: [Table], edit budget: B
   var row = Size(0), is_complete = true
   while row < @rows.size {
     for at, key in tables[@rows[row].table].foreign_keys {
-      budget.spend(1 + @rows_of(key.parent).size)
-      if not @are_filled(row, key.columns) or not @is_live(row) { continue }
-      if @rows_of(key.parent).any(parent => @agree(row, key.columns, parent, key.parent_columns)) {
-        continue
-      }
-
+      if not @lacks_parent(row, key, edit budget) { continue }
       reference = Reference { row, key: at }
       if @assume_parent(reference, tables, edit budget) { continue }
       if @laps(reference) >= max_laps {
@@ -92,6 +87,13 @@ fn Chase.give_parents(edit self, max_laps: Size, tables: [Table], edit budget: B
   @is_closed = is_complete
   @output_tables = @find_output_tables(tables)
   true
+}
+
+fn Chase.lacks_parent(self, row: Size, key: ForeignKey, edit budget: Budget) -> Bool {
+  budget.spend(1 + @rows_of(key.parent).size)
+  @are_filled(row, key.columns)
+    and @is_live(row)
+    and not @rows_of(key.parent).any(parent => @agree(row, key.columns, parent, key.parent_columns))
 }
 
 // Returns how often the same foreign key was followed on the way to this row.

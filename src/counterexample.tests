@@ -85,6 +85,7 @@ test "under keys, the model agrees with each counterexample, and finds none wher
   seed: Int,
   may_circle: Bool,
 ) {
+  set_time_limit(120s)  // A tangled circle uses up each search's steps.
   var rng = random.new(seed)
   tables = random_keyed_tables(edit rng, may_circle)
   for _ in 0..5 {

@@ -67,14 +67,18 @@ fn find_in_chase(
   steps: Size,
 ) -> Finding<Evidence> {
   claim if result is :found(evidence) { evidence.holds(broad, narrow, tables) }
-  claim if Chase.find_match failed or Chase.find_match returned :left_open { result is :undecided }
+  claim if result is :no_mapping { Chase.find_match returned :unmapped }
 
   var budget = Budget(steps)
-  found = chase.find_match(broad, tables, edit budget) catch OutOfSteps(_) { return :undecided }
+  found = chase.find_match(broad, tables, edit budget) catch OutOfSteps(_) { :left_open }
   match found {
     :mapped(targets) => checked(chase.evidence(targets), broad, narrow, tables)
     :unmapped => :no_mapping
-    :left_open => :undecided
+    :left_open => {
+      var fresh = Chase(narrow, tables), second_budget = Budget(steps)
+      nearby = fresh.find_nearby(broad, tables, edit second_budget) catch OutOfSteps(_) { none }
+      checked(fresh.evidence(nearby else return :undecided), broad, narrow, tables)
+    }
   }
 }
 

@@ -9,7 +9,7 @@ fn finding_for(
   narrow: Str,
   steps: Size = default_steps,
 ) -> Finding<Evidence> {
-  catalog = filed(tables, [broad, narrow])
+  catalog = filed(tables, [broad, narrow], steps)
   find_evidence(
     catalog.entry("q0").written.query.select,
     catalog.entry("q1").written.query,
@@ -82,6 +82,19 @@ test "a key of a circle is followed even if none of the query's own rows needs t
   expect finding_for(tables, "SELECT 1 FROM t WHERE b = c", narrow) == :no_mapping
 }
 
+test "a near mapping is found in a circle that's too tangled to close" {
+  tables = """
+    CREATE TABLE t0 (a INT NOT NULL UNIQUE, b INT, c INT NOT NULL, UNIQUE (b, c),
+      FOREIGN KEY (b, c) REFERENCES t2 (a, c), FOREIGN KEY (c, a) REFERENCES t2 (a, c));
+    CREATE TABLE t2 (a INT NOT NULL, b INT NOT NULL UNIQUE, c INT NOT NULL, UNIQUE (a, c),
+      FOREIGN KEY (a, b) REFERENCES t2 (a, c), FOREIGN KEY (b, a) REFERENCES t0 (b, c));
+    """
+
+  broad = "SELECT y.a FROM t2 x, t2 y WHERE x.a = y.a AND x.b = y.c"
+  narrow = "SELECT x.a FROM t2 x, t0 y WHERE x.b = y.b AND x.a = y.c AND x.b = y.a AND x.c = y.c"
+  expect finding_for(tables, broad, narrow, 10_000) is :found(_)
+}
+
 // Returns the query after one more deduction, unless that doesn't follow.
 fn after(query: Query, deduction: Deduction, tables: [Table]) -> Query? {
   if query.is_impossible() { none } else { deduce(query, [deduction], tables)?.query }
@@ -121,6 +134,7 @@ test "evidence is found whenever making every deduction leads to a mapping" (
   seed: Int,
   may_circle: Bool,
 ) {
+  set_time_limit(120s)  // A tangled circle uses up each search's steps.
   var rng = random.new(seed)
   tables = random_keyed_tables(edit rng, may_circle)
   outputs = rng.below(2)

@@ -30,6 +30,29 @@ pub fn Chase.find_match(edit self, broad: Select, tables: [Table], edit budget: 
   }
 }
 
+// Looks for a mapping a level of promises at a time, with no assumptions. That can't show that
+// there's none, but it finds a near one in a circle that's too tangled to close.
+pub fn Chase.find_nearby(
+  edit self,
+  broad: Select,
+  tables: [Table],
+  edit budget: Budget,
+) -> List<Size>? {
+  for _ in 0..laps_for(broad) {
+    for row in 0..@rows.size {
+      for at, key in tables[@rows[row].table].foreign_keys {
+        if @lacks_parent(row, key, edit budget) { @promise(Reference { row, key: at }, tables) }
+      }
+    }
+
+    @merge_twins(tables)
+    if @is_impossible { return [] }
+    if @find_targets(broad, tables, edit budget) is some(targets) { return targets }
+  }
+
+  none
+}
+
 // A query's joins follow a circle round at most once for each of its sources. This is enough for
 // both the way to a closed circle and the way round it to be longer than that.
 fn laps_for(broad: Select) -> Size { 2 * broad.tables.size + 2 }

@@ -90,6 +90,7 @@ test "a copy of a row goes, and leaves its conditions" {
 }
 
 test "under keys, a core gives the model's rows, however few the steps" (seed: Int, steps: u8) {
+  set_time_limit(120s)  // A tangled circle uses up each search's steps.
   var rng = random.new(seed)
   tables = random_keyed_tables(edit rng)
   query = random_keyed_query(edit rng, tables, 2)
