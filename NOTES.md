@@ -1,17 +1,14 @@
 # Notes
 
 ## Open questions
-SPEC.md is a short brief. These are the choices that the owner may want to make differently.
-
-- **Should a table that's filed without its keys be able to get them?** It can't, since a filed table's keys never change. So an export whose key `ALTER`s an earlier version refused is now refused as having other keys, with its queries, and needs a new catalog.
-- **Should a table wait for a key whose `ALTER` is refused?** It doesn't, since a refused `ALTER` holds nothing back. The table is filed without that key, for good, so the mended export needs a new catalog too.
+None.
 
 ## Rules that always hold
 1. Two queries are called duplicates only with a mapping in each direction that anyone can check, and then they give the same rows on every database that obeys the declared keys, even one with nulls.
 2. A query is filed as narrower than another only if the other gives every row that it gives.
 3. A counterexample really gives a row in one query that the other lacks, on a database that its tables could hold and that obeys every key.
 4. A search that runs out of steps, or that a circle of foreign keys leaves open, is recorded as undecided, and never as a yes or a no. A pair stays on record until it's decided or removed.
-5. A query's reduced form uses only its own tables, and gives the same rows. `run` prints exactly the rows that the query as written gives on my data, or stops.
+5. A query's reduced form uses only its own tables, and gives the same rows if the keys hold. `run` prints exactly the rows that the query as written gives on my data, or stops. That's so with `--lenient` too, whatever keys are broken, and for the queries that it's built on.
 6. What I was told is filed stays filed. A crash, a full disk or another run never leaves half a change, and a damaged catalog is refused and not written over.
 7. A query that uses more than joins and equalities is refused by name, and never filed as something simpler.
 8. A query is never filed as if it selected from something other than what my files gave it.
@@ -19,12 +16,16 @@ SPEC.md is a short brief. These are the choices that the owner may want to make 
 10. No query is filed on a definition that the same `add` changes.
 11. One `--save` folder holds one comparison.
 12. A filed table's keys never change.
+13. With `--lenient`, each key that `run` checks and my data breaks gets its warning, and no other key does. No row of my data is skipped or altered.
+14. Without `--lenient`, a broken key stops `run`.
 
 ## Other rules
 - Queries arrive as SQL text, in the style that desktop databases write it. The program doesn't open their own files.
 - The order of a query's columns matters, and their names don't. Two queries that give the same columns in another order aren't duplicates.
 - A key is the same whatever the order of its columns, and stating it twice is harmless. So is a unique key on the primary key's columns. Messages and mappings list a key's columns as they were first declared.
 - A key that names a column twice is bad. `CONSTRAINT name` is read only before a key.
+- A table that's filed without its keys can't get them later. So an export whose key `ALTER`s an earlier version refused is now refused as having other keys, with its queries, and needs a new catalog.
+- A table doesn't wait for a key whose `ALTER` is refused. It's filed without that key, for good, so the mended export needs a new catalog too.
 - A refused `ALTER` gives its key to no definition. Of two that give a table different primary keys, the later is refused.
 - A definition that's refused for its other keys stays refused, even if it's only its `ALTER`s that give it those.
 - If a definition differs from the filed table in both its columns and its keys, the columns are reported. The NOT NULL that a primary key brings counts as part of the key.
@@ -57,3 +58,6 @@ SPEC.md is a short brief. These are the choices that the owner may want to make 
 - In CSV, the header names the columns, in any order, and others are ignored. An empty cell is a null and `""` is an empty text. Numbers are plain decimals, compared exactly, so 1.50 equals 1.5. A null in a NOT NULL column stops the run.
 - In a CSV file of one column, a blank line is a row with a null, even if it's the last. In a wider file, blank lines are skipped.
 - `run` prints each row once, with the lines sorted as text.
+- If a key is broken, `--lenient` also needs the file of a table without keys that the reduced form had dropped, as when only the keys kept the query from giving a row.
+- A lenient run that stops prints its reason, and no warnings.
+- A warning's count has commas, as other counts do: `1,200 rows break this key`. File names are sorted by their bytes, so capitals come first. Two keys whose warnings read the same each get a line.
