@@ -74,10 +74,12 @@ pub fn meets_keys(select: Select, tables: [Table]) -> Bool {
   select.tables.any(table => tables[table].has_keys())
 }
 
-// A row that breaks a key. Rows go by their positions in the database.
-pub data Breach { row: Size, fault: Fault }
+// A broken key, with the first row that breaks it and the number that do. Rows go by their
+// positions in the database.
+pub data Breach { row: Size, fault: Fault, count: Int }
 pub type Fault = repeats(UniqueKey, earlier: Size) | has_no_parent(ForeignKey)
 
+// Returns the first of `find_breaches`, without looking at the later keys.
 pub fn find_breach(database: [Row], tables: [Table]) -> Breach? {
   proved require fits(database, tables)
   claim (result is none) == obeys(database, tables)
@@ -87,31 +89,38 @@ pub fn find_breach(database: [Row], tables: [Table]) -> Breach? {
   for at, table in tables {
     if not present.has(at) { continue }
     for key in table.unique_keys {
-      if find_repeat(key, at, database) is some((row, earlier)) {
-        return Breach { row, fault: :repeats(key, earlier) }
-      }
+      if find_repeats(key, at, database) is some(breach) { return breach }
     }
 
     for key in table.foreign_keys {
-      if find_orphan(key, at, database) is some(row) {
-        return Breach { row, fault: :has_no_parent(key) }
-      }
+      if find_orphans(key, at, database) is some(breach) { return breach }
     }
   }
 
   none
 }
 
-// Returns a row and an earlier one with the same key.
-fn find_repeat(key: UniqueKey, table: Size, database: [Row]) -> (Size, Size)? {
-  claim if result is none { is_unique(key, table, database) }
-  claim if result is some((row, earlier)) {
-    earlier < row < database.size
-      and database[row].table == table
-      and have_same_key(database[row], database[earlier], key)
+// Returns a breach for each key that's broken.
+pub fn find_breaches(database: [Row], tables: [Table]) -> List<Breach> {
+  proved require fits(database, tables)
+  claim result.is_empty() == obeys(database, tables)
+
+  present = Set.of(database.map(row => row.table))
+  var breaches = List<Breach>()
+  for at, table in tables {
+    if not present.has(at) { continue }
+    breaches.append(table.unique_keys.filter_map(key => find_repeats(key, at, database)))
+    breaches.append(table.foreign_keys.filter_map(key => find_orphans(key, at, database)))
   }
 
-  var seen = Map<List<Value>, Size>()
+  breaches
+}
+
+// Finds the rows that have the same key as an earlier one.
+fn find_repeats(key: UniqueKey, table: Size, database: [Row]) -> Breach? {
+  claim (result is none) == is_unique(key, table, database)
+
+  var seen = Map<List<Value>, Size>(), breach: Breach? = none
   for at, row in database {
     invariant every values, earlier in seen {
       earlier < at
@@ -127,15 +136,18 @@ fn find_repeat(key: UniqueKey, table: Size, database: [Row]) -> (Size, Size)? {
 
     if row.table != table or has_null(row, key.columns) { continue }
     values = values_in(row, key.columns)
-    if seen.get(values) is some(earlier) { return (at, earlier) }
-    seen[values] = at
+    if seen.get(values) is some(earlier) {
+      count_stray(edit breach, at, :repeats(key, earlier))
+    } else {
+      seen[values] = at
+    }
   }
 
-  none
+  breach
 }
 
-// Returns a row that matches no row of the parent.
-fn find_orphan(key: ForeignKey, table: Size, database: [Row]) -> Size? {
+// Finds the rows that match no row of the parent.
+fn find_orphans(key: ForeignKey, table: Size, database: [Row]) -> Breach? {
   claim (result is none) == every child in database {
     if child.table == table and is_bound(child, key.columns) {
       any parent in database { refers_to(child, parent, key) }
@@ -157,12 +169,23 @@ fn find_orphan(key: ForeignKey, table: Size, database: [Row]) -> Size? {
     if row.table == key.parent { offered.add(values_in(row, key.parent_columns)) }
   }
 
+  var breach: Breach? = none
   for at, row in database {
     if row.table != table or has_null(row, key.columns) { continue }
-    if not offered.has(values_in(row, key.columns)) { return at }
+    if not offered.has(values_in(row, key.columns)) {
+      count_stray(edit breach, at, :has_no_parent(key))
+    }
   }
 
-  none
+  breach
+}
+
+fn count_stray(edit breach: Breach?, row: Size, take fault: Fault) {
+  if edit breach is some(first) {
+    first.count += 1
+  } else {
+    breach = Breach { row, fault, count: 1 }
+  }
 }
 
 pub fn check_reference(child: Row, parent: Row, key: ForeignKey) -> Bool {
