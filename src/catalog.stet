@@ -4,11 +4,12 @@ import graph
 import ./declaring { find_difference }
 import ./hierarchy { GroupId, Hierarchy, Placement }
 import ./keys { contains, give_same_rows }
+import ./layering { Layer }
 import ./named { NamedQuery, whole_table }
 import ./naming { stands_for }
 import ./parser { name_sql }
 import ./reduction { Reduction, reduce }
-import ./resolve { Unresolved, find_sources, resolve }
+import ./resolve { Unresolved, find_sources, read_layer, resolve }
 import ./schema { Table, name_key }
 import ./select { Select }
 import ./syntax { Definition, SelectSyntax }
@@ -150,6 +151,18 @@ fn Catalog.would_file_as(self, statement: Str, written: NamedQuery) -> Bool {
   }
 }
 
+// Reads a query's statement again, and returns its layer and the names in its FROM.
+pub fn Catalog.reread(self, entry: Entry) -> (Layer, List<Text>)? {
+  {
+    [only] = split_statements(entry.statement) else return none
+    :query(_, select) = syntax.parse(only) else return none
+    queries = find_sources(select.sources, name => @look_up(name))
+    some((read_layer(select, queries, @tables).0, select.sources.map(source => source.name)))
+  } catch _ {
+    none  // An earlier version may have read it differently.
+  }
+}
+
 // The query has the columns and the rows of the saved query or the table that has this name.
 pub spec fn Catalog.is_named(self, query: NamedQuery, name: Str) -> Bool {
   if @entries.get(name_key(name)) is some(entry) {
@@ -262,11 +275,15 @@ pub fn Entry.reduced(self) -> NamedQuery {
   NamedQuery { query: @reduction.core, aliases, labels: @written.labels }
 }
 
+// Returns the `name_key` of this query and of each that it's built on, however far below.
+pub fn Catalog.stack_of(self, entry: Entry) -> Set<Text> {
+  graph.reachable([name_key(entry.name)], key => @entries[key].built_on)
+}
+
 // A reduced form gives its query's rows only if the keys hold, so they're checked in every table
 // that it may rely on. That includes those that the queries below it have reduced away.
 pub fn Catalog.tables_to_read(self, entry: Entry) -> Set<Size> {
-  keyed = graph
-    .reachable([name_key(entry.name)], key => @entries[key].built_on)
+  keyed = @stack_of(entry)
     .keys()
     .flat_map(key => @entries[key].written.query.select.tables)
     .filter(table => @tables[table].has_keys())

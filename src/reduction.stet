@@ -41,6 +41,19 @@ pub fn reduce(query: Query, tables: [Table], steps: Size) -> Reduction {
   reduction
 }
 
+// Removes only the joins that are redundant on every database, even one that breaks keys.
+pub fn reduce_without_keys(query: Query, steps: Size) -> Query {
+  claim give_same_rows(query.select, result.select, [])
+
+  if query.is_impossible() { return query }
+  reduction = fold_sources(query, steps)
+  if not reduction.evidence.holds(query, reduction.core, []) {
+    panic("a core differs from its query")
+  }
+
+  reduction.core
+}
+
 fn reduce_by_keys(query: Query, tables: [Table], steps: Size) -> Reduction {
   merged = merge_sources(query, tables, steps)
   if merged.core.is_impossible() { return merged }

@@ -41,6 +41,22 @@ pub fn resolve(syntax: SelectSyntax, queries: List<NamedQuery>, tables: [Table])
   require queries.size == syntax.sources.size
   claim if succeeds { stands_for(result.query.select, syntax, queries) }
 
+  (layer, labels) = read_layer(syntax, queries, tables)
+  flat = flatten(layer, queries.map(query => query.query.select))
+  NamedQuery { query: Query(flat), aliases: aliases_for(syntax.sources, queries), labels }
+}
+
+// Returns what the SELECT does with its sources' columns, and the labels of its own.
+pub fn read_layer(
+  syntax: SelectSyntax,
+  queries: List<NamedQuery>,
+  tables: [Table],
+) -> (Layer, List<Text>) {
+  require queries.size == syntax.sources.size
+  claim if succeeds {
+    From { sources: syntax.sources, queries }.reads_as(syntax, result.0)
+  }
+
   spec from = From { sources: syntax.sources, queries }
   scope = Scope(syntax.sources, queries)
   var parts = List<List<Term>>(), labels = List<Text>()
@@ -74,8 +90,7 @@ pub fn resolve(syntax: SelectSyntax, queries: List<NamedQuery>, tables: [Table])
 
   layer = Layer { outputs: parts.flat_map(part => part), conditions }
   prove from.reads_as(syntax, layer)
-  flat = flatten(layer, queries.map(query => query.query.select))
-  NamedQuery { query: Query(flat), aliases: aliases_for(syntax.sources, queries), labels }
+  (layer, labels)
 }
 
 fn kind_of(term: Term, queries: [NamedQuery], tables: [Table]) -> Kind? {
