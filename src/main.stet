@@ -8,7 +8,7 @@ import ./comparison_report
 import ./counterexample { Counterexample }
 import ./evaluation { Rows, evaluate, has_no_repeats, is_answer }
 import ./intake { Script }
-import ./keys { Breach, find_breach, obeys }
+import ./keys { Breach, find_breach, find_breaches, obeys }
 import ./parser { name_sql }
 import ./problem { BrokenFile, Problem }
 import ./report
@@ -17,6 +17,7 @@ import ./search { default_steps }
 import ./select { Row }
 import ./store { StoreError }
 import ./table_csv
+import ./unfolding { evaluate_stages, tables_needed, unfold }
 
 // Finds which saved queries contain or equal each other.
 data Options {
@@ -32,10 +33,10 @@ type Command =
   | show(query: Text)  // print a query, its reduced form and its neighbors
   // print a mapping or a counterexample for each direction
   | compare(first: Text, second: Text, Compare)
-  | run(query: Text, data: cli.File)  // run a reduced form on a folder of CSV files
-  | remove(queries: Names)            // take queries out of the catalog
-  | undecided                         // list the searches that were left undecided
-  | retry                             // run those searches again, usually with more --steps
+  | run(query: Text, data: cli.File, Run)  // run a reduced form on a folder of CSV files
+  | remove(queries: Names)                 // take queries out of the catalog
+  | undecided                              // list the searches that were left undecided
+  | retry                                  // run those searches again, usually with more --steps
 
 data Compare {
   // also write each counterexample as CSV files, in only-first or only-second here
@@ -43,6 +44,12 @@ data Compare {
 }
 
 Compare is cli.Cli { save as "--save FOLDER" }
+
+data Run {
+  lenient: Bool,  // warn of each broken key, and still print the query's rows
+}
+
+Run is cli.Cli
 
 type Names = List<Text> where it.size > 0
 type Files = List<cli.File> where it.size > 0
@@ -156,10 +163,60 @@ fn run(catalog: Catalog, name: Str, data_folder: Path) {
   print(table_csv.write_rows(entry.written.labels, evaluate(entry.reduction.core, database)))
 }
 
+// The reduced form is only good for data that obeys the keys.
+fn run_leniently(catalog: Catalog, name: Str, data_folder: Path, steps: Size) {
+  entry = catalog.entry(name)
+  checked = catalog.tables_to_read(entry)
+  var lines = List<Size>()
+  var database = read_tables(data_folder, checked, catalog.tables, edit lines)
+  breaches = find_breaches(database, catalog.tables)
+  rows = if breaches.is_empty() {
+    evaluate(entry.reduction.core, database)
+  } else {
+    // The reduced form may also have dropped tables that have no keys to check.
+    stages = unfold(catalog, entry)
+    dropped = tables_needed(stages).difference(checked)
+    database.append(read_tables(data_folder, dropped, catalog.tables, edit lines))
+    warn(breaches.map(breach => {
+      warning(locate(breach, data_folder, database, catalog.tables, lines), breach.count)
+    }))
+
+    evaluate_stages(stages, database, steps)
+  }
+
+  print(table_csv.write_rows(entry.written.labels, rows))
+}
+
+fn warning(take broken: BrokenFile, count: Int) -> BrokenFile {
+  broken.problem.message.add("; {count.with_noun("row breaks", "rows break")} this key")
+  broken
+}
+
+fn warn(warnings: [BrokenFile]) {
+  for broken in warnings.sorted_by(it => (it.file[..], it.problem.line, it.problem.message[..])) {
+    _ = complain(0, broken.describe())
+  }
+}
+
 fn read_database(folder: Path, used: Set<Size>, tables: [Table]) -> List<Row> {
   claim if succeeds { fits(result, tables) and obeys(result, tables) }
 
-  var database = List<Row>(), lines = List<Size>()
+  var lines = List<Size>()
+  database = read_tables(folder, used, tables, edit lines)
+  breach = find_breach(database, tables) else return database
+  fail locate(breach, folder, database, tables, lines)
+}
+
+// This adds to `lines` the one that each row starts on.
+fn read_tables(
+  folder: Path,
+  used: Set<Size>,
+  tables: [Table],
+  edit lines: List<Size>,
+) -> List<Row> {
+  claim if succeeds { fits(result, tables) }
+
+  var database = List<Row>()
   for table in used {
     path = csv_path(folder, tables[table])
     rows = table_csv.read_rows(
@@ -173,9 +230,18 @@ fn read_database(folder: Path, used: Set<Size>, tables: [Table]) -> List<Row> {
     for values in take rows { database.push(Row { table, values }) }
   }
 
-  breach = find_breach(database, tables) else return database
+  database
+}
+
+fn locate(
+  breach: Breach,
+  folder: Path,
+  database: [Row],
+  tables: [Table],
+  lines: [Size],
+) -> BrokenFile {
   table = tables[database[breach.row].table]
-  fail BrokenFile {
+  BrokenFile {
     file: csv_path(folder, table).display(),
     problem: Problem {
       line: lines[breach.row],
@@ -213,7 +279,11 @@ fn dispatch(folder: Path, options: Options) -> u8 {
     :compare(first, second, more) => {
       compare(store.load(folder), first, second, options.steps, more.save?.path())
     }
-    :run(name, data) => run(store.load(folder), name, data.path())
+    :run(name, data, more) => if more.lenient {
+      run_leniently(store.load(folder), name, data.path(), options.steps)
+    } else {
+      run(store.load(folder), name, data.path())
+    }
     :remove(names) => change(folder, (edit catalog) => catalog.remove(names))
     :show(name) => {
       catalog = store.load(folder)
@@ -240,8 +310,7 @@ fn main() -> u8 {
   dispatch(folder, options) catch failure {
     match failure {
       Refused(reason) => complain(exit_refused, reason.message)
-      BrokenFile { file, problem } =>
-        complain(exit_trouble, "{file}:{problem.line}: {problem.message}")
+      BrokenFile(broken) => complain(exit_trouble, broken.describe())
       StoreError(reason) => complain(exit_trouble, "{folder.display()}: {reason.message}")
       io.Error(reason) => complain(exit_trouble, "{reason.unquoted()}")
     }
