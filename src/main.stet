@@ -181,7 +181,7 @@ fn run_leniently(catalog: Catalog, name: Str, data_folder: Path, steps: Size) {
       warning(locate(breach, data_folder, database, catalog.tables, lines), breach.count)
     }))
 
-    evaluate_stages(stages, database, steps)
+    evaluate_stages(stages, database, catalog.tables.size, steps)
   }
 
   print(table_csv.write_rows(entry.written.labels, rows))

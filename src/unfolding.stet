@@ -10,7 +10,7 @@ import ./named { whole_table }
 import ./query { Query }
 import ./reduction { reduce_without_keys }
 import ./schema { name_key }
-import ./select { Row, Select }
+import ./select { Cell, Row, Select, Term }
 
 // A query on tables, or a layer on the stages at some earlier positions in its list.
 pub type Stage = flat(Query) | layered(Layer, sources: List<Size>)
@@ -59,20 +59,43 @@ pub fn tables_needed(stages: [Stage]) -> Set<Size> {
   tables
 }
 
-// Returns the rows of the last stage. Each is copied into those above it and not run by itself, so
-// that their conditions can narrow it.
-pub fn evaluate_stages(stages: [Stage], database: List<Row>, steps: Size) -> Rows {
+// Returns the rows of the last stage. The schema has `table_count` tables.
+//
+// A stage is copied into those above it, so that their conditions can narrow it. But copies can
+// double with each layer, so one of more than `max_copied` tables is run by itself, and its rows
+// are stored as a new table.
+pub fn evaluate_stages(
+  stages: [Stage],
+  take database: List<Row>,
+  table_count: Size,
+  steps: Size,
+  max_copied: Size = 32,
+) -> Rows {
   require not stages.is_empty()
 
   var forms = List<Select>()
-  for stage in stages {
+  for at, stage in stages {
     whole = match stage {
       :flat(query) => query
       :layered(layer, sources) => Query(flatten(layer, sources.map(source => forms[source])))
     }
 
-    forms.push(reduce_without_keys(whole, steps).select)
+    form = reduce_without_keys(whole, steps)
+    if form.select.tables.size > max_copied and at < stages.size - 1 {
+      forms.push(store_answer(form, table_count + at, edit database))
+    } else {
+      forms.push(form.select)
+    }
   }
 
   evaluate(Query(forms[forms.size - 1]), database)
+}
+
+// Adds the query's rows as this new table, and returns the query for all of it.
+fn store_answer(query: Query, table: Size, edit database: List<Row>) -> Select {
+  rows = evaluate(query, database)
+  for values in take rows { database.push(Row { table, values }) }
+  outputs =
+    List.filled_by(query.select.outputs.size, column => Term.cell(Cell { source: 0, column }))
+  Select { tables: [table], outputs, conditions: [] }
 }

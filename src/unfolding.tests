@@ -16,7 +16,8 @@ fn rows_of(table: Size, rows: [Text]) -> List<Row> {
 fn answer(catalog: Catalog, database: [Row]) -> List<Text> {
   stages = unfold(catalog, catalog.entry("q{catalog.entries.size - 1}"))
   needed = tables_needed(stages)
-  evaluate_stages(stages, database.filter(row => needed.has(row.table)), default_steps)
+  given = database.filter(row => needed.has(row.table))
+  evaluate_stages(stages, given, catalog.tables.size, default_steps)
     .map(row => row.map(cell => cell.sql()).join(" "))
     .sorted()
 }
@@ -108,8 +109,12 @@ test "layers give the rows that they would if no key had been declared" (seed: I
   for _ in 0..3 {
     database = random_strays(edit rng)
     for name in names[2..] {
-      rows = evaluate_stages(unfold(keyed, keyed.entry(name)), database, rng.below(100))
-      expect Set.of(rows) == Set.of(evaluate(loose.entry(name).written.query, database))
+      stages = unfold(keyed, keyed.entry(name))
+      expected = Set.of(evaluate(loose.entry(name).written.query, database))
+      for max_copied in [0, 1, 2, 100] {
+        rows = evaluate_stages(stages, database, keyed.tables.size, rng.below(100), max_copied)
+        expect Set.of(rows) == expected
+      }
     }
   }
 }
