@@ -2,13 +2,13 @@
 import cli
 import io
 import system
-import ./catalog { Catalog, Refused }
+import ./catalog { Catalog, Entry, Refused }
 import ./comparison
 import ./comparison_report
 import ./counterexample { Counterexample }
 import ./evaluation { Rows, evaluate, has_no_repeats, is_answer }
 import ./intake { Script }
-import ./keys { Breach, find_breach, find_breaches, obeys }
+import ./keys { Breach, are_all_breaches, find_breach, find_breaches, obeys }
 import ./parser { name_sql }
 import ./problem { BrokenFile, Problem }
 import ./report
@@ -17,7 +17,7 @@ import ./search { default_steps }
 import ./select { Row }
 import ./store { StoreError }
 import ./table_csv
-import ./unfolding { evaluate_stages, tables_needed, unfold }
+import ./unfolding { evaluate_stages, is_answer_of_last, tables_needed, unfold }
 
 // Finds which saved queries contain or equal each other.
 data Options {
@@ -165,37 +165,105 @@ fn run(catalog: Catalog, name: Str, data_folder: Path) {
 
 // The reduced form is only good for data that obeys the keys.
 fn run_leniently(catalog: Catalog, name: Str, data_folder: Path, steps: Size) {
-  entry = catalog.entry(name)
-  checked = catalog.tables_to_read(entry)
-  var lines = List<Size>()
-  var database = read_tables(data_folder, checked, catalog.tables, edit lines)
-  breaches = find_breaches(database, catalog.tables)
-  rows = if breaches.is_empty() {
-    evaluate(entry.reduction.core, database)
-  } else {
-    // The reduced form may also have dropped tables that have no keys to check.
-    stages = unfold(catalog, entry)
-    dropped = tables_needed(stages).difference(checked)
-    database.append(read_tables(data_folder, dropped, catalog.tables, edit lines))
-    warn(breaches.map(breach => {
-      warning(locate(breach, data_folder, database, catalog.tables, lines), breach.count)
-    }))
-
-    evaluate_stages(stages, database, catalog.tables.size, steps)
+  proved require catalog.is_true()
+  claim if succeeds {
+    any read_tables(_, used) returned database {
+      entry = catalog.entry(name)
+      used == catalog.tables_to_read(entry)
+        and if obeys(database, catalog.tables) {
+          complain never called and any evaluate returned rows {
+            is_answer(rows, entry.written.query.select, database)
+              and has_no_repeats(rows)
+              and io.printed() == table_csv.write_rows(entry.written.labels, rows)
+          }
+        } else {
+          any warnings(breaches) returned messages {
+            are_all_breaches(breaches, database, catalog.tables, catalog.tables.size)
+              and complain.calls.size == breaches.size
+              and any run_unfolded(_, ran, given, _, warned) returned _ {
+                identical(ran, entry) and given == database and warned == messages
+              }
+          }
+        }
+    }
   }
 
+  entry = catalog.entry(name)
+  var lines = List<Size>()
+  database = read_tables(data_folder, catalog.tables_to_read(entry), catalog.tables, edit lines)
+  breaches = find_breaches(database, catalog.tables)
+  if breaches.is_empty() {
+    print(table_csv.write_rows(entry.written.labels, evaluate(entry.reduction.core, database)))
+  } else {
+    messages = warnings(breaches, data_folder, database, catalog.tables, lines)
+    run_unfolded(catalog, entry, database, data_folder, messages, steps)
+  }
+}
+
+// `database` has the tables that the reduced form reads.
+fn run_unfolded(
+  catalog: Catalog,
+  entry: Entry,
+  take database: List<Row>,
+  data_folder: Path,
+  messages: [Text],
+  steps: Size,
+) {
+  proved require fits(database, catalog.tables)
+  claim before complain(_, message) {
+    messages.get(complain.calls.size) is some(next) and next == message
+  }
+
+  claim if succeeds { complain.calls.size == messages.size }
+  claim if succeeds {
+    any read_tables returned more {
+      any evaluate_stages returned rows {
+        is_answer_of_last(rows, unfold(catalog, entry), (old database) + more)
+          and has_no_repeats(rows)
+          and io.printed() == table_csv.write_rows(entry.written.labels, rows)
+      }
+    }
+  }
+
+  // The reduced form may have dropped other tables, which have no keys to check.
+  stages = unfold(catalog, entry)
+  dropped = tables_needed(stages).difference(catalog.tables_to_read(entry))
+  var lines = List<Size>()
+  database.append(read_tables(data_folder, dropped, catalog.tables, edit lines))
+
+  for message in messages { _ = complain(0, message) }
+  rows = evaluate_stages(stages, database, catalog.tables.size, steps)
   print(table_csv.write_rows(entry.written.labels, rows))
 }
 
-fn warning(take broken: BrokenFile, count: Int) -> BrokenFile {
-  broken.problem.message.add("; {count.with_noun("row breaks", "rows break")} this key")
-  broken
+fn warnings(
+  breaches: [Breach],
+  folder: Path,
+  database: [Row],
+  tables: [Table],
+  lines: [Size],
+) -> List<Text> {
+  claim result.size == breaches.size
+  claim every breach in breaches {
+    result.has(warning(breach, folder, database, tables, lines).describe())
+  }
+
+  breaches
+    .map(breach => warning(breach, folder, database, tables, lines))
+    .sorted_by(broken => (broken.file[..], broken.problem.line, broken.problem.message[..]))
+    .map(broken => broken.describe())
 }
 
-fn warn(warnings: [BrokenFile]) {
-  for broken in warnings.sorted_by(it => (it.file[..], it.problem.line, it.problem.message[..])) {
-    _ = complain(0, broken.describe())
-  }
+fn warning(
+  breach: Breach,
+  folder: Path,
+  database: [Row],
+  tables: [Table],
+  lines: [Size],
+) -> BrokenFile {
+  var broken = locate(breach, folder, database, tables, lines)
+  broken.problem.message.add("; {breach.count.with_noun("row breaks", "rows break")} this key")
+  broken
 }
 
 fn read_database(folder: Path, used: Set<Size>, tables: [Table]) -> List<Row> {

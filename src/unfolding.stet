@@ -3,17 +3,43 @@
 // Neither the query's reduced form nor its `written` form will do. That one took in the reduced
 // forms of the queries below it, which may lack joins that only the keys made redundant.
 import ./catalog { Catalog, Entry }
-import ./evaluation { Rows, evaluate }
-import ./keys { meets_keys }
-import ./layering { Layer, flatten }
+import ./evaluation { Rows, evaluate, has_no_repeats }
+import ./keys { give_same_rows, meets_keys, obeys }
+import ./layering { Layer, each_gives, flatten, is_layering }
 import ./named { whole_table }
 import ./query { Query }
 import ./reduction { reduce_without_keys }
 import ./schema { name_key }
-import ./select { Cell, Row, Select, Term }
+import ./select { Cell, Row, Select, Term, gives, value_of, yields }
+import ./value { Value }
+
+part proofs/unfolding
 
 // A query on tables, or a layer on the stages at some earlier positions in its list.
 pub type Stage = flat(Query) | layered(Layer, sources: List<Size>)
+
+// What SQL means by a stage: run each of its sources, and then run its layer on their answers.
+spec fn stage_gives(stages: [Stage], at: Int, database: [Row], row: [Value]) -> Bool {
+  decreases at
+
+  if not (0 <= at < stages.size) { return false }
+  match stages[at] {
+    :flat(query) => gives(query.select, database, row)
+    :layered(layer, sources) => any rows: List<List<Value>> {
+      rows.size == sources.size
+        and (every position, source in sources {
+          source < at and stage_gives(stages, source, database, rows[position])
+        })
+        and layer.makes(rows, row)
+    }
+  }
+}
+
+pub spec fn is_answer_of_last(rows: [List<Value>], stages: [Stage], database: [Row]) -> Bool {
+  every row: List<Value> {
+    rows.has(row) == stage_gives(stages, stages.size - 1, database, row)
+  }
+}
 
 // Returns the query as the last of some stages.
 pub fn unfold(catalog: Catalog, entry: Entry) -> List<Stage> {
@@ -72,15 +98,20 @@ pub fn evaluate_stages(
   max_copied: Size = 32,
 ) -> Rows {
   require not stages.is_empty()
+  proved require every row in database { row.table < table_count }
+  claim is_answer_of_last(result, stages, old database) and has_no_repeats(result)
 
   var forms = List<Select>()
   for at, stage in stages {
-    whole = match stage {
-      :flat(query) => query
-      :layered(layer, sources) => Query(flatten(layer, sources.map(source => forms[source])))
+    invariant forms.size == at and is_later(database, old database, table_count)
+    invariant every row in database { row.table < table_count + at }
+    invariant every done, form in forms {
+      stands_for(form, stages, done, old database, database, table_count + at)
     }
 
-    form = reduce_without_keys(whole, steps)
+    spec before = database
+    form = reduce_without_keys(stage.flatten(forms, table_count), steps)
+    proof stage_is_flattened(form.select, forms, stages, old database, database, table_count)
     if form.select.tables.size > max_copied and at < stages.size - 1 {
       forms.push(store_answer(form, table_count + at, edit database))
     } else {
@@ -91,11 +122,46 @@ pub fn evaluate_stages(
   evaluate(Query(forms[forms.size - 1]), database)
 }
 
+// `forms` has a query on tables for each earlier stage.
+fn Stage.flatten(self, forms: [Select], table_count: Size) -> Query {
+  require if self is :flat(query) {
+    query.select.tables.all(table => table < table_count)
+  } else {
+    true
+  }
+
+  claim @has_form(result.select, forms, table_count)
+
+  match self {
+    :flat(query) => query
+    :layered(layer, sources) => Query(flatten(layer, sources.map(source => forms[source])))
+  }
+}
+
 // Adds the query's rows as this new table, and returns the query for all of it.
 fn store_answer(query: Query, table: Size, edit database: List<Row>) -> Select {
+  proved require every row in database { row.table < table }
+  claim is_later(database, old database, table) and every row in database { row.table <= table }
+  claim every later: List<Row> {
+    every row: List<Value> {
+      if is_later(later, database, table + 1) {
+        gives(result, later, row) == gives(query.select, old database, row)
+      }
+    }
+  }
+
   rows = evaluate(query, database)
-  for values in take rows { database.push(Row { table, values }) }
+  database.append(rows.map(values => Row { table, values }))
   outputs =
     List.filled_by(query.select.outputs.size, column => Term.cell(Cell { source: 0, column }))
-  Select { tables: [table], outputs, conditions: [] }
+  stored = Select { tables: [table], outputs, conditions: [] }
+  prove every later: List<Row> {
+    every row: List<Value> {
+      if is_later(later, database, table + 1) { gives(stored, later, row) == rows.has(row) }
+    }
+  } by {
+    stored_rows_are_read(stored, rows, old database, database, later, row)
+  }
+
+  stored
 }
