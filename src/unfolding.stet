@@ -1,16 +1,16 @@
 // Runs a query without relying on any key, for data that breaks some.
 //
-// Neither the query's reduced form nor its `written` form will do. That one took in the reduced
-// forms of the queries below it, which may lack joins that only the keys made redundant.
+// Its reduced form may lack joins that only the keys made redundant. So may its `written` form,
+// which took in the reduced forms of the queries below it.
 import ./catalog { Catalog, Entry }
 import ./evaluation { Rows, evaluate, has_no_repeats }
-import ./keys { give_same_rows, meets_keys, obeys }
-import ./layering { Layer, each_gives, flatten, is_layering }
+import ./keys { meets_keys }
+import ./layering { Layer, flatten, is_layering }
 import ./named { whole_table }
 import ./query { Query }
 import ./reduction { reduce_without_keys }
 import ./schema { name_key }
-import ./select { Cell, Row, Select, Term, gives, value_of, yields }
+import ./select { Cell, Row, Select, Term, gives, yields }
 import ./value { Value }
 
 part proofs/unfolding
@@ -52,7 +52,8 @@ pub fn unfold(catalog: Catalog, entry: Entry) -> List<Stage> {
     is_on_keyed = part.built_on.any(base => keyed.has(base))
     if is_on_keyed or meets_keys(part.written.query.select, catalog.tables) { keyed.add(key) }
 
-    // What was filed before there were keys is never read again, since SQL was read differently.
+    // With no keys below it, the written form lacks nothing. So a statement from before there were
+    // keys is never read again, which matters as earlier versions read SQL differently.
     stage: Stage = if is_on_keyed {
       (layer, names) = catalog.reread(part) else panic("a query on keys reads as it was filed")
       :layered(layer, names.map(name => {
@@ -104,12 +105,10 @@ pub fn evaluate_stages(
   var forms = List<Select>()
   for at, stage in stages {
     invariant forms.size == at and is_later(database, old database, table_count)
-    invariant every row in database { row.table < table_count + at }
     invariant every done, form in forms {
       stands_for(form, stages, done, old database, database, table_count + at)
     }
 
-    spec before = database
     form = reduce_without_keys(stage.flatten(forms, table_count), steps)
     proof stage_is_flattened(form.select, forms, stages, old database, database, table_count)
     if form.select.tables.size > max_copied and at < stages.size - 1 {
@@ -124,12 +123,7 @@ pub fn evaluate_stages(
 
 // `forms` has a query on tables for each earlier stage.
 fn Stage.flatten(self, forms: [Select], table_count: Size) -> Query {
-  require if self is :flat(query) {
-    query.select.tables.all(table => table < table_count)
-  } else {
-    true
-  }
-
+  require self is not :flat(query) or query.select.tables.all(table => table < table_count)
   claim @has_form(result.select, forms, table_count)
 
   match self {

@@ -48,10 +48,6 @@ proof fn new_tables_are_ignored(
 ) {
   require is_later(later, database, first_new), every table in select.tables { table < first_new }
   claim gives(select, later, row) == gives(select, database, row)
-
-  prove every picks: List<Size> {
-    yields(select, later, picks, row) == yields(select, database, picks, row)
-  }
 }
 
 proof fn stage_is_flattened(
@@ -77,16 +73,8 @@ proof fn stage_is_flattened(
       }
     }
   } by {
-    match stages[forms.size] {
-      :flat(query) => new_tables_are_ignored(query.select, original, later, table_count, row)
-      :layered(_, sources) => {
-        prove every rows: List<List<Value>> {
-          each_gives(sources.map(source => forms[source]), later, rows)
-            == (rows.size == sources.size and every position, source in sources {
-              stage_gives(stages, source, original, rows[position])
-            })
-        }
-      }
+    if stages[forms.size] is :flat(query) {
+      new_tables_are_ignored(query.select, original, later, table_count, row)
     }
   }
 }
@@ -111,9 +99,4 @@ proof fn stored_rows_are_read(
   claim gives(stored, later, row) == rows.has(row)
 
   if rows.find(row) is some(at) { prove yields(stored, later, [before.size + at], row) }
-  prove every picks: List<Size> {
-    if yields(stored, later, picks, row) {
-      before.size <= picks[0] < database.size and rows[picks[0] - before.size] == row
-    }
-  }
 }
