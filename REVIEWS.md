@@ -74,3 +74,74 @@ These aren't named there:
 - **A promised row's name doubles with each step along a key of two columns.** A mapping is 29 KB for a chain of 10 lookups and 1.8 MB for 16, which nobody can check by hand.
 - **A CSV file that's a link out of the data folder is refused,** with advice about package.stet that a user can't follow. A link to the whole folder works.
 - **`[A/B]` and `[A%2FB]` share one CSV file,** so `--save` stops halfway if it needs both.
+
+## 2027-01-09, at 4f53f7e
+
+The code is the same as in the review above, so its four bugs are still open. I looked elsewhere.
+
+### What I tried
+- 7,000 random schemas, each put through adds, removals and retries with few `--steps`, and then compared with a catalog filed in one go. With 490,000 comparisons on them, there was no panic, and no hierarchy that depended on the history where all was decided.
+- 12,000 random sets of files with clashing names, `ALTER`s and stray tokens, each added twice. There was no panic, and the second `add` never filed more.
+- 407 random joins on clean data of 260,000 rows. Each gave SQLite's rows in under 5 s.
+- 39 office-like schemas with circles, one-to-one keys and composite keys, with 500 to 10,000 queries. Also wide tables, 128 joins in a query, and a hierarchy of 8,192 groups.
+- By hand: names in other scripts, SQL in other dialects or inside other SQL, a cut SQL file, CSV with stray CRs and quotes, pipes, a full output, catalogs from three earlier versions, and 150 kills of an `add`.
+
+### Bugs, worst first
+
+**1. An `ALTER TABLE` holds nothing back if its table's name has a `$`, or a Thai or Hindi vowel sign, outside brackets. That leaves false duplicates.**
+
+    CREATE TABLE [Orders$] (ID INT);
+    ALTER TABLE Orders$ ADD Note TEXT;
+    CREATE VIEW Everything AS SELECT * FROM [Orders$];
+    CREATE VIEW IDs AS SELECT ID FROM [Orders$];
+
+    agree add shop.sql; agree duplicates
+
+- Right: the table and both queries are refused, as they are if it's named Größe (rule 10, and "Tables that the export alters" in README.md). SQLite runs this file, and gives Everything two columns and IDs one.
+- Seen: only the `ALTER` is refused, and `duplicates` prints "Everything, IDs". It's the same for `ลูกค้า` and `ग्राहक` (both mean customer), which SQLite also reads, and for `Orders#2` and `2020Sales`.
+- It can also hit the wrong table. `ALTER TABLE Orders$Old ADD x INT` gets a table Orders refused, as "it is changed at" that line.
+
+**2. A refused definition with such a name is reported under another name, and what's built on it is filed on another file's query.**
+
+    a.sql:
+    CREATE TABLE T (ID INT);
+    CREATE VIEW [Sales$] AS SELECT ID FROM T;
+
+    b.sql:
+    CREATE TABLE T (ID INT);
+    CREATE VIEW Sales$ AS SELECT ID FROM T WHERE ID = 5;
+    CREATE VIEW Report AS SELECT ID FROM [Sales$];
+
+    agree add a.sql b.sql; agree duplicates; agree run Report data
+
+- Right: b.sql's Sales$ is refused, and Report with it (rule 8). In SQLite, with 1 and 5 in T, b.sql's Report gives only 5.
+- Seen: "Sales was refused", though nothing has that name. Report is filed, is called a duplicate of a.sql's [Sales$], and gives 1 and 5.
+- It can also refuse a good query. After `CREATE TABLE Orders (ID INT); CREATE TABLE Orders$Old (ID INT);`, a query on Orders is refused as "it selects from Orders, which was refused", though Orders is filed.
+
+**3. Filing takes minutes if a circle with a unique key has other foreign keys beside it.**
+
+    CREATE TABLE Staff (ID INT PRIMARY KEY, Name TEXT, Mentor INT NOT NULL UNIQUE REFERENCES Staff,
+      CreatedBy INT NOT NULL REFERENCES Staff, ChangedBy INT NOT NULL REFERENCES Staff);
+    CREATE VIEW Mentors AS SELECT m.ID FROM Staff m JOIN Staff s ON s.Mentor = m.ID;
+    CREATE VIEW Seniors AS SELECT m.ID FROM Staff m JOIN Staff s ON s.Mentor = m.ID
+      JOIN Staff t ON t.Mentor = s.ID;
+    CREATE VIEW q0 AS SELECT ID FROM Staff WHERE Name = 'n0';   -- and so on, to q9999
+
+    agree add staff.sql; agree retry
+
+- Right: seconds. Without CreatedBy and ChangedBy, which no query uses, `add` takes 6.5 s and `retry` 0.4 s, for the same hierarchy and undecided pairs. `add --steps 10000` gets those in under 10 s too. README.md says that such a circle leaves questions undecided, but not that it's slow.
+- Seen: 128 s for the `add`, and 116 s for a `retry` that decides one search of 20,003.
+- With 10,000 random queries of up to three joins, on such a Staff with Customers and Orders, it's 65 s, against 2 s without UNIQUE. If Staff's only foreign keys are two like Mentor, I stopped the `add` at 280 s, with nothing saved.
+
+### For the owner to decide
+README.md or NOTES.md names each of these, or it follows from them.
+- **A query that its own file goes on to change stays filed as it first was.** After `CREATE VIEW Big AS SELECT ID FROM T; ALTER VIEW Big AS SELECT ID FROM T WHERE ID > 5;`, the `add` says that Big was refused, but `duplicates` lists it with a query on all of T. `CREATE OR REPLACE VIEW` does the same. An altered table is held back, so should a query be (rule 7)?
+- **A later `add` forgets an `ALTER TABLE`.** Add a table, then a file that gives it a column, and then `SELECT *` on it. The last `add` exits with 0, and calls that a duplicate of a query on the old columns.
+- **An export that quotes every cell has no null text,** so `Email IS NOT NULL` keeps the row `"1",""`.
+- **A blank last line in a CSV file of one column adds a null** to the answer, with no warning.
+
+These aren't named there:
+- **A SQL file that's cut short can file a simpler query,** since its last statement needs no semicolon. Cut before its WHERE, a query is called a duplicate of one with no filter, and the `add` exits with 0.
+- **A semicolon before `UNION` files the first half under the query's name.** The second half is refused as "a statement", and `duplicates` lists the query with others that equal its first half.
+- **A `CREATE VIEW` inside a function's `$$` body, or in a `#` comment, is filed** if a semicolon comes before it there. It takes the name, so a real query of that name further down is refused.
+- **Some MySQL queries are lost without being named:** one in `/*!50001 … */`, with exit code 0, and any between two `INSERT`s that each have a `\'`.
