@@ -715,6 +715,58 @@ test "a change can be in another file, and the first is named" with scenarios {
   })
 }
 
+test "an ALTER TABLE changes the whole of a name that needs brackets" with scenarios {
+  sheets = """
+    CREATE TABLE Orders (ID INT);
+    CREATE TABLE [Orders$] (ID INT);
+    CREATE TABLE [ลูกค้า] (ID INT);
+    CREATE TABLE [2020Sales] (ID INT);
+    ALTER TABLE Orders$ ADD Note TEXT;
+    ALTER TABLE ลูกค้า ADD Note TEXT;
+    ALTER TABLE 2020Sales ADD Note TEXT;
+    CREATE VIEW Everything AS SELECT * FROM [Orders$];
+    CREATE VIEW IDs AS SELECT ID FROM [Orders$];
+    CREATE VIEW Plain AS SELECT ID FROM Orders;
+    """
+
+  with_tool(() => {
+    write_file("sheets.sql", sheets)
+    expect refusing("sheets.sql") == """
+      sheets.sql:5: a statement was refused: expected CREATE, but found ALTER
+      sheets.sql:6: a statement was refused: expected CREATE, but found ALTER
+      sheets.sql:7: a statement was refused: expected CREATE, but found ALTER
+      sheets.sql:2: [Orders$] was refused: it is changed at sheets.sql:5
+      sheets.sql:3: [ลูกค้า] was refused: it is changed at sheets.sql:6
+      sheets.sql:4: [2020Sales] was refused: it is changed at sheets.sql:7
+      sheets.sql:8: Everything was refused: it selects from [Orders$], which was refused
+      sheets.sql:9: IDs was refused: it selects from [Orders$], which was refused
+      Added 1 table and 1 query. Refused: 8.
+      The catalog has 1 query in 1 group.
+      """
+  })
+}
+
+test "a definition whose name lacks its brackets is refused by that whole name" with scenarios {
+  with_tool(() => {
+    write_file("a.sql", "CREATE TABLE T (ID INT);\nCREATE VIEW [Sales$] AS SELECT ID FROM T;")
+    write_file(
+      "b.sql",
+      """
+        CREATE TABLE T (ID INT);
+        CREATE VIEW Sales$ AS SELECT ID FROM T WHERE ID = 5;
+        CREATE VIEW Report AS SELECT ID FROM [Sales$];
+        """,
+    )
+
+    expect refusing("a.sql b.sql") == """
+      b.sql:2: [Sales$] was refused: expected AS, but found $
+      b.sql:3: Report was refused: it selects from [Sales$], which was refused
+      Added 1 table and 1 query. Already there: 1. Refused: 2.
+      The catalog has 1 query in 1 group.
+      """
+  })
+}
+
 const keyed_shop = """
   CREATE TABLE Customers (ID COUNTER CONSTRAINT PrimaryKey PRIMARY KEY, Name TEXT, Email TEXT UNIQUE);
   CREATE TABLE Orders (ID INT, Customer INT NOT NULL, Taker INT REFERENCES Staff, PRIMARY KEY (ID));
