@@ -324,3 +324,75 @@ test "the rest are each filed as soon as the catalog has their sources" (seed: I
     expect run.after.tables == model.tables and run.after.entries.keys() == model.entries.keys()
   }
 }
+
+// Each of these makes a name need brackets, though a digit only does if it comes first.
+const odd_pieces: List<Text> = [
+  "$",
+  "#",
+  "@",
+  "007",
+  "\u{0e39}",
+  "\u{094d}",
+  "٣",
+  "€",
+  "😀",
+  "\u{200c}",
+  "\u{feff}",
+]
+
+const plain_pieces: List<Text> = [
+  "Orders", "é", "_", "2", "Add", "Alter", "As", "Create", "If", "Only", "Select", "Table", "To",
+  "Unique", "View",
+]
+
+// At least one piece is odd, so the name is never just a keyword.
+fn draw_odd_name(edit rng: random.Rng) -> Text {
+  var pieces = List.filled_by(rng.below(3), _ => copy plain_pieces[rng.below(plain_pieces.size)])
+  for _ in 0..=rng.below(2) { pieces.push(odd_pieces[rng.below(odd_pieces.size)]) }
+  rng.shuffle(edit pieces)
+  pieces.join("")
+}
+
+// Statements that are refused however NAME and NEW are written, with no quotes around those.
+fn refused_statements() -> List<Text> {
+  var statements: List<Text> = [
+    "ALTER VIEW dbo.NAME AS SELECT 1",
+    "ALTER VIEW NAME OWNER TO bo",
+    "ALTER TABLE NEW.NAME ADD NEW INT",
+    "ALTER TABLE NAME RENAME NEW TO x",
+    "CREATE INDEX NAME ON NEW (x)",
+    "DO $$ALTER TABLE NAME ADD x INT$$",
+  ]
+
+  for opening in Opening.all {
+    statements.push("{opening.sql.replace("KIND", "TABLE")}(x BLOB)")
+    statements.push("{opening.sql.replace("KIND", "VIEW")} AS SELECT 1 GROUP BY 1")
+  }
+
+  for target in Target.all {
+    for action in Action.all { statements.push("{target.sql} {action.sql} NOT VALID") }
+  }
+
+  statements
+    .filter(sql => not sql.contains("`NAME`") and not sql.contains(`"NAME"`))
+    .map(sql => sql.replace("[NAME]", "NAME").replace("[NEW]", "NEW"))
+}
+
+// Returns the names that a refused statement defines, and those that it changes.
+fn held_back(sql: Str) -> (List<Defined>, List<Change>) {
+  var refusals = List<Text>(), defined = List<Defined>()
+  var changes = List<Change>(), alters = List<KeyAlter>()
+  script = Script { file: "odd", sql: "\n{sql}" }
+  pending = read_script(script, 0, edit refusals, edit defined, edit changes, edit alters)
+  expect pending.is_empty() and alters.is_empty()
+  (defined, changes)
+}
+
+test "a refused statement holds back just what it would if its names had brackets" (seed: Int) {
+  var rng = random.new(seed)
+  for sql in refused_statements() {
+    (name, new_name) = (draw_odd_name(edit rng), draw_odd_name(edit rng))
+    expect held_back(sql.replace("NAME", name).replace("NEW", new_name))
+      == held_back(sql.replace("NAME", "[{name}]").replace("NEW", "[{new_name}]"))
+  }
+}
