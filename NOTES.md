@@ -38,6 +38,7 @@ None.
 - A later `add` doesn't remember a refusal, so a database that's exported as one file for each query has to be added in one go.
 - A circle of queries is refused even if it agrees with the catalog. With `Q` filed as `SELECT o.ID FROM Orders o`, a file that gives `Q` as `SELECT o.ID FROM Q o` doesn't count as already there, because that file gives it nothing to select from.
 - A refused definition of `dbo.Orders` or `archive.Orders` counts as one of Orders.
+- In finding a refused statement's names, every kind of space separates words. Keywords are whole runs too, so `ADD Unique$ INT` adds a column, but `CREATE` and `ALTER` count even at the end of a run, as after `$$` or a byte-order mark.
 - An `ALTER TABLE` is found wherever it is in a statement, as after `GO` or a missing semicolon, and may be MySQL's `ALTER IGNORE TABLE` or `ALTER ONLINE TABLE`. The comma that keeps one from being harmless may be anywhere between the two semicolons.
 - An `ALTER TABLE` doesn't hold back a new query that reaches its table only through a filed query, which the `add` doesn't define. That's filed on the old columns.
 - MySQL's `RENAME TABLE a TO b` and SQL Server's `sp_rename` change no name, and `ALTER TABLE a RENAME AS b` changes only a.

@@ -1,23 +1,26 @@
 // Finds the names that a refused statement was meant to define or change, so that nothing is built
 // on another table or query of the same name. This is far more lenient than the parser, since a
 // name too many only refuses a query, and one too few may file it wrongly.
+import unicode
 import ./parser { Parser }
-import ./tokens { Statement, split_statements }
+import ./tokens { Statement, Token, is_word_char, split_statements }
 
 pub data Heading { name: Text, line: Int }
 
 // There's more than one if a semicolon is missing.
 pub fn find_headings(statement: Statement) -> List<Heading> {
-  has_select = statement.tokens.any(token => {
-    token.lexeme is :word(word) and word.equals_no_case_ascii("SELECT")
-  })
+  if not has_word(statement.tokens, "CREATE") and not has_word(statement.tokens, "ALTER") {
+    return []
+  }
 
-  var parser = Parser(statement.tokens), headings = List<Heading>()
+  tokens = statement.loose_tokens()
+  has_select = has_word(tokens, "SELECT")
+  var parser = Parser(tokens), headings = List<Heading>()
   while parser.peek() is not none {
     line = parser.line()
-    is_defining = if parser.eat("CREATE") {
+    is_defining = if eat_opening(edit parser, "CREATE") {
       skip_to_name(edit parser)
-    } else if parser.eat("ALTER") {
+    } else if eat_opening(edit parser, "ALTER") {
       parser.eat("VIEW") and has_select
     } else {
       parser.skip()
@@ -32,11 +35,16 @@ pub fn find_headings(statement: Statement) -> List<Heading> {
   headings
 }
 
+fn has_word(tokens: [Token], wanted: Str) -> Bool {
+  tokens.any(token => token.lexeme is :word(word) and word.equals_no_case_ascii(wanted))
+}
+
 // Skips options such as OR REPLACE. Returns false if what's created can't be selected from. To a
 // desktop database, a procedure is a saved query.
 fn skip_to_name(edit parser: Parser) -> Bool {
   while parser.peek() is not none
-      and not eat_any(edit parser, ["(", "AS", "FOR", "ON", "ALTER TABLE"]) {
+      and not eat_any(edit parser, ["(", "AS", "FOR", "ON"])
+      and not eat_opening(edit parser, "ALTER TABLE") {
     if eat_any(edit parser, ["TABLE", "VIEW", "PROCEDURE", "PROC"]) { return true }
     if not eat_phrase(edit parser, "OR ALTER") { parser.skip() }
   }
@@ -46,18 +54,23 @@ fn skip_to_name(edit parser: Parser) -> Bool {
 
 // Returns each name that an ALTER TABLE changes, with the line of its ALTER.
 pub fn find_changes(statement: Statement) -> List<Heading> {
+  if not has_word(statement.tokens, "ALTER") { return [] }
+
+  tokens = statement.loose_tokens()
   may_do_more = has_outer_comma(statement)
-  var parser = Parser(statement.tokens), changes = List<Heading>(), changing_at: Int? = none
+  var parser = Parser(tokens), changes = List<Heading>(), changing_at: Int? = none
   while parser.peek() is not none {
     line = parser.line()
-    if eat_any(edit parser, ["ALTER TABLE", "ALTER IGNORE TABLE", "ALTER ONLINE TABLE"]) {
+    if eat_opening(edit parser, "ALTER TABLE")
+        or eat_opening(edit parser, "ALTER IGNORE TABLE")
+        or eat_opening(edit parser, "ALTER ONLINE TABLE") {
       altered = eat_altered_name(edit parser)
       changing_at = if may_do_more or not eat_any(edit parser, harmless) { line } else { none }
       if changing_at is not none and altered is some(name) { changes.push(Heading { name, line }) }
     } else if changing_at is some(alter_line) and eat_phrase(edit parser, "RENAME TO") {
       name = eat_full_name(edit parser) else continue
       changes.push(Heading { name, line: alter_line })
-    } else if not eat_phrase(edit parser, "CREATE OR ALTER") {  // That's a definition.
+    } else if not eat_opening(edit parser, "CREATE OR ALTER") {  // That's a definition.
       parser.skip()
     }
   }
@@ -101,6 +114,22 @@ fn eat_phrase(edit parser: Parser, phrase: Str) -> Bool {
     if not ahead.eat(word) { return false }
   }
 
+  parser = ahead
+  true
+}
+
+// Does the same for the words that begin a statement. What came before may be run into the first,
+// as a byte-order mark or a $$ is.
+fn eat_opening(edit parser: Parser, phrase: Str) -> Bool {
+  (first, rest) = phrase.cut(' ')
+  some(:word(run)) = parser.peek() else return false
+  if not unicode.split_suffix_where(run, is_word_char).1.equals_no_case_ascii(first) {
+    return false
+  }
+
+  var ahead = copy parser
+  ahead.skip()
+  if not eat_phrase(edit ahead, rest else "") { return false }
   parser = ahead
   true
 }
@@ -181,12 +210,25 @@ test "each ALTER TABLE that a missing semicolon runs together is read" {
     ALTER TABLE #work RENAME TO d
     """
 
-  expect changes_in(sql) == [("b", 3), ("c", 3), ("d", 6)]
+  expect changes_in(sql) == [("b", 3), ("c", 3), ("#work", 6), ("d", 6)]
 }
 
 test "a table may have the name of a word of ALTER TABLE" {
   name = each("If", "Only", "Add")
   expect changes_in("ALTER TABLE {each("", "ONLY ")}{name} ADD x INT") == [(name, 1)]
+}
+
+test "a name ends at any space, or at a sign in ASCII" {
+  space = each(" ", "\u{a0}", "\u{3000}")
+  expect changes_in("ALTER{space}TABLE{space}ग्राहक{space}ADD x INT") == [("ग्राहक", 1)]
+  expect changes_in("ALTER TABLE Orders#2{each("-", "%", "*")}Old ADD x INT") == [("Orders#2", 1)]
+}
+
+test "a statement is found even if what came before is run into it" {
+  before = each("\u{feff}", "GO\u{feff}", "$$", "$body$", "#")
+  expect names_in("USE shop {before}CREATE TABLE a (x INT)") == ["a"]
+  sql = "CREATE SEQUENCE s {before}ALTER TABLE a ADD x INT"
+  expect changes_in(sql) == [("a", 1)] and names_in(sql).is_empty()
 }
 
 test "other statements change nothing" {

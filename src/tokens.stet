@@ -21,13 +21,20 @@ pub fn is_word_char(char: Char) -> Bool {
   char == '_' or char.is_digit() or unicode.is_letter(char)
 }
 
+// Other programs allow these in a name that has no brackets.
+fn is_loose_name_char(char: Char) -> Bool {
+  is_word_char(char) or char is '$' | '#' | '@' or (Int(char) >= 128 and not char.is_space())
+}
+
+const block_comments = scan.Comments { open: "/*", close: "*/" }
+
 // Fails only if a quote or a comment isn't closed, or a */ closes nothing, since then it's unclear
 // where statements end.
 pub fn split_statements(file: Str) -> List<Statement> {
   sql = file.trim_prefix("\u{feff}")
   lf_only = with_lf_line_ends(sql)
   lines = scan.LineIndex.new(lf_only)
-  var input = scan.new(sql, scan.Comments { open: "/*", close: "*/" })
+  var input = scan.new(sql, block_comments)
   var statements = List<Statement>()
   while find_token(edit input) {
     start = input.offset()
@@ -42,6 +49,30 @@ pub fn split_statements(file: Str) -> List<Statement> {
   }
 
   statements
+}
+
+// Splits a statement again, as other programs would. A name such as Orders$ or 2020Sales is one
+// word, and every kind of space is a blank.
+pub fn Statement.loose_tokens(self) -> List<Token> {
+  lf_only = with_lf_line_ends(@text)
+  lines = scan.LineIndex.new(lf_only)
+  var input = scan.new(@text, block_comments), tokens = List<Token>()
+  while find_token(edit input) {
+    if not input.eat_chars_while(char => char.is_space()).is_empty() { continue }
+    line = @tokens[0].line - 1 + lines.line_at(input.offset())
+    run = input.eat_chars_while(is_loose_name_char)
+    lexeme: Lexeme = if not run.is_empty() {
+      :word(run)
+    } else if input.eat(".") {
+      :symbol(".")  // In dbo.2020Sales, this starts no number.
+    } else {
+      read_lexeme(edit input, line) catch Problem(_) { panic("the statement was split before") }
+    }
+
+    tokens.push(Token { lexeme, line })
+  }
+
+  tokens
 }
 
 // A line ends in LF, CR LF or CR, but a LineIndex knows only LF. This keeps every offset as it is.
