@@ -542,6 +542,29 @@ test "each definition that a missing semicolon runs together is refused by name"
   })
 }
 
+test "a union is refused whole, even with a semicolon after each SELECT" with scenarios {
+  mail = """
+    CREATE TABLE Customers (Name TEXT);
+    CREATE TABLE Suppliers (Name TEXT);
+    CREATE VIEW Every AS SELECT Name FROM Customers;
+    CREATE VIEW Both AS SELECT Name FROM Customers; -- and those we buy from
+    UNION SELECT Name FROM Suppliers;
+    CREATE VIEW Labels AS SELECT Name FROM Both;
+    CREATE VIEW Others AS SELECT Name FROM Customers; except SELECT Name FROM Suppliers;
+    """
+
+  with_tool(() => {
+    write_file("mail.sql", mail)
+    expect refusing("mail.sql") == """
+      mail.sql:5: Both was refused: found UNION, but only inner joins and equalities are supported
+      mail.sql:7: Others was refused: found except, but only inner joins and equalities are supported
+      mail.sql:6: Labels was refused: it selects from Both, which was refused
+      Added 2 tables and 1 query. Refused: 3.
+      The catalog has 1 query in 1 group.
+      """
+  })
+}
+
 test "the first refused source is named, before anything else that's wrong" with scenarios {
   sql = """
     CREATE VIEW v AS SELECT nmae FROM absent, staff, [oslo copy], managed;
