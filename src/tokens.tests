@@ -46,6 +46,44 @@ test "no layout loses a token, adds one or miscounts its line" (gaps: List<(Gap,
   expect split_statements(sql).flat_map(statement => statement.tokens) == expected
 }
 
+// What may follow a semicolon, and whether that goes on with the query before it.
+table Sequel | sql: Str              | goes_on: Bool {
+  union      | "UNION ALL SELECT 2"  | true
+  intersect  | "intersect(SELECT 2)" | true
+  difference | "Except SELECT 2"     | true
+  minus      | "mINUS"               | true
+  definition | "CREATE VIEW v"       | false
+  select     | "SELECT 2"            | false
+  longer     | "EXCEPTION"           | false
+  numbered   | "union_2"             | false
+  bracketed  | "[UNION]"             | false
+  quoted     | "'UNION'"             | false
+}
+
+test "semicolons split a file just where what follows doesn't go on with the query" (
+  sequels: List<(List<(Gap, LineEnd, Bool)>, Sequel)>,
+) {
+  var sql = "SELECT 1", expected: List<Text> = ["SELECT 1"]
+  for (gaps, sequel) in sequels {
+    layout = gaps.map(((gap, line_end, has_semicolon)) => {
+      "{gap.sql.replace("\n", line_end.text)}{if has_semicolon { ";" } else { "" }}"
+    })
+
+    between = ";{layout.join("")}"
+    sql.add(between + sequel.sql)
+    if sequel.goes_on {
+      expected[expected.size - 1].add(between + sequel.sql)
+    } else {
+      expected.push(sequel.sql)
+    }
+  }
+
+  statements = split_statements(sql)
+  expect statements.map(statement => statement.text) == expected
+  expect statements.flat_map(statement => statement.tokens)
+    == split_statements(sql.replace(";", " "))[0].tokens
+}
+
 // Pieces of SQL that are fine by themselves.
 table Piece    | sql: Str         | has_comment: Bool {
   statement    | "retired;"       | false
