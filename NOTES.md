@@ -39,11 +39,12 @@ None.
 - A circle of queries is refused even if it agrees with the catalog. With `Q` filed as `SELECT o.ID FROM Orders o`, a file that gives `Q` as `SELECT o.ID FROM Q o` doesn't count as already there, because that file gives it nothing to select from.
 - A refused definition of `dbo.Orders` or `archive.Orders` counts as one of Orders.
 - In finding a refused statement's names, every kind of space separates words. Keywords are whole runs too, so `ADD Unique$ INT` adds a column, but `CREATE` and `ALTER` count even at the end of a run, as after `$$` or a byte-order mark.
-- An `ALTER TABLE` is found wherever it is in a statement, as after `GO` or a missing semicolon, and may be MySQL's `ALTER IGNORE TABLE` or `ALTER ONLINE TABLE`. The comma that keeps one from being harmless may be anywhere between the two semicolons.
+- An `ALTER TABLE` is found wherever it is in a statement, as after `GO` or a missing semicolon, and may be MySQL's `ALTER IGNORE TABLE` or `ALTER ONLINE TABLE`. The comma that keeps one from being harmless may be anywhere in the statement, up to the semicolon that ends it.
 - An `ALTER TABLE` doesn't hold back a new query that reaches its table only through a filed query, which the `add` doesn't define. That's filed on the old columns.
 - MySQL's `RENAME TABLE a TO b` and SQL Server's `sp_rename` change no name, and `ALTER TABLE a RENAME AS b` changes only a.
 - Of the faults of a statement that could be read, a change is reported first, and then a refused source. A query in a circle gets the catalog's own reason, such as a missing source or a taken name, and names a refused source only if there's no such reason.
 - Adding the same definition again changes nothing, whatever its layout and the case of its names. A different one under the same name is refused, so remove the query first. A table can't be changed or removed.
+- Several semicolons in a row before `UNION` and its like count as one, and end nothing. That's so after any statement, even a `CREATE TABLE`.
 - A line of SQL ends in LF, CR LF or CR, and so does a `--` comment.
 - A file that isn't UTF-8, or has an unclosed quote or comment, stops the whole `add`.
 - A query that compares a number with text is refused. So is double-quoted text that's also the name of one of its columns, and parentheses nested more than 1,000 deep.

@@ -14,7 +14,7 @@ pub type Lexeme =
 
 pub data Token { lexeme: Lexeme, line: Int }
 
-// `text` is the statement as it was written, without its semicolon.
+// `text` is the statement as it was written, without the semicolon that ends it.
 pub data Statement { tokens: List<Token>, text: Text } where tokens.size > 0
 
 pub fn is_word_char(char: Char) -> Bool {
@@ -39,7 +39,7 @@ pub fn split_statements(file: Str) -> List<Statement> {
   while find_token(edit input) {
     start = input.offset()
     var tokens = List<Token>(), end = start
-    while find_token(edit input) and not input.eat(";") {
+    while find_token(edit input) and not eat_end(edit input) {
       line = lines.line_at(input.offset())
       tokens.push(Token { lexeme: read_lexeme(edit input, line), line })
       end = input.offset()
@@ -50,6 +50,23 @@ pub fn split_statements(file: Str) -> List<Statement> {
 
   statements
 }
+
+const set_operators: [Str] = ["UNION", "INTERSECT", "EXCEPT", "MINUS"]
+
+// Consumes any semicolons, and returns whether they end the statement. Desktop databases allow one
+// after each SELECT of a union.
+fn eat_end(edit input: scan.Scanner) -> Bool {
+  if not input.eat(";") { return false }
+  while find_token(edit input) and input.eat(";") {}
+
+  var ahead = copy input
+  while find_token(edit ahead) and not ahead.eat_chars_while(is_unseen).is_empty() {}
+  word = ahead.eat_chars_while(is_word_char)
+  not set_operators.any(operator => word.equals_no_case_ascii(operator))
+}
+
+// The parser refuses a no-break space or a stray byte-order mark, but neither hides the next word.
+fn is_unseen(char: Char) -> Bool { char.is_space() or unicode.is_default_ignorable(char) }
 
 // Splits a statement again, as other programs would. A name such as Orders$ or 2020Sales is one
 // word, and every kind of space is a blank.

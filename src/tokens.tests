@@ -84,6 +84,10 @@ test "semicolons split a file just where what follows doesn't go on with the que
     == split_statements(sql.replace(";", " "))[0].tokens
 }
 
+test "what can't be seen doesn't hide a union" {
+  expect split_statements("SELECT 1;{each("\u{a0}", "\u{feff}")} -- and\nUNION SELECT 2").size == 1
+}
+
 // Pieces of SQL that are fine by themselves.
 table Piece    | sql: Str         | has_comment: Bool {
   statement    | "retired;"       | false
