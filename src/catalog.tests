@@ -53,6 +53,20 @@ test "a text in another case makes a different query" {
   }
 }
 
+test "what an earlier version misread is compared as it was filed" {
+  source = each("staff", "names")
+  start = "CREATE VIEW v AS SELECT name FROM {source}"
+  filed_as = "{start} ORDER BY name"
+
+  // That version's comments ran on past a CR.
+  written_as = "{start} -- {each("Bo", "Bo\rBo's")}\rWHERE name = 'Bo'\nORDER BY name"
+  var catalog = Catalog()
+  _ = catalog.add_sql(office)
+  _ = catalog.add(syntax.parse(split_statements(filed_as)[0]), written_as, default_steps)
+  expect catalog.add_sql(filed_as) == [:already_there]
+  expect catalog.add_sql("{start} WHERE name = 'Bo'") fails Refused { .. }
+}
+
 // Changes the layout, and the case of any word. A text is left as it is.
 fn respelled(edit rng: random.Rng, sql: Str) -> Text {
   var again = ""

@@ -1217,6 +1217,43 @@ test "a definition is already there, even if a retry has reduced its source sinc
   })
 }
 
+const billing = """
+  CREATE TABLE Customers (ID INT PRIMARY KEY, Name TEXT);
+  CREATE TABLE Orders (ID INT PRIMARY KEY, Customer INT NOT NULL REFERENCES Customers);
+  CREATE VIEW Valid AS SELECT o.* FROM Orders o JOIN Customers c ON c.ID = o.Customer;
+  CREATE VIEW Billed AS SELECT o.ID FROM Orders o;
+  CREATE VIEW Pairs AS SELECT a.Name AS X, b.Name AS Y FROM Customers a JOIN Customers b ON a.ID = b.ID;
+  CREATE VIEW Names AS SELECT X AS One, X AS Two FROM Pairs;
+  """
+
+const new_billing = """
+  CREATE VIEW Billed AS SELECT o.ID FROM Valid o;
+  CREATE VIEW Report AS SELECT ID FROM Billed;
+  CREATE VIEW Names AS SELECT X AS One, Y AS Two FROM Pairs;
+  create view VALID as select O.*
+    from [orders] as O join customers C on C.id = customer;
+  """
+
+test "a definition with other sources or columns is refused, even if it's equivalent"
+    with scenarios {
+  refusals = """
+    new.sql:1: Billed was refused: a different query has that name, so remove it first
+    new.sql:3: Names was refused: a different query has that name, so remove it first
+    new.sql:2: Report was refused: it selects from Billed, which was refused
+    """
+
+  with_tool(() => {
+    write_file("shop.sql", billing)
+    write_file("new.sql", new_billing)
+    totals = "Already there: 1. Refused: 3.\nThe catalog has 4 queries in 3 groups."
+    expect output_of("add shop.sql")
+      == "Added 2 tables and 4 queries.\nThe catalog has 4 queries in 3 groups."
+    expect refusing("new.sql") == "{refusals}\nAdded 0 tables and 0 queries. {totals}"
+    expect refusing("shop.sql new.sql -c at_once")
+      == "{refusals}\nAdded 2 tables and 4 queries. {totals}"
+  })
+}
+
 test "whatever fails, a retry is made whole or not at all" with scenarios {
   with_office(() => {
     _ = add_in_a_hurry()
