@@ -110,6 +110,84 @@ test "under keys too, what's filed is already there whatever has happened since"
   }
 }
 
+// Many of these have the same reduced form, or two columns that reduce to one.
+table Lookalike | select: Str {
+  whole         | "* FROM r"
+  rejoined      | "x.a, x.b, y.c FROM r x, r y WHERE x.a = y.a"
+  doubled       | "a, a AS b, c FROM r"
+  twinned       | "x.a, y.a AS b, x.c FROM r x, r y WHERE x.a = y.a"
+  clashing      | "x.* FROM r x, r y WHERE x.a = y.a AND x.b = 1 AND y.b = 2"
+  never         | "* FROM r WHERE 1 = 2"
+}
+
+// A SELECT's first term is its output, and each later pair is a condition. A term is a position in
+// FROM and a column.
+data Sketch { sources: List<Text>, terms: List<(Size, Text)> }
+
+fn draw_source(edit rng: random.Rng) -> Text {
+  Lookalike.all.get(rng.below(Lookalike.all.size + 1))?.name else "r"
+}
+
+fn Sketch.draw_term(self, edit rng: random.Rng) -> (Size, Text) {
+  (rng.below(@sources.size), ["a", "b"][rng.below(2)])
+}
+
+fn Sketch.add_condition(edit self, edit rng: random.Rng) {
+  for _ in 0..2 { @terms.push(@draw_term(edit rng)) }
+}
+
+fn Sketch.sql(self, edit rng: random.Rng) -> Text {
+  terms = @terms.map(((source, column)) => {
+    is_bare = @sources.size == 1 and rng.below(2) == 0
+    "{if is_bare { "" } else { "t{source}." }}{bracketed_or_not(edit rng, column)}"
+  })
+
+  sources = List.filled_by(@sources.size, at => "{bracketed_or_not(edit rng, @sources[at])} t{at}")
+  conditions = terms[1..].chunks(2).map(pair => pair.join(" = "))
+  filter = if conditions.is_empty() { "" } else { " WHERE {conditions.join(" AND ")}" }
+  respelled(edit rng, "CREATE VIEW v AS SELECT {terms[0]} AS o FROM {sources.join(", ")}{filter}")
+}
+
+fn bracketed_or_not(edit rng: random.Rng, name: Str) -> Text {
+  if rng.below(3) == 0 { "[{name}]" } else { name }
+}
+
+test "a query is already there just if it has the same sources, columns and conditions" (
+  seed: Int,
+) {
+  var rng = random.new(seed)
+  views = Lookalike.all.map(view => "CREATE VIEW {view.name} AS SELECT {view.select};").join("")
+  tables = if rng.below(4) == 0 { typed_tables } else { keyed_tables }
+  var catalog = filed("{tables} {views}", [], [0, default_steps][rng.below(2)])
+  var first = Sketch {
+    sources: List.filled_by(1 + rng.below(2), _ => draw_source(edit rng)),
+    terms: [],
+  }
+
+  first.terms.push(first.draw_term(edit rng))
+  for _ in 0..rng.below(3) { first.add_condition(edit rng) }
+  _ = catalog.add_sql(first.sql(edit rng))
+  if rng.below(2) == 0 { catalog.retry(default_steps) }
+
+  for _ in 0..20 {
+    var second = copy first
+    match rng.below(3) {
+      0 => second.sources[rng.below(first.sources.size)] = draw_source(edit rng)
+      1 => second.terms[rng.below(first.terms.size)] = first.draw_term(edit rng)
+      else => second.add_condition(edit rng)
+    }
+
+    sql = second.sql(edit rng)
+    if second == first {
+      expect catalog.add_sql(sql) == [:already_there]
+    } else {
+      expect catalog.add_sql(sql) fails Refused {
+        message: "a different query has that name, so remove it first",
+      }
+    }
+  }
+}
+
 test "the check rejects evidence that rests on a key which the table lacks" {
   var catalog = filed(keyed_tables, ["SELECT x.a FROM r x, r y WHERE x.b = y.a"])
   expect catalog.check()

@@ -1,4 +1,5 @@
 import random
+import ./catalog { Refused }
 import ./samples { filed, keyed_tables, random_sql, typed_tables }
 import ./search { default_steps }
 import ./syntax
@@ -116,5 +117,25 @@ test "layers give the rows that they would if no key had been declared" (seed: I
         expect Set.of(rows) == expected
       }
     }
+  }
+}
+
+test "what counts as already there gives the filed query's rows, even with strays" (seed: Int) {
+  var rng = random.new(seed)
+  bases = reducible + ["SELECT * FROM r", "SELECT * FROM s", "SELECT * FROM s WHERE 1 = 2"]
+  selects = List.filled_by(bases.size, at => "SELECT t.a, t.b, t.c FROM q{at} t")
+  loose = filed(typed_tables, bases + selects)
+  var keyed = filed(keyed_tables, bases + [selects[rng.below(selects.size)]])
+  name = "q{bases.size}"
+  database = random_strays(edit rng)
+  stages = unfold(keyed, keyed.entry(name))
+  rows = Set.of(evaluate_stages(stages, database, keyed.tables.size, default_steps))
+  for at, select in selects {
+    statement = tokens.split_statements("CREATE VIEW {name} AS {select}")[0]
+    _ = keyed.add(syntax.parse(statement), statement.text, default_steps) catch Refused(_) {
+      continue
+    }
+
+    expect Set.of(evaluate(loose.entry("q{bases.size + at}").written.query, database)) == rows
   }
 }
