@@ -11,13 +11,14 @@ None.
 5. A query's reduced form uses only its own tables, and gives the same rows if the keys hold. `run` prints exactly the rows that the query as written gives on my data, or stops. That's so with `--lenient` too, whatever keys are broken, and for the queries that it's built on.
 6. What I was told is filed stays filed. A crash, a full disk or another run never leaves half a change, and a damaged catalog is refused and not written over.
 7. A query that uses more than joins and equalities is refused by name, and never filed as something simpler.
-8. A query is never filed as if it selected from something other than what my files gave it.
+8. A query is never filed as something simpler than, or on something other than, what my files gave it.
 9. A refusal never changes what's already filed.
 10. No query is filed on a definition that the same `add` changes.
 11. One `--save` folder holds one comparison.
 12. A filed table's keys never change.
 13. With `--lenient`, each key that `run` checks and my data breaks gets its warning, and no other key does. No row of my data is skipped or altered.
 14. Without `--lenient`, a broken key stops `run`.
+15. A statement counts as already there only if it gives the filed query's rows on any data, even with strays.
 
 ## Other rules
 - Queries arrive as SQL text, in the style that desktop databases write it. The program doesn't open their own files.
@@ -34,16 +35,17 @@ None.
 - A containment that no one mapping shows has no link in the hierarchy and no warning, and `undecided` doesn't list it. Only `compare` calls it undecided and says why.
 - Names are the same whatever their case, and tables and queries share them. On the command line a name has no brackets.
 - Statements can come in any order, across all the files of one `add`.
-- An `add` goes round its statements in order, filing each whose sources are ready. That decides which of two statements gets a name, and which query is older. A source that's already there holds nothing up, unless the files restate it through a query that's not filed yet. A table takes its name at its own turn, or at that of an earlier table whose foreign keys lead to it.
+- An `add` goes round its statements in order, filing each whose sources are ready. That decides which of two statements gets a name, and which query is older. A source that's already there holds nothing up. A table takes its name at its own turn, or at that of an earlier table whose foreign keys lead to it.
 - A later `add` doesn't remember a refusal, so a database that's exported as one file for each query has to be added in one go.
-- A circle of queries is refused even if it agrees with the catalog. With `Q` filed as `SELECT o.ID FROM Orders o`, a file that gives `Q` as `SELECT o.ID FROM Q o` doesn't count as already there, because that file gives it nothing to select from.
+- Every query in a circle is refused, even one that's filed in those very words.
 - A refused definition of `dbo.Orders` or `archive.Orders` counts as one of Orders.
 - In finding a refused statement's names, every kind of space separates words. Keywords are whole runs too, so `ADD Unique$ INT` adds a column, but `CREATE` and `ALTER` count even at the end of a run, as after `$$` or a byte-order mark.
 - An `ALTER TABLE` is found wherever it is in a statement, as after `GO` or a missing semicolon, and may be MySQL's `ALTER IGNORE TABLE` or `ALTER ONLINE TABLE`. The comma that keeps one from being harmless may be anywhere in the statement, up to the semicolon that ends it.
 - An `ALTER TABLE` doesn't hold back a new query that reaches its table only through a filed query, which the `add` doesn't define. That's filed on the old columns.
 - MySQL's `RENAME TABLE a TO b` and SQL Server's `sp_rename` change no name, and `ALTER TABLE a RENAME AS b` changes only a.
 - Of the faults of a statement that could be read, a change is reported first, and then a refused source. A query in a circle gets the catalog's own reason, such as a missing source or a taken name, and names a refused source only if there's no such reason.
-- Adding the same definition again changes nothing, whatever its layout and the case of its names. A different one under the same name is refused, so remove the query first. A table can't be changed or removed.
+- A definition is also different if it has other aliases or column names, or the same sources or conditions in another order, or an equality's sides swapped. `*` is the same as its columns, `ON` as `WHERE`, and `x IS NOT NULL` as `x = x`. A table can't be changed or removed.
+- An early version let a `--` comment run on past a CR, and a query that it misread is compared as it was filed. If a filed statement mixes CR and LF so that it reads both ways, and a `retry` has since reduced one of its sources, it's unknown which was filed. Any definition is then refused as different.
 - Several semicolons in a row before `UNION` and its like count as one, and end nothing. That's so after any statement, even a `CREATE TABLE`.
 - A line of SQL ends in LF, CR LF or CR, and so does a `--` comment.
 - A file that isn't UTF-8, or has an unclosed quote or comment, stops the whole `add`.

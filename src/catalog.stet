@@ -1,6 +1,7 @@
 // The tables, the saved queries and their hierarchy. This is all that's stored.
 import bytes { Bytes }
 import graph
+import scan
 import ./declaring { find_difference }
 import ./hierarchy { GroupId, Hierarchy, Placement }
 import ./keys { contains, give_same_rows }
@@ -9,11 +10,11 @@ import ./named { NamedQuery, whole_table }
 import ./naming { stands_for }
 import ./parser { name_sql }
 import ./reduction { Reduction, reduce }
-import ./resolve { Unresolved, find_sources, read_layer, resolve }
-import ./schema { Table, name_key }
+import ./resolve { Unresolved, find_sources, read_alike, read_layer, resolve }
+import ./schema { Table, are_same_names, name_key }
 import ./select { Select }
 import ./syntax { Definition, SelectSyntax }
-import ./tokens { split_statements }
+import ./tokens { block_comments, early_comments, split_statements }
 
 // A saved query. `statement` is its text, and `place` leads from `written` to its group's core.
 pub data Entry {
@@ -117,10 +118,7 @@ fn Catalog.add_query(
   }
 
   if @entries.get(name_key(name)) is some(existing) {
-    if existing.written.is_same_as(written) or @would_file_as(existing.statement, written) {
-      return :already_there
-    }
-
+    if @is_restated_by(existing, select) { return :already_there }
     fail Refused { message: "a different query has that name, so remove it first" }
   }
 
@@ -139,27 +137,56 @@ fn Catalog.add_query(
   :new_query
 }
 
-// A query takes in its sources' reduced forms, so after a retry the same statement may read as
-// something other than what was filed.
-fn Catalog.would_file_as(self, statement: Str, written: NamedQuery) -> Bool {
+// The `written` forms can't tell whether two definitions are the same. They take in their sources'
+// reduced forms, which hide differences, and which a retry may change.
+fn Catalog.is_restated_by(self, entry: Entry, select: SelectSyntax) -> Bool {
+  filed = @filed_select(entry) else return false
+  if filed == select { return true }  // This keeps a repeated import quick.
+  if not are_same_names(filed.source_names(), select.source_names()) { return false }
   {
-    split_statements(statement) is [only]
-      and syntax.parse(only) is :query(_, select)
-      and @read_select(select).is_same_as(written)
-  } catch _ {
-    false  // An earlier version may have read it differently.
+    read_alike(filed, select, find_sources(filed.sources, name => @look_up(name)), @tables)
+  } catch Unresolved(_) {
+    false
   }
 }
 
-// Reads a query's statement again, and returns its layer and the names in its FROM.
-pub fn Catalog.reread(self, entry: Entry) -> (Layer, List<Text>)? {
+// Returns the SELECT that a query was filed from. If an early version would have read its comments
+// differently, that's the reading that gives its `written` form, and none if neither does.
+fn Catalog.filed_select(self, entry: Entry) -> SelectSyntax? {
+  today = select_in(entry.statement, block_comments)
+  if not entry.statement.has('\r') { return today }
+  early = select_in(entry.statement, early_comments)
+  if early is none or early == today { return today }
+
+  for reading in [today, early] {
+    select = reading else continue
+    written = @read_select(select) catch Unresolved(_) { continue }
+    if written.is_same_as(entry.written) { return select }
+  }
+
+  none
+}
+
+// Returns none unless the whole text reads as one query.
+fn select_in(statement: Str, comments: scan.Comments) -> SelectSyntax? {
   {
-    [only] = split_statements(entry.statement) else return none
+    [only] = split_statements(statement, comments) else return none
     :query(_, select) = syntax.parse(only) else return none
-    queries = find_sources(select.sources, name => @look_up(name))
-    some((read_layer(select, queries, @tables).0, select.sources.map(source => source.name)))
+    if only.text == statement { some(select) } else { none }
   } catch _ {
-    none  // An earlier version may have read it differently.
+    none
+  }
+}
+
+// Reads a query's statement again, and returns its layer and the names in its FROM. It's none if an
+// earlier version read it differently, and this one can't.
+pub fn Catalog.reread(self, entry: Entry) -> (Layer, List<Text>)? {
+  select = try select_in(entry.statement, block_comments)
+  {
+    queries = find_sources(select.sources, name => @look_up(name))
+    some((read_layer(select, queries, @tables).0, select.source_names()))
+  } catch Unresolved(_) {
+    none
   }
 }
 

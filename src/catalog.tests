@@ -67,6 +67,14 @@ test "what an earlier version misread is compared as it was filed" {
   expect catalog.add_sql("{start} WHERE name = 'Bo'") fails Refused { .. }
 }
 
+test "a comment that this version ended at a CR is read that way again" {
+  var catalog = Catalog()
+  start = "CREATE VIEW v AS SELECT name FROM names"
+  _ = catalog.add_sql("{office} {start} -- Bo\rWHERE name = 'Bo'{each("\r", "\n")}ORDER BY name")
+  expect catalog.add_sql("{start} WHERE name = 'Bo'") == [:already_there]
+  expect catalog.add_sql(start) fails Refused { .. }
+}
+
 // Changes the layout, and the case of any word. A text is left as it is.
 fn respelled(edit rng: random.Rng, sql: Str) -> Text {
   var again = ""

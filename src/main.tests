@@ -608,7 +608,7 @@ test "a circle is refused for the catalog's reasons, even if it has one of the n
       round.sql:3: egg was refused: there's no table or query named hen
       round.sql:4: everyone was refused: a different query has that name, so remove it first
       round.sql:5: roster was refused: it selects from everyone, which was refused
-      round.sql:6: in_oslo was refused: it selects from in_oslo, which was refused
+      round.sql:6: in_oslo was refused: a different query has that name, so remove it first
       round.sql:7: staff was refused: a table has that name
       Added 0 tables and 0 queries. Refused: 7.
       The catalog has 4 queries in 3 groups.

@@ -5,7 +5,7 @@ import ./named { NamedQuery }
 import ./naming { From, comes_before, stands_for }
 import ./parser { name_sql }
 import ./query { Query }
-import ./schema { Table, name_key }
+import ./schema { Table, are_same_names, name_key }
 import ./select { Cell, Equality, Term }
 import ./syntax { Comparison, Item, Operand, SelectSyntax, Source }
 import ./value { Kind }
@@ -91,6 +91,23 @@ pub fn read_layer(
   layer = Layer { outputs: parts.flat_map(part => part), conditions }
   prove from.reads_as(syntax, layer)
   (layer, labels)
+}
+
+// Returns whether two SELECTs from these queries have the same outputs and conditions, in the same
+// order, and give the same names to their columns and tables.
+pub fn read_alike(
+  first: SelectSyntax,
+  second: SelectSyntax,
+  queries: List<NamedQuery>,
+  tables: [Table],
+) -> Bool {
+  require queries.size == first.sources.size and queries.size == second.sources.size
+
+  (layer, labels) = read_layer(first, queries, tables)
+  (other_layer, other_labels) = read_layer(second, queries, tables)
+  layer == other_layer
+    and are_same_names(labels, other_labels)
+    and are_same_names(aliases_for(first.sources, queries), aliases_for(second.sources, queries))
 }
 
 fn kind_of(term: Term, queries: [NamedQuery], tables: [Table]) -> Kind? {

@@ -61,3 +61,10 @@ test "a catalog that an earlier version saved still passes the check" {
 
   expect encode(catalog) == encode(again)
 }
+
+test "an earlier version's queries are already there, in any spelling" {
+  var catalog = decode(earlier_catalog)
+  for statement in split_statements(earlier_sql.replace("Customers", "[CUSTOMERS]")) {
+    expect catalog.add(syntax.parse(statement), statement.text, default_steps) == :already_there
+  }
+}

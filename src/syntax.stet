@@ -19,6 +19,8 @@ pub data Source { name: Text, alias: Text }
 // The comparisons of every ON are here with those of WHERE, since inner joins treat them alike.
 pub data SelectSyntax { items: List<Item>, sources: List<Source>, comparisons: List<Comparison> }
 
+pub fn SelectSyntax.source_names(self) -> List<Text> { @sources.map(source => source.name) }
+
 // A table's `keys` are those that it declares, which it hasn't been given yet.
 pub type Definition = table(Table, keys: List<KeySyntax>) | query(name: Text, SelectSyntax)
 

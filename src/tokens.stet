@@ -26,15 +26,18 @@ fn is_loose_name_char(char: Char) -> Bool {
   is_word_char(char) or char is '$' | '#' | '@' or (Int(char) >= 128 and not char.is_space())
 }
 
-const block_comments = scan.Comments { open: "/*", close: "*/" }
+pub const block_comments = scan.Comments { open: "/*", close: "*/" }
+
+// In an early version, a line comment ran on past a CR.
+pub const early_comments = scan.Comments { ..block_comments, line: "--" }
 
 // Fails only if a quote or a comment isn't closed, or a */ closes nothing, since then it's unclear
 // where statements end.
-pub fn split_statements(file: Str) -> List<Statement> {
+pub fn split_statements(file: Str, comments: scan.Comments = block_comments) -> List<Statement> {
   sql = file.trim_prefix("\u{feff}")
   lf_only = with_lf_line_ends(sql)
   lines = scan.LineIndex.new(lf_only)
-  var input = scan.new(sql, block_comments)
+  var input = scan.new(sql, comments)
   var statements = List<Statement>()
   while find_token(edit input) {
     start = input.offset()
