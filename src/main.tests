@@ -212,6 +212,45 @@ test "a failed containment gets a counterexample" with scenarios {
   })
 }
 
+const depot = """
+  CREATE TABLE Sites (ID INT, Address TEXT);
+  CREATE VIEW Leeds AS SELECT Address FROM Sites WHERE Address = '1 High St\nLeeds';
+  CREATE VIEW Hull AS SELECT Address FROM Sites WHERE Address = '\tKing''s Dock';
+  CREATE TABLE Parts (ID INT PRIMARY KEY, Code INT UNIQUE);
+  CREATE TABLE Lines (Part INT NOT NULL REFERENCES Parts (ID) REFERENCES Parts (Code));
+  CREATE VIEW Plain AS SELECT l.Part FROM Lines l;
+  CREATE VIEW Twice AS SELECT l.Part FROM Lines l, Parts p, Parts q WHERE p.ID = l.Part AND q.Code = l.Part;
+  """
+
+fn with_depot(scene: fn()) {
+  with_tool(() => {
+    write_file("stock.sql", depot)
+    expect output_of("add stock.sql")
+      == "Added 3 tables and 4 queries.\nThe catalog has 4 queries in 3 groups."
+    scene()
+  })
+}
+
+test "a counterexample spells out a line break or a tab, and nothing else does" with scenarios {
+  with_depot(() => {
+    expect output_of("compare Hull Leeds --save why") == """
+      Neither of Hull and Leeds contains the other.
+
+      Hull lacks the row ('1 High St' || CHAR(10) || 'Leeds'), which Leeds gives on this database:
+        Sites
+          ID  Address
+          1   '1 High St' || CHAR(10) || 'Leeds'
+
+      Leeds lacks the row (CHAR(9) || 'King''s Dock'), which Hull gives on this database:
+        Sites
+          ID  Address
+          1   CHAR(9) || 'King''s Dock'
+      """
+    expect output_of("run Leeds why/only-second") == "Address\n\"1 High St\nLeeds\""
+    expect output_of("show Hull").count("'\tKing''s Dock'") == 2
+  })
+}
+
 test "queries of different widths are unrelated, even if one has no rows" with scenarios {
   with_office(() => {
     write_file("wide.sql", "CREATE VIEW wide AS SELECT name, city FROM staff WHERE 1 = 2")
