@@ -1,7 +1,7 @@
 # Notes
 
 ## Open questions
-None.
+- How should a counterexample print a *name* that has a control character or a mark of direction? `CHAR(n)` can't go in a name, so it's used only for values. A column's heading still has U+FFFD for such a character, or drops the mark. The columns are in their table's order, and `--save` writes the exact names.
 
 ## Rules that always hold
 1. Two queries are called duplicates only with a mapping in each direction that anyone can check, and then they give the same rows on every database that obeys the declared keys, even one with nulls.
@@ -19,6 +19,7 @@ None.
 13. With `--lenient`, each key that `run` checks and my data breaks gets its warning, and no other key does. No row of my data is skipped or altered.
 14. Without `--lenient`, a broken key stops `run`.
 15. A statement counts as already there only if it gives the filed query's rows on any data, even with strays.
+16. Evidence is true as it's printed.
 
 ## Other rules
 - Queries arrive as SQL text, in the style that desktop databases write it. The program doesn't open their own files.

@@ -44,7 +44,7 @@ fn verdict_text(broad: Entry, narrow: Entry, verdict: Verdict, tables: [Table]) 
       start + merges_text(evidence, rows)
     }
     :not_contained(example) => {
-      row = example.row.map(value => value.sql()).join(", ")
+      row = example.row.map(value => value.printable_sql()).join(", ")
       "{a} lacks the row ({row}), which {b} gives on this database:\n{database_text(example, tables)}"
     }
     :other_width => "{b} never gives a row, but it has a different number of columns from {a}.\n"
@@ -118,7 +118,7 @@ fn database_text(example: Counterexample, tables: [Table]) -> Text {
   var text = ""
   for at, rows in example.database.group_by(row => row.table) {
     header = tables[at].columns.map(column => name_sql(column.name))
-    cells = [header] + rows.map(row => row.values.map(value => value.sql()))
+    cells = [header] + rows.map(row => row.values.map(value => value.printable_sql()))
     text.add("  {name_sql(tables[at].name)}\n")
     for line in unicode.format_table(cells, []).lines() { text.add("    {line}\n") }
   }

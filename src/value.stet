@@ -43,6 +43,24 @@ pub fn Value.sql(self) -> Text {
   }
 }
 
+// The same, but with CHAR(n) for each character that can't be printed as it is. Those are the ones
+// that `unicode.format_table` would replace or drop.
+pub fn Value.printable_sql(self) -> Text {
+  :text(text) = self else return @sql()
+  var pieces = List<Text>(), run = ""
+  for char in text.chars {
+    if char.is_unsafe_to_print() {
+      if not run.is_empty() { pieces.push(Value.text(replace(edit run, "")).sql()) }
+      pieces.push("CHAR({Int(char)})")
+    } else {
+      run.push_char(char)
+    }
+  }
+
+  if not run.is_empty() or pieces.is_empty() { pieces.push(Value.text(run).sql()) }
+  pieces.join(" || ")
+}
+
 test "a number has one spelling" {
   expect read_number(each("7", "007", "+7", "7.", "7.00")) == :number("7")
   expect read_number(each("-.50", "-0.5")) == :number("-0.5")
@@ -56,3 +74,6 @@ test "whole numbers read as they print" (number: Int) {
 }
 
 expect Value.text("it's").sql() == "'it''s'"
+expect Value.text("a\r\nb").printable_sql() == "'a' || CHAR(13) || CHAR(10) || 'b'"
+expect Value.text("\u{200f}").printable_sql() == "CHAR(8207)"
+expect Value.text("").printable_sql() == "''"
