@@ -962,6 +962,48 @@ test "a key may have several columns, and one that's refused doesn't count" with
   })
 }
 
+test "two keys on the same columns promise rows with different names" with scenarios {
+  with_depot(() => {
+    expect output_of("compare Plain Twice") == """
+      Plain and Twice are equivalent.
+
+      Plain contains Twice, by this mapping:
+        Lines AS l -> l
+
+      Twice contains Plain, by this mapping:
+        Lines AS l -> l
+        Parts AS p -> Parts(ID = l.Part)
+        Parts AS q -> Parts(Code = l.Part)
+      """
+  })
+}
+
+test "only such keys name their parent's columns, whatever their order" with scenarios {
+  sql = """
+    CREATE TABLE Zones (ID INT PRIMARY KEY);
+    CREATE TABLE Bins (Aisle INT, Shelf INT, Zone INT NOT NULL REFERENCES Zones, PRIMARY KEY (Aisle, Shelf));
+    CREATE TABLE Lines (A INT NOT NULL REFERENCES Zones, S INT NOT NULL, T INT NOT NULL,
+      FOREIGN KEY (A, S) REFERENCES Bins, FOREIGN KEY (S, A) REFERENCES Bins, FOREIGN KEY (A, T) REFERENCES Bins);
+    CREATE VIEW Plain AS SELECT l.A FROM Lines l;
+    CREATE VIEW Placed AS SELECT l.A FROM Lines l, Bins b, Bins c, Bins d, Zones z
+      WHERE b.Aisle = l.A AND b.Shelf = l.S AND c.Aisle = l.S AND c.Shelf = l.A
+      AND d.Aisle = l.A AND d.Shelf = l.T AND z.ID = b.Zone;
+    """
+
+  with_tool(() => {
+    write_file("bins.sql", sql)
+    _ = output_of("add bins.sql")
+    expect output_of("compare Plain Placed").ends_with("""
+      Placed contains Plain, by this mapping:
+        Lines AS l -> l
+        Bins AS b -> Bins(Aisle = l.A, Shelf = l.S)
+        Bins AS c -> Bins(Aisle = l.S, Shelf = l.A)
+        Bins AS d -> Bins(l.A, l.T)
+        Zones AS z -> Zones(Bins(Aisle = l.A, Shelf = l.S).Zone)
+      """)
+  })
+}
+
 test "a query that the keys leave no rows is contained by the merge that shows it" with scenarios {
   with_keyed_shop(() => {
     write_file("later.sql", later_shop)
