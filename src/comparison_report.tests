@@ -1,5 +1,7 @@
 // These tests read printed evidence back, as a user would.
-import ./samples { filed }
+import random
+import ./named { whole_table }
+import ./samples { filed, random_keyed_tables }
 import ./search { default_steps }
 import ./tokens { Lexeme, split_statements }
 import ./value { Value }
@@ -82,4 +84,28 @@ test "a counterexample's texts read back as they're printed" (pieces: List<u8>, 
   text = pieces.map(piece => awkward[Int(piece) % awkward.size]).join("")
   expect_true_as_printed(text, other)
   expect_true_as_printed(other, text)
+}
+
+// The foreign keys that lead to a row, each as its parent and its pairs of columns. Two rows are
+// sure to be one only if these are the same.
+type KeyPath = List<(Size, Set<(Size, Size)>)>
+
+test "one name means one row" (seed: Int) {
+  var rng = random.new(seed)
+  for _ in 0..20 {
+    tables = random_keyed_tables(edit rng)
+    narrow = whole_table(rng.below(tables.size), tables)
+    var rows = RowNames { narrow, tables }
+    var paths = Map<Text, KeyPath>()
+    var waiting: List<(Place, KeyPath)> = [(:source(0), [])]
+    while waiting.pop() is some((place, path)) {
+      expect paths.get_or_insert(rows.name(place), copy path) == path
+      if path.size == 3 { continue }
+      for key in copy rows.table(place).foreign_keys {
+        pairs = List.filled_by(key.columns.size, at => (key.columns[at], key.parent_columns[at]))
+        waiting.push((:promised(rows.promises.size), path + [(key.parent, Set.of(pairs))]))
+        rows.promises.push((place, key))
+      }
+    }
+  }
 }

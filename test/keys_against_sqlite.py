@@ -12,13 +12,14 @@ import sys
 rng = random.Random(int(sys.argv[1]) if sys.argv[1:] else 1)
 
 # Each table has the columns a, b and c. These are its NOT NULL columns, its unique keys and its
-# foreign keys. The last two tables form a circle.
+# foreign keys. u and v form a circle, and w has several keys on the same columns to one parent.
 TABLES = {
     "r": ("a", ["a", "b", "ac"], [("c", "r", "a")]),
     "s": ("ab", ["ab"], [("a", "r", "a"), ("c", "r", "b")]),
     "t": ("a", [], [("ba", "s", "ab"), ("bc", "r", "ac"), ("c", "u", "a")]),
     "u": ("ab", ["a"], [("b", "v", "a")]),
     "v": ("abc", ["a"], [("b", "u", "a"), ("c", "v", "a")]),
+    "w": ("ab", [], [("a", "r", "a"), ("a", "r", "b"), ("bc", "s", "ab"), ("cb", "s", "ab")]),
 }
 
 
@@ -74,12 +75,15 @@ def check_mapping(broad, narrow, lines):
         return any(find(other) == find(term) for other in filled)
 
     def table_of(row):
-        """Checks a promised row, such as s(x0.b, x0.a), the first time that it's named."""
+        """Checks a promised row, such as s(x0.b, x0.a) or r(b = x0.a), the first time that it's named."""
         if row not in tables:
-            parent, inside = row[0], row[2:-1]
+            parent, inside = row[0], re.sub(r"^\w = ", "", row[2:-1])
             child = next(inside[:end] for end in range(len(inside)) if inside[end] == "." and is_whole(inside[:end]))
-            columns = inside.replace(f"{child}.", "").replace(", ", "")
-            [others] = [of for key, to, of in TABLES[table_of(child)][2] if (key, to) == (columns, parent)]
+            cells = row[2:-1].replace(f"{child}.", "").split(", ")
+            columns, named = "".join(cell[-1] for cell in cells), "".join(cell[:-1].strip(" =") for cell in cells)
+            keys = [(key, of) for key, to, of in TABLES[table_of(child)][2] if (set(key), to) == (set(columns), parent)]
+            assert bool(named) == (len(keys) > 1), row
+            [others] = [of for key, of in keys if key == columns and named in ("", of)]
             for column, other in zip(columns, others):
                 assert is_filled(f"{child}.{column}"), row
                 unite(f"{child}.{column}", f"{row}.{other}")
@@ -91,7 +95,7 @@ def check_mapping(broad, narrow, lines):
     for sides in narrow[2]:
         unite(*sides)
         filled.update(sides)
-    for first, second, key in re.findall(r"^  (.*) = (.*), by the key \((.*)\)$", lines, re.M):
+    for first, second, key in re.findall(r"^  (x\d|.*\)) = (.*), by the key \((.*)\)$", lines, re.M):
         assert table_of(first) == table_of(second) and key.replace(", ", "") in TABLES[tables[first]][1]
         for column in key.split(", "):
             assert is_filled(f"{first}.{column}") and find(f"{first}.{column}") == find(f"{second}.{column}")
