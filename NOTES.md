@@ -19,12 +19,12 @@
 13. With `--lenient`, each key that `run` checks and my data breaks gets its warning, and no other key does. No row of my data is skipped or altered.
 14. Without `--lenient`, a broken key stops `run`.
 15. A statement counts as already there only if it gives the filed query's rows on any data, even with strays.
-16. Evidence is true as it's printed.
+16. Evidence is true as it's printed, and one name means one row.
 
 ## Other rules
 - Queries arrive as SQL text, in the style that desktop databases write it. The program doesn't open their own files.
 - The order of a query's columns matters, and their names don't. Two queries that give the same columns in another order aren't duplicates.
-- A key is the same whatever the order of its columns, and stating it twice is harmless. So is a unique key on the primary key's columns. Messages and mappings list a key's columns as they were first declared.
+- A key is the same whatever the order of its columns, and stating it twice is harmless. So is a unique key on the primary key's columns. Messages and mappings list a key's columns as they were first declared. Foreign keys on (A, S) and on (S, A) are on the same columns, so if they have one parent, the rows that they promise both name its columns.
 - A key that names a column twice is bad. `CONSTRAINT name` is read only before a key.
 - A table that's filed without its keys can't get them later. So an export whose key `ALTER`s an earlier version refused is now refused as having other keys, with its queries, and needs a new catalog.
 - A table doesn't wait for a key whose `ALTER` is refused. It's filed without that key, for good, so the mended export needs a new catalog too.

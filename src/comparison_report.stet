@@ -99,15 +99,25 @@ fn RowNames.table(self, place: Place) -> read Table {
   }
 }
 
-// A promised row is named after the cells that refer to it, as in Customers(o.Customer).
+// A promised row is named after the cells that refer to it, as in Customers(o.Customer). If
+// another key would fit that name, it also has the columns referred to, as in Parts(ID = l.Part).
 fn RowNames.name(self, place: Place) -> Text {
   match place {
     :source(source) => name_sql(@narrow.aliases[source])
     :promised(count) => {
       (child, key) = @promises[count]
-      owner = @name(child)
-      cells = key.columns.map(column => "{owner}.{name_sql(@table(child).columns[column].name)}")
-      "{name_sql(@table(place).name)}({cells.join(", ")})"
+      (owner, table, parent) = (@name(child), @table(child), @table(place))
+      alike = table.foreign_keys.count(other => {
+        other.parent == key.parent and other.columns.sorted() == key.columns.sorted()
+      })
+
+      cells = List.filled_by(key.columns.size, at => {
+        cell = "{owner}.{name_sql(table.columns[key.columns[at]].name)}"
+        referred = name_sql(parent.columns[key.parent_columns[at]].name)
+        if alike > 1 { "{referred} = {cell}" } else { cell }
+      })
+
+      "{name_sql(parent.name)}({cells.join(", ")})"
     }
   }
 }
