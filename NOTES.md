@@ -1,25 +1,15 @@
 # Notes
 
-## Open questions
-- How should a counterexample print a *name* that has a control character or a mark of direction? `CHAR(n)` can't go in a name, so it's used only for values. A column's heading still has U+FFFD for such a character, or drops the mark. The columns are in their table's order, and `--save` writes the exact names.
-
 ## Rules that always hold
-1. Two queries are called duplicates only with a mapping in each direction that anyone can check, and then they give the same rows on every database that obeys the declared keys, even one with nulls.
-2. A query is filed as narrower than another only if the other gives every row that it gives.
-3. A counterexample really gives a row in one query that the other lacks, on a database that its tables could hold and that obeys every key.
-4. A search that runs out of steps, or that a circle of foreign keys leaves open, is recorded as undecided, and never as a yes or a no. A pair stays on record until it's decided or removed.
-5. A query's reduced form uses only its own tables, and gives the same rows if the keys hold. `run` prints exactly the rows that the query as written gives on my data, or stops. That's so with `--lenient` too, whatever keys are broken, and for the queries that it's built on.
-6. What I was told is filed stays filed. A crash, a full disk or another run never leaves half a change, and a damaged catalog is refused and not written over.
-7. A query that uses more than joins and equalities is refused by name, and never filed as something simpler.
-8. A query is never filed as something simpler than, or on something other than, what my files gave it.
-9. A refusal never changes what's already filed.
-10. No query is filed on a definition that the same `add` changes.
-11. One `--save` folder holds one comparison.
-12. A filed table's keys never change.
-13. With `--lenient`, each key that `run` checks and my data breaks gets its warning, and no other key does. No row of my data is skipped or altered.
-14. Without `--lenient`, a broken key stops `run`.
-15. A statement counts as already there only if it gives the filed query's rows on any data, even with strays.
-16. Evidence is true as it's printed, and one name means one row.
+1. Two queries are called duplicates only with a mapping in each direction that anyone can check, and then they give the same rows on every database that obeys the declared keys, even one with nulls. A query is filed as narrower than another only if the other gives every row that it gives.
+2. Evidence is true as it's printed. A counterexample really gives a row in one query that the other lacks, on a database that its tables could hold and that obeys every key. In a mapping, one name means one row.
+3. A search that runs out of steps, or that a circle of foreign keys leaves open, is recorded as undecided, and never as a yes or a no. A pair stays on record until it's decided or removed.
+4. A query's reduced form uses only its own tables, and gives the same rows if the keys hold.
+5. `run` prints exactly the rows that the query as written gives on my data, or stops, and the same goes for the queries that it's built on. No row of my data is skipped or altered. Without `--lenient`, a broken key stops the run. With it, each key that `run` checks and my data breaks gets its warning, and no other key does.
+6. What I was told is filed stays filed. A refusal never changes it, and a filed table's keys never change. A crash, a full disk or another run never leaves half a change, and a damaged catalog is refused and not written over.
+7. A query is never filed as something simpler than, or on something other than, what my files gave it. So one that uses more than joins and equalities is refused by name, and none is filed on a definition that the same `add` changes.
+8. A statement counts as already there only if it gives the filed query's rows on any data, even with strays.
+9. One `--save` folder holds one comparison.
 
 ## Other rules
 - Queries arrive as SQL text, in the style that desktop databases write it. The program doesn't open their own files.
@@ -66,3 +56,6 @@
 - If a key is broken, `--lenient` also needs the file of a table without keys that the reduced form had dropped, as when only the keys kept the query from giving a row.
 - A lenient run that stops prints its reason, and no warnings.
 - A warning's count has commas, as other counts do: `1,200 rows break this key`. File names are sorted by their bytes, so capitals come first. Two keys whose warnings read the same each get a line.
+- `CHAR(n)` is only for values. In a counterexample's heading, a column's name has U+FFFD for a control character, and lacks any mark of direction.
+- An invisible character stuck to a keyword or a name can hide what a refused statement defines, so that it holds nothing back.
+- A query that an older version filed wrongly stays until it's removed.
