@@ -1393,3 +1393,85 @@ test "a reader that goes away ends the tool with 141" with scenarios {
     expect process.wait_for_exit(1m) == 141
   })
 }
+
+test "an undecided pair leaves the record with a query that's removed" with scenarios {
+  sql = """
+    CREATE TABLE Staff (ID INT PRIMARY KEY, Mentor INT NOT NULL UNIQUE REFERENCES Staff);
+    CREATE VIEW Everyone AS SELECT ID FROM Staff;
+    CREATE VIEW Mentors AS SELECT Mentor FROM Staff;
+    CREATE VIEW Coaches AS SELECT Mentor FROM Mentors;
+    """
+
+  with_tool(() => {
+    write_file("staff.sql", sql)
+    expect output_of("add staff.sql --catalog books") == """
+      Added 1 table and 3 queries.
+      The catalog has 3 queries in 2 groups, with 1 search undecided.
+      """
+    expect run_command("remove Everyone Mentors -c books") == refusal("Coaches is built on Mentors")
+    expect output_of("undecided -c books") == "Mentors may contain Everyone"
+    expect output_of("remove mentors COACHES -c books") == "The catalog has 1 query in 1 group."
+  })
+}
+
+test "what an add files beside its refusals can be compared, saved and run" with scenarios {
+  sound = """
+    ALTER TABLE [In/Out] ADD PRIMARY KEY (ID);
+    CREATE VIEW Notes AS SELECT Note, Price FROM [In/Out];
+    CREATE VIEW Priced AS SELECT a.Note, a.Price FROM [In/Out] a, [In/Out] b WHERE a.Price = b.Price;
+    CREATE TABLE [In/Out] (ID INT, Note TEXT, Price CURRENCY);
+    CREATE TABLE Bins (ID INT);
+    """
+
+  flawed = """
+    CREATE TABLE Bins (ID TEXT);
+    CREATE VIEW Shelves AS SELECT ID FROM Bins;
+    CREATE VIEW Hen AS SELECT * FROM Egg;
+    CREATE VIEW Egg AS SELECT * FROM Hen;
+    CREATE VIEW One AS SELECT 1
+    CREATE VIEW Two AS SELECT 2;
+    """
+
+  with_tool(() => {
+    write_file("a.sql", sound)
+    write_file("b.sql", flawed)
+    expect refusing("a.sql b.sql") == """
+      b.sql:6: One was refused: found CREATE, but only inner joins and equalities are supported
+      b.sql:6: Two was refused: a semicolon is missing before it
+      b.sql:1: Bins was refused: a table of that name has other columns
+      b.sql:2: Shelves was refused: it selects from Bins, which was refused
+      b.sql:3: Hen was refused: there's no table or query named Egg
+      b.sql:4: Egg was refused: there's no table or query named Hen
+      Added 2 tables and 2 queries. Refused: 6.
+      The catalog has 2 queries in 2 groups.
+      """
+    expect output_of("compare Notes Priced --save why") == """
+      Notes is broader than Priced.
+
+      Notes contains Priced, by this mapping:
+        [In/Out] -> a
+
+      Priced lacks the row ('t2', NULL), which Notes gives on this database:
+        [In/Out]
+          ID  Note  Price
+          1   't2'  NULL
+      """
+    expect read_file("why/only-first/In%2FOut.csv") == "ID,Note,Price\n1,t2,\n"
+    expect output_of("run Notes why/only-first") == "Note,Price\nt2,"
+
+    write_file(
+      "data/In%2FOut.csv",
+      """
+        price,Extra,ID,Note
+        1.50,x,1,"a, b"
+        1.5,y,2,"a, b"
+        ,z,3,lost
+
+        2,w,4,""
+        3,v,5,
+
+        """,
+    )
+    expect output_of("run Priced data") == "Note,Price\n\"\",2\n\"a, b\",1.5\n,3"
+  })
+}
