@@ -1,5 +1,6 @@
 import random
-import ./intake { Script, add_scripts }
+import ./batch { Script }
+import ./intake { add_scripts }
 import ./samples { filed, keyed_tables, random_sql, typed_tables }
 import ./search { default_steps }
 

@@ -1,20 +1,14 @@
 // Adds the statements of some SQL files to a catalog. One that can't be accepted is reported, and
 // holds up only what's built on it, since an office's queries are bound to include other kinds.
+import ./batch { Batch, Create, KeyAlter, Script, read_batch, refusal }
 import ./catalog { Addition, Catalog, Refused }
 import ./dependencies { Change, Defined, Dependencies, Outline }
-import ./headings { find_changes }
 import ./outcomes {
   Changed, Outcome, avoid_changes, check_changes, check_outcomes, rest_on_accepted,
 }
 import ./parser { name_sql }
-import ./problem { BrokenFile, Problem }
 import ./schema { name_key }
-import ./syntax { Definition, Unreadable }
 import ./table_intake { Declaration, TableIntake, parents_of }
-import ./table_syntax { AddedKey, read_added_key }
-import ./tokens { split_statements }
-
-pub data Script { file: Text, sql: Text }
 
 // Each of `refusals` is a message that starts with a file and a line.
 pub data Summary {
@@ -24,14 +18,9 @@ pub data Summary {
   refusals: List<Text> = [],
 }
 
-data Pending { file: Size, location: Text, statement: Text, definition: Definition }
-
-// An ALTER TABLE that adds a key.
-data KeyAlter { file: Size, location: Text, added: AddedKey }
-
-// A statement goes by its position in `pending`, here, in `dependencies` and in `tables`.
+// A statement goes by its position in `batch.creates`, here, in `dependencies` and in `tables`.
 type Intake {
-  pending: List<Pending>,
+  batch: Batch,
   dependencies: Dependencies,
   tables: TableIntake,
   steps: Size,
@@ -48,29 +37,19 @@ pub fn add_scripts(edit catalog: Catalog, scripts: [Script], steps: Size) -> Sum
     }
   }
 
-  var summary = Summary {}, pending = List<Pending>(), unreadable = List<Defined>()
-  var changes = List<Change>(), alters = List<KeyAlter>()
-  for file, script in scripts {
-    pending.append(
-      read_script(script, file, edit summary.refusals, edit unreadable, edit changes, edit alters)
-    )
-  }
-
-  dependencies = Dependencies(pending.map(item => item.outline()), unreadable, changes)
-  tables = declare_tables(pending, alters)
-  var intake = Intake { pending, dependencies, tables, steps, summary }
-  positions = intake.refuse_changed(changes)
+  var intake = Intake(read_batch(scripts), steps)
+  positions = intake.refuse_changed()
   intake.accept_repeats(edit catalog, positions)
   left = take_turns(positions, at => intake.take_turn(edit catalog, at))
-  intake.report_alters(edit catalog, alters)
+  intake.report_alters(edit catalog)
   intake.refuse_all(edit catalog, left)
 
-  ended = intake.outcomes(unreadable, alters)
+  ended = intake.outcomes()
   if not check_outcomes(ended) {
     panic("a statement was accepted though its source was refused")
   }
 
-  if not check_changes(ended, changed_names(changes)) {
+  if not check_changes(ended, changed_names(intake.batch.changes)) {
     panic("a statement was accepted though an ALTER TABLE changes it or its source")
   }
 
@@ -78,8 +57,16 @@ pub fn add_scripts(edit catalog: Catalog, scripts: [Script], steps: Size) -> Sum
   intake.summary
 }
 
+fn Intake.new(take batch: Batch, steps: Size) -> Intake {
+  outlines = batch.creates.map(create => outline(create))
+  dependencies = Dependencies(outlines, batch.unreadable, batch.changes)
+  tables = declare_tables(batch.creates, batch.alters)
+  summary = Summary { refusals: replace(edit batch.refusals, []) }
+  Intake { batch, dependencies, tables, steps, summary }
+}
+
 // With no keys to give them, tables go straight to the catalog.
-fn declare_tables(pending: [Pending], alters: [KeyAlter]) -> TableIntake {
+fn declare_tables(pending: [Create], alters: [KeyAlter]) -> TableIntake {
   var tables = TableIntake()
   if alters.is_empty() and not pending.any(item => item.definition.declares_keys()) {
     return tables
@@ -105,23 +92,23 @@ fn declare_tables(pending: [Pending], alters: [KeyAlter]) -> TableIntake {
 }
 
 // An ALTER that's accepted isn't counted.
-fn Intake.report_alters(edit self, edit catalog: Catalog, alters: [KeyAlter]) {
-  for at, alter in alters {
-    _ = @add(edit catalog, @pending.size + at) catch Refused(reason) {
+fn Intake.report_alters(edit self, edit catalog: Catalog) {
+  for at, alter in copy @batch.alters {
+    _ = @add(edit catalog, @batch.creates.size + at) catch Refused(reason) {
       @summary.refusals.push(refusal(alter.location, none, reason.message))
     }
   }
 }
 
-fn Intake.outcomes(self, unreadable: [Defined], alters: [KeyAlter]) -> List<Outcome> {
-  var outcomes = unreadable.map(defined => Outcome {
+fn Intake.outcomes(self) -> List<Outcome> {
+  var outcomes = @batch.unreadable.map(defined => Outcome {
     file: defined.file,
     name: name_key(defined.name),
     sources: [],
     is_accepted: false,
   })
 
-  for at, item in @pending {
+  for at, item in @batch.creates {
     outcomes.push(Outcome {
       file: item.file,
       name: name_key(item.definition.name()),
@@ -134,12 +121,12 @@ fn Intake.outcomes(self, unreadable: [Defined], alters: [KeyAlter]) -> List<Outc
   }
 
   // An ALTER defines no name, and rests on its table as well as on its parent.
-  for at, alter in alters {
+  for at, alter in @batch.alters {
     outcomes.push(Outcome {
       file: alter.file,
       name: "",
       sources: [name_key(alter.added.table)] + parents_of([alter.added.key]),
-      is_accepted: not @tables.is_refused(@pending.size + at),
+      is_accepted: not @tables.is_refused(@batch.creates.size + at),
     })
   }
 
@@ -150,22 +137,22 @@ fn changed_names(changes: [Change]) -> List<Changed> {
   changes.map(change => Changed { file: change.file, name: name_key(change.name) })
 }
 
-fn Pending.outline(self) -> Outline {
+fn outline(create: Create) -> Outline {
   Outline {
-    defined: Defined { file: @file, name: @definition.name() },
-    sources: match @definition {
+    defined: Defined { file: create.file, name: create.definition.name() },
+    sources: match create.definition {
       :table(_, _) => []
-      :query(_, select) => select.sources.map(source => source.name)
+      :query(_, select) => select.source_names()
     },
   }
 }
 
 // Returns the statements that are left.
-fn Intake.refuse_changed(edit self, changes: [Change]) -> List<Size> {
+fn Intake.refuse_changed(edit self) -> List<Size> {
   var left = List<Size>()
-  for at in 0..@pending.size {
+  for at in 0..@batch.creates.size {
     if @dependencies.first_change(at) is some(first) {
-      @refuse(at, "it is changed at {changes[first].location}")
+      @refuse(at, "it is changed at {@batch.changes[first].location}")
     } else {
       left.push(at)
     }
@@ -187,15 +174,15 @@ fn take_turns(take waiting: List<Size>, deal_with: fn(Size) -> Bool) -> List<Siz
 // that the catalog has those names, since the files may mean something else by them.
 fn Intake.take_turn(edit self, edit catalog: Catalog, at: Size) -> Bool {
   if @dependencies.is_accepted(at) { return true }
-  is_ready =
-    @dependencies.unaccepted_source(at) is none and catalog.has_sources_for(@pending[at].definition)
+  is_ready = @dependencies.unaccepted_source(at) is none
+    and catalog.has_sources_for(@batch.creates[at].definition)
   if is_ready { @add_one(edit catalog, at) }
   is_ready
 }
 
 fn Intake.add(edit self, edit catalog: Catalog, at: Size) -> Addition {
   if @tables.has(at) { return @tables.add(edit catalog, at, @dependencies) }
-  catalog.add(@pending[at].definition, @pending[at].statement, @steps)
+  catalog.add(@batch.creates[at].definition, @batch.creates[at].statement, @steps)
 }
 
 fn Intake.add_one(edit self, edit catalog: Catalog, at: Size) {
@@ -221,7 +208,7 @@ fn Intake.accept_repeats(edit self, edit catalog: Catalog, take candidates: List
     if @dependencies.first_change(at) is not none { continue }
 
     // A refusal is left for its own turn, and so is a parent that was filed with its child.
-    if not catalog.has_name(@pending[at].definition.name()) { continue }
+    if not catalog.has_name(@batch.creates[at].definition.name()) { continue }
     addition = @add(edit catalog, at) catch Refused(_) { continue }
     if addition != :already_there { continue }
     @summary.already_there += 1
@@ -251,7 +238,11 @@ fn Intake.reasons_in_circles(self, catalog: Catalog) -> Map<Size, Text> {
 
   var trial = copy catalog, reasons = Map<Size, Text>()
   _ = take_turns(circles, at => {
-    _ = trial.add(@pending[at].definition, @pending[at].statement, @steps) catch Refused(reason) {
+    _ = trial.add(
+      @batch.creates[at].definition,
+      @batch.creates[at].statement,
+      @steps,
+    ) catch Refused(reason) {
       reasons[at] = reason.message
       return false
     }
@@ -264,52 +255,7 @@ fn Intake.reasons_in_circles(self, catalog: Catalog) -> Map<Size, Text> {
 }
 
 fn Intake.refuse(edit self, at: Size, message: Str) {
-  @summary.refusals.push(refusal(@pending[at].location, @pending[at].definition.name(), message))
-}
-
-fn read_script(
-  script: Script,
-  file: Size,
-  edit refusals: List<Text>,
-  edit unreadable: List<Defined>,
-  edit changes: List<Change>,
-  edit alters: List<KeyAlter>,
-) -> List<Pending> {
-  statements = split_statements(script.sql) catch Problem(problem) {
-    fail BrokenFile { file: script.file, problem }
-  }
-
-  var pending = List<Pending>()
-  for statement in statements {
-    if read_added_key(statement) is some(added) {
-      alters.push(KeyAlter { file, location: "{script.file}:{statement.tokens[0].line}", added })
-      continue
-    }
-
-    definition = syntax.parse(statement) catch Unreadable { name, problem, run_in } {
-      refusals.push(refusal("{script.file}:{problem.line}", name, problem.message))
-      if name is some(known) { unreadable.push(Defined { file, name: known }) }
-      for heading in run_in {
-        location = "{script.file}:{heading.line}"
-        refusals.push(refusal(location, heading.name, "a semicolon is missing before it"))
-        unreadable.push(Defined { file, name: heading.name })
-      }
-
-      for heading in find_changes(statement) {
-        changes.push(Change { file, name: heading.name, location: "{script.file}:{heading.line}" })
-      }
-
-      continue
-    }
-
-    location = "{script.file}:{statement.tokens[0].line}"
-    pending.push(Pending { file, location, statement: statement.text, definition })
-  }
-
-  pending
-}
-
-fn refusal(location: Str, name: Str?, message: Str) -> Text {
-  subject = if name is some(known) { name_sql(known) } else { "a statement" }
-  "{location}: {subject} was refused: {message}"
+  @summary.refusals.push(
+    refusal(@batch.creates[at].location, @batch.creates[at].definition.name(), message)
+  )
 }

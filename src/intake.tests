@@ -5,6 +5,8 @@ import graph
 import random
 import ./schema { name_key }
 import ./search { default_steps }
+import ./syntax
+import ./tokens { split_statements }
 
 const names: List<Text> = ["a", "b", "c", "d", "e"]
 const file_count = 3
@@ -380,12 +382,9 @@ fn refused_statements() -> List<Text> {
 
 // Returns the names that a refused statement defines, and those that it changes.
 fn held_back(sql: Str) -> (List<Defined>, List<Change>) {
-  var refusals = List<Text>(), defined = List<Defined>()
-  var changes = List<Change>(), alters = List<KeyAlter>()
-  script = Script { file: "odd", sql: "\n{sql}" }
-  pending = read_script(script, 0, edit refusals, edit defined, edit changes, edit alters)
-  expect pending.is_empty() and alters.is_empty()
-  (defined, changes)
+  batch = read_batch([Script { file: "odd", sql: "\n{sql}" }])
+  expect batch.creates.is_empty() and batch.alters.is_empty()
+  (batch.unreadable, batch.changes)
 }
 
 test "a refused statement holds back just what it would if its names had brackets" (seed: Int) {

@@ -2,12 +2,13 @@
 import cli
 import io
 import system
+import ./batch { Script }
 import ./catalog { Catalog, Entry, Refused }
 import ./comparison
 import ./comparison_report
 import ./counterexample { Counterexample }
 import ./evaluation { Rows, evaluate, has_no_repeats, is_answer }
-import ./intake { Script }
+import ./intake
 import ./keys { Breach, are_all_breaches, find_breach, find_breaches, obeys }
 import ./parser { name_sql }
 import ./problem { BrokenFile, Problem }

@@ -2,7 +2,8 @@
 // between each two queries as they were written.
 import random
 import tasks
-import ./intake { Script, add_scripts }
+import ./batch { Script }
+import ./intake { add_scripts }
 import ./keyed_search { find_evidence }
 import ./samples { keyed_tables, random_sql, typed_tables }
 import ./search { default_steps }

@@ -2,7 +2,8 @@
 // tables, each with two columns of numbers.
 import random
 import ./catalog { Catalog }
-import ./intake { Script, add_scripts }
+import ./batch { Script }
+import ./intake { add_scripts }
 import ./query { Query }
 import ./schema { Column, ForeignKey, Table, UniqueKey }
 import ./search { default_steps }

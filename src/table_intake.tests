@@ -1,5 +1,6 @@
 import random
-import ./intake { Script, add_scripts }
+import ./batch { Script }
+import ./intake { add_scripts }
 import ./search { default_steps }
 
 // Adds files named 1, 2 and so on, and returns the refusals.
