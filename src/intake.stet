@@ -1,6 +1,6 @@
 // Adds the statements of some SQL files to a catalog. One that can't be accepted is reported, and
 // holds up only what's built on it, since an office's queries are bound to include other kinds.
-import ./batch { Batch, Create, KeyAlter, Script, read_batch, refusal }
+import ./batch { Batch, Create, Script, read_batch, refusal }
 import ./catalog { Addition, Catalog, Refused }
 import ./dependencies { Change, Defined, Dependencies, Outline }
 import ./outcomes {
@@ -8,7 +8,7 @@ import ./outcomes {
 }
 import ./parser { name_sql }
 import ./schema { name_key }
-import ./table_intake { Declaration, TableIntake, parents_of }
+import ./table_intake { TableIntake, parents_of }
 
 // Each of `refusals` is a message that starts with a file and a line.
 pub data Summary {
@@ -18,7 +18,7 @@ pub data Summary {
   refusals: List<Text> = [],
 }
 
-// A statement goes by its position in `batch.creates`, here, in `dependencies` and in `tables`.
+// A CREATE goes by its position in `batch.creates`, here and in `dependencies`.
 type Intake {
   batch: Batch,
   dependencies: Dependencies,
@@ -41,7 +41,8 @@ pub fn add_scripts(edit catalog: Catalog, scripts: [Script], steps: Size) -> Sum
   positions = intake.refuse_changed()
   intake.accept_repeats(edit catalog, positions)
   left = take_turns(positions, at => intake.take_turn(edit catalog, at))
-  intake.report_alters(edit catalog)
+  intake.tables.settle_alters(edit catalog, intake.dependencies)
+  intake.report_alters()
   intake.refuse_all(edit catalog, left)
 
   ended = intake.outcomes()
@@ -60,43 +61,16 @@ pub fn add_scripts(edit catalog: Catalog, scripts: [Script], steps: Size) -> Sum
 fn Intake.new(take batch: Batch, steps: Size) -> Intake {
   outlines = batch.creates.map(create => outline(create))
   dependencies = Dependencies(outlines, batch.unreadable, batch.changes)
-  tables = declare_tables(batch.creates, batch.alters)
+  tables = TableIntake(batch)
   summary = Summary { refusals: replace(edit batch.refusals, []) }
   Intake { batch, dependencies, tables, steps, summary }
 }
 
-// With no keys to give them, tables go straight to the catalog.
-fn declare_tables(pending: [Create], alters: [KeyAlter]) -> TableIntake {
-  var tables = TableIntake()
-  if alters.is_empty() and not pending.any(item => item.definition.declares_keys()) {
-    return tables
-  }
-
-  for at, item in pending {
-    :table(table, keys) = item.definition else continue
-    tables.declare(at, Declaration { file: item.file, name: table.name, table, keys })
-  }
-
-  for at, alter in alters {
-    declaration = Declaration {
-      file: alter.file,
-      name: alter.added.table,
-      table: none,
-      keys: [alter.added.key],
-    }
-
-    tables.declare(pending.size + at, declaration)
-  }
-
-  tables
-}
-
 // An ALTER that's accepted isn't counted.
-fn Intake.report_alters(edit self, edit catalog: Catalog) {
-  for at, alter in copy @batch.alters {
-    _ = @add(edit catalog, @batch.creates.size + at) catch Refused(reason) {
-      @summary.refusals.push(refusal(alter.location, none, reason.message))
-    }
+fn Intake.report_alters(edit self) {
+  for at, alter in @batch.alters {
+    reason = @tables.refusal(:alter(at)) else continue
+    @summary.refusals.push(refusal(alter.location, none, reason))
   }
 }
 
@@ -108,11 +82,11 @@ fn Intake.outcomes(self) -> List<Outcome> {
     is_accepted: false,
   })
 
-  for at, item in @batch.creates {
+  for at, create in @batch.creates {
     outcomes.push(Outcome {
-      file: item.file,
-      name: name_key(item.definition.name()),
-      sources: match item.definition {
+      file: create.file,
+      name: name_key(create.definition.name()),
+      sources: match create.definition {
         :table(_, keys) => parents_of(keys)
         :query(_, select) => select.sources.map(source => name_key(source.name))
       },
@@ -126,7 +100,7 @@ fn Intake.outcomes(self) -> List<Outcome> {
       file: alter.file,
       name: "",
       sources: [name_key(alter.added.table)] + parents_of([alter.added.key]),
-      is_accepted: not @tables.is_refused(@batch.creates.size + at),
+      is_accepted: @tables.refusal(:alter(at)) is none,
     })
   }
 
@@ -181,7 +155,7 @@ fn Intake.take_turn(edit self, edit catalog: Catalog, at: Size) -> Bool {
 }
 
 fn Intake.add(edit self, edit catalog: Catalog, at: Size) -> Addition {
-  if @tables.has(at) { return @tables.add(edit catalog, at, @dependencies) }
+  if @tables.has(:create(at)) { return @tables.add(edit catalog, at, @dependencies) }
   catalog.add(@batch.creates[at].definition, @batch.creates[at].statement, @steps)
 }
 
