@@ -4,8 +4,7 @@ import graph
 import ./batch { Batch }
 import ./catalog { Addition, Catalog, Refused }
 import ./declaring {
-  BadKey, Difference, KeySyntax, add_foreign_key, add_unique_key, find_columns, find_difference,
-  has_columns,
+  BadKey, KeySyntax, add_foreign_key, add_unique_key, find_columns, find_difference, has_columns,
 }
 import ./dependencies { Dependencies }
 import ./parser { name_sql }
@@ -33,10 +32,6 @@ pub type TableIntake {
   refusals: Map<Id, Text> = Map(),
   additions: Map<Id, Addition> = Map(),
 }
-
-// The table that each definition in a circle would make. An ALTER of a table that only the catalog
-// has is tried on a draft of its own.
-type Drafts = Map<Id, Table>
 
 // With no keys to give them, tables go straight to the catalog.
 pub fn TableIntake.new(batch: Batch) -> TableIntake {
@@ -129,113 +124,149 @@ fn TableIntake.settle_circle(
 ) {
   ids.retain(id => id is not :create(at) or dependencies.first_change(at) is none)
   loop {
-    var drafts = @first_drafts(ids, catalog, dependencies)
-    faults = @find_faults(ids, edit drafts, catalog, dependencies)
-    if faults.is_empty() {
-      for id in ids { @additions[id] = :already_there }
-      for id, table in drafts { @additions[id] = catalog.add(:table(table, []), "", 0) }
-      return
+    match take @judge(ids, catalog, dependencies) {
+      :sound(drafts) => {
+        for id in ids { @additions[id] = :already_there }
+        for id, table in drafts { @additions[id] = catalog.add(:table(table, []), "", 0) }
+        return
+      }
+      :faulty(faults) => {
+        for id, reason in faults { @refusals[id] = reason }
+        ids.retain(id => not faults.has(id))
+      }
     }
-
-    for id, reason in faults { @refusals[id] = reason }
-    ids.retain(id => not faults.has(id))
   }
 }
 
-fn TableIntake.first_drafts(
-  self,
-  ids: [Id],
-  catalog: Catalog,
-  dependencies: Dependencies,
-) -> Drafts {
-  var drafts = Drafts()
-  for id in ids {
-    Declaration { file, name, table, .. } = @declarations[id]
-    if table is some(defined) {
-      drafts[id] = defined
-    } else if dependencies.readable_definers(name, file) is some([])
-        and catalog.find_table(name) is some(filed) {
-      drafts[id] = catalog.tables[filed]
+// Why each of some declarations has to be refused.
+type Faults = Map<Id, Text>
+type Judgment = sound(drafts: Map<Id, Table>) | faulty(Faults)
+
+// Each stage builds on the one before it, so this stops at the first that finds any fault.
+fn TableIntake.judge(self, ids: [Id], catalog: Catalog, dependencies: Dependencies) -> Judgment {
+  var trial = Trial { intake: self, catalog, dependencies }
+  for id in ids { trial.add_draft(id) }
+
+  var faults = faults_of(ids, id => trial.give_unique_keys(id))
+  if faults.is_empty() { faults = faults_of(ids, id => trial.give_foreign_keys(id)) }
+  if faults.is_empty() { faults = trial.find_clashes() }
+  if faults.is_empty() { :sound(take trial.drafts) } else { :faulty(faults) }
+}
+
+// One attempt to give a circle's tables their keys, which leaves the catalog as it is. A draft is
+// the table that a definition would make. `new_tables` has the first draft of each name that the
+// catalog lacks, which is the one that's filed.
+type Trial {
+  intake: read TableIntake,
+  catalog: read Catalog,
+  dependencies: read Dependencies,
+  drafts: Map<Id, Table> = Map(),
+  new_tables: List<Id> = [],
+  positions: Map<Text, Size> = Map(),  // where the catalog has or will have each, by `name_key`
+}
+
+// An ALTER has a draft of its own only if its table is one that just the catalog has.
+fn Trial.add_draft(edit self, id: Id) {
+  Declaration { file, name, table, .. } = @intake.declarations[id]
+  if table is some(defined) {
+    @drafts[id] = defined
+  } else if @dependencies.readable_definers(name, file) is some([])
+      and @catalog.find_table(name) is some(filed) {
+    @drafts[id] = @catalog.tables[filed]
+  } else {
+    return
+  }
+
+  if @position_of(name) is some(known) {
+    @positions[name_key(name)] = known
+  } else {
+    @positions[name_key(name)] = @catalog.tables.size + @new_tables.size
+    @new_tables.push(id)
+  }
+}
+
+fn Trial.position_of(self, name: Str) -> Size? {
+  @positions.get(name_key(name)) else @catalog.find_table(name)
+}
+
+// The first stage needs no parent, so it also checks the table's name and a foreign key's columns.
+fn Trial.give_unique_keys(edit self, id: Id) {
+  declaration = @intake.declarations[id]
+  if @drafts.has(id) { @catalog.demand_no_query(declaration.name) }
+  for target in @targets(id) {
+    for key in declaration.keys {
+      if key.kind is :foreign(_) {
+        _ = find_columns(@drafts[target], key.columns)
+      } else {
+        add_unique_key(edit @drafts[target], key.columns, key.kind == :primary)
+      }
+    }
+  }
+}
+
+fn Trial.give_foreign_keys(edit self, id: Id) {
+  declaration = @intake.declarations[id]
+  for key in declaration.keys {
+    :foreign(reference) = key.kind else continue
+    definers = @definitions_of(reference.parent, declaration.file)
+    position = @position_of(reference.parent) else fail no_table(reference.parent)
+    draft = if definers.first() is some(first) { @drafts.get(first) } else { none }
+    parent = copy (draft else @catalog.tables[position])
+    for target in @targets(id) {
+      add_foreign_key(edit @drafts[target], key.columns, reference, parent, position)
+    }
+  }
+}
+
+// Finds the drafts that differ from the table that has their name. Those with other columns are
+// refused first, since they take their ALTERs with them, and so may change the others' keys.
+fn Trial.find_clashes(self) -> Faults {
+  var other_columns = Faults(), other_keys = Faults()
+  for id, draft in @drafts {
+    position = @positions[name_key(draft.name)]
+    first = @new_tables.get(position - @catalog.tables.size)
+    if first == id { continue }
+    rival = if first is some(earlier) { @drafts[earlier] } else { @catalog.tables[position] }
+    difference = find_difference(rival, draft) else continue
+    edit faults = if difference == :columns { other_columns } else { other_keys }
+    faults[id] = match id {
+      :create(_) => difference.message
+      :alter(_) => "it would change the keys of {name_sql(rival.name)}"
     }
   }
 
-  drafts
+  if other_columns.is_empty() { other_keys } else { other_columns }
 }
 
-// Returns the drafts that a statement gives its keys to.
-fn TableIntake.targets(self, id: Id, drafts: Drafts, dependencies: Dependencies) -> List<Id> {
-  if drafts.has(id) { return [id] }
-  definers = @definitions_of(@declarations[id].name, @declarations[id].file, dependencies)
-  if definers.is_empty() { fail no_table(@declarations[id].name) }
+// Returns the drafts that a declaration gives its keys to.
+fn Trial.targets(self, id: Id) -> List<Id> {
+  if @drafts.has(id) { return [id] }
+  Declaration { file, name, .. } = @intake.declarations[id]
+  definers = @definitions_of(name, file)
+  if definers.is_empty() { fail no_table(name) }
   definers
 }
 
-// Gives the drafts their keys, in stages. Returns the statements that fail the first stage that any
-// does, with the reasons.
-fn TableIntake.find_faults(
-  self,
-  ids: [Id],
-  edit drafts: Drafts,
-  catalog: Catalog,
-  dependencies: Dependencies,
-) -> Map<Id, Text> {
-  // The first definition of a new name is the one that's filed, at the next free position.
-  var positions = Map<Text, Size>(), new_tables = List<Id>()
-  for id, table in drafts {
-    _ = positions.get_or_insert_by(name_key(table.name), () => {
-      catalog.find_table(table.name) else {
-        new_tables.push(id)
-        catalog.tables.size + new_tables.size - 1
-      }
-    })
+// Returns the statements that a name in this file stands for. They all have to be tables, and none
+// may be refused.
+fn Trial.definitions_of(self, name: Str, file: Size) -> List<Id> {
+  refused = Refused { message: "it refers to {name_sql(name)}, which was refused" }
+  definers = @dependencies.readable_definers(name, file) else fail refused
+  for at in definers {
+    if @intake.refusals.has(:create(at)) or @dependencies.first_change(at) is not none {
+      fail refused
+    }
+
+    if not @intake.has(:create(at)) {
+      fail Refused { message: "{name_sql(name)} is a query, and not a table" }
+    }
   }
 
-  var faults = faults_of(ids, id => {
-    if drafts.has(id) { catalog.demand_no_query(@declarations[id].name) }
-    for target in @targets(id, drafts, dependencies) {
-      for key in @declarations[id].keys {
-        if key.kind is :foreign(_) {
-          _ = find_columns(drafts[target], key.columns)
-        } else {
-          add_unique_key(edit drafts[target], key.columns, key.kind == :primary)
-        }
-      }
-    }
-  })
-
-  if not faults.is_empty() { return faults }
-  faults = faults_of(ids, id => {
-    for key in @declarations[id].keys {
-      :foreign(reference) = key.kind else continue
-      definers = @definitions_of(reference.parent, @declarations[id].file, dependencies)
-      position = positions.get(name_key(reference.parent))
-        else catalog.find_table(reference.parent)
-        else fail no_table(reference.parent)
-      draft = if definers.first() is some(first) { drafts.get(first) } else { none }
-      parent = copy (draft else catalog.tables[position])
-      for target in @targets(id, drafts, dependencies) {
-        add_foreign_key(edit drafts[target], key.columns, reference, parent, position)
-      }
-    }
-  })
-
-  // The keys come last, since a definition with other columns takes its ALTERs with it.
-  for difference in Difference.all {
-    if not faults.is_empty() { break }
-    faults = faults_of(drafts.keys(), id => {
-      position = positions[name_key(drafts[id].name)]
-      rival = catalog.tables.get(position) else drafts[new_tables[position - catalog.tables.size]]
-      if find_difference(rival, drafts[id]) != difference { return }
-      if @declarations[id].table is not none { fail Refused { message: difference.message } }
-      fail Refused { message: "it would change the keys of {name_sql(rival.name)}" }
-    })
-  }
-
-  faults
+  definers.map(at => Id.create(at))
 }
 
-fn faults_of(ids: [Id], check: fn(Id) fails Refused | BadKey) -> Map<Id, Text> {
-  var faults = Map<Id, Text>()
+fn faults_of(ids: [Id], check: fn(Id) fails Refused | BadKey) -> Faults {
+  var faults = Faults()
   for id in ids {
     check(id) catch failure {
       faults[id] = match failure {
@@ -246,21 +277,6 @@ fn faults_of(ids: [Id], check: fn(Id) fails Refused | BadKey) -> Map<Id, Text> {
   }
 
   faults
-}
-
-// Returns the statements that a name in this file stands for. They all have to be tables, and none
-// may be refused.
-fn TableIntake.definitions_of(self, name: Str, file: Size, dependencies: Dependencies) -> List<Id> {
-  refused = Refused { message: "it refers to {name_sql(name)}, which was refused" }
-  definers = dependencies.readable_definers(name, file) else fail refused
-  for at in definers {
-    if @refusals.has(:create(at)) or dependencies.first_change(at) is not none { fail refused }
-    if not @has(:create(at)) {
-      fail Refused { message: "{name_sql(name)} is a query, and not a table" }
-    }
-  }
-
-  definers.map(at => Id.create(at))
 }
 
 fn no_table(name: Str) -> Refused {
