@@ -66,35 +66,17 @@ pub fn Catalog.find_table(self, name: Str) -> Size? {
   @tables.find_where(table => name_key(table.name) == key)
 }
 
-// Adding the same definition again changes nothing, so an import can be repeated. Call `settle`
-// after the last one. A table has to have been given its keys.
-pub fn Catalog.add(edit self, definition: Definition, statement: Str, steps: Size) -> Addition {
-  require not definition.declares_keys()
-  claim if fails or result == :already_there { identical(self, old self) }
-  claim if succeeds and result == :new_table {
-    definition is :table(table, _) and @tables == (old @tables) + [table]
-  }
-
-  claim if succeeds and result == :new_query and (old self).has_true_reductions() {
-    definition is :query(name, select)
-      and @entries.get(name_key(name)) is some(entry)
-      and (old self).means(select, entry.written.query.select)
-      and every source in select.sources {
-        if (old @entries).has(name_key(source.name)) { entry.built_on.has(name_key(source.name)) }
-      }
-  }
-
-  match definition {
-    :table(table, _) => @add_table(table)
-    :query(name, select) => @add_query(name, select, statement, steps)
-  }
-}
-
 pub fn Catalog.demand_no_query(self, name: Str) {
   if @entries.has(name_key(name)) { fail Refused { message: "a query has that name" } }
 }
 
-fn Catalog.add_table(edit self, table: Table) -> Addition {
+// The table has to have been given its keys. Adding the same one again changes nothing.
+pub fn Catalog.add_table(edit self, table: Table) -> Addition {
+  claim if fails or result == :already_there { identical(self, old self) }
+  claim if succeeds and result != :already_there {
+    result == :new_table and @tables == (old @tables) + [table]
+  }
+
   @demand_no_query(table.name)
   if @find_table(table.name) is some(at) {
     difference = find_difference(@tables[at], table) else return :already_there
@@ -105,13 +87,25 @@ fn Catalog.add_table(edit self, table: Table) -> Addition {
   :new_table
 }
 
-fn Catalog.add_query(
+// Adding the same query again changes nothing, so an import can be repeated. Call `settle` after
+// the last one.
+pub fn Catalog.add_query(
   edit self,
   name: Str,
   select: SelectSyntax,
   statement: Str,
   steps: Size,
 ) -> Addition {
+  claim if fails or result == :already_there { identical(self, old self) }
+  claim if succeeds { result != :new_table }
+  claim if succeeds and result == :new_query and (old self).has_true_reductions() {
+    @entries.get(name_key(name)) is some(entry)
+      and (old self).means(select, entry.written.query.select)
+      and every source in select.sources {
+        if (old @entries).has(name_key(source.name)) { entry.built_on.has(name_key(source.name)) }
+      }
+  }
+
   if @find_table(name) is not none { fail Refused { message: "a table has that name" } }
   written = @read_select(select) catch Unresolved(reason) {
     fail Refused { message: reason.message }

@@ -1,15 +1,8 @@
 import random
 import ./batch { Script }
 import ./intake { add_scripts }
-import ./samples { filed, keyed_tables, random_sql, typed_tables }
+import ./samples { add_sql, filed, keyed_tables, random_sql, typed_tables }
 import ./search { default_steps }
-
-fn Catalog.add_sql(edit self, sql: Str, steps: Size = default_steps) -> List<Addition> {
-  additions =
-    split_statements(sql).map(statement => @add(syntax.parse(statement), statement.text, steps))
-  @settle()
-  additions
-}
 
 const office = """
   CREATE TABLE staff (id INT NOT NULL, name TEXT, boss INT);
@@ -20,7 +13,7 @@ const office = """
 
 test "a self-join is a copy in disguise only if its column can't be null" {
   var catalog = Catalog()
-  expect catalog.add_sql(office) == [:new_table, :new_query, :new_query, :new_query]
+  expect add_sql(edit catalog, office) == [:new_table, :new_query, :new_query, :new_query]
   expect catalog.members().values() == [["names", "by_id"], ["by_boss"]] and catalog.check()
   expect catalog.entry("BY_BOSS").reduced().sql(catalog.tables)
     == "SELECT DISTINCT b.name FROM staff AS b WHERE b.boss IS NOT NULL"
@@ -28,8 +21,8 @@ test "a self-join is a copy in disguise only if its column can't be null" {
 
 test "a name keeps its first meaning" {
   var catalog = Catalog()
-  _ = catalog.add_sql(office)
-  expect catalog.add_sql(office).all(addition => addition == :already_there)
+  _ = add_sql(edit catalog, office)
+  expect add_sql(edit catalog, office).all(addition => addition == :already_there)
 
   clash = each(
     "CREATE TABLE Staff (id INT)",
@@ -43,37 +36,41 @@ test "a name keeps its first meaning" {
     "CREATE VIEW names AS SELECT name FROM staff WHERE boss = 1",
   )
 
-  expect catalog.add_sql(clash) fails Refused { .. }
+  expect add_sql(edit catalog, clash) fails Refused { .. }
 }
 
 test "a text in another case makes a different query" {
   var catalog = Catalog()
-  _ = catalog.add_sql("{office} CREATE VIEW bo AS SELECT id FROM staff WHERE name = 'Bo'")
-  expect catalog.add_sql("CREATE VIEW bo AS SELECT id FROM staff WHERE name = 'BO'") fails Refused {
-    ..,
-  }
+  _ = add_sql(edit catalog, "{office} CREATE VIEW bo AS SELECT id FROM staff WHERE name = 'Bo'")
+  expect add_sql(
+    edit catalog,
+    "CREATE VIEW bo AS SELECT id FROM staff WHERE name = 'BO'",
+  ) fails Refused { .. }
 }
 
 test "what an earlier version misread is compared as it was filed" {
   source = each("staff", "names")
   start = "CREATE VIEW v AS SELECT name FROM {source}"
-  filed_as = "{start} ORDER BY name"
+  read_as = "{start} ORDER BY name"
 
   // That version's comments ran on past a CR.
   written_as = "{start} -- {each("Bo", "Bo\rBo's")}\rWHERE name = 'Bo'\nORDER BY name"
   var catalog = Catalog()
-  _ = catalog.add_sql(office)
-  _ = catalog.add(syntax.parse(split_statements(filed_as)[0]), written_as, default_steps)
-  expect catalog.add_sql(filed_as) == [:already_there]
-  expect catalog.add_sql("{start} WHERE name = 'Bo'") fails Refused { .. }
+  _ = add_sql(edit catalog, office)
+  _ = add_sql(edit catalog, read_as, filed_as: written_as)
+  expect add_sql(edit catalog, read_as) == [:already_there]
+  expect add_sql(edit catalog, "{start} WHERE name = 'Bo'") fails Refused { .. }
 }
 
 test "a comment that this version ended at a CR is read that way again" {
   var catalog = Catalog()
   start = "CREATE VIEW v AS SELECT name FROM names"
-  _ = catalog.add_sql("{office} {start} -- Bo\rWHERE name = 'Bo'{each("\r", "\n")}ORDER BY name")
-  expect catalog.add_sql("{start} WHERE name = 'Bo'") == [:already_there]
-  expect catalog.add_sql(start) fails Refused { .. }
+  _ = add_sql(
+    edit catalog,
+    "{office} {start} -- Bo\rWHERE name = 'Bo'{each("\r", "\n")}ORDER BY name",
+  )
+  expect add_sql(edit catalog, "{start} WHERE name = 'Bo'") == [:already_there]
+  expect add_sql(edit catalog, start) fails Refused { .. }
 }
 
 // Changes the layout, and the case of any word. A text is left as it is.
@@ -90,14 +87,15 @@ fn respelled(edit rng: random.Rng, sql: Str) -> Text {
 test "what's filed is already there in any spelling, whatever has happened since" (seed: Int) {
   var rng = random.new(seed), catalog = Catalog()
   var sql = copy typed_tables, names: List<Text> = ["r", "s"]
-  _ = catalog.add_sql(sql)
+  _ = add_sql(edit catalog, sql)
   for at in 0..4 {
     view = "CREATE VIEW q{at} AS {random_sql(edit rng, names.first_items(4))};"
-    _ = catalog.add_sql(view, [0, 20, default_steps][rng.below(3)])
+    _ = add_sql(edit catalog, view, [0, 20, default_steps][rng.below(3)])
     sql.add(view)
     names.push("q{at}")
     if rng.below(2) == 0 { catalog.retry(default_steps) }
-    expect catalog.add_sql(respelled(edit rng, sql)).all(addition => addition == :already_there)
+    expect add_sql(edit catalog, respelled(edit rng, sql))
+      .all(addition => addition == :already_there)
   }
 }
 
@@ -106,7 +104,7 @@ test "under keys too, what's filed is already there whatever has happened since"
   var sql = copy keyed_tables, names: List<Text> = ["r", "s"]
   for at in 0..4 {
     view = "CREATE VIEW q{at} AS {random_sql(edit rng, names.first_items(4))};"
-    _ = catalog.add_sql(view, [0, 20, default_steps][rng.below(3)])
+    _ = add_sql(edit catalog, view, [0, 20, default_steps][rng.below(3)])
     sql.add(view)
     names.push("q{at}")
     if rng.below(2) == 0 { catalog.retry(default_steps) }
@@ -175,7 +173,7 @@ test "a query is already there just if it has the same sources, columns and cond
 
   first.terms.push(first.draw_term(edit rng))
   for _ in 0..rng.below(3) { first.add_condition(edit rng) }
-  _ = catalog.add_sql(first.sql(edit rng))
+  _ = add_sql(edit catalog, first.sql(edit rng))
   if rng.below(2) == 0 { catalog.retry(default_steps) }
 
   for _ in 0..20 {
@@ -188,9 +186,9 @@ test "a query is already there just if it has the same sources, columns and cond
 
     sql = second.sql(edit rng)
     if second == first {
-      expect catalog.add_sql(sql) == [:already_there]
+      expect add_sql(edit catalog, sql) == [:already_there]
     } else {
-      expect catalog.add_sql(sql) fails Refused {
+      expect add_sql(edit catalog, sql) fails Refused {
         message: "a different query has that name, so remove it first",
       }
     }
@@ -206,14 +204,14 @@ test "the check rejects evidence that rests on a key which the table lacks" {
 
 test "the check rejects a query that's in the wrong group" {
   var catalog = Catalog()
-  _ = catalog.add_sql(office)
+  _ = add_sql(edit catalog, office)
   catalog.entries["by_boss"].place.group = catalog.entries["names"].place.group
   expect not catalog.check()
 }
 
 test "the check rejects a query that's filed under another's name" {
   var catalog = Catalog()
-  _ = catalog.add_sql(office)
+  _ = add_sql(edit catalog, office)
   catalog.entries["by_boss"].name = "by_id"
   expect not catalog.check()
 }

@@ -156,7 +156,15 @@ fn Intake.take_turn(edit self, edit catalog: Catalog, at: Size) -> Bool {
 
 fn Intake.add(edit self, edit catalog: Catalog, at: Size) -> Addition {
   if @tables.has(:create(at)) { return @tables.add(edit catalog, at, @dependencies) }
-  catalog.add(@batch.creates[at].definition, @batch.creates[at].statement, @steps)
+  @add_directly(edit catalog, at)
+}
+
+fn Intake.add_directly(self, edit catalog: Catalog, at: Size) -> Addition {
+  create = @batch.creates[at]
+  match create.definition {
+    :table(table, _) => catalog.add_table(table)
+    :query(name, select) => catalog.add_query(name, select, create.statement, @steps)
+  }
 }
 
 fn Intake.add_one(edit self, edit catalog: Catalog, at: Size) {
@@ -212,11 +220,7 @@ fn Intake.reasons_in_circles(self, catalog: Catalog) -> Map<Size, Text> {
 
   var trial = copy catalog, reasons = Map<Size, Text>()
   _ = take_turns(circles, at => {
-    _ = trial.add(
-      @batch.creates[at].definition,
-      @batch.creates[at].statement,
-      @steps,
-    ) catch Refused(reason) {
+    _ = @add_directly(edit trial, at) catch Refused(reason) {
       reasons[at] = reason.message
       return false
     }

@@ -3,10 +3,9 @@
 // on.
 import graph
 import random
+import ./samples { add_sql }
 import ./schema { name_key }
 import ./search { default_steps }
-import ./syntax
-import ./tokens { split_statements }
 
 const names: List<Text> = ["a", "b", "c", "d", "e"]
 const file_count = 3
@@ -313,11 +312,7 @@ test "the rest are each filed as soon as the catalog has their sources" (seed: I
       run.drawn.filter(item => run.is_candidate(item) and run.first_refused_source(item) is none)
     for _round in rest {
       for item in rest.filter(item => not accepted.has(item)) {
-        statement = split_statements(item.sql())[0]
-        _ = model.add(syntax.parse(statement), statement.text, default_steps) catch Refused(_) {
-          continue
-        }
-
+        _ = add_sql(edit model, item.sql()) catch Refused(_) { continue }
         accepted.push(item)
       }
     }

@@ -1,13 +1,15 @@
 // Small queries and databases for tests, and a slow model of what a query gives. There are two
 // tables, each with two columns of numbers.
 import random
-import ./catalog { Catalog }
+import ./catalog { Addition, Catalog }
 import ./batch { Script }
 import ./intake { add_scripts }
 import ./query { Query }
 import ./schema { Column, ForeignKey, Table, UniqueKey }
 import ./search { default_steps }
 import ./select { Cell, Equality, Row, Select, Term }
+import ./syntax
+import ./tokens { split_statements }
 import ./value { Value }
 
 pub fn sample_tables() -> List<Table> {
@@ -282,4 +284,25 @@ pub fn filed(tables: Str, selects: [Text], steps: Size = default_steps) -> Catal
   script = Script { file: "sample", sql: "{tables} {views.join("")}" }
   expect add_scripts(edit catalog, [script], steps).refusals.is_empty()
   catalog
+}
+
+// Gives each statement straight to the catalog, in order and without intake's rules, and fails at
+// the first that's refused. A query is filed with the text `filed_as`, if there is one, as an
+// earlier version might have filed it.
+pub fn add_sql(
+  edit catalog: Catalog,
+  sql: Str,
+  steps: Size = default_steps,
+  filed_as: Str? = none,
+) -> List<Addition> {
+  additions = split_statements(sql).map(statement => match syntax.parse(statement) {
+    :table(table, keys) => {
+      expect keys.is_empty()  // Only intake can give a table its keys.
+      catalog.add_table(table)
+    }
+    :query(name, select) => catalog.add_query(name, select, filed_as else statement.text, steps)
+  })
+
+  catalog.settle()
+  additions
 }

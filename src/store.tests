@@ -1,7 +1,6 @@
 import system { FakeDisk }
-import ./search { default_steps }
-import ./tokens { split_statements }
-import ./syntax
+import ./catalog { Addition }
+import ./samples { add_sql }
 
 fn add_office(edit catalog: Catalog) {
   sql = """
@@ -10,9 +9,7 @@ fn add_office(edit catalog: Catalog) {
     CREATE VIEW some_a AS SELECT x.a FROM t x, t y WHERE x.b = y.b AND y.b = 'k';
     """
 
-  for statement in split_statements(sql) {
-    _ = catalog.add(syntax.parse(statement), statement.text, default_steps)
-  }
+  _ = add_sql(edit catalog, sql)
 }
 
 with Fs, Disk, FileInfo, FileControl = FakeDisk.new()
@@ -55,16 +52,12 @@ test "a catalog that an earlier version saved still passes the check" {
   expect catalog.entries.size == 5
 
   var again = Catalog()
-  for statement in split_statements(earlier_sql) {
-    _ = again.add(syntax.parse(statement), statement.text, default_steps)
-  }
-
+  _ = add_sql(edit again, earlier_sql)
   expect encode(catalog) == encode(again)
 }
 
 test "an earlier version's queries are already there, in any spelling" {
   var catalog = decode(earlier_catalog)
-  for statement in split_statements(earlier_sql.replace("Customers", "[CUSTOMERS]")) {
-    expect catalog.add(syntax.parse(statement), statement.text, default_steps) == :already_there
-  }
+  additions = add_sql(edit catalog, earlier_sql.replace("Customers", "[CUSTOMERS]"))
+  expect additions == List.filled(7, Addition.already_there)
 }

@@ -127,7 +127,7 @@ fn TableIntake.settle_circle(
     match take @judge(ids, catalog, dependencies) {
       :sound(drafts) => {
         for id in ids { @additions[id] = :already_there }
-        for id, table in drafts { @additions[id] = catalog.add(:table(table, []), "", 0) }
+        for id, table in drafts { @additions[id] = catalog.add_table(table) }
         return
       }
       :faulty(faults) => {

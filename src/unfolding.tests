@@ -1,9 +1,7 @@
 import random
 import ./catalog { Refused }
-import ./samples { filed, keyed_tables, random_sql, typed_tables }
+import ./samples { add_sql, filed, keyed_tables, random_sql, typed_tables }
 import ./search { default_steps }
-import ./syntax
-import ./tokens
 import ./value { Value, read_number }
 
 fn rows_of(table: Size, rows: [Text]) -> List<Row> {
@@ -68,7 +66,7 @@ test "a query that contradicts itself needs no table" {
 test "a statement with no keys below it isn't read again" {
   var catalog = filed(people, ["SELECT note FROM notes"])
   sql = "CREATE VIEW q1 AS SELECT q0.note FROM q0"
-  _ = catalog.add(syntax.parse(tokens.split_statements(sql)[0]), "{sql} */", default_steps)
+  _ = add_sql(edit catalog, sql, filed_as: "{sql} */")
   expect catalog.reread(catalog.entry("q1")) is none
   expect answer(catalog, strays()) == ["'hi'"]
 }
@@ -131,11 +129,7 @@ test "what counts as already there gives the filed query's rows, even with stray
   stages = unfold(keyed, keyed.entry(name))
   rows = Set.of(evaluate_stages(stages, database, keyed.tables.size, default_steps))
   for at, select in selects {
-    statement = tokens.split_statements("CREATE VIEW {name} AS {select}")[0]
-    _ = keyed.add(syntax.parse(statement), statement.text, default_steps) catch Refused(_) {
-      continue
-    }
-
+    _ = add_sql(edit keyed, "CREATE VIEW {name} AS {select}") catch Refused(_) { continue }
     expect Set.of(evaluate(loose.entry("q{bases.size + at}").written.query, database)) == rows
   }
 }
