@@ -33,13 +33,13 @@ pub fn read_batch(scripts: [Script]) -> Batch {
       fail BrokenFile { file: script.file, problem }
     }
 
-    for statement in statements { batch.read(statement, file, script) }
+    for statement in take statements { batch.read(statement, file, script) }
   }
 
   batch
 }
 
-fn Batch.read(edit self, statement: Statement, file: Size, script: Script) {
+fn Batch.read(edit self, take statement: Statement, file: Size, script: Script) {
   line = statement.tokens[0].line
   if read_added_key(statement) is some(added) {
     @alters.push(KeyAlter { file, location: script.location(line), added })

@@ -71,10 +71,10 @@ pub fn Catalog.demand_no_query(self, name: Str) {
 }
 
 // The table has to have been given its keys. Adding the same one again changes nothing.
-pub fn Catalog.add_table(edit self, table: Table) -> Addition {
+pub fn Catalog.add_table(edit self, take table: Table) -> Addition {
   claim if fails or result == :already_there { identical(self, old self) }
   claim if succeeds and result != :already_there {
-    result == :new_table and @tables == (old @tables) + [table]
+    result == :new_table and @tables == (old @tables) + [old table]
   }
 
   @demand_no_query(table.name)

@@ -20,7 +20,7 @@ pub data Summary {
 
 // A CREATE goes by its position in `batch.creates`, here and in `dependencies`.
 type Intake {
-  batch: Batch,
+  batch: read Batch,
   dependencies: Dependencies,
   tables: TableIntake,
   steps: Size,
@@ -37,7 +37,9 @@ pub fn add_scripts(edit catalog: Catalog, scripts: [Script], steps: Size) -> Sum
     }
   }
 
-  var intake = Intake(read_batch(scripts), steps)
+  var batch = read_batch(scripts)
+  summary = Summary { refusals: replace(edit batch.refusals, []) }
+  var intake = Intake(batch, catalog, steps, summary)
   positions = intake.refuse_changed()
   intake.accept_repeats(edit catalog, positions)
   left = take_turns(positions, at => intake.take_turn(edit catalog, at))
@@ -50,7 +52,7 @@ pub fn add_scripts(edit catalog: Catalog, scripts: [Script], steps: Size) -> Sum
     panic("a statement was accepted though its source was refused")
   }
 
-  if not check_changes(ended, changed_names(intake.batch.changes)) {
+  if not check_changes(ended, changed_names(batch.changes)) {
     panic("a statement was accepted though an ALTER TABLE changes it or its source")
   }
 
@@ -58,11 +60,12 @@ pub fn add_scripts(edit catalog: Catalog, scripts: [Script], steps: Size) -> Sum
   intake.summary
 }
 
-fn Intake.new(take batch: Batch, steps: Size) -> Intake {
+fn Intake.new(batch: Batch, catalog: Catalog, steps: Size, take summary: Summary) -> Intake {
+  from batch
+
   outlines = batch.creates.map(create => outline(create))
   dependencies = Dependencies(outlines, batch.unreadable, batch.changes)
-  tables = TableIntake(batch)
-  summary = Summary { refusals: replace(edit batch.refusals, []) }
+  tables = TableIntake(batch, catalog)
   Intake { batch, dependencies, tables, steps, summary }
 }
 
@@ -155,14 +158,9 @@ fn Intake.take_turn(edit self, edit catalog: Catalog, at: Size) -> Bool {
 }
 
 fn Intake.add(edit self, edit catalog: Catalog, at: Size) -> Addition {
-  if @tables.has(:create(at)) { return @tables.add(edit catalog, at, @dependencies) }
-  @add_directly(edit catalog, at)
-}
-
-fn Intake.add_directly(self, edit catalog: Catalog, at: Size) -> Addition {
   create = @batch.creates[at]
   match create.definition {
-    :table(table, _) => catalog.add_table(table)
+    :table(_, _) => @tables.add(edit catalog, at, @dependencies)
     :query(name, select) => catalog.add_query(name, select, create.statement, @steps)
   }
 }
@@ -220,7 +218,9 @@ fn Intake.reasons_in_circles(self, catalog: Catalog) -> Map<Size, Text> {
 
   var trial = copy catalog, reasons = Map<Size, Text>()
   _ = take_turns(circles, at => {
-    _ = @add_directly(edit trial, at) catch Refused(reason) {
+    create = @batch.creates[at]
+    :query(name, select) = create.definition else panic("only a query selects from anything")
+    _ = trial.add_query(name, select, create.statement, @steps) catch Refused(reason) {
       reasons[at] = reason.message
       return false
     }
@@ -233,7 +233,6 @@ fn Intake.reasons_in_circles(self, catalog: Catalog) -> Map<Size, Text> {
 }
 
 fn Intake.refuse(edit self, at: Size, message: Str) {
-  @summary.refusals.push(
-    refusal(@batch.creates[at].location, @batch.creates[at].definition.name(), message)
-  )
+  create = @batch.creates[at]
+  @summary.refusals.push(refusal(create.location, create.definition.name(), message))
 }

@@ -31,8 +31,6 @@ pub fn Definition.name(self) -> Str {
   }
 }
 
-pub fn Definition.declares_keys(self) -> Bool { self is :table(_, keys) and not keys.is_empty() }
-
 // `name` is none if the statement defines nothing. `run_in` has the definitions that follow it with
 // no semicolon between.
 pub data Unreadable { name: Text?, problem: Problem, run_in: List<Heading> }

@@ -1,5 +1,6 @@
-// Files the tables of an `add` that declares keys. A table is accepted only if its parents are, and
-// foreign keys may form circles, so the tables of a circle are judged together.
+// Files the tables of an `add`, with their keys. A table is accepted only if its parents are, and
+// foreign keys may form circles, so the tables of a circle are judged together. Any other table is
+// a circle by itself.
 import graph
 import ./batch { Batch }
 import ./catalog { Addition, Catalog, Refused }
@@ -13,7 +14,7 @@ import ./table_syntax { AddedKey }
 
 // A CREATE TABLE, whose `table` has only its columns, or an ALTER TABLE, which has none. `file` is
 // a position among the files.
-data Declaration { file: Size, name: Text, table: Table?, keys: List<KeySyntax> }
+data Declaration { file: Size, name: Str, table: read Table?, keys: List<KeySyntax> }
 
 // A declaration's position in the batch's `creates`, or in its `alters`.
 pub type Id = create(Size) | alter(Size)
@@ -26,19 +27,21 @@ fn Id.order(self) -> (Int, Size) {
   }
 }
 
+// `filed` has the position of each of the catalog's tables, by its `name_key`, which saves
+// searching them all for every name.
 pub type TableIntake {
+  filed: Map<Text, Size>,
   declarations: Map<Id, Declaration> = Map(),
   unsettled: Map<Text, List<Id>> = Map(),  // by the `name_key` of their table
   refusals: Map<Id, Text> = Map(),
   additions: Map<Id, Addition> = Map(),
 }
 
-// With no keys to give them, tables go straight to the catalog.
-pub fn TableIntake.new(batch: Batch) -> TableIntake {
-  var intake = TableIntake {}
-  if batch.alters.is_empty() and not batch.creates.any(item => item.definition.declares_keys()) {
-    return intake
-  }
+pub fn TableIntake.new(batch: Batch, catalog: Catalog) -> TableIntake {
+  from batch
+
+  var intake = TableIntake { filed: Map() }
+  for at, table in catalog.tables { intake.filed[name_key(table.name)] = at }
 
   for at, create in batch.creates {
     :table(table, keys) = create.definition else continue
@@ -57,8 +60,6 @@ fn TableIntake.declare(edit self, id: Id, take declaration: Declaration) {
   @unsettled.get_or_insert(name_key(declaration.name), []).push(id)
   @declarations[id] = declaration
 }
-
-pub fn TableIntake.has(self, id: Id) -> Bool { @declarations.has(id) }
 
 // Returns why a declaration was refused, once it's settled.
 pub fn TableIntake.refusal(self, id: Id) -> Str? { try @refusals.get(id) }
@@ -98,9 +99,11 @@ fn TableIntake.settle(edit self, edit catalog: Catalog, id: Id, dependencies: De
 
 // A key on columns that the table lacks is refused whatever its parent, so that keeps its turn.
 fn TableIntake.unsettled_parents(self, name: Str) -> List<Text> {
-  definitions = @unsettled[name].filter_map(id => @declarations[id].table)
-  keys = @unsettled[name].flat_map(id => @declarations[id].keys).filter(key => {
-    definitions.is_empty() or definitions.any(table => has_columns(table, key.columns))
+  ids = @unsettled[name]
+  is_defined = ids.any(id => id is :create(_))
+  keys = ids.flat_map(id => @declarations[id].keys).filter(key => {
+    not is_defined
+      or ids.any(id => @declarations[id].table is some(table) and has_columns(table, key.columns))
   })
 
   parents_of(keys).filter(parent => @unsettled.has(parent))
@@ -125,9 +128,13 @@ fn TableIntake.settle_circle(
   ids.retain(id => id is not :create(at) or dependencies.first_change(at) is none)
   loop {
     match take @judge(ids, catalog, dependencies) {
-      :sound(drafts) => {
+      :sound(new_tables) => {
         for id in ids { @additions[id] = :already_there }
-        for id, table in drafts { @additions[id] = catalog.add_table(table) }
+        for id, table in take new_tables {
+          @filed[name_key(table.name)] = catalog.tables.size
+          @additions[id] = catalog.add_table(table)
+        }
+
         return
       }
       :faulty(faults) => {
@@ -140,7 +147,7 @@ fn TableIntake.settle_circle(
 
 // Why each of some declarations has to be refused.
 type Faults = Map<Id, Text>
-type Judgment = sound(drafts: Map<Id, Table>) | faulty(Faults)
+type Judgment = sound(new_tables: Map<Id, Table>) | faulty(Faults)
 
 // Each stage builds on the one before it, so this stops at the first that finds any fault.
 fn TableIntake.judge(self, ids: [Id], catalog: Catalog, dependencies: Dependencies) -> Judgment {
@@ -150,7 +157,10 @@ fn TableIntake.judge(self, ids: [Id], catalog: Catalog, dependencies: Dependenci
   var faults = faults_of(ids, id => trial.give_unique_keys(id))
   if faults.is_empty() { faults = faults_of(ids, id => trial.give_foreign_keys(id)) }
   if faults.is_empty() { faults = trial.find_clashes() }
-  if faults.is_empty() { :sound(take trial.drafts) } else { :faulty(faults) }
+  if not faults.is_empty() { return :faulty(faults) }
+  new_tables = Set.of(trial.new_tables)
+  trial.drafts.retain((id, _) => new_tables.has(id))
+  :sound(take trial.drafts)
 }
 
 // One attempt to give a circle's tables their keys, which leaves the catalog as it is. A draft is
@@ -162,7 +172,7 @@ type Trial {
   dependencies: read Dependencies,
   drafts: Map<Id, Table> = Map(),
   new_tables: List<Id> = [],
-  positions: Map<Text, Size> = Map(),  // where the catalog has or will have each, by `name_key`
+  new_positions: Map<Text, Size> = Map(),  // where those will be in the catalog, by `name_key`
 }
 
 // An ALTER has a draft of its own only if its table is one that just the catalog has.
@@ -170,23 +180,19 @@ fn Trial.add_draft(edit self, id: Id) {
   Declaration { file, name, table, .. } = @intake.declarations[id]
   if table is some(defined) {
     @drafts[id] = defined
-  } else if @dependencies.readable_definers(name, file) is some([])
-      and @catalog.find_table(name) is some(filed) {
-    @drafts[id] = @catalog.tables[filed]
-  } else {
-    return
-  }
-
-  if @position_of(name) is some(known) {
-    @positions[name_key(name)] = known
-  } else {
-    @positions[name_key(name)] = @catalog.tables.size + @new_tables.size
+    if @position_of(name) is not none { return }
+    @new_positions[name_key(name)] = @catalog.tables.size + @new_tables.size
     @new_tables.push(id)
+  } else if @dependencies.readable_definers(name, file) is some([])
+      and @intake.filed.get(name_key(name)) is some(position) {
+    @drafts[id] = @catalog.tables[position]
   }
 }
 
+// Returns where the catalog has this table, or will have it.
 fn Trial.position_of(self, name: Str) -> Size? {
-  @positions.get(name_key(name)) else @catalog.find_table(name)
+  key = name_key(name)
+  @intake.filed.get(key) else @new_positions.get(key)
 }
 
 // The first stage needs no parent, so it also checks the table's name and a foreign key's columns.
@@ -223,7 +229,7 @@ fn Trial.give_foreign_keys(edit self, id: Id) {
 fn Trial.find_clashes(self) -> Faults {
   var other_columns = Faults(), other_keys = Faults()
   for id, draft in @drafts {
-    position = @positions[name_key(draft.name)]
+    position = @position_of(draft.name) else panic("each draft is given a position")
     first = @new_tables.get(position - @catalog.tables.size)
     if first == id { continue }
     rival = if first is some(earlier) { @drafts[earlier] } else { @catalog.tables[position] }
@@ -257,7 +263,7 @@ fn Trial.definitions_of(self, name: Str, file: Size) -> List<Id> {
       fail refused
     }
 
-    if not @intake.has(:create(at)) {
+    if not @intake.declarations.has(:create(at)) {
       fail Refused { message: "{name_sql(name)} is a query, and not a table" }
     }
   }
