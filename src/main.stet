@@ -1,12 +1,13 @@
-// The command line. This module and store do all of the reading and writing.
+// The command line. This module, store and data_folder do all of the reading and writing.
 import cli
 import io
 import system
 import ./batch { Script }
+import ./breach_report { warnings }
 import ./catalog { Catalog, Entry, Refused }
 import ./comparison
 import ./comparison_report
-import ./counterexample { Counterexample }
+import ./data_folder { read_tables, write_tables }
 import ./evaluation { Rows, evaluate, has_no_repeats, is_answer }
 import ./intake
 import ./keys { Breach, are_all_breaches, find_breach, find_breaches, obeys }
@@ -110,11 +111,11 @@ fn compare(catalog: Catalog, first_name: Str, second_name: Str, steps: Size, sav
     .union(catalog.tables_to_read(first))
     .union(catalog.tables_to_read(second))
   if compared.back is :not_contained(example) {
-    save_database("{folder}/only-first", example, used, catalog.tables)
+    write_tables("{folder}/only-first", example.database, used, catalog.tables)
   }
 
   if compared.forward is :not_contained(example) {
-    save_database("{folder}/only-second", example, used, catalog.tables)
+    write_tables("{folder}/only-second", example.database, used, catalog.tables)
   }
 }
 
@@ -126,26 +127,8 @@ fn demand_unused(folder: Path) {
   }
 }
 
-// A table's name may have a slash, which a file's can't.
-fn csv_path(folder: Path, table: Table) -> Path {
-  file_name = "{table.name.replace("/", "%2F")}.csv"
-  "{folder}/{file_name}"
-}
-
-// No file is replaced, in case it holds real data.
-fn save_database(folder: Path, example: Counterexample, used: Set<Size>, tables: [Table]) {
-  proved require fits(example.database, tables)
-
-  io.make_folders(folder)
-  for at in used {
-    header = tables[at].columns.map(column => column.name)
-    rows: Rows = example.database.filter(row => row.table == at).map(row => row.values)
-    io.save_new(csv_path(folder, tables[at]), table_csv.write_rows(header, rows))
-  }
-}
-
 // It's the reduced form that runs, but the rows are those of the query as it was written.
-fn run(catalog: Catalog, name: Str, data_folder: Path) {
+fn run(catalog: Catalog, name: Str, folder: Path) {
   proved require catalog.is_true()
   claim if succeeds {
     any read_database returned database {
@@ -160,16 +143,16 @@ fn run(catalog: Catalog, name: Str, data_folder: Path) {
   }
 
   entry = catalog.entry(name)
-  database = read_database(data_folder, catalog.tables_to_read(entry), catalog.tables)
+  database = read_database(folder, catalog.tables_to_read(entry), catalog.tables)
   print(table_csv.write_rows(entry.written.labels, evaluate(entry.reduction.core, database)))
 }
 
 // The reduced form is only good for data that obeys the keys.
-fn run_leniently(catalog: Catalog, name: Str, data_folder: Path, steps: Size) {
+fn run_leniently(catalog: Catalog, name: Str, folder: Path, steps: Size) {
   proved require catalog.is_true()
   claim if succeeds {
-    any read_tables(_, used) returned database {
-      entry = catalog.entry(name)
+    any read_tables(_, used) returned dataset {
+      (entry, database) = (catalog.entry(name), dataset.rows)
       used == catalog.tables_to_read(entry)
         and if obeys(database, catalog.tables) {
           complain never called and any evaluate returned rows {
@@ -190,14 +173,14 @@ fn run_leniently(catalog: Catalog, name: Str, data_folder: Path, steps: Size) {
   }
 
   entry = catalog.entry(name)
-  var lines = List<Size>()
-  database = read_tables(data_folder, catalog.tables_to_read(entry), catalog.tables, edit lines)
+  dataset = read_tables(folder, catalog.tables_to_read(entry), catalog.tables)
+  database = dataset.rows
   breaches = find_breaches(database, catalog.tables)
   if breaches.is_empty() {
     print(table_csv.write_rows(entry.written.labels, evaluate(entry.reduction.core, database)))
   } else {
-    messages = warnings(breaches, data_folder, database, catalog.tables, lines)
-    run_unfolded(catalog, entry, database, data_folder, messages, steps)
+    messages = warnings(breaches, dataset, catalog.tables)
+    run_unfolded(catalog, entry, database, folder, messages, steps)
   }
 }
 
@@ -206,7 +189,7 @@ fn run_unfolded(
   catalog: Catalog,
   entry: Entry,
   take database: List<Row>,
-  data_folder: Path,
+  folder: Path,
   messages: [Text],
   steps: Size,
 ) {
@@ -219,7 +202,7 @@ fn run_unfolded(
   claim if succeeds {
     any read_tables returned more {
       any evaluate_stages returned rows {
-        is_answer_of_last(rows, unfold(catalog, entry), (old database) + more)
+        is_answer_of_last(rows, unfold(catalog, entry), (old database) + more.rows)
           and has_no_repeats(rows)
           and io.printed() == table_csv.write_rows(entry.written.labels, rows)
       }
@@ -229,103 +212,19 @@ fn run_unfolded(
   // The reduced form may have dropped other tables, which have no keys to check.
   stages = unfold(catalog, entry)
   dropped = tables_needed(stages).difference(catalog.tables_to_read(entry))
-  var lines = List<Size>()
-  database.append(read_tables(data_folder, dropped, catalog.tables, edit lines))
+  database.append(read_tables(folder, dropped, catalog.tables).rows)
 
   for message in messages { _ = complain(0, message) }
   rows = evaluate_stages(stages, database, catalog.tables.size, steps)
   print(table_csv.write_rows(entry.written.labels, rows))
 }
 
-fn warnings(
-  breaches: [Breach],
-  folder: Path,
-  database: [Row],
-  tables: [Table],
-  lines: [Size],
-) -> List<Text> {
-  claim result.size == breaches.size
-  claim every breach in breaches {
-    result.has(warning(breach, folder, database, tables, lines).describe())
-  }
-
-  breaches
-    .map(breach => warning(breach, folder, database, tables, lines))
-    .sorted_by(broken => (broken.file[..], broken.problem.line, broken.problem.message[..]))
-    .map(broken => broken.describe())
-}
-
-fn warning(
-  breach: Breach,
-  folder: Path,
-  database: [Row],
-  tables: [Table],
-  lines: [Size],
-) -> BrokenFile {
-  var broken = locate(breach, folder, database, tables, lines)
-  broken.problem.message.add("; {breach.count.with_noun("row breaks", "rows break")} this key")
-  broken
-}
-
 fn read_database(folder: Path, used: Set<Size>, tables: [Table]) -> List<Row> {
   claim if succeeds { fits(result, tables) and obeys(result, tables) }
 
-  var lines = List<Size>()
-  database = read_tables(folder, used, tables, edit lines)
-  breach = find_breach(database, tables) else return database
-  fail locate(breach, folder, database, tables, lines)
-}
-
-// This adds to `lines` the one that each row starts on.
-fn read_tables(
-  folder: Path,
-  used: Set<Size>,
-  tables: [Table],
-  edit lines: List<Size>,
-) -> List<Row> {
-  claim if succeeds { fits(result, tables) }
-
-  var database = List<Row>()
-  for table in used {
-    path = csv_path(folder, tables[table])
-    rows = table_csv.read_rows(
-      io.read_text(path),
-      tables[table],
-      edit lines,
-    ) catch Problem(problem) {
-      fail BrokenFile { file: path.display(), problem }
-    }
-
-    for values in take rows { database.push(Row { table, values }) }
-  }
-
-  database
-}
-
-fn locate(
-  breach: Breach,
-  folder: Path,
-  database: [Row],
-  tables: [Table],
-  lines: [Size],
-) -> BrokenFile {
-  table = tables[database[breach.row].table]
-  BrokenFile {
-    file: csv_path(folder, table).display(),
-    problem: Problem {
-      line: lines[breach.row],
-      message: breach_text(breach, table, tables, lines),
-    },
-  }
-}
-
-fn breach_text(breach: Breach, table: Table, tables: [Table], lines: [Size]) -> Text {
-  match breach.fault {
-    :repeats(key, earlier) =>
-      "the key {table.columns_sql(key.columns)} repeats line {lines[earlier]}"
-    :has_no_parent(key) =>
-      "no row of {name_sql(tables[key.parent].name)} matches {table.columns_sql(key.columns)}"
-  }
+  dataset = read_tables(folder, used, tables)
+  breach = find_breach(dataset.rows, tables) else return dataset.rows
+  fail breach_report.describe(breach, dataset, tables)
 }
 
 // Changes a catalog that already exists, and prints its new totals.

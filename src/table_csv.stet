@@ -6,11 +6,13 @@ import ./problem { Problem }
 import ./schema { Column, Table, name_key }
 import ./value { Value, read_number }
 
-// The first line names the columns, in any order. Columns that the table lacks are ignored. This
-// adds to `lines` the one that each row starts on.
-pub fn read_rows(text: Str, table: Table, edit lines: List<Size>) -> Rows {
+// The rows of one file, and the line that each starts on.
+pub data Sheet { rows: Rows, lines: List<Size> } where rows.size == lines.size
+
+// The first line names the columns, in any order. Columns that the table lacks are ignored.
+pub fn read_sheet(text: Str, table: Table) -> Sheet {
   claim if succeeds {
-    every row in result { table.could_hold(row) }
+    every row in result.rows { table.could_hold(row) }
   }
 
   // Blank lines are kept, since that's how a null is written when there's only one column.
@@ -22,7 +24,7 @@ pub fn read_rows(text: Str, table: Table, edit lines: List<Size>) -> Rows {
   header = reader.row.map(name => name_key(name))
   positions = table.columns.map(column => position_in(header, column))
 
-  var rows = Rows()
+  var rows = Rows(), lines = List<Size>()
   while next_row(edit reader, edit nulls) {
     if header.size > 1 and nulls == [true] { continue }
     if reader.row.size != header.size {
@@ -38,7 +40,7 @@ pub fn read_rows(text: Str, table: Table, edit lines: List<Size>) -> Rows {
     }))
   }
 
-  rows
+  Sheet { rows, lines }
 }
 
 fn next_row(edit reader: csv.Reader, edit nulls: List<Bool>) -> Bool {

@@ -3,15 +3,10 @@ fn items() -> Table {
   Table { name: "items", columns: [id, Column { name: "name", kind: :text }] }
 }
 
-fn rows_in(text: Str, table: Table) -> Rows {
-  var lines = List<Size>()
-  read_rows(text, table, edit lines)
-}
+fn rows_in(text: Str, table: Table) -> Rows { read_sheet(text, table).rows }
 
 test "a row's line counts blank lines, and the line breaks in cells" {
-  var lines = List<Size>()
-  _ = read_rows("id,name\n1,\"a\nb\"\n\n2,c\n", items(), edit lines)
-  expect lines == [2, 5]
+  expect read_sheet("id,name\n1,\"a\nb\"\n\n2,c\n", items()).lines == [2, 5]
 }
 
 test "columns are found by name, and an empty text isn't a null" {
