@@ -1,25 +1,18 @@
-// The command line. This module, store and data_folder do all of the reading and writing.
+// The command line, and what each command calls.
 import cli
 import io
-import system
 import ./batch { Script }
-import ./breach_report { warnings }
-import ./catalog { Catalog, Entry, Refused }
+import ./catalog { Catalog, Refused }
 import ./comparison
 import ./comparison_report
-import ./data_folder { read_tables, write_tables }
-import ./evaluation { Rows, evaluate, has_no_repeats, is_answer }
+import ./data_folder { write_tables }
 import ./intake
-import ./keys { Breach, are_all_breaches, find_breach, find_breaches, obeys }
-import ./parser { name_sql }
-import ./problem { BrokenFile, Problem }
+import ./output { print, warn }
+import ./problem { BrokenFile }
 import ./report
-import ./schema { Table, fits }
+import ./running
 import ./search { default_steps }
-import ./select { Row }
 import ./store { StoreError }
-import ./table_csv
-import ./unfolding { evaluate_stages, is_answer_of_last, tables_needed, unfold }
 
 // Finds which saved queries contain or equal each other.
 data Options {
@@ -127,106 +120,6 @@ fn demand_unused(folder: Path) {
   }
 }
 
-// It's the reduced form that runs, but the rows are those of the query as it was written.
-fn run(catalog: Catalog, name: Str, folder: Path) {
-  proved require catalog.is_true()
-  claim if succeeds {
-    any read_database returned database {
-      any evaluate returned rows {
-        entry = catalog.entry(name)
-        obeys(database, catalog.tables)
-          and is_answer(rows, entry.written.query.select, database)
-          and has_no_repeats(rows)
-          and io.printed() == table_csv.write_rows(entry.written.labels, rows)
-      }
-    }
-  }
-
-  entry = catalog.entry(name)
-  database = read_database(folder, catalog.tables_to_read(entry), catalog.tables)
-  print(table_csv.write_rows(entry.written.labels, evaluate(entry.reduction.core, database)))
-}
-
-// The reduced form is only good for data that obeys the keys.
-fn run_leniently(catalog: Catalog, name: Str, folder: Path, steps: Size) {
-  proved require catalog.is_true()
-  claim if succeeds {
-    any read_tables(_, used) returned dataset {
-      (entry, database) = (catalog.entry(name), dataset.rows)
-      used == catalog.tables_to_read(entry)
-        and if obeys(database, catalog.tables) {
-          complain never called and any evaluate returned rows {
-            is_answer(rows, entry.written.query.select, database)
-              and has_no_repeats(rows)
-              and io.printed() == table_csv.write_rows(entry.written.labels, rows)
-          }
-        } else {
-          any warnings(breaches) returned messages {
-            are_all_breaches(breaches, database, catalog.tables, catalog.tables.size)
-              and complain.calls.size == breaches.size
-              and any run_unfolded(_, ran, given, _, warned) returned _ {
-                identical(ran, entry) and given == database and warned == messages
-              }
-          }
-        }
-    }
-  }
-
-  entry = catalog.entry(name)
-  dataset = read_tables(folder, catalog.tables_to_read(entry), catalog.tables)
-  database = dataset.rows
-  breaches = find_breaches(database, catalog.tables)
-  if breaches.is_empty() {
-    print(table_csv.write_rows(entry.written.labels, evaluate(entry.reduction.core, database)))
-  } else {
-    messages = warnings(breaches, dataset, catalog.tables)
-    run_unfolded(catalog, entry, database, folder, messages, steps)
-  }
-}
-
-// `database` has the tables that the reduced form reads.
-fn run_unfolded(
-  catalog: Catalog,
-  entry: Entry,
-  take database: List<Row>,
-  folder: Path,
-  messages: [Text],
-  steps: Size,
-) {
-  proved require fits(database, catalog.tables)
-  claim before complain(_, message) {
-    messages.get(complain.calls.size) is some(next) and next == message
-  }
-
-  claim if succeeds { complain.calls.size == messages.size }
-  claim if succeeds {
-    any read_tables returned more {
-      any evaluate_stages returned rows {
-        is_answer_of_last(rows, unfold(catalog, entry), (old database) + more.rows)
-          and has_no_repeats(rows)
-          and io.printed() == table_csv.write_rows(entry.written.labels, rows)
-      }
-    }
-  }
-
-  // The reduced form may have dropped other tables, which have no keys to check.
-  stages = unfold(catalog, entry)
-  dropped = tables_needed(stages).difference(catalog.tables_to_read(entry))
-  database.append(read_tables(folder, dropped, catalog.tables).rows)
-
-  for message in messages { _ = complain(0, message) }
-  rows = evaluate_stages(stages, database, catalog.tables.size, steps)
-  print(table_csv.write_rows(entry.written.labels, rows))
-}
-
-fn read_database(folder: Path, used: Set<Size>, tables: [Table]) -> List<Row> {
-  claim if succeeds { fits(result, tables) and obeys(result, tables) }
-
-  dataset = read_tables(folder, used, tables)
-  breach = find_breach(dataset.rows, tables) else return dataset.rows
-  fail breach_report.describe(breach, dataset, tables)
-}
-
 // Changes a catalog that already exists, and prints its new totals.
 fn change<E>(folder: Path, apply: fn(edit Catalog) fails E) {
   totals = store.update(folder, false, (edit catalog) => {
@@ -247,10 +140,8 @@ fn dispatch(folder: Path, options: Options) -> u8 {
     :compare(first, second, more) => {
       compare(store.load(folder), first, second, options.steps, more.save?.path())
     }
-    :run(name, data, more) => if more.lenient {
-      run_leniently(store.load(folder), name, data.path(), options.steps)
-    } else {
-      run(store.load(folder), name, data.path())
+    :run(name, data, more) => {
+      running.run(store.load(folder), name, data.path(), more.lenient, options.steps)
     }
     :remove(names) => change(folder, (edit catalog) => catalog.remove(names))
     :show(name) => {
@@ -262,14 +153,9 @@ fn dispatch(folder: Path, options: Options) -> u8 {
   0
 }
 
-fn print(text: Str) {
-  claim if succeeds { io.printed() == text }
-
-  io.with_stdout(add_output => add_output(text))
-}
-
 fn complain(exit_code: u8, message: Str) -> u8 {
-  io.report(exit_code, "agree: {system.unquoted_line(message)}")
+  warn(message)
+  exit_code
 }
 
 fn main() -> u8 {
