@@ -5,12 +5,12 @@ import ./batch { Script }
 import ./catalog { Catalog, Refused }
 import ./comparison
 import ./comparison_report
-import ./data_folder { write_tables }
 import ./intake
 import ./output { print, warn }
 import ./problem { BrokenFile }
 import ./report
 import ./running
+import ./saving { save_counterexamples }
 import ./search { default_steps }
 import ./store { StoreError }
 
@@ -90,33 +90,8 @@ fn compare(catalog: Catalog, first_name: Str, second_name: Str, steps: Size, sav
   (first, second) = (catalog.entry(first_name), catalog.entry(second_name))
   compared = comparison.compare(catalog, first, second, steps)
   print(comparison_report.text(first, second, compared, catalog.tables))
-
-  folder = save else return
-  if compared.back is not :not_contained(_) and compared.forward is not :not_contained(_) {
-    return demand_unused(folder)
-  }
-
-  // The lock keeps another run from saving between this one's look and its writes.
-  io.make_folders(folder)
-  _lock = io.lock("{folder}/")
-  demand_unused(folder)
-  used = Set.of(first.written.query.select.tables + second.written.query.select.tables)
-    .union(catalog.tables_to_read(first))
-    .union(catalog.tables_to_read(second))
-  if compared.back is :not_contained(example) {
-    write_tables("{folder}/only-first", example.database, used, catalog.tables)
-  }
-
-  if compared.forward is :not_contained(example) {
-    write_tables("{folder}/only-second", example.database, used, catalog.tables)
-  }
-}
-
-// One folder holds one comparison.
-fn demand_unused(folder: Path) {
-  for side in ["only-first", "only-second"] {
-    path: Path = "{folder}/{side}"
-    if io.exists(path) { fail io.error(path, :exists) }
+  if save is some(folder) {
+    save_counterexamples(folder, first, second, compared, catalog)
   }
 }
 
