@@ -14,7 +14,9 @@ import ./resolve { Unresolved, find_sources, read_alike, read_layer, resolve }
 import ./schema { Table, are_same_names, name_key }
 import ./select { Select }
 import ./syntax { Definition, SelectSyntax }
-import ./tokens { block_comments, early_comments, split_statements }
+import ./tokens { block_comments, split_statements }
+
+part rereading
 
 // A saved query. `statement` is its text, and `place` leads from `written` to its group's core.
 pub data Entry {
@@ -131,59 +133,6 @@ pub fn Catalog.add_query(
   :new_query
 }
 
-// The `written` forms can't tell whether two definitions are the same. They take in their sources'
-// reduced forms, which hide differences, and which a retry may change.
-fn Catalog.is_restated_by(self, entry: Entry, select: SelectSyntax) -> Bool {
-  filed = @filed_select(entry) else return false
-  if filed == select { return true }  // This keeps a repeated import quick.
-  if not are_same_names(filed.source_names(), select.source_names()) { return false }
-  {
-    read_alike(filed, select, find_sources(filed.sources, name => @look_up(name)), @tables)
-  } catch Unresolved(_) {
-    false
-  }
-}
-
-// Returns the SELECT that a query was filed from. If an early version would have read its comments
-// differently, that's the reading that gives its `written` form, and none if neither does.
-fn Catalog.filed_select(self, entry: Entry) -> SelectSyntax? {
-  today = select_in(entry.statement, block_comments)
-  if not entry.statement.has('\r') { return today }
-  early = select_in(entry.statement, early_comments)
-  if early is none or early == today { return today }
-
-  for reading in [today, early] {
-    select = reading else continue
-    written = @read_select(select) catch Unresolved(_) { continue }
-    if written.is_same_as(entry.written) { return select }
-  }
-
-  none
-}
-
-// Returns none unless the whole text reads as one query.
-fn select_in(statement: Str, comments: scan.Comments) -> SelectSyntax? {
-  {
-    [only] = split_statements(statement, comments) else return none
-    :query(_, select) = syntax.parse(only) else return none
-    if only.text == statement { some(select) } else { none }
-  } catch _ {
-    none
-  }
-}
-
-// Reads a query's statement again, and returns its layer and the names in its FROM. It's none if an
-// earlier version read it differently, and this one can't.
-pub fn Catalog.reread(self, entry: Entry) -> (Layer, List<Text>)? {
-  select = try select_in(entry.statement, block_comments)
-  {
-    queries = find_sources(select.sources, name => @look_up(name))
-    some((read_layer(select, queries, @tables).0, select.source_names()))
-  } catch Unresolved(_) {
-    none
-  }
-}
-
 // The query has the columns and the rows of the saved query or the table that has this name.
 pub spec fn Catalog.is_named(self, query: NamedQuery, name: Str) -> Bool {
   if @entries.get(name_key(name)) is some(entry) {
@@ -208,8 +157,11 @@ pub spec fn Catalog.means(self, syntax: SelectSyntax, flat: Select) -> Bool {
 fn Catalog.read_select(self, syntax: SelectSyntax) -> NamedQuery {
   claim if succeeds and @has_true_reductions() { @means(syntax, result.query.select) }
 
-  queries = find_sources(syntax.sources, name => @look_up(name))
-  resolve(syntax, queries, @tables)
+  resolve(syntax, @sources_of(syntax), @tables)
+}
+
+fn Catalog.sources_of(self, syntax: SelectSyntax) -> List<NamedQuery> {
+  find_sources(syntax.sources, name => @look_up(name))
 }
 
 // A saved query stands for its reduced form, so that redundant joins don't pile up in layers.

@@ -1,7 +1,7 @@
 // A query with the names that people know its parts by, and its SQL.
 import ./parser { name_sql }
 import ./query { Query }
-import ./schema { Column, Table, are_same_names, fits }
+import ./schema { Column, Table, fits }
 import ./select { Cell, Equality, Row, Select, Term, gives, yields }
 import ./value { Kind, Value }
 
@@ -121,10 +121,4 @@ fn NamedQuery.term_sql(self, term: Term, tables: [Table]) -> Text {
       "{name_sql(@aliases[cell.source])}.{name_sql(column_of(cell, @query.select, tables).name)}"
     }
   }
-}
-
-pub fn NamedQuery.is_same_as(self, other: NamedQuery) -> Bool {
-  @query.select == other.query.select
-    and are_same_names(@aliases, other.aliases)
-    and are_same_names(@labels, other.labels)
 }

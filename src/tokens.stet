@@ -28,9 +28,6 @@ fn is_loose_name_char(char: Char) -> Bool {
 
 pub const block_comments = scan.Comments { open: "/*", close: "*/" }
 
-// In an early version, a line comment ran on past a CR.
-pub const early_comments = scan.Comments { ..block_comments, line: "--" }
-
 // Fails only if a quote or a comment isn't closed, or a */ closes nothing, since then it's unclear
 // where statements end.
 pub fn split_statements(file: Str, comments: scan.Comments = block_comments) -> List<Statement> {

@@ -55,7 +55,8 @@ pub fn unfold(catalog: Catalog, entry: Entry) -> List<Stage> {
     // With no keys below it, the written form lacks nothing. So a statement from before there were
     // keys is never read again, which matters as earlier versions read SQL differently.
     stage: Stage = if is_on_keyed {
-      (layer, names) = catalog.reread(part) else panic("a query on keys reads as it was filed")
+      (layer, names) =
+        catalog.layer_on_keys(part) else panic("a query on keys reads as it was filed")
       :layered(layer, names.map(name => {
         positions.get(name_key(name)) else add_table(edit stages, name, catalog)
       }))

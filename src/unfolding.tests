@@ -67,7 +67,7 @@ test "a statement with no keys below it isn't read again" {
   var catalog = filed(people, ["SELECT note FROM notes"])
   sql = "CREATE VIEW q1 AS SELECT q0.note FROM q0"
   _ = add_sql(edit catalog, sql, filed_as: "{sql} */")
-  expect catalog.reread(catalog.entry("q1")) is none
+  expect catalog.layer_on_keys(catalog.entry("q1")) is none
   expect answer(catalog, strays()) == ["'hi'"]
 }
 
