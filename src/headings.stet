@@ -9,11 +9,7 @@ pub data Heading { name: Text, line: Int }
 
 // There's more than one if a semicolon is missing.
 pub fn find_headings(statement: Statement) -> List<Heading> {
-  if not has_word(statement.tokens, "CREATE") and not has_word(statement.tokens, "ALTER") {
-    return []
-  }
-
-  tokens = statement.loose_tokens()
+  tokens = loose_tokens_if(statement, ["CREATE", "ALTER"]) else return []
   has_select = has_word(tokens, "SELECT")
   var parser = Parser(tokens), headings = List<Heading>()
   while parser.peek() is not none {
@@ -35,6 +31,14 @@ pub fn find_headings(statement: Statement) -> List<Heading> {
   headings
 }
 
+// Names are read from loose tokens, so that one such as Orders$ is whole. The tokens that the
+// statement already has only say whether to split it again, since a dump may have millions of
+// INSERTs. This returns none if it has none of these keywords.
+fn loose_tokens_if(statement: Statement, keywords: [Str]) -> List<Token>? {
+  if not keywords.any(keyword => has_word(statement.tokens, keyword)) { return none }
+  statement.loose_tokens()
+}
+
 fn has_word(tokens: [Token], wanted: Str) -> Bool {
   tokens.any(token => token.lexeme is :word(word) and word.equals_no_case_ascii(wanted))
 }
@@ -54,10 +58,8 @@ fn skip_to_name(edit parser: Parser) -> Bool {
 
 // Returns each name that an ALTER TABLE changes, with the line of its ALTER.
 pub fn find_changes(statement: Statement) -> List<Heading> {
-  if not has_word(statement.tokens, "ALTER") { return [] }
-
-  tokens = statement.loose_tokens()
-  may_do_more = has_outer_comma(statement)
+  tokens = loose_tokens_if(statement, ["ALTER"]) else return []
+  may_do_more = has_outer_comma(tokens)
   var parser = Parser(tokens), changes = List<Heading>(), changing_at: Int? = none
   while parser.peek() is not none {
     line = parser.line()
@@ -83,9 +85,9 @@ const harmless: [Str] = [
   "ADD CONSTRAINT", "ADD PRIMARY KEY", "ADD FOREIGN KEY", "ADD UNIQUE", "OWNER TO",
 ]
 
-fn has_outer_comma(statement: Statement) -> Bool {
+fn has_outer_comma(tokens: [Token]) -> Bool {
   var depth = 0
-  for token in statement.tokens {
+  for token in tokens {
     :symbol(symbol) = token.lexeme else continue
     if symbol == "(" { depth += 1 }
     if symbol == ")" { depth -= 1 }

@@ -28,21 +28,35 @@ fn is_loose_name_char(char: Char) -> Bool {
 
 pub const block_comments = scan.Comments { open: "/*", close: "*/" }
 
+// A position in some SQL. `line` is the one that the byte at `counted` is on.
+type Lexer { sql: Str, input: scan.Scanner, line: Int, counted: Size = 0 }
+
+fn Lexer.new(sql: Str, comments: scan.Comments, first_line: Int) -> Lexer {
+  Lexer { sql, input: scan.new(sql, comments), line: first_line }
+}
+
+// Returns the line that the input has reached. A line ends in LF, CR LF or CR.
+fn Lexer.count_lines(edit self) -> Int {
+  for at in @counted..@input.offset() {
+    if @sql[at] == '\n' or (@sql[at] == '\r' and @sql.get(at + 1) != '\n') { @line += 1 }
+  }
+
+  @counted = @input.offset()
+  @line
+}
+
 // Fails only if a quote or a comment isn't closed, or a */ closes nothing, since then it's unclear
-// where statements end.
+// where statements end. `comments` are skipped as well as those that begin with `--`.
 pub fn split_statements(file: Str, comments: scan.Comments = block_comments) -> List<Statement> {
   sql = file.trim_prefix("\u{feff}")
-  lf_only = with_lf_line_ends(sql)
-  lines = scan.LineIndex.new(lf_only)
-  var input = scan.new(sql, comments)
-  var statements = List<Statement>()
-  while find_token(edit input) {
-    start = input.offset()
+  var lexer = Lexer(sql, comments, 1), statements = List<Statement>()
+  while find_token(edit lexer.input) {
+    start = lexer.input.offset()
     var tokens = List<Token>(), end = start
-    while find_token(edit input) and not eat_end(edit input) {
-      line = lines.line_at(input.offset())
-      tokens.push(Token { lexeme: read_lexeme(edit input, line), line })
-      end = input.offset()
+    while find_token(edit lexer.input) and not eat_end(edit lexer.input) {
+      line = lexer.count_lines()
+      tokens.push(Token { lexeme: read_lexeme(edit lexer.input, line), line })
+      end = lexer.input.offset()
     }
 
     if not tokens.is_empty() { statements.push(Statement { tokens, text: sql[start..end] }) }
@@ -71,29 +85,22 @@ fn is_unseen(char: Char) -> Bool { char.is_space() or unicode.is_default_ignorab
 // Splits a statement again, as other programs would. A name such as Orders$ or 2020Sales is one
 // word, and every kind of space is a blank.
 pub fn Statement.loose_tokens(self) -> List<Token> {
-  lf_only = with_lf_line_ends(@text)
-  lines = scan.LineIndex.new(lf_only)
-  var input = scan.new(@text, block_comments), tokens = List<Token>()
-  while find_token(edit input) {
-    if not input.eat_chars_while(char => char.is_space()).is_empty() { continue }
-    line = @tokens[0].line - 1 + lines.line_at(input.offset())
-    run = input.eat_chars_while(is_loose_name_char)
-    lexeme: Lexeme = if not run.is_empty() {
-      :word(run)
-    } else if input.eat(".") {
-      :symbol(".")  // In dbo.2020Sales, this starts no number.
-    } else {
-      read_lexeme(edit input, line) catch Problem(_) { panic("the statement was split before") }
-    }
-
-    tokens.push(Token { lexeme, line })
+  var lexer = Lexer(@text, block_comments, @tokens[0].line), tokens = List<Token>()
+  while find_token(edit lexer.input) {
+    if not lexer.input.eat_chars_while(char => char.is_space()).is_empty() { continue }
+    line = lexer.count_lines()
+    tokens.push(Token { lexeme: read_loose_lexeme(edit lexer.input, line), line })
   }
 
   tokens
 }
 
-// A line ends in LF, CR LF or CR, but a LineIndex knows only LF. This keeps every offset as it is.
-fn with_lf_line_ends(sql: Str) -> Text { sql.replace("\r\n", " \n").replace("\r", "\n") }
+fn read_loose_lexeme(edit input: scan.Scanner, line: Int) -> Lexeme {
+  run = input.eat_chars_while(is_loose_name_char)
+  if not run.is_empty() { return :word(run) }
+  if input.eat(".") { return :symbol(".") }  // In dbo.2020Sales, this starts no number.
+  read_lexeme(edit input, line) catch Problem(_) { panic("the statement was split before") }
+}
 
 const line_ends = ascii_set("\r\n")
 
