@@ -71,6 +71,14 @@ test "a statement with no keys below it isn't read again" {
   expect answer(catalog, strays()) == ["'hi'"]
 }
 
+test "a statement on keys is read as it is today, even if the catalog can't tell how it was" {
+  mixed = "SELECT name FROM q0 -- just Ada\rWHERE name = 'Ada'\nORDER BY name"
+  var catalog = filed(people, [managed, mixed], 0)
+  catalog.retry(default_steps)
+  expect add_sql(edit catalog, "CREATE VIEW q1 AS {mixed}") fails Refused { .. }
+  expect answer(catalog, strays()) == ["'Ada'"]
+}
+
 // Joins that the keys of `keyed_tables` make redundant or impossible.
 const reducible: List<Text> = [
   "SELECT x.* FROM r x, r y WHERE x.b = y.a",
