@@ -7,7 +7,7 @@ import ./hierarchy { GroupId, Hierarchy, Placement }
 import ./keys { contains, give_same_rows }
 import ./layering { Layer }
 import ./named { NamedQuery, whole_table }
-import ./naming { stands_for }
+import ./naming { is_flat_form }
 import ./parser { name_sql }
 import ./reduction { Reduction, reduce }
 import ./resolve { Unresolved, find_sources, read_alike, read_layer, resolve }
@@ -150,7 +150,7 @@ pub spec fn Catalog.means(self, syntax: SelectSyntax, flat: Select) -> Bool {
   any queries: List<NamedQuery> {
     queries.size == syntax.sources.size
       and (every at, source in syntax.sources { @is_named(queries[at], source.name) })
-      and stands_for(flat, syntax, queries)
+      and is_flat_form(flat, syntax, queries)
   }
 }
 

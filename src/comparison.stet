@@ -16,10 +16,10 @@ pub type Verdict =
   | depends_on_nulls  // No counterexample was found, but no one mapping covers every case.
   | left_open         // A circle of foreign keys led to neither a mapping nor a counterexample.
 
-pub type Relation = equivalent | broader | narrower | unrelated | undecided
+pub type Conclusion = equivalent | broader | narrower | unrelated | undecided
 
 // `forward` says whether the first query contains the second, and `back` the reverse.
-pub data Comparison { relation: Relation, forward: Verdict, back: Verdict }
+pub data Comparison { conclusion: Conclusion, forward: Verdict, back: Verdict }
 
 // The evidence is about the queries as they were written. Only an example's size is the core's.
 pub spec fn Verdict.is_true(self, broad: Entry, narrow: Entry, tables: [Table]) -> Bool {
@@ -40,8 +40,8 @@ pub spec fn Verdict.is_true(self, broad: Entry, narrow: Entry, tables: [Table]) 
   }
 }
 
-// What each relation tells the reader about the first query's rows and the second's.
-pub spec fn Relation.is_true(self, first: Select, second: Select, tables: [Table]) -> Bool {
+// What each conclusion tells the reader about the first query's rows and the second's.
+pub spec fn Conclusion.is_true(self, first: Select, second: Select, tables: [Table]) -> Bool {
   match self {
     :equivalent => contains(first, second, tables) and contains(second, first, tables)
     :broader => contains(first, second, tables) and not contains(second, first, tables)
@@ -53,21 +53,21 @@ pub spec fn Relation.is_true(self, first: Select, second: Select, tables: [Table
 }
 
 pub spec fn Comparison.is_true(self, first: Entry, second: Entry, tables: [Table]) -> Bool {
-  @relation.is_true(first.written.query.select, second.written.query.select, tables)
+  @conclusion.is_true(first.written.query.select, second.written.query.select, tables)
     and @forward.is_true(first, second, tables)
     and @back.is_true(second, first, tables)
 }
 
 pub fn compare(catalog: Catalog, first: Entry, second: Entry, steps: Size) -> Comparison {
   claim result.is_true(first, second, catalog.tables)
-  claim result.relation == relation(result.forward, result.back)
+  claim result.conclusion == conclude(result.forward, result.back)
 
   forward = verdict(catalog, first, second, steps)
   back = verdict(catalog, second, first, steps)
-  Comparison { relation: relation(forward, back), forward, back }
+  Comparison { conclusion: conclude(forward, back), forward, back }
 }
 
-fn relation(forward: Verdict, back: Verdict) -> Relation {
+fn conclude(forward: Verdict, back: Verdict) -> Conclusion {
   claim (result == :equivalent) == (forward is :contained(_) and back is :contained(_))
   claim (result == :broader) == (forward is :contained(_) and back is :not_contained(_))
   claim (result == :narrower) == (forward is :not_contained(_) and back is :contained(_))
@@ -93,7 +93,7 @@ fn verdict(catalog: Catalog, broad: Entry, narrow: Entry, steps: Size) -> Verdic
   is_as_wide = broad.written.query.select.outputs.size == narrow.written.query.select.outputs.size
   if narrow.reduction.core.is_impossible() and not is_as_wide { return :other_width }
 
-  finding = mapping_between(catalog, broad, narrow, steps)
+  finding = evidence_between(catalog, broad, narrow, steps)
   if finding is :found(composed) {
     evidence = simplified(composed, broad, narrow, catalog.tables, steps)
     if not evidence.holds(broad.written.query.select, narrow.written.query, catalog.tables) {
@@ -138,7 +138,7 @@ fn is_reduced_rightly(entry: Entry, tables: [Table]) -> Bool {
 }
 
 // Uses what the hierarchy knows, and searches only if that's undecided.
-fn mapping_between(
+fn evidence_between(
   catalog: Catalog,
   broad: Entry,
   narrow: Entry,

@@ -1,7 +1,7 @@
 // The text of a comparison, with its mappings and counterexamples.
 import unicode
 import ./catalog { Entry }
-import ./comparison { Comparison, Relation, Verdict }
+import ./comparison { Comparison, Conclusion, Verdict }
 import ./counterexample { Counterexample }
 import ./deduction { Place }
 import ./evidence { Evidence }
@@ -12,16 +12,16 @@ import ./schema { ForeignKey, Table }
 pub fn text(first: Entry, second: Entry, comparison: Comparison, tables: [Table]) -> Text {
   proved require comparison.is_true(first, second, tables)
   claim result.starts_with(
-    headline(name_sql(first.name), comparison.relation, name_sql(second.name))
+    headline(name_sql(first.name), comparison.conclusion, name_sql(second.name))
   )
 
   forward = verdict_text(first, second, comparison.forward, tables)
   back = verdict_text(second, first, comparison.back, tables)
-  "{headline(name_sql(first.name), comparison.relation, name_sql(second.name))}\n\n{forward}\n{back}"
+  "{headline(name_sql(first.name), comparison.conclusion, name_sql(second.name))}\n\n{forward}\n{back}"
 }
 
-fn headline(first: Str, relation: Relation, second: Str) -> Text {
-  match relation {
+fn headline(first: Str, conclusion: Conclusion, second: Str) -> Text {
+  match conclusion {
     :equivalent => "{first} and {second} are equivalent."
     :broader => "{first} is broader than {second}."
     :narrower => "{first} is narrower than {second}."

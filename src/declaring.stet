@@ -5,8 +5,8 @@ import ./value { Kind }
 
 // A key as it was written. A reference with no columns is to the primary key.
 pub data KeySyntax { columns: List<Text>, kind: KeyKind }
-pub type KeyKind = primary | unique | foreign(Reference)
-pub data Reference { parent: Text, columns: List<Text>? = none }
+pub type KeyKind = primary | unique | foreign(ReferenceSyntax)
+pub data ReferenceSyntax { parent: Text, columns: List<Text>? = none }
 
 pub data BadKey { message: Text }
 
@@ -28,7 +28,7 @@ pub fn add_unique_key(edit table: Table, names: [Text], is_primary: Bool) {
 pub fn add_foreign_key(
   edit table: Table,
   names: [Text],
-  reference: Reference,
+  reference: ReferenceSyntax,
   parent: Table,
   position: Size,
 ) {
@@ -46,7 +46,7 @@ pub fn add_foreign_key(
   }
 }
 
-fn referenced_columns(reference: Reference, parent: Table) -> List<Size> {
+fn referenced_columns(reference: ReferenceSyntax, parent: Table) -> List<Size> {
   name = name_sql(parent.name)
   if reference.columns is some(names) {
     columns = names.filter_map(column => find_column(parent, column))

@@ -20,7 +20,7 @@ fn names_in(text: Str) -> List<Text> { text.words().map(word => Text(word)) }
 
 // Adds a foreign key from the table to itself.
 fn with_reference(take table: Table, columns: Str, referenced: Str) -> Table {
-  reference = Reference {
+  reference = ReferenceSyntax {
     parent: "Lines",
     columns: if referenced.is_empty() { none } else { names_in(referenced) },
   }

@@ -11,7 +11,7 @@ pub data Defined { file: Size, name: Text }
 pub data Change { file: Size, name: Text, location: Text }
 
 // A statement that was read, with the names in its FROM. It goes by its position among these.
-pub data Outline { defined: Defined, sources: List<Text> }
+pub data StatementNames { defined: Defined, sources: List<Text> }
 
 // The statements that define a name, in one file or in all, and the queries that mean those by it.
 // The counts include the ones that couldn't be read, so with any, `unaccepted` never reaches 0.
@@ -23,9 +23,10 @@ data Meaning {
   first_change: Size? = none,
 }
 
-// `meaning`, `in_file` and `in_all` are positions in `meanings`.
-data Source { name: Text, meaning: Size }
-data Node { in_file: Size, in_all: Size, sources: List<Source> = [], is_accepted: Bool = false }
+// A `Use` is a name in a query's FROM. `meaning`, `in_file` and `in_all` are positions in
+// `meanings`.
+data Use { name: Text, meaning: Size }
+data Node { in_file: Size, in_all: Size, sources: List<Use> = [], is_accepted: Bool = false }
 
 pub type Dependencies {
   nodes: List<Node> = [],
@@ -34,14 +35,14 @@ pub type Dependencies {
 }
 
 pub fn Dependencies.new(
-  outlines: [Outline],
+  statements: [StatementNames],
   unreadable: [Defined],
   changes: [Change],
 ) -> Dependencies {
   var all = Dependencies {}
   for defined in unreadable { _ = all.define(defined) }
-  for at, outline in outlines {
-    node = all.define(outline.defined)
+  for at, statement in statements {
+    node = all.define(statement.defined)
     for meaning in [node.in_file, node.in_all] { all.meanings[meaning].definers.push(at) }
     all.nodes.push(node)
   }
@@ -53,12 +54,12 @@ pub fn Dependencies.new(
     if all.meanings[meaning].first_change is none { all.meanings[meaning].first_change = at }
   }
 
-  for at, outline in outlines {
+  for at, statement in statements {
     if all.first_change(at) is not none { continue }  // It's refused, whatever its sources.
-    for name in outline.sources {
+    for name in statement.sources {
       // A name that no file defines is left to the catalog.
-      meaning = all.meaning_of(name, outline.defined.file) else continue
-      all.nodes[at].sources.push(Source { name, meaning })
+      meaning = all.meaning_of(name, statement.defined.file) else continue
+      all.nodes[at].sources.push(Use { name, meaning })
       all.meanings[meaning].users.push(at)
     }
   }

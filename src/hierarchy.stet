@@ -14,8 +14,8 @@ import ./schema { Table }
 
 pub type GroupId = distinct Int
 
-// `broader` has the mapping of each broader group's core onto this one's. `undecided` has the
-// groups for which that search was undecided.
+// `broader` has the evidence that each broader group's core contains this one's. `undecided` has
+// the groups for which that search was undecided.
 pub data Group {
   core: Query,
   broader: Map<GroupId, Evidence> = Map(),
@@ -131,8 +131,8 @@ spec fn has_grown(before: Map<GroupId, Group>, after: Map<GroupId, Group>) -> Bo
 // Records what a search found about whether `other` contains this group.
 fn Group.record(edit self, other: GroupId, finding: Finding<Evidence>) {
   claim @undecided.has(other) == (finding is :undecided)
-  claim if finding is :found(mapping) {
-    @broader.get(other) == mapping
+  claim if finding is :found(evidence) {
+    @broader.get(other) == evidence
   } else {
     identical(@broader, old @broader)
   }
@@ -141,7 +141,7 @@ fn Group.record(edit self, other: GroupId, finding: Finding<Evidence>) {
   claim every rest: GroupId { rest == other or @lists(rest) == (old self).lists(rest) }
 
   if finding is :undecided { @undecided.add(other) } else { _ = @undecided.swap_remove(other) }
-  if finding is :found(mapping) { @broader[other] = mapping }
+  if finding is :found(evidence) { @broader[other] = evidence }
 }
 
 // Runs each undecided search again.
@@ -195,8 +195,8 @@ fn Hierarchy.link_through_others(edit self) -> Bool {
   for (broad, narrow) in @undecided_pairs() {
     links = @groups[narrow].broader
     middle = links.keys().first_where(id => @groups[id].broader.has(broad)) else continue
-    mapping = @groups[middle].broader[broad].then(links[middle])
-    @groups[narrow].record(broad, :found(mapping))
+    evidence = @groups[middle].broader[broad].then(links[middle])
+    @groups[narrow].record(broad, :found(evidence))
     has_added = true
   }
 
@@ -211,7 +211,7 @@ pub fn Hierarchy.remove(edit self, removed: GroupId) {
   }
 }
 
-// Returns what's known about a mapping of one group's core onto another's.
+// Returns what's known about whether one group's core contains another's.
 pub fn Hierarchy.finding(self, broad: GroupId, narrow: GroupId) -> Finding<Evidence> {
   claim if @is_complete() and result is :no_mapping and @groups.get(broad) is some(above) {
     @groups.get(narrow) is some(below) and has_no_mapping(above.core.select, below.core)
@@ -219,7 +219,7 @@ pub fn Hierarchy.finding(self, broad: GroupId, narrow: GroupId) -> Finding<Evide
 
   group = @groups[narrow]
   if broad == narrow { return :found(Evidence(identity(group.core))) }
-  if group.broader.get(broad) is some(mapping) { return :found(mapping) }
+  if group.broader.get(broad) is some(evidence) { return :found(evidence) }
   if group.undecided.has(broad) { :undecided } else { :no_mapping }
 }
 
@@ -266,14 +266,14 @@ pub spec fn Hierarchy.is_true(self, tables: [Table]) -> Bool {
   }
 }
 
-// Checks every mapping.
+// Checks every link's evidence.
 pub fn Hierarchy.check(self, tables: [Table]) -> Bool {
   claim if result { @is_true(tables) }
 
   for _, group in @groups {
-    for id, mapping in group.broader {
+    for id, evidence in group.broader {
       other = @groups.get(id) else return false
-      if not mapping.holds(other.core.select, group.core, tables) { return false }
+      if not evidence.holds(other.core.select, group.core, tables) { return false }
     }
   }
 

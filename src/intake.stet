@@ -2,7 +2,7 @@
 // holds up only what's built on it, since an office's queries are bound to include other kinds.
 import ./batch { Batch, Create, Script, read_batch, refusal }
 import ./catalog { Addition, Catalog, Refused }
-import ./dependencies { Change, Defined, Dependencies, Outline }
+import ./dependencies { Change, Defined, Dependencies, StatementNames }
 import ./outcomes {
   Changed, Outcome, avoid_changes, check_changes, check_outcomes, rest_on_accepted,
 }
@@ -63,8 +63,8 @@ pub fn add_scripts(edit catalog: Catalog, scripts: [Script], steps: Size) -> Sum
 fn Intake.new(batch: Batch, catalog: Catalog, steps: Size, take summary: Summary) -> Intake {
   from batch
 
-  outlines = batch.creates.map(create => outline(create))
-  dependencies = Dependencies(outlines, batch.unreadable, batch.changes)
+  names = batch.creates.map(create => names_in(create))
+  dependencies = Dependencies(names, batch.unreadable, batch.changes)
   tables = TableIntake(batch, catalog)
   Intake { batch, dependencies, tables, steps, summary }
 }
@@ -114,8 +114,8 @@ fn changed_names(changes: [Change]) -> List<Changed> {
   changes.map(change => Changed { file: change.file, name: name_key(change.name) })
 }
 
-fn outline(create: Create) -> Outline {
-  Outline {
+fn names_in(create: Create) -> StatementNames {
+  StatementNames {
     defined: Defined { file: create.file, name: create.definition.name() },
     sources: match create.definition {
       :table(_, _) => []

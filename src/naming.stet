@@ -73,7 +73,7 @@ pub spec fn From.reads_as(self, syntax: SelectSyntax, layer: Layer) -> Bool {
 }
 
 // On every database, `flat` gives the rows that the SELECT makes of these queries' answers.
-pub spec fn stands_for(flat: Select, syntax: SelectSyntax, queries: List<NamedQuery>) -> Bool {
+pub spec fn is_flat_form(flat: Select, syntax: SelectSyntax, queries: List<NamedQuery>) -> Bool {
   any layer: Layer {
     From { sources: syntax.sources, queries }.reads_as(syntax, layer)
       and is_layering(flat, layer, queries.map(query => query.query.select))

@@ -2,7 +2,7 @@
 // table's, so every SELECT is a layer on other queries.
 import ./layering { Layer, flatten }
 import ./named { NamedQuery }
-import ./naming { From, comes_before, stands_for }
+import ./naming { From, comes_before, is_flat_form }
 import ./parser { name_sql }
 import ./query { Query }
 import ./schema { Table, are_same_names, name_key }
@@ -39,7 +39,7 @@ pub fn find_sources(sources: [Source], look_up: fn(Str) -> NamedQuery?) -> List<
 // `queries` has one for each source.
 pub fn resolve(syntax: SelectSyntax, queries: List<NamedQuery>, tables: [Table]) -> NamedQuery {
   require queries.size == syntax.sources.size
-  claim if succeeds { stands_for(result.query.select, syntax, queries) }
+  claim if succeeds { is_flat_form(result.query.select, syntax, queries) }
 
   (layer, labels) = read_layer(syntax, queries, tables)
   flat = flatten(layer, queries.map(query => query.query.select))

@@ -1,5 +1,5 @@
 // Reads the columns and keys of a CREATE TABLE, and the key that an ALTER TABLE adds.
-import ./declaring { KeyKind, KeySyntax, Reference }
+import ./declaring { KeyKind, KeySyntax, ReferenceSyntax }
 import ./parser { Parser }
 import ./problem { Problem }
 import ./schema { Column, name_key }
@@ -121,7 +121,7 @@ fn eat_unique_kind(edit parser: Parser) -> KeyKind? {
   :primary
 }
 
-fn parse_reference(edit parser: Parser) -> Reference {
+fn parse_reference(edit parser: Parser) -> ReferenceSyntax {
   parent = parser.name("a table's name")
   columns = if parser.eat("(") { some(parse_names(edit parser)) } else { none }
 
@@ -139,7 +139,7 @@ fn parse_reference(edit parser: Parser) -> Reference {
     if not is_action { fail parser.unexpected("an action, such as CASCADE") }
   }
 
-  Reference { parent, columns }
+  ReferenceSyntax { parent, columns }
 }
 
 // Reads a key's columns, and the parenthesis that closes them.

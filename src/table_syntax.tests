@@ -33,7 +33,7 @@ test "a key reads the same after its column, on either side of NOT NULL, or amon
     (
       "REFERENCES p {actions}",
       "FOREIGN KEY (a) REFERENCES p {actions}",
-      KeyKind.foreign(Reference { parent: "p" }),
+      KeyKind.foreign(ReferenceSyntax { parent: "p" }),
     ),
   )
 
@@ -48,10 +48,10 @@ test "a key may have several columns, and a column several keys" {
   expect keys_of("(a INT UNIQUE NOT NULL REFERENCES p (x), FOREIGN KEY (a, b) REFERENCES q (y, x))")
     == [
       KeySyntax { columns: ["a"], kind: :unique },
-      KeySyntax { columns: ["a"], kind: :foreign(Reference { parent: "p", columns: ["x"] }) },
+      KeySyntax { columns: ["a"], kind: :foreign(ReferenceSyntax { parent: "p", columns: ["x"] }) },
       KeySyntax {
         columns: ["a", "b"],
-        kind: :foreign(Reference { parent: "q", columns: ["y", "x"] }),
+        kind: :foreign(ReferenceSyntax { parent: "q", columns: ["y", "x"] }),
       },
     ]
 }

@@ -107,7 +107,7 @@ pub fn evaluate_stages(
   for at, stage in stages {
     invariant forms.size == at and is_later(database, old database, table_count)
     invariant every done, form in forms {
-      stands_for(form, stages, done, old database, database, table_count + at)
+      gives_stage_rows(form, stages, done, old database, database, table_count + at)
     }
 
     form = reduce_without_keys(stage.flatten(forms, table_count), steps)

@@ -9,7 +9,7 @@ spec fn is_later(later: [Row], database: [Row], first_new: Int) -> Bool {
 }
 
 // On `database` and every later one, the form gives the rows that the stage does on `original`.
-spec fn stands_for(
+spec fn gives_stage_rows(
   form: Select,
   stages: [Stage],
   at: Int,
@@ -61,10 +61,10 @@ proof fn stage_is_flattened(
   require forms.size < stages.size, stages[forms.size].has_form(form, forms, table_count)
   require is_later(database, original, table_count)
   require every at, earlier in forms {
-    stands_for(earlier, stages, at, original, database, table_count + forms.size)
+    gives_stage_rows(earlier, stages, at, original, database, table_count + forms.size)
   }
 
-  claim stands_for(form, stages, forms.size, original, database, table_count + forms.size)
+  claim gives_stage_rows(form, stages, forms.size, original, database, table_count + forms.size)
 
   prove every later: List<Row> {
     every row: List<Value> {
