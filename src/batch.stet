@@ -1,8 +1,8 @@
 // Reads the files of one `add`, and sorts their statements by kind. This needs no catalog.
 import ./dependencies { Change, Defined }
-import ./headings { find_changes }
 import ./parser { name_sql }
 import ./problem { BrokenFile, Problem }
+import ./refused_names { find_changes }
 import ./syntax { Definition, Unreadable }
 import ./table_syntax { AddedKey, read_added_key }
 import ./tokens { Statement, split_statements }

@@ -6,12 +6,12 @@ import ./declaring { find_difference }
 import ./hierarchy { GroupId, Hierarchy, Placement }
 import ./keys { contains, give_same_rows }
 import ./layering { Layer }
-import ./named { NamedQuery, whole_table }
-import ./naming { is_flat_form }
+import ./named_query { NamedQuery, whole_table }
 import ./parser { name_sql }
 import ./reduction { Reduction, reduce }
 import ./resolve { Unresolved, find_sources, read_alike, read_layer, resolve }
 import ./schema { Table, are_same_names, name_key }
+import ./scoping { is_flat_form }
 import ./select { Select }
 import ./syntax { Definition, SelectSyntax }
 import ./tokens { block_comments, split_statements }

@@ -1,6 +1,6 @@
 import random
-import ./schema { check_fit }
 import ./samples { filed, model_obeys, random_keyed_query, random_keyed_tables, shop_tables }
+import ./schema { check_fit }
 import ./search { default_steps }
 import ./select { Row }
 

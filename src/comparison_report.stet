@@ -5,7 +5,7 @@ import ./comparison { Comparison, Conclusion, Verdict }
 import ./counterexample { Counterexample }
 import ./deduction { Place }
 import ./evidence { Evidence }
-import ./named { NamedQuery }
+import ./named_query { NamedQuery }
 import ./parser { name_sql }
 import ./schema { ForeignKey, Table }
 

@@ -1,6 +1,6 @@
 // These tests read printed evidence back, as a user would.
 import random
-import ./named { whole_table }
+import ./named_query { whole_table }
 import ./samples { filed, random_keyed_tables }
 import ./search { default_steps }
 import ./tokens { Lexeme, split_statements }

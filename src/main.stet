@@ -68,7 +68,7 @@ fn add(folder: Path, files: [cli.File], steps: Size) -> u8 {
 }
 
 // These lists hold only what's proved, so the reader is told if they may be incomplete.
-fn print_findings(folder: Path, describe: fn(Catalog) -> Text) {
+fn print_listing(folder: Path, describe: fn(Catalog) -> Text) {
   claim if succeeds {
     any store.load returned catalog {
       catalog.is_true()
@@ -108,8 +108,8 @@ fn change<E>(folder: Path, apply: fn(edit Catalog) fails E) {
 fn dispatch(folder: Path, options: Options) -> u8 {
   match options.command {
     :add(files) => return add(folder, files, options.steps)
-    :duplicates => print_findings(folder, report.duplicates)
-    :hierarchy => print_findings(folder, report.outline)
+    :duplicates => print_listing(folder, report.duplicates)
+    :hierarchy => print_listing(folder, report.outline)
     :undecided => print(report.undecided(store.load(folder)))
     :retry => change(folder, (edit catalog) => catalog.retry(options.steps))
     :compare(first, second, more) => {

@@ -1,8 +1,8 @@
 // The text that each command prints.
 import ./catalog { Catalog, Entry }
-import ./findings { Line, are_duplicates, is_outline }
 import ./hierarchy { GroupId }
 import ./intake { Summary }
+import ./listings { Line, are_duplicates, is_outline }
 import ./parser { name_sql }
 
 fn names_text(names: [Text]) -> Text { names.map(name => name_sql(name)).join(", ") }
@@ -43,11 +43,11 @@ pub fn undecided(catalog: Catalog) -> Text {
 }
 
 pub fn duplicates(catalog: Catalog) -> Text {
-  claim any findings.duplicates returned lines {
+  claim any listings.duplicates returned lines {
     result == duplicates_text(lines) and if catalog.is_true() { are_duplicates(lines, catalog) }
   }
 
-  duplicates_text(findings.duplicates(catalog))
+  duplicates_text(listings.duplicates(catalog))
 }
 
 fn duplicates_text(lines: [List<Text>]) -> Text {
@@ -55,11 +55,11 @@ fn duplicates_text(lines: [List<Text>]) -> Text {
 }
 
 pub fn outline(catalog: Catalog) -> Text {
-  claim any findings.outline returned lines {
+  claim any listings.outline returned lines {
     result == outline_text(lines) and if catalog.is_true() { is_outline(lines, catalog) }
   }
 
-  outline_text(findings.outline(catalog))
+  outline_text(listings.outline(catalog))
 }
 
 fn outline_text(lines: [Line]) -> Text {

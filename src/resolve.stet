@@ -1,11 +1,11 @@
 // Looks up the names in a SELECT. Each name after FROM stands for a query, even if it's just a
 // table's, so every SELECT is a layer on other queries.
 import ./layering { Layer, flatten }
-import ./named { NamedQuery }
-import ./naming { From, comes_before, is_flat_form }
+import ./named_query { NamedQuery }
 import ./parser { name_sql }
 import ./query { Query }
 import ./schema { Table, are_same_names, name_key }
+import ./scoping { From, comes_before, is_flat_form }
 import ./select { Cell, Equality, Term }
 import ./syntax { Comparison, Item, Operand, SelectSyntax, Source }
 import ./value { Kind }

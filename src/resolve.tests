@@ -1,5 +1,5 @@
 import random
-import ./named { whole_table }
+import ./named_query { whole_table }
 import ./samples { cell, number, query_of, random_query, sample_tables }
 import ./schema { Column }
 import ./tokens { split_statements }

@@ -1,8 +1,8 @@
 // Small queries and databases for tests, and a slow model of what a query gives. There are two
 // tables, each with two columns of numbers.
 import random
-import ./catalog { Addition, Catalog }
 import ./batch { Script }
+import ./catalog { Addition, Catalog }
 import ./intake { add_scripts }
 import ./query { Query }
 import ./schema { Column, ForeignKey, Table, UniqueKey }

@@ -1,9 +1,9 @@
 // Reads a statement: CREATE TABLE, or CREATE VIEW with a SELECT of joins and equalities. Every
 // token has to be accounted for, so that a query with more in it is never taken for a simpler one.
 import ./declaring { KeySyntax }
-import ./headings { Heading, find_headings }
 import ./parser { Parser }
 import ./problem { Problem }
+import ./refused_names { Mention, find_definitions }
 import ./schema { Table }
 import ./table_syntax { parse_columns }
 import ./tokens { Statement }
@@ -33,7 +33,7 @@ pub fn Definition.name(self) -> Str {
 
 // `name` is none if the statement defines nothing. `run_in` has the definitions that follow it with
 // no semicolon between.
-pub data Unreadable { name: Text?, problem: Problem, run_in: List<Heading> }
+pub data Unreadable { name: Text?, problem: Problem, run_in: List<Mention> }
 
 // Parentheses are limited only so that they can't exhaust the stack.
 const max_nesting = 1000
@@ -46,9 +46,9 @@ pub fn parse(statement: Statement) -> Definition {
       TooDeep(_) => parser.problem("parentheses are nested more than {max_nesting} deep")
     }
 
-    var headings = find_headings(statement)
-    name = if headings.is_empty() { none } else { some(headings.remove(0).name) }
-    fail Unreadable { name, problem, run_in: headings }
+    var definitions = find_definitions(statement)
+    name = if definitions.is_empty() { none } else { some(definitions.remove(0).name) }
+    fail Unreadable { name, problem, run_in: definitions }
   }
 }
 

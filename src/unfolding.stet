@@ -6,7 +6,7 @@ import ./catalog { Catalog, Entry }
 import ./evaluation { Rows, evaluate, has_no_repeats }
 import ./keys { meets_keys }
 import ./layering { Layer, flatten, is_layering }
-import ./named { whole_table }
+import ./named_query { whole_table }
 import ./query { Query }
 import ./reduction { reduce_without_keys }
 import ./schema { name_key }

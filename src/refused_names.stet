@@ -5,13 +5,14 @@ import unicode
 import ./parser { Parser }
 import ./tokens { Statement, Token, is_word_char, split_statements }
 
-pub data Heading { name: Text, line: Int }
+// A name that a statement defines or changes, with the line of its CREATE or ALTER.
+pub data Mention { name: Text, line: Int }
 
 // There's more than one if a semicolon is missing.
-pub fn find_headings(statement: Statement) -> List<Heading> {
+pub fn find_definitions(statement: Statement) -> List<Mention> {
   tokens = loose_tokens_if(statement, ["CREATE", "ALTER"]) else return []
   has_select = has_word(tokens, "SELECT")
-  var parser = Parser(tokens), headings = List<Heading>()
+  var parser = Parser(tokens), definitions = List<Mention>()
   while parser.peek() is not none {
     line = parser.line()
     is_defining = if eat_opening(edit parser, "CREATE") {
@@ -24,11 +25,11 @@ pub fn find_headings(statement: Statement) -> List<Heading> {
     }
 
     if is_defining and eat_full_name(edit parser) is some(name) {
-      headings.push(Heading { name, line })
+      definitions.push(Mention { name, line })
     }
   }
 
-  headings
+  definitions
 }
 
 // Names are read from loose tokens, so that one such as Orders$ is whole. The tokens that the
@@ -57,10 +58,10 @@ fn skip_to_name(edit parser: Parser) -> Bool {
 }
 
 // Returns each name that an ALTER TABLE changes, with the line of its ALTER.
-pub fn find_changes(statement: Statement) -> List<Heading> {
+pub fn find_changes(statement: Statement) -> List<Mention> {
   tokens = loose_tokens_if(statement, ["ALTER"]) else return []
   may_do_more = has_outer_comma(tokens)
-  var parser = Parser(tokens), changes = List<Heading>(), changing_at: Int? = none
+  var parser = Parser(tokens), changes = List<Mention>(), changing_at: Int? = none
   while parser.peek() is not none {
     line = parser.line()
     if eat_opening(edit parser, "ALTER TABLE")
@@ -68,10 +69,10 @@ pub fn find_changes(statement: Statement) -> List<Heading> {
         or eat_opening(edit parser, "ALTER ONLINE TABLE") {
       altered = eat_altered_name(edit parser)
       changing_at = if may_do_more or not eat_any(edit parser, harmless) { line } else { none }
-      if changing_at is not none and altered is some(name) { changes.push(Heading { name, line }) }
+      if changing_at is not none and altered is some(name) { changes.push(Mention { name, line }) }
     } else if changing_at is some(alter_line) and eat_phrase(edit parser, "RENAME TO") {
       name = eat_full_name(edit parser) else continue
-      changes.push(Heading { name, line: alter_line })
+      changes.push(Mention { name, line: alter_line })
     } else if not eat_opening(edit parser, "CREATE OR ALTER") {  // That's a definition.
       parser.skip()
     }
@@ -166,7 +167,7 @@ fn eat_part(edit parser: Parser) -> Text? {
 }
 
 fn names_in(sql: Str) -> List<Text> {
-  find_headings(split_statements(sql)[0]).map(heading => heading.name)
+  find_definitions(split_statements(sql)[0]).map(mention => mention.name)
 }
 
 test "a name is found however it's written" {
@@ -199,7 +200,7 @@ test "a statement that only mentions a name doesn't define it" {
 }
 
 fn changes_in(sql: Str) -> List<(Text, Int)> {
-  find_changes(split_statements(sql)[0]).map(heading => (heading.name, heading.line))
+  find_changes(split_statements(sql)[0]).map(mention => (mention.name, mention.line))
 }
 
 test "each ALTER TABLE that a missing semicolon runs together is read" {

@@ -1,7 +1,7 @@
 // What the names in a SELECT mean. These definitions follow SQL's, and resolve is proved against
 // them.
 import ./layering { Layer, is_layering }
-import ./named { NamedQuery }
+import ./named_query { NamedQuery }
 import ./schema { name_key }
 import ./select { Cell, Select, Term }
 import ./syntax { Item, Operand, SelectSyntax, Source }
