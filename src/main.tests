@@ -30,6 +30,18 @@ fn with_office(scene: fn()) {
   })
 }
 
+// Some SQL that's accepted whole, and what adding it prints.
+data Sample { sql: Text, summary: Text }
+
+// Starts with a catalog of the sample, which is in sample.sql.
+fn with_filed(sample: Sample, scene: fn()) {
+  with_tool(() => {
+    write_file("sample.sql", sample.sql)
+    expect output_of("add sample.sql") == sample.summary
+    scene()
+  })
+}
+
 // Runs a command that has to succeed quietly. The output's last line break is dropped.
 fn output_of(arguments: Str) -> Text {
   outcome = run_command(arguments)
@@ -106,13 +118,6 @@ test "trouble with a file adds nothing" with scenarios {
   })
 }
 
-const stars = """
-  CREATE TABLE Orders (ID INT NOT NULL, City TEXT);
-  /* from old/*.sql */
-  CREATE VIEW Everyone AS SELECT */* all */ FROM Orders; -- */
-  CREATE VIEW Odd AS SELECT * FROM Orders WHERE City = '*/';
-  """
-
 test "a comment that holds another stops the add, and a star before one doesn't" with scenarios {
   old_sql = """
     CREATE TABLE Orders (ID INT NOT NULL, City TEXT);
@@ -121,6 +126,13 @@ test "a comment that holds another stops the add, and a star before one doesn't"
     */
     CREATE VIEW Local AS SELECT ID FROM Orders WHERE City = 'Oslo';
     CREATE VIEW Everyone AS SELECT ID FROM Orders;
+    """
+
+  stars = """
+    CREATE TABLE Orders (ID INT NOT NULL, City TEXT);
+    /* from old/*.sql */
+    CREATE VIEW Everyone AS SELECT */* all */ FROM Orders; -- */
+    CREATE VIEW Odd AS SELECT * FROM Orders WHERE City = '*/';
     """
 
   with_tool(() => {
@@ -212,27 +224,17 @@ test "a failed containment gets a counterexample" with scenarios {
   })
 }
 
-const depot = """
-  CREATE TABLE Sites (ID INT, Address TEXT);
-  CREATE VIEW Leeds AS SELECT Address FROM Sites WHERE Address = '1 High St\nLeeds';
-  CREATE VIEW Hull AS SELECT Address FROM Sites WHERE Address = '\tKing''s Dock';
-  CREATE TABLE Parts (ID INT PRIMARY KEY, Code INT UNIQUE);
-  CREATE TABLE Lines (Part INT NOT NULL REFERENCES Parts (ID) REFERENCES Parts (Code));
-  CREATE VIEW Plain AS SELECT l.Part FROM Lines l;
-  CREATE VIEW Twice AS SELECT l.Part FROM Lines l, Parts p, Parts q WHERE p.ID = l.Part AND q.Code = l.Part;
-  """
-
-fn with_depot(scene: fn()) {
-  with_tool(() => {
-    write_file("stock.sql", depot)
-    expect output_of("add stock.sql")
-      == "Added 3 tables and 4 queries.\nThe catalog has 4 queries in 3 groups."
-    scene()
-  })
+const addresses = Sample {
+  sql: """
+    CREATE TABLE Sites (ID INT, Address TEXT);
+    CREATE VIEW Leeds AS SELECT Address FROM Sites WHERE Address = '1 High St\nLeeds';
+    CREATE VIEW Hull AS SELECT Address FROM Sites WHERE Address = '\tKing''s Dock';
+    """,
+  summary: "Added 1 table and 2 queries.\nThe catalog has 2 queries in 2 groups.",
 }
 
 test "a counterexample spells out a line break or a tab, and nothing else does" with scenarios {
-  with_depot(() => {
+  with_filed(addresses, () => {
     expect output_of("compare Hull Leeds --save why") == """
       Neither of Hull and Leeds contains the other.
 
@@ -310,19 +312,25 @@ test "a saved counterexample tells the queries apart when they're run" with scen
 }
 
 test "a folder that has an earlier comparison isn't saved in" with scenarios {
+  sql = """
+    CREATE TABLE Orders (ID INT NOT NULL, City TEXT);
+    CREATE VIEW Everyone AS SELECT * FROM Orders;
+    CREATE VIEW Local AS SELECT * FROM Orders WHERE City = 'Oslo';
+    """
+
   with_tool(() => {
-    write_file("stars.sql", stars)
-    _ = output_of("add stars.sql")
+    write_file("orders.sql", sql)
+    _ = output_of("add orders.sql")
     write_file("why/only-second/Parts.csv", "ID,Bin\n1,2\n")
-    expect run_command("compare Everyone Odd --save why") == CommandResult {
+    expect run_command("compare Everyone Local --save why") == CommandResult {
       ..trouble("why/only-second: it already exists"),
       stdout: """
-        Everyone is broader than Odd.
+        Everyone is broader than Local.
 
-        Everyone contains Odd, by this mapping:
+        Everyone contains Local, by this mapping:
           Orders -> Orders
 
-        Odd lacks the row (1, 't2'), which Everyone gives on this database:
+        Local lacks the row (1, 't2'), which Everyone gives on this database:
           Orders
             ID  City
             1   't2'
@@ -829,39 +837,36 @@ test "a definition whose name lacks its brackets is refused by that whole name" 
   })
 }
 
-const keyed_shop = """
-  CREATE TABLE Customers (ID COUNTER CONSTRAINT PrimaryKey PRIMARY KEY, Name TEXT, Email TEXT UNIQUE);
-  CREATE TABLE Orders (ID INT, Customer INT NOT NULL, Taker INT REFERENCES Staff, PRIMARY KEY (ID));
-  CREATE TABLE Staff (ID INT PRIMARY KEY NOT NULL, Name TEXT, Boss INT REFERENCES Staff (ID) ON DELETE SET NULL);
-  CREATE VIEW Plain AS SELECT o.ID FROM Orders o;
-  CREATE VIEW Joined AS SELECT o.ID FROM Orders o JOIN Customers c ON c.ID = o.Customer;
-  CREATE VIEW Taken AS SELECT o.ID FROM Orders o JOIN Staff s ON s.ID = o.Taker;
-  CREATE VIEW Contacts AS SELECT * FROM Customers;
-  CREATE VIEW ByID AS SELECT a.ID, a.Name, b.Email FROM Customers a, Customers b WHERE a.ID = b.ID;
-  CREATE VIEW ByEmail AS SELECT a.ID, b.Name, b.Email FROM Customers a, Customers b WHERE a.Email = b.Email;
-  ALTER TABLE ONLY Orders ADD CONSTRAINT fk FOREIGN KEY (Customer) REFERENCES Customers (ID) ON UPDATE CASCADE;
-  """
+const keyed_shop = Sample {
+  sql: """
+    CREATE TABLE Customers (ID COUNTER CONSTRAINT PrimaryKey PRIMARY KEY, Name TEXT, Email TEXT UNIQUE);
+    CREATE TABLE Orders (ID INT, Customer INT NOT NULL, Taker INT REFERENCES Staff, PRIMARY KEY (ID));
+    CREATE TABLE Staff (ID INT PRIMARY KEY NOT NULL, Name TEXT, Boss INT REFERENCES Staff (ID) ON DELETE SET NULL);
+    CREATE VIEW Plain AS SELECT o.ID FROM Orders o;
+    CREATE VIEW Joined AS SELECT o.ID FROM Orders o JOIN Customers c ON c.ID = o.Customer;
+    CREATE VIEW Taken AS SELECT o.ID FROM Orders o JOIN Staff s ON s.ID = o.Taker;
+    CREATE VIEW Contacts AS SELECT * FROM Customers;
+    CREATE VIEW ByID AS SELECT a.ID, a.Name, b.Email FROM Customers a, Customers b WHERE a.ID = b.ID;
+    CREATE VIEW ByEmail AS SELECT a.ID, b.Name, b.Email FROM Customers a, Customers b WHERE a.Email = b.Email;
+    ALTER TABLE ONLY Orders ADD CONSTRAINT fk FOREIGN KEY (Customer) REFERENCES Customers (ID) ON UPDATE CASCADE;
+    """,
+  summary: "Added 3 tables and 6 queries.\nThe catalog has 6 queries in 4 groups.",
+}
 
-fn with_keyed_shop(scene: fn()) {
-  with_tool(() => {
-    write_file("shop.sql", keyed_shop)
-    expect output_of("add shop.sql")
-      == "Added 3 tables and 6 queries.\nThe catalog has 6 queries in 4 groups."
-    write_file("data/Customers.csv", "ID,Name,Email\n1,Ada,\n2,Bo,\n")
-    write_file("data/Staff.csv", "ID,Name,Boss\n7,Cy,8\n8,Di,\n")
-    write_file("data/Orders.csv", "ID,Customer,Taker\n10,1,7\n11,2,\n12,1.0,8\n")
-    scene()
-  })
+fn write_keyed_shop_data() {
+  write_file("data/Customers.csv", "ID,Name,Email\n1,Ada,\n2,Bo,\n")
+  write_file("data/Staff.csv", "ID,Name,Boss\n7,Cy,8\n8,Di,\n")
+  write_file("data/Orders.csv", "ID,Customer,Taker\n10,1,7\n11,2,\n12,1.0,8\n")
 }
 
 test "keys decide the groups and the links" with scenarios {
-  with_keyed_shop(() => {
+  with_filed(keyed_shop, () => {
     expect output_of("hierarchy") == "Plain = Joined\n  Taken\nContacts = ByID\n  ByEmail"
   })
 }
 
 test "a lookup by a key that may be null leaves its test for null" with scenarios {
-  with_keyed_shop(() => {
+  with_filed(keyed_shop, () => {
     expect output_of("show Taken") == """
       CREATE VIEW Taken AS SELECT o.ID FROM Orders o JOIN Staff s ON s.ID = o.Taker;
 
@@ -882,7 +887,7 @@ const later_shop = """
   """
 
 test "a later add can't change a table's keys, and is judged under them" with scenarios {
-  with_keyed_shop(() => {
+  with_filed(keyed_shop, () => {
     write_file("later.sql", later_shop)
     expect refusing("later.sql") == """
       later.sql:2: Staff was refused: a table of that name has other keys
@@ -896,7 +901,7 @@ test "a later add can't change a table's keys, and is judged under them" with sc
 }
 
 test "a mapping may lead to a promised row, and lists the merges that it needs" with scenarios {
-  with_keyed_shop(() => {
+  with_filed(keyed_shop, () => {
     expect output_of("compare Plain Joined") == """
       Plain and Joined are equivalent.
 
@@ -962,8 +967,18 @@ test "a key may have several columns, and one that's refused doesn't count" with
   })
 }
 
+const twice_keyed = Sample {
+  sql: """
+    CREATE TABLE Parts (ID INT PRIMARY KEY, Code INT UNIQUE);
+    CREATE TABLE Lines (Part INT NOT NULL REFERENCES Parts (ID) REFERENCES Parts (Code));
+    CREATE VIEW Plain AS SELECT l.Part FROM Lines l;
+    CREATE VIEW Twice AS SELECT l.Part FROM Lines l, Parts p, Parts q WHERE p.ID = l.Part AND q.Code = l.Part;
+    """,
+  summary: "Added 2 tables and 2 queries.\nThe catalog has 2 queries in 1 group.",
+}
+
 test "two keys on the same columns promise rows with different names" with scenarios {
-  with_depot(() => {
+  with_filed(twice_keyed, () => {
     expect output_of("compare Plain Twice") == """
       Plain and Twice are equivalent.
 
@@ -1005,7 +1020,7 @@ test "only such keys name their parent's columns, whatever their order" with sce
 }
 
 test "a query that the keys leave no rows is contained by the merge that shows it" with scenarios {
-  with_keyed_shop(() => {
+  with_filed(keyed_shop, () => {
     write_file("later.sql", later_shop)
     _ = refusing("later.sql")
     expect output_of("compare Never Clash") == """
@@ -1021,7 +1036,7 @@ test "a query that the keys leave no rows is contained by the merge that shows i
 }
 
 test "a saved counterexample obeys the keys, and has each table that a run reads" with scenarios {
-  with_keyed_shop(() => {
+  with_filed(keyed_shop, () => {
     expect output_of("compare Plain Taken --save why").ends_with("""
       Taken lacks the row (1), which Plain gives on this database:
         Orders
@@ -1061,7 +1076,8 @@ test "a question that a circle leaves open is undecided, and stays so" with scen
 }
 
 test "a run stops at a row that breaks a key, in any table that keys lead to" with scenarios {
-  with_keyed_shop(() => {
+  with_filed(keyed_shop, () => {
+    write_keyed_shop_data()
     expect output_of("run Taken data") == "ID\n10\n12"
     write_file("data/Orders.csv", "ID,Customer,Taker\n10,1,7\n11,3,\n")
     expect run_command("run Joined data")
@@ -1081,7 +1097,8 @@ test "a run checks the keys of a table that a query below it has reduced away" w
     CREATE VIEW Upper AS SELECT s.Name FROM Middle, Staff s;
     """
 
-  with_keyed_shop(() => {
+  with_filed(keyed_shop, () => {
+    write_keyed_shop_data()
     write_file("more.sql", sql)
     _ = output_of("add more.sql")
     expect output_of("run Upper data") == "Name"
@@ -1091,24 +1108,18 @@ test "a run checks the keys of a table that a query below it has reduced away" w
   })
 }
 
-const regional_shop = """
-  CREATE TABLE Regions (ID INT PRIMARY KEY, Name TEXT);
-  CREATE TABLE Customers (ID INT PRIMARY KEY, Name TEXT, Email TEXT UNIQUE, Region INT REFERENCES Regions);
-  CREATE TABLE Orders (ID INT PRIMARY KEY, Customer INT NOT NULL REFERENCES Customers, Item TEXT);
-  CREATE VIEW Items AS SELECT ID, Item FROM Orders;
-  CREATE VIEW Bought AS SELECT c.Name, o.Item FROM Orders o JOIN Customers c ON c.ID = o.Customer;
-  """
-
-fn with_regional_shop(scene: fn()) {
-  with_tool(() => {
-    write_file("shop.sql", regional_shop)
-    expect output_of("add shop.sql")
-      == "Added 3 tables and 2 queries.\nThe catalog has 2 queries in 2 groups."
-    scene()
-  })
+const regional_shop = Sample {
+  sql: """
+    CREATE TABLE Regions (ID INT PRIMARY KEY, Name TEXT);
+    CREATE TABLE Customers (ID INT PRIMARY KEY, Name TEXT, Email TEXT UNIQUE, Region INT REFERENCES Regions);
+    CREATE TABLE Orders (ID INT PRIMARY KEY, Customer INT NOT NULL REFERENCES Customers, Item TEXT);
+    CREATE VIEW Items AS SELECT ID, Item FROM Orders;
+    CREATE VIEW Bought AS SELECT c.Name, o.Item FROM Orders o JOIN Customers c ON c.ID = o.Customer;
+    """,
+  summary: "Added 3 tables and 2 queries.\nThe catalog has 2 queries in 2 groups.",
 }
 
-fn write_shop(customers: Str, orders: Str) {
+fn write_regional_data(customers: Str, orders: Str) {
   write_file("data/Regions.csv", "ID,Name\n1,North\n")
   write_file("data/Customers.csv", "ID,Name,Email,Region\n{customers}")
   write_file("data/Orders.csv", "ID,Customer,Item\n{orders}")
@@ -1119,8 +1130,8 @@ fn warned(stdout: Str, warnings: [Text]) -> CommandResult {
 }
 
 test "a stray row stops a run, but a lenient one only warns" with scenarios {
-  with_regional_shop(() => {
-    write_shop("1,Ada,,1\n2,Bo,,9\n3,Cy,,\n", "10,1,pen\n11,2,ink\n")
+  with_filed(regional_shop, () => {
+    write_regional_data("1,Ada,,1\n2,Bo,,9\n3,Cy,,\n", "10,1,pen\n11,2,ink\n")
     saved = read_file_bytes("catalog/catalog")
     stray = "data/Customers.csv:3: no row of Regions matches (Region)"
     expect run_command("run Items data --lenient")
@@ -1131,8 +1142,8 @@ test "a stray row stops a run, but a lenient one only warns" with scenarios {
 }
 
 test "each broken key gets one warning, which counts its rows" with scenarios {
-  with_regional_shop(() => {
-    write_shop("1,Ada,,1\n2,Bo,,9\n", "10,1,pen\n11,7,ink\n12,2,nib\n10,7,pad\n")
+  with_filed(regional_shop, () => {
+    write_regional_data("1,Ada,,1\n2,Bo,,9\n", "10,1,pen\n11,7,ink\n12,2,nib\n10,7,pad\n")
     expect run_command("run Items data --lenient")
       == warned("ID,Item\n10,pad\n10,pen\n11,ink\n12,nib\n", [
         "data/Customers.csv:3: no row of Regions matches (Region); 1 row breaks this key",
@@ -1140,20 +1151,20 @@ test "each broken key gets one warning, which counts its rows" with scenarios {
         "data/Orders.csv:5: the key (ID) repeats line 2; 1 row breaks this key",
       ])
 
-    write_shop("1,Ada,,1\n2,Bo,,1\n1.0,Ava,,1\n1,Ada,,1\n", "10,1,pen\n11,2,ink\n")
+    write_regional_data("1,Ada,,1\n2,Bo,,1\n1.0,Ava,,1\n1,Ada,,1\n", "10,1,pen\n11,2,ink\n")
     expect run_command("run Bought data --lenient")
       == warned("Name,Item\nAda,pen\nAva,pen\nBo,ink\n", [
         "data/Customers.csv:4: the key (ID) repeats line 2; 2 rows break this key",
       ])
 
-    write_shop("1,Ada,ada@shop,1\n2,Bo,,\n", "10,1,pen\n11,2,ink\n12,1,pen\n")
+    write_regional_data("1,Ada,ada@shop,1\n2,Bo,,\n", "10,1,pen\n11,2,ink\n12,1,pen\n")
     expect output_of("run Bought data --lenient") == "Name,Item\nAda,pen\nBo,ink"
   })
 }
 
 test "warnings are sorted by file, then by line as a number, and then as text" with scenarios {
-  with_regional_shop(() => {
-    write_shop(
+  with_filed(regional_shop, () => {
+    write_regional_data(
       "1,Ada,a,1\n{"\n".repeat(7)}1,Bo,a,9\n",
       "10,1,pen\n10,1,ink\n{"\n".repeat(6)}11,7,nib\n",
     )
@@ -1169,22 +1180,23 @@ test "warnings are sorted by file, then by line as a number, and then as text" w
 }
 
 test "all else still stops a lenient run, and no other command is lenient" with scenarios {
-  with_regional_shop(() => {
+  with_filed(regional_shop, () => {
     expect run_command("run Items data --lenient")
       == trouble("data/Orders.csv: no such file or folder")
-    write_shop("1,Ada,,1\n", "10,1,pen\n,1,ink\n")
+    write_regional_data("1,Ada,,1\n", "10,1,pen\n,1,ink\n")
     expect run_command("run Items data --lenient") == trouble("data/Orders.csv:3: ID can't be null")
-    write_shop("1,Ada,,x\n", "10,7,pen\n")
+    write_regional_data("1,Ada,,x\n", "10,7,pen\n")
     expect run_command("run Items data --lenient")
       == trouble("data/Customers.csv:2: Region isn't a plain decimal number")
 
-    command = each("duplicates", "add shop.sql", "show Items", "compare Items Bought", "retry")
+    command = each("duplicates", "add sample.sql", "show Items", "compare Items Bought", "retry")
     expect run_command("{command} --lenient") is CommandResult { exit_code: 2, stdout: "", .. }
   })
 }
 
 test "a lenient run makes the joins that the keys had made redundant" with scenarios {
-  with_keyed_shop(() => {
+  with_filed(keyed_shop, () => {
+    write_keyed_shop_data()
     write_file("more.sql", "CREATE VIEW Upper AS SELECT ID FROM Joined")
     _ = output_of("add more.sql")
     write_file("data/Orders.csv", "ID,Customer,Taker\n10,1,7\n11,3,\n")
@@ -1204,7 +1216,8 @@ test "a table that the keys had ruled out is needed only once one is broken" wit
     CREATE VIEW Clash AS SELECT Note FROM Notes, Customers a, Customers b WHERE a.ID = b.ID AND a.Name = 'Ada' AND b.Name = 'Bo';
     """
 
-  with_keyed_shop(() => {
+  with_filed(keyed_shop, () => {
+    write_keyed_shop_data()
     write_file("more.sql", sql)
     _ = output_of("add more.sql")
     expect output_of("run Clash data --lenient") == "Note"
