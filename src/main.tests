@@ -1,12 +1,13 @@
-// These tests run the real main on a simulated machine.
-import tasks
-import ./parser
+// Helpers that run the real main on a simulated machine, and the tests that span its commands. Each
+// subject's own tests are in scenes/.
 import server/scenarios {
   CommandResult, check_all_or_nothing, check_concurrent, read_file, read_file_bytes, run_command,
   start_command, write_file,
 }
+import ./parser
+import ./scenes/fixtures { add_in_a_hurry, keyed_shop, later_shop, write_keyed_shop_data }
 
-const office = """
+pub const office = """
   CREATE TABLE staff (id INT NOT NULL, name TEXT, city TEXT, boss INT);
   CREATE VIEW everyone AS SELECT name FROM staff;
   CREATE VIEW in_oslo AS SELECT name FROM staff WHERE city = 'Oslo';
@@ -19,11 +20,11 @@ const more = """
   CREATE VIEW managed_in_oslo AS SELECT s.name FROM staff s, staff b WHERE b.id = s.boss AND s.city = 'Oslo';
   """
 
-fn with_tool(scene: fn()) {
+pub fn with_tool(scene: fn()) {
   scenarios.run(main, autostart: false, files: [("office.sql", office), ("more.sql", more)], scene)
 }
 
-fn with_office(scene: fn()) {
+pub fn with_office(scene: fn()) {
   with_tool(() => {
     _ = output_of("add office.sql")
     scene()
@@ -31,10 +32,10 @@ fn with_office(scene: fn()) {
 }
 
 // Some SQL that's accepted whole, and what adding it prints.
-data Sample { sql: Text, summary: Text }
+pub data Sample { sql: Text, summary: Text }
 
 // Starts with a catalog of the sample, which is in sample.sql.
-fn with_filed(sample: Sample, scene: fn()) {
+pub fn with_filed(sample: Sample, scene: fn()) {
   with_tool(() => {
     write_file("sample.sql", sample.sql)
     expect output_of("add sample.sql") == sample.summary
@@ -43,64 +44,22 @@ fn with_filed(sample: Sample, scene: fn()) {
 }
 
 // Runs a command that has to succeed quietly. The output's last line break is dropped.
-fn output_of(arguments: Str) -> Text {
+pub fn output_of(arguments: Str) -> Text {
   outcome = run_command(arguments)
   expect outcome.exit_code == 0 and outcome.stderr == ""
   outcome.stdout.trim_suffix("\n")
 }
 
-test "queries are filed, in any order of files, and stay filed" with scenarios {
-  with_tool(() => {
-    expect output_of("add more.sql office.sql")
-      == "Added 1 table and 6 queries.\nThe catalog has 6 queries in 4 groups."
-    expect output_of("add more.sql")
-      == "Added 0 tables and 0 queries. Already there: 2.\nThe catalog has 6 queries in 4 groups."
-    expect output_of("duplicates") == "everyone, roster\nin_oslo, [Oslo copy]"
-  })
+// Runs an `add` that has to refuse something. It returns the refusals, and then the summary.
+pub fn refusing(files: Str) -> Text {
+  outcome = run_command("add {files}")
+  expect outcome.exit_code == 1
+  outcome.stderr + outcome.stdout.trim_suffix("\n")
 }
 
-test "a refused statement is named, and the rest are filed" with scenarios {
-  with_office(() => {
-    write_file(
-      "odd.sql",
-      """
-        CREATE VIEW counts AS SELECT city FROM staff
-          GROUP BY city;
-        DROP TABLE staff;
-        CREATE VIEW typo AS SELECT nmae FROM staff;
-        CREATE VIEW cities AS SELECT city FROM staff;
-        """,
-    )
+pub fn refusal(message: Str) -> CommandResult { CommandResult { ..trouble(message), exit_code: 1 } }
 
-    expect run_command("add odd.sql") == CommandResult {
-      exit_code: 1,
-      stdout: "Added 0 tables and 1 query. Refused: 3.\nThe catalog has 5 queries in 4 groups.\n",
-      stderr: """
-        odd.sql:2: counts was refused: found GROUP, but only inner joins and equalities are supported
-        odd.sql:3: a statement was refused: expected CREATE, but found DROP
-        odd.sql:4: typo was refused: there's no column nmae
-
-        """,
-    }
-  })
-}
-
-test "a comment ends with its line, in a file whose lines end in CR" with scenarios {
-  with_office(() => {
-    write_file(
-      "mac.sql",
-      "CREATE VIEW romans AS SELECT name FROM staff -- just Rome\rWHERE city = 'Rome';\r"
-        + "CREATE VIEW cities AS SELECT city FROM staff;\r",
-    )
-
-    expect output_of("add mac.sql").starts_with("Added 0 tables and 2 queries.")
-    expect output_of("duplicates") == "in_oslo, [Oslo copy]"
-  })
-}
-
-fn refusal(message: Str) -> CommandResult { CommandResult { ..trouble(message), exit_code: 1 } }
-
-fn trouble(message: Str) -> CommandResult {
+pub fn trouble(message: Str) -> CommandResult {
   CommandResult { exit_code: 2, stderr: "agree: {message}\n" }
 }
 
@@ -115,32 +74,6 @@ test "trouble with a file adds nothing" with scenarios {
     write_file("other/catalog", "agree catalog 1\nnonsense")
     expect run_command("-c other add more.sql")
       == trouble("other: the catalog is damaged, or is from a newer version")
-  })
-}
-
-test "a comment that holds another stops the add, and a star before one doesn't" with scenarios {
-  old_sql = """
-    CREATE TABLE Orders (ID INT NOT NULL, City TEXT);
-    /* Retired /* see the memo */ in 2019;
-    CREATE VIEW Local AS SELECT ID FROM Orders;
-    */
-    CREATE VIEW Local AS SELECT ID FROM Orders WHERE City = 'Oslo';
-    CREATE VIEW Everyone AS SELECT ID FROM Orders;
-    """
-
-  stars = """
-    CREATE TABLE Orders (ID INT NOT NULL, City TEXT);
-    /* from old/*.sql */
-    CREATE VIEW Everyone AS SELECT */* all */ FROM Orders; -- */
-    CREATE VIEW Odd AS SELECT * FROM Orders WHERE City = '*/';
-    """
-
-  with_tool(() => {
-    write_file("old.sql", old_sql)
-    expect run_command("add old.sql") == trouble("old.sql:4: a */ closes no comment")
-    write_file("stars.sql", stars)
-    expect output_of("add stars.sql")
-      == "Added 1 table and 2 queries.\nThe catalog has 2 queries in 2 groups."
   })
 }
 
@@ -463,13 +396,6 @@ const shipping = """
   CREATE VIEW Heavy AS SELECT ID FROM Query1;
   """
 
-// Runs an `add` that has to refuse something. It returns the refusals, and then the summary.
-fn refusing(files: Str) -> Text {
-  outcome = run_command("add {files}")
-  expect outcome.exit_code == 1
-  outcome.stderr + outcome.stdout.trim_suffix("\n")
-}
-
 test "a query that's built on a refused statement is refused too" with scenarios {
   with_tool(() => {
     write_file("sales.sql", sales)
@@ -573,45 +499,6 @@ test "a refused statement holds back what's built on it, however it begins" with
   })
 }
 
-test "each definition that a missing semicolon runs together is refused by name" with scenarios {
-  with_office(() => {
-    write_file(
-      "odd.sql",
-      "CREATE VIEW a AS SELECT 1\nCREATE VIEW b AS SELECT 2\nCREATE TABLE c (x INT)",
-    )
-    expect refusing("odd.sql") == """
-      odd.sql:2: a was refused: found CREATE, but only inner joins and equalities are supported
-      odd.sql:2: b was refused: a semicolon is missing before it
-      odd.sql:3: c was refused: a semicolon is missing before it
-      Added 0 tables and 0 queries. Refused: 3.
-      The catalog has 4 queries in 3 groups.
-      """
-  })
-}
-
-test "a union is refused whole, even with a semicolon after each SELECT" with scenarios {
-  mail = """
-    CREATE TABLE Customers (Name TEXT);
-    CREATE TABLE Suppliers (Name TEXT);
-    CREATE VIEW Every AS SELECT Name FROM Customers;
-    CREATE VIEW Both AS SELECT Name FROM Customers; -- and those we buy from
-    UNION SELECT Name FROM Suppliers;
-    CREATE VIEW Labels AS SELECT Name FROM Both;
-    CREATE VIEW Others AS SELECT Name FROM Customers; except SELECT Name FROM Suppliers;
-    """
-
-  with_tool(() => {
-    write_file("mail.sql", mail)
-    expect refusing("mail.sql") == """
-      mail.sql:5: Both was refused: found UNION, but only inner joins and equalities are supported
-      mail.sql:7: Others was refused: found except, but only inner joins and equalities are supported
-      mail.sql:6: Labels was refused: it selects from Both, which was refused
-      Added 2 tables and 1 query. Refused: 3.
-      The catalog has 1 query in 1 group.
-      """
-  })
-}
-
 test "the first refused source is named, before anything else that's wrong" with scenarios {
   sql = """
     CREATE VIEW v AS SELECT nmae FROM absent, staff, [oslo copy], managed;
@@ -660,16 +547,6 @@ test "a circle is refused for the catalog's reasons, even if it has one of the n
       Added 0 tables and 0 queries. Refused: 7.
       The catalog has 4 queries in 3 groups.
       """
-  })
-}
-
-test "a query keeps its turn when a later file repeats its source" with scenarios {
-  with_tool(() => {
-    write_file("early.sql", "CREATE VIEW in_oslo AS SELECT name FROM everyone;")
-    write_file("base.sql", office.lines()[..2].join("\n"))
-    expect refusing("base.sql early.sql office.sql")
-      .starts_with("office.sql:3: in_oslo was refused: a different query has that name")
-    expect output_of("duplicates") == "everyone, in_oslo"
   })
 }
 
@@ -837,28 +714,6 @@ test "a definition whose name lacks its brackets is refused by that whole name" 
   })
 }
 
-const keyed_shop = Sample {
-  sql: """
-    CREATE TABLE Customers (ID COUNTER CONSTRAINT PrimaryKey PRIMARY KEY, Name TEXT, Email TEXT UNIQUE);
-    CREATE TABLE Orders (ID INT, Customer INT NOT NULL, Taker INT REFERENCES Staff, PRIMARY KEY (ID));
-    CREATE TABLE Staff (ID INT PRIMARY KEY NOT NULL, Name TEXT, Boss INT REFERENCES Staff (ID) ON DELETE SET NULL);
-    CREATE VIEW Plain AS SELECT o.ID FROM Orders o;
-    CREATE VIEW Joined AS SELECT o.ID FROM Orders o JOIN Customers c ON c.ID = o.Customer;
-    CREATE VIEW Taken AS SELECT o.ID FROM Orders o JOIN Staff s ON s.ID = o.Taker;
-    CREATE VIEW Contacts AS SELECT * FROM Customers;
-    CREATE VIEW ByID AS SELECT a.ID, a.Name, b.Email FROM Customers a, Customers b WHERE a.ID = b.ID;
-    CREATE VIEW ByEmail AS SELECT a.ID, b.Name, b.Email FROM Customers a, Customers b WHERE a.Email = b.Email;
-    ALTER TABLE ONLY Orders ADD CONSTRAINT fk FOREIGN KEY (Customer) REFERENCES Customers (ID) ON UPDATE CASCADE;
-    """,
-  summary: "Added 3 tables and 6 queries.\nThe catalog has 6 queries in 4 groups.",
-}
-
-fn write_keyed_shop_data() {
-  write_file("data/Customers.csv", "ID,Name,Email\n1,Ada,\n2,Bo,\n")
-  write_file("data/Staff.csv", "ID,Name,Boss\n7,Cy,8\n8,Di,\n")
-  write_file("data/Orders.csv", "ID,Customer,Taker\n10,1,7\n11,2,\n12,1.0,8\n")
-}
-
 test "keys decide the groups and the links" with scenarios {
   with_filed(keyed_shop, () => {
     expect output_of("hierarchy") == "Plain = Joined\n  Taken\nContacts = ByID\n  ByEmail"
@@ -876,15 +731,6 @@ test "a lookup by a key that may be null leaves its test for null" with scenario
       """
   })
 }
-
-const later_shop = """
-  CREATE TABLE Customers (ID INT NOT NULL, Name TEXT, Email TEXT, UNIQUE (Email), PRIMARY KEY (ID));
-  CREATE TABLE Staff (ID INT NOT NULL, Name TEXT, Boss INT);
-  CREATE VIEW Bosses AS SELECT Boss FROM Staff;
-  ALTER TABLE Orders ADD UNIQUE (Customer);
-  CREATE VIEW Clash AS SELECT a.ID FROM Customers a, Customers b WHERE a.ID = b.ID AND a.Name = 'Ada' AND b.Name = 'Bo';
-  CREATE VIEW Never AS SELECT ID FROM Customers WHERE ID = 1 AND ID = 2;
-  """
 
 test "a later add can't change a table's keys, and is judged under them" with scenarios {
   with_filed(keyed_shop, () => {
@@ -1247,16 +1093,6 @@ test "a warning is one whole line, whatever the key's columns are called" with s
   })
 }
 
-// Files a copy of `managed` with no steps to spare, so that nothing about its joins is decided.
-fn add_in_a_hurry() -> Text {
-  write_file(
-    "twice.sql",
-    "CREATE VIEW twice AS SELECT s.name FROM staff s, staff b, staff c WHERE s.boss = b.id AND b.id = c.id",
-  )
-
-  output_of("add twice.sql --steps 0")
-}
-
 test "searches that run out of steps stay undecided until a retry decides them" with scenarios {
   with_office(() => {
     expect add_in_a_hurry().ends_with("5 queries in 4 groups, with 7 searches undecided.")
@@ -1284,67 +1120,6 @@ test "searches that run out of steps stay undecided until a retry decides them" 
     expect output_of("undecided") == ""
     expect output_of("duplicates") == "in_oslo, [Oslo copy]\nmanaged, twice"
     expect output_of("show twice").contains("Redundant: staff AS c")
-  })
-}
-
-test "a definition is already there, whatever the case of its names" with scenarios {
-  sql = """
-    CREATE TABLE Staff (ID INT NOT NULL, Name TEXT, City TEXT, Boss INT);
-    CREATE VIEW Everyone AS SELECT Name FROM Staff;
-    CREATE VIEW Romans AS SELECT Name FROM Staff WHERE City = 'Rome';
-    """
-
-  with_office(() => {
-    write_file("other.sql", sql)
-    expect output_of("add other.sql").starts_with("Added 0 tables and 1 query. Already there: 2.")
-  })
-}
-
-test "a definition is already there, even if a retry has reduced its source since" with scenarios {
-  with_office(() => {
-    _ = add_in_a_hurry()
-    write_file("upper.sql", "CREATE VIEW upper AS SELECT name FROM twice")
-    _ = output_of("add upper.sql")
-    _ = output_of("retry")
-    write_file("upper.sql", "CREATE VIEW upper AS\nSELECT name FROM twice")
-    expect output_of("add upper.sql").starts_with("Added 0 tables and 0 queries. Already there: 1.")
-  })
-}
-
-const billing = """
-  CREATE TABLE Customers (ID INT PRIMARY KEY, Name TEXT);
-  CREATE TABLE Orders (ID INT PRIMARY KEY, Customer INT NOT NULL REFERENCES Customers);
-  CREATE VIEW Valid AS SELECT o.* FROM Orders o JOIN Customers c ON c.ID = o.Customer;
-  CREATE VIEW Billed AS SELECT o.ID FROM Orders o;
-  CREATE VIEW Pairs AS SELECT a.Name AS X, b.Name AS Y FROM Customers a JOIN Customers b ON a.ID = b.ID;
-  CREATE VIEW Names AS SELECT X AS One, X AS Two FROM Pairs;
-  """
-
-const new_billing = """
-  CREATE VIEW Billed AS SELECT o.ID FROM Valid o;
-  CREATE VIEW Report AS SELECT ID FROM Billed;
-  CREATE VIEW Names AS SELECT X AS One, Y AS Two FROM Pairs;
-  create view VALID as select O.*
-    from [orders] as O join customers C on C.id = customer;
-  """
-
-test "a definition with other sources or columns is refused, even if it's equivalent"
-    with scenarios {
-  refusals = """
-    new.sql:1: Billed was refused: a different query has that name, so remove it first
-    new.sql:3: Names was refused: a different query has that name, so remove it first
-    new.sql:2: Report was refused: it selects from Billed, which was refused
-    """
-
-  with_tool(() => {
-    write_file("shop.sql", billing)
-    write_file("new.sql", new_billing)
-    totals = "Already there: 1. Refused: 3.\nThe catalog has 4 queries in 3 groups."
-    expect output_of("add shop.sql")
-      == "Added 2 tables and 4 queries.\nThe catalog has 4 queries in 3 groups."
-    expect refusing("new.sql") == "{refusals}\nAdded 0 tables and 0 queries. {totals}"
-    expect refusing("shop.sql new.sql -c at_once")
-      == "{refusals}\nAdded 2 tables and 4 queries. {totals}"
   })
 }
 
@@ -1381,22 +1156,6 @@ test "whatever fails, the first import is made whole or not at all" with scenari
 
 test "whatever fails, a later import is made whole or not at all" with scenarios {
   with_office(() => check_all_or_nothing("add more.sql", reads: reads))
-}
-
-// Changes one byte of valid SQL, or truncates it there.
-test "damaged input doesn't hang or crash the program" (position: u16, new_byte: u8?) {
-  var input = copy office.bytes
-  index = Int(position) % input.size
-  if new_byte is some(byte) { input[index] = byte } else { input.truncate(index) }
-  script = Script { file: "in", sql: input.utf8_lossy() }
-  expect tasks.isolated(limits: tasks.Limits { cpu: :total(1s), memory: 1 << 28 }, () => {
-    var catalog = Catalog()
-    _ = intake.add_scripts(edit catalog, [script], default_steps) catch BrokenFile(_) {
-      return true
-    }
-
-    catalog.check()
-  })
 }
 
 test "a reader that goes away ends the tool with 141" with scenarios {
