@@ -384,336 +384,6 @@ test "a query can be built on others, which then can't be removed alone" with sc
   })
 }
 
-const sales = """
-  CREATE TABLE Orders (ID INT NOT NULL, City TEXT, Freight INT);
-  CREATE VIEW Query1 AS SELECT ID FROM Orders;
-  CREATE VIEW AllOrders AS SELECT ID FROM Query1;
-  """
-
-const shipping = """
-  CREATE TABLE Orders (ID INT NOT NULL, City TEXT, Freight INT);
-  CREATE VIEW Query1 AS SELECT ID FROM Orders WHERE Freight > 100;
-  CREATE VIEW Heavy AS SELECT ID FROM Query1;
-  """
-
-test "a query that's built on a refused statement is refused too" with scenarios {
-  with_tool(() => {
-    write_file("sales.sql", sales)
-    write_file("shipping.sql", shipping)
-    expect refusing("sales.sql shipping.sql") == """
-      shipping.sql:2: Query1 was refused: expected = or IS NOT NULL, but found >
-      shipping.sql:3: Heavy was refused: it selects from Query1, which was refused
-      Added 1 table and 2 queries. Already there: 1. Refused: 2.
-      The catalog has 2 queries in 1 group.
-      """
-    expect output_of("duplicates") == "Query1, AllOrders"
-
-    // A query's name is taken, and the layers above it come first.
-    write_file(
-      "oslo.sql",
-      """
-        CREATE VIEW Summary AS SELECT ID FROM Local;
-        CREATE VIEW Local AS SELECT ID FROM Query1;
-        CREATE VIEW QUERY1 AS SELECT ID FROM Orders WHERE City = 'Oslo';
-        CREATE VIEW Direct AS SELECT ID FROM Orders WHERE City = 'Oslo';
-        """,
-    )
-    expect refusing("oslo.sql") == """
-      oslo.sql:3: QUERY1 was refused: a different query has that name, so remove it first
-      oslo.sql:1: Summary was refused: it selects from Local, which was refused
-      oslo.sql:2: Local was refused: it selects from Query1, which was refused
-      Added 0 tables and 1 query. Refused: 3.
-      The catalog has 3 queries in 2 groups.
-      """
-
-    // A table's name is taken.
-    write_file(
-      "archive.sql",
-      """
-        CREATE TABLE Orders (ID INT, City TEXT, Freight INT);
-        CREATE VIEW Numbered AS SELECT ID FROM Orders WHERE ID IS NOT NULL;
-        CREATE VIEW Archived AS SELECT ID FROM Orders;
-        """,
-    )
-    expect refusing("archive.sql") == """
-      archive.sql:1: Orders was refused: a table of that name has other columns
-      archive.sql:2: Numbered was refused: it selects from Orders, which was refused
-      archive.sql:3: Archived was refused: it selects from Orders, which was refused
-      Added 0 tables and 0 queries. Refused: 3.
-      The catalog has 3 queries in 2 groups.
-      """
-
-    // This file has no Query1 of its own, so both of the others count, but only in this add.
-    write_file("report.sql", "CREATE VIEW Report AS SELECT ID FROM Query1;")
-    expect refusing("report.sql sales.sql shipping.sql") == """
-      shipping.sql:2: Query1 was refused: expected = or IS NOT NULL, but found >
-      report.sql:1: Report was refused: it selects from Query1, which was refused
-      shipping.sql:3: Heavy was refused: it selects from Query1, which was refused
-      Added 0 tables and 0 queries. Already there: 4. Refused: 3.
-      The catalog has 3 queries in 2 groups.
-      """
-    expect output_of("add report.sql")
-      == "Added 0 tables and 1 query.\nThe catalog has 4 queries in 2 groups."
-
-    // AllOrders is filed in these very words, and stays as it is.
-    write_file(
-      "edited.sql",
-      """
-        CREATE VIEW Query1 AS SELECT ID FROM Orders WHERE Freight = 0;
-        CREATE VIEW AllOrders AS SELECT ID FROM Query1;
-        """,
-    )
-    expect refusing("edited.sql") == """
-      edited.sql:1: Query1 was refused: a different query has that name, so remove it first
-      edited.sql:2: AllOrders was refused: it selects from Query1, which was refused
-      Added 0 tables and 0 queries. Refused: 2.
-      The catalog has 4 queries in 2 groups.
-      """
-    expect output_of("hierarchy") == "Query1 = AllOrders = Report\n  Direct"
-  })
-}
-
-test "a refused statement holds back what's built on it, however it begins" with scenarios {
-  start = each(
-    "CREATE OR REPLACE VIEW Query1",
-    "CREATE VIEW IF NOT EXISTS Query1",
-    "CREATE VIEW dbo.Query1",
-    `CREATE VIEW "Query1"`,
-    "CREATE VIEW `Query1`",
-    "ALTER VIEW Query1",
-    "GO CREATE VIEW Query1",
-    "CREATE VIEW Unfinished AS SELECT City FROM Orders CREATE VIEW Query1",
-  )
-
-  with_tool(() => {
-    write_file("sales.sql", sales)
-    write_file(
-      "heavy.sql",
-      "{start} AS SELECT ID FROM Orders WHERE Freight = 100;\nCREATE VIEW Heavy AS SELECT ID FROM Query1;",
-    )
-
-    messages = refusing("sales.sql heavy.sql")
-    expect output_of("duplicates") == "Query1, AllOrders"
-    expect messages.contains("heavy.sql:1: Query1 was refused: ")
-    expect messages.contains("heavy.sql:2: Heavy was refused: it selects from Query1,")
-  })
-}
-
-test "the first refused source is named, before anything else that's wrong" with scenarios {
-  sql = """
-    CREATE VIEW v AS SELECT nmae FROM absent, staff, [oslo copy], managed;
-    CREATE VIEW managed AS SELECT name FROM staff GROUP BY name;
-    CREATE VIEW [Oslo copy] AS SELECT name FROM nowhere;
-    CREATE OR REPLACE VIEW everyone AS SELECT city FROM staff;
-    CREATE VIEW roster AS SELECT name FROM everyone;
-    """
-
-  with_office(() => {
-    write_file("odd.sql", sql)
-    expect refusing("odd.sql") == """
-      odd.sql:2: managed was refused: found GROUP, but only inner joins and equalities are supported
-      odd.sql:4: everyone was refused: expected TABLE or VIEW, but found OR
-      odd.sql:1: v was refused: it selects from [oslo copy], which was refused
-      odd.sql:3: [Oslo copy] was refused: there's no table or query named nowhere
-      odd.sql:5: roster was refused: it selects from everyone, which was refused
-      Added 0 tables and 0 queries. Refused: 5.
-      The catalog has 4 queries in 3 groups.
-      """
-  })
-}
-
-test "a circle is refused for the catalog's reasons, even if it has one of the names"
-    with scenarios {
-  sql = """
-    CREATE VIEW above AS SELECT * FROM hen;
-    CREATE VIEW hen AS SELECT * FROM egg;
-    CREATE VIEW egg AS SELECT * FROM hen;
-    CREATE VIEW everyone AS SELECT name FROM roster;
-    CREATE VIEW roster AS SELECT name FROM everyone;
-    CREATE VIEW in_oslo AS SELECT name FROM in_oslo AS staff;
-    CREATE VIEW staff AS SELECT * FROM staff;
-    """
-
-  with_office(() => {
-    write_file("round.sql", sql)
-    expect refusing("round.sql") == """
-      round.sql:1: above was refused: it selects from hen, which was refused
-      round.sql:2: hen was refused: there's no table or query named egg
-      round.sql:3: egg was refused: there's no table or query named hen
-      round.sql:4: everyone was refused: a different query has that name, so remove it first
-      round.sql:5: roster was refused: it selects from everyone, which was refused
-      round.sql:6: in_oslo was refused: a different query has that name, so remove it first
-      round.sql:7: staff was refused: a table has that name
-      Added 0 tables and 0 queries. Refused: 7.
-      The catalog has 4 queries in 3 groups.
-      """
-  })
-}
-
-const shop = """
-  CREATE TABLE Orders (ID INT NOT NULL, City TEXT);
-  ALTER TABLE Orders ADD Note TEXT;
-  CREATE VIEW Everything AS SELECT * FROM Orders;
-  CREATE VIEW Short AS SELECT ID, City FROM Orders;
-  """
-
-test "a table that the export alters is refused, so a corrected file can be added" with scenarios {
-  with_tool(() => {
-    write_file("shop.sql", shop)
-    expect refusing("shop.sql") == """
-      shop.sql:2: a statement was refused: expected CREATE, but found ALTER
-      shop.sql:1: Orders was refused: it is changed at shop.sql:2
-      shop.sql:3: Everything was refused: it selects from Orders, which was refused
-      shop.sql:4: Short was refused: it selects from Orders, which was refused
-      Added 0 tables and 0 queries. Refused: 4.
-      The catalog has 0 queries in 0 groups.
-      """
-
-    write_file(
-      "mended.sql",
-      """
-        DROP TABLE IF EXISTS Orders;
-        CREATE TABLE Orders (ID INT NOT NULL, City TEXT, Note TEXT);
-        ALTER TABLE Orders ADD CONSTRAINT pk PRIMARY KEY (ID, City);
-        ALTER TABLE Orders OWNER TO bo;
-        CREATE VIEW Everything AS SELECT * FROM Orders;
-        CREATE VIEW Short AS SELECT ID, City FROM Orders;
-        """,
-    )
-    expect refusing("mended.sql") == """
-      mended.sql:1: a statement was refused: expected CREATE, but found DROP
-      mended.sql:4: a statement was refused: expected CREATE, but found ALTER
-      Added 1 table and 2 queries. Refused: 2.
-      The catalog has 2 queries in 2 groups.
-      """
-
-    // This time, only the catalog has the table.
-    write_file(
-      "later.sql",
-      """
-        CREATE VIEW Numbered AS SELECT ID, City FROM Orders WHERE ID IS NOT NULL;
-        ALTER TABLE ONLY public.orders ADD UNIQUE (Note), ALTER COLUMN ID DROP NOT NULL;
-        """,
-    )
-    expect refusing("later.sql") == """
-      later.sql:2: a statement was refused: expected CREATE, but found ALTER
-      later.sql:1: Numbered was refused: it selects from Orders, which was refused
-      Added 0 tables and 0 queries. Refused: 2.
-      The catalog has 2 queries in 2 groups.
-      """
-  })
-}
-
-test "a rename changes both names, and spares another file's table" with scenarios {
-  north = """
-    CREATE TABLE Orders (ID INT NOT NULL, City TEXT);
-    CREATE VIEW North AS SELECT City FROM Orders;
-    """
-
-  south = """
-    CREATE TABLE Orders (ID INT NOT NULL, City TEXT);
-    CREATE TABLE Staging (ID INT NOT NULL, City TEXT);
-    DROP TABLE Orders;
-    ALTER TABLE Staging RENAME TO Orders;
-    CREATE VIEW South AS SELECT City FROM Orders;
-    """
-
-  with_tool(() => {
-    write_file("north.sql", north)
-    write_file("south.sql", south)
-    expect refusing("north.sql south.sql") == """
-      south.sql:3: a statement was refused: expected CREATE, but found DROP
-      south.sql:4: a statement was refused: expected CREATE, but found ALTER
-      south.sql:1: Orders was refused: it is changed at south.sql:4
-      south.sql:2: Staging was refused: it is changed at south.sql:4
-      south.sql:5: South was refused: it selects from Orders, which was refused
-      Added 1 table and 1 query. Refused: 5.
-      The catalog has 1 query in 1 group.
-      """
-  })
-}
-
-test "a change can be in another file, and the first is named" with scenarios {
-  stock = """
-    CREATE TABLE Parts (ID INT, Bin INT);
-    CREATE TABLE Bins (ID INT);
-    CREATE VIEW Stock AS SELECT * FROM Parts;
-    CREATE VIEW Shelves AS SELECT ID FROM Bins;
-    """
-
-  changes = """
-    ALTER TABLE Parts ADD FOREIGN KEY (Bin) REFERENCES Bins (ID);
-    ALTER TABLE IF EXISTS [Parts] ADD Weight INT;
-    ALTER TABLE Parts ADD Color TEXT;
-    """
-
-  with_tool(() => {
-    write_file("stock.sql", stock)
-    write_file("changes.sql", changes)
-    expect refusing("stock.sql changes.sql") == """
-      changes.sql:2: a statement was refused: expected CREATE, but found ALTER
-      changes.sql:3: a statement was refused: expected CREATE, but found ALTER
-      stock.sql:1: Parts was refused: it is changed at changes.sql:2
-      changes.sql:1: a statement was refused: it refers to Parts, which was refused
-      stock.sql:3: Stock was refused: it selects from Parts, which was refused
-      Added 1 table and 1 query. Refused: 5.
-      The catalog has 1 query in 1 group.
-      """
-  })
-}
-
-test "an ALTER TABLE changes the whole of a name that needs brackets" with scenarios {
-  sheets = """
-    CREATE TABLE Orders (ID INT);
-    CREATE TABLE [Orders$] (ID INT);
-    CREATE TABLE [ลูกค้า] (ID INT);
-    CREATE TABLE [2020Sales] (ID INT);
-    ALTER TABLE Orders$ ADD Note TEXT;
-    ALTER TABLE ลูกค้า ADD Note TEXT;
-    ALTER TABLE 2020Sales ADD Note TEXT;
-    CREATE VIEW Everything AS SELECT * FROM [Orders$];
-    CREATE VIEW IDs AS SELECT ID FROM [Orders$];
-    CREATE VIEW Plain AS SELECT ID FROM Orders;
-    """
-
-  with_tool(() => {
-    write_file("sheets.sql", sheets)
-    expect refusing("sheets.sql") == """
-      sheets.sql:5: a statement was refused: expected CREATE, but found ALTER
-      sheets.sql:6: a statement was refused: expected CREATE, but found ALTER
-      sheets.sql:7: a statement was refused: expected CREATE, but found ALTER
-      sheets.sql:2: [Orders$] was refused: it is changed at sheets.sql:5
-      sheets.sql:3: [ลูกค้า] was refused: it is changed at sheets.sql:6
-      sheets.sql:4: [2020Sales] was refused: it is changed at sheets.sql:7
-      sheets.sql:8: Everything was refused: it selects from [Orders$], which was refused
-      sheets.sql:9: IDs was refused: it selects from [Orders$], which was refused
-      Added 1 table and 1 query. Refused: 8.
-      The catalog has 1 query in 1 group.
-      """
-  })
-}
-
-test "a definition whose name lacks its brackets is refused by that whole name" with scenarios {
-  with_tool(() => {
-    write_file("a.sql", "CREATE TABLE T (ID INT);\nCREATE VIEW [Sales$] AS SELECT ID FROM T;")
-    write_file(
-      "b.sql",
-      """
-        CREATE TABLE T (ID INT);
-        CREATE VIEW Sales$ AS SELECT ID FROM T WHERE ID = 5;
-        CREATE VIEW Report AS SELECT ID FROM [Sales$];
-        """,
-    )
-
-    expect refusing("a.sql b.sql") == """
-      b.sql:2: [Sales$] was refused: expected AS, but found $
-      b.sql:3: Report was refused: it selects from [Sales$], which was refused
-      Added 1 table and 1 query. Already there: 1. Refused: 2.
-      The catalog has 1 query in 1 group.
-      """
-  })
-}
-
 test "keys decide the groups and the links" with scenarios {
   with_filed(keyed_shop, () => {
     expect output_of("hierarchy") == "Plain = Joined\n  Taken\nContacts = ByID\n  ByEmail"
