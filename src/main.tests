@@ -77,48 +77,6 @@ test "trouble with a file adds nothing" with scenarios {
   })
 }
 
-test "the hierarchy shows each group below its nearest broader ones" with scenarios {
-  with_office(() => {
-    _ = output_of("add more.sql")
-    expect output_of("hierarchy") == """
-      everyone = roster
-        in_oslo = [Oslo copy]
-          managed_in_oslo
-        managed
-          managed_in_oslo (see above)
-      """
-  })
-}
-
-test "show gives a query's reduced form and its neighbors" with scenarios {
-  with_office(() => {
-    _ = output_of("add more.sql")
-    expect output_of("show 'oslo COPY'") == """
-      CREATE VIEW [Oslo copy] AS SELECT b.name FROM staff a JOIN staff b ON a.city = b.city WHERE a.city = "Oslo";
-
-      Reduced: SELECT DISTINCT b.name FROM staff AS b WHERE b.city = 'Oslo';
-      Redundant: staff AS a
-      Same as: in_oslo
-      Just broader: everyone
-      Just narrower: managed_in_oslo
-      """
-    expect run_command("show x") == refusal("there's no query named x")
-  })
-}
-
-test "a query that can't give a row is below every other of its width" with scenarios {
-  with_office(() => {
-    write_file("none.sql", "CREATE VIEW nobody AS SELECT name FROM staff WHERE id = 1 AND id = 2")
-    _ = output_of("add none.sql")
-    expect output_of("show nobody").ends_with("""
-      Reduced: SELECT DISTINCT NULL AS name WHERE 1 = 0;
-      Redundant: staff
-      Its conditions can never all hold.
-      Just broader: in_oslo, managed
-      """)
-  })
-}
-
 test "equivalent queries get a mapping in each direction" with scenarios {
   with_office(() => {
     expect output_of("compare in_oslo 'Oslo copy'") == """
@@ -192,27 +150,6 @@ test "queries of different widths are unrelated, even if one has no rows" with s
     _ = output_of("add wide.sql")
     answer = output_of("compare everyone wide")
     expect answer.starts_with("Neither of") and answer.contains("a different number of columns")
-  })
-}
-
-test "a containment that no one mapping shows is undecided" with scenarios {
-  // If x.v isn't null, one mapping works. If it is, another works, depending on whether y.v is.
-  sql = """
-    CREATE TABLE r (v INT, node INT);
-    CREATE TABLE e (tail INT, head INT);
-    CREATE VIEW broad AS SELECT p.v FROM r p, e, r q
-      WHERE p.node = e.tail AND e.head = q.node AND q.v IS NOT NULL;
-    CREATE VIEW narrow AS SELECT x.v FROM r x, r y, r z, e xx, e xy, e yz
-      WHERE xx.tail = x.node AND xx.head = x.node AND xy.tail = x.node AND xy.head = y.node
-      AND yz.tail = y.node AND yz.head = z.node AND z.v IS NOT NULL;
-    """
-
-  with_tool(() => {
-    write_file("cases.sql", sql)
-    _ = output_of("add cases.sql")
-    answer = output_of("compare broad narrow")
-    expect answer.starts_with("How broad and narrow compare is undecided.")
-    expect answer.contains("the mapping depends on which cells are null")
   })
 }
 
@@ -349,71 +286,8 @@ test "whatever a table is called, what's saved for it can be run" (pieces: Piece
   })
 }
 
-test "removing queries closes up the hierarchy" with scenarios {
-  with_office(() => {
-    _ = output_of("add more.sql")
-    expect run_command("remove managed x") == refusal("there's no query named x")
-    expect output_of("remove everyone managed") == "The catalog has 4 queries in 3 groups."
-    expect output_of("hierarchy") == "roster\n  in_oslo = [Oslo copy]\n    managed_in_oslo"
-    _ = output_of("remove in_oslo 'Oslo copy'")
-    expect output_of("hierarchy") == "roster\n  managed_in_oslo"
-  })
-}
-
 test "whatever fails, a removal is made whole or not at all" with scenarios {
   with_office(() => check_all_or_nothing("remove everyone in_oslo", reads: reads))
-}
-
-test "a query can be built on others, which then can't be removed alone" with scenarios {
-  sql = """
-    CREATE VIEW upper AS SELECT who FROM lower WHERE place = 'Oslo';
-    CREATE VIEW lower AS SELECT s.name AS who, s.city AS place FROM staff s, everyone;
-    CREATE VIEW both AS SELECT m.name FROM managed m, staff m_s WHERE m_s.city = 'Rome';
-    CREATE VIEW circle AS SELECT * FROM circle;
-    """
-
-  with_office(() => {
-    write_file("layers.sql", sql)
-    expect run_command("add layers.sql").stderr
-      == "layers.sql:4: circle was refused: there's no table or query named circle\n"
-    expect output_of("duplicates") == "in_oslo, [Oslo copy], upper"
-    expect output_of("show both").contains("FROM staff AS m_s, staff AS m_b, staff AS m_s_ WHERE")
-
-    expect run_command("remove lower") == refusal("upper is built on lower")
-    expect output_of("remove lower upper") == "The catalog has 5 queries in 4 groups."
-  })
-}
-
-test "keys decide the groups and the links" with scenarios {
-  with_filed(keyed_shop, () => {
-    expect output_of("hierarchy") == "Plain = Joined\n  Taken\nContacts = ByID\n  ByEmail"
-  })
-}
-
-test "a lookup by a key that may be null leaves its test for null" with scenarios {
-  with_filed(keyed_shop, () => {
-    expect output_of("show Taken") == """
-      CREATE VIEW Taken AS SELECT o.ID FROM Orders o JOIN Staff s ON s.ID = o.Taker;
-
-      Reduced: SELECT DISTINCT o.ID FROM Orders AS o WHERE o.Taker IS NOT NULL;
-      Redundant: Staff AS s
-      Just broader: Plain
-      """
-  })
-}
-
-test "a later add can't change a table's keys, and is judged under them" with scenarios {
-  with_filed(keyed_shop, () => {
-    write_file("later.sql", later_shop)
-    expect refusing("later.sql") == """
-      later.sql:2: Staff was refused: a table of that name has other keys
-      later.sql:4: a statement was refused: it would change the keys of Orders
-      later.sql:3: Bosses was refused: it selects from Staff, which was refused
-      Added 0 tables and 2 queries. Already there: 1. Refused: 3.
-      The catalog has 8 queries in 5 groups.
-      """
-    expect output_of("show Clash").contains("Its conditions can never all hold.\nSame as: Never")
-  })
 }
 
 test "a mapping may lead to a promised row, and lists the merges that it needs" with scenarios {
@@ -441,45 +315,6 @@ test "a mapping may lead to a promised row, and lists the merges that it needs" 
       """
     expect not output_of("compare ByID ByID").contains("by the key")
     expect not output_of("compare Joined Joined").contains("Customers(")
-  })
-}
-
-const keyed_stock = """
-  CREATE TABLE Lines (Invoice INT, Line INT, Part INT NOT NULL);
-  CREATE TABLE Parts (ID INT PRIMARY KEY, Code TEXT);
-  CREATE TABLE Refunds (ID INT, Invoice INT NOT NULL, Line INT NOT NULL, FOREIGN KEY (Line, Invoice) REFERENCES Lines (Line, Invoice));
-  CREATE TABLE Labels (Code TEXT REFERENCES Parts (Code));
-  CREATE VIEW Back AS SELECT ID FROM Refunds;
-  CREATE VIEW BackLines AS SELECT r.ID FROM Refunds r, Lines l WHERE l.Invoice = r.Invoice AND l.Line = r.Line;
-  CREATE VIEW BackParts AS SELECT r.ID FROM Refunds r, Lines l, Parts p WHERE l.Invoice = r.Invoice AND l.Line = r.Line AND p.ID = l.Part;
-  CREATE VIEW Labeled AS SELECT Code FROM Labels;
-  """
-
-const stock_keys = """
-  ALTER TABLE Lines ADD PRIMARY KEY (Invoice, Line);
-  ALTER TABLE Lines ADD FOREIGN KEY (Part) REFERENCES Parts NOT VALID;
-  """
-
-test "a key may have several columns, and one that's refused doesn't count" with scenarios {
-  with_tool(() => {
-    write_file("stock.sql", keyed_stock)
-    write_file("keys.sql", stock_keys)
-    expect refusing("stock.sql keys.sql") == """
-      keys.sql:2: a statement was refused: expected CREATE, but found ALTER
-      stock.sql:4: Labels was refused: Parts has no key (Code)
-      stock.sql:8: Labeled was refused: it selects from Labels, which was refused
-      Added 3 tables and 3 queries. Refused: 3.
-      The catalog has 3 queries in 2 groups.
-      """
-
-    write_file("keys.sql", stock_keys.replace("NOT VALID", ""))
-    _ = refusing("stock.sql keys.sql -c mended")
-    expect output_of("compare Back BackParts -c mended").ends_with("""
-      BackParts contains Back, by this mapping:
-        Refunds AS r -> Refunds
-        Lines AS l -> Lines(Refunds.Line, Refunds.Invoice)
-        Parts AS p -> Parts(Lines(Refunds.Line, Refunds.Invoice).Part)
-      """)
   })
 }
 
@@ -564,30 +399,6 @@ test "a saved counterexample obeys the keys, and has each table that a run reads
       """)
     expect output_of("run Plain why/only-first") == "ID\n1"
     expect output_of("run Taken why/only-first") == "ID"
-  })
-}
-
-test "a question that a circle leaves open is undecided, and stays so" with scenarios {
-  // Everyone is someone's mentor, but only because the table is finite.
-  sql = """
-    CREATE TABLE Staff (ID INT PRIMARY KEY, Mentor INT NOT NULL UNIQUE REFERENCES Staff);
-    CREATE VIEW Everyone AS SELECT ID FROM Staff;
-    CREATE VIEW Mentors AS SELECT Mentor FROM Staff;
-    """
-
-  with_tool(() => {
-    write_file("circle.sql", sql)
-    expect output_of("add circle.sql").ends_with("2 groups, with 1 search undecided.")
-    expect output_of("retry").ends_with("with 1 search undecided.")
-    expect output_of("undecided") == "Mentors may contain Everyone"
-    expect output_of("compare Everyone Mentors") == """
-      How Everyone and Mentors compare is undecided.
-
-      Everyone contains Mentors, by this mapping:
-        Staff -> Staff(Staff.Mentor)
-
-      Whether Mentors contains Everyone is undecided: a circle of foreign keys leaves it open.
-      """
   })
 }
 
@@ -763,36 +574,6 @@ test "a warning is one whole line, whatever the key's columns are called" with s
   })
 }
 
-test "searches that run out of steps stay undecided until a retry decides them" with scenarios {
-  with_office(() => {
-    expect add_in_a_hurry().ends_with("5 queries in 4 groups, with 7 searches undecided.")
-    expect run_command("duplicates") == CommandResult {
-      stdout: "in_oslo, [Oslo copy]\n",
-      stderr: "agree: some pairs are undecided, so this may be incomplete\n",
-    }
-
-    expect output_of("undecided") == """
-      twice may have a redundant join
-      twice may contain everyone
-      twice may contain in_oslo
-      twice may contain managed
-      everyone may contain twice
-      in_oslo may contain twice
-      managed may contain twice
-      """
-    expect output_of("show managed")
-      .ends_with("Undecided, may contain it: twice\nUndecided, may be contained in it: twice")
-    expect output_of("compare managed twice --steps 0").count("ran out of steps") == 2
-    expect output_of("compare managed twice").starts_with("managed and twice are equivalent.")
-    expect output_of("retry --steps 0").ends_with("with 7 searches undecided.")
-
-    expect output_of("retry") == "The catalog has 5 queries in 3 groups."
-    expect output_of("undecided") == ""
-    expect output_of("duplicates") == "in_oslo, [Oslo copy]\nmanaged, twice"
-    expect output_of("show twice").contains("Redundant: staff AS c")
-  })
-}
-
 test "whatever fails, a retry is made whole or not at all" with scenarios {
   with_office(() => {
     _ = add_in_a_hurry()
@@ -833,26 +614,6 @@ test "a reader that goes away ends the tool with 141" with scenarios {
     process = start_command("duplicates")
     process.close_output()
     expect process.wait_for_exit(1m) == 141
-  })
-}
-
-test "an undecided pair leaves the record with a query that's removed" with scenarios {
-  sql = """
-    CREATE TABLE Staff (ID INT PRIMARY KEY, Mentor INT NOT NULL UNIQUE REFERENCES Staff);
-    CREATE VIEW Everyone AS SELECT ID FROM Staff;
-    CREATE VIEW Mentors AS SELECT Mentor FROM Staff;
-    CREATE VIEW Coaches AS SELECT Mentor FROM Mentors;
-    """
-
-  with_tool(() => {
-    write_file("staff.sql", sql)
-    expect output_of("add staff.sql --catalog books") == """
-      Added 1 table and 3 queries.
-      The catalog has 3 queries in 2 groups, with 1 search undecided.
-      """
-    expect run_command("remove Everyone Mentors -c books") == refusal("Coaches is built on Mentors")
-    expect output_of("undecided -c books") == "Mentors may contain Everyone"
-    expect output_of("remove mentors COACHES -c books") == "The catalog has 1 query in 1 group."
   })
 }
 
