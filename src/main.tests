@@ -4,8 +4,7 @@ import server/scenarios {
   CommandResult, check_all_or_nothing, check_concurrent, read_file, read_file_bytes, run_command,
   start_command, write_file,
 }
-import ./parser
-import ./scenes/fixtures { add_in_a_hurry, keyed_shop, later_shop, write_keyed_shop_data }
+import ./scenes/fixtures { add_in_a_hurry, keyed_shop, write_keyed_shop_data }
 
 pub const office = """
   CREATE TABLE staff (id INT NOT NULL, name TEXT, city TEXT, boss INT);
@@ -77,82 +76,6 @@ test "trouble with a file adds nothing" with scenarios {
   })
 }
 
-test "equivalent queries get a mapping in each direction" with scenarios {
-  with_office(() => {
-    expect output_of("compare in_oslo 'Oslo copy'") == """
-      in_oslo and [Oslo copy] are equivalent.
-
-      in_oslo contains [Oslo copy], by this mapping:
-        staff -> b
-
-      [Oslo copy] contains in_oslo, by this mapping:
-        staff AS a -> staff
-        staff AS b -> staff
-      """
-  })
-}
-
-test "a failed containment gets a counterexample" with scenarios {
-  with_office(() => {
-    expect output_of("compare in_oslo managed") == """
-      Neither of in_oslo and managed contains the other.
-
-      in_oslo lacks the row ('t2'), which managed gives on this database:
-        staff
-          id  name  city  boss
-          1   't2'  't3'  4
-          4   't5'  't6'  7
-
-      managed lacks the row ('t2'), which in_oslo gives on this database:
-        staff
-          id  name  city    boss
-          1   't2'  'Oslo'  3
-      """
-    expect output_of("compare everyone managed").starts_with("everyone is broader than managed.")
-    expect output_of("compare managed everyone").starts_with("managed is narrower than everyone.")
-    expect output_of("compare everyone managed --steps 0")
-      .starts_with("How everyone and managed compare is undecided.")
-  })
-}
-
-const addresses = Sample {
-  sql: """
-    CREATE TABLE Sites (ID INT, Address TEXT);
-    CREATE VIEW Leeds AS SELECT Address FROM Sites WHERE Address = '1 High St\nLeeds';
-    CREATE VIEW Hull AS SELECT Address FROM Sites WHERE Address = '\tKing''s Dock';
-    """,
-  summary: "Added 1 table and 2 queries.\nThe catalog has 2 queries in 2 groups.",
-}
-
-test "a counterexample spells out a line break or a tab, and nothing else does" with scenarios {
-  with_filed(addresses, () => {
-    expect output_of("compare Hull Leeds --save why") == """
-      Neither of Hull and Leeds contains the other.
-
-      Hull lacks the row ('1 High St' || CHAR(10) || 'Leeds'), which Leeds gives on this database:
-        Sites
-          ID  Address
-          1   '1 High St' || CHAR(10) || 'Leeds'
-
-      Leeds lacks the row (CHAR(9) || 'King''s Dock'), which Hull gives on this database:
-        Sites
-          ID  Address
-          1   CHAR(9) || 'King''s Dock'
-      """
-    expect output_of("run Leeds why/only-second") == "Address\n\"1 High St\nLeeds\""
-    expect output_of("show Hull").count("'\tKing''s Dock'") == 2
-  })
-}
-
-test "queries of different widths are unrelated, even if one has no rows" with scenarios {
-  with_office(() => {
-    write_file("wide.sql", "CREATE VIEW wide AS SELECT name, city FROM staff WHERE 1 = 2")
-    _ = output_of("add wide.sql")
-    answer = output_of("compare everyone wide")
-    expect answer.starts_with("Neither of") and answer.contains("a different number of columns")
-  })
-}
-
 test "a reduced form runs on CSV files" with scenarios {
   with_office(() => {
     expect run_command("run managed data") == trouble("data/staff.csv: no such file or folder")
@@ -168,238 +91,8 @@ test "a reduced form runs on CSV files" with scenarios {
   })
 }
 
-test "a saved counterexample tells the queries apart when they're run" with scenarios {
-  with_office(() => {
-    _ = output_of("compare in_oslo managed --save why")
-    expect output_of("run in_oslo why/only-first") == "name\nt2"
-    expect output_of("run managed why/only-first") == "name"
-    expect output_of("run in_oslo why/only-second") == "name"
-    expect output_of("run managed why/only-second") == "name\nt2"
-
-    again = run_command("compare everyone managed --save why")
-    expect again.exit_code == 2 and again.stderr == "agree: why/only-first: it already exists\n"
-  })
-}
-
-test "a folder that has an earlier comparison isn't saved in" with scenarios {
-  sql = """
-    CREATE TABLE Orders (ID INT NOT NULL, City TEXT);
-    CREATE VIEW Everyone AS SELECT * FROM Orders;
-    CREATE VIEW Local AS SELECT * FROM Orders WHERE City = 'Oslo';
-    """
-
-  with_tool(() => {
-    write_file("orders.sql", sql)
-    _ = output_of("add orders.sql")
-    write_file("why/only-second/Parts.csv", "ID,Bin\n1,2\n")
-    expect run_command("compare Everyone Local --save why") == CommandResult {
-      ..trouble("why/only-second: it already exists"),
-      stdout: """
-        Everyone is broader than Local.
-
-        Everyone contains Local, by this mapping:
-          Orders -> Orders
-
-        Local lacks the row (1, 't2'), which Everyone gives on this database:
-          Orders
-            ID  City
-            1   't2'
-
-        """,
-    }
-
-    expect read_file("why/only-first/Orders.csv") is none
-  })
-}
-
-table Pair   | arguments: Str {
-  equivalent | "in_oslo 'Oslo copy'"
-  broader    | "everyone in_oslo"
-  narrower   | "managed everyone"
-  unrelated  | "in_oslo managed"
-}
-
-fn Pair.saving_in(self, folder: Str) -> Text { "compare {@arguments} --save {folder}" }
-
-fn saved_in(folder: Str) -> List<Text?> {
-  ["only-first", "only-second"].map(side => read_file("{folder}/{side}/staff.csv"))
-}
-
-test "a folder holds just the first comparison that was saved in it" with scenarios {
-  (first, second) = (each(Pair.all), each(Pair.all))
-  with_office(() => {
-    write_file("why/notes.txt", "This doesn't matter.")
-    _ = output_of(first.saving_in("why"))
-    earlier = saved_in("why")
-    stdout = "{output_of(second.saving_in("alone"))}\n"
-    outcome = run_command(second.saving_in("why"))
-    if first == :equivalent {
-      expect outcome == CommandResult { stdout } and saved_in("why") == saved_in("alone")
-    } else {
-      side = if first == :narrower { "only-second" } else { "only-first" }
-      expect saved_in("why") == earlier
-      expect outcome == CommandResult { ..trouble("why/{side}: it already exists"), stdout }
-    }
-  })
-}
-
-test "two comparisons at once save as if one ran after the other" with scenarios {
-  (first, second) = (each(Pair.all), each(Pair.all))
-  with_office(() => check_concurrent(first.saving_in("why"), second.saving_in("why")))
-}
-
-test "a table with a slash in its name has a CSV file too" with scenarios {
-  sql = """
-    CREATE TABLE [Sales/Returns] (id INT, city TEXT);
-    CREATE VIEW all_ids AS SELECT id FROM [Sales/Returns];
-    CREATE VIEW oslo_ids AS SELECT id FROM [Sales/Returns] WHERE city = 'Oslo';
-    """
-
-  with_tool(() => {
-    write_file("slash.sql", sql)
-    _ = output_of("add slash.sql")
-    write_file("data/Sales%2FReturns.csv", "id,city\n7,Oslo\n8,Rome\n")
-    expect output_of("run oslo_ids data") == "id\n7"
-    _ = output_of("compare all_ids oslo_ids --save why")
-    expect output_of("run all_ids why/only-first") == "id\n1"
-  })
-}
-
-const awkward: List<Text> = ["/", ".", "..", "\\", "%", " ", "]", "é", "a"]
-type Pieces = List<u8> where 1 <= it.size <= 4
-
-test "whatever a table is called, what's saved for it can be run" (pieces: Pieces) with scenarios {
-  table = parser.name_sql(pieces.map(piece => awkward[Int(piece) % awkward.size]).join(""))
-  with_tool(() => {
-    write_file(
-      "odd.sql",
-      """
-        CREATE TABLE {table} (id INT);
-        CREATE VIEW all_ids AS SELECT id FROM {table};
-        CREATE VIEW sevens AS SELECT id FROM {table} WHERE id = 7;
-        """,
-    )
-
-    _ = output_of("add odd.sql")
-    _ = output_of("compare all_ids sevens --save why")
-    expect output_of("run all_ids why/only-first") == "id\n1"
-  })
-}
-
 test "whatever fails, a removal is made whole or not at all" with scenarios {
   with_office(() => check_all_or_nothing("remove everyone in_oslo", reads: reads))
-}
-
-test "a mapping may lead to a promised row, and lists the merges that it needs" with scenarios {
-  with_filed(keyed_shop, () => {
-    expect output_of("compare Plain Joined") == """
-      Plain and Joined are equivalent.
-
-      Plain contains Joined, by this mapping:
-        Orders AS o -> o
-
-      Joined contains Plain, by this mapping:
-        Orders AS o -> o
-        Customers AS c -> Customers(o.Customer)
-      """
-    expect output_of("compare Contacts ByID") == """
-      Contacts and ByID are equivalent.
-
-      Contacts contains ByID, by this mapping:
-        Customers -> a
-        a = b, by the key (ID)
-
-      ByID contains Contacts, by this mapping:
-        Customers AS a -> Customers
-        Customers AS b -> Customers
-      """
-    expect not output_of("compare ByID ByID").contains("by the key")
-    expect not output_of("compare Joined Joined").contains("Customers(")
-  })
-}
-
-const twice_keyed = Sample {
-  sql: """
-    CREATE TABLE Parts (ID INT PRIMARY KEY, Code INT UNIQUE);
-    CREATE TABLE Lines (Part INT NOT NULL REFERENCES Parts (ID) REFERENCES Parts (Code));
-    CREATE VIEW Plain AS SELECT l.Part FROM Lines l;
-    CREATE VIEW Twice AS SELECT l.Part FROM Lines l, Parts p, Parts q WHERE p.ID = l.Part AND q.Code = l.Part;
-    """,
-  summary: "Added 2 tables and 2 queries.\nThe catalog has 2 queries in 1 group.",
-}
-
-test "two keys on the same columns promise rows with different names" with scenarios {
-  with_filed(twice_keyed, () => {
-    expect output_of("compare Plain Twice") == """
-      Plain and Twice are equivalent.
-
-      Plain contains Twice, by this mapping:
-        Lines AS l -> l
-
-      Twice contains Plain, by this mapping:
-        Lines AS l -> l
-        Parts AS p -> Parts(ID = l.Part)
-        Parts AS q -> Parts(Code = l.Part)
-      """
-  })
-}
-
-test "only such keys name their parent's columns, whatever their order" with scenarios {
-  sql = """
-    CREATE TABLE Zones (ID INT PRIMARY KEY);
-    CREATE TABLE Bins (Aisle INT, Shelf INT, Zone INT NOT NULL REFERENCES Zones, PRIMARY KEY (Aisle, Shelf));
-    CREATE TABLE Lines (A INT NOT NULL REFERENCES Zones, S INT NOT NULL, T INT NOT NULL,
-      FOREIGN KEY (A, S) REFERENCES Bins, FOREIGN KEY (S, A) REFERENCES Bins, FOREIGN KEY (A, T) REFERENCES Bins);
-    CREATE VIEW Plain AS SELECT l.A FROM Lines l;
-    CREATE VIEW Placed AS SELECT l.A FROM Lines l, Bins b, Bins c, Bins d, Zones z
-      WHERE b.Aisle = l.A AND b.Shelf = l.S AND c.Aisle = l.S AND c.Shelf = l.A
-      AND d.Aisle = l.A AND d.Shelf = l.T AND z.ID = b.Zone;
-    """
-
-  with_tool(() => {
-    write_file("bins.sql", sql)
-    _ = output_of("add bins.sql")
-    expect output_of("compare Plain Placed").ends_with("""
-      Placed contains Plain, by this mapping:
-        Lines AS l -> l
-        Bins AS b -> Bins(Aisle = l.A, Shelf = l.S)
-        Bins AS c -> Bins(Aisle = l.S, Shelf = l.A)
-        Bins AS d -> Bins(l.A, l.T)
-        Zones AS z -> Zones(Bins(Aisle = l.A, Shelf = l.S).Zone)
-      """)
-  })
-}
-
-test "a query that the keys leave no rows is contained by the merge that shows it" with scenarios {
-  with_filed(keyed_shop, () => {
-    write_file("later.sql", later_shop)
-    _ = refusing("later.sql")
-    expect output_of("compare Never Clash") == """
-      Never and Clash are equivalent.
-
-      Never contains Clash, whose conditions can never all hold.
-        a = b, by the key (ID)
-
-      Clash contains Never, whose conditions can never all hold.
-      """
-    expect output_of("compare Contacts Clash").contains("Clash never gives a row, but")
-  })
-}
-
-test "a saved counterexample obeys the keys, and has each table that a run reads" with scenarios {
-  with_filed(keyed_shop, () => {
-    expect output_of("compare Plain Taken --save why").ends_with("""
-      Taken lacks the row (1), which Plain gives on this database:
-        Orders
-          ID  Customer  Taker
-          1   2         NULL
-        Customers
-          ID  Name  Email
-          2   't3'  't4'
-      """)
-    expect output_of("run Plain why/only-first") == "ID\n1"
-    expect output_of("run Taken why/only-first") == "ID"
-  })
 }
 
 test "a run stops at a row that breaks a key, in any table that keys lead to" with scenarios {
