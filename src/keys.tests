@@ -3,7 +3,7 @@ import ./samples { model_obeys, random_keyed_tables, random_rows, sample_tables 
 import ./schema { check_fit }
 
 // Both columns of r are its key, and s refers to them the other way round.
-fn keyed_tables() -> List<Table> {
+fn crosswise_tables() -> List<Table> {
   var tables = sample_tables()
   tables[0].unique_keys.push(UniqueKey { columns: [0, 1] })
   tables[1].foreign_keys.push(ForeignKey { columns: [0, 1], parent: 0, parent_columns: [1, 0] })
@@ -19,19 +19,19 @@ fn row_of(table: Size, cells: [Int?]) -> Row {
 
 test "a key can't repeat, even in two rows that are alike" {
   database = [row_of(0, [1, 2]), row_of(0, [1, 3]), row_of(0, [1, 2])]
-  expect find_breach(database, keyed_tables())
+  expect find_breach(database, crosswise_tables())
     is some(Breach { row: 2, fault: :repeats(_, 0), count: 1 })
 }
 
 test "a foreign key matches its parent column by column" {
   database = [row_of(0, [1, 2]), row_of(1, [2, 1]), row_of(1, [1, 2])]
-  expect find_breach(database, keyed_tables())
+  expect find_breach(database, crosswise_tables())
     is some(Breach { row: 2, fault: :has_no_parent(_), count: 1 })
 }
 
 test "a row with a null in the key is exempt" {
   database = [row_of(0, [1, none]), row_of(0, [1, none]), row_of(1, [7, none])]
-  expect find_breach(database, keyed_tables()) is none
+  expect find_breach(database, crosswise_tables()) is none
 }
 
 test "a breach is found just when comparing every two rows finds one" (seed: Int) {
@@ -45,7 +45,7 @@ test "a breach is found just when comparing every two rows finds one" (seed: Int
 }
 
 test "each broken key has its first row and its count, and a stray can still be a parent" {
-  var tables = keyed_tables()
+  var tables = crosswise_tables()
   tables[0].foreign_keys.push(ForeignKey { columns: [0, 1], parent: 0, parent_columns: [1, 0] })
   database = [
     row_of(0, [1, 1]),

@@ -5,7 +5,7 @@ import tasks
 import ./batch { Script }
 import ./intake { add_scripts }
 import ./keyed_search { find_evidence }
-import ./samples { keyed_tables, random_sql, typed_tables }
+import ./samples { filed, keyed_tables, random_sql, typed_tables }
 import ./search { default_steps }
 
 // What the hierarchy says of each name: its group's names, and the groups that it's indented below.
@@ -85,14 +85,9 @@ test "through any changes, a containment is listed or else is listed as undecide
 
 const column_count = 60
 
-fn filed(selects: [Text]) -> Catalog {
-  views = List.filled_by(selects.size, at => "CREATE VIEW q{at} AS {selects[at]};")
+fn filed_on_wide_table(selects: [Text]) -> Catalog {
   columns = List.filled_by(column_count, at => "c{at} INT")
-  sql = "CREATE TABLE t (id INT, a INT, {columns.join(", ")}); {views.join("")}"
-  var catalog = Catalog()
-  expect add_scripts(edit catalog, [Script { file: "drawn", sql }], default_steps).queries
-    == selects.size
-  catalog
+  filed("CREATE TABLE t (id INT, a INT, {columns.join(", ")});", selects)
 }
 
 // There's room for a few copies of each name and of each printed line, and no more.
@@ -105,7 +100,7 @@ fn expect_little_memory(catalog: Catalog) {
 test "a large group below many others takes little memory to list" {
   filters = List.filled_by(400, number => "SELECT id FROM t WHERE a = {number}")
   expect_little_memory(
-    filed(filters + List.filled(400, Text("SELECT id FROM t WHERE a = 1 AND a = 2")))
+    filed_on_wide_table(filters + List.filled(400, Text("SELECT id FROM t WHERE a = 1 AND a = 2")))
   )
 }
 
@@ -122,5 +117,5 @@ test "the hierarchy's memory grows only with its names and lines, in any shape" 
   }
 
   rng.shuffle(edit selects)
-  expect_little_memory(filed(selects))
+  expect_little_memory(filed_on_wide_table(selects))
 }

@@ -1,5 +1,6 @@
-// Small queries and databases for tests, and a slow model of what a query gives. There are two
-// tables, each with two columns of numbers.
+// What the tests of several modules share: tables, queries and databases, fixed or drawn, as values
+// or as SQL; slow models of what a query gives and of when keys are obeyed; and ways to fill a
+// catalog.
 import random
 import ./batch { Script }
 import ./catalog { Addition, Catalog }
@@ -12,6 +13,8 @@ import ./syntax
 import ./tokens { split_statements }
 import ./value { Value }
 
+// Two tables without keys, each with two columns of numbers. The queries and databases from here to
+// `random_database` are on these.
 pub fn sample_tables() -> List<Table> {
   columns = [Column { name: "a", kind: :number }, Column { name: "b", kind: :number }]
   [Table { name: "r", columns }, Table { name: "s", columns }]
