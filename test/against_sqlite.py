@@ -5,16 +5,12 @@ import random
 import re
 import shutil
 import sqlite3
-import subprocess
+
+from program import agree
 
 rng = random.Random(1)
 TABLES = {"r": ["a INT NOT NULL", "b INT", "c TEXT"], "s": ["a INT", "b INT", "c TEXT"]}
 VALUES = {"a": [0, 1, 2], "b": [0, 1, 2], "c": ["x", "y"]}
-
-
-def agree(*arguments):
-    command = [os.environ["PROGRAM"], *arguments]
-    return subprocess.run(command, check=True, stdout=subprocess.PIPE, text=True).stdout
 
 
 def random_select(views):
@@ -78,12 +74,12 @@ with open("all.sql", "w") as file:
     file.write("\n".join(script))
 database = sqlite3.connect(":memory:")
 database.executescript("\n".join(script))
-assert "undecided" not in agree("add", "all.sql")
+assert "undecided" not in agree("add", "all.sql").stdout
 
-reduced = {name: re.search("^Reduced: (.*)$", agree("show", name), re.M)[1] for name in names}
-groups = [line.split(", ") for line in agree("duplicates").splitlines()]
+reduced = {name: re.search("^Reduced: (.*)$", agree("show", name).stdout, re.M)[1] for name in names}
+groups = [line.split(", ") for line in agree("duplicates").stdout.splitlines()]
 links, path = [], []
-for line in agree("hierarchy").splitlines():
+for line in agree("hierarchy").stdout.splitlines():
     path[(len(line) - len(line.lstrip())) // 2 :] = [line.split()[0]]
     if len(path) > 1:
         links.append(tuple(path[-2:]))
@@ -100,12 +96,12 @@ for turn in range(40):
     for broad, narrow in links:
         assert answers[broad] >= answers[narrow], (broad, narrow)
     for name in rng.sample(names, 6):
-        assert set(parse_csv(agree("run", name, f"data{turn}"))) == answers[name], name
+        assert set(parse_csv(agree("run", name, f"data{turn}").stdout)) == answers[name], name
 
 # Each direction of each comparison has a mapping, or a counterexample that SQLite confirms.
 for first, second in rng.sample(links, 100) + [rng.sample(names, 2) for _ in range(200)]:
     shutil.rmtree("why", ignore_errors=True)
-    answer = agree("compare", first, second, "--save", "why")
+    answer = agree("compare", first, second, "--save", "why").stdout
     for folder, giver, other in [("only-first", first, second), ("only-second", second, first)]:
         if f"\n{other} contains {giver}," in answer:
             continue

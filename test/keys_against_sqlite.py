@@ -6,8 +6,9 @@ import random
 import re
 import shutil
 import sqlite3
-import subprocess
 import sys
+
+from program import agree
 
 rng = random.Random(int(sys.argv[1]) if sys.argv[1:] else 1)
 
@@ -21,11 +22,6 @@ TABLES = {
     "v": ("abc", ["a"], [("b", "u", "a"), ("c", "v", "a")]),
     "w": ("ab", [], [("a", "r", "a"), ("a", "r", "b"), ("bc", "s", "ab"), ("cb", "s", "ab")]),
 }
-
-
-def agree(*arguments, check=True):
-    command = [os.environ["PROGRAM"], *arguments]
-    return subprocess.run(command, check=check, capture_output=True, text=True)
 
 
 def table_sql(table):
@@ -191,11 +187,11 @@ for turn in range(40):
     loose.executescript(re.sub(r", UNIQUE \(.*?\)", "", "\n".join(database.iterdump())))
     loose.execute(f"INSERT INTO {table} VALUES (?, ?, ?)", row)
     for name in rng.sample(names, 6):
-        done = agree("run", name, f"data{turn}", check=False)
+        done = agree("run", name, f"data{turn}", exit_codes=[0, 2])
         if done.returncode == 0:
             assert set(parse_csv(done.stdout)) == set(loose.execute(f"SELECT * FROM {name}")), name
         else:
-            assert (done.returncode, done.stdout) == (2, "") and f"data{turn}/{table}.csv:" in done.stderr
+            assert done.stdout == "" and f"data{turn}/{table}.csv:" in done.stderr
 
 pairs = [rng.sample(group, 2) for group in groups] + rng.sample(links, 100) + [rng.sample(names, 2) for _ in range(100)]
 for first, second in pairs:

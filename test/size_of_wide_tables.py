@@ -4,8 +4,9 @@
 Each is compared with all the others, so a table's width mustn't multiply the time of that.
 """
 import os
-import subprocess
 import tempfile
+
+from program import agree
 
 QUERIES, NARROW, WIDE = 3_000, 3, 100
 
@@ -28,8 +29,7 @@ def seconds_to_file(column_type, select, width):
         file.write(sql)
 
     start = os.times().children_user
-    command = [os.environ["PROGRAM"], "add", "in.sql", "-c", tempfile.mkdtemp(dir=".")]
-    output = subprocess.run(command, check=True, stdout=subprocess.PIPE, text=True).stdout
+    output = agree("add", "in.sql", "-c", tempfile.mkdtemp(dir=".")).stdout
     assert output.endswith(f"has {QUERIES:,} queries in {QUERIES:,} groups.\n"), output
     return os.times().children_user - start
 

@@ -7,21 +7,13 @@ queries.
 """
 import os
 import random
-import subprocess
 import sys
-import time
+
+from program import timed
 
 ORIGINALS, QUERIES = map(int, sys.argv[1:]) if sys.argv[1:] else (2_000, 10_000)
 TABLE_COUNT, ROWS = 30, 20_000
 LINKS = ["a", "b", "c"]
-
-
-def agree(*arguments):
-    start = time.monotonic()
-    command = [os.environ["PROGRAM"], "-c", shape, *arguments]
-    output = subprocess.run(command, check=True, stdout=subprocess.PIPE, text=True).stdout
-    print(f"{shape}: {arguments[0]}: {time.monotonic() - start:.2f} s")
-    return output
 
 
 def choose_parent(table):
@@ -90,11 +82,12 @@ for shape in ["random", "layers", "circles", "tenants"]:
             originals[key].append(f"q{number}")
             file.write(f"CREATE VIEW q{number} AS {disguise(*key)};\n")
 
-    assert agree("add", "office.sql").endswith(f"has {QUERIES:,} queries in {ORIGINALS:,} groups.\n")
+    added = timed("-c", shape, "add", "office.sql").stdout
+    assert added.endswith(f"has {QUERIES:,} queries in {ORIGINALS:,} groups.\n")
     expected = [", ".join(names) for names in originals.values() if len(names) > 1]
-    assert agree("duplicates").splitlines() == expected
-    assert agree("compare", "q1", "q2", "--save", f"{shape}/why").count(" lacks the row ") >= 1
-    assert len(agree("run", "q1", f"{shape}/why/only-first").splitlines()) >= 2
+    assert timed("-c", shape, "duplicates").stdout.splitlines() == expected
+    assert timed("-c", shape, "compare", "q1", "q2", "--save", f"{shape}/why").stdout.count(" lacks the row ") >= 1
+    assert len(timed("-c", shape, "run", "q1", f"{shape}/why/only-first").stdout.splitlines()) >= 2
 
 # Each row is its own parent in every table.
 os.mkdir("data")
@@ -102,4 +95,4 @@ for table in range(TABLE_COUNT):
     with open(f"data/t{table}.csv", "w") as file:
         file.write("id,tenant,name,status,a,b,c\n")
         file.writelines(f"{row},1,n{row},s1,{row},{row},{row}\n" for row in range(ROWS))
-assert len(agree("run", "q0", "data").splitlines()) == 1 + ROWS
+assert len(timed("-c", shape, "run", "q0", "data").stdout.splitlines()) == 1 + ROWS

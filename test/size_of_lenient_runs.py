@@ -4,20 +4,12 @@
 The argument, for timing by hand, is the number of rows.
 """
 import os
-import subprocess
 import sys
-import time
+
+from program import timed
 
 ROWS = int(sys.argv[1]) if sys.argv[1:] else 20_000
 DEPTH, TALL = 24, 20_000
-
-
-def agree(*arguments):
-    start = time.monotonic()
-    command = [os.environ["PROGRAM"], *arguments]
-    done = subprocess.run(command, check=True, capture_output=True, text=True)
-    print(f"{' '.join(arguments[:2])}: {time.monotonic() - start:.2f} s")
-    return done
 
 
 def write_people(folder, count):
@@ -29,7 +21,7 @@ def write_people(folder, count):
 
 
 def expect_ids(query, folder, count, expected):
-    done = agree("run", query, folder, "--lenient")
+    done = timed("run", query, folder, "--lenient")
     assert done.stdout.splitlines() == ["id"] + sorted(map(str, range(expected))), query
     assert done.stderr.splitlines() == [
         f"agree: {folder}/people.csv:{count}: no row of people matches (father); 2 rows break this key",
@@ -58,7 +50,7 @@ script += [
 script += [f"CREATE VIEW tall{at + 1} AS SELECT id FROM tall{at}" for at in range(TALL)]
 with open("all.sql", "w") as file:
     file.write(";\n".join(script))
-agree("add", "all.sql")
+timed("add", "all.sql")
 
 write_people("large", ROWS)
 expect_ids("near", "large", ROWS, ROWS)

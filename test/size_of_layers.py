@@ -3,10 +3,9 @@
 
 The argument, for timing by hand, is the number of layers.
 """
-import os
-import subprocess
 import sys
-import time
+
+from program import timed
 
 LAYERS = int(sys.argv[1]) if sys.argv[1:] else 50_000
 FILES = 2_000
@@ -20,10 +19,7 @@ def write(name, statements):
 
 
 def add(exit_code, *files):
-    start = time.monotonic()
-    done = subprocess.run([os.environ["PROGRAM"], "add", *files], capture_output=True, text=True)
-    print(f"{files[0]}: {time.monotonic() - start:.2f} s")
-    assert done.returncode == exit_code, done.stderr[:1000]
+    done = timed("add", *files, exit_codes=[exit_code])
     return done.stdout.splitlines()[0], done.stderr.splitlines()
 
 

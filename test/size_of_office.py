@@ -6,21 +6,13 @@ The arguments, for timing by hand, are the numbers of originals and of queries.
 """
 import os
 import random
-import subprocess
 import sys
-import time
+
+from program import timed
 
 rng = random.Random(1)
 ORIGINALS, QUERIES = map(int, sys.argv[1:]) if sys.argv[1:] else (2_000, 10_000)
 TABLE_COUNT, ROWS = 12, 100_000
-
-
-def agree(*arguments):
-    start = time.monotonic()
-    command = [os.environ["PROGRAM"], *arguments]
-    output = subprocess.run(command, check=True, stdout=subprocess.PIPE, text=True).stdout
-    print(f"{arguments[0]}: {time.monotonic() - start:.2f} s")
-    return output
 
 
 def disguise(chain, status):
@@ -53,19 +45,19 @@ with open("office.sql", "w") as file:
         originals[key].append(f"q{number}")
         file.write(f"CREATE VIEW q{number} AS {disguise(*key)};\n")
 
-assert agree("add", "office.sql").endswith(f"has {QUERIES:,} queries in {ORIGINALS:,} groups.\n")
+assert timed("add", "office.sql").stdout.endswith(f"has {QUERIES:,} queries in {ORIGINALS:,} groups.\n")
 expected = [", ".join(names) for names in originals.values() if len(names) > 1]
-assert agree("duplicates").splitlines() == expected
-assert len(agree("hierarchy").splitlines()) >= ORIGINALS
-assert "Reduced: " in agree("show", "q0")
-assert agree("compare", "q0", "q1").count(" lacks the row ") >= 1
+assert timed("duplicates").stdout.splitlines() == expected
+assert len(timed("hierarchy").stdout.splitlines()) >= ORIGINALS
+assert "Reduced: " in timed("show", "q0").stdout
+assert timed("compare", "q0", "q1").stdout.count(" lacks the row ") >= 1
 
 os.mkdir("data")
 for table in range(3):
     with open(f"data/t{table}.csv", "w") as file:
         file.write("id,parent,name,status\n")
         file.writelines(f"{row},{row * 2},n{row},s1\n" for row in range(ROWS))
-assert len(agree("run", "q0", "data").splitlines()) == 1 + ROWS // 4
+assert len(timed("run", "q0", "data").stdout.splitlines()) == 1 + ROWS // 4
 
 removed = [f"q{number}" for number in range(0, QUERIES, 2)]
-assert f"has {QUERIES - len(removed):,} queries" in agree("remove", *removed)
+assert f"has {QUERIES - len(removed):,} queries" in timed("remove", *removed).stdout
