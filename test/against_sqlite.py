@@ -4,9 +4,9 @@ import os
 import random
 import re
 import shutil
-import sqlite3
 
 from program import agree
+from sqlite_judge import Listings, file_in_both, parse_csv, rows
 
 rng = random.Random(1)
 TABLES = {"r": ["a INT NOT NULL", "b INT", "c TEXT"], "s": ["a INT", "b INT", "c TEXT"]}
@@ -48,11 +48,8 @@ def write_random_data(folder):
             file.write("\n".join(lines) + "\n")
 
 
-def parse_csv(text):
-    return [
-        tuple(None if cell == "" else int(cell) if cell.isdigit() else cell for cell in line.split(","))
-        for line in text.splitlines()[1:]
-    ]
+def read_cell(cell):
+    return int(cell) if cell.isdigit() else cell
 
 
 def load(folder):
@@ -60,46 +57,24 @@ def load(folder):
         database.execute(f"DELETE FROM {table}")
         if os.path.exists(f"{folder}/{table}.csv"):
             with open(f"{folder}/{table}.csv") as file:
-                database.executemany(f"INSERT INTO {table} VALUES (?, ?, ?)", parse_csv(file.read()))
-
-
-def rows(view):
-    return set(database.execute(f"SELECT * FROM {view}"))
+                database.executemany(f"INSERT INTO {table} VALUES (?, ?, ?)", parse_csv(file.read(), read_cell))
 
 
 names = [f"q{number}" for number in range(250)]
 script = [f"CREATE TABLE {table} ({', '.join(columns)});" for table, columns in TABLES.items()]
 script += [f"CREATE VIEW {name} AS {random_select(names[:min(at, 40)])};" for at, name in enumerate(names)]
-with open("all.sql", "w") as file:
-    file.write("\n".join(script))
-database = sqlite3.connect(":memory:")
-database.executescript("\n".join(script))
-assert "undecided" not in agree("add", "all.sql").stdout
-
-reduced = {name: re.search("^Reduced: (.*)$", agree("show", name).stdout, re.M)[1] for name in names}
-groups = [line.split(", ") for line in agree("duplicates").stdout.splitlines()]
-links, path = [], []
-for line in agree("hierarchy").stdout.splitlines():
-    path[(len(line) - len(line.lstrip())) // 2 :] = [line.split()[0]]
-    if len(path) > 1:
-        links.append(tuple(path[-2:]))
-assert len(groups) > 10 and len(links) > 100
+database = file_in_both(script)
+listings = Listings(names)
 
 for turn in range(40):
     write_random_data(f"data{turn}")
     load(f"data{turn}")
-    answers = {name: rows(name) for name in names}
-    for name in names:
-        assert set(database.execute(reduced[name])) == answers[name], name
-    for group in groups:
-        assert all(answers[name] == answers[group[0]] for name in group), group
-    for broad, narrow in links:
-        assert answers[broad] >= answers[narrow], (broad, narrow)
+    listings.judge(database)
     for name in rng.sample(names, 6):
-        assert set(parse_csv(agree("run", name, f"data{turn}").stdout)) == answers[name], name
+        assert set(parse_csv(agree("run", name, f"data{turn}").stdout, read_cell)) == rows(database, name), name
 
 # Each direction of each comparison has a mapping, or a counterexample that SQLite confirms.
-for first, second in rng.sample(links, 100) + [rng.sample(names, 2) for _ in range(200)]:
+for first, second in rng.sample(listings.links, 100) + [rng.sample(names, 2) for _ in range(200)]:
     shutil.rmtree("why", ignore_errors=True)
     answer = agree("compare", first, second, "--save", "why").stdout
     for folder, giver, other in [("only-first", first, second), ("only-second", second, first)]:
@@ -107,4 +82,4 @@ for first, second in rng.sample(links, 100) + [rng.sample(names, 2) for _ in ran
             continue
         row = re.search(rf"^{other} lacks the row (\(.*\)), which", answer, re.M)[1]
         load(f"why/{folder}")
-        assert database.execute(f"VALUES {row}").fetchone() in rows(giver) - rows(other), answer
+        assert database.execute(f"VALUES {row}").fetchone() in rows(database, giver) - rows(database, other), answer

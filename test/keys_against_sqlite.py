@@ -9,6 +9,7 @@ import sqlite3
 import sys
 
 from program import agree
+from sqlite_judge import Listings, file_in_both, parse_csv, rows
 
 rng = random.Random(int(sys.argv[1]) if sys.argv[1:] else 1)
 
@@ -136,50 +137,24 @@ def fill_at_random(folder):
     os.makedirs(folder)
     for table in TABLES:
         with open(f"{folder}/{table}.csv", "w") as file:
-            lines = [",".join("" if cell is None else str(cell) for cell in row) for row in rows(table)]
+            lines = [",".join("" if cell is None else str(cell) for cell in row) for row in rows(database, table)]
             file.write("\n".join(["a,b,c"] + lines) + "\n")
-
-
-def parse_csv(text):
-    return [tuple(int(cell) if cell else None for cell in line.split(",")) for line in text.splitlines()[1:]]
-
-
-def rows(view):
-    return set(database.execute(f"SELECT * FROM {view}"))
 
 
 queries = {f"q{number}": random_query() for number in range(300)}
 script = [table_sql(table) for table in TABLES]
 script += [f"CREATE VIEW {name} AS {select_sql(*query)};" for name, query in queries.items()]
-with open("all.sql", "w") as file:
-    file.write("\n".join(script))
-database = sqlite3.connect(":memory:")
-database.executescript("\n".join(script))
-assert "undecided" not in agree("add", "all.sql").stdout
-
+database = file_in_both(script)
 names = list(queries)
-reduced = {name: re.search("^Reduced: (.*)$", agree("show", name).stdout, re.M)[1] for name in names}
-groups = [line.split(", ") for line in agree("duplicates").stdout.splitlines()]
-links, path = [], []
-for line in agree("hierarchy").stdout.splitlines():
-    path[(len(line) - len(line.lstrip())) // 2 :] = [line.split()[0]]
-    if len(path) > 1:
-        links.append(tuple(path[-2:]))
-assert len(groups) > 10 and len(links) > 100
+listings = Listings(names)
 
 for turn in range(40):
     fill_at_random(f"data{turn}")
-    answers = {name: rows(name) for name in names}
-    for name in names:
-        assert set(database.execute(reduced[name])) == answers[name], name
-    for group in groups:
-        assert all(answers[name] == answers[group[0]] for name in group), group
-    for broad, narrow in links:
-        assert answers[broad] >= answers[narrow], (broad, narrow)
+    listings.judge(database)
 
     # With one more row, which may break a key, a run gives the written query's rows or stops.
     for name in rng.sample(names, 4):
-        assert set(parse_csv(agree("run", name, f"data{turn}").stdout)) == answers[name], name
+        assert set(parse_csv(agree("run", name, f"data{turn}").stdout)) == rows(database, name), name
     table, row = rng.choice(list(TABLES)), rng.choices([0, 1, 2], k=3)
     with open(f"data{turn}/{table}.csv", "a") as file:
         file.write(",".join(map(str, row)) + "\n")
@@ -189,11 +164,12 @@ for turn in range(40):
     for name in rng.sample(names, 6):
         done = agree("run", name, f"data{turn}", exit_codes=[0, 2])
         if done.returncode == 0:
-            assert set(parse_csv(done.stdout)) == set(loose.execute(f"SELECT * FROM {name}")), name
+            assert set(parse_csv(done.stdout)) == rows(loose, name), name
         else:
             assert done.stdout == "" and f"data{turn}/{table}.csv:" in done.stderr
 
-pairs = [rng.sample(group, 2) for group in groups] + rng.sample(links, 100) + [rng.sample(names, 2) for _ in range(100)]
+pairs = [rng.sample(group, 2) for group in listings.groups] + rng.sample(listings.links, 100)
+pairs += [rng.sample(names, 2) for _ in range(100)]
 for first, second in pairs:
     shutil.rmtree("why", ignore_errors=True)
     _, *parts = agree("compare", first, second, "--save", "why").stdout.split("\n\n")
@@ -206,7 +182,7 @@ for first, second in pairs:
             with open(f"why/{folder}/{file_name}") as file:
                 database.executemany(f"INSERT INTO {file_name[0]} VALUES (?, ?, ?)", parse_csv(file.read()))
         row = database.execute("VALUES " + re.match(rf"{other} lacks the row (\(.*\)), which", part)[1]).fetchone()
-        assert not orphans() and row in rows(giver) - rows(other), part
+        assert not orphans() and row in rows(database, giver) - rows(database, other), part
         assert row in parse_csv(agree("run", giver, f"why/{folder}").stdout), part
 
 
@@ -264,5 +240,5 @@ for turn in range(30):
     fill_with_strays(f"strays{turn}")
     for name in rng.sample(names, 5) + rng.sample(list(tables_of)[len(names) :], 5):
         done = agree("run", name, f"strays{turn}", "--lenient")
-        assert set(parse_csv(done.stdout)) == set(loose.execute(f"SELECT * FROM {name}")), name
+        assert set(parse_csv(done.stdout)) == rows(loose, name), name
         assert done.stderr.splitlines() == expected_warnings(f"strays{turn}", tables_of[name]), name
