@@ -5,55 +5,13 @@ import os
 import random
 import re
 import shutil
-import sqlite3
 import sys
 
+from keyed_samples import TABLES, copy_without_keys, draw_catalog
 from program import agree
 from sqlite_judge import Listings, file_in_both, parse_csv, rows
 
 rng = random.Random(int(sys.argv[1]) if sys.argv[1:] else 1)
-
-# Each table has the columns a, b and c. These are its NOT NULL columns, its unique keys and its
-# foreign keys. u and v form a circle, and w has several keys on the same columns to one parent.
-TABLES = {
-    "r": ("a", ["a", "b", "ac"], [("c", "r", "a")]),
-    "s": ("ab", ["ab"], [("a", "r", "a"), ("c", "r", "b")]),
-    "t": ("a", [], [("ba", "s", "ab"), ("bc", "r", "ac"), ("c", "u", "a")]),
-    "u": ("ab", ["a"], [("b", "v", "a")]),
-    "v": ("abc", ["a"], [("b", "u", "a"), ("c", "v", "a")]),
-    "w": ("ab", [], [("a", "r", "a"), ("a", "r", "b"), ("bc", "s", "ab"), ("cb", "s", "ab")]),
-}
-
-
-def table_sql(table):
-    required, unique, foreign = TABLES[table]
-    parts = [f"{column} INT{' NOT NULL' * (column in required)}" for column in "abc"]
-    parts += [f"UNIQUE ({', '.join(key)})" for key in unique]
-    parts += [f"FOREIGN KEY ({', '.join(key)}) REFERENCES {to} ({', '.join(of)})" for key, to, of in foreign]
-    return f"CREATE TABLE {table} ({', '.join(parts)});"
-
-
-def random_query():
-    """Returns its sources' tables by alias, its outputs and its equalities."""
-    sources, equalities = {"x0": rng.choice(list(TABLES))}, []
-    for at in range(1, rng.randint(1, 3)):
-        old, new = rng.choice(list(sources)), f"x{at}"
-        _, unique, foreign = TABLES[sources[old]]
-        joins = foreign + [(key, sources[old], key) for key in unique] + [("", rng.choice(list(TABLES)), "")]
-        columns, sources[new], others = rng.choice(joins)
-        equalities += [(f"{old}.{column}", f"{new}.{other}") for column, other in zip(columns, others)]
-
-    def cell():
-        return f"{rng.choice(list(sources))}.{rng.choice('abc')}"
-
-    equalities += [(cell(), rng.choice([cell(), cell(), "0", "1"])) for _ in range(rng.randint(0, 2))]
-    return sources, [rng.choice(["x0.a"] * 5 + [cell()] * 4 + ["NULL"])], equalities
-
-
-def select_sql(sources, outputs, equalities):
-    tables = ", ".join(f"{table} {alias}" for alias, table in sources.items())
-    conditions = " AND ".join(["1 = 1"] + [" = ".join(sides) for sides in equalities])
-    return f"SELECT DISTINCT {outputs[0]} AS o FROM {tables} WHERE {conditions}"
 
 
 def check_mapping(broad, narrow, lines):
@@ -141,9 +99,7 @@ def fill_at_random(folder):
             file.write("\n".join(["a,b,c"] + lines) + "\n")
 
 
-queries = {f"q{number}": random_query() for number in range(300)}
-script = [table_sql(table) for table in TABLES]
-script += [f"CREATE VIEW {name} AS {select_sql(*query)};" for name, query in queries.items()]
+queries, script = draw_catalog(rng)
 database = file_in_both(script)
 names = list(queries)
 listings = Listings(names)
@@ -158,8 +114,7 @@ for turn in range(40):
     table, row = rng.choice(list(TABLES)), rng.choices([0, 1, 2], k=3)
     with open(f"data{turn}/{table}.csv", "a") as file:
         file.write(",".join(map(str, row)) + "\n")
-    loose = sqlite3.connect(":memory:")
-    loose.executescript(re.sub(r", UNIQUE \(.*?\)", "", "\n".join(database.iterdump())))
+    loose = copy_without_keys(database)
     loose.execute(f"INSERT INTO {table} VALUES (?, ?, ?)", row)
     for name in rng.sample(names, 6):
         done = agree("run", name, f"data{turn}", exit_codes=[0, 2])
@@ -184,61 +139,3 @@ for first, second in pairs:
         row = database.execute("VALUES " + re.match(rf"{other} lacks the row (\(.*\)), which", part)[1]).fetchone()
         assert not orphans() and row in rows(database, giver) - rows(database, other), part
         assert row in parse_csv(agree("run", giver, f"why/{folder}").stdout), part
-
-
-def fill_with_strays(folder):
-    """Fills `loose`, which has no keys to enforce. A row's line in its file is its rowid plus 1."""
-    os.makedirs(folder)
-    for table, (required, _, _) in TABLES.items():
-        loose.execute(f"DELETE FROM {table}")
-        with open(f"{folder}/{table}.csv", "w") as file:
-            file.write("a,b,c\n")
-            for _ in range(rng.randint(0, 11)):
-                row = [rng.choice([0, 1, 2, 3] + [None] * (column not in required)) for column in "abc"]
-                loose.execute(f"INSERT INTO {table} VALUES (?, ?, ?)", row)
-                file.write(",".join("" if cell is None else str(cell) for cell in row) + "\n")
-
-
-def strays_by_key(table):
-    """Yields SQL for each key, which gives the line and the message of every row that breaks it."""
-    _, unique, foreign = TABLES[table]
-    for key in unique:
-        same = " AND ".join(f"x.{column} = y.{column}" for column in key)
-        yield f"""SELECT x.rowid + 1, 'the key ({", ".join(key)}) repeats line ' || (min(y.rowid) + 1)
-                  FROM {table} x, {table} y WHERE y.rowid < x.rowid AND {same} GROUP BY x.rowid"""
-    for key, to, of in foreign:
-        bound = " AND ".join(f"{column} IS NOT NULL" for column in key)
-        same = " AND ".join(f"x.{column} = y.{other}" for column, other in zip(key, of))
-        yield f"""SELECT rowid + 1, 'no row of {to} matches ({", ".join(key)})'
-                  FROM {table} x WHERE {bound} AND NOT EXISTS (SELECT 1 FROM {to} y WHERE {same})"""
-
-
-def expected_warnings(folder, tables):
-    for _ in TABLES:
-        tables = tables | {to for table in tables for _, to, _ in TABLES[table][2]}
-    warnings = []
-    for table in tables:
-        for strays in filter(None, (sorted(loose.execute(sql)) for sql in strays_by_key(table))):
-            count = "1 row breaks" if len(strays) == 1 else f"{len(strays)} rows break"
-            warnings.append((table, strays[0][0], f"{strays[0][1]}; {count} this key"))
-    return [f"agree: {folder}/{table}.csv:{line}: {text}" for table, line, text in sorted(warnings)]
-
-
-# On data that breaks many keys, a lenient run gives the written query's rows, even through layers.
-tables_of, layers = {name: set(query[0].values()) for name, query in queries.items()}, []
-for number in range(100):
-    below = [rng.choice(list(tables_of)[-30:]), rng.choice(names)]
-    tables_of[f"layer{number}"] = tables_of[below[0]] | tables_of[below[1]]
-    join = rng.choice([" WHERE x.o = y.o", ""])
-    layers.append(f"CREATE VIEW layer{number} AS SELECT DISTINCT x.o FROM {below[0]} x, {below[1]} y{join};")
-with open("layers.sql", "w") as file:
-    file.write("\n".join(layers))
-agree("add", "layers.sql")
-loose.executescript("\n".join(layers))
-
-for turn in range(30):
-    fill_with_strays(f"strays{turn}")
-    for name in rng.sample(names, 5) + rng.sample(list(tables_of)[len(names) :], 5):
-        done = agree("run", name, f"strays{turn}", "--lenient")
-        assert set(parse_csv(done.stdout)) == rows(loose, name), name
-        assert done.stderr.splitlines() == expected_warnings(f"strays{turn}", tables_of[name]), name
