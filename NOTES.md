@@ -12,50 +12,50 @@
 9. One `--save` folder holds one comparison.
 
 ## Other rules
-- Queries arrive as SQL text, in the style that desktop databases write it. The program doesn't open their own files.
-- The order of a query's columns matters, and their names don't. Two queries that give the same columns in another order aren't duplicates.
-- A key is the same whatever the order of its columns, and stating it twice is harmless. So is a unique key on the primary key's columns. Messages and mappings list a key's columns as they were first declared. Foreign keys on (A, S) and on (S, A) are on the same columns, so if they have one parent, the rows that they promise both name its columns.
-- A key that names a column twice is bad. `CONSTRAINT name` is read only before a key.
-- A table that's filed without its keys can't get them later. So an export whose key `ALTER`s an earlier version refused is now refused as having other keys, with its queries, and needs a new catalog.
-- A table doesn't wait for a key whose `ALTER` is refused. It's filed without that key, for good, so the mended export needs a new catalog too.
-- A refused `ALTER` gives its key to no definition. Of two that give a table different primary keys, the later is refused.
-- A definition that's refused for its other keys stays refused, even if it's only its `ALTER`s that give it those.
-- If a definition differs from the filed table in both its columns and its keys, the columns are reported. The NOT NULL that a primary key brings counts as part of the key.
-- Text is compared with regard to case, as in standard SQL.
-- A column holds any number or any text, and its type only says which. Dates are text and yes/no is a number. `TRUE` and `#1/2/2020#` aren't read.
-- A containment that no one mapping shows has no link in the hierarchy and no warning, and `undecided` doesn't list it. Only `compare` calls it undecided and says why.
+### Reading SQL
 - Names are the same whatever their case, and tables and queries share them. On the command line a name has no brackets.
-- Statements can come in any order, across all the files of one `add`.
-- An `add` goes round its statements in order, filing each whose sources are ready. That decides which of two statements gets a name, and which query is older. A source that's already there holds nothing up. A table takes its name at its own turn, or at that of an earlier table whose foreign keys lead to it.
-- A later `add` doesn't remember a refusal, so a database that's exported as one file for each query has to be added in one go.
-- Every query in a circle is refused, even one that's filed in those very words.
-- A refused definition of `dbo.Orders` or `archive.Orders` counts as one of Orders.
-- In finding a refused statement's names, every kind of space separates words. Keywords are whole runs too, so `ADD Unique$ INT` adds a column, but `CREATE` and `ALTER` count even at the end of a run, as after `$$` or a byte-order mark.
-- An `ALTER TABLE` is found wherever it is in a statement, as after `GO` or a missing semicolon, and may be MySQL's `ALTER IGNORE TABLE` or `ALTER ONLINE TABLE`. The comma that keeps one from being harmless may be anywhere in the statement, up to the semicolon that ends it.
-- An `ALTER TABLE` doesn't hold back a new query that reaches its table only through a filed query, which the `add` doesn't define. That's filed on the old columns.
-- MySQL's `RENAME TABLE a TO b` and SQL Server's `sp_rename` change no name, and `ALTER TABLE a RENAME AS b` changes only a.
-- Of the faults of a statement that could be read, a change is reported first, and then a refused source. A query in a circle gets the catalog's own reason, such as a missing source or a taken name, and names a refused source only if there's no such reason.
-- A definition is also different if it has other aliases or column names, or the same sources or conditions in another order, or an equality's sides swapped. `*` is the same as its columns, `ON` as `WHERE`, and `x IS NOT NULL` as `x = x`. A table can't be changed or removed.
-- An early version let a `--` comment run on past a CR, and a query that it misread is compared as it was filed. If a filed statement mixes CR and LF so that it reads both ways, and a `retry` has since reduced one of its sources, it's unknown which was filed. Any definition is then refused as different.
-- Several semicolons in a row before `UNION` and its like count as one, and end nothing. That's so after any statement, even a `CREATE TABLE`.
+- A column's type only says whether it holds numbers or text. Dates are text and yes/no is a number. `TRUE` and `#1/2/2020#` aren't read.
 - A line of SQL ends in LF, CR LF or CR, and so does a `--` comment.
+- `/* Comments */` don't nest. A `*/` outside any comment, quotes or brackets stops the whole `add`, since it's usually the end of a comment that held another. `*/*` is a star and then a comment.
+- Semicolons don't end a statement if the next word, in any case and after any comments, is `UNION`, `INTERSECT`, `EXCEPT` or `MINUS`. That's so after any statement, even a `CREATE TABLE`. Any other semicolon ends one, and so does the file's end.
 - A file that isn't UTF-8, or has an unclosed quote or comment, stops the whole `add`.
 - A query that compares a number with text is refused. So is double-quoted text that's also the name of one of its columns, and parentheses nested more than 1,000 deep.
 - The names after `ORDER BY` aren't looked up.
-- A query whose conditions contradict each other is filed below all others with as many columns. Its reduced form has no tables, so its mapping is empty. If the contradiction rests on keys, `compare` lists the mergings that show it.
+
+### Filing
+- Statements can come in any order, across all the files of one `add`. It goes round them in order, filing each whose sources are ready. That decides which of two statements gets a name, and which query is older. A source that's already there holds nothing up. A table takes its name at its own turn, or at that of an earlier table whose foreign keys lead to it.
+- Every query in a circle is refused, even one that's filed in those very words.
+- A definition differs from the filed query even if it only has other aliases or column names, or the same sources or conditions in another order, or an equality's sides swapped. `*` is the same as its columns, `ON` as `WHERE`, and `x IS NOT NULL` as `x = x`. A table can't be changed or removed.
 - A query that selects from another takes in that one's reduced form, and mappings list those tables. The other can't be removed without it.
 - A group goes by the name of its oldest query.
+
+### Refused statements
+- A refused statement defines a name if it's a `CREATE` of a table, view or procedure or an `ALTER VIEW … SELECT`, even in an unsupported form such as `CREATE OR REPLACE VIEW dbo.Query1`, or after a missing semicolon. There, and in an `ALTER TABLE`, a name without brackets or quotes is one run of letters, digits, `_`, `$`, `#`, `@` and any characters beyond ASCII other than spaces. So it's the whole of `Orders$` or `2020Sales`, though such names need brackets to be accepted.
+- A refused definition of `dbo.Orders` or `archive.Orders` counts as one of Orders.
+- In finding a refused statement's names, every kind of space separates words. Keywords are whole runs too, so `ADD Unique$ INT` adds a column, but `CREATE` and `ALTER` count even at the end of a run, as after `$$` or a byte-order mark.
+- An `ALTER TABLE` changes nothing if it's `ADD CONSTRAINT`, `ADD PRIMARY KEY`, `ADD FOREIGN KEY`, `ADD UNIQUE` or `OWNER TO`, with no comma outside parentheses.
+- An `ALTER TABLE` is found wherever it is in a statement, as after `GO` or a missing semicolon, and may be MySQL's `ALTER IGNORE TABLE` or `ALTER ONLINE TABLE`. The comma that keeps one from being harmless may be anywhere in the statement, up to the semicolon that ends it.
+- Of the faults of a statement that could be read, a change is reported first, and then a refused source. A query in a circle gets the catalog's own reason, such as a missing source or a taken name, and names a refused source only if there's no such reason.
+
+### Keys
+- A table has at most one primary key, whose columns become NOT NULL. A foreign key refers to the whole of a primary or unique key, by default the primary, with matching kinds. Its parent is found as a name in FROM is. A bad key or a refused parent refuses the statement.
+- A key is the same whatever the order of its columns, and stating it twice is harmless. So is a unique key on the primary key's columns. Messages and mappings list a key's columns as they were first declared.
+- A key that names a column twice is bad. `CONSTRAINT name` is read only before a key.
+- An `ALTER` gives its key to the definitions that its name stands for, in any order, and is refused if any of them is. An accepted one isn't counted, and a refused one holds nothing back.
+- A refused `ALTER` gives its key to no definition. Of two that give a table different primary keys, the later is refused.
+- A definition that's refused for its other keys stays refused, even if it's only its `ALTER`s that give it those.
+- If a definition differs from the filed table in both its columns and its keys, the columns are reported. The NOT NULL that a primary key brings counts as part of the key.
+
+### Comparing
+- The order of a query's columns matters, and their names don't. Two queries that give the same columns in another order aren't duplicates.
+- Where a table has several foreign keys on the same columns to one parent, a promised row's name also has each column that's referred to, as in `Parts(ID = l.Part)` or `Bins(Aisle = l.A, Shelf = l.S)`. Keys on (A, S) and on (S, A) are on the same columns.
+- A query whose conditions contradict each other is filed below all others with as many columns. Its reduced form has no tables, so its mapping is empty. If the contradiction rests on keys, `compare` lists the mergings that show it.
 - `compare` never changes the catalog. It reports a search of its own that runs out of steps as undecided, and only `retry` records a new answer for an undecided pair.
-- `duplicates` and `hierarchy` warn on standard error while any pair is undecided.
-- A counterexample has at most one row for each table in the reduced query's FROM, and the rows that foreign keys need. Outside foreign keys' columns, it has nulls only if it wouldn't work without them.
 - A circle of foreign keys leaves a question open only if neither a mapping nor a finite database is found that settles it. `undecided` lists such a pair, and more steps may not decide it. If no finite database is found for a query at all, that's every pair of its width in which it's the narrower and no mapping is found.
-- `--save` never replaces a file, and makes no folder if there's nothing to save. Anything named only-first or only-second counts as an earlier comparison, even an empty folder or what an interrupted save left.
-- In CSV, the header names the columns, in any order, and others are ignored. An empty cell is a null and `""` is an empty text. Numbers are plain decimals, compared exactly, so 1.50 equals 1.5. A null in a NOT NULL column stops the run.
-- In a CSV file of one column, a blank line is a row with a null, even if it's the last. In a wider file, blank lines are skipped.
-- `run` prints each row once, with the lines sorted as text.
-- If a key is broken, `--lenient` also needs the file of a table without keys that the reduced form had dropped, as when only the keys kept the query from giving a row.
-- A lenient run that stops prints its reason, and no warnings.
+- `--save` never replaces a file, and makes no folder if there's nothing to save. Anything named only-first or only-second counts as an earlier comparison, even an empty folder or what an interrupted save left. Then it prints the comparison, writes nothing and exits with 2, even if there's nothing to save.
+
+### Running
+- In CSV, the header names the columns, in any order, and others are ignored. An empty cell is a null, and in a file of several columns, blank lines are skipped. Numbers are plain decimals, compared exactly, so 1.50 equals 1.5.
+- `run` sorts its lines as text. A lenient run that stops prints its reason, and no warnings.
+- A row breaks a primary or unique key if an earlier row has the same values in it, and the message names the earliest. It breaks a foreign key if no row of the parent matches it, not even a stray. A row that breaks two keys counts for both. Warnings are sorted by file name, then by line number, and then as text.
 - A warning's count has commas, as other counts do: `1,200 rows break this key`. File names are sorted by their bytes, so capitals come first. Two keys whose warnings read the same each get a line.
-- `CHAR(n)` is only for values. In a counterexample's heading, a column's name has U+FFFD for a control character, and lacks any mark of direction.
-- An invisible character stuck to a keyword or a name can hide what a refused statement defines, so that it holds nothing back.
-- A query that an older version filed wrongly stays until it's removed.
