@@ -7,29 +7,35 @@ import ./select { Row }
 import ./table_csv
 
 // The rows that were read from a folder. It remembers where each was, so messages can point there.
-pub type Dataset { folder: Path, pub readonly rows: List<Row>, lines: List<Size> }
-  where rows.size == lines.size
+// `origins` is by the position of the table.
+pub type Dataset { folder: Path, pub readonly rows: List<Row>, origins: Map<Size, Origin> }
+
+// The line that each of one file's rows starts on. Those are the dataset's from `first_row` on.
+data Origin { first_row: Size, lines: List<Size> }
 
 // Reads the tables at the positions in `used`.
 pub fn read_tables(folder: Path, used: Set<Size>, tables: [Table]) -> Dataset {
   claim if succeeds { fits(result.rows, tables) }
 
-  var rows = List<Row>(), lines = List<Size>()
+  var rows = List<Row>(), origins = Map<Size, Origin>()
   for table in used {
     path = csv_path(folder, tables[table])
     sheet = table_csv.read_sheet(io.read_text(path), tables[table]) catch Problem(problem) {
       fail BrokenFile { file: path.display(), problem }
     }
 
-    lines.extend(sheet.lines)
+    origins[table] = Origin { first_row: rows.size, lines: take sheet.lines }
     for values in take sheet.rows { rows.push(Row { table, values }) }
   }
 
-  Dataset { folder, rows, lines }
+  Dataset { folder, rows, origins }
 }
 
 // Returns the line of its file that the row at this position starts on.
-pub fn Dataset.line_of(self, row: Size) -> Size { @lines[row] }
+pub fn Dataset.line_of(self, row: Size) -> Size {
+  origin = @origins[@rows[row].table]
+  origin.lines[row - origin.first_row]
+}
 
 // Returns a message that's about the row at this position.
 pub fn Dataset.blame(self, row: Size, take message: Text, tables: [Table]) -> BrokenFile {
